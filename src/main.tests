@@ -1,0 +1,67 @@
+// These tests run the real server on a simulated network, disk and clock.
+import json
+import server/access_test { Customer }
+import server/request_search
+import server/scenarios { Reply, TestClient, anonymous, as_user, day, wait }
+
+with scenarios
+
+fn with_server(scenario: fn()) { scenarios.run(main, scenario) }
+
+fn sign_up(name: Str) -> TestClient {
+  as_user(name).with_login(anonymous().post("/join", "name={name}&password={name}+password", :form))
+}
+
+fn log_in(name: Str) -> TestClient {
+  as_user(name)
+    .with_login(anonymous().post("/login", "name={name}&password={name}+password", :form))
+}
+
+fn post_document(lawyer: TestClient, text: Str) -> Reply {
+  lawyer.post(
+    "/documents",
+    json.object().put("title", "{lawyer.name}'s case").put("text", text).finish(),
+  )
+}
+
+test "a document is added once for each idempotency key" {
+  with_server(() => {
+    ann = sign_up("ann").with_header("idempotency-key", "k")
+    first = post_document(ann, "I saw her leave.")
+    expect first.status() == 201 and first.int_at("version") == 1
+    expect post_document(ann, "I saw her leave.").text_at("id") == first.text_at("id")
+  })
+}
+
+test "a document needs a signed-in lawyer, and a text within the limit" {
+  with_server(() => {
+    ann = sign_up("ann")
+    expect post_document(anonymous(), "Text").status() == 401
+    expect post_document(ann, " \n").status() == 400
+    expect post_document(ann, "a".repeat(1_000_001)).status() == 400
+  })
+}
+
+test "an old session needs the password to delete the account" {
+  with_server(() => {
+    ann = sign_up("ann")
+    wait(day)
+    expect ann.delete("/me").status() == 403
+    expect ann.call("DELETE", "/me", `{"password":"ann password"}`).status() == 204
+  })
+}
+
+// The next two tests find each route by themselves, and copy the requests that are sent here.
+fn set_up_customer(name: Str) -> Customer {
+  (owner, spare) = (sign_up(name), log_in(name))
+  Customer { people: [owner], leavers: [(spare, spare.new_request("POST", "/logout", ""))] }
+}
+
+test "each route keeps lawyers apart" {
+  set_time_limit(5m)
+  access_test.run(with_server, set_up_customer)
+}
+
+test "no sequence of requests breaks a rule, panics or gets a 500" (seed: request_search.Seed) {
+  request_search.run(with_server, seed, set_up_customer)
+}

@@ -1,0 +1,41 @@
+// The stored data, and the rules that every change to it has to pass.
+import server/private_rows { Private }
+import server/saved_state { Tx }
+import server/store
+import ./document { Document }
+
+const max_documents = 1_000
+
+// A document's key is its lawyer and its id. Only access.stet can look inside one.
+pub type State { pub documents: store.Table<(Text, Text), Private<Document>> = store.Table() }
+pub State is store.Tables
+
+pub const database = saved_state.Database<State>.new()
+
+// Deletes a removed member's documents. The library calls it as that member.
+pub fn State.remove_member(edit self, edit tx: Tx, _member_id: Str) {
+  State { documents: _ } = self  // A new table won't compile until it's listed here.
+  _ = @documents.remove_range(:under(tx.user_id))
+}
+
+pub State is saved_state.Stored {
+  keeps_members = true
+
+  fn rules(before: State, after: State, edit tx: Tx) {
+    State { documents } = after  // A new table won't compile until it's listed here.
+
+    only_own = documents.all_changes(before.documents, ((owner, _), _, _) => owner == tx.user_id)
+    tx.guard_rule("a lawyer can change only her own documents", only_own)
+
+    true_owner =
+      documents.all_new_values(before.documents, row => row.owner, id => id == tx.user_id)
+    tx.guard_rule("a document belongs to the lawyer who added it", true_owner)
+
+    count = documents.count_under(tx.user_id)
+    tx.guard_rule(
+      "a lawyer has at most 1,000 documents",
+      count <= max_documents or count <= before.documents.count_under(tx.user_id),
+      message: "You have too many documents.",
+    )
+  }
+}

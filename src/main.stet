@@ -16,7 +16,7 @@ import ./routes/documents
 import ./state { database }
 
 // A saved document can only be opened by these functions, each of which has a claim about for whom.
-claim never uses private_rows.read_as except [access.lawyer_changing]
+claim never uses private_rows.read_as except [access.lawyer_reading, access.lawyer_changing]
 
 fn add_routes(edit router: http.Router<Text>) {
   accounts.add_routes(edit router)

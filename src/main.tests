@@ -42,6 +42,24 @@ test "a document needs a signed-in lawyer, and a text within the limit" {
   })
 }
 
+// Returns the new document's path.
+fn add_document(lawyer: TestClient, text: Str) -> Text {
+  "/documents/{post_document(lawyer, text).text_at("id")}"
+}
+
+test "a lawyer lists, reads and deletes her own documents, and nobody else's" {
+  with_server(() => {
+    (ann, bo) = (sign_up("ann"), sign_up("bo"))
+    path = add_document(ann, "I saw her leave.")
+    expect bo.get(path).status() == 404 and bo.delete(path).status() == 404
+    expect bo.get("/documents").int_at("documents.size") == 0
+    expect ann.get("/documents").text_at("documents.0.title") == "ann's case"
+    expect ann.get(path).text_at("text") == "I saw her leave."
+    expect ann.delete(path).status() == 204
+    expect ann.get(path).status() == 404
+  })
+}
+
 test "an old session needs the password to delete the account" {
   with_server(() => {
     ann = sign_up("ann")
@@ -54,6 +72,7 @@ test "an old session needs the password to delete the account" {
 // The next two tests find each route by themselves, and copy the requests that are sent here.
 fn set_up_customer(name: Str) -> Customer {
   (owner, spare) = (sign_up(name), log_in(name))
+  _ = add_document(owner, "{name} saw Maria Lopez leave.")
   Customer { people: [owner], leavers: [(spare, spare.new_request("POST", "/logout", ""))] }
 }
 

@@ -12,6 +12,9 @@ pub const whole_text = http.Options { max_body: 8_000_000 }
 
 pub fn add_routes(edit router: http.Router<Text>) {
   router.with(whole_text, group => group.write("POST /documents", create))
+  router.read("GET /documents", list)
+  router.read("GET /documents/:id", show)
+  router.write("DELETE /documents/:id", delete)
 }
 
 data NewDocument is Json { title: Title, text: Transcription }
@@ -28,5 +31,40 @@ fn create(caller: SignedIn<Text>, request: Request, new: NewDocument) -> Respons
     document = Document { title: new.title, text: new.text }
     state.documents.insert(lawyer.key(id), Private(tx.user_id, document))
     Created(summary(id, document)).respond()
+  })
+}
+
+type PageSize = Int where 1 <= it <= 200
+data Wanted is http.Query { from: Text = "", limit: PageSize = 50 }
+data Listing is Json { documents: List<Summary>, next: Text? }
+
+fn list(caller: SignedIn<Text>, request: Request, wanted: Wanted) -> Listing {
+  database.read(request, state => {
+    lawyer = access.lawyer_reading(caller)
+    rows = state.documents.all().under(lawyer.id())
+    page = rows.page(
+      wanted.from,
+      wanted.limit,
+      ((_, id), stored) => summary(id, try lawyer.open(stored)),
+    )
+    Listing { documents: page.items, next: page.next }
+  })
+}
+
+data Whole is Json { id: Text, title: Text, version: Int, text: Text }
+
+fn show(caller: SignedIn<Text>, request: Request, id: Str) -> Whole {
+  database.read(request, state => {
+    document = access.lawyer_reading(caller).document(state, id)
+    Whole { id, title: document.title, version: document.version, text: document.text }
+  })
+}
+
+fn delete(caller: SignedIn<Text>, request: Request, id: Str) -> Response {
+  database.write(request, caller, (state, tx) => {
+    lawyer = access.lawyer_changing(tx)
+    _ = lawyer.document(state, id)  // This fails unless she has such a document.
+    state.documents.remove(lawyer.key(id))
+    http.empty(204)
   })
 }

@@ -60,6 +60,16 @@ test "a lawyer lists, reads and deletes her own documents, and nobody else's" {
   })
 }
 
+test "a lawyer can listen to one paragraph" {
+  with_server(() => {
+    ann = sign_up("ann")
+    path = add_document(ann, "One\nline on.\n\nTwo.")
+    expect ann.get("{path}/paragraphs/1").body == "One\nline on.\n"
+    expect ann.get("{path}/paragraphs/0").status() == 404
+    expect ann.get("{path}/paragraphs/3").status() == 404
+  })
+}
+
 test "an old session needs the password to delete the account" {
   with_server(() => {
     ann = sign_up("ann")

@@ -1,10 +1,12 @@
 // The lawyer's routes for whole documents.
+import error
 import json { Json }
 import server/http { Created, Reply, Request, Response, SignedIn }
 import server/private_rows { Private }
 import server/verbs { Verbs }
 import /src/access
 import /src/document { Document, Title, Transcription }
+import /src/paragraphs { Paragraphs }
 import /src/state { database }
 
 // JSON may spell a character with several bytes, so this is well over the limit on a text.
@@ -14,6 +16,7 @@ pub fn add_routes(edit router: http.Router<Text>) {
   router.with(whole_text, group => group.write("POST /documents", create))
   router.read("GET /documents", list)
   router.read("GET /documents/:id", show)
+  router.read("GET /documents/:id/paragraphs/:number", show_paragraph)
   router.write("DELETE /documents/:id", delete)
 }
 
@@ -58,6 +61,15 @@ fn show(caller: SignedIn<Text>, request: Request, id: Str) -> Whole {
     document = access.lawyer_reading(caller).document(state, id)
     Whole { id, title: document.title, version: document.version, text: document.text }
   })
+}
+
+fn show_paragraph(caller: SignedIn<Text>, request: Request, id: Str, number: Int) -> Response {
+  paragraph = database.read(request, state => {
+    text = access.lawyer_reading(caller).document(state, id).text
+    "{error.found(Paragraphs(text).numbered(number)).of(text)}\n"
+  })
+
+  http.text(200, paragraph)
 }
 
 fn delete(caller: SignedIn<Text>, request: Request, id: Str) -> Response {

@@ -1,0 +1,40 @@
+// A text's paragraphs, which blank lines separate. A scan's single line breaks don't end one.
+import unicode
+import ./spans { Span }
+
+pub type Paragraphs { pub readonly spans: List<Span> }
+
+pub fn Paragraphs.new(text: Str) -> Paragraphs {
+  var found = List<Span>(), line_start = 0, follows_blank = true
+  for line in text.split('\n') {
+    (indent, rest) = unicode.split_prefix_where(line, c => c.is_space())
+    start = line_start + indent.size
+    span = Span { start, end: start + unicode.trim(rest).size }
+    line_start += line.size + 1
+
+    if span.size() > 0 {
+      if follows_blank { found.push(span) } else { found[found.size - 1].end = span.end }
+    }
+
+    follows_blank = span.size() == 0
+  }
+
+  Paragraphs { spans: found }
+}
+
+// Paragraphs are numbered from 1.
+pub fn Paragraphs.numbered(self, number: Int) -> Span? {
+  if number >= 1 { @spans.get(number - 1) } else { none }
+}
+
+// The number of the last paragraph that starts at or before this position, or else 1.
+pub fn Paragraphs.number_at(self, position: Size) -> Int {
+  max(@spans.partition_point(span => span.start <= position), 1)
+}
+
+fn texts(text: Str) -> List<Str> { Paragraphs(text).spans.map(span => span.of(text)) }
+
+expect texts("\n One\ntwo. \r\n \r\nThree\n\n\n") == ["One\ntwo.", "Three"]
+expect texts("a\n\u{a0}\u{c}\nb") == ["a", "b"]
+expect texts(" \n").is_empty()
+expect Paragraphs(" a\n\nb").number_at(0) == 1 and Paragraphs(" a\n\nb").number_at(4) == 2

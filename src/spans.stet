@@ -1,0 +1,21 @@
+// Parts of a text, by position.
+
+// The bytes from `start` up to `end`.
+pub data Span { start: Size, end: Size } where start <= end
+
+pub fn Span.size(self) -> Size { @end - @start }
+
+pub fn Span.of(self, text: Str) -> Str { text[@start..@end] }
+
+pub fn Span.covers(self, other: Span) -> Bool { @start <= other.start and other.end <= @end }
+
+// The smallest span that covers both.
+pub fn Span.joined(self, other: Span) -> Span {
+  Span { start: min(@start, other.start), end: max(@end, other.end) }
+}
+
+// The spans are in order, and don't overlap. Returns the index of the one that covers `part`.
+pub fn find_covering(spans: [Span], part: Span) -> Size? {
+  after = spans.partition_point(span => span.start <= part.start)
+  if after > 0 and spans[after - 1].covers(part) { after - 1 } else { none }
+}

@@ -1,9 +1,12 @@
 // Who may do what. Handlers look inside a stored document only through these functions.
+import codec
 import error
+import sha256
 import server/http
+import server/members { Members }
 import server/private_rows { Private }
 import server/saved_state { Tx }
-import ./document { Document }
+import ./document { Document, Reader }
 import ./state { State }
 
 // A signed-in lawyer, who may do anything with her own documents.
@@ -38,3 +41,49 @@ pub fn Lawyer.document(self, state: State, id: Str) -> Document {
   stored = error.found(state.documents.get(@key(id)))
   @open(stored) else fail error.not_found()
 }
+
+// Edits one of her documents where it's stored.
+pub fn Lawyer.change(
+  self,
+  edit state: State,
+  id: Str,
+  make_edit: fn(edit Document) fails error.Error,
+) {
+  var document = @document(state, id)
+  make_edit(edit document)
+  state.documents.put(@key(id), Private(@id(), document))
+}
+
+// Only this is stored, so the data folder holds no working link.
+pub fn token_hash(token: Str) -> Text { codec.hex(sha256.sha256(token)) }
+
+// Someone who has opened a link. The document is private, so a handler gets only what they may see.
+pub check Visit { document: Document, reader: Reader }
+
+fn holds_link(reader: Reader, hash: Str, now: Moment) -> Bool {
+  reader.link is some(link) and link.token_hash == hash and now < link.expires_at
+}
+
+// A link that is unknown, expired, withdrawn or replaced gets the same 404.
+pub fn visit(state: State, lawyers: Members, token: Str, now: Moment) -> Visit {
+  claim if succeeds { result.document.readers.has(result.reader) }
+  claim if succeeds {
+    result.reader.link is some(link)
+      and link.token_hash == token_hash(token)
+      and now < link.expires_at
+  }
+
+  hash = token_hash(token)
+  (_, stored) = error.found(state.documents.find(it => it.link, hash))
+
+  // A closed account's documents are deleted in the background, and its links mustn't wait for
+  // that.
+  if lawyers.get(stored.owner) is none { fail error.not_found() }
+
+  document =
+    stored.read(private_rows.read_as(stored.owner)) else panic("an owner can read her own row")
+  reader = document.readers.first_where(it => holds_link(it, hash, now)) else fail error.not_found()
+  Visit { document, reader }
+}
+
+pub fn Visit.text(self) -> Text { @document.text }

@@ -1,6 +1,9 @@
 // A case document, and the limits on its parts.
+import error
+import json { Json }
 
 pub const max_text_bytes = 1_000_000
+const max_readers = 100
 
 // A label that is read aloud as part of one line.
 pub type Title = Text where it.size <= 300 and not it.is_blank() and not it.has_controls()
@@ -8,8 +11,50 @@ pub type Title = Text where it.size <= 300 and not it.is_blank() and not it.has_
 // The text of a whole document, as it's sent.
 pub type Transcription = Text where it.size <= max_text_bytes and not it.is_blank()
 
+// A reader's name, which is also part of a path.
+pub type Name = Text
+  where is_name(it), "must be 1 to 100 bytes, with no slash, and no space at either end"
+
+fn is_name(text: Str) -> Bool {
+  1 <= text.size <= 100
+    and text == text.trim()
+    and not text.has_controls()
+    and not text.has('/')
+    and text != "."
+    and text != ".."
+}
+
+pub type Role = assistant | expert | client
+pub Role is Json
+
+pub data Link { token_hash: Text, expires_at: Moment }
+
+// Readers are never removed, so a name can't come to mean someone else.
+pub data Reader { name: Name, role: Role, link: Link? = none }
+
 pub data Document {
   title: Title,
   text: Text,
   version: Int = 1,  // Each correction adds one.
+  readers: List<Reader> = [],
+}
+
+pub fn Document.has_reader(self, name: Str) -> Bool { @readers.any(reader => reader.name == name) }
+
+pub fn Document.add_reader(edit self, take reader: Reader) {
+  if @has_reader(reader.name) {
+    fail error.conflict("A reader already has that name.", code: "name_taken")
+  }
+
+  if @readers.size >= max_readers {
+    fail error.conflict("This document has too many readers.", code: "too_many")
+  }
+
+  @readers.push(reader)
+}
+
+// A reader has one link, so this ends their earlier one.
+pub fn Document.set_link(edit self, name: Str, take link: Link?) {
+  edit reader = @readers.first_where(it => it.name == name) else fail error.not_found()
+  reader.link = link
 }

@@ -13,14 +13,22 @@ import server/saved_state
 import ./access
 import ./routes/accounts
 import ./routes/documents
+import ./routes/readers
+import ./routes/shared as shared_routes
 import ./state { database }
 
 // A saved document can only be opened by these functions, each of which has a claim about for whom.
-claim never uses private_rows.read_as except [access.lawyer_reading, access.lawyer_changing]
+claim never uses private_rows.read_as except [
+  access.lawyer_reading,
+  access.lawyer_changing,
+  access.visit,
+]
 
 fn add_routes(edit router: http.Router<Text>) {
   accounts.add_routes(edit router)
   documents.add_routes(edit router)
+  readers.add_routes(edit router)
+  shared_routes.add_routes(edit router)
   router.health("/healthz", () => true)
 }
 

@@ -70,6 +70,70 @@ test "a lawyer can listen to one paragraph" {
   })
 }
 
+fn issue_link(lawyer: TestClient, path: Str, name: Str, lasting: Duration) -> Reply {
+  body = json.object().put("expires_at", "{Clock.now() + lasting}").finish()
+  lawyer.put("{path}/readers/{name.percent_encode()}/link", body)
+}
+
+fn add_reader(lawyer: TestClient, path: Str, name: Str, role: Str) -> Reply {
+  lawyer.post("{path}/readers", json.object().put("name", name).put("role", role).finish())
+}
+
+// Adds a reader, and returns a link that lasts a day.
+fn invite(lawyer: TestClient, path: Str, name: Str, role: Str = "assistant") -> Text {
+  expect add_reader(lawyer, path, name, role).status() == 201
+  issue_link(lawyer, path, name, day).text_at("link")
+}
+
+test "a link works until it expires" {
+  with_server(() => {
+    ann = sign_up("ann")
+    path = add_document(ann, "I saw her leave.")
+    link = invite(ann, path, "Dr Okafor", "expert")
+    wait(day - 1m)
+    reply = anonymous().get(link)
+    expect reply.body == "I saw her leave." and reply.header("cache-control") == "no-store"
+
+    wait(1m)
+    expect anonymous().get(link).status() == 404
+    expect anonymous().get(link).body == anonymous().get("/shared/unknown").body
+    expect issue_link(ann, path, "Dr Okafor", 0s).status() == 400
+  })
+}
+
+test "a link ends when it's replaced or withdrawn, or its document or lawyer goes" {
+  with_server(() => {
+    ann = sign_up("ann")
+    path = add_document(ann, "I saw her leave.")
+    (link, other) = (invite(ann, path, "Sam"), invite(ann, path, "Kit"))
+    ended = match each(0..4) {
+      0 => issue_link(ann, path, "Sam", day)
+      1 => ann.delete("{path}/readers/Sam/link")
+      2 => ann.delete(path)
+      else => ann.delete("/me")
+    }
+
+    expect ended.status() < 300
+    expect anonymous().get(link).status() == 404
+    expect (anonymous().get(other).status() == 200) == (ann.get(path).status() == 200)
+  })
+}
+
+test "readers have distinct names, and are listed without their links" {
+  with_server(() => {
+    ann = sign_up("ann")
+    path = add_document(ann, "I saw her leave.")
+    link = invite(ann, path, "Sam")
+    expect add_reader(ann, path, "Sam", "client").status() == 409
+    expect add_reader(ann, path, "a/b", "client").status() == 400
+    expect issue_link(ann, path, "Kit", day).status() == 404
+
+    listed = ann.get("{path}/readers")
+    expect listed.text_at("readers.0.role") == "assistant" and listed.int_at("readers.size") == 1
+    expect not listed.contains(link.trim_prefix("/shared/"))
+  })
+}
+
 test "an old session needs the password to delete the account" {
   with_server(() => {
     ann = sign_up("ann")
@@ -82,13 +146,20 @@ test "an old session needs the password to delete the account" {
 // The next two tests find each route by themselves, and copy the requests that are sent here.
 fn set_up_customer(name: Str) -> Customer {
   (owner, spare) = (sign_up(name), log_in(name))
-  _ = add_document(owner, "{name} saw Maria Lopez leave.")
+  path = add_document(owner, "{name} saw Maria Lopez leave.")
+  link = invite(owner, path, "Sam")
+  expect owner.get(link).status() == 200
   Customer { people: [owner], leavers: [(spare, spare.new_request("POST", "/logout", ""))] }
 }
 
 test "each route keeps lawyers apart" {
   set_time_limit(5m)
-  access_test.run(with_server, set_up_customer)
+
+  // A link works for whoever has it.
+  access_test.run(with_server, set_up_customer, [
+    :shared_input("/shared/*", "token"),
+    :outlives_removal("/shared/*"),
+  ])
 }
 
 test "no sequence of requests breaks a rule, panics or gets a 500" (seed: request_search.Seed) {

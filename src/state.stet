@@ -6,8 +6,22 @@ import ./document { Document }
 
 const max_documents = 1_000
 
+pub data DocumentIndexes { link: store.Index<Text> }
+
+pub DocumentIndexes is store.Indexes<(Text, Text), Private<Document>> {
+  fn add_keys(edit self, _key: (Text, Text), stored: Private<Document>) {
+    for reader in stored.read_for_index(@link).readers {
+      if reader.link is some(link) { @link.add_unique(link.token_hash) }
+    }
+  }
+}
+
 // A document's key is its lawyer and its id. Only access.stet can look inside one.
-pub type State { pub documents: store.Table<(Text, Text), Private<Document>> = store.Table() }
+pub type State {
+  pub documents: store.Table<(Text, Text), Private<Document>, store.InMemory, DocumentIndexes> =
+    store.Table(),
+}
+
 pub State is store.Tables
 
 pub const database = saved_state.Database<State>.new()

@@ -8,6 +8,7 @@ import server/private_rows { Private }
 import server/saved_state { Tx }
 import ./document { Document, Reader }
 import ./state { State }
+import ./view { View }
 
 // A signed-in lawyer, who may do anything with her own documents.
 pub check Lawyer { rows: private_rows.Reader }
@@ -86,4 +87,4 @@ pub fn visit(state: State, lawyers: Members, token: Str, now: Moment) -> Visit {
   Visit { document, reader }
 }
 
-pub fn Visit.text(self) -> Text { @document.text }
+pub fn Visit.view(self) -> View { view.view_for(@document, @reader.name) }

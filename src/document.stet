@@ -1,6 +1,7 @@
 // A case document, and the limits on its parts.
 import error
 import json { Json }
+import ./passage { Passage }
 
 pub const max_text_bytes = 1_000_000
 const max_readers = 100
@@ -37,6 +38,7 @@ pub data Document {
   text: Text,
   version: Int = 1,  // Each correction adds one.
   readers: List<Reader> = [],
+  passages: List<Passage> = [],
 }
 
 pub fn Document.has_reader(self, name: Str) -> Bool { @readers.any(reader => reader.name == name) }

@@ -19,3 +19,29 @@ pub fn find_covering(spans: [Span], part: Span) -> Size? {
   after = spans.partition_point(span => span.start <= part.start)
   if after > 0 and spans[after - 1].covers(part) { after - 1 } else { none }
 }
+
+// Puts spans in order, and joins those that overlap. Those that only touch stay apart.
+pub fn merged(spans: [Span]) -> List<Span> {
+  var joined = List<Span>()
+  for span in spans.sorted_by(it => it.start) {
+    if joined.last() is some(last) and span.start < last.end {
+      joined[joined.size - 1] = last.joined(span)
+    } else {
+      joined.push(span)
+    }
+  }
+
+  joined
+}
+
+// The text before the first gap, between each two, and after the last.
+pub fn text_around(text: Str, gaps: [Span]) -> List<Text> {
+  var stretches = List<Text>(), from = 0
+  for gap in gaps {
+    stretches.push(text[from..gap.start])
+    from = gap.end
+  }
+
+  stretches.push(text[from..])
+  stretches
+}

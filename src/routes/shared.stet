@@ -12,6 +12,6 @@ fn uncached(take response: Response) -> Response { response.header("cache-contro
 
 fn read_text(_: Anyone, request: Request, token: Str) -> Response {
   (lawyers, now) = (database.members(), Clock.now())
-  text = database.read(request, state => access.visit(state, lawyers, token, now).text())
+  text = database.read(request, state => access.visit(state, lawyers, token, now).view().text())
   uncached(http.text(200, text))
 }

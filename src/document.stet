@@ -39,6 +39,7 @@ pub data Document {
   version: Int = 1,  // Each correction adds one.
   readers: List<Reader> = [],
   passages: List<Passage> = [],
+  passages_made: Int = 0,
 }
 
 pub fn Document.has_reader(self, name: Str) -> Bool { @readers.any(reader => reader.name == name) }
@@ -59,4 +60,8 @@ pub fn Document.add_reader(edit self, take reader: Reader) {
 pub fn Document.set_link(edit self, name: Str, take link: Link?) {
   edit reader = @readers.first_where(it => it.name == name) else fail error.not_found()
   reader.link = link
+}
+
+pub fn Document.passage_index(self, number: Int) -> Size {
+  error.found(@passages.find_where(it => it.number == number))
 }

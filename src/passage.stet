@@ -2,6 +2,7 @@
 import json { Json }
 import ./document { Title }
 import ./spans { Span }
+import ./words { Words }
 
 // What readers are told is missing. It's a fixed list, so a notice can't repeat withheld words.
 pub table Kind | spoken: Str {
@@ -22,8 +23,10 @@ pub data Passage {
   number: Int,
   name: Title,  // Only the lawyer hears this.
   kind: Kind? = none,
-  open_to: List<Text> = [],  // It's withheld from all other readers, including those added later.
+  open_to: List<Text> = [],   // It's withheld from all other readers, including those added later.
+  wordings: List<Text> = [],  // Each way it has been worded, whose repeats are looked for.
   places: List<Place> = [],
+  cleared: List<Span> = [],  // What the lawyer has said isn't this passage.
   places_made: Int = 0,
 }
 
@@ -32,4 +35,13 @@ pub fn Passage.is_withheld_from(self, reader: Str) -> Bool { not @open_to.has(re
 pub fn Passage.add_place(edit self, span: Span) {
   @places_made += 1
   @places.push(Place { number: @places_made, span })
+}
+
+pub fn Passage.knows(self, wording: Str) -> Bool {
+  keys = Words(wording).keys
+  @wordings.any(known => Words(known).keys == keys)
+}
+
+pub fn Passage.learn(edit self, wording: Str) {
+  if not @knows(wording) { @wordings.push(wording) }
 }

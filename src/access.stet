@@ -52,7 +52,20 @@ pub fn Lawyer.change(
 ) {
   var document = @document(state, id)
   make_edit(edit document)
+  document.revision += 1
   state.documents.put(@key(id), Private(@id(), document))
+}
+
+// Saves a document that was read and edited before this change began.
+pub fn Lawyer.save(self, edit state: State, edit tx: Tx, id: Str, revised: Document) {
+  if @document(state, id).revision != revised.revision { fail overtaken(edit tx) }
+  @change(edit state, id, document => document = revised)
+}
+
+// Rolling back lets the same request try another write.
+fn overtaken(edit tx: Tx) -> error.Error {
+  tx.rollback()
+  error.conflict("The document kept changing. Send this again.", code: "overtaken")
 }
 
 // Only this is stored, so the data folder holds no working link.

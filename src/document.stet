@@ -36,7 +36,8 @@ pub data Reader { name: Name, role: Role, link: Link? = none }
 pub data Document {
   title: Title,
   text: Text,
-  version: Int = 1,  // Each correction adds one.
+  version: Int = 1,   // Each correction adds one.
+  revision: Int = 0,  // Each change of any kind adds one.
   readers: List<Reader> = [],
   passages: List<Passage> = [],
   passages_made: Int = 0,
@@ -64,4 +65,8 @@ pub fn Document.set_link(edit self, name: Str, take link: Link?) {
 
 pub fn Document.passage_index(self, number: Int) -> Size {
   error.found(@passages.find_where(it => it.number == number))
+}
+
+pub fn Document.kept_from(self, passage: Passage) -> List<Text> {
+  @readers.filter(reader => passage.is_withheld_from(reader.name)).map(reader => reader.name)
 }

@@ -1,5 +1,6 @@
 // These tests run the real server on a simulated network, disk and clock.
 import json
+import tasks
 import server/access_test { Customer }
 import server/request_search
 import server/scenarios { Reply, TestClient, anonymous, as_user, day, wait }
@@ -134,6 +135,71 @@ test "readers have distinct names, and are listed without their links" {
   })
 }
 
+// Withholds a name from everyone.
+fn mark_name(lawyer: TestClient, path: Str, quote: Str) -> Reply {
+  at = json.object().put("quote", quote)
+  lawyer.post(
+    "{path}/passages",
+    json.object().put("name", "Witness").put("kind", "name").object("at", at).finish(),
+  )
+}
+
+test "a lawyer marks a passage, changes who may read it, and lifts it" {
+  with_server(() => {
+    ann = sign_up("ann")
+    path = add_document(ann, "May left.\n\nWe may call.")
+    (sam, kit) = (invite(ann, path, "Sam"), invite(ann, path, "Kit"))
+    expect mark_name(ann, path, "June").status() == 422
+    marked = mark_name(ann, path, "May")
+    expect marked.status() == 201 and marked.json_at("withheld_from") == `["Sam","Kit"]`
+    expect marked.json_at("places.1") == `{"number":2,"paragraph":2,"text":"may"}`
+
+    expect ann.delete("{path}/passages/1/places/2").status() == 200
+    expect ann.put("{path}/passages/1/withheld-from", `{"readers":["Sam"]}`).status() == 200
+    expect anonymous().get(sam).body == "[Gap 1: a name is withheld.] left.\n\nWe may call."
+    expect anonymous().get(kit).body == "May left.\n\nWe may call."
+    expect ann.get("{path}/readers/Sam/preview").body == anonymous().get(sam).body
+
+    expect ann.delete("{path}/passages/1").status() == 204
+    expect anonymous().get(sam).body == anonymous().get(kit).body
+  })
+}
+
+test "passages that are marked while a link is withdrawn are all kept, and the link stays dead" {
+  with_server(() => {
+    ann = sign_up("ann")
+    names = ["Maria", "Chen", "Abdul"]
+    path = add_document(ann, names.join(" met "))
+    link = invite(ann, path, "Sam")
+    statuses = simulate(only: [], () => tasks.map_index(4, i => {
+      if i < 3 {
+        mark_name(ann, path, names[i]).status()
+      } else {
+        ann.delete("{path}/readers/Sam/link").status()
+      }
+    }))
+
+    expect statuses == [201, 201, 201, 204]
+    expect ann.get("{path}/passages").int_at("passages.size") == 3
+    expect anonymous().get(link).status() == 404
+  })
+}
+
+// This runs many times, with a crash, a power loss, a full disk or a failed sync at each write.
+test "whatever fails, an acknowledged restriction is kept, and a retry doesn't mark it twice" {
+  with_server(() => {
+    ann = sign_up("ann")
+    path = add_document(ann, "I saw Maria leave.")
+    link = invite(ann, path, "Sam")
+    retrying = ann.with_header("idempotency-key", "k")
+    reply = simulate(() => mark_name(retrying, path, "Maria"))
+    if reply.end is :status(201) { expect not anonymous().get(link).contains("Maria") }
+
+    expect mark_name(retrying, path, "Maria").status() == 201
+    expect ann.get("{path}/passages").int_at("passages.size") == 1
+  })
+}
+
 test "an old session needs the password to delete the account" {
   with_server(() => {
     ann = sign_up("ann")
@@ -148,6 +214,8 @@ fn set_up_customer(name: Str) -> Customer {
   (owner, spare) = (sign_up(name), log_in(name))
   path = add_document(owner, "{name} saw Maria Lopez leave.")
   link = invite(owner, path, "Sam")
+  expect mark_name(owner, path, "Maria Lopez").status() == 201
+  expect owner.put("{path}/passages/1/withheld-from", `{"readers":["Sam"]}`).status() == 200
   expect owner.get(link).status() == 200
   Customer { people: [owner], leavers: [(spare, spare.new_request("POST", "/logout", ""))] }
 }

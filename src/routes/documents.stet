@@ -8,12 +8,10 @@ import /src/access
 import /src/document { Document, Title, Transcription }
 import /src/paragraphs { Paragraphs }
 import /src/state { database }
-
-// JSON may spell a character with several bytes, so this is well over the limit on a text.
-pub const whole_text = http.Options { max_body: 8_000_000 }
+import ./revising
 
 pub fn add_routes(edit router: http.Router<Text>) {
-  router.with(whole_text, group => group.write("POST /documents", create))
+  router.with(revising.whole_text, group => group.write("POST /documents", create))
   router.read("GET /documents", list)
   router.read("GET /documents/:id", show)
   router.read("GET /documents/:id/paragraphs/:number", show_paragraph)

@@ -7,12 +7,14 @@ import server/verbs { Verbs }
 import /src/access
 import /src/document { Link, Name, Reader, Role }
 import /src/state { database }
+import /src/view
 
 pub fn add_routes(edit router: http.Router<Text>) {
   router.read("GET /documents/:id/readers", list)
   router.write("POST /documents/:id/readers", add)
   router.write("PUT /documents/:id/readers/:name/link", issue_link)
   router.write("DELETE /documents/:id/readers/:name/link", withdraw_link)
+  router.read("GET /documents/:id/readers/:name/preview", preview)
 }
 
 data Summary is Json { name: Text, role: Role, link_expires_at: Moment? }
@@ -68,4 +70,15 @@ fn withdraw_link(caller: SignedIn<Text>, request: Request, id: Str, name: Str) -
     access.lawyer_changing(tx).change(edit state, id, document => document.set_link(name, none))
     http.empty(204)
   })
+}
+
+// Lets her listen to just what a reader would get, before she sends them a link.
+fn preview(caller: SignedIn<Text>, request: Request, id: Str, name: Str) -> Response {
+  text = database.read(request, state => {
+    document = access.lawyer_reading(caller).document(state, id)
+    if not document.has_reader(name) { fail error.not_found() }
+    view.view_for(document, name).text()
+  })
+
+  http.text(200, text)
 }

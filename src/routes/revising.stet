@@ -1,0 +1,48 @@
+// Saves a change that takes long to work out. Other writers wait for a change to the store, so the
+// work is done first, and is saved only if the document hasn't changed meanwhile.
+import error
+import json { Json }
+import server/http { Request, Response, SignedIn }
+import /src/access
+import /src/document { Document }
+import /src/state { database }
+
+// For routes that take or go through a whole text. JSON may spell a character with several bytes,
+// so the body's limit is well over the text's.
+pub const whole_text = http.Options { max_body: 8_000_000 }
+
+const max_attempts = 5
+
+// Runs `attempt` again while other changes overtake it.
+pub fn with_retries(attempt: fn() -> Response fails error.Error) -> Response {
+  for _ in 1..max_attempts {
+    return attempt() catch error.Error { code: "overtaken", .. } { continue }
+  }
+
+  attempt()
+}
+
+// Runs `work` on one of the caller's documents, and replies with its result.
+pub fn revise<R: Json + Copy + Owned>(
+  caller: SignedIn<Text>,
+  request: Request,
+  id: Str,
+  status: u16,
+  work: pure fn(edit Document) -> R fails error.Error,
+) -> Response {
+  with_retries(() => {
+    (revised, reply) = database.read(request, state => {
+      var document = access.lawyer_reading(caller).document(state, id)
+      reply = work(edit document)
+      (document, reply)
+    }) catch refusal {
+      // If this repeats a request that was saved, the store sends the first response instead.
+      return database.write(request, caller, (_, _) => fail refusal)
+    }
+
+    database.write(request, caller, (state, tx) => {
+      access.lawyer_changing(tx).save(edit state, edit tx, id, revised)
+      http.json_of(status, reply)
+    })
+  })
+}

@@ -200,6 +200,21 @@ test "whatever fails, an acknowledged restriction is kept, and a retry doesn't m
   })
 }
 
+test "a search for a withheld word is answered as one for a word that isn't there" {
+  with_server(() => {
+    ann = sign_up("ann")
+    path = add_document(ann, "I saw Maria leave.")
+    link = invite(ann, path, "Lee", "client")
+    _ = mark_name(ann, path, "Maria")
+    expect anonymous().get("{link}/search?q=leave").int_at("count") == 1
+    expect anonymous().get("{link}/search?q=Maria").body
+      == anonymous().get("{link}/search?q=Julia").body
+
+    wait(day)
+    expect anonymous().get("{link}/search?q=leave").status() == 404
+  })
+}
+
 test "an old session needs the password to delete the account" {
   with_server(() => {
     ann = sign_up("ann")
@@ -216,7 +231,9 @@ fn set_up_customer(name: Str) -> Customer {
   link = invite(owner, path, "Sam")
   expect mark_name(owner, path, "Maria Lopez").status() == 201
   expect owner.put("{path}/passages/1/withheld-from", `{"readers":["Sam"]}`).status() == 200
-  expect owner.get(link).status() == 200
+  long = `{"name":"Sighting","at":{"quote":"Maria","through":"leave","paragraph":1}}`
+  expect owner.post("{path}/passages", long).status() == 201
+  expect owner.get("{link}/search?q=saw").int_at("count") == 1
   Customer { people: [owner], leavers: [(spare, spare.new_request("POST", "/logout", ""))] }
 }
 

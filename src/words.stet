@@ -95,3 +95,6 @@ pub fn Words.find(self, phrase: Words) -> List<Run> {
 
   found
 }
+
+// For quoting a part of a text inside a sentence.
+pub fn on_one_line(text: Str) -> Text { unicode.words(text).join(" ") }

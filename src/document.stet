@@ -1,7 +1,9 @@
 // A case document, and the limits on its parts.
 import error
 import json { Json }
-import ./passage { Passage }
+import ./paragraphs { Paragraphs }
+import ./passage { Doubt, Passage, Reason }
+import ./spans { Span }
 
 pub const max_text_bytes = 1_000_000
 const max_readers = 100
@@ -41,6 +43,7 @@ pub data Document {
   readers: List<Reader> = [],
   passages: List<Passage> = [],
   passages_made: Int = 0,
+  doubts_made: Int = 0,
 }
 
 pub fn Document.has_reader(self, name: Str) -> Bool { @readers.any(reader => reader.name == name) }
@@ -69,4 +72,21 @@ pub fn Document.passage_index(self, number: Int) -> Size {
 
 pub fn Document.kept_from(self, passage: Passage) -> List<Text> {
   @readers.filter(reader => passage.is_withheld_from(reader.name)).map(reader => reader.name)
+}
+
+// Closes the paragraphs around `words`, which may be the passage at `index`.
+pub fn Document.raise_doubt(
+  edit self,
+  index: Size,
+  reason: Reason,
+  words: Span,
+  paragraphs: Paragraphs,
+) {
+  @doubts_made += 1
+  @passages[index].doubts.push(Doubt {
+    number: @doubts_made,
+    reason,
+    words,
+    closed: paragraphs.around(words),
+  })
 }

@@ -29,3 +29,9 @@ pub fn case_withholding(text: Str, quote: Str) -> Document {
 pub fn seen_by(case: Document, reader: Str) -> Text {
   view.view_for(case, reader).stretches.join("#")
 }
+
+pub fn doubts_of(case: Document) -> List<Text> {
+  case.passages.flat_map(
+    it => it.doubts.map(doubt => "{doubt.reason.name}: {doubt.words.of(case.text)}")
+  )
+}

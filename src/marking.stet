@@ -88,8 +88,8 @@ pub fn mark(edit document: Document, new: NewPassage) -> Int {
   var marked = Passage { number: document.passages_made, name: new.name, kind: new.kind, open_to }
   marked.add_place(span)
   marked.learn(if new.at.through is none { new.at.quote } else { span.of(document.text) })
-  repeats.restrict(edit marked, transcript)
   document.passages.push(marked)
+  repeats.restrict(edit document, document.passages.size - 1, transcript)
   document.passages_made
 }
 

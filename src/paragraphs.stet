@@ -32,6 +32,15 @@ pub fn Paragraphs.number_at(self, position: Size) -> Int {
   max(@spans.partition_point(span => span.start <= position), 1)
 }
 
+// The whole of each paragraph that the span reaches. The text mustn't be blank.
+pub fn Paragraphs.around(self, span: Span) -> Span {
+  claim result.covers(span)
+
+  first = @spans[@number_at(span.start) - 1]
+  last = @spans[@number_at(max(span.end - 1, span.start)) - 1]
+  span.joined(first).joined(last)
+}
+
 fn texts(text: Str) -> List<Str> { Paragraphs(text).spans.map(span => span.of(text)) }
 
 expect texts("\n One\ntwo. \r\n \r\nThree\n\n\n") == ["One\ntwo.", "Three"]

@@ -19,6 +19,12 @@ pub Kind is Json
 
 pub data Place { number: Int, span: Span }
 
+pub type Reason = near_repeat | partial_repeat
+
+// Words that may be the passage. `closed` is the paragraphs around them, which are hidden as the
+// passage is until the lawyer decides.
+pub data Doubt { number: Int, reason: Reason, words: Span, closed: Span }
+
 pub data Passage {
   number: Int,
   name: Title,  // Only the lawyer hears this.
@@ -26,6 +32,7 @@ pub data Passage {
   open_to: List<Text> = [],   // It's withheld from all other readers, including those added later.
   wordings: List<Text> = [],  // Each way it has been worded, whose repeats are looked for.
   places: List<Place> = [],
+  doubts: List<Doubt> = [],
   cleared: List<Span> = [],  // What the lawyer has said isn't this passage.
   places_made: Int = 0,
 }

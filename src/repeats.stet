@@ -1,20 +1,134 @@
-// Looks through a text for repeats of a passage's wording.
-import ./passage { Passage }
+// Looks through a text for repeats of a passage's wording. One that is word for word is withheld.
+// One that is only like it, or is only a part of it, is a doubt for the lawyer.
+import unicode
+import ./document { Document }
+import ./passage { Kind, Passage }
 import ./spans { Span }
+import ./spelling { max_pattern_size }
 import ./transcript { Transcript }
+import ./words { Run }
 
-// Withholds each word-for-word repeat that the passage doesn't cover yet.
-pub fn restrict(edit passage: Passage, transcript: Transcript) {
-  settled = spans.merged(passage.places.map(place => place.span) + passage.cleared)
-  var repeats = List<Span>()
-  for text in passage.wordings {
-    wording = Transcript(text)
+// This many words in a row from a longer passage count as a part of it.
+const phrase_words = 6
+
+// Words in a name that don't identify anyone.
+const common_words: List<Text> = ["the", "and", "for", "mrs", "miss", "sir", "ltd", "inc", "llc"]
+
+// The whole wording if it fits in one pattern, and otherwise its opening and its closing words.
+fn patterns(wording: Transcript) -> List<Run> {
+  count = wording.words.count()
+  var opening = Run { start: 0, end: 0 }, closing = Run { start: count, end: count }
+  while opening.end < count and fits(wording, Run { ..opening, end: opening.end + 1 }) {
+    opening.end += 1
+  }
+
+  while closing.start > 0 and fits(wording, Run { ..closing, start: closing.start - 1 }) {
+    closing.start -= 1
+  }
+
+  var runs: List<Run> = [opening]
+  runs.push_unique(closing)
+  runs.filter(run => run.size() > 0)
+}
+
+fn fits(wording: Transcript, run: Run) -> Bool { wording.letters.of(run).size <= max_pattern_size }
+
+fn near_repeats(transcript: Transcript, wording: Transcript) -> List<Run> {
+  patterns(wording).flat_map(run => transcript.letters.find_near(wording.letters.of(run)))
+}
+
+fn shared_phrases(transcript: Transcript, wording: Transcript) -> List<Run> {
+  var found = List<Run>(), phrases = Set<Text>()
+  if wording.words.count() <= phrase_words { return found }
+
+  for end in phrase_words..=wording.words.count() {
+    phrases.add(wording.words.keys_of(Run { start: end - phrase_words, end }))
+  }
+
+  for end in phrase_words..=transcript.words.count() {
+    run = Run { start: end - phrase_words, end }
+    if phrases.has(transcript.words.keys_of(run)) { found.push(run) }
+  }
+
+  found
+}
+
+fn is_lower_case(transcript: Transcript, index: Size) -> Bool {
+  var word = transcript.words.spans[index].of(transcript.text)
+  word.next_char() is some(first) and unicode.is_lower(first)
+}
+
+fn is_name(wording: Transcript, kind: Kind?) -> Bool {
+  if not (2 <= wording.words.count() <= phrase_words) { return false }
+  if kind is some(given) { return given is :name }
+  wording.words.spans.all(span => unicode.is_upper(span.of(wording.text).char_list()[0]))
+}
+
+// Finds "Ms Lopez" for Maria Lopez, but not "a brown coat" for Tom Brown.
+fn name_parts(transcript: Transcript, name: Transcript) -> List<Run> {
+  var found = List<Run>()
+  for index in 0..name.words.count() {
+    letters = name.letters.of(Run { start: index, end: index + 1 })
+    if not (3 <= letters.size <= max_pattern_size) or common_words.has(name.words.key(index)) {
+      continue
+    }
+
+    for run in transcript.letters.find_near(letters) {
+      if is_lower_case(name, index) or not is_lower_case(transcript, run.start) { found.push(run) }
+    }
+  }
+
+  found
+}
+
+fn partial_repeats(transcript: Transcript, wording: Transcript, kind: Kind?) -> List<Run> {
+  if is_name(wording, kind) {
+    name_parts(transcript, wording)
+  } else {
+    shared_phrases(transcript, wording)
+  }
+}
+
+// The text that is withheld as this passage, or that the lawyer has said isn't it.
+fn settled(passage: Passage) -> List<Span> {
+  passage.places.map(place => place.span) + passage.cleared
+}
+
+fn new_exact(passage: Passage, transcript: Transcript, wordings: [Transcript]) -> List<Span> {
+  known = spans.merged(settled(passage))
+  var found = List<Span>()
+  for wording in wordings {
     for run in transcript.words.find(wording.words) {
-      if spans.find_covering(settled, transcript.words.span_of(run)) is none {
-        repeats.push(transcript.span_like(run, wording))
+      if spans.find_covering(known, transcript.words.span_of(run)) is none {
+        found.push(transcript.span_like(run, wording))
       }
     }
   }
 
-  for span in spans.merged(repeats) { passage.add_place(span) }
+  spans.merged(found)
+}
+
+fn new_suspects(passage: Passage, transcript: Transcript, runs: [Run]) -> List<Span> {
+  known = spans.merged(settled(passage) + passage.doubts.map(doubt => doubt.words))
+  found = runs.map(run => transcript.words.span_of(run))
+  spans.merged(found.filter(span => spans.find_covering(known, span) is none))
+}
+
+// Deals with each repeat of the passage at `index` that hasn't been dealt with yet.
+pub fn restrict(edit document: Document, index: Size, transcript: Transcript) {
+  wordings = document.passages[index].wordings.map(text => Transcript(text))
+  kind = document.passages[index].kind
+  for span in new_exact(document.passages[index], transcript, wordings) {
+    document.passages[index].add_place(span)
+  }
+
+  near = wordings.flat_map(wording => near_repeats(transcript, wording))
+  for span in new_suspects(document.passages[index], transcript, near) {
+    document.raise_doubt(index, :near_repeat, span, transcript.paragraphs)
+  }
+
+  partial = wordings.flat_map(wording => partial_repeats(transcript, wording, kind))
+  for span in new_suspects(document.passages[index], transcript, partial) {
+    document.raise_doubt(index, :partial_repeat, span, transcript.paragraphs)
+  }
 }

@@ -2,16 +2,19 @@
 import unicode
 import ./paragraphs { Paragraphs }
 import ./spans { Span }
+import ./spelling { Letters }
 import ./words { Run, Words }
 
 pub type Transcript {
   pub readonly text: Text,
   pub readonly words: Words,
+  pub readonly letters: Letters,
   pub readonly paragraphs: Paragraphs,
 }
 
 pub fn Transcript.new(text: Str) -> Transcript {
-  Transcript { text, words: Words(text), paragraphs: Paragraphs(text) }
+  found = Words(text)
+  Transcript { text, letters: Letters(found), words: found, paragraphs: Paragraphs(text) }
 }
 
 // The spaces and punctuation before the word at `index`, which may be one past the last word.

@@ -75,6 +75,8 @@ pub fn Words.count(self) -> Size { @spans.size }
 
 pub fn Words.key(self, index: Size) -> Str { @keys[@spaces[index] + 1..@spaces[index + 1]] }
 
+pub fn Words.keys_of(self, run: Run) -> Str { @keys[@spaces[run.start]..@spaces[run.end]] }
+
 // From the first letter of the run to its last.
 pub fn Words.span_of(self, run: Run) -> Span {
   require run.start < run.end

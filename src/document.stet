@@ -90,3 +90,13 @@ pub fn Document.raise_doubt(
     closed: paragraphs.around(words),
   })
 }
+
+pub fn Document.doubt_count(self) -> Int { @passages.sum(it => it.doubts.size) }
+
+pub fn Document.check_version(self, version: Int) {
+  if version != @version { fail out_of_date() }
+}
+
+pub fn out_of_date() -> error.Error {
+  error.conflict("The text has changed since then. Fetch it again.", code: "out_of_date")
+}

@@ -13,6 +13,7 @@ import server/saved_state
 import ./access
 import ./routes/accounts
 import ./routes/documents
+import ./routes/doubts
 import ./routes/passages
 import ./routes/readers
 import ./routes/shared as shared_routes
@@ -28,6 +29,7 @@ claim never uses private_rows.read_as except [
 fn add_routes(edit router: http.Router<Text>) {
   accounts.add_routes(edit router)
   documents.add_routes(edit router)
+  doubts.add_routes(edit router)
   passages.add_routes(edit router)
   readers.add_routes(edit router)
   shared_routes.add_routes(edit router)

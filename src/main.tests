@@ -3,7 +3,7 @@ import json
 import tasks
 import server/access_test { Customer }
 import server/request_search
-import server/scenarios { Reply, TestClient, anonymous, as_user, day, wait }
+import server/scenarios { Reply, TestClient, anonymous, as_user, day, kill, start, wait }
 
 with scenarios
 
@@ -215,6 +215,24 @@ test "a search for a withheld word is answered as one for a word that isn't ther
   })
 }
 
+test "a doubtful paragraph stays closed, to reading and to search, until she reviews it" {
+  with_server(() => {
+    ann = sign_up("ann")
+    path = add_document(ann, "Maria left.\n\nMario cooked.")
+    link = invite(ann, path, "Sam")
+    expect mark_name(ann, path, "Maria").int_at("doubts") == 1
+    kill()
+    start([])
+    expect anonymous().get(link).body.ends_with("\n\n[Gap 2: one paragraph is closed for review.]")
+    expect anonymous().get("{link}/search?q=cooked").int_at("count") == 0
+    expect ann.get("{path}/doubts").body.contains(`Doubt 1, in paragraph 2, about Witness. "Mario"`)
+
+    reviewed = ann.post("{path}/reviews", `{"version":1,"doubts":[1],"decision":"release"}`)
+    expect reviewed.int_at("doubts") == 0
+    expect anonymous().get(link).body.ends_with("\n\nMario cooked.")
+  })
+}
+
 test "an old session needs the password to delete the account" {
   with_server(() => {
     ann = sign_up("ann")
@@ -227,10 +245,12 @@ test "an old session needs the password to delete the account" {
 // The next two tests find each route by themselves, and copy the requests that are sent here.
 fn set_up_customer(name: Str) -> Customer {
   (owner, spare) = (sign_up(name), log_in(name))
-  path = add_document(owner, "{name} saw Maria Lopez leave.")
+  path = add_document(owner, "{name} saw Maria Lopez leave.\n\nMs Lopez rang.\n\nMarta came.")
   link = invite(owner, path, "Sam")
   expect mark_name(owner, path, "Maria Lopez").status() == 201
   expect owner.put("{path}/passages/1/withheld-from", `{"readers":["Sam"]}`).status() == 200
+  review = `{"version":1,"doubts":[1],"decision":"withhold","at":{"quote":"Ms Lopez"}}`
+  expect owner.post("{path}/reviews", review).status() == 200
   long = `{"name":"Sighting","at":{"quote":"Maria","through":"leave","paragraph":1}}`
   expect owner.post("{path}/passages", long).status() == 201
   expect owner.get("{link}/search?q=saw").int_at("count") == 1

@@ -19,10 +19,10 @@ pub fn add_routes(edit router: http.Router<Text>) {
 }
 
 data NewDocument is Json { title: Title, text: Transcription }
-data Summary is Json { id: Text, title: Text, version: Int }
+data Summary is Json { id: Text, title: Text, version: Int, doubts: Int }
 
 fn summary(id: Str, document: Document) -> Summary {
-  Summary { id, title: document.title, version: document.version }
+  Summary { id, title: document.title, version: document.version, doubts: document.doubt_count() }
 }
 
 fn create(caller: SignedIn<Text>, request: Request, new: NewDocument) -> Response {

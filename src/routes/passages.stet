@@ -28,6 +28,7 @@ data Summary is Json {
   kind: Kind?,
   withheld_from: List<Text>,
   places: List<PlaceSummary>,
+  doubts: Int,
 }
 
 fn summary(document: Document, paragraphs: Paragraphs, passage: Passage) -> Summary {
@@ -43,6 +44,7 @@ fn summary(document: Document, paragraphs: Paragraphs, passage: Passage) -> Summ
     kind: passage.kind,
     withheld_from: document.kept_from(passage),
     places,
+    doubts: passage.doubts.size,
   }
 }
 

@@ -1,0 +1,65 @@
+import ./doubt_list
+import ./examples { case_withholding, doubts_of, seen_by }
+
+fn doubtful_case() -> Document {
+  case_withholding(
+    "Ms Lopez rang.\n\nI saw Maria Lopez.\n\nMarta Lopez is her aunt.",
+    "Maria Lopez",
+  )
+}
+
+test "the list is plain sentences, in the order of the text" {
+  expect doubt_list.read_out(doubtful_case()).lines() == [
+    "2 doubts to review in version 1.",
+    "",
+    `Doubt 2, in paragraph 1, about Secret. "Lopez" may repeat a part of it. Closed to Sam and Lee.`,
+    "",
+    `Doubt 1, in paragraph 3, about Secret. "Marta Lopez" is close to its wording. Closed to Sam and Lee.`,
+  ]
+}
+
+test "a decision opens its own paragraph, and no other" {
+  var case = doubtful_case()
+  decide(edit case, Review { version: 1, doubts: [1], decision: :release })
+  expect seen_by(case, "Sam") == "#\n\nI saw #.\n\nMarta Lopez is her aunt."
+
+  decide(edit case, Review { version: 1, doubts: [2], decision: :withhold })
+  expect seen_by(case, "Sam") == "Ms # rang.\n\nI saw #.\n\nMarta Lopez is her aunt."
+  expect doubt_list.read_out(case) == "No doubts to review in version 1.\n"
+}
+
+test "she can withhold other words than the doubt's" {
+  var case = doubtful_case()
+  decide(edit case, Review {
+    version: 1,
+    doubts: [2],
+    decision: :withhold,
+    at: Selection { quote: "Ms Lopez" },
+  })
+
+  expect seen_by(case, "Sam") == "# rang.\n\nI saw #.\n\n#"
+}
+
+test "a review of another version, or of an unknown doubt, is refused" {
+  var case = doubtful_case()
+  expect decide(edit case, Review {
+    version: 2,
+    doubts: [1],
+    decision: :release,
+  }) fails error.Error { status: 409, .. }
+
+  expect decide(edit case, Review {
+    version: 1,
+    doubts: [1, 3],
+    decision: :release,
+  }) fails error.Error { status: 422, .. }
+
+  expect doubts_of(case).size == 2
+}
+
+test "a long list says that there is more" {
+  list = doubt_list.read_out(case_withholding("Maria{" and Marta".repeat(201)}", "Maria"))
+  expect list.starts_with("201 doubts")
+    and list.count("Doubt ") == 200
+    and list.contains("The rest")
+}

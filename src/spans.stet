@@ -9,6 +9,13 @@ pub fn Span.of(self, text: Str) -> Str { text[@start..@end] }
 
 pub fn Span.covers(self, other: Span) -> Bool { @start <= other.start and other.end <= @end }
 
+// Where this span is once the text at `from`, which covers it, has moved to `to`.
+pub fn Span.moved(self, from: Span, to: Span) -> Span {
+  require from.covers(self) and from.size() == to.size()
+
+  Span { start: to.start + (@start - from.start), end: to.start + (@end - from.start) }
+}
+
 // The smallest span that covers both.
 pub fn Span.joined(self, other: Span) -> Span {
   Span { start: min(@start, other.start), end: max(@end, other.end) }

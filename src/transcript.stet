@@ -18,31 +18,54 @@ pub fn Transcript.new(text: Str) -> Transcript {
 }
 
 // The spaces and punctuation before the word at `index`, which may be one past the last word.
-pub fn Transcript.separator_before(self, index: Size) -> Str {
+fn Transcript.separator_before(self, index: Size) -> Str {
   start = if index > 0 { @words.spans[index - 1].end } else { 0 }
   end = if index < @words.count() { @words.spans[index].start } else { @text.size }
   @text[start..end]
 }
 
-// The span of a run that stands for `wording`. If that starts or ends with punctuation, as "$500"
-// and "HIV+" do, the span takes in the run's punctuation on that side.
-pub fn Transcript.span_like(self, run: Run, wording: Transcript) -> Span {
-  lead = wording.separator_before(0).trim_start()
+pub fn Transcript.has_paragraph_break_before(self, index: Size) -> Bool {
+  @separator_before(index).count("\n") >= 2
+}
+
+pub fn Transcript.has_sentence_break_before(self, index: Size) -> Bool {
+  @has_paragraph_break_before(index)
+    or @separator_before(index).bytes.any(c => c is '.' | '!' | '?')
+}
+
+// The punctuation that a span starts and ends with, as "$500" and "HIV+" do.
+pub data Edges { lead: Str, tail: Str }
+
+// The span has to have a word in it.
+pub fn Transcript.edges(self, span: Span) -> Edges {
+  bare = @words.span_of(@words.run_in(span))
+  Edges {
+    lead: @text[min(span.start, bare.start)..bare.start].trim_start(),
+    tail: @text[bare.end..max(span.end, bare.end)].trim_end(),
+  }
+}
+
+// The span of a run that stands for some wording. On a side where that had punctuation, the span
+// takes in the same, or else whatever touches the run there.
+pub fn Transcript.span_with(self, run: Run, edges: Edges) -> Span {
   before = @separator_before(run.start)
-  left = if lead.is_empty() or before.ends_with(lead) {
-    lead
+  lead = if before.ends_with(edges.lead) {
+    edges.lead
   } else {
     unicode.split_suffix_where(before, c => not c.is_space()).1
   }
 
-  tail = wording.separator_before(wording.words.count()).trim_end()
   after = @separator_before(run.end)
-  right = if tail.is_empty() or after.starts_with(tail) {
-    tail
+  tail = if after.starts_with(edges.tail) {
+    edges.tail
   } else {
     unicode.split_prefix_where(after, c => not c.is_space()).0
   }
 
   bare = @words.span_of(run)
-  Span { start: bare.start - left.size, end: bare.end + right.size }
+  Span { start: bare.start - lead.size, end: bare.end + tail.size }
+}
+
+pub fn Transcript.span_like(self, run: Run, wording: Transcript) -> Span {
+  @span_with(run, wording.edges(Span { start: 0, end: wording.text.size }))
 }

@@ -84,6 +84,12 @@ pub fn Words.span_of(self, run: Run) -> Span {
   Span { start: @spans[run.start].start, end: @spans[run.end - 1].end }
 }
 
+// The words that the span has any part of.
+pub fn Words.run_in(self, span: Span) -> Run {
+  start = @spans.partition_point(word => word.end <= span.start)
+  Run { start, end: max(start, @spans.partition_point(word => word.start < span.end)) }
+}
+
 // Where the phrase's words occur, in order and without overlapping.
 pub fn Words.find(self, phrase: Words) -> List<Run> {
   var found = List<Run>(), from = 0

@@ -118,8 +118,49 @@ pub fn Alignment.place(self, span: Span) -> Placement {
   :sure(@after.span_with(run, @before.edges(span)))
 }
 
-// Words that were added right before or after a sure span, in the same sentence, beyond any that
-// replace old ones. They may be a part of it that the scanner had missed.
+// Whether a sure span still has its old neighbor, or one word in its stead, on at least one side.
+// If not, its words may have been paired with a new copy of them, and the original rewritten.
+pub fn Alignment.has_context(self, span: Span) -> Bool {
+  if @in_kept_paragraph(span) is not none { return true }
+
+  run = @before.words.run_in(span)
+  (start, end) = (@targets[run.start].start, @targets[run.end - 1].end)
+  holds_left = if run.start == 0 {
+    start == 0
+  } else {
+    @is_followed(run.start - 1) and @targets[run.start - 1].end >= start
+  }
+
+  holds_right = if run.end == @targets.size {
+    end == @is_added.size
+  } else {
+    @is_followed(run.end) and @targets[run.end].start <= end
+  }
+
+  holds_left or holds_right
+}
+
+fn Alignment.is_followed(self, index: Size) -> Bool {
+  @paired_in(Run { start: index, end: index + 1 }) == 1 or @targets[index].size() == 1
+}
+
+// Where the span's words are now, in each of its paragraphs that is unchanged. Those aren't
+// additions, and may have moved away from the rest.
+pub fn Alignment.kept_parts(self, span: Span) -> List<Span> {
+  var found = List<Span>()
+  for index in @before.paragraphs.number_at(span.start) - 1
+      ..@before.paragraphs.number_at(span.end) {
+    paragraph = @before.paragraphs.spans[index]
+    (start, end) = (max(span.start, paragraph.start), min(span.end, paragraph.end))
+    if start < end and @in_kept_paragraph(Span { start, end }) is some(part) { found.push(part) }
+  }
+
+  found
+}
+
+// Words that were added right before or after a sure span, in the same sentence. They may be a part
+// of it that the scanner had missed. If the span is unchanged, words that replace others don't
+// count.
 pub fn Alignment.added_beside(self, old_span: Span, new_span: Span) -> List<Span> {
   (old_run, run) = (@before.words.run_in(old_span), @after.words.run_in(new_span))
   var start = run.start, end = run.end, found = List<Span>()
@@ -131,11 +172,13 @@ pub fn Alignment.added_beside(self, old_span: Span, new_span: Span) -> List<Span
     end += 1
   }
 
-  if start < run.start and not @were_dropped(old_run.start - (run.start - start), old_run.start) {
+  is_same = @before.words.keys_of(old_run) == @after.words.keys_of(run)
+  if start < run.start
+      and not (is_same and @were_dropped(old_run.start - (run.start - start), old_run.start)) {
     found.push(@after.words.span_of(Run { start, end: run.start }))
   }
 
-  if end > run.end and not @were_dropped(old_run.end, old_run.end + (end - run.end)) {
+  if end > run.end and not (is_same and @were_dropped(old_run.end, old_run.end + (end - run.end))) {
     found.push(@after.words.span_of(Run { start: run.end, end }))
   }
 

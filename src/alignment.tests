@@ -47,6 +47,7 @@ test "a span that has gone is at a point in its own paragraph" {
 test "words that are added in the same sentence are beside a span, unless they replace others" {
   expect beside("I saw Maria go", "Maria", "I saw Ana Maria de Silva go") == ["Ana", "de Silva"]
   expect beside("I met Maria.", "Maria", "I visited Maria. She left.").is_empty()
+  expect beside("I met Marla.", "Marla", "I visited Maria.") == ["visited"]
   expect beside("Maria", "Maria", "Title\n\nMaria").is_empty()
 }
 

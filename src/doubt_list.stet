@@ -31,10 +31,17 @@ fn where_is(closed: Span, paragraphs: Paragraphs) -> Text {
 }
 
 fn explanation(doubt: Doubt, text: Str) -> Text {
+  if doubt.words.size() == 0 {
+    return "The words that were in question have gone from here."
+  }
+
   quote = quoted(doubt.words.of(text))
   match doubt.reason {
     :near_repeat => "{quote} is close to its wording."
     :partial_repeat => "{quote} may repeat a part of it."
+    :lost => "It couldn't be placed. {quote} is where it was."
+    :beside => "{quote} was added next to it."
+    :stray => "It couldn't be placed, and {quote} is new, so it may have moved there."
   }
 }
 

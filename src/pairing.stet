@@ -21,18 +21,16 @@ fn Pair.without(self, old_count: Size, new_count: Size) -> Pair? {
   }
 }
 
-// The number of letters that were changed, if it's few enough for a respelling. That's half of a
-// single word's letters, but a quarter of several words', so that a neighbor isn't swallowed.
+// The number of letters that were changed, if it's few enough for a respelling, which is half of a
+// word's. Words that are split or joined have to keep their letters, or a short word that was
+// dropped could pass as joined to its neighbor.
 fn edits_if_respelled(before: Transcript, after: Transcript, pair: Pair) -> Int? {
   (a, b) = (before.letters.of(pair.before), after.letters.of(pair.after))
   if a == b { return 0 }
-
-  is_single = pair.before.size() == 1 and pair.after.size() == 1
-  allowance = max(a.size, b.size) / if is_single { 2 } else { 4 }
-  if a.size > max_pattern_size or (a.size - b.size).abs() > allowance { return none }
+  if pair.before.size() > 1 or pair.after.size() > 1 or a.size > max_pattern_size { return none }
 
   edits = spelling.distance(a, b)
-  if edits <= allowance { edits } else { none }
+  if edits <= max(a.size, b.size) / 2 { edits } else { none }
 }
 
 // The closest respelling that starts at the front of both sides of `rest`.
@@ -90,7 +88,7 @@ fn nothing_at(old_index: Size, new_index: Size) -> Pair {
   }
 }
 
-pub fn pairs(before: Transcript, after: Transcript) -> List<Pair> {
+fn pairs_in_order(before: Transcript, after: Transcript) -> List<Pair> {
   var found = List<Pair>(), changed = nothing_at(0, 0)
   for change in diff.items(keys(before), keys(after)) {
     match change {
@@ -110,4 +108,26 @@ pub fn pairs(before: Transcript, after: Transcript) -> List<Pair> {
 
   add_respellings(edit found, before, after, changed)
   found
+}
+
+fn unpaired_keys(after: Transcript, found: [Pair]) -> Set<Text> {
+  var unpaired = Set<Text>(), reached = 0
+  for pair in found {
+    for index in reached..pair.after.start { unpaired.add(after.words.key(index)) }
+    reached = pair.after.end
+  }
+
+  for index in reached..after.words.count() { unpaired.add(after.words.key(index)) }
+
+  unpaired
+}
+
+// A word isn't taken as respelled if it's new somewhere else, since it may have moved there.
+pub fn pairs(before: Transcript, after: Transcript) -> List<Pair> {
+  found = pairs_in_order(before, after)
+  new_words = unpaired_keys(after, found)
+  found.filter(pair => {
+    before.letters.of(pair.before) == after.letters.of(pair.after)
+      or not before.words.keys_of(pair.before).words().any(key => new_words.has(key))
+  })
 }

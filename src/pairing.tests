@@ -12,8 +12,11 @@ test "words that were respelled, split or joined are paired" {
 
 test "words that were added, dropped or replaced aren't" {
   expect paired("He qq mct Marla", "He visited young Maria") == ["He>He", "Marla>Maria"]
+  expect paired("Ida Johnson", "aJohnson") == ["Johnson>aJohnson"]
   expect paired("", "Maria").is_empty() and paired("Maria", "...").is_empty()
 }
+
+expect paired("Maria saw it", "Marta saw it, Maria") == ["saw>saw", "it>it"]
 
 test "pairs keep the order of both texts, and use no word twice" (a: Text, b: Text, c: Text) {
   found = pairs(Transcript("{a} {b}{c}"), Transcript("{c}{a} {b}"))

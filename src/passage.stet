@@ -19,7 +19,14 @@ pub Kind is Json
 
 pub data Place { number: Int, span: Span }
 
-pub type Reason = near_repeat | partial_repeat
+// Why some words may be the passage. Only a repeat's words are known to be all that is in doubt.
+pub table Reason | is_repeat: Bool {
+  near_repeat    | true
+  partial_repeat | true
+  lost           | false  // They are where the passage was.
+  beside         | false  // They were added next to it.
+  stray          | false  // They were added somewhere else when it was lost.
+}
 
 // Words that may be the passage. `closed` is the paragraphs around them, which are hidden as the
 // passage is until the lawyer decides.

@@ -30,8 +30,9 @@ fn withhold(edit passage: Passage, chosen: [Span], text: Str) {
   }
 }
 
+// A lost passage's words may run to pages, so releasing them doesn't clear a repeat among them.
 fn release(edit passage: Passage, decided: [Doubt]) {
-  passage.cleared.append(decided.map(doubt => doubt.words))
+  passage.cleared.append(decided.filter(doubt => doubt.reason.is_repeat).map(doubt => doubt.words))
 }
 
 pub fn decide(edit document: Document, review: Review) {

@@ -1,6 +1,5 @@
 import ./doubt_list
 import ./examples { case_withholding, doubts_of, seen_by }
-import ./marking
 import ./review { Review }
 
 fn corrected(old_text: Str, quote: Str, new_text: Str) -> Document {

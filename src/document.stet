@@ -12,7 +12,7 @@ const max_readers = 100
 pub type Title = Text where it.size <= 300 and not it.is_blank() and not it.has_controls()
 
 // The text of a whole document, as it's sent.
-pub type Transcription = Text where it.size <= max_text_bytes and not it.is_blank()
+pub type Transcription = Text where it.size <= max_text_bytes and paragraphs.has_any(it)
 
 // A reader's name, which is also part of a path.
 pub type Name = Text

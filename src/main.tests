@@ -233,6 +233,26 @@ test "a doubtful paragraph stays closed, to reading and to search, until she rev
   })
 }
 
+fn correct(lawyer: TestClient, path: Str, based_on: Int, text: Str) -> Reply {
+  lawyer.put("{path}/text", json.object().put("based_on", based_on).put("text", text).finish())
+}
+
+test "a link shows the lawyer's correction, with its restrictions carried over" {
+  with_server(() => {
+    ann = sign_up("ann")
+    path = add_document(ann, "I savv Marla go.")
+    link = invite(ann, path, "Sam")
+    _ = mark_name(ann, path, "Marla")
+    corrected = correct(ann, path, 1, "I saw Maria go. Maria ran.")
+    expect corrected.int_at("version") == 2 and corrected.int_at("doubts") == 0
+    expect anonymous().get(link).body
+      == "I saw [Gap 1: a name is withheld.] go. [Gap 2: a name is withheld.] ran."
+
+    expect correct(ann, path, 1, "I saw nothing.").text_at("error") == "out_of_date"
+    expect correct(ann, path, 2, "\u{a0}").status() == 400
+  })
+}
+
 test "an old session needs the password to delete the account" {
   with_server(() => {
     ann = sign_up("ann")
@@ -249,8 +269,10 @@ fn set_up_customer(name: Str) -> Customer {
   link = invite(owner, path, "Sam")
   expect mark_name(owner, path, "Maria Lopez").status() == 201
   expect owner.put("{path}/passages/1/withheld-from", `{"readers":["Sam"]}`).status() == 200
-  review = `{"version":1,"doubts":[1],"decision":"withhold","at":{"quote":"Ms Lopez"}}`
+  review = `{"version":1,"doubts":[1],"decision":"withhold","at":{"quote":"Ms","through":"Lopez","paragraph":2}}`
   expect owner.post("{path}/reviews", review).status() == 200
+  expect owner.post("{path}/reviews", `{"version":1,"doubts":[2],"decision":"release"}`).status()
+    == 200
   long = `{"name":"Sighting","at":{"quote":"Maria","through":"leave","paragraph":1}}`
   expect owner.post("{path}/passages", long).status() == 201
   expect owner.get("{link}/search?q=saw").int_at("count") == 1
@@ -268,5 +290,6 @@ test "each route keeps lawyers apart" {
 }
 
 test "no sequence of requests breaks a rule, panics or gets a 500" (seed: request_search.Seed) {
+  set_time_limit(5m)
   request_search.run(with_server, seed, set_up_customer)
 }

@@ -9,7 +9,7 @@ pub fn Paragraphs.new(text: Str) -> Paragraphs {
   for line in text.split('\n') {
     (indent, rest) = unicode.split_prefix_where(line, c => c.is_space())
     start = line_start + indent.size
-    span = Span { start, end: start + unicode.trim(rest).size }
+    span = Span { start, end: start + unicode.trim_where(rest, c => c.is_space()).size }
     line_start += line.size + 1
 
     if span.size() > 0 {
@@ -22,6 +22,8 @@ pub fn Paragraphs.new(text: Str) -> Paragraphs {
   Paragraphs { spans: found }
 }
 
+pub fn has_any(text: Str) -> Bool { not unicode.trim_where(text, c => c.is_space()).is_empty() }
+
 // Paragraphs are numbered from 1.
 pub fn Paragraphs.numbered(self, number: Int) -> Span? {
   if number >= 1 { @spans.get(number - 1) } else { none }
@@ -32,7 +34,7 @@ pub fn Paragraphs.number_at(self, position: Size) -> Int {
   max(@spans.partition_point(span => span.start <= position), 1)
 }
 
-// The whole of each paragraph that the span reaches. The text mustn't be blank.
+// The whole of each paragraph that the span reaches. The text has to have one.
 pub fn Paragraphs.around(self, span: Span) -> Span {
   claim result.covers(span)
 
@@ -47,3 +49,7 @@ expect texts("\n One\ntwo. \r\n \r\nThree\n\n\n") == ["One\ntwo.", "Three"]
 expect texts("a\n\u{a0}\u{c}\nb") == ["a", "b"]
 expect texts(" \n").is_empty()
 expect Paragraphs(" a\n\nb").number_at(0) == 1 and Paragraphs(" a\n\nb").number_at(4) == 2
+
+test "has_any says whether there is a paragraph" (text: Text) {
+  expect has_any(text) != texts(text).is_empty()
+}

@@ -5,13 +5,18 @@ import server/http { Created, Reply, Request, Response, SignedIn }
 import server/private_rows { Private }
 import server/verbs { Verbs }
 import /src/access
+import /src/correction
 import /src/document { Document, Title, Transcription }
 import /src/paragraphs { Paragraphs }
 import /src/state { database }
 import ./revising
 
 pub fn add_routes(edit router: http.Router<Text>) {
-  router.with(revising.whole_text, group => group.write("POST /documents", create))
+  router.with(revising.whole_text, group => {
+    group.write("POST /documents", create)
+    group.write("PUT /documents/:id/text", correct)
+  })
+
   router.read("GET /documents", list)
   router.read("GET /documents/:id", show)
   router.read("GET /documents/:id/paragraphs/:number", show_paragraph)
@@ -68,6 +73,16 @@ fn show_paragraph(caller: SignedIn<Text>, request: Request, id: Str, number: Int
   })
 
   http.text(200, paragraph)
+}
+
+data Corrected is Json { based_on: Int, text: Transcription }
+
+fn correct(caller: SignedIn<Text>, request: Request, id: Str, corrected: Corrected) -> Response {
+  revising.revise(caller, request, id, 200, document => {
+    document.check_version(corrected.based_on)
+    correction.correct(edit document, corrected.text)
+    summary(id, document)
+  })
 }
 
 fn delete(caller: SignedIn<Text>, request: Request, id: Str) -> Response {

@@ -9,6 +9,15 @@ import ./transcript { Transcript }
 // Each wording costs a search at every correction. Past this many, a new one is a doubt.
 const max_learned_wordings = 20
 
+// The assistant who made a correction, and where their gaps are in the old text and the new.
+pub data Assistant { name: Text, old_gaps: List<Span>, new_gaps: List<Span> }
+
+// What an assistant couldn't see needs no aligning, since it has only moved with its gap.
+fn Assistant.shift(self, hidden: Span) -> Span {
+  index = spans.find_covering(@old_gaps, hidden) else panic("a gap covers all that is hidden")
+  hidden.moved(@old_gaps[index], @new_gaps[index])
+}
+
 // What is left in doubt by carrying one passage.
 type Unsure {
   lost: List<Span> = [],    // What is now where a place was.
@@ -67,10 +76,33 @@ fn carry_place(edit passage: Passage, place: Place, alignment: Alignment, edit u
   unsure.beside.append(alignment.added_beside(place.span, span))
 }
 
-fn carry(edit passage: Passage, alignment: Alignment) -> Unsure {
+// `outsider` is the correction's author, if that's an assistant who mustn't see the passage.
+fn carry(edit passage: Passage, alignment: Alignment, outsider: read Assistant?) -> Unsure {
   var unsure = Unsure {}
   passage.cleared = passage.cleared.filter_map(span => carry_cleared(span, alignment))
-  for edit doubt in passage.doubts { carry_doubt(edit doubt, alignment, edit unsure) }
+
+  if outsider is some(author) {
+    for edit place in passage.places { place.span = author.shift(place.span) }
+    for edit doubt in passage.doubts {
+      if doubt.is_open_to(author.name) {
+        carry_doubt(edit doubt, alignment, edit unsure)
+      } else {
+        doubt.words = author.shift(doubt.words)
+        doubt.closed = author.shift(doubt.closed)
+      }
+    }
+
+    return unsure
+  }
+
+  for edit doubt in passage.doubts {
+    old_words = doubt.words
+    carry_doubt(edit doubt, alignment, edit unsure)
+
+    // A guess that someone else has rewritten may now say more than its author knew.
+    if not is_same_text(alignment, old_words, doubt.words) { doubt.typed_by = none }
+  }
+
   for place in replace(edit passage.places, []) {
     carry_place(edit passage, place, alignment, edit unsure)
   }
@@ -108,23 +140,35 @@ fn distinct(found: [Span]) -> List<Span> {
   joined
 }
 
-pub fn correct(edit document: Document, text: Str) {
+// With no `assistant`, the correction is the lawyer's own.
+pub fn correct(edit document: Document, text: Str, assistant: Assistant? = none) {
   alignment = Alignment(Transcript(document.text), Transcript(text))
   after = alignment.after
   document.text = text
   document.version += 1
+  document.corrected_by = assistant?.name
 
   for index in 0..document.passages.size {
-    unsure = carry(edit document.passages[index], alignment)
-    for span in distinct(unsure.lost) { document.raise_doubt(index, :lost, span, after.paragraphs) }
+    outsider: read Assistant? = if assistant is some(author)
+        and document.passages[index].is_withheld_from(author.name) {
+      author
+    } else {
+      none
+    }
+
+    unsure = carry(edit document.passages[index], alignment, outsider)
+    for span in distinct(unsure.lost) {
+      document.raise_doubt(index, :lost, span, after.paragraphs, outsider?.name)
+    }
+
     for span in distinct(unsure.beside) {
-      document.raise_doubt(index, :beside, span, after.paragraphs)
+      document.raise_doubt(index, :beside, span, after.paragraphs, outsider?.name)
     }
 
     for span in strays(document.passages[index], unsure.adrift, alignment) {
-      document.raise_doubt(index, :stray, span, after.paragraphs)
+      document.raise_doubt(index, :stray, span, after.paragraphs, outsider?.name)
     }
 
-    repeats.restrict(edit document, index, after)
+    repeats.restrict(edit document, index, after, outsider?.name)
   }
 }

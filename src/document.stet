@@ -38,8 +38,9 @@ pub data Reader { name: Name, role: Role, link: Link? = none }
 pub data Document {
   title: Title,
   text: Text,
-  version: Int = 1,   // Each correction adds one.
-  revision: Int = 0,  // Each change of any kind adds one.
+  version: Int = 1,            // Each correction adds one.
+  corrected_by: Text? = none,  // The assistant who sent this version, unless the lawyer did.
+  revision: Int = 0,           // Each change of any kind adds one.
   readers: List<Reader> = [],
   passages: List<Passage> = [],
   passages_made: Int = 0,
@@ -81,6 +82,7 @@ pub fn Document.raise_doubt(
   reason: Reason,
   words: Span,
   paragraphs: Paragraphs,
+  typed_by: Str?,
 ) {
   @doubts_made += 1
   @passages[index].doubts.push(Doubt {
@@ -88,6 +90,7 @@ pub fn Document.raise_doubt(
     reason,
     words,
     closed: paragraphs.around(words),
+    typed_by,
   })
 }
 

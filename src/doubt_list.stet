@@ -37,6 +37,7 @@ fn explanation(doubt: Doubt, text: Str) -> Text {
 
   quote = quoted(doubt.words.of(text))
   match doubt.reason {
+    :typed_repeat => "{quote} repeats it."
     :near_repeat => "{quote} is close to its wording."
     :partial_repeat => "{quote} may repeat a part of it."
     :lost => "It couldn't be placed. {quote} is where it was."
@@ -47,7 +48,9 @@ fn explanation(doubt: Doubt, text: Str) -> Text {
 
 fn entry(document: Document, paragraphs: Paragraphs, passage: Passage, doubt: Doubt) -> Text {
   heading = "Doubt {doubt.number}, in {where_is(doubt.closed, paragraphs)}, about {passage.name}."
-  "{heading} {explanation(doubt, document.text)} Closed to {in_words(document.kept_from(passage))}."
+  closed_to = document.kept_from(passage).filter(name => not doubt.is_open_to(name))
+  exception = if doubt.typed_by is some(name) { " Still open to {name}, who typed it." } else { "" }
+  "{heading} {explanation(doubt, document.text)} Closed to {in_words(closed_to)}.{exception}"
 }
 
 // The doubts come in the order of the text.

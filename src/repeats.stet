@@ -95,7 +95,9 @@ fn settled(passage: Passage) -> List<Span> {
 }
 
 fn new_exact(passage: Passage, transcript: Transcript, wordings: [Transcript]) -> List<Span> {
-  known = spans.merged(settled(passage))
+  // A guess stays a doubt, since a place would be hidden from its author too.
+  guesses = passage.doubts.filter(doubt => doubt.typed_by is not none).map(doubt => doubt.words)
+  known = spans.merged(settled(passage) + guesses)
   var found = List<Span>()
   for wording in wordings {
     for run in transcript.words.find(wording.words) {
@@ -114,21 +116,31 @@ fn new_suspects(passage: Passage, transcript: Transcript, runs: [Run]) -> List<S
   spans.merged(found.filter(span => spans.find_covering(known, span) is none))
 }
 
-// Deals with each repeat of the passage at `index` that hasn't been dealt with yet.
-pub fn restrict(edit document: Document, index: Size, transcript: Transcript) {
+// Deals with each repeat of the passage at `index` that hasn't been dealt with yet. `typed_by` is
+// the text's author, if that's an assistant who mustn't see the passage.
+pub fn restrict(
+  edit document: Document,
+  index: Size,
+  transcript: Transcript,
+  typed_by: Str? = none,
+) {
   wordings = document.passages[index].wordings.map(text => Transcript(text))
   kind = document.passages[index].kind
   for span in new_exact(document.passages[index], transcript, wordings) {
-    document.passages[index].add_place(span)
+    if typed_by is none {
+      document.passages[index].add_place(span)
+    } else {
+      document.raise_doubt(index, :typed_repeat, span, transcript.paragraphs, typed_by)
+    }
   }
 
   near = wordings.flat_map(wording => near_repeats(transcript, wording))
   for span in new_suspects(document.passages[index], transcript, near) {
-    document.raise_doubt(index, :near_repeat, span, transcript.paragraphs)
+    document.raise_doubt(index, :near_repeat, span, transcript.paragraphs, typed_by)
   }
 
   partial = wordings.flat_map(wording => partial_repeats(transcript, wording, kind))
   for span in new_suspects(document.passages[index], transcript, partial) {
-    document.raise_doubt(index, :partial_repeat, span, transcript.paragraphs)
+    document.raise_doubt(index, :partial_repeat, span, transcript.paragraphs, typed_by)
   }
 }

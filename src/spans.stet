@@ -52,3 +52,20 @@ pub fn text_around(text: Str, gaps: [Span]) -> List<Text> {
   stretches.push(text[from..])
   stretches
 }
+
+pub data Spliced { text: Text, gaps: List<Span> }
+
+// Puts new stretches around the text of each gap, and says where the gaps are then.
+pub fn splice(text: Str, gaps: [Span], stretches: [Text]) -> Spliced {
+  require stretches.size == gaps.size + 1
+
+  var joined = copy stretches[0], moved = List<Span>()
+  for i, gap in gaps {
+    start = joined.size
+    joined.add(gap.of(text))
+    moved.push(Span { start, end: joined.size })
+    joined.add(stretches[i + 1])
+  }
+
+  Spliced { text: joined, gaps: moved }
+}

@@ -18,7 +18,9 @@ fn hidden_from(passages: [Passage], reader: Str) -> List<Hidden> {
 
     cause: Cause = if passage.kind is some(kind) { :known(kind) } else { :unnamed }
     for place in passage.places { hidden.push(Hidden { span: place.span, cause }) }
-    for doubt in passage.doubts { hidden.push(Hidden { span: doubt.closed, cause: :doubt }) }
+    for doubt in passage.doubts {
+      if not doubt.is_open_to(reader) { hidden.push(Hidden { span: doubt.closed, cause: :doubt }) }
+    }
   }
 
   hidden

@@ -1,0 +1,136 @@
+import arrays
+import ./doubt_list
+import ./examples { case_withholding, doubts_of, seen_by, withhold }
+import ./marking { NewPassage, Selection }
+import ./review { Review }
+
+// Sends a draft with each # replaced by the notice that the assistant was shown there.
+fn retype(edit case: Document, assistant: Str, outline: Str) {
+  shown = view.view_for(case, assistant)
+  draft = View { ..shown, stretches: outline.split('#').map(stretch => "{stretch}") }.text()
+  submit(edit case, assistant, fingerprint(shown), draft)
+}
+
+test "what is hidden from an assistant comes through their correction unchanged" {
+  var case =
+    case_withholding("I savv MARÍA\n Lopez go.\n\nMs Lopez ralsed  it.\n\nTbe end.", "Maria Lopez")
+  retype(edit case, "Sam", "Then I saw # leave.\n\n#\n\nThe end.")
+  expect case.text == "Then I saw MARÍA\n Lopez leave.\n\nMs Lopez ralsed  it.\n\nThe end."
+  expect seen_by(case, "Lee") == "Then I saw # leave.\n\n#\n\nThe end."
+}
+
+test "a draft that drops, rewords, reorders, repeats or invents a notice is refused" {
+  var case = case_withholding("Maria met Maria.", "Maria")
+  shown = view.view_for(case, "Sam")
+  (one, two) = (shown.notices[0], shown.notices[1])
+  draft = each(
+    "{one} met.",
+    "{one} met [Gap 2: Julia.]",
+    "{two} met {one}",
+    "{one}{one}{two}",
+    "{one}{two}[Gap 3",
+  )
+  expect submit(edit case, "Sam", fingerprint(shown), draft) fails error.Error {
+    code: "gaps_changed",
+    ..,
+  }
+
+  expect case.text == "Maria met Maria."
+}
+
+test "words in the document that look like a notice are left alone" {
+  var case = case_withholding("It read [Gap 1: a word is withheld.] to Maria.", "Maria")
+  retype(edit case, "Sam", "It said [Gap 1: a word is withheld.] to #!")
+  expect case.text == "It said [Gap 1: a word is withheld.] to Maria!"
+}
+
+test "a draft is out of date only if what its assistant was shown has changed" {
+  var case = case_withholding("I savv Marla go.", "Marla")
+  shown = view.view_for(case, "Sam")
+  retype(edit case, "Kit", "I savv Maria go.")
+  submit(edit case, "Sam", fingerprint(shown), shown.text().replace("savv", "saw"))
+  expect case.text == "I saw Maria go."
+  expect submit(edit case, "Sam", fingerprint(shown), shown.text()) fails error.Error {
+    status: 409,
+    ..,
+  }
+}
+
+test "a passage that an assistant may see is carried for those who may not" {
+  var case = case_withholding("I saw Maria at 12 Elrn Rd today.", "Maria")
+  _ = marking.mark(edit case, NewPassage {
+    name: "Place",
+    at: Selection { quote: "Maria at 12 Elrn Rd" },
+    withheld_from: ["Kit"],
+  })
+
+  retype(edit case, "Sam", "Yes, I saw # at 12 Elm Rd today.")
+  expect seen_by(case, "Kit") == "Yes, I saw # today."
+}
+
+test "a right guess stays open to its author alone, until the lawyer decides" {
+  var case = case_withholding("I saw Maria go.\n\nWho?", "Maria")
+  retype(edit case, "Sam", "I saw # go.\n\nWho? Maria?")
+  retype(edit case, "Kit", "We saw Maria go.\n\nWho was it? Maria?")
+  expect seen_by(case, "Sam") == "We saw # go.\n\nWho was it? Maria?"
+  expect seen_by(case, "Lee") == "We saw # go.\n\n#"
+  expect doubt_list.read_out(case)
+    .contains(`"Maria" repeats it. Closed to Lee. Still open to Sam, who typed it.`)
+
+  review.decide(edit case, Review { version: 3, doubts: [1], decision: :withhold })
+  expect seen_by(case, "Sam") == "We saw # go.\n\nWho was it? #?"
+}
+
+test "a near guess is closed to its author once someone else corrects it" {
+  var case = case_withholding("I saw Maria go.\n\nWho?", "Maria")
+  retype(edit case, "Sam", "I saw # go.\n\nWho? Marta?")
+  retype(edit case, "Kit", "I saw Maria go.\n\nWho? Maria?")
+  expect seen_by(case, "Sam") == "I saw # go.\n\n#"
+}
+
+test "the limit on a text doesn't tell the length of a short passage" {
+  name = each("Al", "Alexandra")
+  var case = case_withholding(name, name)
+  retype(edit case, "Sam", "#{" ".repeat(max_text_bytes)}")
+  expect retype(edit case, "Sam", "#{" ".repeat(max_text_bytes + 1)}") fails error.Error {
+    status: 400,
+    ..,
+  }
+}
+
+type Piece = right_guess | near_guess | surname | word | space | paragraph | other(Text)
+
+fn typed(pieces: [Piece]) -> Text {
+  pieces
+    .map(piece => match piece {
+      :right_guess => "Maria Lopez"
+      :near_guess => "Marta Lopes"
+      :surname => "Lopez"
+      :word => "saw"
+      :space => " "
+      :paragraph => ".\n\n"
+      :other(text) => text.replace("#", "").replace(notices.opening, "")
+    })
+    .join("")
+}
+
+test "whatever an assistant types, they get it back as typed, and what's hidden is unchanged" (
+  drafts: List<[List<Piece>; 4]>,
+) {
+  var case =
+    case_withholding("I saw Maria Lopez at noon.\n\nMs Lopez rang.\n\nIt cost $500.", "Maria Lopez")
+  withhold(edit case, Selection { quote: "$500" })
+  _ = marking.mark(edit case, NewPassage {
+    name: "Time",
+    at: Selection { quote: "Lopez at noon" },
+    withheld_from: ["Kit"],
+  })
+
+  announced = view.view_for(case, "Sam").notices
+  for draft in drafts {
+    [a, b, c, d] = arrays.map(draft, pieces => typed(pieces))
+    retype(edit case, "Sam", "{a}#{b}#{c}#{d}")
+    expect case.text == "{a}Maria Lopez{b}Ms Lopez rang.{c}$500{d}"
+    expect view.view_for(case, "Sam") == View { stretches: [a, b, c, d], notices: announced }
+  }
+}

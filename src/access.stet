@@ -7,6 +7,7 @@ import server/members { Members }
 import server/private_rows { Private }
 import server/saved_state { Tx }
 import ./document { Document, Reader }
+import ./draft
 import ./state { State }
 import ./view { View }
 
@@ -72,7 +73,7 @@ fn overtaken(edit tx: Tx) -> error.Error {
 pub fn token_hash(token: Str) -> Text { codec.hex(sha256.sha256(token)) }
 
 // Someone who has opened a link. The document is private, so a handler gets only what they may see.
-pub check Visit { document: Document, reader: Reader }
+pub check Visit { key: (Text, Text), document: Document, reader: Reader }
 
 fn holds_link(reader: Reader, hash: Str, now: Moment) -> Bool {
   reader.link is some(link) and link.token_hash == hash and now < link.expires_at
@@ -88,7 +89,7 @@ pub fn visit(state: State, lawyers: Members, token: Str, now: Moment) -> Visit {
   }
 
   hash = token_hash(token)
-  (_, stored) = error.found(state.documents.find(it => it.link, hash))
+  (key, stored) = error.found(state.documents.find(it => it.link, hash))
 
   // A closed account's documents are deleted in the background, and its links mustn't wait for
   // that.
@@ -97,7 +98,35 @@ pub fn visit(state: State, lawyers: Members, token: Str, now: Moment) -> Visit {
   document =
     stored.read(private_rows.read_as(stored.owner)) else panic("an owner can read her own row")
   reader = document.readers.first_where(it => holds_link(it, hash, now)) else fail error.not_found()
-  Visit { document, reader }
+  Visit { key, document, reader }
 }
 
 pub fn Visit.view(self) -> View { view.view_for(@document, @reader.name) }
+
+// Experts and clients only read.
+pub fn Visit.permit_correction(self) {
+  claim succeeds == (@reader.role is :assistant)
+
+  if @reader.role is not :assistant {
+    fail error.forbidden("Only an assistant may correct the text.", code: "read_only")
+  }
+}
+
+// A corrected document that isn't saved yet, and the fingerprint of its author's next draft.
+pub type Corrected { document: Document, pub readonly fingerprint: Text }
+
+pub fn Visit.corrected(self, based_on: Str, text: Str) -> Corrected {
+  @permit_correction()
+  var document = copy @document
+  draft.submit(edit document, @reader.name, based_on, text)
+  Corrected { fingerprint: draft.fingerprint(view.view_for(document, @reader.name)), document }
+}
+
+// This visit has to be made in the change, so that a link that has ended meanwhile saves nothing.
+pub fn Visit.save(self, edit state: State, edit tx: Tx, corrected: Corrected) {
+  if @document.revision != corrected.document.revision { fail overtaken(edit tx) }
+  state.documents.put(@key, Private(@key.0, Document {
+    ..corrected.document,
+    revision: @document.revision + 1,
+  }))
+}

@@ -74,3 +74,26 @@ pub fn submit(edit document: Document, assistant: Str, based_on: Str, draft: Str
   author = Assistant { name: assistant, old_gaps: gaps, new_gaps: spliced.gaps }
   correction.correct(edit document, spliced.text, author)
 }
+
+fn hidden_texts(document: Document, reader: Str) -> List<Str> {
+  view.gaps(document, reader).map(gap => gap.of(document.text))
+}
+
+fn restrictions(document: Document) -> List<(Int, List<Text>)> {
+  document.passages.map(passage => (passage.number, passage.open_to))
+}
+
+// Whether `after` could be a correction by an assistant with a live link. The store checks this
+// of every change that the lawyer didn't make.
+pub fn is_fair_correction(before: Document, after: Document, now: Moment) -> Bool {
+  name = after.corrected_by else return false
+  before.readers.any(
+    it => it.name == name
+      and it.role is :assistant
+      and it.link is some(link)
+      and now < link.expires_at
+  )
+    and after.readers == before.readers
+    and restrictions(after) == restrictions(before)
+    and hidden_texts(after, name) == hidden_texts(before, name)
+}

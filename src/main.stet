@@ -24,6 +24,7 @@ claim never uses private_rows.read_as except [
   access.lawyer_reading,
   access.lawyer_changing,
   access.visit,
+  state.State.rules,
 ]
 
 fn add_routes(edit router: http.Router<Text>) {

@@ -4,6 +4,7 @@ import tasks
 import server/access_test { Customer }
 import server/request_search
 import server/scenarios { Reply, TestClient, anonymous, as_user, day, kill, start, wait }
+import server/two_worlds
 
 with scenarios
 
@@ -253,6 +254,102 @@ test "a link shows the lawyer's correction, with its restrictions carried over" 
   })
 }
 
+// Fetches a draft, and sends it back with one thing replaced.
+fn fix(assistant: TestClient, link: Str, wrong: Str, right: Str) -> Reply {
+  fetched = assistant.get("{link}/draft")
+  send_draft(
+    assistant,
+    link,
+    fetched.text_at("based_on"),
+    fetched.text_at("text").replace(wrong, right),
+  )
+}
+
+fn send_draft(assistant: TestClient, link: Str, based_on: Str, text: Str) -> Reply {
+  assistant.put("{link}/draft", json.object().put("based_on", based_on).put("text", text).finish())
+}
+
+test "only an assistant with a live link can correct the text" {
+  with_server(() => {
+    ann = sign_up("ann")
+    path = add_document(ann, "I savv Marla go.")
+    (sam, other) = (invite(ann, path, "Sam"), invite(ann, path, "Lee", each("client", "expert")))
+    _ = mark_name(ann, path, "Marla")
+    expect fix(anonymous(), sam, "a name", "Maria").text_at("error") == "gaps_changed"
+    based_on = fix(anonymous(), sam, "savv", "saw").text_at("based_on")
+    expect ann.get(path).text_at("text") == "I saw Marla go."
+      and ann.get(path).text_at("corrected_by") == "Sam"
+
+    next = anonymous().get(sam).body.replace("go", "leave")
+    expect send_draft(anonymous(), other, based_on, next).status() == 403
+    wait(day)
+    expect send_draft(anonymous(), sam, based_on, next).status() == 404
+    expect ann.get(path).int_at("version") == 2
+  })
+}
+
+test "of two drafts that are sent at once, one is saved, and a new restriction isn't lost" {
+  with_server(() => {
+    ann = sign_up("ann")
+    path = add_document(ann, "I savv Maria go.")
+    links = [invite(ann, path, "Sam"), invite(ann, path, "Kit")]
+    based_on = anonymous().get("{links[0]}/draft").text_at("based_on")
+    drafts = ["I saw Maria go.", "Then I saw Maria go."]
+    statuses = simulate(only: [], () => tasks.map_index(3, i => {
+      if i == 2 {
+        mark_name(ann, path, "Maria").status()
+      } else {
+        send_draft(anonymous(), links[i], based_on, drafts[i]).status()
+      }
+    }))
+
+    expect statuses is [200, 409, 201] | [409, 200, 201] | [409, 409, 201]
+    expected = if statuses.find(200) is some(winner) { drafts[winner] } else { "I savv Maria go." }
+    expect ann.get(path).text_at("text") == expected
+    expect anonymous().get(links[0]).body
+      == expected.replace("Maria", "[Gap 1: a name is withheld.]")
+  })
+}
+
+test "whatever fails, a correction is saved with its restrictions or not at all" {
+  with_server(() => {
+    ann = sign_up("ann")
+    path = add_document(ann, "Maria left.")
+    link = invite(ann, path, "Sam")
+    _ = mark_name(ann, path, "Maria")
+    fetched = anonymous().get("{link}/draft")
+    (based_on, text) = (fetched.text_at("based_on"), "At noon {fetched.text_at("text")}")
+    sam = anonymous().with_header("idempotency-key", "a key that is long enough")
+    reply = simulate(() => send_draft(sam, link, based_on, text))
+    shown = anonymous().get(link).body
+    expect shown == text or (reply.end is not :status(200) and shown == fetched.text_at("text"))
+
+    expect send_draft(sam, link, based_on, text).status() == 200
+    expect ann.get(path).text_at("text") == "At noon Maria left."
+      and ann.get(path).int_at("version") == 2
+  })
+}
+
+// This runs in two worlds, with a different name in each. Sam guesses the same name in both, and
+// the test fails if he's sent anything different, by these or by any other requests.
+test "an assistant can't tell which name is withheld" {
+  two_worlds.run(with_server, worlds => {
+    (ann, sam) = (sign_up("ann"), anonymous())
+    path = add_document(ann, "I saw Marta go.")
+    link = invite(ann, path, "Sam")
+    _ = mark_name(ann, path, "Marta")
+    _ = worlds.secretly_either(
+      owner: ann,
+      outsiders: [sam],
+      () => correct(ann, path, 1, "I saw Maria go."),
+      () => correct(ann, path, 1, "I saw Bertha go."),
+    )
+    expect fix(sam, link, "go.", "go.\n\nWas it Maria or Mario?").status() == 200
+    expect sam.get(link).body == "I saw [Gap 1: a name is withheld.] go.\n\nWas it Maria or Mario?"
+    worlds.also_get(["{link}/search?q=Maria", "{link}/search?q=Bertha", "{link}/draft"])
+  })
+}
+
 test "an old session needs the password to delete the account" {
   with_server(() => {
     ann = sign_up("ann")
@@ -275,6 +372,7 @@ fn set_up_customer(name: Str) -> Customer {
     == 200
   long = `{"name":"Sighting","at":{"quote":"Maria","through":"leave","paragraph":1}}`
   expect owner.post("{path}/passages", long).status() == 201
+  expect fix(owner, link, "came", "arrived").status() == 200
   expect owner.get("{link}/search?q=saw").int_at("count") == 1
   Customer { people: [owner], leavers: [(spare, spare.new_request("POST", "/logout", ""))] }
 }

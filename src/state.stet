@@ -3,6 +3,7 @@ import server/private_rows { Private }
 import server/saved_state { Tx }
 import server/store
 import ./document { Document }
+import ./draft
 
 const max_documents = 1_000
 
@@ -38,8 +39,21 @@ pub State is saved_state.Stored {
   fn rules(before: State, after: State, edit tx: Tx) {
     State { documents } = after  // A new table won't compile until it's listed here.
 
-    only_own = documents.all_changes(before.documents, ((owner, _), _, _) => owner == tx.user_id)
-    tx.guard_rule("a lawyer can change only her own documents", only_own)
+    is_permitted = documents.all_changes(before.documents, ((owner, _), old_row, new_row) => {
+      if owner == tx.user_id { return true }
+
+      rows = private_rows.read_as(owner)
+      old_row is some(old_stored)
+        and old_stored.read(rows) is some(old_document)
+        and new_row is some(new_stored)
+        and new_stored.read(rows) is some(new_document)
+        and draft.is_fair_correction(old_document, new_document, tx.now)
+    })
+
+    tx.guard_rule(
+      "only its lawyer changes a document, apart from an assistant's fair correction",
+      is_permitted,
+    )
 
     true_owner =
       documents.all_new_values(before.documents, row => row.owner, id => id == tx.user_id)

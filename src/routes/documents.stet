@@ -57,12 +57,18 @@ fn list(caller: SignedIn<Text>, request: Request, wanted: Wanted) -> Listing {
   })
 }
 
-data Whole is Json { id: Text, title: Text, version: Int, text: Text }
+data Whole is Json { id: Text, title: Text, version: Int, corrected_by: Text?, text: Text }
 
 fn show(caller: SignedIn<Text>, request: Request, id: Str) -> Whole {
   database.read(request, state => {
     document = access.lawyer_reading(caller).document(state, id)
-    Whole { id, title: document.title, version: document.version, text: document.text }
+    Whole {
+      id,
+      title: document.title,
+      version: document.version,
+      corrected_by: document.corrected_by,
+      text: document.text,
+    }
   })
 }
 

@@ -3,6 +3,7 @@
 import error
 import json { Json }
 import server/http { Request, Response, SignedIn }
+import server/saved_state
 import /src/access
 import /src/document { Document }
 import /src/state { database }
@@ -22,6 +23,12 @@ pub fn with_retries(attempt: fn() -> Response fails error.Error) -> Response {
   attempt()
 }
 
+// Fails with `refusal`, unless this repeats a request that was saved. The store then sends the
+// first response instead.
+pub fn refuse(request: Request, by: any saved_state.Author, refusal: error.Error) -> Response {
+  database.write(request, by, (_, _) => fail refusal)
+}
+
 // Runs `work` on one of the caller's documents, and replies with its result.
 pub fn revise<R: Json + Copy + Owned>(
   caller: SignedIn<Text>,
@@ -36,8 +43,7 @@ pub fn revise<R: Json + Copy + Owned>(
       reply = work(edit document)
       (document, reply)
     }) catch refusal {
-      // If this repeats a request that was saved, the store sends the first response instead.
-      return database.write(request, caller, (_, _) => fail refusal)
+      return refuse(request, caller, refusal)
     }
 
     database.write(request, caller, (state, tx) => {

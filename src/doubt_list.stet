@@ -3,7 +3,8 @@ import ./document { Document }
 import ./paragraphs { Paragraphs }
 import ./passage { Doubt, Passage }
 import ./spans { Span }
-import ./words
+import ./transcript { Transcript }
+import ./words { Run, on_one_line }
 
 const max_listed = 200
 const max_quoted_words = 20
@@ -17,12 +18,13 @@ fn in_words(names: [Text]) -> Text {
   }
 }
 
-fn quoted(text: Str) -> Text {
-  found = words.Words(text)
-  if found.count() <= max_quoted_words { return "\"{words.on_one_line(text)}\"" }
+fn quoted(transcript: Transcript, span: Span) -> Text {
+  run = transcript.words.run_in(span)
+  if run.size() <= max_quoted_words { return "\"{on_one_line(span.of(transcript.text))}\"" }
 
-  opening = words.on_one_line(text[..found.spans[max_quoted_words - 1].end])
-  "\"{opening}\", with {(found.count() - max_quoted_words).with_noun("more word", "more words")},"
+  opening = transcript.words.span_of(Run { ..run, end: run.start + max_quoted_words })
+  rest = (run.size() - max_quoted_words).with_noun("more word", "more words")
+  "\"{on_one_line(opening.of(transcript.text))}\", with {rest},"
 }
 
 fn where_is(closed: Span, paragraphs: Paragraphs) -> Text {
@@ -30,12 +32,12 @@ fn where_is(closed: Span, paragraphs: Paragraphs) -> Text {
   if first == last { "paragraph {first}" } else { "paragraphs {first} to {last}" }
 }
 
-fn explanation(doubt: Doubt, text: Str) -> Text {
+fn explanation(doubt: Doubt, transcript: Transcript) -> Text {
   if doubt.words.size() == 0 {
     return "The words that were in question have gone from here."
   }
 
-  quote = quoted(doubt.words.of(text))
+  quote = quoted(transcript, doubt.words)
   match doubt.reason {
     :typed_repeat => "{quote} repeats it."
     :near_repeat => "{quote} is close to its wording."
@@ -46,11 +48,11 @@ fn explanation(doubt: Doubt, text: Str) -> Text {
   }
 }
 
-fn entry(document: Document, paragraphs: Paragraphs, passage: Passage, doubt: Doubt) -> Text {
-  heading = "Doubt {doubt.number}, in {where_is(doubt.closed, paragraphs)}, about {passage.name}."
+fn entry(document: Document, transcript: Transcript, passage: Passage, doubt: Doubt) -> Text {
+  heading = "Doubt {doubt.number}, in {where_is(doubt.closed, transcript.paragraphs)}, about {passage.name}."
   closed_to = document.kept_from(passage).filter(name => not doubt.is_open_to(name))
   exception = if doubt.typed_by is some(name) { " Still open to {name}, who typed it." } else { "" }
-  "{heading} {explanation(doubt, document.text)} Closed to {in_words(closed_to)}.{exception}"
+  "{heading} {explanation(doubt, transcript)} Closed to {in_words(closed_to)}.{exception}"
 }
 
 // The doubts come in the order of the text.
@@ -65,10 +67,10 @@ pub fn read_out(document: Document) -> Text {
   }
 
   all.sort_by(((_, doubt)) => doubt.words.start)
-  paragraphs = Paragraphs(document.text)
+  transcript = Transcript(document.text)
   var list = "{all.size.with_noun("doubt", "doubts")} to review in version {document.version}.\n"
   for (index, doubt) in all.first_items(max_listed) {
-    list.add("\n{entry(document, paragraphs, document.passages[index], doubt)}\n")
+    list.add("\n{entry(document, transcript, document.passages[index], doubt)}\n")
   }
 
   if all.size > max_listed { list.add("\nThe rest will be listed as you decide these.\n") }
@@ -76,4 +78,7 @@ pub fn read_out(document: Document) -> Text {
 }
 
 expect in_words(["Sam", "Kit", "Lee"]) == "Sam, Kit and Lee" and in_words(["Sam"]) == "Sam"
-expect quoted("a\nb") == `"a b"` and quoted("so ".repeat(21)).ends_with(` so", with 1 more word,`)
+expect quoted(Transcript("a\nb"), Span { start: 0, end: 3 }) == `"a b"`
+
+expect quoted(Transcript("so ".repeat(21)), Span { start: 0, end: 62 })
+  .ends_with(` so", with 1 more word,`)

@@ -1,0 +1,131 @@
+#!/usr/bin/env python3
+"""Runs the largest document, with the most passages, through the built server, and kills it once."""
+import json
+import os
+import random
+import subprocess
+import time
+import urllib.error
+import urllib.request
+
+MAX_TEXT_BYTES, MAX_PASSAGES = 1_000_000, 200
+random.seed(1)
+token = None
+
+
+def start():
+    server = subprocess.Popen([os.environ["PROGRAM"]], stdout=subprocess.PIPE)
+    assert server.stdout.readline(), "the server didn't start"
+    return server
+
+
+def call(method, path, body=None):
+    headers = {"content-type": "application/json"}
+    if token and not path.startswith("/shared/"):
+        headers["authorization"] = f"Bearer {token}"
+    data = None if body is None else json.dumps(body).encode()
+    request = urllib.request.Request(os.environ["URL"] + path, data, headers, method=method)
+    try:
+        with urllib.request.urlopen(request, timeout=120) as reply:
+            text = reply.read().decode()
+            return json.loads(text) if "json" in reply.headers.get("content-type", "") else text
+    except urllib.error.HTTPError as error:
+        raise AssertionError(f"{method} {path} got {error.code}: {error.read()[:300]}") from None
+
+
+def timed(label, *request):
+    began = time.monotonic()
+    reply = call(*request)
+    print(f"{time.monotonic() - began:6.2f} s  {label}", flush=True)
+    return reply
+
+
+def word(letters, size):
+    return "".join(random.choices(letters, k=size))
+
+
+# Only secret words have a Q, so any Q in what a reader gets is a leak.
+VOCABULARY = [word("etaoinshrdlumwfgyp", random.randint(2, 9)) for _ in range(5_000)]
+WEIGHTS = [1 / rank for rank in range(1, len(VOCABULARY) + 1)]
+
+
+def prose(count):
+    return " ".join(random.choices(VOCABULARY, WEIGHTS, k=count))
+
+
+def secret(count):
+    return " ".join("Q" + word("abcdefgjkmnopuvwxz", 8) for _ in range(count))
+
+
+def filled(paragraphs):
+    """The paragraphs among enough others to come to the limit, less room for corrections."""
+    while sum(len(paragraph) + 2 for paragraph in paragraphs) < MAX_TEXT_BYTES - 1_000:
+        paragraphs.append(prose(60) + ".")
+    random.shuffle(paragraphs)
+    return "\n\n".join(paragraphs)
+
+
+def respelled(text):
+    """Changes the last letter of about one long word in ten."""
+    def respell(old):
+        is_changed = len(old) > 5 and old.isalpha() and random.random() < 0.1
+        return old[:-1] + "v" if is_changed else old
+    return " ".join(map(respell, text.split(" ")))
+
+
+def check(server):
+    global token
+    token = call("POST", "/join", {"name": "ann", "password": "a long password"})["token"]
+    secrets = [secret(2 if number % 2 else 20) for number in range(MAX_PASSAGES)]
+    paragraphs = [f"{prose(20)} {wording} {prose(20)}." for wording in secrets * 2]
+    text = filled(paragraphs).ljust(MAX_TEXT_BYTES)
+    path = "/documents/" + timed("add", "POST", "/documents", {"title": "Bundle", "text": text})["id"]
+
+    call("POST", f"{path}/readers", {"name": "Sam", "role": "assistant"})
+    link = call("PUT", f"{path}/readers/Sam/link", {"expires_at": "2999-01-01T00:00:00Z"})["link"]
+    for number, wording in enumerate(secrets):
+        marked = call("POST", f"{path}/passages", {"name": f"P{number}", "at": {"quote": wording}})
+        assert len(marked["places"]) == 2
+
+    shown = timed("read", "GET", link)
+    assert "Q" not in shown and shown.count("[Gap ") == 2 * MAX_PASSAGES
+    assert timed("search", "GET", f"{link}/search?q={VOCABULARY[0]}")["count"] > 1_000
+
+    text = respelled(text)
+    corrected = timed("the lawyer's correction", "PUT", f"{path}/text", {"based_on": 1, "text": text})
+    assert corrected["doubts"] == 0 and "Q" not in call("GET", link)
+
+    draft = call("GET", f"{link}/draft")
+    draft["text"] = draft["text"].replace(f" {VOCABULARY[0]} ", f" {VOCABULARY[0].upper()} ")
+    timed("an assistant's correction", "PUT", f"{link}/draft", draft)
+    assert call("GET", path)["text"] == text.replace(f" {VOCABULARY[0]} ", f" {VOCABULARY[0].upper()} ")
+
+    server[0].kill()
+    server[0].wait()
+    server[0] = start()
+    assert call("GET", link) == draft["text"]
+
+    # Every paragraph is moved and respelled, which is the most that can be in doubt.
+    shuffled = respelled(text).rstrip().split("\n\n")
+    random.shuffle(shuffled)
+    timed("a reshuffle", "PUT", f"{path}/text", {"based_on": 3, "text": "\n\n".join(shuffled)})
+    assert "Q" not in timed("read", "GET", link)
+    print(timed("the doubts", "GET", f"{path}/doubts").splitlines()[0])
+    timed("the passages", "GET", f"{path}/passages")
+    timed("a review", "POST", f"{path}/reviews", {"version": 4, "doubts": [1], "decision": "release"})
+
+    # A text that is nothing but repeats has the most places and doubts for one passage.
+    text = "Maria Marta\n\n" * (MAX_TEXT_BYTES // 13)
+    path = "/documents/" + call("POST", "/documents", {"title": "Echo", "text": text})["id"]
+    call("POST", f"{path}/readers", {"name": "Sam", "role": "assistant"})
+    timed("mark every word", "POST", f"{path}/passages", {"name": "Name", "at": {"quote": "Maria"}})
+    timed("correct that", "PUT", f"{path}/text", {"based_on": 1, "text": text.replace("Marta", "Marla")})
+    assert "Mar" not in timed("preview that", "GET", f"{path}/readers/Sam/preview")
+
+
+server = [start()]
+try:
+    check(server)
+finally:
+    server[0].terminate()
+    assert server[0].wait(timeout=30) == 0, "the server didn't stop cleanly"

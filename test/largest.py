@@ -1,14 +1,19 @@
 #!/usr/bin/env python3
-"""Runs the largest document, with the most passages, through the built server, and kills it once."""
+"""Runs the largest document through the built server, and kills it once.
+
+An argument sets the number of passages, as slow/most_passages.sh does.
+"""
 import json
 import os
 import random
 import subprocess
+import sys
 import time
 import urllib.error
 import urllib.request
 
-MAX_TEXT_BYTES, MAX_PASSAGES = 1_000_000, 200
+MAX_TEXT_BYTES = 1_000_000
+PASSAGES = int(sys.argv[1]) if len(sys.argv) > 1 else 40
 random.seed(1)
 token = None
 
@@ -76,7 +81,7 @@ def respelled(text):
 def check(server):
     global token
     token = call("POST", "/join", {"name": "ann", "password": "a long password"})["token"]
-    secrets = [secret(2 if number % 2 else 20) for number in range(MAX_PASSAGES)]
+    secrets = [secret(2 if number % 2 else 20) for number in range(PASSAGES)]
     paragraphs = [f"{prose(20)} {wording} {prose(20)}." for wording in secrets * 2]
     text = filled(paragraphs).ljust(MAX_TEXT_BYTES)
     path = "/documents/" + timed("add", "POST", "/documents", {"title": "Bundle", "text": text})["id"]
@@ -88,7 +93,7 @@ def check(server):
         assert len(marked["places"]) == 2
 
     shown = timed("read", "GET", link)
-    assert "Q" not in shown and shown.count("[Gap ") == 2 * MAX_PASSAGES
+    assert "Q" not in shown and shown.count("[Gap ") == 2 * PASSAGES
     assert timed("search", "GET", f"{link}/search?q={VOCABULARY[0]}")["count"] > 1_000
 
     text = respelled(text)

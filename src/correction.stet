@@ -5,6 +5,7 @@ import ./passage { Doubt, Passage, Place }
 import ./repeats
 import ./spans { Span }
 import ./transcript { Transcript }
+import ./view
 
 // Each wording costs a search at every correction. Past this many, a new one is a doubt.
 const max_learned_wordings = 20
@@ -14,7 +15,7 @@ pub data Assistant { name: Text, old_gaps: List<Span>, new_gaps: List<Span> }
 
 // What an assistant couldn't see needs no aligning, since it has only moved with its gap.
 fn Assistant.shift(self, hidden: Span) -> Span {
-  index = spans.find_covering(@old_gaps, hidden) else panic("a gap covers all that is hidden")
+  index = view.gap_index(@old_gaps, hidden)
   hidden.moved(@old_gaps[index], @new_gaps[index])
 }
 
@@ -78,6 +79,10 @@ fn carry_place(edit passage: Passage, place: Place, alignment: Alignment, edit u
 
 // `outsider` is the correction's author, if that's an assistant who mustn't see the passage.
 fn carry(edit passage: Passage, alignment: Alignment, outsider: read Assistant?) -> Unsure {
+  claim passage.open_to == (old passage).open_to
+  claim passage.doubts.size == (old passage).doubts.size
+  claim passage.places.size + result.lost.size == (old passage).places.size
+
   var unsure = Unsure {}
   passage.cleared = passage.cleared.filter_map(span => carry_cleared(span, alignment))
 

@@ -27,10 +27,30 @@ pub fn find_covering(spans: [Span], part: Span) -> Size? {
   if after > 0 and spans[after - 1].covers(part) { after - 1 } else { none }
 }
 
+pub spec fn in_order(spans: [Span]) -> Bool {
+  every i in 0..spans.size {
+    every j in 0..i { spans[j].end <= spans[i].start }
+  }
+}
+
+pub spec fn is_covered(part: Span, spans: [Span]) -> Bool {
+  any span in spans { span.covers(part) }
+}
+
 // Puts spans in order, and joins those that overlap. Those that only touch stay apart.
 pub fn merged(spans: [Span]) -> List<Span> {
+  claim in_order(result)
+  claim every span in spans { is_covered(span, result) }
+
   var joined = List<Span>()
-  for span in spans.sorted_by(it => it.start) {
+  sorted = spans.sorted_by(it => it.start)
+  for at, span in sorted {
+    invariant in_order(joined)
+    invariant every i in 0..at { is_covered(sorted[i], joined) }
+    invariant if joined.size > 0 {
+      at > 0 and joined[joined.size - 1].start <= sorted[at - 1].start
+    }
+
     if joined.last() is some(last) and span.start < last.end {
       joined[joined.size - 1] = last.joined(span)
     } else {
@@ -41,10 +61,27 @@ pub fn merged(spans: [Span]) -> List<Span> {
   joined
 }
 
+// Whether each stretch is exactly the text between two gaps, or before the first or after the last.
+pub spec fn are_around(stretches: [Text], text: Str, gaps: [Span]) -> Bool {
+  stretches.size == gaps.size + 1 and every i in 0..stretches.size {
+    start = if i == 0 { 0 } else { gaps[i - 1].end }
+    end = if i == gaps.size { text.size } else { gaps[i].start }
+    start <= end <= text.size and stretches[i].bytes == text.bytes[start..end]
+  }
+}
+
 // The text before the first gap, between each two, and after the last.
 pub fn text_around(text: Str, gaps: [Span]) -> List<Text> {
+  claim are_around(result, text, gaps)
+
   var stretches = List<Text>(), from = 0
-  for gap in gaps {
+  for at, gap in gaps {
+    invariant stretches.size == at and from == if at == 0 { 0 } else { gaps[at - 1].end }
+    invariant every i in 0..at {
+      start = if i == 0 { 0 } else { gaps[i - 1].end }
+      start <= gaps[i].start <= text.size and stretches[i].bytes == text.bytes[start..gaps[i].start]
+    }
+
     stretches.push(text[from..gap.start])
     from = gap.end
   }
@@ -55,12 +92,25 @@ pub fn text_around(text: Str, gaps: [Span]) -> List<Text> {
 
 pub data Spliced { text: Text, gaps: List<Span> }
 
+pub spec fn reads_same(a: Str, in_a: Span, b: Str, in_b: Span) -> Bool {
+  in_a.end <= a.size
+    and in_b.end <= b.size
+    and a.bytes[in_a.start..in_a.end] == b.bytes[in_b.start..in_b.end]
+}
+
 // Puts new stretches around the text of each gap, and says where the gaps are then.
 pub fn splice(text: Str, gaps: [Span], stretches: [Text]) -> Spliced {
   require stretches.size == gaps.size + 1
+  claim result.gaps.size == gaps.size and in_order(result.gaps)
+  claim are_around(stretches, result.text, result.gaps)
+  claim every i in 0..gaps.size { reads_same(text, gaps[i], result.text, result.gaps[i]) }
 
   var joined = copy stretches[0], moved = List<Span>()
   for i, gap in gaps {
+    invariant moved.size == i and in_order(moved)
+    invariant are_around(stretches[..i + 1], joined, moved)
+    invariant every j in 0..i { reads_same(text, gaps[j], joined, moved[j]) }
+
     start = joined.size
     joined.add(gap.of(text))
     moved.push(Span { start, end: joined.size })

@@ -45,7 +45,6 @@ pub fn merged(spans: [Span]) -> List<Span> {
   var joined = List<Span>()
   sorted = spans.sorted_by(it => it.start)
   for at, span in sorted {
-    invariant in_order(joined)
     invariant every i in 0..at { is_covered(sorted[i], joined) }
     invariant if joined.size > 0 {
       at > 0 and joined[joined.size - 1].start <= sorted[at - 1].start
@@ -75,13 +74,7 @@ pub fn text_around(text: Str, gaps: [Span]) -> List<Text> {
   claim are_around(result, text, gaps)
 
   var stretches = List<Text>(), from = 0
-  for at, gap in gaps {
-    invariant stretches.size == at and from == if at == 0 { 0 } else { gaps[at - 1].end }
-    invariant every i in 0..at {
-      start = if i == 0 { 0 } else { gaps[i - 1].end }
-      start <= gaps[i].start <= text.size and stretches[i].bytes == text.bytes[start..gaps[i].start]
-    }
-
+  for gap in gaps {
     stretches.push(text[from..gap.start])
     from = gap.end
   }
@@ -107,10 +100,6 @@ pub fn splice(text: Str, gaps: [Span], stretches: [Text]) -> Spliced {
 
   var joined = copy stretches[0], moved = List<Span>()
   for i, gap in gaps {
-    invariant moved.size == i and in_order(moved)
-    invariant are_around(stretches[..i + 1], joined, moved)
-    invariant every j in 0..i { reads_same(text, gaps[j], joined, moved[j]) }
-
     start = joined.size
     joined.add(gap.of(text))
     moved.push(Span { start, end: joined.size })

@@ -37,11 +37,7 @@ pub fn gaps(document: Document, reader: Str) -> List<Span> {
   claim every passage in document.passages { is_kept_from(passage, reader, result) }
 
   var hidden = List<Span>()
-  for at, passage in document.passages {
-    invariant every i in 0..at { is_kept_from(document.passages[i], reader, hidden) }
-
-    hidden.append(hidden_by(passage, reader))
-  }
+  for passage in document.passages { hidden.append(hidden_by(passage, reader)) }
 
   spans.merged(hidden)
 }

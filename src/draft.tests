@@ -1,8 +1,10 @@
 import arrays
+import ./document { Link }
 import ./doubt_list
 import ./examples { case_withholding, doubts_of, seen_by, withhold }
 import ./marking { NewPassage, Selection }
 import ./review { Review }
+import ./search
 
 // Sends a draft with each # replaced by the notice that the assistant was shown there.
 fn retype(edit case: Document, assistant: Str, outline: Str) {
@@ -100,6 +102,7 @@ test "the limit on a text doesn't tell the length of a short passage" {
 
 type Piece = right_guess | near_guess | surname | word | space | paragraph | other(Text)
 
+// A draft that invents a notice is refused, and is tested above, so this never has a bracket.
 fn typed(pieces: [Piece]) -> Text {
   pieces
     .map(piece => match piece {
@@ -109,7 +112,7 @@ fn typed(pieces: [Piece]) -> Text {
       :word => "saw"
       :space => " "
       :paragraph => ".\n\n"
-      :other(text) => text.replace("#", "").replace(notices.opening, "")
+      :other(text) => text.replace("#", "").replace("[", "(")
     })
     .join("")
 }
@@ -132,5 +135,72 @@ test "whatever an assistant types, they get it back as typed, and what's hidden 
     retype(edit case, "Sam", "{a}#{b}#{c}#{d}")
     expect case.text == "{a}Maria Lopez{b}Ms Lopez rang.{c}$500{d}"
     expect view.view_for(case, "Sam") == View { stretches: [a, b, c, d], notices: announced }
+  }
+}
+
+type Step =
+  | lawyer_adds(front: List<Piece>, back: List<Piece>)
+  | lawyer_replaces(List<Piece>)
+  | assistant_types(is_sam: Bool, stretch: u8, pieces: List<Piece>, keeps_old: Bool)
+  | lawyer_marks(List<Piece>)
+  | lawyer_reviews(u8)
+
+fn type_into(edit case: Document, assistant: Str, stretch: u8, text: Str, keeps_old: Bool) {
+  before = copy case
+  shown = view.view_for(case, assistant)
+  var edited = copy shown
+  edit changed = edited.stretches[Int(stretch) % shown.stretches.size]
+  changed = if keeps_old { "{changed}{text}" } else { "{text}." }
+  submit(edit case, assistant, fingerprint(shown), edited.text())
+  expect view.view_for(case, assistant) == edited
+  expect is_fair_correction(before, case, Moment.epoch())
+}
+
+// Withholds what may be a repeat, and releases anything else.
+fn review_one(edit case: Document, pick: u8) {
+  open = case.passages.flat_map(it => it.doubts)
+  if open.is_empty() { return }
+
+  doubt = open[Int(pick) % open.size]
+  decision: review.Decision = if doubt.reason.is_repeat and doubt.words.size() > 0 {
+    :withhold
+  } else {
+    :release
+  }
+
+  review.decide(edit case, Review { version: case.version, doubts: [doubt.number], decision })
+}
+
+test "whoever edits, marks or reviews, the client never finds the withheld name" (
+  steps: List<Step>,
+) {
+  var case = case_withholding("I saw Maria Lopez at noon.\n\nMs Lopez rang.", "Maria Lopez")
+  for name in ["Sam", "Kit"] {
+    case.set_link(name, Link { token_hash: name, expires_at: Moment.epoch() + 1h })
+  }
+
+  for step in steps {
+    match step {
+      :lawyer_adds(front, back) =>
+        correction.correct(edit case, "{typed(front)}{case.text}{typed(back)}")
+      :lawyer_replaces(pieces) => correction.correct(edit case, "{typed(pieces)}.")
+      :assistant_types(is_sam, stretch, pieces, keeps_old) =>
+        type_into(edit case, if is_sam { "Sam" } else { "Kit" }, stretch, typed(pieces), keeps_old)
+      :lawyer_marks(pieces) => {
+        quote = typed(pieces)
+        if search.search(View { stretches: [case.text], notices: [] }, quote).count > 0 {
+          new = NewPassage { name: "Other", at: Selection { quote }, withheld_from: ["Kit"] }
+          if case.passages.size < 200 {
+            _ = marking.mark(edit case, new)
+          } else {
+            expect marking.mark(edit case, new) fails error.Error { code: "too_many", .. }
+          }
+        }
+      }
+      :lawyer_reviews(pick) => review_one(edit case, pick)
+    }
+
+    expect search.search(view.view_for(case, "Lee"), "Maria Lopez").count == 0
+    expect doubt_list.read_out(case).count("\nDoubt ") == min(case.doubt_count(), 200)
   }
 }

@@ -5,16 +5,46 @@
   Those who may see the passage keep the paragraph, and can go on correcting it.
 - **May readers hear a passage's name?** Here they don't, since a name such as "Maria's diagnosis"
   gives the passage away. A notice says only what kind of thing is missing, or roughly how much.
+  They don't get the document's title either.
 - **What does a reader who is added later see?** Here, every passage that is already marked is
   withheld from them until the lawyer says otherwise.
 - **What if an assistant types wording that is withheld from them?** Hiding it from them would
-  confirm a guess. So it stays open to that assistant alone, and goes on the lawyer's list.
+  confirm a guess. So it stays open to that assistant alone, and goes on the lawyer's list. It's
+  closed to them too once someone else changes those words. Two readers who compare their texts, or
+  one who times very many guesses, could still learn that a guess was right.
+- **Should she approve an assistant's correction, or be able to undo it?** Here it takes effect at
+  once, and earlier versions aren't kept.
 
 ## Rules that must always hold
 1. Nobody reads a passage that I withheld from them, or a repeat of it, in any version.
 2. If the service isn't sure where a restriction belongs, the paragraph stays closed until I review it.
 3. A search never matches withheld words.
 4. An assistant's correction leaves what is hidden from that assistant unchanged, character for character.
-5. An assistant can't find out what is withheld by typing guesses.
+5. The replies to an assistant's guesses don't tell them what is withheld.
 6. A link stops working when it expires, or when I withdraw or replace it.
 7. No other account can read or change my documents.
+
+## Other rules
+- Blank lines separate paragraphs. A reader's search numbers the paragraphs of their own text.
+- Quotes, repeats and searches match whole words, ignoring case, accents, spacing and punctuation.
+- A passage is withheld from everyone if `withheld_from` is left out. An unknown name in it is refused.
+- A word-for-word repeat of any wording that the passage has had is withheld at once.
+- A near repeat is a doubt. It differs in at most one letter in five, not counting look-alikes such
+  as 0 and o. A wording of over 64 letters is matched by its opening and its closing words.
+- Six words in a row from a longer passage are a doubt, and so is one word of a name, of three
+  letters or more. A name is two to six words, whose kind is `name`, or all capitalized with no kind.
+- A correction places a passage with confidence if its paragraph is unchanged, or if each of its
+  words is still there in order, at most half respelled. Otherwise it's a doubt where it stood.
+- Words that are added next to a passage, in the same sentence, are a doubt.
+- If a passage can't be placed, or has lost its neighbors on both sides, every paragraph with new
+  words is closed too, since it may have moved there.
+- Once a passage has 20 wordings, a correction that gives it another is a doubt.
+- A repeat that she releases stays open for as long as its words are unchanged.
+- A correction or a review of an out-of-date text gets 409. For an assistant, only changes to what
+  they were shown count.
+- A link that has ended for any reason gets the same 404 as an unknown one. Readers can't be removed.
+- A text may have 1,000,000 bytes. In an assistant's draft, hidden text counts in whole blocks of
+  10,000, so that the limit doesn't tell its length.
+- A lawyer may have 1,000 documents, each with 100 readers and 200 passages. One address may send
+  600 drafts an hour.
+- A search lists 100 matches and counts the rest, and the list of doubts gives 200 at a time.

@@ -1,4 +1,3 @@
-import arrays
 import ./document { Link }
 import ./doubt_list
 import ./examples { case_withholding, doubts_of, seen_by, withhold }
@@ -131,7 +130,7 @@ test "whatever an assistant types, they get it back as typed, and what's hidden 
 
   announced = view.view_for(case, "Sam").notices
   for draft in drafts {
-    [a, b, c, d] = arrays.map(draft, pieces => typed(pieces))
+    (a, b, c, d) = (typed(draft[0]), typed(draft[1]), typed(draft[2]), typed(draft[3]))
     retype(edit case, "Sam", "{a}#{b}#{c}#{d}")
     expect case.text == "{a}Maria Lopez{b}Ms Lopez rang.{c}$500{d}"
     expect view.view_for(case, "Sam") == View { stretches: [a, b, c, d], notices: announced }
@@ -171,9 +170,7 @@ fn review_one(edit case: Document, pick: u8) {
   review.decide(edit case, Review { version: case.version, doubts: [doubt.number], decision })
 }
 
-test "whoever edits, marks or reviews, the client never finds the withheld name" (
-  steps: List<Step>,
-) {
+fn expect_name_kept(steps: [Step]) {
   var case = case_withholding("I saw Maria Lopez at noon.\n\nMs Lopez rang.", "Maria Lopez")
   for name in ["Sam", "Kit"] {
     case.set_link(name, Link { token_hash: name, expires_at: Moment.epoch() + 1h })
@@ -203,4 +200,14 @@ test "whoever edits, marks or reviews, the client never finds the withheld name"
     expect search.search(view.view_for(case, "Lee"), "Maria Lopez").count == 0
     expect doubt_list.read_out(case).count("\nDoubt ") == min(case.doubt_count(), 200)
   }
+}
+
+test "whoever edits, marks or reviews, the client never finds the withheld name" (
+  steps: List<Step>,
+) {
+  expect_name_kept(steps)
+}
+
+test "nor when she marks passages up to the limit" {
+  expect_name_kept(List.filled(200, Step.lawyer_marks([:surname])))
 }

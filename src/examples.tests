@@ -1,6 +1,8 @@
 // Helpers that build documents for the tests of several modules.
 import ./document { Document, Reader }
 import ./marking { NewPassage, Selection }
+import ./passage { Kind }
+import ./search
 import ./view
 
 // Sam and Kit are assistants, and Lee is the client.
@@ -15,19 +17,24 @@ pub fn case_of(text: Str) -> Document {
 }
 
 // Withholds the selection from Sam and Lee. Kit may read it.
-pub fn withhold(edit case: Document, take at: Selection) {
-  _ = marking.mark(edit case, NewPassage { name: "Secret", at, withheld_from: ["Sam", "Lee"] })
+pub fn withhold(edit case: Document, take at: Selection, kind: Kind? = none) {
+  new = NewPassage { name: "Secret", kind, at, withheld_from: ["Sam", "Lee"] }
+  _ = marking.mark(edit case, new)
 }
 
-pub fn case_withholding(text: Str, quote: Str) -> Document {
+pub fn case_withholding(text: Str, quote: Str, kind: Kind? = none) -> Document {
   var case = case_of(text)
-  withhold(edit case, Selection { quote })
+  withhold(edit case, Selection { quote }, kind)
   case
 }
 
 // What the reader gets, with # for each gap.
 pub fn seen_by(case: Document, reader: Str) -> Text {
   view.view_for(case, reader).stretches.join("#")
+}
+
+pub fn found_by(case: Document, reader: Str, query: Str) -> Int {
+  search.search(view.view_for(case, reader), query).count
 }
 
 pub fn doubts_of(case: Document) -> List<Text> {

@@ -1,4 +1,4 @@
-import ./examples { case_withholding, doubts_of, seen_by }
+import ./examples { case_withholding, doubts_of, found_by, seen_by }
 import ./view
 
 test "a misread repeat closes its paragraph to those who mustn't see the passage" {
@@ -39,4 +39,17 @@ test "looking again finds nothing new" {
   var again = copy case
   restrict(edit again, 0, Transcript(case.text))
   expect again == case
+}
+
+const address = "14 Birchwood Avenue, Leeds LS8 2QT"
+
+test "a part of an address is a doubt" {
+  case = case_withholding(
+    "She lives at {address}.\n\nHe came to 14 Birchwood Avenue and shouted.\n\nThe avenue in Leeds was quiet.",
+    address,
+    :address,
+  )
+  expect doubts_of(case) == ["partial_repeat: 14 Birchwood Avenue"]
+  expect seen_by(case, "Sam") == "She lives at #.\n\n#\n\nThe avenue in Leeds was quiet."
+  expect found_by(case, "Sam", "Birchwood") == 0
 }

@@ -1,16 +1,9 @@
 import ./document { Link }
 import ./doubt_list
-import ./examples { case_withholding, doubts_of, seen_by, withhold }
+import ./examples { case_withholding, doubts_of, retype, seen_by, withhold }
 import ./marking { NewPassage, Selection }
 import ./review { Review }
 import ./search
-
-// Sends a draft with each # replaced by the notice that the assistant was shown there.
-fn retype(edit case: Document, assistant: Str, outline: Str) {
-  shown = view.view_for(case, assistant)
-  draft = View { ..shown, stretches: outline.split('#').map(stretch => "{stretch}") }.text()
-  submit(edit case, assistant, fingerprint(shown), draft)
-}
 
 test "what is hidden from an assistant comes through their correction unchanged" {
   var case =

@@ -1,9 +1,10 @@
 // Helpers that build documents for the tests of several modules.
 import ./document { Document, Reader }
+import ./draft
 import ./marking { NewPassage, Selection }
 import ./passage { Kind }
 import ./search
-import ./view
+import ./view { View }
 
 // Sam and Kit are assistants, and Lee is the client.
 pub fn case_of(text: Str) -> Document {
@@ -26,6 +27,13 @@ pub fn case_withholding(text: Str, quote: Str, kind: Kind? = none) -> Document {
   var case = case_of(text)
   withhold(edit case, Selection { quote }, kind)
   case
+}
+
+// Sends a draft with each # replaced by the notice that the assistant was shown there.
+pub fn retype(edit case: Document, assistant: Str, outline: Str) {
+  shown = view.view_for(case, assistant)
+  text = View { ..shown, stretches: outline.split('#').map(stretch => "{stretch}") }.text()
+  draft.submit(edit case, assistant, draft.fingerprint(shown), text)
 }
 
 // What the reader gets, with # for each gap.

@@ -1,4 +1,6 @@
-import ./examples { case_withholding, doubts_of, found_by, seen_by }
+import ./correction
+import ./examples { case_withholding, doubts_of, found_by, retype, seen_by }
+import ./review { Review }
 import ./view
 
 test "a misread repeat closes its paragraph to those who mustn't see the passage" {
@@ -52,4 +54,86 @@ test "a part of an address is a doubt" {
   expect doubts_of(case) == ["partial_repeat: 14 Birchwood Avenue"]
   expect seen_by(case, "Sam") == "She lives at #.\n\n#\n\nThe avenue in Leeds was quiet."
   expect found_by(case, "Sam", "Birchwood") == 0
+}
+
+// Each way that words can get into a document.
+type Arrival = before_marking | from_lawyer | from_kit | from_sam
+
+fn case_with_paragraph(wording: Str, kind: Kind?, paragraph: Str, arrival: Arrival) -> Document {
+  (opening, added) = ("It was {wording}; it rained.", "\n\n{paragraph}")
+  var case = case_withholding(
+    if arrival is :before_marking { opening + added } else { opening },
+    wording,
+    kind,
+  )
+  match arrival {
+    :before_marking => {}
+    :from_lawyer => correction.correct(edit case, opening + added)
+    :from_kit => retype(edit case, "Kit", opening + added)
+    :from_sam => retype(edit case, "Sam", "It was #; it rained.{added}")
+  }
+
+  case
+}
+
+// However `repeat` arrives, it's one doubt that quotes it whole. Until she releases it, nobody from
+// whom the passage is withheld reads or finds it, unless they typed it.
+fn expect_in_doubt(wording: Str, kind: Kind?, repeat: Str) {
+  arrival = each(Arrival.all)
+  var case = case_with_paragraph(wording, kind, "Then {repeat} came up.", arrival)
+  (open, closed) = ("It was #; it rained.\n\nThen {repeat} came up.", "It was #; it rained.\n\n#")
+  expect case.passages[0].doubts.map(doubt => doubt.words.of(case.text)) == [repeat]
+  expect seen_by(case, "Lee") == closed and found_by(case, "Lee", repeat) == 0
+  expect seen_by(case, "Sam") == if arrival is :from_sam { open } else { closed }
+  expect seen_by(case, "Kit") == case.text
+
+  correction.correct(edit case, "{case.text} Twice.")
+  expect seen_by(case, "Lee") == closed
+  expect seen_by(case, "Sam") == if arrival is :from_sam { "{open} Twice." } else { closed }
+
+  review.decide(edit case, Review { version: case.version, doubts: [1], decision: :release })
+  correction.correct(edit case, "{case.text} Or more.")
+  expect doubts_of(case).is_empty() and seen_by(case, "Lee") == "{open} Twice. Or more."
+}
+
+fn expect_no_doubt(wording: Str, kind: Kind?, other: Str) {
+  case = case_with_paragraph(wording, kind, "Then {other} came up.", each(Arrival.all))
+  expect doubts_of(case).is_empty()
+  expect seen_by(case, "Lee") == "It was #; it rained.\n\nThen {other} came up."
+}
+
+// How a repeat is written, which mustn't matter.
+data Style { casing: Casing, has_accents: Bool, spacing: Spacing }
+
+type Casing = as_marked | lower | upper
+
+table Spacing | text: Str {
+  space       | " "
+  comma       | ", "
+  hyphen      | "-"
+  line_break  | "\n"
+}
+
+fn Style.applied_to(self, words: [Str]) -> Text {
+  plain = words.join(@spacing.text)
+  text = if @has_accents { plain.replace("e", "é").replace("o", "o\u{308}") } else { plain }
+  match @casing {
+    :as_marked => text
+    :lower => unicode.lower(text)
+    :upper => unicode.upper(text)
+  }
+}
+
+const long_address = "Flat 2 Old Mill House 14 Birchwood Avenue Leeds LS8 2QT"
+
+test "any two or more words in a row from an address are one doubt" (style: Style, picks: [u8; 3]) {
+  marked = long_address.words().list().last_items(3 + Int(picks[0]) % 9)
+  count = 2 + Int(picks[1]) % (marked.size - 2)
+  start = Int(picks[2]) % (marked.size - count + 1)
+  expect_in_doubt(marked.join(" "), :address, style.applied_to(marked[start..start + count]))
+}
+
+test "words of an address that aren't in a row aren't a doubt, nor two of another kind of passage" {
+  expect_no_doubt(address, :address, "Avenue Birchwood in Leeds")
+  expect_no_doubt("diagnosed with bipolar disorder", :medical, "bipolar disorder")
 }

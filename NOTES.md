@@ -33,6 +33,8 @@
   as 0 and o. A wording of over 64 letters is matched by its opening and its closing words.
 - Six words in a row from a longer passage are a doubt, and so is one word of a name, of three
   letters or more. A name is two to six words, whose kind is `name`, or all capitalized with no kind.
+- Any two words in a row from a passage of kind `address` are a doubt. Matches that overlap, and are
+  found at the same time, make one doubt.
 - A correction places a passage with confidence if its paragraph is unchanged, or if each of its
   words is still there in order, at most half respelled. Otherwise it's a doubt where it stood.
 - Words that are added next to a passage, in the same sentence, are a doubt.

@@ -77,23 +77,24 @@ fn case_with_paragraph(wording: Str, kind: Kind?, paragraph: Str, arrival: Arriv
 }
 
 // However `repeat` arrives, it's one doubt that quotes it whole. Until she releases it, nobody from
-// whom the passage is withheld reads or finds it, unless they typed it.
+// whom the passage is withheld reads or finds it, unless they typed it. Its neighbors share no
+// letter with a wording, or they could be quoted as a misreading of its other words.
 fn expect_in_doubt(wording: Str, kind: Kind?, repeat: Str) {
   arrival = each(Arrival.all)
-  var case = case_with_paragraph(wording, kind, "Then {repeat} came up.", arrival)
-  (open, closed) = ("It was #; it rained.\n\nThen {repeat} came up.", "It was #; it rained.\n\n#")
+  var case = case_with_paragraph(wording, kind, "Xxx {repeat} yyy.", arrival)
+  (open, closed) = ("It was #; it rained.\n\nXxx {repeat} yyy.", "It was #; it rained.\n\n#")
   expect case.passages[0].doubts.map(doubt => doubt.words.of(case.text)) == [repeat]
   expect seen_by(case, "Lee") == closed and found_by(case, "Lee", repeat) == 0
   expect seen_by(case, "Sam") == if arrival is :from_sam { open } else { closed }
   expect seen_by(case, "Kit") == case.text
 
-  correction.correct(edit case, "{case.text} Twice.")
+  correction.correct(edit case, "{case.text} Yy.")
   expect seen_by(case, "Lee") == closed
-  expect seen_by(case, "Sam") == if arrival is :from_sam { "{open} Twice." } else { closed }
+  expect seen_by(case, "Sam") == if arrival is :from_sam { "{open} Yy." } else { closed }
 
   review.decide(edit case, Review { version: case.version, doubts: [1], decision: :release })
-  correction.correct(edit case, "{case.text} Or more.")
-  expect doubts_of(case).is_empty() and seen_by(case, "Lee") == "{open} Twice. Or more."
+  correction.correct(edit case, "{case.text} Y.")
+  expect doubts_of(case).is_empty() and seen_by(case, "Lee") == "{open} Yy. Y."
 }
 
 fn expect_no_doubt(wording: Str, kind: Kind?, other: Str) {
@@ -136,4 +137,11 @@ test "any two or more words in a row from an address are one doubt" (style: Styl
 test "words of an address that aren't in a row aren't a doubt, nor two of another kind of passage" {
   expect_no_doubt(address, :address, "Avenue Birchwood in Leeds")
   expect_no_doubt("diagnosed with bipolar disorder", :medical, "bipolar disorder")
+}
+
+test "a part of an address makes one doubt with a near repeat that it overlaps" {
+  var case = case_withholding("At {address}.\n\nAt 14 Birchwood Avenue.", address, :address)
+  review.decide(edit case, Review { version: 1, doubts: [1], decision: :withhold })
+  correction.correct(edit case, "{case.text}\n\nTo 14 Birchwod Avenue, Leeds.")
+  expect doubts_of(case) == ["near_repeat: 14 Birchwod Avenue, Leeds"]
 }

@@ -145,3 +145,21 @@ test "a part of an address makes one doubt with a near repeat that it overlaps" 
   correction.correct(edit case, "{case.text}\n\nTo 14 Birchwod Avenue, Leeds.")
   expect doubts_of(case) == ["near_repeat: 14 Birchwod Avenue, Leeds"]
 }
+
+test "a number that is run together with its neighbors is a doubt" {
+  case = case_withholding(
+    "Account 60417263.\n\nAcct No60417263.\n\nIBAN GB29NWBK60161360417263.\n\nRoom 6041.",
+    "60417263",
+    :number,
+  )
+  expect doubts_of(case) == ["partial_repeat: No60417263", "partial_repeat: GB29NWBK60161360417263"]
+  expect seen_by(case, "Sam") == "Account #.\n\n#\n\n#\n\nRoom 6041."
+}
+
+test "a word of a name inside a longer word is a doubt, but not to an assistant who typed it" {
+  var case = case_withholding("I saw Maria Lopez.", "Maria Lopez", :name)
+  retype(edit case, "Sam", "I saw #.\n\nask mlopez")
+  expect doubts_of(case) == ["partial_repeat: mlopez"]
+  expect seen_by(case, "Sam") == "I saw #.\n\nask mlopez"
+    and seen_by(case, "Lee") == "I saw #.\n\n#"
+}

@@ -35,6 +35,9 @@
   letters or more. A name is two to six words, whose kind is `name`, or all capitalized with no kind.
 - Any two words in a row from a passage of kind `address` are a doubt. Matches that overlap, and are
   found at the same time, make one doubt.
+- A wording of five or more letters or digits is a doubt if others are run onto its front or its end,
+  however it's spaced. So is a word of a name, of five letters or more, inside a longer word. The
+  spelling has to be exact, apart from case and accents, and the list quotes the whole words.
 - A correction places a passage with confidence if its paragraph is unchanged, or if each of its
   words is still there in order, at most half respelled. Otherwise it's a doubt where it stood.
 - Words that are added next to a passage, in the same sentence, are a doubt.

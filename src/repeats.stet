@@ -12,6 +12,9 @@ import ./words { Run }
 const phrase_words = 6
 const address_phrase_words = 2
 
+// Anything shorter than this is inside too many ordinary words.
+const min_run_on_letters = 5
+
 // Words in a name that don't identify anyone.
 const common_words: List<Text> = ["the", "and", "for", "mrs", "miss", "sir", "ltd", "inc", "llc"]
 
@@ -91,13 +94,33 @@ fn partial_repeats(transcript: Transcript, wording: Transcript, kind: Kind?) -> 
   }
 }
 
-// Parts that are enough to give the passage away, if they're spelled exactly.
-fn fragments(transcript: Transcript, wording: Transcript, kind: Kind?) -> List<Run> {
-  if kind is some(:address) {
-    shared_phrases(transcript, wording, address_phrase_words)
-  } else {
-    []
+fn run_on_repeats(transcript: Transcript, wording: Transcript) -> List<Run> {
+  if wording.unspaced.keys.char_count() < min_run_on_letters { return [] }
+  transcript.unspaced.find_run_on(wording.unspaced)
+}
+
+fn exact_name_parts(transcript: Transcript, name: Transcript) -> List<Run> {
+  var found = List<Run>()
+  for key in name.words.keys.words() {
+    if key.char_count() < min_run_on_letters { continue }
+
+    found.append(
+      transcript.words.containing(key).filter(run => transcript.words.key(run.start) != key)
+    )
   }
+
+  found
+}
+
+// Words that have the wording in them, or enough of it to give it away, spelled exactly.
+fn fragments(transcript: Transcript, wording: Transcript, kind: Kind?) -> List<Run> {
+  var found = run_on_repeats(transcript, wording)
+  if is_name(wording, kind) { found.append(exact_name_parts(transcript, wording)) }
+  if kind is some(:address) {
+    found.append(shared_phrases(transcript, wording, address_phrase_words))
+  }
+
+  found
 }
 
 // The text that is withheld as this passage, or that the lawyer has said isn't it.

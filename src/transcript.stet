@@ -3,18 +3,19 @@ import unicode
 import ./paragraphs { Paragraphs }
 import ./spans { Span }
 import ./spelling { Letters }
-import ./words { Run, Words }
+import ./words { Run, Unspaced, Words }
 
 pub type Transcript {
   pub readonly text: Text,
   pub readonly words: Words,
+  pub readonly unspaced: Unspaced,
   pub readonly letters: Letters,
   pub readonly paragraphs: Paragraphs,
 }
 
 pub fn Transcript.new(text: Str) -> Transcript {
   found = Words(text)
-  Transcript { text, letters: Letters(found), words: found, paragraphs: Paragraphs(text) }
+  Transcript { text, unspaced: Unspaced(found), letters: Letters(found), words: found, paragraphs: Paragraphs(text) }
 }
 
 // The spaces and punctuation before the word at `index`, which may be one past the last word.

@@ -104,5 +104,51 @@ pub fn Words.find(self, phrase: Words) -> List<Run> {
   found
 }
 
+// Each word that has this key in it, or is it.
+pub fn Words.containing(self, key: Str) -> List<Run> {
+  require not key.is_empty()
+
+  var found = List<Run>(), from = 0
+  while @keys.bytes[from..].find_bytes(key) is some(offset) {
+    end = @spaces.partition_point(space => space < from + offset)
+    found.push(Run { start: end - 1, end })
+    from = @spaces[end]
+  }
+
+  found
+}
+
+// The keys of a text's words with nothing between them, since a scan loses spaces and adds them.
+pub type Unspaced { pub readonly keys: Text, starts: List<Size> }
+
+pub fn Unspaced.new(words: Words) -> Unspaced {
+  var keys = "", starts: List<Size> = [0]
+  for index in 0..words.count() {
+    keys.add(words.key(index))
+    starts.push(keys.size)
+  }
+
+  Unspaced { keys, starts }
+}
+
+// The whole words in which the wording starts or ends partway through one.
+pub fn Unspaced.find_run_on(self, wording: Unspaced) -> List<Run> {
+  require not wording.keys.is_empty()
+
+  var found = List<Run>(), from = 0
+  while @keys.bytes[from..].find_bytes(wording.keys) is some(offset) {
+    (first, past) = (from + offset, from + offset + wording.keys.size)
+    run = Run {
+      start: @starts.partition_point(start => start <= first) - 1,
+      end: @starts.partition_point(start => start < past),
+    }
+
+    if @starts[run.start] < first or @starts[run.end] > past { found.push(run) }
+    from = past
+  }
+
+  found
+}
+
 // For quoting a part of a text inside a sentence.
 pub fn on_one_line(text: Str) -> Text { unicode.words(text).join(" ") }

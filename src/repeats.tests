@@ -220,3 +220,31 @@ test "something shorter or misspelled inside a longer word isn't a doubt" {
   expect_no_doubt("60417263", :number, "No6O417263")
   expect_no_doubt("Anna Lopez", :name, "Savannah mlopes")
 }
+
+test "a word of a name is a doubt in lower case" {
+  case = case_withholding(
+    "I saw Maria Lopez.\n\nok tell lopez im late\n\nWrite to mlopez@example.com.\n\nIt was MsLopez.\n\nIt rained.",
+    "Maria Lopez",
+    :name,
+  )
+  expect case.passages[0].doubts.map(doubt => doubt.words.of(case.text)).sorted()
+    == ["MsLopez", "lopez", "mlopez"]
+  expect seen_by(case, "Sam") == "I saw #.\n\n#\n\n#\n\n#\n\nIt rained."
+  expect found_by(case, "Sam", "Lopez") == 0
+}
+
+test "so is an ordinary word that is spelled the same, until she releases it" {
+  var case = case_withholding(
+    "I saw Ann Brown.\n\nThe annual review.\n\nIt had grown.\n\nHe wore a brown coat.",
+    "Ann Brown",
+    :name,
+  )
+  expect doubts_of(case) == ["partial_repeat: brown"]
+  expect seen_by(case, "Sam") == "I saw #.\n\nThe annual review.\n\nIt had grown.\n\n#"
+
+  review.decide(edit case, Review { version: 1, doubts: [1], decision: :release })
+  correction.correct(edit case, case.text.replace("review", "reviews"))
+  expect doubts_of(case).is_empty()
+  expect seen_by(case, "Sam")
+    == "I saw #.\n\nThe annual reviews.\n\nIt had grown.\n\nHe wore a brown coat."
+}

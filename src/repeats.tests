@@ -248,3 +248,21 @@ test "so is an ordinary word that is spelled the same, until she releases it" {
   expect seen_by(case, "Sam")
     == "I saw #.\n\nThe annual reviews.\n\nIt had grown.\n\nHe wore a brown coat."
 }
+
+// "Arn" looks like two letters to a scanner, and the last is longer than a pattern can be.
+fn name_words() -> List<Text> { ["Lee", "Arn", "Rose", "Lopez", "Ørsted", "Ab".repeat(40)] }
+
+test "each word of a name, of three letters or more, is a doubt in any style" (
+  style: Style,
+  pick: u8,
+  has_kind: Bool,
+) {
+  word = name_words()[Int(pick) % 6]
+  name = "Mrs {word} Ximenes Quintanilla"
+  expect_in_doubt(name, if has_kind { :name } else { none }, style.applied_to([word]))
+}
+
+test "a misspelled word of a name counts only if it's capitalized, and a title never does" {
+  expect_in_doubt("Mrs Jo Lopez", :name, each("Lopes", "L0pez"))
+  expect_no_doubt("Mrs Jo Lopez Ltd", :name, each("lopes", "l0pez", "jo", "mrs", "Mrs", "LTD"))
+}

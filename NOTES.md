@@ -31,8 +31,10 @@
 - A word-for-word repeat of any wording that the passage has had is withheld at once.
 - A near repeat is a doubt. It differs in at most one letter in five, not counting look-alikes such
   as 0 and o. A wording of over 64 letters is matched by its opening and its closing words.
-- Six words in a row from a longer passage are a doubt, and so is one word of a name, of three
-  letters or more. A name is two to six words, whose kind is `name`, or all capitalized with no kind.
+- Six words in a row from a longer passage are a doubt.
+- A name is two to six words, whose kind is `name`, or all capitalized with no kind. One word of it,
+  of three letters or more, is a doubt in any case, unless it's a word such as "Mrs" or "Ltd". A near
+  repeat of that word counts too, unless it starts in lower case and the name's word doesn't.
 - Any two words in a row from a passage of kind `address` are a doubt. Matches that overlap, and are
   found at the same time, make one doubt.
 - A wording of five or more letters or digits is a doubt if others are run onto its front or its end,

@@ -12,6 +12,9 @@ import ./words { Run }
 const phrase_words = 6
 const address_phrase_words = 2
 
+// A shorter word of a name doesn't count by itself.
+const min_name_letters = 3
+
 // Anything shorter than this is inside too many ordinary words.
 const min_run_on_letters = 5
 
@@ -69,12 +72,13 @@ fn is_name(wording: Transcript, kind: Kind?) -> Bool {
   wording.words.spans.all(span => unicode.is_upper(span.of(wording.text).char_list()[0]))
 }
 
-// Finds "Ms Lopez" for Maria Lopez, but not "a brown coat" for Tom Brown.
-fn name_parts(transcript: Transcript, name: Transcript) -> List<Run> {
+// Finds "Ms Lopes" for Maria Lopez, but not "grown" for Ann Brown.
+fn near_name_parts(transcript: Transcript, name: Transcript) -> List<Run> {
   var found = List<Run>()
   for index in 0..name.words.count() {
     letters = name.letters.of(Run { start: index, end: index + 1 })
-    if not (3 <= letters.size <= max_pattern_size) or common_words.has(name.words.key(index)) {
+    if not (min_name_letters <= letters.size <= max_pattern_size)
+        or common_words.has(name.words.key(index)) {
       continue
     }
 
@@ -88,7 +92,7 @@ fn name_parts(transcript: Transcript, name: Transcript) -> List<Run> {
 
 fn partial_repeats(transcript: Transcript, wording: Transcript, kind: Kind?) -> List<Run> {
   if is_name(wording, kind) {
-    name_parts(transcript, wording)
+    near_name_parts(transcript, wording)
   } else {
     shared_phrases(transcript, wording, phrase_words)
   }
@@ -99,14 +103,16 @@ fn run_on_repeats(transcript: Transcript, wording: Transcript) -> List<Run> {
   transcript.unspaced.find_run_on(wording.unspaced)
 }
 
+// Finds "lopez" and "mlopez" for Maria Lopez, and "a brown coat" for Ann Brown, but not "annual".
 fn exact_name_parts(transcript: Transcript, name: Transcript) -> List<Run> {
   var found = List<Run>()
   for key in name.words.keys.words() {
-    if key.char_count() < min_run_on_letters { continue }
+    size = key.char_count()
+    if size < min_name_letters or common_words.has(key) { continue }
 
-    found.append(
-      transcript.words.containing(key).filter(run => transcript.words.key(run.start) != key)
-    )
+    for run in transcript.words.containing(key) {
+      if size >= min_run_on_letters or transcript.words.key(run.start) == key { found.push(run) }
+    }
   }
 
   found

@@ -14,11 +14,11 @@ test "a misread repeat closes its paragraph to those who mustn't see the passage
 
 test "a part of a name is a doubt" {
   case = case_withholding(
-    "Mrs Ann Brown came.\n\nMrs Chen had a brown coat.\n\nMs Brown left.",
+    "Mrs Ann Brown came.\n\nMrs Chen left.\n\nShe had a brown coat.\n\nMs Brown left.",
     "Mrs Ann Brown",
   )
-  expect doubts_of(case) == ["partial_repeat: Brown"]
-  expect seen_by(case, "Sam") == "# came.\n\nMrs Chen had a brown coat.\n\n#"
+  expect doubts_of(case) == ["partial_repeat: brown", "partial_repeat: Brown"]
+  expect seen_by(case, "Sam") == "# came.\n\nMrs Chen left.\n\n#\n\n#"
 }
 
 const advice = "We told him in plain terms that he should accept the offer of nine thousand pounds before the trial begins in the spring"

@@ -204,3 +204,23 @@ test "whoever edits, marks or reviews, the client never finds the withheld name"
 test "nor when she marks passages up to the limit" {
   expect_name_kept(List.filled(200, Step.lawyer_marks([:surname])))
 }
+
+// As it was stored before "mlopez" was a doubt.
+fn stored_earlier(text: Str) -> Document {
+  var case = case_withholding(text, "Maria Lopez")
+  case.passages[0].doubts.retain(doubt => doubt.words.of(text) != "mlopez")
+  case.set_link("Sam", Link { token_hash: "Sam", expires_at: Moment.epoch() + 1h })
+  case
+}
+
+test "a repeat that a stored text already had isn't taken for the next assistant's guess" {
+  before = stored_earlier("Maria Lopez is mlopez.\n\nMs Lopez, or mlopez.\n\nTbe end.")
+  var case = copy before
+  retype(edit case, "Sam", "Our # is mlopez.\n\n#\n\nThe end, said MsLopez.")
+  expect seen_by(case, "Sam") == "#\n\n#\n\nThe end, said MsLopez."
+  expect seen_by(case, "Lee") == "#\n\n#\n\n#"
+  expect is_fair_correction(before, case, Moment.epoch())
+
+  review.decide(edit case, Review { version: 2, doubts: [1], decision: :release })
+  expect seen_by(case, "Sam") == "#\n\n#\n\nThe end, said MsLopez."
+}

@@ -57,12 +57,12 @@ test "a part of an address is a doubt" {
 }
 
 // Each way that words can get into a document.
-type Arrival = before_marking | from_lawyer | from_kit | from_sam
+type Arrival = before_marking | from_lawyer | from_kit | from_sam | stored_earlier
 
 fn case_with_paragraph(wording: Str, kind: Kind?, paragraph: Str, arrival: Arrival) -> Document {
   (opening, added) = ("It was {wording}; it rained.", "\n\n{paragraph}")
   var case = case_withholding(
-    if arrival is :before_marking { opening + added } else { opening },
+    if arrival is :before_marking | :stored_earlier { opening + added } else { opening },
     wording,
     kind,
   )
@@ -71,6 +71,12 @@ fn case_with_paragraph(wording: Str, kind: Kind?, paragraph: Str, arrival: Arriv
     :from_lawyer => correction.correct(edit case, opening + added)
     :from_kit => retype(edit case, "Kit", opening + added)
     :from_sam => retype(edit case, "Sam", "It was #; it rained.{added}")
+    // The rules that it was stored under found nothing, and Sam is the next to correct it.
+    :stored_earlier => {
+      case.passages[0].doubts = []
+      case.doubts_made = 0
+      retype(edit case, "Sam", "It was #; it rained.{added}")
+    }
   }
 
   case
@@ -263,6 +269,7 @@ test "each word of a name, of three letters or more, is a doubt in any style" (
 }
 
 test "a misspelled word of a name counts only if it's capitalized, and a title never does" {
-  expect_in_doubt("Mrs Jo Lopez", :name, each("Lopes", "L0pez"))
+  case = case_withholding("Mrs Jo Lopez, or Lopes, or L0pez.", "Mrs Jo Lopez", :name)
+  expect doubts_of(case) == ["partial_repeat: Lopes", "partial_repeat: L0pez"]
   expect_no_doubt("Mrs Jo Lopez Ltd", :name, each("lopes", "l0pez", "jo", "mrs", "Mrs", "LTD"))
 }

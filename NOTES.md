@@ -40,6 +40,9 @@
 - A wording of five or more letters or digits is a doubt if others are run onto its front or its end,
   however it's spaced. So is a word of a name, of five letters or more, inside a longer word. The
   spelling has to be exact, apart from case and accents, and the list quotes the whole words.
+- A text that was stored under earlier rules is looked through at its next correction, and for one
+  passage at a review of its doubts. What was already in it is closed even to the assistant who sent
+  that correction, since nothing says who typed it.
 - A correction places a passage with confidence if its paragraph is unchanged, or if each of its
   words is still there in order, at most half respelled. Otherwise it's a doubt where it stood.
 - Words that are added next to a passage, in the same sentence, are a doubt.

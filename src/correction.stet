@@ -13,6 +13,10 @@ const max_learned_wordings = 20
 // The assistant who made a correction, and where their gaps are in the old text and the new.
 pub data Assistant { name: Text, old_gaps: List<Span>, new_gaps: List<Span> }
 
+fn Assistant.was_shown_any_of(self, span: Span) -> Bool {
+  spans.find_covering(@old_gaps, span) is none
+}
+
 // What an assistant couldn't see needs no aligning, since it has only moved with its gap.
 fn Assistant.shift(self, hidden: Span) -> Span {
   index = view.gap_index(@old_gaps, hidden)
@@ -89,7 +93,7 @@ fn carry(edit passage: Passage, alignment: Alignment, outsider: read Assistant?)
   if outsider is some(author) {
     for edit place in passage.places { place.span = author.shift(place.span) }
     for edit doubt in passage.doubts {
-      if doubt.is_open_to(author.name) {
+      if doubt.is_open_to(author.name) or author.was_shown_any_of(doubt.closed) {
         carry_doubt(edit doubt, alignment, edit unsure)
       } else {
         doubt.words = author.shift(doubt.words)
@@ -149,6 +153,12 @@ fn distinct(found: [Span]) -> List<Span> {
 pub fn correct(edit document: Document, text: Str, assistant: Assistant? = none) {
   alignment = Alignment(Transcript(document.text), Transcript(text))
   after = alignment.after
+
+  // Whatever is found after this is taken for the assistant's own guess, and stays open to them.
+  if assistant is some(author) {
+    repeats.catch_up(edit document, alignment.before, author.name)
+  }
+
   document.text = text
   document.version += 1
   document.corrected_by = assistant?.name

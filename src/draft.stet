@@ -7,7 +7,9 @@ import ./correction { Assistant }
 import ./document { Document, max_text_bytes, out_of_date }
 import ./notices
 import ./paragraphs
+import ./repeats
 import ./spans
+import ./transcript { Transcript }
 import ./view { View }
 
 // Names what a draft was based on. It depends on nothing that is hidden, so a change inside a gap
@@ -79,6 +81,20 @@ fn hidden_texts(document: Document, reader: Str) -> List<Str> {
   view.gaps(document, reader).map(gap => gap.of(document.text))
 }
 
+// The same text is hidden from the assistant, apart from what is closed by catching up on `before`.
+fn hides_the_same(before: Document, after: Document, assistant: Str) -> Bool {
+  hidden = hidden_texts(before, assistant)
+  if hidden_texts(after, assistant) == hidden { return true }
+
+  var caught_up = copy before, otherwise = copy after
+  repeats.catch_up(edit caught_up, Transcript(before.text), assistant)
+  for edit passage in otherwise.passages {
+    passage.doubts.retain(doubt => not (before.doubts_made < doubt.number <= caught_up.doubts_made))
+  }
+
+  hidden_texts(otherwise, assistant) == hidden
+}
+
 fn restrictions(document: Document) -> List<(Int, List<Text>)> {
   document.passages.map(passage => (passage.number, passage.open_to))
 }
@@ -95,5 +111,5 @@ pub fn is_fair_correction(before: Document, after: Document, now: Moment) -> Boo
   )
     and after.readers == before.readers
     and restrictions(after) == restrictions(before)
-    and hidden_texts(after, name) == hidden_texts(before, name)
+    and hides_the_same(before, after, name)
 }

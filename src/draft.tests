@@ -221,6 +221,18 @@ test "a repeat that a stored text already had isn't taken for the next assistant
   expect seen_by(case, "Lee") == "#\n\n#\n\n#"
   expect is_fair_correction(before, case, Moment.epoch())
 
-  review.decide(edit case, Review { version: 2, doubts: [1], decision: :release })
+  review.decide(edit case, Review { version: 2, doubts: [2], decision: :release })
   expect seen_by(case, "Sam") == "#\n\n#\n\nThe end, said MsLopez."
+}
+
+test "such a correction still can't change what was hidden, or close its author's guess to them" {
+  before = stored_earlier("I saw Maria Lopez.\n\nAsk mlopez.")
+  var case = copy before
+  retype(edit case, "Sam", "I saw #.\n\nAsk mlopez.\n\nOr MsLopez.")
+  expect is_fair_correction(before, case, Moment.epoch())
+
+  reworded = Document { ..case, text: case.text.replace("Maria", "Marta") }
+  expect not is_fair_correction(before, reworded, Moment.epoch())
+  case.passages[0].doubts[1].typed_by = none
+  expect not is_fair_correction(before, case, Moment.epoch())
 }

@@ -198,3 +198,17 @@ pub fn restrict(
     document.raise_doubt(index, :partial_repeat, span, transcript.paragraphs, typed_by)
   }
 }
+
+// A text that was stored before fragments were looked for may have some that aren't in doubt yet.
+// This raises those of the passages that are withheld from `reader`, and in any other text nothing.
+pub fn catch_up(edit document: Document, transcript: Transcript, reader: Str) {
+  for index in 0..document.passages.size {
+    passage = document.passages[index]
+    if not passage.is_withheld_from(reader) { continue }
+
+    runs = passage.wordings.flat_map(text => fragments(transcript, Transcript(text), passage.kind))
+    for span in new_suspects(passage, transcript, runs) {
+      document.raise_doubt(index, :partial_repeat, span, transcript.paragraphs, none)
+    }
+  }
+}

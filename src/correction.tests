@@ -158,3 +158,24 @@ test "nor do runs that once did, by passing a secret word off as joined to its n
     List.filled(3, Edit.respell(8)) + List.filled(5, Edit.respell(7)) + [Edit.split(7)],
   ])
 }
+
+test "words that complete a passage are a doubt, even past a full stop" {
+  name = corrected(
+    "He met Dr. Lopez at noon.\n\nIt rained.",
+    "Lopez",
+    "He met Dr. Maria J. Lopez at noon.\n\nIt rained.",
+  )
+  expect doubts_of(name) == ["beside: Maria J"] and seen_by(name, "Sam") == "#\n\nIt rained."
+
+  amount = corrected(
+    "The offer was $250 in all.\n\nIt rained.",
+    "$250",
+    "The offer was $250.75 in all.\n\nIt rained.",
+  )
+  expect doubts_of(amount) == ["beside: 75"] and seen_by(amount, "Sam") == "#\n\nIt rained."
+}
+
+test "a new paragraph after a passage isn't a doubt" {
+  case = corrected("I saw Maria Lopez.", "Maria Lopez", "I saw Maria Lopez.\n\nIt rained.")
+  expect doubts_of(case).is_empty() and seen_by(case, "Sam") == "I saw #.\n\nIt rained."
+}

@@ -45,7 +45,9 @@
   that correction, since nothing says who typed it.
 - A correction places a passage with confidence if its paragraph is unchanged, or if each of its
   words is still there in order, at most half respelled. Otherwise it's a doubt where it stood.
-- Words that are added next to a passage, in the same sentence, are a doubt.
+- Words that I, or an assistant who may see a passage, add directly before or after it in the same
+  paragraph are a doubt, whatever punctuation lies between. Words that only replace as many others in
+  that paragraph are a doubt only if the passage was respelled too, and only in its sentence.
 - If a passage can't be placed, or has lost its neighbors on both sides, every paragraph with new
   words is closed too, since it may have moved there.
 - Once a passage has 20 wordings, a correction that gives it another is a doubt.

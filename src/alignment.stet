@@ -158,36 +158,89 @@ pub fn Alignment.kept_parts(self, span: Span) -> List<Span> {
   found
 }
 
-// Words that were added right before or after a sure span, in the same sentence. They may be a part
-// of it that the scanner had missed. If the span is unchanged, words that replace others don't
-// count.
+type Side = front | back
+
+// The words on one side of a span, counted outward from `edge`.
+data Flank { side: Side, edge: Size, in_paragraph: Size, in_text: Size }
+
+fn Flank.new(transcript: Transcript, span: Span, side: Side) -> Flank {
+  run = transcript.words.run_in(span)
+  paragraph = transcript.words.run_in(transcript.paragraphs.around(span))
+  match side {
+    :front => Flank {
+      side,
+      edge: run.start,
+      in_paragraph: run.start - paragraph.start,
+      in_text: run.start,
+    }
+    :back => Flank {
+      side,
+      edge: run.end,
+      in_paragraph: paragraph.end - run.end,
+      in_text: transcript.words.count() - run.end,
+    }
+  }
+}
+
+// The nearest `count` words, after passing over `skipped`.
+fn Flank.nearest(self, count: Size, skipped: Size = 0) -> Run {
+  start = if @side is :front { @edge - skipped - count } else { @edge + skipped }
+  Run { start, end: start + count }
+}
+
+// How many of the nearest `most` words are in the span's sentence.
+fn Flank.count_in_sentence(self, transcript: Transcript, most: Size) -> Size {
+  for count in 0..most {
+    if transcript.has_sentence_break_before(@nearest(0, count).start) { return count }
+  }
+
+  most
+}
+
+// A span's old neighbors are known by this many words.
+const neighbor_words = 3
+
+// A new word can get a partner by chance, if it's like one that stood nearby. So if the paragraph
+// has grown on this side, this looks at what became of the span's old neighbors, and returns how
+// many words have come in their place.
+fn Alignment.count_disguised(self, was: Flank, now: Flank) -> Size {
+  growth = now.in_paragraph - was.in_paragraph
+  if growth <= 0 { return 0 }
+
+  count = min(neighbor_words, if was.in_paragraph > 0 { was.in_paragraph } else { was.in_text })
+  neighbors = was.nearest(count)
+  were_pushed_away = growth + count <= now.in_text
+    and @before.words.keys_of(neighbors) == @after.words.keys_of(now.nearest(count, growth))
+
+  // If they were in the next paragraph and still have partners, the two have only been joined.
+  have_gone = was.in_paragraph == 0 and @paired_in(neighbors) < count
+  if were_pushed_away or have_gone { growth } else { 0 }
+}
+
+// `is_same` says whether the span's own words are unchanged.
+fn Alignment.count_added(self, was: Flank, now: Flank, is_same: Bool) -> Size {
+  var count = 0
+  while count < now.in_paragraph and @is_added[now.nearest(1, count).start] { count += 1 }
+  if count == 0 { return @count_disguised(was, now) }
+
+  only_replace = count <= was.in_paragraph and @paired_in(was.nearest(count)) == 0
+  if not only_replace { count } else if is_same { 0 } else { now.count_in_sentence(@after, count) }
+}
+
+// Words that were added right before or after a sure span, in the same paragraph. They may be a
+// part of it that the scanner had missed. Those that only replace others count only if the span has
+// changed too, and only in its sentence.
 pub fn Alignment.added_beside(self, old_span: Span, new_span: Span) -> List<Span> {
-  (old_run, run) = (@before.words.run_in(old_span), @after.words.run_in(new_span))
-  var start = run.start, end = run.end, found = List<Span>()
-  while start > 0 and @is_added[start - 1] and not @after.has_sentence_break_before(start) {
-    start -= 1
-  }
-
-  while end < @is_added.size and @is_added[end] and not @after.has_sentence_break_before(end) {
-    end += 1
-  }
-
-  is_same = @before.words.keys_of(old_run) == @after.words.keys_of(run)
-  if start < run.start
-      and not (is_same and @were_dropped(old_run.start - (run.start - start), old_run.start)) {
-    found.push(@after.words.span_of(Run { start, end: run.start }))
-  }
-
-  if end > run.end and not (is_same and @were_dropped(old_run.end, old_run.end + (end - run.end))) {
-    found.push(@after.words.span_of(Run { start: run.end, end }))
+  is_same = @before.words.keys_of(@before.words.run_in(old_span))
+    == @after.words.keys_of(@after.words.run_in(new_span))
+  var found = List<Span>()
+  for side in Side.all {
+    now = Flank(@after, new_span, side)
+    count = @count_added(Flank(@before, old_span, side), now, is_same)
+    if count > 0 { found.push(@after.words.span_of(now.nearest(count))) }
   }
 
   found
-}
-
-// Whether there were old words from `start` up to `end`, and none has a partner.
-fn Alignment.were_dropped(self, start: Int, end: Int) -> Bool {
-  start >= 0 and end <= @targets.size and @paired_in(Run { start, end }) == 0
 }
 
 // Each run of new words that have no partner.

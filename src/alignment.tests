@@ -44,11 +44,18 @@ test "a span that has gone is at a point in its own paragraph" {
   expect placed("Maria", "Maria", "...") == "()..."
 }
 
-test "words that are added in the same sentence are beside a span, unless they replace others" {
+test "words that are added in the same paragraph are beside a span, unless they replace others" {
   expect beside("I saw Maria go", "Maria", "I saw Ana Maria de Silva go") == ["Ana", "de Silva"]
-  expect beside("I met Maria.", "Maria", "I visited Maria. She left.").is_empty()
+  expect beside("I met Maria.", "Maria", "I visited Maria. She left.") == ["She left"]
   expect beside("I met Marla.", "Marla", "I visited Maria.") == ["visited"]
   expect beside("Maria", "Maria", "Title\n\nMaria").is_empty()
+}
+
+test "added words are beside a span even if they're like its old neighbors" {
+  expect beside("Ask Maria. He left.", "Maria", "Ask Maria. He sat. He left.") == ["He sat"]
+  expect beside("Maria at noon.\n\nSnow.", "Maria", "Maria at at noon.") == ["at"]
+  expect beside("Pay 250.\n\n75 came.", "250", "Pay 250.75.\n\n75 came.") == ["75"]
+  expect beside("Pay 250.\n\n15 men came.", "250", "Pay 250.75.") == ["75"]
 }
 
 test "additions leave out respellings, and paragraphs that only moved" {

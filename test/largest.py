@@ -127,6 +127,19 @@ def check(server):
     timed("correct that", "PUT", f"{path}/text", {"based_on": 1, "text": text.replace("Marta", "Marla")})
     assert "Mar" not in timed("preview that", "GET", f"{path}/readers/Sam/preview")
 
+    # So has one paragraph that is nothing but parts of an address, and the address run on.
+    unit = "9 Elm Road so Elm Road so x9ElmRoadx so "
+    text = unit * (MAX_TEXT_BYTES // (len(unit) + 3))
+    path = "/documents/" + call("POST", "/documents", {"title": "Parts", "text": text})["id"]
+    call("POST", f"{path}/readers", {"name": "Sam", "role": "assistant"})
+    address = {"name": "Home", "kind": "address", "at": {"quote": "9 Elm Road"}}
+    assert timed("mark an address", "POST", f"{path}/passages", address)["doubts"] == 2 * text.count(unit)
+
+    # In so regular a text, many additions can also be read as one long one, which is one doubt.
+    added = {"based_on": 1, "text": text.replace("9 Elm", "B. 9 Elm")}
+    assert timed("add beside each", "PUT", f"{path}/text", added)["doubts"] > 2 * text.count(unit)
+    assert "Elm" not in timed("preview that", "GET", f"{path}/readers/Sam/preview")
+
 
 server = [start()]
 try:

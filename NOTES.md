@@ -1,19 +1,8 @@
 # Notes
 
 ## Open questions about the spec
-- **Who is a doubtful paragraph closed to?** Here, to the readers from whom its passage is withheld.
-  Those who may see the passage keep the paragraph, and can go on correcting it.
-- **May readers hear a passage's name?** Here they don't, since a name such as "Maria's diagnosis"
-  gives the passage away. A notice says only what kind of thing is missing, or roughly how much.
-  They don't get the document's title either.
-- **What does a reader who is added later see?** Here, every passage that is already marked is
-  withheld from them until the lawyer says otherwise.
-- **What if an assistant types wording that is withheld from them?** Hiding it from them would
-  confirm a guess. So it stays open to that assistant alone, and goes on the lawyer's list. It's
-  closed to them too once someone else changes those words. Two readers who compare their texts, or
-  one who times very many guesses, could still learn that a guess was right.
-- **Should she approve an assistant's correction, or be able to undo it?** Here it takes effect at
-  once, and earlier versions aren't kept.
+- **Is a passage of kind `name` with over six words a name?** Here it isn't, so one word of it isn't
+  a doubt. She can mark the surname as a passage of its own.
 
 ## Rules that must always hold
 1. Nobody reads a passage that I withheld from them, or a repeat of it, in any version.
@@ -23,23 +12,36 @@
 5. The replies to an assistant's guesses don't tell them what is withheld.
 6. A link stops working when it expires, or when I withdraw or replace it.
 7. No other account can read or change my documents.
+8. Nobody reads or finds wording that is in doubt, if its passage is withheld from them, until I
+   release it. The one exception is the assistant who typed it.
 
 ## Other rules
+- A doubtful paragraph is closed to the readers from whom its passage is withheld. Those who may see
+  the passage keep the paragraph, and can go on correcting it.
+- Readers never hear a passage's name or the document's title. A notice says only what kind of thing
+  is missing, or roughly how much.
+- Every passage that is already marked is withheld from a reader who is added later, until I say otherwise.
+- Withheld or doubtful wording that an assistant types stays open to that assistant alone, since hiding
+  it would confirm a guess, and goes on my list. It's closed to them too once someone else changes
+  those words. Two readers who compare their texts, or one who times very many guesses, could still
+  learn that a guess was right.
+- An assistant's correction takes effect at once, and earlier versions aren't kept.
 - Blank lines separate paragraphs. A reader's search numbers the paragraphs of their own text.
-- Quotes, repeats and searches match whole words, ignoring case, accents, spacing and punctuation.
+- Quotes, word-for-word repeats and searches match whole words, ignoring case, accents, spacing and punctuation.
 - A passage is withheld from everyone if `withheld_from` is left out. An unknown name in it is refused.
 - A word-for-word repeat of any wording that the passage has had is withheld at once.
 - A near repeat is a doubt. It differs in at most one letter in five, not counting look-alikes such
   as 0 and o. A wording of over 64 letters is matched by its opening and its closing words.
 - Six words in a row from a longer passage are a doubt.
 - A name is two to six words, whose kind is `name`, or all capitalized with no kind. One word of it,
-  of three letters or more, is a doubt in any case, unless it's a word such as "Mrs" or "Ltd". A near
-  repeat of that word counts too, unless it starts in lower case and the name's word doesn't.
+  of three letters or more, is a doubt whatever its case, unless it's a word such as "Mrs" or "Ltd".
+  A near repeat of that word counts too, unless it starts in lower case and the name's word doesn't.
 - Any two words in a row from a passage of kind `address` are a doubt. Matches that overlap, and are
   found at the same time, make one doubt.
 - A wording of five or more letters or digits is a doubt if others are run onto its front or its end,
-  however it's spaced. So is a word of a name, of five letters or more, inside a longer word. The
-  spelling has to be exact, apart from case and accents, and the list quotes the whole words.
+  however it's spaced, so "the artist" is one for "heart". So is a word of a name, of five letters or
+  more, inside a longer word. The spelling has to be exact, apart from case and accents, and the list
+  quotes the whole words.
 - A text that was stored under earlier rules is looked through at its next correction, and for one
   passage at a review of its doubts. What was already in it is closed even to the assistant who sent
   that correction, since nothing says who typed it.
@@ -51,7 +53,7 @@
 - If a passage can't be placed, or has lost its neighbors on both sides, every paragraph with new
   words is closed too, since it may have moved there.
 - Once a passage has 20 wordings, a correction that gives it another is a doubt.
-- A repeat that she releases stays open for as long as its words are unchanged.
+- A repeat that I release stays open for as long as its words are unchanged.
 - A correction or a review of an out-of-date text gets 409. For an assistant, only changes to what
   they were shown count.
 - A link that has ended for any reason gets the same 404 as an unknown one. Readers can't be removed.

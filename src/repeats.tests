@@ -273,3 +273,11 @@ test "a misspelled word of a name counts only if it's capitalized, and a title n
   expect doubts_of(case) == ["partial_repeat: Lopes", "partial_repeat: L0pez"]
   expect_no_doubt("Mrs Jo Lopez Ltd", :name, each("lopes", "l0pez", "jo", "mrs", "Mrs", "LTD"))
 }
+
+test "the repeats that README.md says aren't found stay open" {
+  expect_no_doubt("3 April 2021", :date, "3/4/21")
+  expect_no_doubt(address, :address, "Birchwood Ave")
+  expect_no_doubt(address, none, "Birchwood Avenue")
+  expect_no_doubt("Ann Lee", :name, "MsLee")
+  expect_no_doubt("Maria Lopez", :name, "MsLopcz")
+}

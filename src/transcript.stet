@@ -15,7 +15,13 @@ pub type Transcript {
 
 pub fn Transcript.new(text: Str) -> Transcript {
   found = Words(text)
-  Transcript { text, unspaced: Unspaced(found), letters: Letters(found), words: found, paragraphs: Paragraphs(text) }
+  Transcript {
+    text,
+    unspaced: Unspaced(found),
+    letters: Letters(found),
+    words: found,
+    paragraphs: Paragraphs(text),
+  }
 }
 
 // The spaces and punctuation before the word at `index`, which may be one past the last word.

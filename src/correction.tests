@@ -1,5 +1,5 @@
 import ./doubt_list
-import ./examples { case_withholding, doubts_of, retype, seen_by }
+import ./examples { case_withholding, doubt_numbers, doubts_of, found_by, release, retype, seen_by }
 import ./review { Review }
 
 fn corrected(old_text: Str, quote: Str, new_text: Str) -> Document {
@@ -249,4 +249,60 @@ test "words that are added elsewhere, or only replace others or change paragraph
     ),
   )
   expect doubts_of(case).is_empty()
+}
+
+fn meeting(doctor: Str) -> Text { "Intro.\n\nHe met Dr. {doctor} at noon.\n\nIt rained." }
+
+const no_meeting = "Intro.\n\nIt rained."
+
+test "words in doubt are closed when their paragraph is dropped and put back" {
+  var case = case_withholding(meeting("Lopez"), "Lopez", :name)
+  for text in [meeting("Maria J. Lopez")[..], no_meeting, meeting("Maria J. Lopez")[..]] {
+    correct(edit case, text)
+  }
+
+  for reader in ["Sam", "Lee"] {
+    expect seen_by(case, reader) == "#\n\n#\n\nIt rained." and found_by(case, reader, "Maria") == 0
+  }
+
+  expect doubt_list.read_out(case).contains(
+    `in paragraph 2, about Secret. It couldn't be placed, and "He met Dr. Maria J. Lopez at noon" is new`
+  )
+}
+
+test "so are words that an assistant brings back later, spelled differently" {
+  var case = case_withholding(meeting("Lopez"), "Lopez", :name)
+  for text in [meeting("Quigley")[..], no_meeting, no_meeting] { correct(edit case, text) }
+  retype(edit case, "Kit", "Intro.\n\nHe rnet Dr. Quiglcy at noon.\n\nIt rained.")
+  for reader in ["Sam", "Lee"] {
+    expect seen_by(case, reader) == "#\n\n#\n\nIt rained."
+    expect found_by(case, reader, "Quiglcy") == 0
+  }
+
+  expect seen_by(case, "Kit") == case.text
+}
+
+test "new words are open again once she has decided the doubt" {
+  var case = case_withholding(meeting("Lopez"), "Lopez", :name)
+  correct(edit case, no_meeting)
+  release(edit case, doubt_numbers(case))
+  correct(edit case, "{no_meeting}\n\nIt snowed.")
+  expect case.doubt_count() == 0 and seen_by(case, "Sam") == "Intro.\n\nIt rained.\n\nIt snowed."
+}
+
+test "new words are open if they're from an assistant who mustn't see the passage" {
+  var case = case_withholding(meeting("Lopez"), "Lopez", :name)
+  correct(edit case, no_meeting)
+  expect case.doubt_count() == 1
+  retype(edit case, "Sam", "#\n\nIt rained.\n\nIt snowed.")
+  expect case.doubt_count() == 1
+  expect seen_by(case, each("Sam", "Lee")) == "#\n\nIt rained.\n\nIt snowed."
+}
+
+test "a guess that its author takes out again doesn't close later words" {
+  var case = case_withholding("I saw Maria Lopez.\n\nIt rained.", "Maria Lopez", :name)
+  retype(edit case, "Sam", "I saw #.\n\nIt rained.\n\nAsk {each("Lopez", "Smith")}.")
+  retype(edit case, "Sam", "I saw #.\n\nIt rained.")
+  retype(edit case, "Kit", "I saw Maria Lopez.\n\nIt rained.\n\nIt snowed.")
+  expect seen_by(case, "Sam") == "I saw #.\n\nIt rained.\n\nIt snowed."
 }

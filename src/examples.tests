@@ -1,8 +1,10 @@
 // Helpers that build documents for the tests of several modules.
+import ./correction
 import ./document { Document, Reader }
 import ./draft
 import ./marking { NewPassage, Selection }
 import ./passage { Kind }
+import ./review { Review }
 import ./search
 import ./view { View }
 
@@ -34,6 +36,19 @@ pub fn retype(edit case: Document, assistant: Str, outline: Str) {
   shown = view.view_for(case, assistant)
   text = View { ..shown, stretches: outline.split('#').map(stretch => "{stretch}") }.text()
   draft.submit(edit case, assistant, draft.fingerprint(shown), text)
+}
+
+// A correction by Kit or by the lawyer, who both see the whole text.
+pub fn send(edit case: Document, text: Str, is_kit: Bool) {
+  if is_kit { retype(edit case, "Kit", text) } else { correction.correct(edit case, text) }
+}
+
+pub fn doubt_numbers(case: Document) -> List<Int> {
+  case.passages.flat_map(it => it.doubts.map(doubt => doubt.number))
+}
+
+pub fn release(edit case: Document, take doubts: List<Int>) {
+  review.decide(edit case, Review { version: case.version, doubts, decision: :release })
 }
 
 // What the reader gets, with # for each gap.

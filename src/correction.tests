@@ -1,5 +1,7 @@
 import ./doubt_list
-import ./examples { case_withholding, doubt_numbers, doubts_of, found_by, release, retype, seen_by }
+import ./examples {
+  case_withholding, doubt_numbers, doubts_of, found_by, release, retype, seen_by, send,
+}
 import ./review { Review }
 
 fn corrected(old_text: Str, quote: Str, new_text: Str) -> Document {
@@ -305,4 +307,131 @@ test "a guess that its author takes out again doesn't close later words" {
   retype(edit case, "Sam", "I saw #.\n\nIt rained.")
   retype(edit case, "Kit", "I saw Maria Lopez.\n\nIt rained.\n\nIt snowed.")
   expect seen_by(case, "Sam") == "I saw #.\n\nIt rained.\n\nIt snowed."
+}
+
+// Each way that words come to be in doubt. As above, only secret words have q, x or z.
+table Doubted    | was: Str     | words: Str {
+  near_repeat    | ""           | "qqxq zzqxx"
+  partial_repeat | ""           | "zzqxz"
+  beside         | "qqxq zzqxz" | "qqxq zzqxz xq qz"
+  lost           | "qqxq zzqxz" | "xxxxxxxxx"
+  stray          | ""           | "xxxxxxxxx qz"
+  guess          | ""           | "qqxq zzqxz"
+}
+
+fn asking(words: Str) -> Text {
+  "I am qqxq zzqxz.\n\nIt rained.\n\nPlease ask {words} about it.\n\nWe went home."
+}
+
+fn case_with_doubt(doubted: Doubted) -> Document {
+  ending = if doubted is :stray { "\n\nBy qqxq zzqxz." } else { "" }
+  var case = case_withholding(asking(doubted.was) + ending, "qqxq zzqxz", :name)
+  if doubted is :guess {
+    retype(edit case, "Sam", asking(doubted.words).replace("am qqxq zzqxz", "am #"))
+  } else {
+    correct(edit case, asking(doubted.words))
+  }
+
+  if doubted is :stray { release(edit case, [1]) }
+  expect case.doubt_count() == 1
+  case
+}
+
+type Loss = paragraph | every_word | last_word
+
+fn text_after(loss: Loss, words: Str) -> Text {
+  match loss {
+    :paragraph => asking("").replace("Please ask  about it.\n\n", "")
+    :every_word => asking("")
+    :last_word => asking(if words.has(' ') { words.cut_last(' ').0 } else { "" })
+  }
+}
+
+type Later =
+  | resend(is_kit: Bool)
+  | bring_back(is_kit: Bool, paragraph: Position, is_alone: Bool)
+  | sam_adds
+  | withhold_new_doubts
+
+fn with_words(text: Str, words: Str, paragraph: Position, is_alone: Bool) -> Text {
+  var all = text.split_text("\n\n").map(it => "{it}")
+  at = paragraph % all.size
+  if is_alone { all.insert(at, words) } else { all[at].add(" {words}") }
+  all.join("\n\n")
+}
+
+test "words that go from any doubt are closed wherever they come back, until she decides it" (
+  doubted: Doubted,
+  loss: Loss,
+  is_dropped_by_kit: Bool,
+  steps: List<Later>,
+) {
+  var case = case_with_doubt(doubted)
+  send(edit case, text_after(loss, doubted.words), is_dropped_by_kit)
+  undecided = doubt_numbers(case)
+  for number, step in steps.first_items(8) {
+    match step {
+      :resend(is_kit) => send(edit case, copy case.text, is_kit)
+      :bring_back(is_kit, paragraph, is_alone) =>
+        send(edit case, with_words(case.text, "zx".repeat(number + 1), paragraph, is_alone), is_kit)
+      :sam_adds => {
+        retype(edit case, "Sam", "{seen_by(case, "Sam")}\n\nIt snowed.")
+        expect seen_by(case, "Lee").ends_with("It snowed.")
+      }
+      :withhold_new_doubts => {
+        new_doubts = case.passages[0].doubts.filter(it => not undecided.has(it.number))
+        doubts = new_doubts.filter(it => it.words.size() > 0).map(it => it.number)
+        review.decide(edit case, Review { version: case.version, doubts, decision: :withhold })
+      }
+    }
+
+    for reader in ["Sam", "Lee"] {
+      expect not seen_by(case, reader).bytes.any(c => c is 'q' | 'x' | 'z')
+    }
+
+    expect seen_by(case, "Kit") == case.text
+  }
+
+  release(edit case, doubt_numbers(case))
+  correct(edit case, "{case.text}\n\nThe end.")
+  expect seen_by(case, "Sam").ends_with("The end.")
+}
+
+test "new words are open while a doubt still has all of its own, unless its passage was lost" {
+  doubted = each(Doubted.all)
+  var case = case_with_doubt(doubted)
+  send(edit case, "{case.text}\n\nThe end.", each(true, false))
+  expect seen_by(case, "Lee").ends_with("The end.") == (doubted is not :lost)
+}
+
+test "a guess that is taken out again leaves its author reading what a wrong one would" (
+  paragraph: Position,
+  is_alone: Bool,
+  later: List<(Bool, Position, Bool)>,
+) {
+  var case = case_withholding(asking("them"), "qqxq zzqxz", :name)
+  shown = seen_by(case, "Sam")
+  retype(
+    edit case,
+    "Sam",
+    with_words(shown, each("qqxq zzqxz", "zzqxz", "Smith"), paragraph, is_alone),
+  )
+  retype(edit case, "Sam", shown)
+
+  var unguessed = case_withholding(asking("them"), "qqxq zzqxz", :name)
+  for (is_kit, at, is_new_paragraph) in later.first_items(8) {
+    text = with_words(case.text, "It snowed.", at, is_new_paragraph)
+    send(edit case, text, is_kit)
+    send(edit unguessed, text, is_kit)
+    expect seen_by(case, "Sam") == seen_by(unguessed, "Sam")
+  }
+}
+
+test "words that come back are new even if the next paragraph starts with the same ones" {
+  (short, long) = ("Ask Maria J. Lopez", "Ask Maria J. Lopez today.")
+  var case = case_withholding("Intro.\n\nAsk Lopez today.\n\nEnd.\n\nAsk Lopez", "Lopez", :name)
+  correct(edit case, "Intro.\n\n{long}\n\nEnd.\n\n{short}")
+  correct(edit case, "Intro.\n\n{long}\n\nEnd.")
+  correct(edit case, "Intro.\n\n{short}\n\n{long}\n\nEnd.")
+  expect found_by(case, "Sam", "Maria") == 0
 }

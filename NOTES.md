@@ -13,7 +13,7 @@
 6. A link stops working when it expires, or when I withdraw or replace it.
 7. No other account can read or change my documents.
 8. Nobody reads or finds wording that is in doubt, if its passage is withheld from them, until I
-   release it. The one exception is the assistant who typed it.
+   release it, even if it's dropped and put back. The one exception is the assistant who typed it.
 
 ## Other rules
 - A doubtful paragraph is closed to the readers from whom its passage is withheld. Those who may see
@@ -50,8 +50,11 @@
 - Words that I, or an assistant who may see a passage, add directly before or after it in the same
   paragraph are a doubt, whatever punctuation lies between. Words that only replace as many others in
   that paragraph are a doubt only if the passage was respelled too, and only in its sentence.
-- If a passage can't be placed, or has lost its neighbors on both sides, every paragraph with new
-  words is closed too, since it may have moved there.
+- If a passage can't be placed, or any words of a doubt are dropped, or either has lost its neighbors
+  on both sides, every paragraph with new words is closed too, since it may have moved there.
+- That goes on at each later correction, by me or by an assistant who may see the passage, until I
+  decide the doubt of that unplaced passage or of those words. It doesn't for a guess that its own
+  author takes out, but it does if someone else drops the guess.
 - Once a passage has 20 wordings, a correction that gives it another is a doubt.
 - A repeat that I release stays open for as long as its words are unchanged.
 - A correction or a review of an out-of-date text gets 409. For an assistant, only changes to what

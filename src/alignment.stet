@@ -37,12 +37,16 @@ fn kept_paragraphs(before: Transcript, after: Transcript) -> Map<Size, Size> {
 pub fn Alignment.new(take before: Transcript, take after: Transcript) -> Alignment {
   var targets = List<Run>(), is_added = List.filled(after.words.count(), true), reached = 0
   var is_paired = List.filled(before.words.count(), false)
+  kept = kept_paragraphs(before, after)
   for pair in pairing.pairs(before, after) {
     targets.grow_to(pair.before.start, Run { start: reached, end: pair.after.start })
     targets.grow_to(pair.before.end, pair.after)
     for index in pair.before.start..pair.before.end { is_paired[index] = true }
-    for index in pair.after.start..pair.after.end { is_added[index] = false }
     reached = pair.after.end
+
+    // An unchanged paragraph's words are all still in it, whatever else the diff paired them with.
+    if kept.has(before.paragraph_of(pair.before.start)) { continue }
+    for index in pair.after.start..pair.after.end { is_added[index] = false }
   }
 
   targets.grow_to(before.words.count(), Run { start: reached, end: after.words.count() })
@@ -52,7 +56,6 @@ pub fn Alignment.new(take before: Transcript, take after: Transcript) -> Alignme
     paired_before.push(paired_before[index] + if has_partner { 1 } else { 0 })
   }
 
-  kept = kept_paragraphs(before, after)
   for _, index in kept {
     run = after.words.run_in(after.paragraphs.spans[index])
     for word in run.start..run.end { is_added[word] = false }

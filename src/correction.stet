@@ -45,11 +45,9 @@ fn carry_cleared(span: Span, alignment: Alignment) -> Span? {
 }
 
 // No correction ends a doubt. Only her review does.
-fn carry_doubt(edit doubt: Doubt, alignment: Alignment, edit unsure: Unsure) {
+fn carry_doubt(edit doubt: Doubt, alignment: Alignment, by_outsider: Bool, edit unsure: Unsure) {
+  old_words = doubt.words
   placement = alignment.place(doubt.words)
-  if doubt.words.size() > 0 and is_adrift(alignment, doubt.words, placement) {
-    unsure.adrift.push(doubt.words)
-  }
 
   closed = alignment.place(doubt.closed).span()
   doubt.words = if doubt.words.size() > 0 {
@@ -59,6 +57,18 @@ fn carry_doubt(edit doubt: Doubt, alignment: Alignment, edit unsure: Unsure) {
   }
 
   doubt.closed = alignment.after.paragraphs.around(closed.joined(doubt.words))
+
+  // A guess that someone else has rewritten may now say more than its author knew.
+  if not by_outsider and not is_same_text(alignment, old_words, doubt.words) {
+    doubt.typed_by = none
+  }
+
+  if old_words.size() > 0 and is_adrift(alignment, old_words, placement) {
+    unsure.adrift.push(old_words)
+
+    // Closing later words over a guess would tell its author that it was right.
+    if doubt.typed_by is none { doubt.is_adrift = true }
+  }
 }
 
 // Returns false if there's no room for it.
@@ -94,7 +104,7 @@ fn carry(edit passage: Passage, alignment: Alignment, outsider: read Assistant?)
     for edit place in passage.places { place.span = author.shift(place.span) }
     for edit doubt in passage.doubts {
       if doubt.is_open_to(author.name) or author.was_shown_any_of(doubt.closed) {
-        carry_doubt(edit doubt, alignment, edit unsure)
+        carry_doubt(edit doubt, alignment, by_outsider: true, edit unsure)
       } else {
         doubt.words = author.shift(doubt.words)
         doubt.closed = author.shift(doubt.closed)
@@ -105,11 +115,7 @@ fn carry(edit passage: Passage, alignment: Alignment, outsider: read Assistant?)
   }
 
   for edit doubt in passage.doubts {
-    old_words = doubt.words
-    carry_doubt(edit doubt, alignment, edit unsure)
-
-    // A guess that someone else has rewritten may now say more than its author knew.
-    if not is_same_text(alignment, old_words, doubt.words) { doubt.typed_by = none }
+    carry_doubt(edit doubt, alignment, by_outsider: false, edit unsure)
   }
 
   for place in replace(edit passage.places, []) {
@@ -123,8 +129,6 @@ fn carry(edit passage: Passage, alignment: Alignment, outsider: read Assistant?)
 // This returns those that aren't in doubt already, joined across neighboring paragraphs.
 fn strays(passage: Passage, adrift: [Span], alignment: Alignment) -> List<Span> {
   var found = List<Span>()
-  if adrift.is_empty() { return found }
-
   after = alignment.after
   in_doubt = spans.merged(passage.doubts.map(doubt => doubt.words))
   candidates =
@@ -172,16 +176,21 @@ pub fn correct(edit document: Document, text: Str, assistant: Assistant? = none)
     }
 
     unsure = carry(edit document.passages[index], alignment, outsider)
+    went_adrift = not unsure.adrift.is_empty()
     for span in distinct(unsure.lost) {
-      document.raise_doubt(index, :lost, span, after.paragraphs, outsider?.name)
+      document.raise_doubt(index, :lost, span, after.paragraphs, outsider?.name, went_adrift)
     }
 
     for span in distinct(unsure.beside) {
       document.raise_doubt(index, :beside, span, after.paragraphs, outsider?.name)
     }
 
-    for span in strays(document.passages[index], unsure.adrift, alignment) {
-      document.raise_doubt(index, :stray, span, after.paragraphs, outsider?.name)
+    // An outsider can't bring back what went adrift earlier, since they mustn't see it.
+    may_bring_back = outsider is none and document.passages[index].doubts.any(it => it.is_adrift)
+    if went_adrift or may_bring_back {
+      for span in strays(document.passages[index], unsure.adrift, alignment) {
+        document.raise_doubt(index, :stray, span, after.paragraphs, outsider?.name)
+      }
     }
 
     repeats.restrict(edit document, index, after, outsider?.name)

@@ -64,6 +64,8 @@ test "words that are added beside a passage are a doubt" {
 test "a closed paragraph stays closed through later corrections, even if it's split" {
   var case = corrected("Start.\n\nI saw Mxqzj go home.", "Mxqzj", "Start.\n\nI saw Maria go home.")
   correct(edit case, "New start.\n\nI saw Maria\n\ngo home.")
+  expect doubts_of(case) == ["lost: Maria", "stray: New"]
+  release(edit case, [2])
   expect seen_by(case, "Sam") == "New start.\n\n#"
 
   review.decide(edit case, Review { version: 3, doubts: [1], decision: :withhold })

@@ -83,6 +83,7 @@ pub fn Document.raise_doubt(
   words: Span,
   paragraphs: Paragraphs,
   typed_by: Str?,
+  is_adrift: Bool = false,
 ) {
   @doubts_made += 1
   @passages[index].doubts.push(Doubt {
@@ -91,6 +92,7 @@ pub fn Document.raise_doubt(
     words,
     closed: paragraphs.around(words),
     typed_by,
+    is_adrift,
   })
 }
 

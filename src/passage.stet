@@ -39,6 +39,10 @@ pub data Doubt {
 
   // The assistant who typed the words. Closing them to that assistant would confirm a guess.
   typed_by: Text? = none,
+
+  // Its passage couldn't be placed, or some of its words have gone. They could come back in any
+  // later correction, in any spelling.
+  is_adrift: Bool = false,
 }
 
 pub fn Doubt.is_open_to(self, reader: Str) -> Bool { @typed_by is some(name) and name == reader }

@@ -24,6 +24,11 @@ pub fn Transcript.new(text: Str) -> Transcript {
   }
 }
 
+// The index of the paragraph that has the word at `index`.
+pub fn Transcript.paragraph_of(self, index: Size) -> Size {
+  @paragraphs.number_at(@words.spans[index].start) - 1
+}
+
 // The spaces and punctuation before the word at `index`, which may be one past the last word.
 fn Transcript.separator_before(self, index: Size) -> Str {
   start = if index > 0 { @words.spans[index - 1].end } else { 0 }

@@ -149,6 +149,7 @@ fn expect_secret_kept(corrections: [List<Edit>]) {
     correct(edit case, text_of(tokens))
     expect not seen_by(case, "Sam").bytes.any(c => c is 'q' | 'x' | 'z')
     expect seen_by(case, "Kit") == text_of(tokens)
+    examples.expect_true_list(case)
   }
 }
 

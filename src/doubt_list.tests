@@ -1,4 +1,7 @@
-import ./examples { case_withholding, doubt_numbers, release, retype, seen_by }
+import ./correction
+import ./examples {
+  case_withholding, doubt_numbers, expect_true_list, listed, release, retype, seen_by, send,
+}
 import ./search
 import ./view
 
@@ -25,4 +28,141 @@ test "a doubt whose paragraph is dropped closes one beside it, and the list name
 
   release(edit case, doubt_numbers(case))
   expect seen_by(case, "Sam") == "I am #.\n\n{middle}\n\nNobody answered."
+}
+
+// These share words with the headers, come more than once, or have no words, so that a diff can
+// mistake what was dropped.
+const bodies = [
+  "I worked nights.",
+  "Statement was made.",
+  "\"It is the last page\"",
+  "Of.",
+  "Page.",
+  "* * *",
+]
+
+// A header is in doubt, and a page has a place of the passage.
+type Part = body(u8) | header(is_dropped: Bool) | page(is_dropped: Bool)
+
+fn Part.text(self, number: Int) -> Text {
+  match self {
+    :body(pick) => bodies[Int(pick) % bodies.size]
+    :header(_) => "Statement of Ms Lopez, page {number}"
+    :page(_) => "I worked with Maria Lopez. Statement of page {number} was made."
+  }
+}
+
+table Break | text: Str {
+  plain     | "\n\n"
+  wide      | " \n \n\n  "
+  windows   | "\r\n\r\n"
+}
+
+fn Break.around(self, paragraphs: [Text]) -> Text { "{@text}{paragraphs.join(@text)}{@text}" }
+
+test "whatever is dropped, each of its doubts closes one paragraph beside the place where it stood" (
+  front: List<Part>,
+  back: List<Part>,
+  line_break: Break,
+  is_kit: Bool,
+) {
+  parts = front.first_items(6) + [Part.page(false)] + back.first_items(6)
+  var old_texts = List<Text>(), texts = List<Text>()
+  var headers = List<(Int, Int)>()  // The lowest and highest paragraph that each one may close.
+  var pages = List<Int>()           // How many paragraphs are left before each one that is dropped.
+  for number, part in parts {
+    if part is :header(is_dropped) {
+      headers.push((texts.size + if is_dropped { 0 } else { 1 }, texts.size + 1))
+    }
+
+    old_texts.push(part.text(number))
+    if part is :page(true) { pages.push(texts.size) }
+    if part is not :header(true) | :page(true) { texts.push(part.text(number)) }
+  }
+
+  var case = case_withholding(line_break.around(old_texts), "Maria Lopez", :name)
+  send(edit case, line_break.around(texts), is_kit)
+
+  // The doubts stay where they are when the text is sent again.
+  for _ in 0..2 {
+    expect_true_list(case)
+    for entry in listed(case) {
+      expect entry.first == entry.last
+      if headers.get(entry.number - 1) is some((first, last)) {
+        expect first <= entry.first <= last
+      } else {
+        expect pages.any(before => before <= entry.first <= before + 1)
+      }
+    }
+
+    closed = listed(case).map(entry => entry.first)
+    expect seen_by(case, "Sam")
+      == line_break.around(List.filled_by(texts.size, i => if closed.has(i + 1) {
+        "#"
+      } else {
+        texts[i].replace("Maria Lopez", "#")
+      }))
+
+    send(edit case, copy case.text, is_kit)
+  }
+}
+
+// The paragraphs that doubt 1 closes after each of these corrections, with / between paragraphs.
+fn closed_after(texts: [Str]) -> Text {
+  var case = case_withholding(texts[0].replace(" / ", "\n\n"), "Maria Lopez", :name)
+  for text in texts[1..] { correction.correct(edit case, text.replace(" / ", "\n\n")) }
+  expect_true_list(case)
+  case.passages[0].doubts[0].closed.of(case.text).replace("\n\n", " / ")
+}
+
+test "it's one paragraph even if those around it are corrected or moved at the same time" {
+  old_text =
+    "Maria Lopez. / I worked nighls / Ms Lopez / Nobcdy came. / It rained. / The end of it all."
+  expect closed_after([
+    old_text,
+    "Maria Lopez. / I worked days / Somebody came. / It rained. / The end of it all.",
+  ]) == "I worked days"
+  expect closed_after([
+    old_text,
+    "Maria Lopez. / I worked nighls / It rained. / Nobcdy came. / The end of it all.",
+  ]) == "I worked nighls"
+  expect closed_after([
+    old_text,
+    "Maria Lopez. / Nobcdy came. / It rained. / The end of it all. / I worked nighls",
+  ]) == "Maria Lopez."
+}
+
+test "it stays one paragraph if that is split, or is dropped in its turn" {
+  expect closed_after([
+    "Maria Lopez. / One. Two. / Ms Lopez",
+    "Maria Lopez. / One. Two.",
+    "Maria Lopez. / One. / Two.",
+  ]) == "Two."
+  expect closed_after([
+    "Ms Lopez / One. Two. / Maria Lopez.",
+    "One. Two. / Maria Lopez.",
+    "One. / Two. / Maria Lopez.",
+  ]) == "One."
+  expect closed_after(["Maria Lopez. / One. / Ms Lopez", "Maria Lopez. / One.", "Maria Lopez."])
+    == "Maria Lopez."
+  expect closed_after(["Maria Lopez. / One. / Ms Lopez", " ... "]) == "..."
+}
+
+test "a paragraph that has only lost its words in doubt stays closed itself, and no other" {
+  expect closed_after(["Maria Lopez. / Ms Lopez rang twice.", "Maria Lopez. / rang twice."])
+    == "rang twice."
+  expect closed_after(["Intro. / Then Maria Lopez rang twice.", "Intro. / rang twice."])
+    == "rang twice."
+  expect closed_after([
+    "Maria Lopez. / Ms Lopez rang twice. She left.",
+    "Maria Lopez. / Ms rang twice. She left.",
+    "Maria Lopez. / Ms rang twice. / She left.",
+  ]) == "Ms rang twice. / She left."
+}
+
+test "a paragraph that is shared out between its neighbors hasn't been dropped" {
+  expect closed_after([
+    "Maria Lopez. / One / two Lopez three / four",
+    "Maria Lopez. / One two / Lopez three four",
+  ]) == "One two / Lopez three four"
 }

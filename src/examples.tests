@@ -1,11 +1,14 @@
 // Helpers that build documents for the tests of several modules.
 import ./correction
 import ./document { Document, Reader }
+import ./doubt_list
 import ./draft
 import ./marking { NewPassage, Selection }
+import ./paragraphs { Paragraphs }
 import ./passage { Kind }
 import ./review { Review }
 import ./search
+import ./spans
 import ./view { View }
 
 // Sam and Kit are assistants, and Lee is the client.
@@ -64,4 +67,36 @@ pub fn doubts_of(case: Document) -> List<Text> {
   case.passages.flat_map(
     it => it.doubts.map(doubt => "{doubt.reason.name}: {doubt.words.of(case.text)}")
   )
+}
+
+// What the lawyer hears about one doubt.
+pub data Listed { number: Int, first: Int, last: Int, closed_to: List<Text> }
+
+pub fn listed(case: Document) -> List<Listed> {
+  doubt_list.read_out(case).lines().filter(line => line.starts_with("Doubt ")).map(line => {
+    heading = line.cut_text(", about ").0
+    numbers = heading.replace(",", "").words().filter_map(word => word.to_int())
+    names = line.split_text("Closed to ").last() else panic("each entry names its readers")
+    Listed {
+      number: numbers[0],
+      first: numbers[1],
+      last: numbers[numbers.size - 1],
+      closed_to: case.readers.map(it => it.name).filter(name => names.cut('.').0.contains(name)),
+    }
+  })
+}
+
+// Each doubt closes the paragraphs that the list names and nothing else, not even a blank line, to
+// each reader that the list names.
+pub fn expect_true_list(case: Document) {
+  paragraphs = Paragraphs(case.text).spans
+  closed = Map.of(case.passages.flat_map(it => it.doubts), doubt => (doubt.number, doubt.closed))
+  gaps = Map.of(case.readers, it => (it.name, view.gaps(case, it.name)))
+  for entry in listed(case) {
+    named = paragraphs[entry.first - 1].joined(paragraphs[entry.last - 1])
+    expect closed.get(entry.number) == named
+    for reader in entry.closed_to {
+      expect gaps.get(reader) is some(hidden) and spans.find_covering(hidden, named) is not none
+    }
+  }
 }

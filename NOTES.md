@@ -14,10 +14,15 @@
 7. No other account can read or change my documents.
 8. Nobody reads or finds wording that is in doubt, if its passage is withheld from them, until I
    release it, even if it's dropped and put back. The one exception is the assistant who typed it.
+9. Every paragraph that my list says is closed to a reader is closed to that reader.
 
 ## Other rules
 - A doubtful paragraph is closed to the readers from whom its passage is withheld. Those who may see
   the passage keep the paragraph, and can go on correcting it.
+- A doubt names exactly the paragraphs that it closes, and the blank lines before and after them stay
+  in a reader's text and draft.
+- A doubt whose paragraph is dropped closes one paragraph instead: the one before the place where it
+  stood, or the one after if nothing is before. If new words took its place, it's about those.
 - Readers never hear a passage's name or the document's title. A notice says only what kind of thing
   is missing, or roughly how much.
 - Every passage that is already marked is withheld from a reader who is added later, until I say otherwise.

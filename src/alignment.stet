@@ -1,4 +1,5 @@
 // Says where a part of a text stands in its corrected version, and whether that is sure.
+import ./dropped { Dropped }
 import ./pairing
 import ./spans { Span }
 import ./transcript { Transcript }
@@ -11,6 +12,8 @@ pub type Alignment {
   paired_before: List<Size>,  // For each old word and for the end, how many earlier words have one.
   is_added: List<Bool>,  // For each new word, whether it has no partner.
   kept: Map<Size, Size>,  // The new index of each paragraph that is unchanged, wherever it went.
+  survivors: List<Size>,  // The old words that have a partner outside those unchanged paragraphs.
+  dropped: Dropped,
 }
 
 // Each paragraph's index by its text, or none if several have that text.
@@ -37,12 +40,17 @@ fn kept_paragraphs(before: Transcript, after: Transcript) -> Map<Size, Size> {
 pub fn Alignment.new(take before: Transcript, take after: Transcript) -> Alignment {
   var targets = List<Run>(), is_added = List.filled(after.words.count(), true), reached = 0
   var is_paired = List.filled(before.words.count(), false)
+  var survivors = List<Size>()
   kept = kept_paragraphs(before, after)
+  unchanged = Set.of(kept.values())
   for pair in pairing.pairs(before, after) {
     targets.grow_to(pair.before.start, Run { start: reached, end: pair.after.start })
     targets.grow_to(pair.before.end, pair.after)
     for index in pair.before.start..pair.before.end { is_paired[index] = true }
     reached = pair.after.end
+    if not unchanged.has(after.paragraph_of(pair.after.start)) {
+      for index in pair.before.start..pair.before.end { survivors.push(index) }
+    }
 
     // An unchanged paragraph's words are all still in it, whatever else the diff paired them with.
     if kept.has(before.paragraph_of(pair.before.start)) { continue }
@@ -61,7 +69,8 @@ pub fn Alignment.new(take before: Transcript, take after: Transcript) -> Alignme
     for word in run.start..run.end { is_added[word] = false }
   }
 
-  Alignment { before, after, targets, paired_before, is_added, kept }
+  dropped = Dropped(before, after, targets, kept)
+  Alignment { before, after, targets, paired_before, is_added, kept, survivors, dropped }
 }
 
 // If a span is `:lost`, this is whatever is now where it stood, which may be nothing.
@@ -84,20 +93,29 @@ fn Alignment.paired_in(self, run: Run) -> Int {
   @paired_before[run.end] - @paired_before[run.start]
 }
 
-// The point before the new word at `index`, where the old words `gone` have left nothing. It's on
-// the side of a paragraph break that they were.
-fn Alignment.point_at(self, index: Size, gone: Run) -> Span {
+// The point before the new word at `index`, where the old span `gone` has left nothing. It's on the
+// side of a paragraph break that the rest of its paragraph is.
+fn Alignment.point_at(self, index: Size, gone: Span) -> Span {
   found = @after.words.spans
-  opened_paragraph = index == 0 or @before.has_paragraph_break_before(gone.start)
-  at = if opened_paragraph and index < found.size {
+  front = Span { start: @before.paragraphs.around(gone).start, end: gone.start }
+  opens_paragraph = index == 0 or @paired_in(@before.words.run_in(front)) == 0
+  at = if opens_paragraph and index < found.size {
     found[index].start
   } else if index > 0 {
     found[index - 1].end
   } else {
-    0
+    @after.paragraphs.spans[0].start
   }
 
-  Span { start: at, end: at }
+  spans.point(at)
+}
+
+// If the paragraphs `around` some words were dropped, words and all, this is a point in the
+// paragraph directly before where they stood, or at the front of the text the one after.
+pub fn Alignment.stand_in(self, words: Span, around: Span) -> Span? {
+  run = @before.words.run_in(words)
+  next = @survivors.get(@survivors.partition_point(index => index < run.start))
+  if next is some(index) and index < run.end { none } else { @dropped.stand_in(around) }
 }
 
 // A span is sure if its paragraph is unchanged, or if each of its words has a partner and not many
@@ -108,12 +126,12 @@ pub fn Alignment.place(self, span: Span) -> Placement {
   old_run = @before.words.run_in(span)
   if old_run.size() == 0 {
     return :lost(
-      @point_at(if old_run.start > 0 { @targets[old_run.start - 1].end } else { 0 }, old_run)
+      @point_at(if old_run.start > 0 { @targets[old_run.start - 1].end } else { 0 }, span)
     )
   }
 
   run = Run { start: @targets[old_run.start].start, end: @targets[old_run.end - 1].end }
-  if run.size() == 0 { return :lost(@point_at(run.start, old_run)) }
+  if run.size() == 0 { return :lost(@point_at(run.start, span)) }
   if @paired_in(old_run) < old_run.size() or run.size() > 2 * old_run.size() + 2 {
     return :lost(@after.words.span_of(run))
   }

@@ -25,9 +25,10 @@ fn Assistant.shift(self, hidden: Span) -> Span {
 
 // What is left in doubt by carrying one passage.
 type Unsure {
-  lost: List<Span> = [],    // What is now where a place was.
-  beside: List<Span> = [],  // What was added next to a place.
-  adrift: List<Span> = [],  // The parts of the old text that may have gone somewhere else.
+  lost: List<Span> = [],         // What is now where a place was.
+  stand_ins: Set<Span> = Set(),  // Those of them whose paragraphs were dropped.
+  beside: List<Span> = [],       // What was added next to a place.
+  adrift: List<Span> = [],       // The parts of the old text that may have gone somewhere else.
 }
 
 fn is_same_text(alignment: Alignment, old_span: Span, new_span: Span) -> Bool {
@@ -44,19 +45,33 @@ fn carry_cleared(span: Span, alignment: Alignment) -> Span? {
   if is_same_text(alignment, span, moved) { moved } else { none }
 }
 
+// A point in the paragraphs that a doubt without words has to close, which are now at `closed`.
+fn point_in(doubt: Doubt, closed: Span, alignment: Alignment) -> Span {
+  if not doubt.has_stand_in { return spans.point(closed.start) }
+
+  whole = alignment.after.paragraphs.around(closed)
+  spans.point(if doubt.words.start == doubt.closed.start { whole.start } else { whole.end })
+}
+
 // No correction ends a doubt. Only her review does.
 fn carry_doubt(edit doubt: Doubt, alignment: Alignment, by_outsider: Bool, edit unsure: Unsure) {
   old_words = doubt.words
-  placement = alignment.place(doubt.words)
-
+  var placement = alignment.place(old_words)
   closed = alignment.place(doubt.closed).span()
-  doubt.words = if doubt.words.size() > 0 {
-    placement.span()
+  if alignment.stand_in(old_words, doubt.closed) is some(point) {
+    placement = :lost(point)
+    doubt.words = point
+    doubt.has_stand_in = true
+  } else if old_words.size() > 0 and placement.span().size() > 0 {
+    doubt.words = placement.span()
   } else {
-    Span { ..closed, end: closed.start }
+    doubt.words = point_in(doubt, closed, alignment)
   }
 
-  doubt.closed = alignment.after.paragraphs.around(closed.joined(doubt.words))
+  has_own_paragraphs = closed.size() > 0 and not doubt.has_stand_in
+  doubt.closed = alignment.after.paragraphs.around(
+    if has_own_paragraphs { closed.joined(doubt.words) } else { doubt.words }
+  )
 
   // A guess that someone else has rewritten may now say more than its author knew.
   if not by_outsider and not is_same_text(alignment, old_words, doubt.words) {
@@ -80,6 +95,11 @@ fn try_learning(edit passage: Passage, wording: Str) -> Bool {
 fn carry_place(edit passage: Passage, place: Place, alignment: Alignment, edit unsure: Unsure) {
   placement = alignment.place(place.span)
   if is_adrift(alignment, place.span, placement) { unsure.adrift.push(place.span) }
+
+  if placement is :lost(_) and alignment.stand_in(place.span, place.span) is some(point) {
+    unsure.stand_ins.add(point)
+    return unsure.lost.push(point)
+  }
 
   span = placement.span()
   is_sure = placement is :sure(_)
@@ -178,7 +198,15 @@ pub fn correct(edit document: Document, text: Str, assistant: Assistant? = none)
     unsure = carry(edit document.passages[index], alignment, outsider)
     went_adrift = not unsure.adrift.is_empty()
     for span in distinct(unsure.lost) {
-      document.raise_doubt(index, :lost, span, after.paragraphs, outsider?.name, went_adrift)
+      document.raise_doubt(
+        index,
+        :lost,
+        span,
+        after.paragraphs,
+        outsider?.name,
+        is_adrift: went_adrift,
+        has_stand_in: unsure.stand_ins.has(span),
+      )
     }
 
     for span in distinct(unsure.beside) {

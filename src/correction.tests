@@ -164,6 +164,19 @@ test "nor do runs that once did, by passing a secret word off as joined to its n
   ])
 }
 
+test "nor does one that once had the list name a paragraph that was open" {
+  expect_secret_kept([
+    [:drop(0)],
+    [:insert(0), :move(0, 4, 3)],
+    [:insert(0), :move(14, 2, 0), :insert(0), :move(20, 1, 0)],
+    [:insert(0)],
+    [:move(0, 0, 20)],
+    [:move(20, 2, 0), :move(0, 21, 19), :drop(0), :split(18)],
+    [:insert(0)],
+    [:move(19, 2, 0)],
+  ])
+}
+
 test "words that complete a passage are a doubt, even past a full stop" {
   name = corrected(
     "He met Dr. Lopez at noon.\n\nIt rained.",

@@ -84,6 +84,7 @@ pub fn Document.raise_doubt(
   paragraphs: Paragraphs,
   typed_by: Str?,
   is_adrift: Bool = false,
+  has_stand_in: Bool = false,
 ) {
   @doubts_made += 1
   @passages[index].doubts.push(Doubt {
@@ -93,6 +94,7 @@ pub fn Document.raise_doubt(
     closed: paragraphs.around(words),
     typed_by,
     is_adrift,
+    has_stand_in,
   })
 }
 

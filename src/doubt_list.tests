@@ -60,13 +60,7 @@ table Break | text: Str {
 
 fn Break.around(self, paragraphs: [Text]) -> Text { "{@text}{paragraphs.join(@text)}{@text}" }
 
-test "whatever is dropped, each of its doubts closes one paragraph beside the place where it stood" (
-  front: List<Part>,
-  back: List<Part>,
-  line_break: Break,
-  is_kit: Bool,
-) {
-  parts = front.first_items(6) + [Part.page(false)] + back.first_items(6)
+fn expect_doubts_in_place(parts: [Part], line_break: Break, is_kit: Bool) {
   var old_texts = List<Text>(), texts = List<Text>()
   var headers = List<(Int, Int)>()  // The lowest and highest paragraph that each one may close.
   var pages = List<Int>()           // How many paragraphs are left before each one that is dropped.
@@ -107,6 +101,40 @@ test "whatever is dropped, each of its doubts closes one paragraph beside the pl
   }
 }
 
+test "whatever is dropped, each of its doubts closes one paragraph beside the place where it stood" (
+  front: List<Part>,
+  back: List<Part>,
+  line_break: Break,
+  is_kit: Bool,
+) {
+  parts = front.first_items(6) + [Part.page(false)] + back.first_items(6)
+  expect_doubts_in_place(parts, line_break, is_kit)
+}
+
+test "so it does if the diff pairs the dropped words with paragraphs that are alike" {
+  expect_doubts_in_place(
+    [:header(true), :header(true), :body(3), :body(3), :page(false)],
+    :plain,
+    is_kit: false,
+  )
+}
+
+test "so it does if the headers are all alike" {
+  pages = ["I am Maria Lopez.", "I worked nights.", "I complained.", "I wrote.", "Nobody answered."]
+  header = "\n\nStatement of Ms Lopez\n\n"
+  var case = case_withholding(pages.join(header), "Maria Lopez", :name)
+  var text = "{pages[0]}", expected = List<Int>()
+  for page in pages[1..] {
+    text.add(each(header, "\n\n"))
+    expected.push(text.count("\n\n"))
+    text.add(page)
+  }
+
+  retype(edit case, "Kit", text)
+  expect_true_list(case)
+  expect listed(case).map(entry => (entry.first, entry.last)) == expected.map(at => (at, at))
+}
+
 // The paragraphs that doubt 1 closes after each of these corrections, with / between paragraphs.
 fn closed_after(texts: [Str]) -> Text {
   var case = case_withholding(texts[0].replace(" / ", "\n\n"), "Maria Lopez", :name)
@@ -130,6 +158,14 @@ test "it's one paragraph even if those around it are corrected or moved at the s
     old_text,
     "Maria Lopez. / Nobcdy came. / It rained. / The end of it all. / I worked nighls",
   ]) == "Maria Lopez."
+}
+
+test "a doubt follows its words when the rest of what it closed is dropped" {
+  expect closed_after([
+    "I am Maria Lopez, a nurse. / Ms Lopez. Gone. / It rained all day long. / Then it snowed all night.",
+    "I am Maria Lopez, a nurse. / Ms Lopez. / Gone. / It rained all day long. / Then it snowed all night.",
+    "Ms Lopez. / I am Maria Lopez, a nurse. / It rained all day long. / Then it snowed all night.",
+  ]) == "Ms Lopez."
 }
 
 test "it stays one paragraph if that is split, or is dropped in its turn" {

@@ -43,6 +43,10 @@ pub data Doubt {
   // Its passage couldn't be placed, or some of its words have gone. They could come back in any
   // later correction, in any spelling.
   is_adrift: Bool = false,
+
+  // Its own paragraph was dropped, so `closed` is one beside it, and `words` is a point on that
+  // side.
+  has_stand_in: Bool = false,
 }
 
 pub fn Doubt.is_open_to(self, reader: Str) -> Bool { @typed_by is some(name) and name == reader }

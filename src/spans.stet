@@ -3,6 +3,8 @@
 // The bytes from `start` up to `end`.
 pub data Span { start: Size, end: Size } where start <= end
 
+pub fn point(at: Size) -> Span { Span { start: at, end: at } }
+
 pub fn Span.size(self) -> Size { @end - @start }
 
 pub fn Span.of(self, text: Str) -> Str { text[@start..@end] }

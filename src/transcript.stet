@@ -36,7 +36,7 @@ fn Transcript.separator_before(self, index: Size) -> Str {
   @text[start..end]
 }
 
-pub fn Transcript.has_paragraph_break_before(self, index: Size) -> Bool {
+fn Transcript.has_paragraph_break_before(self, index: Size) -> Bool {
   @separator_before(index).count("\n") >= 2
 }
 

@@ -1,0 +1,94 @@
+// The paragraphs that a correction dropped, and which paragraph stands in for each. A diff of words
+// can't tell by itself, since it may pair a dropped paragraph's words with those of its neighbors.
+import ./spans { Span }
+import ./transcript { Transcript }
+import ./words { Run }
+
+pub type Dropped {
+  stretches: List<Span> = [],  // Each run of dropped paragraphs, in the old text.
+  stand_ins: List<Span> = [],  // For each, a point at the edge of the new paragraph beside it.
+}
+
+fn copies(transcript: Transcript) -> Map<Text, Int> {
+  var counts = Map<Text, Int>()
+  for span in transcript.paragraphs.spans { counts.increment(span.of(transcript.text)) }
+  counts
+}
+
+// The words of each new paragraph that the old text didn't have, or had fewer times.
+fn rewritten_runs(before: Transcript, after: Transcript) -> List<Run> {
+  (had, has) = (copies(before), copies(after))
+  rewritten = after.paragraphs.spans.filter(span => {
+    text = span.of(after.text)
+    (has.get(text) else 0) > (had.get(text) else 0)
+  })
+
+  rewritten.map(span => after.words.run_in(span)).filter(run => run.size() > 0)
+}
+
+// Whether the run lies inside one of `in_order`, or takes in the whole of one.
+fn nests_with_any(run: Run, in_order: [Run]) -> Bool {
+  next = in_order.partition_point(it => it.start <= run.start)
+  in_order[max(next - 1, 0)..min(next + 1, in_order.size)].any(
+    it => (it.start <= run.start and run.end <= it.end)
+      or (run.start <= it.start and it.end <= run.end)
+  )
+}
+
+// The end of the last of the first `count` paragraphs, or with none the start of the text.
+fn point_after(transcript: Transcript, count: Size) -> Span {
+  all = transcript.paragraphs.spans
+  spans.point(if count > 0 { all[count - 1].end } else { all[0].start })
+}
+
+fn Dropped.add(edit self, paragraph: Span, stand_in: Span, follows_dropped: Bool) {
+  if follows_dropped and @stand_ins.last() == stand_in {
+    @stretches[@stretches.size - 1].end = paragraph.end
+  } else {
+    @stretches.push(paragraph)
+    @stand_ins.push(stand_in)
+  }
+}
+
+// A paragraph is still there if it's `kept`, or if its words' `targets` are a copy of it, lie
+// inside a rewritten paragraph or take in the whole of one.
+pub fn Dropped.new(
+  before: Transcript,
+  after: Transcript,
+  targets: [Run],
+  kept: Map<Size, Size>,
+) -> Dropped {
+  rewritten = rewritten_runs(before, after)
+  var found = Dropped {}, follows_dropped = false
+  var passed = 0  // The new paragraphs up to the last old one that is still there, in order.
+  for index, paragraph in before.paragraphs.spans {
+    var is_there = kept.has(index), reached = passed
+    (text, words) = (paragraph.of(before.text), before.words.run_in(paragraph))
+    if words.size() > 0 and targets[words.start].start < targets[words.end - 1].end {
+      run = Run { start: targets[words.start].start, end: targets[words.end - 1].end }
+      (first, last) = (after.paragraph_of(run.start), after.paragraph_of(run.end - 1))
+      if kept.get(index) is some(to) {
+        if first <= to <= last { reached = to + 1 }
+      } else if after.paragraphs.spans[first].of(after.text) == text
+          or nests_with_any(run, rewritten) {
+        is_there = true
+        reached = last + 1
+      }
+    }
+
+    is_next = after.paragraphs.spans.get(passed)?.of(after.text) == text
+    passed = if is_next { passed + 1 } else { reached }
+    if not is_there {
+      found.add(paragraph, point_after(after, passed), follows_dropped)
+    }
+
+    follows_dropped = not is_there
+  }
+
+  found
+}
+
+// Where a part of the old text stood, if each of its paragraphs was dropped.
+pub fn Dropped.stand_in(self, span: Span) -> Span? {
+  @stand_ins[try spans.find_covering(@stretches, span)]
+}

@@ -202,3 +202,14 @@ test "a paragraph that is shared out between its neighbors hasn't been dropped" 
     "Maria Lopez. / One two / Lopez three four",
   ]) == "One two / Lopez three four"
 }
+
+test "a closed paragraph that an assistant joins other text to is listed as a part" {
+  var case = case_withholding("Maria Lopez.\n\nMs Lopez rang.\n\nIt rained.", "Maria Lopez", :name)
+  retype(edit case, "Sam", "#.\n\n# It rained.")
+  expect seen_by(case, each("Sam", "Lee")) == "#.\n\n# It rained."
+  expect read_out(case).contains("Doubt 1, in part of paragraph 2, about")
+
+  correction.correct(edit case, copy case.text)
+  expect seen_by(case, "Sam") == "#.\n\n#"
+  expect read_out(case).contains("Doubt 1, in paragraph 2, about")
+}

@@ -150,6 +150,7 @@ fn expect_secret_kept(corrections: [List<Edit>]) {
     expect not seen_by(case, "Sam").bytes.any(c => c is 'q' | 'x' | 'z')
     expect seen_by(case, "Kit") == text_of(tokens)
     examples.expect_true_list(case)
+    expect not examples.listed(case).any(entry => entry.is_part)
   }
 }
 

@@ -81,7 +81,7 @@ fn expect_doubts_in_place(parts: [Part], line_break: Break, is_kit: Bool) {
   for _ in 0..2 {
     expect_true_list(case)
     for entry in listed(case) {
-      expect entry.first == entry.last
+      expect entry.first == entry.last and not entry.is_part
       if headers.get(entry.number - 1) is some((first, last)) {
         expect first <= entry.first <= last
       } else {

@@ -192,6 +192,7 @@ fn expect_name_kept(steps: [Step]) {
 
     expect search.search(view.view_for(case, "Lee"), "Maria Lopez").count == 0
     expect doubt_list.read_out(case).count("\nDoubt ") == min(case.doubt_count(), 200)
+    examples.expect_true_list(case)
   }
 }
 

@@ -70,7 +70,7 @@ pub fn doubts_of(case: Document) -> List<Text> {
 }
 
 // What the lawyer hears about one doubt.
-pub data Listed { number: Int, first: Int, last: Int, closed_to: List<Text> }
+pub data Listed { number: Int, first: Int, last: Int, is_part: Bool, closed_to: List<Text> }
 
 pub fn listed(case: Document) -> List<Listed> {
   doubt_list.read_out(case).lines().filter(line => line.starts_with("Doubt ")).map(line => {
@@ -81,22 +81,25 @@ pub fn listed(case: Document) -> List<Listed> {
       number: numbers[0],
       first: numbers[1],
       last: numbers[numbers.size - 1],
+      is_part: heading.contains("in part of"),
       closed_to: case.readers.map(it => it.name).filter(name => names.cut('.').0.contains(name)),
     }
   })
 }
 
 // Each doubt closes the paragraphs that the list names and nothing else, not even a blank line, to
-// each reader that the list names.
+// each reader that the list names. If the list says that it closes a part, that part is in them.
 pub fn expect_true_list(case: Document) {
   paragraphs = Paragraphs(case.text).spans
-  closed = Map.of(case.passages.flat_map(it => it.doubts), doubt => (doubt.number, doubt.closed))
+  closures = Map.of(case.passages.flat_map(it => it.doubts), doubt => (doubt.number, doubt.closed))
   gaps = Map.of(case.readers, it => (it.name, view.gaps(case, it.name)))
   for entry in listed(case) {
-    named = paragraphs[entry.first - 1].joined(paragraphs[entry.last - 1])
-    expect closed.get(entry.number) == named
+    (first, last) = (paragraphs[entry.first - 1], paragraphs[entry.last - 1])
+    closed = closures.get(entry.number) else panic("the list has a doubt that isn't stored")
+    expect first.start <= closed.start < first.end and last.start < closed.end <= last.end
+    expect (closed == first.joined(last)) != entry.is_part
     for reader in entry.closed_to {
-      expect gaps.get(reader) is some(hidden) and spans.find_covering(hidden, named) is not none
+      expect gaps.get(reader) is some(hidden) and spans.find_covering(hidden, closed) is not none
     }
   }
 }

@@ -21,6 +21,8 @@
   the passage keep the paragraph, and can go on correcting it.
 - A doubt names exactly the paragraphs that it closes, and the blank lines before and after them stay
   in a reader's text and draft.
+- Text that an assistant joins to a paragraph that is closed to them stays open, and my list then says
+  "in part of paragraph 2". The next correction by someone who may see the passage closes all of it.
 - A doubt whose paragraph is dropped closes one paragraph instead: the one before the place where it
   stood, or the one after if nothing is before. If new words took its place, it's about those.
 - Readers never hear a passage's name or the document's title. A notice says only what kind of thing

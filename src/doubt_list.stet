@@ -27,9 +27,11 @@ fn quoted(transcript: Transcript, span: Span) -> Text {
   "\"{on_one_line(opening.of(transcript.text))}\", with {rest},"
 }
 
+// An assistant may have joined other text to a closed paragraph, and that text is open.
 fn where_is(closed: Span, paragraphs: Paragraphs) -> Text {
   (first, last) = (paragraphs.number_at(closed.start), paragraphs.number_at(closed.end))
-  if first == last { "paragraph {first}" } else { "paragraphs {first} to {last}" }
+  named = if first == last { "paragraph {first}" } else { "paragraphs {first} to {last}" }
+  if paragraphs.around(closed) == closed { named } else { "part of {named}" }
 }
 
 fn explanation(doubt: Doubt, transcript: Transcript) -> Text {

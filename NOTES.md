@@ -1,8 +1,7 @@
 # Notes
 
 ## Open questions about the spec
-- **Is a passage of kind `name` with over six words a name?** Here it isn't, so one word of it isn't
-  a doubt. She can mark the surname as a passage of its own.
+None.
 
 ## Rules that must always hold
 1. Nobody reads a passage that I withheld from them, or a repeat of it, in any version.
@@ -40,9 +39,10 @@
 - A near repeat is a doubt. It differs in at most one letter in five, not counting look-alikes such
   as 0 and o. A wording of over 64 letters is matched by its opening and its closing words.
 - Six words in a row from a longer passage are a doubt.
-- A name is two to six words, whose kind is `name`, or all capitalized with no kind. One word of it,
-  of three letters or more, is a doubt whatever its case, unless it's a word such as "Mrs" or "Ltd".
-  A near repeat of that word counts too, unless it starts in lower case and the name's word doesn't.
+- A name is two to twelve words whose kind is `name`, or two to six, all capitalized, with no kind.
+  One word of it, of three letters or more, is a doubt whatever its case, unless it's a word such as
+  "Mrs" or "Ltd". A near repeat of that word counts too, unless it starts in lower case and the
+  name's word doesn't.
 - Any two words in a row from a passage of kind `address` are a doubt. Matches that overlap, and are
   found at the same time, make one doubt.
 - A wording of five or more letters or digits is a doubt if others are run onto its front or its end,

@@ -12,6 +12,10 @@ import ./words { Run }
 const phrase_words = 6
 const address_phrase_words = 2
 
+// The most words that a name has, if she gave it that kind and if it's only capitalized.
+const max_name_words = 12
+const max_unlabeled_name_words = 6
+
 // A shorter word of a name doesn't count by itself.
 const min_name_letters = 3
 
@@ -67,9 +71,10 @@ fn is_lower_case(transcript: Transcript, index: Size) -> Bool {
 }
 
 fn is_name(wording: Transcript, kind: Kind?) -> Bool {
-  if not (2 <= wording.words.count() <= phrase_words) { return false }
-  if kind is some(given) { return given is :name }
-  wording.words.spans.all(span => unicode.is_upper(span.of(wording.text).char_list()[0]))
+  count = wording.words.count()
+  if kind is some(given) { return given is :name and 2 <= count <= max_name_words }
+  2 <= count <= max_unlabeled_name_words
+    and wording.words.spans.all(span => unicode.is_upper(span.of(wording.text).char_list()[0]))
 }
 
 // Finds "Ms Lopes" for Maria Lopez, but not "grown" for Ann Brown.
@@ -91,11 +96,9 @@ fn near_name_parts(transcript: Transcript, name: Transcript) -> List<Run> {
 }
 
 fn partial_repeats(transcript: Transcript, wording: Transcript, kind: Kind?) -> List<Run> {
-  if is_name(wording, kind) {
-    near_name_parts(transcript, wording)
-  } else {
-    shared_phrases(transcript, wording, phrase_words)
-  }
+  var found = shared_phrases(transcript, wording, phrase_words)
+  if is_name(wording, kind) { found.append(near_name_parts(transcript, wording)) }
+  found
 }
 
 fn run_on_repeats(transcript: Transcript, wording: Transcript) -> List<Run> {
@@ -199,14 +202,25 @@ pub fn restrict(
   }
 }
 
-// A text that was stored before fragments were looked for may have some that aren't in doubt yet.
+// The repeats that earlier rules didn't look for: fragments, and the parts of a long name.
+fn newer_repeats(transcript: Transcript, wording: Transcript, kind: Kind?) -> List<Run> {
+  var found = fragments(transcript, wording, kind)
+  if is_name(wording, kind) and wording.words.count() > max_unlabeled_name_words {
+    found.append(partial_repeats(transcript, wording, kind))
+  }
+
+  found
+}
+
+// A text that was stored under earlier rules may have some repeats that aren't in doubt yet.
 // This raises those of the passages that are withheld from `reader`, and in any other text nothing.
 pub fn catch_up(edit document: Document, transcript: Transcript, reader: Str) {
   for index in 0..document.passages.size {
     passage = document.passages[index]
     if not passage.is_withheld_from(reader) { continue }
 
-    runs = passage.wordings.flat_map(text => fragments(transcript, Transcript(text), passage.kind))
+    runs =
+      passage.wordings.flat_map(text => newer_repeats(transcript, Transcript(text), passage.kind))
     for span in new_suspects(passage, transcript, runs) {
       document.raise_doubt(index, :partial_repeat, span, transcript.paragraphs, none)
     }

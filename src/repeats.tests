@@ -274,6 +274,28 @@ test "a misspelled word of a name counts only if it's capitalized, and a title n
   expect_no_doubt("Mrs Jo Lopez Ltd", :name, each("lopes", "l0pez", "jo", "mrs", "Mrs", "LTD"))
 }
 
+const long_name = "Maria del Carmen Lopez de la Vega"
+
+test "a word of a long name is a doubt" {
+  case = case_withholding("I saw {long_name}.\n\nMs Vega left.\n\nIt rained.", long_name, :name)
+  expect doubts_of(case) == ["partial_repeat: Vega"]
+  expect seen_by(case, each("Sam", "Lee")) == "I saw #.\n\n#\n\nIt rained."
+}
+
+test "so is a misspelled word of it, and six of its words in a row are still one doubt" {
+  expect_in_doubt(long_name, :name, each("Lopes", "mlopez", "del Carmen Lopez de la Vega"))
+}
+
+test "a name has up to twelve words, or up to six if it has no kind" {
+  (count, kind) = (each(2..=13), each(some(Kind.name), none))
+  name = "{"Bo ".repeat(count - 1)}Vega"
+  if count <= if kind is none { 6 } else { 12 } {
+    expect_in_doubt(name, kind, "Vega")
+  } else {
+    expect_no_doubt(name, kind, "Vega")
+  }
+}
+
 test "the repeats that README.md says aren't found stay open" {
   expect_no_doubt("3 April 2021", :date, "3/4/21")
   expect_no_doubt(address, :address, "Birchwood Ave")

@@ -52,6 +52,8 @@ None.
 - A text that was stored under earlier rules is looked through at its next correction, and for one
   passage at a review of its doubts. What was already in it is closed even to the assistant who sent
   that correction, since nothing says who typed it.
+- A doubt that was stored under earlier rules goes on closing new words if its passage couldn't be
+  placed or all of its words have gone. Nothing recorded whether it had lost only some of them.
 - A correction places a passage with confidence if its paragraph is unchanged, or if each of its
   words is still there in order, at most half respelled. Otherwise it's a doubt where it stood.
 - Words that I, or an assistant who may see a passage, add directly before or after it in the same

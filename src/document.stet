@@ -1,6 +1,8 @@
 // A case document, and the limits on its parts.
 import error
 import json { Json }
+import server/store
+import ./earlier { DocumentV1 }
 import ./paragraphs { Paragraphs }
 import ./passage { Doubt, Passage, Reason }
 import ./spans { Span }
@@ -45,6 +47,11 @@ pub data Document {
   passages: List<Passage> = [],
   passages_made: Int = 0,
   doubts_made: Int = 0,
+}
+
+pub Document is store.Row {
+  version = 2
+  fn upgrade(take old: DocumentV1) -> Document { earlier.upgraded(old) }
 }
 
 pub fn Document.has_reader(self, name: Str) -> Bool { @readers.any(reader => reader.name == name) }

@@ -127,7 +127,20 @@ def check(server):
     timed("correct that", "PUT", f"{path}/text", {"based_on": 1, "text": text.replace("Marta", "Marla")})
     assert "Mar" not in timed("preview that", "GET", f"{path}/readers/Sam/preview")
 
-    # So has one paragraph that is nothing but parts of an address, and the address run on.
+    # Every header is in doubt. They're all dropped, and then come back in another spelling.
+    pages = [f"{prose(4)} {number}." for number in range(MAX_TEXT_BYTES // 50)]
+    text = "Qmaria Qlopez.\n\n" + "\n\nMs Qlopez\n\n".join(pages)
+    path = "/documents/" + call("POST", "/documents", {"title": "Pages", "text": text})["id"]
+    call("POST", f"{path}/readers", {"name": "Sam", "role": "assistant"})
+    call("POST", f"{path}/passages", {"name": "Name", "at": {"quote": "Qmaria Qlopez"}})
+    stripped = {"based_on": 1, "text": text.replace("Ms Qlopez\n\n", "")}
+    assert timed("drop each header", "PUT", f"{path}/text", stripped)["doubts"] == len(pages) - 1
+    shown = timed("preview that", "GET", f"{path}/readers/Sam/preview")
+    assert len(shown.split("\n\n")) == len(pages) + 1
+    timed("put them back", "PUT", f"{path}/text", {"based_on": 2, "text": text.replace("Ms Qlopez", "Ms Qu")})
+    assert "Q" not in timed("preview that", "GET", f"{path}/readers/Sam/preview")
+
+    # This is one paragraph that is nothing but parts of an address, and the address run on.
     unit = "9 Elm Road so Elm Road so x9ElmRoadx so "
     text = unit * (MAX_TEXT_BYTES // (len(unit) + 3))
     path = "/documents/" + call("POST", "/documents", {"title": "Parts", "text": text})["id"]

@@ -12,7 +12,6 @@ pub type Alignment {
   paired_before: List<Size>,  // For each old word and for the end, how many earlier words have one.
   is_added: List<Bool>,  // For each new word, whether it has no partner.
   kept: Map<Size, Size>,  // The new index of each paragraph that is unchanged, wherever it went.
-  survivors: List<Size>,  // The old words that have a partner outside those unchanged paragraphs.
   dropped: Dropped,
 }
 
@@ -40,17 +39,13 @@ fn kept_paragraphs(before: Transcript, after: Transcript) -> Map<Size, Size> {
 pub fn Alignment.new(take before: Transcript, take after: Transcript) -> Alignment {
   var targets = List<Run>(), is_added = List.filled(after.words.count(), true), reached = 0
   var is_paired = List.filled(before.words.count(), false)
-  var survivors = List<Size>()
   kept = kept_paragraphs(before, after)
-  unchanged = Set.of(kept.values())
-  for pair in pairing.pairs(before, after) {
+  pairs = pairing.pairs(before, after)
+  for pair in pairs {
     targets.grow_to(pair.before.start, Run { start: reached, end: pair.after.start })
     targets.grow_to(pair.before.end, pair.after)
     for index in pair.before.start..pair.before.end { is_paired[index] = true }
     reached = pair.after.end
-    if not unchanged.has(after.paragraph_of(pair.after.start)) {
-      for index in pair.before.start..pair.before.end { survivors.push(index) }
-    }
 
     // An unchanged paragraph's words are all still in it, whatever else the diff paired them with.
     if kept.has(before.paragraph_of(pair.before.start)) { continue }
@@ -69,8 +64,8 @@ pub fn Alignment.new(take before: Transcript, take after: Transcript) -> Alignme
     for word in run.start..run.end { is_added[word] = false }
   }
 
-  dropped = Dropped(before, after, targets, kept)
-  Alignment { before, after, targets, paired_before, is_added, kept, survivors, dropped }
+  dropped = Dropped(before, after, pairs, targets, kept)
+  Alignment { before, after, targets, paired_before, is_added, kept, dropped }
 }
 
 // If a span is `:lost`, this is whatever is now where it stood, which may be nothing.
@@ -113,9 +108,7 @@ fn Alignment.point_at(self, index: Size, gone: Span) -> Span {
 // If the paragraphs `around` some words were dropped, words and all, this is a point in the
 // paragraph directly before where they stood, or at the front of the text the one after.
 pub fn Alignment.stand_in(self, words: Span, around: Span) -> Span? {
-  run = @before.words.run_in(words)
-  next = @survivors.get(@survivors.partition_point(index => index < run.start))
-  if next is some(index) and index < run.end { none } else { @dropped.stand_in(around) }
+  @dropped.stand_in(@before.words.run_in(words), around)
 }
 
 // A span is sure if its paragraph is unchanged, or if each of its words has a partner and not many

@@ -160,6 +160,13 @@ test "it's one paragraph even if those around it are corrected or moved at the s
   ]) == "Maria Lopez."
 }
 
+test "or if the dropped one has words of a short corrected neighbor, and of the one after that" {
+  expect closed_after([
+    "Statement of Ms Lopez, page 2 / of went. / page in. / I am Maria Lopez.",
+    "of wevt. / page in. / I am Maria Lopez.",
+  ]) == "of wevt."
+}
+
 test "a doubt follows its words when the rest of what it closed is dropped" {
   expect closed_after([
     "I am Maria Lopez, a nurse. / Ms Lopez. Gone. / It rained all day long. / Then it snowed all night.",

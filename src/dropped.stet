@@ -1,5 +1,6 @@
 // The paragraphs that a correction dropped, and which paragraph stands in for each. A diff of words
 // can't tell by itself, since it may pair a dropped paragraph's words with those of its neighbors.
+import ./pairing { Pair }
 import ./spans { Span }
 import ./transcript { Transcript }
 import ./words { Run }
@@ -7,6 +8,12 @@ import ./words { Run }
 pub type Dropped {
   stretches: List<Span> = [],  // Each run of dropped paragraphs, in the old text.
   stand_ins: List<Span> = [],  // For each, a point at the edge of the new paragraph beside it.
+  // The old words that have a partner outside the unchanged paragraphs.
+  survivors: List<Size> = [],
+}
+
+fn Dropped.survivors_in(self, run: Run) -> Int {
+  @survivors.partition_point(it => it < run.end) - @survivors.partition_point(it => it < run.start)
 }
 
 fn copies(transcript: Transcript) -> Map<Text, Int> {
@@ -51,15 +58,23 @@ fn Dropped.add(edit self, paragraph: Span, stand_in: Span, follows_dropped: Bool
 }
 
 // A paragraph is still there if it's `kept`, or if its words' `targets` are a copy of it, lie
-// inside a rewritten paragraph or take in the whole of one.
+// inside a rewritten paragraph or take in the whole of one. But a few partners that reach into an
+// unchanged paragraph are only there by chance.
 pub fn Dropped.new(
   before: Transcript,
   after: Transcript,
+  pairs: [Pair],
   targets: [Run],
   kept: Map<Size, Size>,
 ) -> Dropped {
-  rewritten = rewritten_runs(before, after)
-  var found = Dropped {}, follows_dropped = false
+  (unchanged, rewritten) = (Set.of(kept.values()), rewritten_runs(before, after))
+  var found = Dropped {}
+  for pair in pairs {
+    if unchanged.has(after.paragraph_of(pair.after.start)) { continue }
+    for index in pair.before.start..pair.before.end { found.survivors.push(index) }
+  }
+
+  var follows_dropped = false
   var passed = 0  // The new paragraphs up to the last old one that is still there, in order.
   for index, paragraph in before.paragraphs.spans {
     var is_there = kept.has(index), reached = passed
@@ -67,10 +82,12 @@ pub fn Dropped.new(
     if words.size() > 0 and targets[words.start].start < targets[words.end - 1].end {
       run = Run { start: targets[words.start].start, end: targets[words.end - 1].end }
       (first, last) = (after.paragraph_of(run.start), after.paragraph_of(run.end - 1))
+      is_chance = (unchanged.has(first) or unchanged.has(last))
+        and 2 * found.survivors_in(words) < words.size()
       if kept.get(index) is some(to) {
         if first <= to <= last { reached = to + 1 }
       } else if after.paragraphs.spans[first].of(after.text) == text
-          or nests_with_any(run, rewritten) {
+          or (nests_with_any(run, rewritten) and not is_chance) {
         is_there = true
         reached = last + 1
       }
@@ -88,7 +105,7 @@ pub fn Dropped.new(
   found
 }
 
-// Where a part of the old text stood, if each of its paragraphs was dropped.
-pub fn Dropped.stand_in(self, span: Span) -> Span? {
-  @stand_ins[try spans.find_covering(@stretches, span)]
+pub fn Dropped.stand_in(self, words: Run, around: Span) -> Span? {
+  if @survivors_in(words) > 0 { return none }
+  @stand_ins[try spans.find_covering(@stretches, around)]
 }

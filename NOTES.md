@@ -1,7 +1,15 @@
 # Notes
 
 ## Open questions about the spec
-None.
+Rules 5 and 8 ask for more than the service does today. README.md says where each stops.
+- Rule 5: when someone who may see a passage drops or rewrites an assistant's guess at it, should what
+  closes stay open to that assistant? Today it's closed to them too, which confirms the guess. Leaving
+  it open would let them read the passage, if that's what the other person wrote there.
+- Rule 8: while dropped words are in doubt, should new words from an assistant who mustn't see the
+  passage be closed to the other readers? Today they're open, even if they're the dropped words.
+  Closing them would put all of that assistant's new words on my list until I decide the doubt.
+- Rule 8: should other copies of words in doubt be closed, such as each "Maria" once that is added
+  beside "Lopez"? Today they aren't. Words in doubt are often ordinary ones, such as "the".
 
 ## Rules that must always hold
 1. Nobody reads a passage that I withheld from them, or a repeat of it, in any version.

@@ -452,3 +452,38 @@ test "words that come back are new even if the next paragraph starts with the sa
   correct(edit case, "Intro.\n\n{short}\n\n{long}\n\nEnd.")
   expect found_by(case, "Sam", "Maria") == 0
 }
+
+// The next four tests show where rules 5 and 8 stop today. If one fails because the service now
+// does better, update it along with README.md and the open questions in NOTES.md.
+fn after_guess(guess: Str, kits_text: Str) -> Text {
+  var case = case_withholding("I saw Maria Lopez.\n\nIt rained.", "Maria Lopez", :name)
+  retype(edit case, "Sam", "I saw #.\n\nIt rained.\n\nAsk {guess}.")
+  expect seen_by(case, "Sam") == "I saw #.\n\nIt rained.\n\nAsk {guess}."
+  retype(edit case, "Kit", kits_text)
+  seen_by(case, "Sam")
+}
+
+test "a right guess shows to its author once someone who may see the passage drops it" {
+  dropped = "I saw Maria Lopez.\n\nIt rained."
+  expect after_guess("Lopez", dropped) == "I saw #.\n\n#"
+  expect after_guess("Smith", dropped) == "I saw #.\n\nIt rained."
+}
+
+test "or once they rewrite the words around it" {
+  front = "I saw Maria Lopez.\n\nIt rained.\n\nWe should telephone"
+  expect after_guess("Lopez", "{front} Lopez tomorrow.") == "I saw #.\n\nIt rained.\n\n#"
+  expect after_guess("Smith", "{front} Smith tomorrow.").ends_with("telephone Smith tomorrow.")
+}
+
+test "dropped words in doubt are open if an assistant who mustn't see the passage types them in" {
+  var case = case_withholding(meeting("Lopez"), "Lopez", :name)
+  for text in [meeting("Quigley")[..], no_meeting] { correct(edit case, text) }
+  retype(edit case, "Sam", "#\n\nHe met Dr. Quigley at noon.\n\nIt rained.")
+  expect seen_by(case, "Lee") == "#\n\nHe met Dr. Quigley at noon.\n\nIt rained."
+}
+
+test "another copy of words in doubt is open, unless it's a repeat of the passage too" {
+  case =
+    corrected("I saw Lopez go.\n\nMaria rang.", "Lopez", "I saw Maria Lopez go.\n\nMaria rang.")
+  expect doubts_of(case) == ["beside: Maria"] and seen_by(case, "Lee") == "#\n\nMaria rang."
+}

@@ -25,6 +25,9 @@ pub fn Span.joined(self, other: Span) -> Span {
 
 // The spans are in order, and don't overlap. Returns the index of the one that covers `part`.
 pub fn find_covering(spans: [Span], part: Span) -> Size? {
+  claim if result is some(index) { index < spans.size and spans[index].covers(part) }
+  claim if in_order(spans) and is_covered(part, spans) { result is not none }
+
   after = spans.partition_point(span => span.start <= part.start)
   if after > 0 and spans[after - 1].covers(part) { after - 1 } else { none }
 }
@@ -39,15 +42,26 @@ pub spec fn is_covered(part: Span, spans: [Span]) -> Bool {
   any span in spans { span.covers(part) }
 }
 
+// The parts leave no byte of `whole` out, and no place between two bytes where it could be cut.
+pub spec fn is_made_of(whole: Span, parts: [Span]) -> Bool {
+  (any part in parts { part.start == whole.start and whole.covers(part) })
+    and (any part in parts { part.end == whole.end and whole.covers(part) })
+    and every at in whole.start + 1..whole.end {
+      any part in parts { part.start < at < part.end and whole.covers(part) }
+    }
+}
+
 // Puts spans in order, and joins those that overlap. Those that only touch stay apart.
 pub fn merged(spans: [Span]) -> List<Span> {
   claim in_order(result)
   claim every span in spans { is_covered(span, result) }
+  claim every whole in result { is_made_of(whole, spans) }
 
   var joined = List<Span>()
   sorted = spans.sorted_by(it => it.start)
   for at, span in sorted {
     invariant every i in 0..at { is_covered(sorted[i], joined) }
+    invariant every whole in joined { is_made_of(whole, spans) }
     invariant if joined.size > 0 {
       at > 0 and joined[joined.size - 1].start <= sorted[at - 1].start
     }

@@ -20,15 +20,38 @@ pub spec fn is_kept_from(passage: Passage, reader: Str, all_gaps: [Span]) -> Boo
       })
 }
 
+// The span is a place of the passage, or what one of its doubts closes, and the reader mustn't see
+// it.
+pub spec fn hides(passage: Passage, reader: Str, span: Span) -> Bool {
+  not passage.open_to.has(reader)
+    and ((any place in passage.places { place.span == span }) or any doubt in passage.doubts {
+      doubt.closed == span and not (doubt.typed_by is some(name) and name == reader)
+    })
+}
+
+pub spec fn is_hidden(document: Document, reader: Str, span: Span) -> Bool {
+  any passage in document.passages { hides(passage, reader, span) }
+}
+
 fn closed_to(passage: Passage, reader: Str) -> List<Span> {
   passage.doubts.filter(doubt => not doubt.is_open_to(reader)).map(doubt => doubt.closed)
 }
 
 fn hidden_by(passage: Passage, reader: Str) -> List<Span> {
   claim is_kept_from(passage, reader, result)
+  claim every span: Span { result.has(span) == hides(passage, reader, span) }
 
   if not passage.is_withheld_from(reader) { return [] }
   passage.places.map(place => place.span) + closed_to(passage, reader)
+}
+
+pub fn hidden_from(document: Document, reader: Str) -> List<Span> {
+  claim every span: Span { result.has(span) == is_hidden(document, reader, span) }
+
+  var hidden = List<Span>()
+  for passage in document.passages { hidden.append(hidden_by(passage, reader)) }
+
+  hidden
 }
 
 // The parts of the text that this reader mustn't see, in order.
@@ -36,10 +59,10 @@ pub fn gaps(document: Document, reader: Str) -> List<Span> {
   claim spans.in_order(result)
   claim every passage in document.passages { is_kept_from(passage, reader, result) }
 
-  var hidden = List<Span>()
-  for passage in document.passages { hidden.append(hidden_by(passage, reader)) }
+  // Nothing else is hidden.
+  claim every gap in result { spans.is_made_of(gap, hidden_from(document, reader)) }
 
-  spans.merged(hidden)
+  spans.merged(hidden_from(document, reader))
 }
 
 // For each of the reader's gaps, the different reasons that it's there.
@@ -74,9 +97,19 @@ pub fn view_for(document: Document, reader: Str) -> View {
   }
 }
 
+// The first stretch, and then each of the first `count` notices with the stretch that follows it.
+pub spec fn read_through(view: View, count: Int) -> [u8] {
+  if not (0 < count <= view.notices.size) { return view.stretches[0].bytes }
+  read_through(view, count - 1) + view.notices[count - 1].bytes + view.stretches[count].bytes
+}
+
 pub fn View.text(self) -> Text {
+  claim result.bytes == read_through(self, @notices.size)
+
   var text = copy @stretches[0]
   for i, notice in @notices {
+    invariant text.bytes == read_through(self, i)
+
     text.add(notice)
     text.add(@stretches[i + 1])
   }

@@ -11,6 +11,7 @@ import server/members
 import server/private_rows
 import server/saved_state
 import ./access
+import ./privacy
 import ./routes/accounts
 import ./routes/documents
 import ./routes/doubts

@@ -10,31 +10,53 @@ pub const opening = "[Gap "
 pub type Cause = known(Kind) | unnamed | doubt
 
 // An exact length would help a reader to guess, so this is rough.
-table amount(word_count: Size) -> Str {
-  0..=1    => "a word is"
-  2..=7    => "a few words are"
-  8..=35   => "about a sentence is"
-  36..=150 => "several sentences are"
-  else     => "a long passage is"
+pub table Amount | spoken: Str {
+  word           | "a word is"
+  few_words      | "a few words are"
+  sentence       | "about a sentence is"
+  sentences      | "several sentences are"
+  long_passage   | "a long passage is"
 }
 
-fn paragraphs_are(count: Size) -> Text {
-  if count == 1 { "one paragraph is" } else { "{count} paragraphs are" }
+table amount(word_count: Size) -> Amount {
+  0..=1    => :word
+  2..=7    => :few_words
+  8..=35   => :sentence
+  36..=150 => :sentences
+  else     => :long_passage
 }
 
-// `causes` has no duplicates. A gap has several if passages overlap in it.
-pub fn notice(number: Int, causes: [Cause], hidden: Str) -> Text {
-  sentence = match causes {
-    _ if causes.has(:doubt) => "{paragraphs_are(Paragraphs(hidden).spans.size)} closed for review"
-    [:known(kind)] => "{kind.spoken} is withheld"
-    else => "{amount(Words(hidden).count())} withheld"
+// All that a reader is told about a gap. It has no room for any of the hidden words.
+pub type Missing = closed(paragraph_count: Size) | known(Kind) | roughly(Amount)
+
+// A gap has several causes if passages overlap in it.
+pub fn missing(causes: [Cause], hidden: Str) -> Missing {
+  if causes.has(:doubt) { return :closed(Paragraphs(hidden).spans.size) }
+  if causes.first() is some(:known(kind)) and causes.all(it => it == :known(kind)) {
+    return :known(kind)
+  }
+
+  :roughly(amount(Words(hidden).count()))
+}
+
+pub fn notice(number: Int, what: Missing) -> Text {
+  sentence = match what {
+    :closed(1) => "one paragraph is closed for review"
+    :closed(count) => "{count} paragraphs are closed for review"
+    :known(kind) => "{kind.spoken} is withheld"
+    :roughly(size) => "{size.spoken} withheld"
   }
 
   "{opening}{number}: {sentence}.]"
 }
 
-expect notice(1, [:known(:address)], "12 Elm Road") == "[Gap 1: an address is withheld.]"
-expect notice(2, [:unnamed], "Lopez") == "[Gap 2: a word is withheld.]"
-expect notice(3, [:known(:name), :unnamed], "Lopez fell") == "[Gap 3: a few words are withheld.]"
-expect notice(4, [:unnamed], "so on ".repeat(99)) == "[Gap 4: a long passage is withheld.]"
-expect notice(5, [:unnamed, :doubt], "A\n\nB") == "[Gap 5: 2 paragraphs are closed for review.]"
+expect notice(1, missing([:known(:address)], "12 Elm Road")) == "[Gap 1: an address is withheld.]"
+expect notice(2, missing([:unnamed], "Lopez")) == "[Gap 2: a word is withheld.]"
+
+expect notice(3, missing([:known(:name), :unnamed], "Lopez fell"))
+  == "[Gap 3: a few words are withheld.]"
+
+expect notice(4, missing([:unnamed], "so on ".repeat(99))) == "[Gap 4: a long passage is withheld.]"
+
+expect notice(5, missing([:unnamed, :doubt], "A\n\nB"))
+  == "[Gap 5: 2 paragraphs are closed for review.]"

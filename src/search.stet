@@ -20,6 +20,8 @@ fn with_context(run: Run, word_count: Size) -> Run {
 
 // Each stretch is searched by itself, so a phrase never matches a notice or across a gap.
 pub fn search(view: View, query: Str) -> Results {
+  claim result.count == view.stretches.sum(stretch => Words(stretch).find(Words(query)).size)
+
   phrase = Words(query)
   paragraphs = Paragraphs(view.text())
   var results = Results {}, offset = 0

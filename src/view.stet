@@ -1,8 +1,8 @@
 // What one reader gets of a document. Everything that a reader is sent is made from a View, which
 // holds no withheld text.
 import ./document { Document }
-import ./notices { Cause }
-import ./passage { Passage }
+import ./notices { Cause, Missing }
+import ./passage { Kind, Passage }
 import ./spans { Span }
 
 // The reader's text is stretches[0], notices[0], stretches[1], and so on.
@@ -20,35 +20,40 @@ pub spec fn is_kept_from(passage: Passage, reader: Str, all_gaps: [Span]) -> Boo
       })
 }
 
-// The span is a place of the passage, or what one of its doubts closes, and the reader mustn't see
-// it.
-pub spec fn hides(passage: Passage, reader: Str, span: Span) -> Bool {
+// A place, or what a doubt closes, that one reader mustn't see.
+pub data Hidden { span: Span, cause: Cause }
+
+pub fn cause_of(kind: Kind?) -> Cause {
+  if kind is some(given) { :known(given) } else { :unnamed }
+}
+
+pub spec fn hides(passage: Passage, reader: Str, part: Hidden) -> Bool {
   not passage.open_to.has(reader)
-    and ((any place in passage.places { place.span == span }) or any doubt in passage.doubts {
-      doubt.closed == span and not (doubt.typed_by is some(name) and name == reader)
-    })
+    and ((part.cause == cause_of(passage.kind)
+        and any place in passage.places { place.span == part.span })
+      or (part.cause is :doubt and any doubt in passage.doubts {
+        doubt.closed == part.span and not (doubt.typed_by is some(name) and name == reader)
+      }))
 }
 
-pub spec fn is_hidden(document: Document, reader: Str, span: Span) -> Bool {
-  any passage in document.passages { hides(passage, reader, span) }
+pub spec fn is_hidden(document: Document, reader: Str, part: Hidden) -> Bool {
+  any passage in document.passages { hides(passage, reader, part) }
 }
 
-fn closed_to(passage: Passage, reader: Str) -> List<Span> {
-  passage.doubts.filter(doubt => not doubt.is_open_to(reader)).map(doubt => doubt.closed)
-}
-
-fn hidden_by(passage: Passage, reader: Str) -> List<Span> {
-  claim is_kept_from(passage, reader, result)
-  claim every span: Span { result.has(span) == hides(passage, reader, span) }
+fn hidden_by(passage: Passage, reader: Str) -> List<Hidden> {
+  claim is_kept_from(passage, reader, result.map(part => part.span))
+  claim every part: Hidden { result.has(part) == hides(passage, reader, part) }
 
   if not passage.is_withheld_from(reader) { return [] }
-  passage.places.map(place => place.span) + closed_to(passage, reader)
+  closing = passage.doubts.filter(doubt => not doubt.is_open_to(reader))
+  passage.places.map(place => Hidden { span: place.span, cause: cause_of(passage.kind) })
+    + closing.map(doubt => Hidden { span: doubt.closed, cause: :doubt })
 }
 
-pub fn hidden_from(document: Document, reader: Str) -> List<Span> {
-  claim every span: Span { result.has(span) == is_hidden(document, reader, span) }
+pub fn hidden_from(document: Document, reader: Str) -> List<Hidden> {
+  claim every part: Hidden { result.has(part) == is_hidden(document, reader, part) }
 
-  var hidden = List<Span>()
+  var hidden = List<Hidden>()
   for passage in document.passages { hidden.append(hidden_by(passage, reader)) }
 
   hidden
@@ -60,20 +65,45 @@ pub fn gaps(document: Document, reader: Str) -> List<Span> {
   claim every passage in document.passages { is_kept_from(passage, reader, result) }
 
   // Nothing else is hidden.
-  claim every gap in result { spans.is_made_of(gap, hidden_from(document, reader)) }
+  claim every gap in result {
+    spans.is_made_of(gap, hidden_from(document, reader).map(part => part.span))
+  }
 
-  spans.merged(hidden_from(document, reader))
+  hidden = hidden_from(document, reader)
+  joined = spans.merged(hidden.map(part => part.span))
+  prove every part in hidden { spans.is_covered(part.span, joined) }
+  prove every passage in document.passages {
+    every place in passage.places {
+      passage.open_to.has(reader)
+        or hidden.has(Hidden { span: place.span, cause: cause_of(passage.kind) })
+    }
+  }
+
+  prove every passage in document.passages {
+    every doubt in passage.doubts {
+      passage.open_to.has(reader)
+        or doubt.is_open_to(reader)
+        or hidden.has(Hidden { span: doubt.closed, cause: :doubt })
+    }
+  }
+
+  joined
 }
 
 // For each of the reader's gaps, the different reasons that it's there.
-fn causes_of(all_gaps: [Span], passages: [Passage], reader: Str) -> List<List<Cause>> {
-  var causes = List.filled(all_gaps.size, List<Cause>())
-  for passage in passages {
-    if not passage.is_withheld_from(reader) { continue }
+fn causes_of(all_gaps: [Span], hidden: [Hidden]) -> List<List<Cause>> {
+  claim result.size == all_gaps.size
+  claim every i in 0..all_gaps.size {
+    every cause: Cause {
+      result[i].has(cause) == any part in hidden {
+        part.cause == cause and spans.find_covering(all_gaps, part.span) == i
+      }
+    }
+  }
 
-    cause: Cause = if passage.kind is some(kind) { :known(kind) } else { :unnamed }
-    for place in passage.places { causes[gap_index(all_gaps, place.span)].push_unique(cause) }
-    for span in closed_to(passage, reader) { causes[gap_index(all_gaps, span)].push_unique(:doubt) }
+  var causes = List.filled(all_gaps.size, List<Cause>())
+  for part in hidden {
+    causes[gap_index(all_gaps, part.span)].push_unique(part.cause)
   }
 
   causes
@@ -83,17 +113,23 @@ pub fn gap_index(all_gaps: [Span], hidden: Span) -> Size {
   spans.find_covering(all_gaps, hidden) else panic("a gap covers all that is hidden")
 }
 
+// What the reader is told about each of their gaps.
+pub fn told_of(all_gaps: [Span], document: Document, reader: Str) -> List<Missing> {
+  causes = causes_of(all_gaps, hidden_from(document, reader))
+  List.filled_by(all_gaps.size, i => notices.missing(causes[i], all_gaps[i].of(document.text)))
+}
+
 pub fn view_for(document: Document, reader: Str) -> View {
+  spec told = told_of(gaps(document, reader), document, reader)
   claim spans.are_around(result.stretches, document.text, gaps(document, reader))
+  claim result.notices.size == told.size
+  claim every i in 0..told.size { result.notices[i] == notices.notice(i + 1, told[i]) }
 
   all_gaps = gaps(document, reader)
-  causes = causes_of(all_gaps, document.passages, reader)
+  missing = told_of(all_gaps, document, reader)
   View {
     stretches: spans.text_around(document.text, all_gaps),
-    notices: List.filled_by(
-      all_gaps.size,
-      i => notices.notice(i + 1, causes[i], all_gaps[i].of(document.text)),
-    ),
+    notices: List.filled_by(missing.size, i => notices.notice(i + 1, missing[i])),
   }
 }
 

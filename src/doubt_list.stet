@@ -4,6 +4,7 @@ import ./paragraphs { Paragraphs }
 import ./passage { Doubt, Passage }
 import ./spans { Span }
 import ./transcript { Transcript }
+import ./view
 import ./words { Run, on_one_line }
 
 const max_listed = 200
@@ -27,11 +28,60 @@ fn quoted(transcript: Transcript, span: Span) -> Text {
   "\"{on_one_line(opening.of(transcript.text))}\", with {rest},"
 }
 
-// An assistant may have joined other text to a closed paragraph, and that text is open.
-fn where_is(closed: Span, paragraphs: Paragraphs) -> Text {
-  (first, last) = (paragraphs.number_at(closed.start), paragraphs.number_at(closed.end))
+// The numbers of the paragraphs that the list gives for a doubt. An assistant may have joined other
+// text to a closed paragraph, and that text is open, so the doubt may close only a part of them.
+data Location { first: Int, last: Int, is_part: Bool }
+
+fn locate(closed: Span, paragraphs: Paragraphs) -> Location {
+  claim every i, paragraph in paragraphs.spans {
+    if closed.overlaps(paragraph) { result.first <= i + 1 <= result.last }
+  }
+
+  claim every i, paragraph in paragraphs.spans {
+    result.is_part or closed.covers(paragraph) == (result.first <= i + 1 <= result.last)
+  }
+
+  Location {
+    first: paragraphs.number_at(closed.start),
+    last: paragraphs.number_at(max(closed.end - 1, closed.start)),
+    is_part: paragraphs.around(closed) != closed,
+  }
+}
+
+fn where_is(location: Location) -> Text {
+  Location { first, last, is_part } = location
   named = if first == last { "paragraph {first}" } else { "paragraphs {first} to {last}" }
-  if paragraphs.around(closed) == closed { named } else { "part of {named}" }
+  if is_part { "part of {named}" } else { named }
+}
+
+fn closed_to(document: Document, passage: Passage, doubt: Doubt) -> List<Text> {
+  claim every reader in document.readers {
+    result.has(reader.name)
+      == not (passage.open_to.has(reader.name) or doubt.typed_by == reader.name)
+  }
+
+  document.kept_from(passage).filter(name => not doubt.is_open_to(name))
+}
+
+// Every paragraph that the list says is closed to a reader is inside one of that reader's gaps.
+pub proof fn listed_paragraphs_are_closed(
+  document: Document,
+  passage: Passage,
+  doubt: Doubt,
+  reader: Text,
+  paragraphs: Paragraphs,
+) {
+  require document.passages.has(passage) and passage.doubts.has(doubt)
+
+  claim if locate(doubt.closed, paragraphs) returns location
+      and closed_to(document, passage, doubt) returns names
+      and view.gaps(document, reader) returns gaps {
+    if names.has(reader) and not location.is_part {
+      every i, paragraph in paragraphs.spans {
+        if location.first <= i + 1 <= location.last { spans.is_covered(paragraph, gaps) }
+      }
+    }
+  }
 }
 
 fn explanation(doubt: Doubt, transcript: Transcript) -> Text {
@@ -51,10 +101,11 @@ fn explanation(doubt: Doubt, transcript: Transcript) -> Text {
 }
 
 fn entry(document: Document, transcript: Transcript, passage: Passage, doubt: Doubt) -> Text {
-  heading = "Doubt {doubt.number}, in {where_is(doubt.closed, transcript.paragraphs)}, about {passage.name}."
-  closed_to = document.kept_from(passage).filter(name => not doubt.is_open_to(name))
+  location = locate(doubt.closed, transcript.paragraphs)
+  heading = "Doubt {doubt.number}, in {where_is(location)}, about {passage.name}."
+  readers = in_words(closed_to(document, passage, doubt))
   exception = if doubt.typed_by is some(name) { " Still open to {name}, who typed it." } else { "" }
-  "{heading} {explanation(doubt, transcript)} Closed to {in_words(closed_to)}.{exception}"
+  "{heading} {explanation(doubt, transcript)} Closed to {readers}.{exception}"
 }
 
 // The doubts come in the order of the text.

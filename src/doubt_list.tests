@@ -220,3 +220,10 @@ test "a closed paragraph that an assistant joins other text to is listed as a pa
   expect seen_by(case, "Sam") == "#.\n\n#"
   expect read_out(case).contains("Doubt 1, in paragraph 2, about")
 }
+
+test "a doubt that ends in the spaces before a paragraph doesn't name that one" {
+  var case = case_withholding("I saw Lopez.\n\nIt rained.", "Lopez.\n\n\u{a0}")
+  retype(edit case, "Sam", "I saw #\n\nIt rained.\n\nAsk Lopez.\n\n\u{a0}The end.")
+  expect seen_by(case, "Lee") == "I saw #\n\nIt rained.\n\n#The end."
+  expect read_out(case).contains("Doubt 1, in paragraph 3, about")
+}

@@ -3,10 +3,14 @@ import unicode
 import ./spans { Span }
 
 pub type Paragraphs { pub readonly spans: List<Span> }
+  claim spans.in_order(@spans) and every paragraph in @spans { paragraph.start < paragraph.end }
 
 pub fn Paragraphs.new(text: Str) -> Paragraphs {
   var found = List<Span>(), line_start = 0, follows_blank = true
   for line in text.split('\n') {
+    invariant every paragraph in found { paragraph.start < paragraph.end <= line_start }
+    invariant spans.in_order(found)
+
     (indent, rest) = unicode.split_prefix_where(line, c => c.is_space())
     start = line_start + indent.size
     span = Span { start, end: start + unicode.trim_where(rest, c => c.is_space()).size }
@@ -31,12 +35,26 @@ pub fn Paragraphs.numbered(self, number: Int) -> Span? {
 
 // The number of the last paragraph that starts at or before this position, or else 1.
 pub fn Paragraphs.number_at(self, position: Size) -> Int {
+  claim 1 <= result <= max(@spans.size, 1)
+  claim every i in 1..@spans.size { (i < result) == (@spans[i].start <= position) }
+
   max(@spans.partition_point(span => span.start <= position), 1)
+}
+
+// The span covers a paragraph, and all of each one that it has any part of.
+pub spec fn Paragraphs.are_whole_in(self, span: Span) -> Bool {
+  (any paragraph in @spans { span.covers(paragraph) })
+    and every paragraph in @spans { span.covers(paragraph) or not span.overlaps(paragraph) }
 }
 
 // The whole of each paragraph that the span reaches. The text has to have one.
 pub fn Paragraphs.around(self, span: Span) -> Span {
-  claim result.covers(span)
+  claim result.covers(span) and @are_whole_in(result)
+
+  // It takes in no other paragraph, apart from the one at its start.
+  claim every i, paragraph in @spans {
+    if result.overlaps(paragraph) { span.overlaps(paragraph) or i + 1 == @number_at(span.start) }
+  }
 
   first = @spans[@number_at(span.start) - 1]
   last = @spans[@number_at(max(span.end - 1, span.start)) - 1]
@@ -52,4 +70,23 @@ expect Paragraphs(" a\n\nb").number_at(0) == 1 and Paragraphs(" a\n\nb").number_
 
 test "has_any says whether there is a paragraph" (text: Text) {
   expect has_any(text) != texts(text).is_empty()
+}
+
+// The proofs about paragraphs take `Paragraphs.new` at its word, so this compares it with a model.
+type Line = blank | spaces | words | indented | quoted
+
+table line_text(line: Line) -> Str {
+  :blank    => ""
+  :spaces   => " \u{a0}\r"
+  :words    => "Él vino."
+  :indented => "\t1. So\u{2003}\r"
+  :quoted   => "* \" *"
+}
+
+test "a paragraph is a run of lines that aren't blank, without the spaces around it" (
+  lines: List<Line>,
+) {
+  runs = lines.split_where(line => line is :blank | :spaces).filter(run => not run.is_empty())
+  expected = runs.map(run => copy unicode.trim(run.map(line_text).join("\n")))
+  expect texts(lines.map(line_text).join("\n")).map(text => copy text) == expected
 }

@@ -11,6 +11,8 @@ pub fn Span.of(self, text: Str) -> Str { text[@start..@end] }
 
 pub fn Span.covers(self, other: Span) -> Bool { @start <= other.start and other.end <= @end }
 
+pub spec fn Span.overlaps(self, other: Span) -> Bool { @start < other.end and other.start < @end }
+
 // Where this span is once the text at `from`, which covers it, has moved to `to`.
 pub fn Span.moved(self, from: Span, to: Span) -> Span {
   require from.covers(self) and from.size() == to.size()

@@ -82,6 +82,18 @@ pub fn Document.kept_from(self, passage: Passage) -> List<Text> {
   @readers.filter(reader => passage.is_withheld_from(reader.name)).map(reader => reader.name)
 }
 
+// It has the same text and readers, and as many passages.
+pub spec fn Document.has_frame_of(self, before: Document) -> Bool {
+  @text == before.text and @readers == before.readers and @passages.size == before.passages.size
+}
+
+// The passage at `index` may have changed, but not the text, the readers or another passage.
+pub spec fn Document.differs_only_at(self, index: Size, before: Document) -> Bool {
+  @has_frame_of(before)
+    and index < @passages.size
+    and every i in 0..@passages.size { i == index or identical(@passages[i], before.passages[i]) }
+}
+
 // Closes the paragraphs around `words`, which may be the passage at `index`.
 pub fn Document.raise_doubt(
   edit self,
@@ -93,6 +105,14 @@ pub fn Document.raise_doubt(
   is_adrift: Bool = false,
   has_stand_in: Bool = false,
 ) {
+  spec was = (old self).passages[index]
+  claim @differs_only_at(index, old self)
+  claim @passages[index].extends(was) and @passages[index].places == was.places
+  claim @passages[index].doubts.size == was.doubts.size + 1
+  claim @passages[index].has_raised(was.doubts.size, paragraphs, typed_by)
+  claim @passages[index].doubts[was.doubts.size].reason == reason
+  claim @passages[index].doubts[was.doubts.size].closed.covers(words)
+
   @doubts_made += 1
   @passages[index].doubts.push(Doubt {
     number: @doubts_made,

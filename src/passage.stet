@@ -1,6 +1,7 @@
 // A named passage: who may read it, and each place where it stands in the document's text.
 import json { Json }
 import ./document { Title }
+import ./paragraphs { Paragraphs }
 import ./spans { Span }
 import ./words { Words }
 
@@ -64,6 +65,30 @@ pub data Passage {
 }
 
 pub fn Passage.is_withheld_from(self, reader: Str) -> Bool { not @open_to.has(reader) }
+
+// It's the same passage, and is withheld from the same readers.
+pub spec fn Passage.restricts_as(self, before: Passage) -> Bool {
+  @number == before.number and @kind == before.kind and @open_to == before.open_to
+}
+
+// It still has each place and doubt exactly as it was, and may have more after those.
+pub spec fn Passage.extends(self, before: Passage) -> Bool {
+  @restricts_as(before)
+    and before.places.is_prefix_of(@places)
+    and before.doubts.is_prefix_of(@doubts)
+}
+
+// Each doubt from index `from` on closes whole paragraphs, to all but `typed_by`.
+pub spec fn Passage.has_raised(self, from: Size, paragraphs: Paragraphs, typed_by: Str?) -> Bool {
+  every i in from..@doubts.size {
+    paragraphs.are_whole_in(@doubts[i].closed) and @doubts[i].typed_by == typed_by
+  }
+}
+
+// One of its places covers the span.
+pub spec fn Passage.withholds(self, span: Span) -> Bool {
+  any place in @places { place.span.covers(span) }
+}
 
 pub fn Passage.add_place(edit self, span: Span) {
   @places_made += 1

@@ -177,6 +177,13 @@ pub fn restrict(
   transcript: Transcript,
   typed_by: Str? = none,
 ) {
+  spec was = (old document).passages[index]
+  claim document.differs_only_at(index, old document) and document.passages[index].extends(was)
+  claim document.passages[index].has_raised(was.doubts.size, transcript.paragraphs, typed_by)
+
+  // A place would be hidden from its author, and so confirm a guess.
+  claim typed_by is none or document.passages[index].places == was.places
+
   wordings = document.passages[index].wordings.map(text => Transcript(text))
   kind = document.passages[index].kind
   for span in new_exact(document.passages[index], transcript, wordings) {
@@ -215,6 +222,11 @@ fn newer_repeats(transcript: Transcript, wording: Transcript, kind: Kind?) -> Li
 // A text that was stored under earlier rules may have some repeats that aren't in doubt yet.
 // This raises those of the passages that are withheld from `reader`, and in any other text nothing.
 pub fn catch_up(edit document: Document, transcript: Transcript, reader: Str) {
+  claim document.has_frame_of(old document)
+  claim every i, was in (old document).passages {
+    document.passages[i].extends(was) and document.passages[i].places == was.places
+  }
+
   for index in 0..document.passages.size {
     passage = document.passages[index]
     if not passage.is_withheld_from(reader) { continue }

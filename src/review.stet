@@ -3,6 +3,7 @@ import error
 import json { Json }
 import ./document { Document }
 import ./marking { Selection }
+import ./paragraphs { Paragraphs }
 import ./passage { Doubt, Passage }
 import ./repeats
 import ./spans { Span }
@@ -18,6 +19,12 @@ pub data Review is Json {
 }
 
 fn withhold(edit passage: Passage, chosen: [Span], text: Str) {
+  claim passage.restricts_as(old passage) and passage.doubts == (old passage).doubts
+  claim every place in (old passage).places { passage.withholds(place.span) }
+  claim if succeeds {
+    every span in chosen { passage.withholds(span) }
+  }
+
   if chosen.any(span => span.size() == 0) {
     fail error.new(422, "That doubt has no words. Say where the passage is now.", code: "no_words")
   }
@@ -35,7 +42,85 @@ fn release(edit passage: Passage, decided: [Doubt]) {
   passage.cleared.append(decided.filter(doubt => doubt.reason.is_repeat).map(doubt => doubt.words))
 }
 
+// The doubts that the review doesn't name are still there, unchanged, and so is all that was
+// withheld. If it withholds, that takes in the `selected` words, or else those of each doubt that
+// it names.
+pub spec fn is_reviewed(
+  was: Passage,
+  now: Passage,
+  review: Review,
+  selected: Span?,
+  paragraphs: Paragraphs,
+) -> Bool {
+  left = was.doubts.filter(doubt => not review.doubts.has(doubt.number))
+  now.restricts_as(was)
+    and left.is_prefix_of(now.doubts)
+    and now.has_raised(left.size, paragraphs, none)
+    and (every place in was.places { now.withholds(place.span) })
+    and every doubt in was.doubts {
+      if review.decision is :withhold and review.doubts.has(doubt.number) {
+        now.withholds(selected else doubt.words)
+      }
+    }
+}
+
+pub fn Review.selected_in(self, transcript: Transcript) -> Span? {
+  if @at is some(at) { at.locate(transcript) } else { none }
+}
+
+// `numbers` is the review's doubts.
+fn decide_for(
+  edit document: Document,
+  index: Size,
+  review: Review,
+  numbers: Set<Int>,
+  selected: Span?,
+  transcript: Transcript,
+) {
+  proved require every number: Int { numbers.has(number) == review.doubts.has(number) }
+  spec was = (old document).passages[index]
+  claim document.differs_only_at(index, old document)
+  claim if succeeds {
+    is_reviewed(was, document.passages[index], review, selected, transcript.paragraphs)
+  }
+
+  edit passage = document.passages[index]
+  decided = passage.doubts.filter(doubt => numbers.has(doubt.number))
+  if decided.is_empty() { return }
+
+  passage.doubts.retain(doubt => not numbers.has(doubt.number))
+  prove passage.doubts == was.doubts.filter(doubt => not review.doubts.has(doubt.number))
+  match review.decision {
+    :withhold =>
+      withhold(edit passage, decided.map(doubt => selected else doubt.words), transcript.text)
+    :release => release(edit passage, decided)
+  }
+
+  spec settled = passage
+  prove is_reviewed(was, settled, review, selected, transcript.paragraphs)
+
+  // What she withheld may be a new wording, with repeats of its own.
+  repeats.restrict(edit document, index, transcript)
+  prove every span: Span {
+    if settled.withholds(span) { document.passages[index].withholds(span) }
+  }
+}
+
 pub fn decide(edit document: Document, review: Review) {
+  claim document.has_frame_of(old document)
+  claim if succeeds { review.version == (old document).version }
+  claim if succeeds {
+    every i, was in (old document).passages {
+      is_reviewed(
+        was,
+        document.passages[i],
+        review,
+        review.selected_in(Transcript(document.text)),
+        Paragraphs(document.text),
+      )
+    }
+  }
+
   document.check_version(review.version)
   if review.decision is :release and review.at is not none {
     fail error.bad_request("A release takes no selection.", code: "invalid")
@@ -48,20 +133,23 @@ pub fn decide(edit document: Document, review: Review) {
   }
 
   transcript = Transcript(document.text)
-  selected = if review.at is some(at) { some(at.locate(transcript)) } else { none }
+  selected = review.selected_in(transcript)
   for index in 0..document.passages.size {
-    edit passage = document.passages[index]
-    decided = passage.doubts.filter(doubt => numbers.has(doubt.number))
-    if decided.is_empty() { continue }
-
-    passage.doubts.retain(doubt => not numbers.has(doubt.number))
-    match review.decision {
-      :withhold =>
-        withhold(edit passage, decided.map(doubt => selected else doubt.words), transcript.text)
-      :release => release(edit passage, decided)
+    invariant document.has_frame_of(old document)
+    invariant every i in 0..index {
+      is_reviewed(
+        (old document).passages[i],
+        document.passages[i],
+        review,
+        selected,
+        transcript.paragraphs,
+      )
     }
 
-    // What she withheld may be a new wording, with repeats of its own.
-    repeats.restrict(edit document, index, transcript)
+    invariant every i in index..document.passages.size {
+      identical(document.passages[i], (old document).passages[i])
+    }
+
+    decide_for(edit document, index, review, numbers, selected, transcript)
   }
 }

@@ -14,6 +14,8 @@ pub type Transcript {
 }
 
 pub fn Transcript.new(text: Str) -> Transcript {
+  claim result.text == text and identical(result.paragraphs, Paragraphs(text))
+
   found = Words(text)
   Transcript {
     text,

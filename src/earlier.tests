@@ -41,3 +41,11 @@ test "a stored doubt closes new words if its passage was lost or its words have 
   expect not closes_new_words(stored(:beside, intro))
   expect not closes_new_words(stored(:typed_repeat, gone, "Sam"))
 }
+
+test "whatever a stored doubt closed, trimming it leaves out only spaces" {
+  text = "é \n\n\u{a0}7. \r\n\n* "
+  (start, end) = (each(0..=text.size), each(0..=text.size))
+  closed = text.slice(start, end) else return
+  trimmed = without_blanks(Span { start, end }, text)?.of(text) else ""
+  expect trimmed == unicode.trim(closed)
+}

@@ -37,6 +37,8 @@ fn kept_paragraphs(before: Transcript, after: Transcript) -> Map<Size, Size> {
 }
 
 pub fn Alignment.new(take before: Transcript, take after: Transcript) -> Alignment {
+  claim identical(result.before, before) and identical(result.after, after)
+
   var targets = List<Run>(), is_added = List.filled(after.words.count(), true), reached = 0
   var is_paired = List.filled(before.words.count(), false)
   kept = kept_paragraphs(before, after)

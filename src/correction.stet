@@ -1,5 +1,6 @@
 // Puts a corrected text in place of the old one, and carries every restriction into it.
 import ./alignment { Alignment, Placement }
+import ./carried
 import ./document { Document }
 import ./passage { Doubt, Passage, Place }
 import ./repeats
@@ -19,6 +20,8 @@ fn Assistant.was_shown_any_of(self, span: Span) -> Bool {
 
 // What an assistant couldn't see needs no aligning, since it has only moved with its gap.
 fn Assistant.shift(self, hidden: Span) -> Span {
+  claim carried.is_shifted(hidden, result, self)
+
   index = view.gap_index(@old_gaps, hidden)
   hidden.moved(@old_gaps[index], @new_gaps[index])
 }
@@ -55,6 +58,10 @@ fn point_in(doubt: Doubt, closed: Span, alignment: Alignment) -> Span {
 
 // No correction ends a doubt. Only her review does.
 fn carry_doubt(edit doubt: Doubt, alignment: Alignment, by_outsider: Bool, edit unsure: Unsure) {
+  claim carried.is_realigned(old doubt, doubt, alignment)
+  claim not by_outsider or doubt.typed_by == (old doubt).typed_by
+  claim unsure.lost == (old unsure).lost
+
   old_words = doubt.words
   var placement = alignment.place(old_words)
   closed = alignment.place(doubt.closed).span()
@@ -93,6 +100,14 @@ fn try_learning(edit passage: Passage, wording: Str) -> Bool {
 }
 
 fn carry_place(edit passage: Passage, place: Place, alignment: Alignment, edit unsure: Unsure) {
+  claim passage.restricts_as(old passage) and passage.doubts == (old passage).doubts
+  claim (old passage).places.is_prefix_of(passage.places)
+    and (old unsure).lost.is_prefix_of(unsure.lost)
+  claim passage.places.size + unsure.lost.size
+    == (old passage).places.size + (old unsure).lost.size + 1
+  claim carried.is_placed(place, passage.places, alignment)
+    or unsure.lost.has(carried.destination(place.span, alignment))
+
   placement = alignment.place(place.span)
   if is_adrift(alignment, place.span, placement) { unsure.adrift.push(place.span) }
 
@@ -113,9 +128,17 @@ fn carry_place(edit passage: Passage, place: Place, alignment: Alignment, edit u
 
 // `outsider` is the correction's author, if that's an assistant who mustn't see the passage.
 fn carry(edit passage: Passage, alignment: Alignment, outsider: read Assistant?) -> Unsure {
-  claim passage.open_to == (old passage).open_to
-  claim passage.doubts.size == (old passage).doubts.size
-  claim passage.places.size + result.lost.size == (old passage).places.size
+  spec was = old passage
+  claim passage.restricts_as(was)
+  claim passage.doubts.size == was.doubts.size
+  claim passage.places.size + result.lost.size == was.places.size
+  claim if outsider is some(author) { carried.is_carried_blindly(was, passage, alignment, author) }
+  claim outsider is not none
+    or every i, doubt in was.doubts { carried.is_realigned(doubt, passage.doubts[i], alignment) }
+  claim outsider is not none or every place in was.places {
+    carried.is_placed(place, passage.places, alignment)
+      or result.lost.has(carried.destination(place.span, alignment))
+  }
 
   var unsure = Unsure {}
   passage.cleared = passage.cleared.filter_map(span => carry_cleared(span, alignment))
@@ -168,15 +191,122 @@ fn strays(passage: Passage, adrift: [Span], alignment: Alignment) -> List<Span> 
 }
 
 fn distinct(found: [Span]) -> List<Span> {
+  claim every span in found { spans.is_covered(span, result) }
+
   var joined = spans.merged(found)
   joined.dedup()
   joined
 }
 
+// Raises a doubt wherever a place of the passage at `index` was lost.
+fn close_lost(
+  edit document: Document,
+  index: Size,
+  unsure: Unsure,
+  alignment: Alignment,
+  typed_by: Str?,
+) {
+  require index < document.passages.size
+  spec was = (old document).passages[index]
+  claim document.differs_only_at(index, old document)
+  claim document.passages[index].extends(was) and document.passages[index].places == was.places
+  claim document.passages[index].has_raised(was.doubts.size, alignment.after.paragraphs, typed_by)
+  claim typed_by is not none or every span in unsure.lost {
+    carried.closes(document.passages[index].doubts, was.doubts.size, span, alignment)
+  }
+
+  lost = distinct(unsure.lost)
+  for done, span in lost {
+    invariant document.differs_only_at(index, old document)
+    invariant document.passages[index].extends(was)
+      and document.passages[index].places == was.places
+    invariant document.passages[index].has_raised(
+      was.doubts.size, alignment.after.paragraphs, typed_by,
+    )
+    invariant document.passages[index].doubts.size == was.doubts.size + done
+    invariant every i in 0..done {
+      doubt = document.passages[index].doubts[was.doubts.size + i]
+      doubt.reason is :lost and doubt.closed.covers(lost[i])
+    }
+
+    document.raise_doubt(
+      index,
+      :lost,
+      span,
+      alignment.after.paragraphs,
+      typed_by,
+      is_adrift: not unsure.adrift.is_empty(),
+      has_stand_in: unsure.stand_ins.has(span),
+    )
+  }
+}
+
+// Deals with the new words that may be the passage at `index`.
+fn close_new_words(
+  edit document: Document,
+  index: Size,
+  unsure: Unsure,
+  alignment: Alignment,
+  typed_by: Str?,
+) {
+  spec was = (old document).passages[index]
+  claim document.differs_only_at(index, old document) and document.passages[index].extends(was)
+  claim document.passages[index].has_raised(was.doubts.size, alignment.after.paragraphs, typed_by)
+  claim typed_by is none or document.passages[index].places == was.places
+
+  after = alignment.after
+  for span in distinct(unsure.beside) {
+    document.raise_doubt(index, :beside, span, after.paragraphs, typed_by)
+  }
+
+  // An outsider can't bring back what went adrift earlier, since they mustn't see it.
+  may_bring_back = typed_by is none and document.passages[index].doubts.any(it => it.is_adrift)
+  if not unsure.adrift.is_empty() or may_bring_back {
+    for span in strays(document.passages[index], unsure.adrift, alignment) {
+      document.raise_doubt(index, :stray, span, after.paragraphs, typed_by)
+    }
+  }
+
+  repeats.restrict(edit document, index, after, typed_by)
+}
+
+fn correct_passage(
+  edit document: Document,
+  index: Size,
+  alignment: Alignment,
+  assistant: Assistant?,
+) {
+  spec was = (old document).passages[index]
+  claim document.differs_only_at(index, old document)
+  claim carried.is_carried(was, document.passages[index], alignment, assistant)
+  claim document.passages[index].has_raised(
+    was.doubts.size,
+    alignment.after.paragraphs,
+    carried.guesser(was, assistant),
+  )
+
+  outsider: read Assistant? = if assistant is some(author)
+      and document.passages[index].is_withheld_from(author.name) {
+    author
+  } else {
+    none
+  }
+
+  unsure = carry(edit document.passages[index], alignment, outsider)
+  close_lost(edit document, index, unsure, alignment, outsider?.name)
+  close_new_words(edit document, index, unsure, alignment, outsider?.name)
+}
+
 // With no `assistant`, the correction is the lawyer's own.
 pub fn correct(edit document: Document, text: Str, assistant: Assistant? = none) {
+  spec aligned = Alignment(Transcript((old document).text), Transcript(text))
+  claim document.text == text and document.readers == (old document).readers
+  claim document.passages.size == (old document).passages.size
+  claim every i, was in (old document).passages {
+    carried.is_carried(was, document.passages[i], aligned, assistant)
+  }
+
   alignment = Alignment(Transcript(document.text), Transcript(text))
-  after = alignment.after
 
   // Whatever is found after this is taken for the assistant's own guess, and stays open to them.
   if assistant is some(author) {
@@ -187,40 +317,17 @@ pub fn correct(edit document: Document, text: Str, assistant: Assistant? = none)
   document.version += 1
   document.corrected_by = assistant?.name
 
+  spec caught_up = document
   for index in 0..document.passages.size {
-    outsider: read Assistant? = if assistant is some(author)
-        and document.passages[index].is_withheld_from(author.name) {
-      author
-    } else {
-      none
+    invariant document.has_frame_of(caught_up)
+    invariant every i in 0..index {
+      carried.is_carried(caught_up.passages[i], document.passages[i], alignment, assistant)
     }
 
-    unsure = carry(edit document.passages[index], alignment, outsider)
-    went_adrift = not unsure.adrift.is_empty()
-    for span in distinct(unsure.lost) {
-      document.raise_doubt(
-        index,
-        :lost,
-        span,
-        after.paragraphs,
-        outsider?.name,
-        is_adrift: went_adrift,
-        has_stand_in: unsure.stand_ins.has(span),
-      )
+    invariant every i in index..document.passages.size {
+      identical(document.passages[i], caught_up.passages[i])
     }
 
-    for span in distinct(unsure.beside) {
-      document.raise_doubt(index, :beside, span, after.paragraphs, outsider?.name)
-    }
-
-    // An outsider can't bring back what went adrift earlier, since they mustn't see it.
-    may_bring_back = outsider is none and document.passages[index].doubts.any(it => it.is_adrift)
-    if went_adrift or may_bring_back {
-      for span in strays(document.passages[index], unsure.adrift, alignment) {
-        document.raise_doubt(index, :stray, span, after.paragraphs, outsider?.name)
-      }
-    }
-
-    repeats.restrict(edit document, index, after, outsider?.name)
+    correct_passage(edit document, index, alignment, assistant)
   }
 }

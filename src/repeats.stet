@@ -227,6 +227,10 @@ pub fn catch_up(edit document: Document, transcript: Transcript, reader: Str) {
     document.passages[i].extends(was) and document.passages[i].places == was.places
   }
 
+  claim every i, was in (old document).passages {
+    not was.open_to.has(reader) or identical(document.passages[i], was)
+  }
+
   for index in 0..document.passages.size {
     passage = document.passages[index]
     if not passage.is_withheld_from(reader) { continue }

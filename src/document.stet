@@ -57,6 +57,10 @@ pub Document is store.Row {
 pub fn Document.has_reader(self, name: Str) -> Bool { @readers.any(reader => reader.name == name) }
 
 pub fn Document.add_reader(edit self, take reader: Reader) {
+  claim identical(self, Document { ..old self, readers: @readers })
+  claim @readers == if succeeds { old @readers + [reader] } else { old @readers }
+  claim if (old self).has_reader(reader.name) { fails }
+
   if @has_reader(reader.name) {
     fail error.conflict("A reader already has that name.", code: "name_taken")
   }
@@ -70,6 +74,14 @@ pub fn Document.add_reader(edit self, take reader: Reader) {
 
 // A reader has one link, so this ends their earlier one.
 pub fn Document.set_link(edit self, name: Str, take link: Link?) {
+  claim identical(self, Document { ..old self, readers: @readers })
+  claim succeeds == (old self).has_reader(name)
+  claim @readers.size == old @readers.size
+  claim every i, was in old @readers {
+    is_named = (old @readers).find_where(it => it.name == name) == i
+    @readers[i] == if is_named { Reader { ..was, link } } else { was }
+  }
+
   edit reader = @readers.first_where(it => it.name == name) else fail error.not_found()
   reader.link = link
 }

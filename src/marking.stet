@@ -2,6 +2,7 @@
 import error
 import json { Json }
 import ./document { Document, Name, Title, Transcription }
+import ./paragraphs { Paragraphs }
 import ./passage { Kind, Passage }
 import ./repeats
 import ./spans { Span }
@@ -51,6 +52,12 @@ pub fn Selection.locate(self, transcript: Transcript) -> Span {
 
 // The readers who aren't named. A misheard name is refused, since it would leave a reader out.
 fn readers_except(document: Document, withheld_from: [Name]) -> List<Text> {
+  claim if succeeds {
+    every name: Text {
+      result.has(name) == (document.has_reader(name) and not withheld_from.any(it => it == name))
+    }
+  }
+
   if not withheld_from.all(name => document.has_reader(name)) {
     fail error.new(
       422,
@@ -71,6 +78,27 @@ pub data NewPassage is Json {
 
 // Returns the new passage's number.
 pub fn mark(edit document: Document, new: NewPassage) -> Int {
+  spec count = (old document).passages.size
+  claim document.text == (old document).text and document.readers == (old document).readers
+  claim document.passages.size == count + if succeeds { 1 } else { 0 }
+  claim every i in 0..count { identical(document.passages[i], (old document).passages[i]) }
+  claim if succeeds {
+    document.passages[count].withholds(new.at.locate(Transcript(document.text)))
+  }
+
+  claim if succeeds {
+    document.passages[count].has_raised(0, Paragraphs(document.text), none)
+  }
+
+  // It's open only to readers whom she has, and left out of a list of those who mustn't see it.
+  claim if succeeds {
+    every name in document.passages[count].open_to {
+      document.has_reader(name)
+        and new.withheld_from is some(names)
+        and not names.any(it => it == name)
+    }
+  }
+
   if document.passages.size >= max_passages {
     fail error.conflict("This document has too many passages.", code: "too_many")
   }
@@ -94,13 +122,41 @@ pub fn mark(edit document: Document, new: NewPassage) -> Int {
 }
 
 pub fn withhold_from(edit document: Document, number: Int, names: [Name]) {
+  claim document.has_frame_of(old document)
+  claim every i, was in (old document).passages {
+    now = document.passages[i]
+    identical(now, if was.number == number { Passage { ..was, open_to: now.open_to } } else { was })
+  }
+
+  claim if succeeds {
+    every name in names {
+      not document.passages[(old document).passage_index(number)].open_to.has(name)
+    }
+  }
+
   index = document.passage_index(number)
   document.passages[index].open_to = readers_except(document, names)
 }
 
 // Shows one place again, such as a "may" that was taken for the name May.
 pub fn release_place(edit document: Document, number: Int, place_number: Int) {
+  claim document.has_frame_of(old document)
+  claim every i, was in (old document).passages {
+    now = document.passages[i]
+    now.restricts_as(was) and now.doubts == was.doubts and every place in was.places {
+      now.places.has(place) or (was.number == number and place.number == place_number)
+    }
+  }
+
   edit marked = document.passages[document.passage_index(number)]
   index = error.found(marked.places.find_where(place => place.number == place_number))
   marked.cleared.push(marked.places.remove(index).span)
+}
+
+// Lifts a restriction, with its doubts.
+pub fn lift(edit document: Document, number: Int) {
+  claim document.text == (old document).text and document.readers == (old document).readers
+  claim every was in (old document).passages { was.number == number or document.passages.has(was) }
+
+  _ = document.passages.remove(document.passage_index(number))
 }

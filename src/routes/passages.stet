@@ -99,10 +99,8 @@ fn release_place(
 
 fn delete(caller: SignedIn<Text>, request: Request, id: Str, number: Int) -> Response {
   database.write(request, caller, (state, tx) => {
-    access.lawyer_changing(tx).change(edit state, id, document => {
-      _ = document.passages.remove(document.passage_index(number))
-    })
-
+    access.lawyer_changing(tx)
+      .change(edit state, id, document => marking.lift(edit document, number))
     http.empty(204)
   })
 }

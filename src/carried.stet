@@ -86,7 +86,9 @@ pub spec fn is_doubt_carried_blindly(
     and if was.typed_by == author.name or spans.find_covering(author.old_gaps, was.closed) is none {
       is_realigned(was, now, alignment)
     } else {
-      is_shifted(was.closed, now.closed, author) and is_shifted(was.words, now.words, author)
+      is_shifted(was.closed, now.closed, author)
+        and now.closed.covers(now.words)
+        and (not was.closed.covers(was.words) or is_shifted(was.words, now.words, author))
     }
 }
 

@@ -26,6 +26,19 @@ fn Assistant.shift(self, hidden: Span) -> Span {
   hidden.moved(@old_gaps[index], @new_gaps[index])
 }
 
+// Its words move with what it closes, since a point at the end of one gap may be in the next too.
+// An earlier build could leave such a point outside, so that is put back.
+fn Assistant.shift_doubt(self, edit doubt: Doubt) {
+  closed = @shift(doubt.closed)
+  doubt.words = if doubt.closed.covers(doubt.words) {
+    doubt.words.moved(doubt.closed, closed)
+  } else {
+    spans.point(closed.end)
+  }
+
+  doubt.closed = closed
+}
+
 // What is left in doubt by carrying one passage.
 type Unsure {
   lost: List<Span> = [],         // What is now where a place was.
@@ -149,8 +162,7 @@ fn carry(edit passage: Passage, alignment: Alignment, outsider: read Assistant?)
       if doubt.is_open_to(author.name) or author.was_shown_any_of(doubt.closed) {
         carry_doubt(edit doubt, alignment, by_outsider: true, edit unsure)
       } else {
-        doubt.words = author.shift(doubt.words)
-        doubt.closed = author.shift(doubt.closed)
+        author.shift_doubt(edit doubt)
       }
     }
 

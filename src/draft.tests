@@ -237,3 +237,23 @@ test "such a correction still can't change what was hidden, or close its author'
   case.passages[0].doubts[1].typed_by = none
   expect not is_fair_correction(before, case, Moment.epoch())
 }
+
+test "an assistant can still correct after parting two gaps that touched, when the second has gone" {
+  pages = "Maria Lopez.\n\nIt rained.\n\nMs Lopez\n\nLopez rang."
+  var case = case_withholding(pages, "Maria Lopez", :name)
+  correction.correct(edit case, pages.replace("Ms Lopez\n\n", ""))
+  for outline in ["#.\n\n##", "#.\n\n#\n\n#"] { retype(edit case, "Sam", outline) }
+  examples.release(edit case, [2])
+  retype(edit case, "Sam", "Notes.\n\n#.\n\n#\n\nLopez rang.")
+  expect seen_by(case, "Lee") == "Notes.\n\n#.\n\n#\n\nLopez rang."
+}
+
+test "and if an earlier build has already left the doubt's words outside what it closes" {
+  var case =
+    case_withholding("Maria Lopez.\n\nIt rained.\n\nMs Lopez\n\nEnd.", "Maria Lopez", :name)
+  correction.correct(edit case, "Maria Lopez.\n\nIt rained.\n\nEnd.")
+  case.passages[0].doubts[0].words = spans.point(case.text.size - "End.".size)
+  retype(edit case, "Sam", "Notes.\n\n#.\n\n#\n\nEnd.")
+  correction.correct(edit case, copy case.text)
+  expect seen_by(case, "Lee") == "Notes.\n\n#.\n\n#\n\nEnd."
+}

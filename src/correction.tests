@@ -146,7 +146,7 @@ fn expect_secret_kept(corrections: [List<Edit>]) {
   var case = case_withholding(text_of(tokens), "qqxq zzq xqxqz")
   for edits in corrections {
     for change in edits { apply(edit tokens, change) }
-    correct(edit case, text_of(tokens))
+    send(edit case, text_of(tokens), is_kit: false)
     expect not seen_by(case, "Sam").bytes.any(c => c is 'q' | 'x' | 'z')
     expect seen_by(case, "Kit") == text_of(tokens)
     examples.expect_true_list(case)

@@ -5,6 +5,7 @@ import error
 import sha256
 import ./correction { Assistant }
 import ./document { Document, max_text_bytes, out_of_date }
+import ./kept
 import ./notices
 import ./paragraphs
 import ./repeats
@@ -95,10 +96,6 @@ fn hides_the_same(before: Document, after: Document, assistant: Str) -> Bool {
   hidden_texts(otherwise, assistant) == hidden
 }
 
-fn restrictions(document: Document) -> List<(Int, List<Text>)> {
-  document.passages.map(passage => (passage.number, passage.open_to))
-}
-
 // Whether `after` could be a correction by an assistant with a live link. The store checks this
 // of every change that the lawyer didn't make.
 pub fn is_fair_correction(before: Document, after: Document, now: Moment) -> Bool {
@@ -110,6 +107,7 @@ pub fn is_fair_correction(before: Document, after: Document, now: Moment) -> Boo
       and now < link.expires_at
   )
     and after.readers == before.readers
-    and restrictions(after) == restrictions(before)
+    and after.title == before.title
+    and kept.keeps_restrictions(before, after)
     and hides_the_same(before, after, name)
 }

@@ -172,8 +172,8 @@ fn expect_name_kept(steps: [Step]) {
   for step in steps {
     match step {
       :lawyer_adds(front, back) =>
-        correction.correct(edit case, "{typed(front)}{case.text}{typed(back)}")
-      :lawyer_replaces(pieces) => correction.correct(edit case, "{typed(pieces)}.")
+        examples.send(edit case, "{typed(front)}{case.text}{typed(back)}", is_kit: false)
+      :lawyer_replaces(pieces) => examples.send(edit case, "{typed(pieces)}.", is_kit: false)
       :assistant_types(is_sam, stretch, pieces, keeps_old) =>
         type_into(edit case, if is_sam { "Sam" } else { "Kit" }, stretch, typed(pieces), keeps_old)
       :lawyer_marks(pieces) => {

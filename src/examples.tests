@@ -3,6 +3,7 @@ import ./correction
 import ./document { Document, Reader }
 import ./doubt_list
 import ./draft
+import ./kept
 import ./marking { NewPassage, Selection }
 import ./paragraphs { Paragraphs }
 import ./passage { Kind }
@@ -38,12 +39,18 @@ pub fn case_withholding(text: Str, quote: Str, kind: Kind? = none) -> Document {
 pub fn retype(edit case: Document, assistant: Str, outline: Str) {
   shown = view.view_for(case, assistant)
   text = View { ..shown, stretches: outline.split('#').map(stretch => "{stretch}") }.text()
+  before = copy case
   draft.submit(edit case, assistant, draft.fingerprint(shown), text)
+  expect kept.keeps_restrictions(before, case)
 }
 
-// A correction by Kit or by the lawyer, who both see the whole text.
+// A correction by Kit or by the lawyer, who both see the whole text. The store has to accept it.
 pub fn send(edit case: Document, text: Str, is_kit: Bool) {
-  if is_kit { retype(edit case, "Kit", text) } else { correction.correct(edit case, text) }
+  if is_kit { return retype(edit case, "Kit", text) }
+
+  before = copy case
+  correction.correct(edit case, text)
+  expect kept.keeps_restrictions(before, case)
 }
 
 pub fn doubt_numbers(case: Document) -> List<Int> {

@@ -4,6 +4,7 @@ import server/saved_state { Tx }
 import server/store
 import ./document { Document }
 import ./draft
+import ./kept
 
 const max_documents = 1_000
 
@@ -54,6 +55,19 @@ pub State is saved_state.Stored {
       "only its lawyer changes a document, apart from an assistant's fair correction",
       is_permitted,
     )
+
+    // The rule above has checked this of anyone else's correction.
+    is_carried = documents.all_changes(before.documents, ((owner, _), old_row, new_row) => {
+      if owner != tx.user_id { return true }
+
+      rows = private_rows.read_as(owner)
+      old_document = old_row?.read(rows) else return true
+      new_document = new_row?.read(rows) else return true
+      new_document.text == old_document.text and new_document.version == old_document.version
+        or kept.keeps_restrictions(old_document, new_document)
+    })
+
+    tx.guard_rule("a lawyer's correction keeps every place and doubt", is_carried)
 
     true_owner =
       documents.all_new_values(before.documents, row => row.owner, id => id == tx.user_id)

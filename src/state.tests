@@ -5,8 +5,12 @@ import ./examples
 
 // Returns whether the rules let `user_id` make this edit, when Ann has one document.
 fn is_allowed(user_id: Str, make_edit: fn(edit State)) -> Bool {
+  is_allowed_on(statement(), user_id, make_edit)
+}
+
+fn is_allowed_on(stored: Document, user_id: Str, make_edit: fn(edit State)) -> Bool {
   var before = State {}
-  before.documents.put(("ann", "0"), Private("ann", statement()))
+  before.documents.put(("ann", "0"), Private("ann", stored))
   var after = copy before, tx = saved_state.fake_tx(user_id, Moment.epoch())
   make_edit(edit after)
   saved_state.run_rules(before, after, edit tx)
@@ -49,8 +53,84 @@ test "a change through a link has to be an assistant's, and leave what's hidden 
   expect not may_save(each("Lee", "Kit", "Jo"), fair, _ => {})
   expect not may_save("Sam", "I saw Maria lopez go.", _ => {})
   expect not may_save("Sam", fair, it => it.passages[0].open_to.push("Lee"))
+  expect not may_save("Sam", fair, it => it.title = "Other")
   expect not may_save("Sam", fair, it => it.readers[2].role = :assistant)
   expect not is_allowed("", state => state.documents.remove(("ann", "0")))
+}
+
+// Each is a way in which a correction could fail a passage that its author may see.
+type Slip =
+  | drops_place
+  | drops_place_beside_lost
+  | moves_place
+  | drops_lost_doubt
+  | opens_lost_doubt
+  | drops_doubt
+  | swaps_doubt
+  | opens_doubt
+  | empties_doubt
+  | moves_doubt
+  | anchors_doubt
+  | forgets_wording
+  | clears_words
+  | changes_kind
+  | renames_passage
+  | drops_passage
+
+fn Slip.make(self, edit case: Document) {
+  edit passage = case.passages[0]
+  match self {
+    :drops_place => {
+      _ = passage.places.pop()
+      passage.doubts.truncate(2)
+    }
+    :drops_place_beside_lost => _ = passage.places.remove(0)
+    :moves_place => passage.places[1].span.start += "Maria ".size
+    :drops_lost_doubt => passage.doubts.retain(doubt => doubt.number != 3)
+    :opens_lost_doubt => passage.doubts[2].typed_by = "Sam"
+    :drops_doubt => _ = passage.doubts.remove(0)
+    :swaps_doubt => passage.doubts[0].number = 9
+    :opens_doubt => passage.doubts[0].typed_by = "Sam"
+    :empties_doubt => passage.doubts[1].closed = passage.doubts[1].words
+    :moves_doubt => passage.doubts[0].closed = passage.doubts[1].closed
+    :anchors_doubt => passage.doubts[1].is_adrift = false
+    :forgets_wording => _ = passage.wordings.remove(0)
+    :clears_words => passage.cleared.push(passage.doubts[0].words)
+    :changes_kind => passage.kind = none
+    :renames_passage => passage.name = "Other"
+    :drops_passage => case.passages.clear()
+  }
+}
+
+test "a correction by Kit or by the lawyer has to keep what is withheld from the others" {
+  text =
+    "I am Maria Lopez.\n\nMs Lopez rang.\n\nAsk Maria Lopez now.\n\nSee Maria Lopez too.\n\nEnd."
+  var before = examples.case_withholding("{text}\n\nMr Lopez", "Maria Lopez", :name)
+  before.set_link("Kit", Link { token_hash: "Kit", expires_at: Moment.epoch() + 1h })
+  examples.send(edit before, text, is_kit: false)
+
+  // This respells the second place, and loses the third.
+  var after = copy before
+  is_kit = each(true, false)
+  examples.send(
+    edit after,
+    text.replace("Lopez now", "Lopes now").replace("Maria Lopez too", "too"),
+    is_kit,
+  )
+  expect examples.doubts_of(after) == ["partial_repeat: Lopez", "partial_repeat: ", "lost: "]
+
+  user_id = if is_kit { "" } else { "ann" }
+  expect is_allowed_on(
+    before,
+    user_id,
+    state => state.documents.put(("ann", "0"), Private("ann", after)),
+  )
+  each(Slip.all).make(edit after)
+  expect not is_allowed_on(
+    before,
+    user_id,
+    state => state.documents.put(("ann", "0"), Private("ann", after)),
+  )
 }
 
 test "a document belongs to the lawyer who added it" {

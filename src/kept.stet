@@ -1,0 +1,85 @@
+// The store's check that a correction has kept every restriction, whoever may see the passage. It
+// doesn't align the texts, which would hold up other writers, and would repeat any mistake in that.
+import ./document { Document }
+import ./paragraphs { Paragraphs }
+import ./passage { Doubt, Passage }
+import ./spans { Span }
+import ./words { Words }
+
+fn paragraph_counts(text: Str) -> Map<Text, Int> {
+  var counts = Map<Text, Int>()
+  for span in Paragraphs(text).spans { counts.increment(span.of(text)) }
+  counts
+}
+
+// The paragraphs of the old text that are in each text just once.
+fn unchanged_paragraphs(old_text: Str, new_text: Str) -> List<Span> {
+  (had, has) = (paragraph_counts(old_text), paragraph_counts(new_text))
+  Paragraphs(old_text).spans
+    .filter(span => had.get(span.of(old_text)) == 1 and has.get(span.of(old_text)) == 1)
+}
+
+fn keeps_doubt(was: Doubt, now: Doubt) -> Bool {
+  now.number == was.number
+    and (now.typed_by is none or now.typed_by == was.typed_by)
+    and (now.is_adrift or not was.is_adrift)
+    and now.closed.size() > 0
+    and now.closed.covers(now.words)
+}
+
+fn keeps_doubts(was: Passage, now: Passage) -> Bool {
+  was.doubts.size <= now.doubts.size
+    and every i, doubt in was.doubts { keeps_doubt(doubt, now.doubts[i]) }
+}
+
+// A wording may be as long as the text, so this splits them into words only if it has to.
+fn are_wordings(texts: Set<Text>, wordings: [Text]) -> Bool {
+  others = texts.filter(text => not wordings.has(text))
+  if others.is_empty() { return true }
+
+  known = Set.of(wordings.map(wording => copy Words(wording).keys))
+  others.all(text => known.has(Words(text).keys))
+}
+
+// Each place still reads as it did, or as one of the passage's wordings. One may only be missing if
+// its paragraph has changed, and a new doubt says that the passage couldn't be placed.
+fn keeps_places(
+  was: Passage,
+  now: Passage,
+  old_text: Str,
+  new_text: Str,
+  unchanged: [Span],
+) -> Bool {
+  places = Map.of(now.places, place => (place.number, place.span))
+  says_lost =
+    now.doubts[was.doubts.size..].any(doubt => doubt.reason is :lost and doubt.typed_by is none)
+  var respelled = Set<Text>()
+  for place in was.places {
+    if places.get(place.number) is some(span) {
+      text = new_text.slice(span.start, span.end) else return false
+      if text != place.span.of(old_text) { respelled.add(text) }
+    } else if not says_lost or spans.find_covering(unchanged, place.span) is not none {
+      return false
+    }
+  }
+
+  are_wordings(respelled, now.wordings)
+}
+
+fn keeps_terms(was: Passage, now: Passage) -> Bool {
+  (now.number, now.name, now.kind, now.open_to) == (was.number, was.name, was.kind, was.open_to)
+    and now.wordings.first_items(was.wordings.size) == was.wordings
+    and now.cleared.size <= was.cleared.size
+}
+
+pub fn keeps_restrictions(before: Document, after: Document) -> Bool {
+  if after.passages.size != before.passages.size { return false }
+
+  unchanged = unchanged_paragraphs(before.text, after.text)
+  every i, was in before.passages {
+    now = after.passages[i]
+    keeps_terms(was, now)
+      and keeps_doubts(was, now)
+      and keeps_places(was, now, before.text, after.text, unchanged)
+  }
+}

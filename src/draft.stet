@@ -3,13 +3,16 @@
 import codec
 import error
 import sha256
+import ./alignment { Alignment }
+import ./carried
 import ./correction { Assistant }
 import ./document { Document, max_text_bytes, out_of_date }
 import ./kept
 import ./notices
 import ./paragraphs
+import ./passage { Passage }
 import ./repeats
-import ./spans
+import ./spans { Span }
 import ./transcript { Transcript }
 import ./view { View }
 
@@ -52,14 +55,10 @@ fn stretches_of(draft: Str, shown: View) -> List<Text>? {
 // draft until it was refused, and so learn the exact length of what is hidden.
 const hidden_block = 10_000
 
-fn is_within_limit(shown_size: Int, hidden_size: Int) -> Bool {
-  shown_size + hidden_size / hidden_block * hidden_block <= max_text_bytes
-}
+pub fn blocks_in(gaps: [Span]) -> Int { gaps.sum(gap => gap.size()) / hidden_block }
 
-// Whether this fails depends only on the draft and on what the assistant was shown, or on the
-// limit.
-pub fn submit(edit document: Document, assistant: Str, based_on: Str, draft: Str) {
-  shown = view.view_for(document, assistant)
+// The draft's text around its notices. It's given no hidden text, so a refusal can't depend on any.
+pub fn accepted(shown: View, hidden_blocks: Int, based_on: Str, draft: Str) -> List<Text> {
   if based_on != fingerprint(shown) { fail out_of_date() }
 
   stretches = stretches_of(draft, shown) else fail error.new(
@@ -67,15 +66,74 @@ pub fn submit(edit document: Document, assistant: Str, based_on: Str, draft: Str
     "Keep every gap notice exactly as it is, in order, and add none.",
     code: "gaps_changed",
   )
-  gaps = view.gaps(document, assistant)
   if not paragraphs.has_any(draft)
-      or not is_within_limit(stretches.sum(it => it.size), gaps.sum(gap => gap.size())) {
+      or stretches.sum(it => it.size) + hidden_blocks * hidden_block > max_text_bytes {
     fail error.bad_request("The text is blank, or too long.", code: "invalid")
   }
 
+  stretches
+}
+
+// Each place, and all that a doubt had closed to the assistant, is still there, byte for byte.
+pub spec fn is_untouched(
+  was: Passage,
+  now: Passage,
+  old_text: Str,
+  new_text: Str,
+  assistant: Str,
+) -> Bool {
+  now.restricts_as(was)
+    and now.places.size == was.places.size
+    and (every i, place in was.places {
+      spans.reads_same(old_text, place.span, new_text, now.places[i].span)
+    })
+    and was.doubts.size <= now.doubts.size
+    and every i, doubt in was.doubts {
+      carried.is_same_doubt(doubt, now.doubts[i])
+        and (doubt.typed_by == assistant
+          or spans.reads_same(old_text, doubt.closed, new_text, now.doubts[i].closed))
+    }
+}
+
+pub fn submit(edit document: Document, assistant: Str, based_on: Str, draft: Str) {
+  spec before = old document
+  claim if fails { identical(document, before) }
+  claim document.readers == before.readers and document.passages.size == before.passages.size
+  claim if succeeds {
+    every i, was in before.passages {
+      was.open_to.has(assistant)
+        or is_untouched(was, document.passages[i], before.text, document.text, assistant)
+    }
+  }
+
+  claim if succeeds {
+    every i, was in before.passages {
+      not was.open_to.has(assistant)
+        or carried.is_carried_openly(
+          was,
+          document.passages[i],
+          Alignment(Transcript(before.text), Transcript(document.text)),
+        )
+    }
+  }
+
+  gaps = view.gaps(document, assistant)
+  stretches = accepted(view.view_for(document, assistant), blocks_in(gaps), based_on, draft)
   spliced = spans.splice(document.text, gaps, stretches)
-  author = Assistant { name: assistant, old_gaps: gaps, new_gaps: spliced.gaps }
-  correction.correct(edit document, spliced.text, author)
+  spec author = Assistant { name: assistant, old_gaps: gaps, new_gaps: spliced.gaps }
+  prove every was: Span {
+    every now: Span {
+      if carried.is_shifted(was, now, author) {
+        spans.reads_same(before.text, was, spliced.text, now)
+      }
+    }
+  }
+
+  correction.correct(edit document, spliced.text, Assistant {
+    name: assistant,
+    old_gaps: gaps,
+    new_gaps: spliced.gaps,
+  })
 }
 
 fn hidden_texts(document: Document, reader: Str) -> List<Str> {

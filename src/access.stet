@@ -8,6 +8,7 @@ import server/private_rows { Private }
 import server/saved_state { Tx }
 import ./document { Document, Reader }
 import ./draft
+import ./spans
 import ./state { State }
 import ./view { View }
 
@@ -101,7 +102,11 @@ pub fn visit(state: State, lawyers: Members, token: Str, now: Moment) -> Visit {
   Visit { key, document, reader }
 }
 
-pub fn Visit.view(self) -> View { view.view_for(@document, @reader.name) }
+pub fn Visit.view(self) -> View {
+  claim spans.are_around(result.stretches, @document.text, view.gaps(@document, @reader.name))
+
+  view.view_for(@document, @reader.name)
+}
 
 // Experts and clients only read.
 pub fn Visit.permit_correction(self) {
@@ -116,6 +121,17 @@ pub fn Visit.permit_correction(self) {
 pub type Corrected { document: Document, pub readonly fingerprint: Text }
 
 pub fn Visit.corrected(self, based_on: Str, text: Str) -> Corrected {
+  spec blocks = draft.blocks_in(view.gaps(@document, @reader.name))
+  claim succeeds
+    == (@reader.role is :assistant and draft.accepted(@view(), blocks, based_on, text) returns _)
+  claim if succeeds {
+    draft.is_corrected_by(@document, result.document, @reader.name)
+  }
+
+  claim if succeeds {
+    result.fingerprint == draft.fingerprint(view.view_for(result.document, @reader.name))
+  }
+
   @permit_correction()
   var document = copy @document
   draft.submit(edit document, @reader.name, based_on, text)

@@ -2,6 +2,7 @@
 import ./alignment { Alignment, Placement }
 import ./carried
 import ./document { Document }
+import ./echo
 import ./passage { Doubt, Passage, Place }
 import ./repeats
 import ./spans { Span }
@@ -318,6 +319,23 @@ pub fn correct(edit document: Document, text: Str, assistant: Assistant? = none)
     carried.is_carried(was, document.passages[i], aligned, assistant)
   }
 
+  // Each new doubt closes whole paragraphs, and stays open to an author who mustn't see its
+  // passage.
+  claim if repeats.is_caught_up(old document, aligned.before) returns true {
+    every i, was in (old document).passages {
+      document.passages[i].has_raised(
+        was.doubts.size,
+        aligned.after.paragraphs,
+        carried.guesser(was, assistant),
+      )
+    }
+  }
+
+  claim if assistant is some(author)
+      and repeats.is_caught_up(old document, Transcript((old document).text)) returns true {
+    echo.has_only_guesses_added(old document, document, aligned, author)
+  }
+
   alignment = Alignment(Transcript(document.text), Transcript(text))
 
   // Whatever is found after this is taken for the assistant's own guess, and stays open to them.
@@ -334,6 +352,14 @@ pub fn correct(edit document: Document, text: Str, assistant: Assistant? = none)
     invariant document.has_frame_of(caught_up)
     invariant every i in 0..index {
       carried.is_carried(caught_up.passages[i], document.passages[i], alignment, assistant)
+    }
+
+    invariant every i in 0..index {
+      document.passages[i].has_raised(
+        caught_up.passages[i].doubts.size,
+        alignment.after.paragraphs,
+        carried.guesser(caught_up.passages[i], assistant),
+      )
     }
 
     invariant every i in index..document.passages.size {

@@ -7,12 +7,13 @@ import ./alignment { Alignment }
 import ./carried
 import ./correction { Assistant }
 import ./document { Document, max_text_bytes, out_of_date }
+import ./echo
 import ./kept
 import ./notices
 import ./paragraphs
 import ./passage { Passage }
 import ./repeats
-import ./spans { Span }
+import ./spans { Span, Spliced }
 import ./transcript { Transcript }
 import ./view { View }
 
@@ -95,45 +96,62 @@ pub spec fn is_untouched(
     }
 }
 
-pub fn submit(edit document: Document, assistant: Str, based_on: Str, draft: Str) {
-  spec before = old document
-  claim if fails { identical(document, before) }
-  claim document.readers == before.readers and document.passages.size == before.passages.size
-  claim if succeeds {
-    every i, was in before.passages {
-      was.open_to.has(assistant)
-        or is_untouched(was, document.passages[i], before.text, document.text, assistant)
-    }
-  }
-
-  claim if succeeds {
-    every i, was in before.passages {
-      not was.open_to.has(assistant)
-        or carried.is_carried_openly(
+// What is hidden from the assistant is untouched, and each passage that they may see is carried.
+pub spec fn is_corrected_by(before: Document, after: Document, assistant: Str) -> Bool {
+  after.readers == before.readers
+    and after.passages.size == before.passages.size
+    and every i, was in before.passages {
+      if was.open_to.has(assistant) {
+        carried.is_carried_openly(
           was,
-          document.passages[i],
-          Alignment(Transcript(before.text), Transcript(document.text)),
+          after.passages[i],
+          Alignment(Transcript(before.text), Transcript(after.text)),
         )
+      } else {
+        is_untouched(was, after.passages[i], before.text, after.text, assistant)
+      }
     }
+}
+
+// Puts the stretches around the assistant's gaps.
+fn put_around(edit document: Document, assistant: Str, stretches: [Text]) {
+  spec before = old document
+  claim is_corrected_by(before, document, assistant)
+  claim if repeats.is_caught_up(before, Transcript(before.text)) returns true {
+    echo.is_put_around(before, document, assistant, stretches)
   }
 
   gaps = view.gaps(document, assistant)
-  stretches = accepted(view.view_for(document, assistant), blocks_in(gaps), based_on, draft)
-  spliced = spans.splice(document.text, gaps, stretches)
-  spec author = Assistant { name: assistant, old_gaps: gaps, new_gaps: spliced.gaps }
+  Spliced { text, gaps: new_gaps } = spans.splice(document.text, gaps, stretches)
+  author = Assistant { name: assistant, old_gaps: gaps, new_gaps }
+  spec moved = author
   prove every was: Span {
     every now: Span {
-      if carried.is_shifted(was, now, author) {
-        spans.reads_same(before.text, was, spliced.text, now)
-      }
+      if carried.is_shifted(was, now, moved) { spans.reads_same(before.text, was, text, now) }
     }
   }
 
-  correction.correct(edit document, spliced.text, Assistant {
-    name: assistant,
-    old_gaps: gaps,
-    new_gaps: spliced.gaps,
-  })
+  correction.correct(edit document, text, author)
+}
+
+pub fn submit(edit document: Document, assistant: Str, based_on: Str, draft: Str) {
+  spec before = old document
+  spec shown = view.view_for(before, assistant)
+  spec blocks = blocks_in(view.gaps(before, assistant))
+  claim succeeds == (accepted(shown, blocks, based_on, draft) returns _)
+  claim if succeeds {
+    is_corrected_by(before, document, assistant)
+  } else {
+    identical(document, before)
+  }
+
+  claim if succeeds and repeats.is_caught_up(before, Transcript(before.text)) returns true {
+    echo.is_put_around(before, document, assistant, accepted(shown, blocks, based_on, draft))
+  }
+
+  hidden_blocks = blocks_in(view.gaps(document, assistant))
+  stretches = accepted(view.view_for(document, assistant), hidden_blocks, based_on, draft)
+  put_around(edit document, assistant, stretches)
 }
 
 fn hidden_texts(document: Document, reader: Str) -> List<Str> {

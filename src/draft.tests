@@ -2,6 +2,7 @@ import ./document { Link }
 import ./doubt_list
 import ./examples { case_withholding, doubts_of, retype, seen_by, withhold }
 import ./marking { NewPassage, Selection }
+import ./privacy
 import ./review { Review }
 import ./search
 
@@ -193,6 +194,7 @@ fn expect_name_kept(steps: [Step]) {
     expect search.search(view.view_for(case, "Lee"), "Maria Lopez").count == 0
     expect doubt_list.read_out(case).count("\nDoubt ") == min(case.doubt_count(), 200)
     examples.expect_true_list(case)
+    expect privacy.is_ordinary(case, "Lee") and privacy.is_ordinary(case, "Kit")
   }
 }
 

@@ -4,6 +4,7 @@ import ./document { Link }
 import ./draft
 import ./examples { case_withholding, expect_true_list, send }
 import ./marking { NewPassage, Selection }
+import ./privacy
 import ./review { Decision, Review }
 import ./view
 
@@ -109,5 +110,6 @@ test "the store accepts every correction, and its author gets back what they sen
   for step in steps.first_items(16) {
     take_step(edit case, step)
     expect_true_list(case)
+    expect privacy.is_ordinary(case, "Lee")  // The proof about guesses covers only such documents.
   }
 }

@@ -39,6 +39,12 @@ pub fn missing(causes: [Cause], hidden: Str) -> Missing {
   :roughly(amount(Words(hidden).count()))
 }
 
+pub proof fn order_of_causes_is_ignored(a: [Cause], b: [Cause], hidden: Str) {
+  require every cause: Cause { a.has(cause) == b.has(cause) }
+
+  claim if missing(a, hidden) returns of_a and missing(b, hidden) returns of_b { of_a == of_b }
+}
+
 pub fn notice(number: Int, what: Missing) -> Text {
   sentence = match what {
     :closed(1) => "one paragraph is closed for review"

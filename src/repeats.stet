@@ -219,10 +219,21 @@ fn newer_repeats(transcript: Transcript, wording: Transcript, kind: Kind?) -> Li
   found
 }
 
+fn missed(passage: Passage, transcript: Transcript) -> List<Span> {
+  runs =
+    passage.wordings.flat_map(text => newer_repeats(transcript, Transcript(text), passage.kind))
+  new_suspects(passage, transcript, runs)
+}
+
+pub fn is_caught_up(document: Document, transcript: Transcript) -> Bool {
+  document.passages.all(passage => missed(passage, transcript).is_empty())
+}
+
 // A text that was stored under earlier rules may have some repeats that aren't in doubt yet.
 // This raises those of the passages that are withheld from `reader`, and in any other text nothing.
 pub fn catch_up(edit document: Document, transcript: Transcript, reader: Str) {
   claim document.has_frame_of(old document)
+  claim if is_caught_up(old document, transcript) returns true { identical(document, old document) }
   claim every i, was in (old document).passages {
     document.passages[i].extends(was) and document.passages[i].places == was.places
   }
@@ -235,9 +246,7 @@ pub fn catch_up(edit document: Document, transcript: Transcript, reader: Str) {
     passage = document.passages[index]
     if not passage.is_withheld_from(reader) { continue }
 
-    runs =
-      passage.wordings.flat_map(text => newer_repeats(transcript, Transcript(text), passage.kind))
-    for span in new_suspects(passage, transcript, runs) {
+    for span in missed(passage, transcript) {
       document.raise_doubt(index, :partial_repeat, span, transcript.paragraphs, none)
     }
   }

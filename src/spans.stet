@@ -44,13 +44,15 @@ pub spec fn is_covered(part: Span, spans: [Span]) -> Bool {
   any span in spans { span.covers(part) }
 }
 
+pub spec fn is_bridged(at: Int, whole: Span, parts: [Span]) -> Bool {
+  any part in parts { part.start < at < part.end and whole.covers(part) }
+}
+
 // The parts leave no byte of `whole` out, and no place between two bytes where it could be cut.
 pub spec fn is_made_of(whole: Span, parts: [Span]) -> Bool {
   (any part in parts { part.start == whole.start and whole.covers(part) })
     and (any part in parts { part.end == whole.end and whole.covers(part) })
-    and every at in whole.start + 1..whole.end {
-      any part in parts { part.start < at < part.end and whole.covers(part) }
-    }
+    and every at in whole.start + 1..whole.end { is_bridged(at, whole, parts) }
 }
 
 // Puts spans in order, and joins those that overlap. Those that only touch stay apart.

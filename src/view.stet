@@ -64,6 +64,8 @@ pub fn gaps(document: Document, reader: Str) -> List<Span> {
   claim spans.in_order(result)
   claim every passage in document.passages { is_kept_from(passage, reader, result) }
 
+  claim every part in hidden_from(document, reader) { spans.is_covered(part.span, result) }
+
   // Nothing else is hidden.
   claim every gap in result {
     spans.is_made_of(gap, hidden_from(document, reader).map(part => part.span))
@@ -90,13 +92,17 @@ pub fn gaps(document: Document, reader: Str) -> List<Span> {
   joined
 }
 
+pub spec fn has_cause(gap: Span, hidden: [Hidden], cause: Cause) -> Bool {
+  any part in hidden { part.cause == cause and gap.covers(part.span) }
+}
+
 // For each of the reader's gaps, the different reasons that it's there.
-fn causes_of(all_gaps: [Span], hidden: [Hidden]) -> List<List<Cause>> {
+pub fn causes_of(all_gaps: [Span], hidden: [Hidden]) -> List<List<Cause>> {
   claim result.size == all_gaps.size
-  claim every i in 0..all_gaps.size {
-    every cause: Cause {
-      result[i].has(cause) == any part in hidden {
-        part.cause == cause and spans.find_covering(all_gaps, part.span) == i
+  claim if spans.in_order(all_gaps) and every part in hidden { part.span.size() > 0 } {
+    every i in 0..all_gaps.size {
+      every cause: Cause {
+        result[i].has(cause) == has_cause(all_gaps[i], hidden, cause)
       }
     }
   }
@@ -115,6 +121,14 @@ pub fn gap_index(all_gaps: [Span], hidden: Span) -> Size {
 
 // What the reader is told about each of their gaps.
 pub fn told_of(all_gaps: [Span], document: Document, reader: Str) -> List<Missing> {
+  claim result.size == all_gaps.size
+  claim every i, gap in all_gaps {
+    result[i] == notices.missing(
+      causes_of(all_gaps, hidden_from(document, reader))[i],
+      gap.of(document.text),
+    )
+  }
+
   causes = causes_of(all_gaps, hidden_from(document, reader))
   List.filled_by(all_gaps.size, i => notices.missing(causes[i], all_gaps[i].of(document.text)))
 }

@@ -93,6 +93,14 @@ test "the limit on a text doesn't tell the length of a short passage" {
   }
 }
 
+test "hidden text counts toward that limit in whole blocks of 10,000 bytes" {
+  (hidden_size, room) = each((9_999, 1_000_000), (10_000, 990_000), (19_999, 990_000))
+  word = "q".repeat(hidden_size)
+  var case = case_withholding(word, word)
+  retype(edit case, "Sam", "#{" ".repeat(room)}")
+  expect retype(edit case, "Sam", "#{" ".repeat(room + 1)}") fails error.Error { status: 400, .. }
+}
+
 type Piece = right_guess | near_guess | surname | word | space | paragraph | other(Text)
 
 // A draft that invents a notice is refused, and is tested above, so this never has a bracket.

@@ -121,6 +121,50 @@ test "a link ends when it's replaced or withdrawn, or its document or lawyer goe
   })
 }
 
+test "a link can't be guessed, every character of it counts, and no copy of it is kept" {
+  with_server(() => {
+    ann = sign_up("ann")
+    path = add_document(ann, "I saw her leave.")
+    _ = add_reader(ann, path, "Sam", "assistant")
+    retrying = ann.with_header("idempotency-key", "k")
+    body = `{"expires_at":"2099-01-31T17:00:00Z"}`
+    link = retrying.put("{path}/readers/Sam/link", body).text_at("link")
+    expect retrying.put("{path}/readers/Sam/link", body).status() == 409
+
+    token = link.trim_prefix("/shared/")
+    expect token.size == 64 and anonymous().get(link).status() == 200
+    for at, digit in token.bytes {
+      other = "{token[..at]}{if digit == '0' { "1" } else { "0" }}{token[at + 1..]}"
+      expect anonymous().get("/shared/{other}").status() == 404
+    }
+  })
+}
+
+test "nothing that a link gives is cached, or is given once it has been withdrawn" {
+  with_server(() => {
+    ann = sign_up("ann")
+    path = add_document(ann, "I saw her leave.")
+    address = "{invite(ann, path, "Sam")}{each("", "/search?q=saw", "/draft")}"
+    reply = anonymous().get(address)
+    expect reply.contains("I saw her leave") and reply.header("cache-control") == "no-store"
+
+    expect ann.delete("{path}/readers/Sam/link").status() == 204
+    expect anonymous().get(address).status() == 404
+  })
+}
+
+test "a document has at most 100 readers" {
+  with_server(() => {
+    ann = sign_up("ann")
+    path = add_document(ann, "I saw her leave.")
+    for number in 1..=100 {
+      expect add_reader(ann, path, "R{number}", "client").status() == 201
+    }
+
+    expect add_reader(ann, path, "Sam", "client").text_at("error") == "too_many"
+  })
+}
+
 test "readers have distinct names, and are listed without their links" {
   with_server(() => {
     ann = sign_up("ann")
@@ -281,6 +325,7 @@ test "only an assistant with a live link can correct the text" {
       and ann.get(path).text_at("corrected_by") == "Sam"
 
     next = anonymous().get(sam).body.replace("go", "leave")
+    expect anonymous().get("{other}/draft").status() == 403
     expect send_draft(anonymous(), other, based_on, next).status() == 403
     wait(day)
     expect send_draft(anonymous(), sam, based_on, next).status() == 404
@@ -308,6 +353,38 @@ test "of two drafts that are sent at once, one is saved, and a new restriction i
     expect ann.get(path).text_at("text") == expected
     expect anonymous().get(links[0]).body
       == expected.replace("Maria", "[Gap 1: a name is withheld.]")
+  })
+}
+
+test "a draft that is sent as its link is withdrawn doesn't bring the link back" {
+  with_server(() => {
+    ann = sign_up("ann")
+    path = add_document(ann, "I savv her go.")
+    link = invite(ann, path, "Sam")
+    based_on = anonymous().get("{link}/draft").text_at("based_on")
+    statuses = simulate(only: [], () => tasks.map_index(2, i => {
+      if i == 0 {
+        send_draft(anonymous(), link, based_on, "I saw her go.").status()
+      } else {
+        ann.delete("{path}/readers/Sam/link").status()
+      }
+    }))
+
+    expect statuses is [200, 204] | [404, 204]
+    expect ann.get(path).int_at("version") == if statuses[0] == 200 { 2 } else { 1 }
+    expect anonymous().get(link).status() == 404
+  })
+}
+
+test "one address may send 600 drafts at once, and no more" {
+  with_server(() => {
+    ann = sign_up("ann")
+    link = invite(ann, add_document(ann, "I saw her go."), "Sam")
+    for _ in 0..600 {
+      expect send_draft(anonymous(), link, "stale", "A guess.").status() == 409
+    }
+
+    expect send_draft(anonymous(), link, "stale", "A guess.").status() == 429
   })
 }
 

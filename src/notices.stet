@@ -18,7 +18,7 @@ pub table Amount | spoken: Str {
   long_passage   | "a long passage is"
 }
 
-table amount(word_count: Size) -> Amount {
+pub table amount(word_count: Size) -> Amount {
   0..=1    => :word
   2..=7    => :few_words
   8..=35   => :sentence
@@ -31,6 +31,10 @@ pub type Missing = closed(paragraph_count: Size) | known(Kind) | roughly(Amount)
 
 // A gap has several causes if passages overlap in it.
 pub fn missing(causes: [Cause], hidden: Str) -> Missing {
+  claim if result is :closed(count) { count == Paragraphs(hidden).spans.size }
+  claim if result is :known(kind) { causes.has(:known(kind)) }
+  claim if result is :roughly(size) { size == amount(Words(hidden).count()) }
+
   if causes.has(:doubt) { return :closed(Paragraphs(hidden).spans.size) }
   if causes.first() is some(:known(kind)) and causes.all(it => it == :known(kind)) {
     return :known(kind)

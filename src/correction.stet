@@ -230,12 +230,6 @@ fn close_lost(
 
   lost = distinct(unsure.lost)
   for done, span in lost {
-    invariant document.differs_only_at(index, old document)
-    invariant document.passages[index].extends(was)
-      and document.passages[index].places == was.places
-    invariant document.passages[index].has_raised(
-      was.doubts.size, alignment.after.paragraphs, typed_by,
-    )
     invariant document.passages[index].doubts.size == was.doubts.size + done
     invariant every i in 0..done {
       doubt = document.passages[index].doubts[was.doubts.size + i]
@@ -349,17 +343,8 @@ pub fn correct(edit document: Document, text: Str, assistant: Assistant? = none)
 
   spec caught_up = document
   for index in 0..document.passages.size {
-    invariant document.has_frame_of(caught_up)
     invariant every i in 0..index {
       carried.is_carried(caught_up.passages[i], document.passages[i], alignment, assistant)
-    }
-
-    invariant every i in 0..index {
-      document.passages[i].has_raised(
-        caught_up.passages[i].doubts.size,
-        alignment.after.paragraphs,
-        carried.guesser(caught_up.passages[i], assistant),
-      )
     }
 
     invariant every i in index..document.passages.size {

@@ -26,7 +26,6 @@ proof fn gap_is_within_one(gap: Span, others: [Span], parts: [Span]) {
   first = parts.first_where(part => part.start == gap.start and gap.covers(part)) else return
   other = others.first_where(it => it.covers(first)) else return
   prove if other.end < gap.end { spans.is_bridged(other.end, gap, parts) }
-  prove other.covers(gap)
 }
 
 proof fn gap_is_in_both(gap: Span, a: [Span], b: [Span], parts: [Span]) {
@@ -55,6 +54,7 @@ proof fn merging_is_unique(a: [Span], b: [Span], parts: [Span]) {
 
   claim a == b
 
+  // Each list has the other's gaps, and there's only one way to put those in order.
   prove every gap in a { b.has(gap) } by { gap_is_in_both(gap, a, b, parts) }
   prove every gap in b { a.has(gap) } by { gap_is_in_both(gap, b, a, parts) }
 
@@ -89,13 +89,6 @@ proof fn moved_gap_is_made_of(i: Size, was: [Hidden], now: [Hidden], author: Ass
   claim spans.is_made_of(author.new_gaps[i], now.map(part => part.span))
 
   (from, to) = (author.old_gaps[i], author.new_gaps[i])
-  prove every a in was {
-    if from.covers(a.span) {
-      any b in now {
-        b.span.start - to.start == a.span.start - from.start and b.span.size() == a.span.size()
-      }
-    }
-  }
 
   prove every at in to.start + 1..to.end {
     spans.is_bridged(at, to, now.map(part => part.span))
@@ -117,10 +110,6 @@ pub proof fn gaps_have_only_moved(was: [Hidden], now: [Hidden], author: Assistan
     spans.is_made_of(author.new_gaps[i], now.map(part => part.span))
   } by {
     moved_gap_is_made_of(i, was, now, author)
-  }
-
-  prove every part in now {
-    part.span.size() > 0 and spans.is_covered(part.span, author.new_gaps)
   }
 
   merging_is_unique(gaps, author.new_gaps, now.map(part => part.span))

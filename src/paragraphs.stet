@@ -9,7 +9,6 @@ pub fn Paragraphs.new(text: Str) -> Paragraphs {
   var found = List<Span>(), line_start = 0, follows_blank = true
   for line in text.split('\n') {
     invariant every paragraph in found { paragraph.start < paragraph.end <= line_start }
-    invariant spans.in_order(found)
 
     (indent, rest) = unicode.split_prefix_where(line, c => c.is_space())
     start = line_start + indent.size

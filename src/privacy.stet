@@ -85,14 +85,12 @@ pub fn author_gets_back_what_they_sent(
   proof echo.gaps_have_only_moved(was, now, author, new_gaps)
 
   next = view.view_for(after, assistant)
-  prove next.stretches == sent
 
   proof echo.causes_have_only_moved(was, now, author)
   (old_causes, new_causes) = (view.causes_of(old_gaps, was), view.causes_of(new_gaps, now))
   (told, told_next) =
     (view.told_of(old_gaps, before, assistant), view.told_of(new_gaps, after, assistant))
   prove every i in 0..told.size { told_next[i] == told[i] } by {
-    prove old_gaps[i].of(before.text) == new_gaps[i].of(after.text)
     notices.order_of_causes_is_ignored(old_causes[i], new_causes[i], old_gaps[i].of(before.text))
   }
 

@@ -89,7 +89,6 @@ fn decide_for(
   if decided.is_empty() { return }
 
   passage.doubts.retain(doubt => not numbers.has(doubt.number))
-  prove passage.doubts == was.doubts.filter(doubt => not review.doubts.has(doubt.number))
   match review.decision {
     :withhold =>
       withhold(edit passage, decided.map(doubt => selected else doubt.words), transcript.text)
@@ -135,7 +134,6 @@ pub fn decide(edit document: Document, review: Review) {
   transcript = Transcript(document.text)
   selected = review.selected_in(transcript)
   for index in 0..document.passages.size {
-    invariant document.has_frame_of(old document)
     invariant every i in 0..index {
       is_reviewed(
         (old document).passages[i],

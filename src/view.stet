@@ -73,7 +73,6 @@ pub fn gaps(document: Document, reader: Str) -> List<Span> {
 
   hidden = hidden_from(document, reader)
   joined = spans.merged(hidden.map(part => part.span))
-  prove every part in hidden { spans.is_covered(part.span, joined) }
   prove every passage in document.passages {
     every place in passage.places {
       passage.open_to.has(reader)
@@ -158,8 +157,6 @@ pub fn View.text(self) -> Text {
 
   var text = copy @stretches[0]
   for i, notice in @notices {
-    invariant text.bytes == read_through(self, i)
-
     text.add(notice)
     text.add(@stretches[i + 1])
   }

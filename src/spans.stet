@@ -9,7 +9,14 @@ pub fn Span.size(self) -> Size { @end - @start }
 
 pub fn Span.of(self, text: Str) -> Str { text[@start..@end] }
 
-pub fn Span.covers(self, other: Span) -> Bool { @start <= other.start and other.end <= @end }
+pub fn Span.covers(self, other: Span) -> Bool {
+  // Most claims about what is hidden use this, so a slip in it would change them too.
+  claim if other.start < other.end {
+    result == every at in other.start..other.end { @start <= at < @end }
+  }
+
+  @start <= other.start and other.end <= @end
+}
 
 pub spec fn Span.overlaps(self, other: Span) -> Bool { @start < other.end and other.start < @end }
 

@@ -56,7 +56,11 @@ fn stretches_of(draft: Str, shown: View) -> List<Text>? {
 // draft until it was refused, and so learn the exact length of what is hidden.
 const hidden_block = 10_000
 
-pub fn blocks_in(gaps: [Span]) -> Int { gaps.sum(gap => gap.size()) / hidden_block }
+pub fn blocks_in(gaps: [Span]) -> Int {
+  claim 0 <= gaps.sum(gap => gap.size()) - result * 10_000 < 10_000
+
+  gaps.sum(gap => gap.size()) / hidden_block
+}
 
 // The draft's text around its notices. It's given no hidden text, so a refusal can't depend on any.
 pub fn accepted(shown: View, hidden_blocks: Int, based_on: Str, draft: Str) -> List<Text> {

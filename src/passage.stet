@@ -78,10 +78,12 @@ pub spec fn Passage.extends(self, before: Passage) -> Bool {
     and before.doubts.is_prefix_of(@doubts)
 }
 
-// Each doubt from index `from` on closes whole paragraphs, to all but `typed_by`.
+// Each doubt from index `from` on closes the whole paragraphs of its words, to all but `typed_by`.
 pub spec fn Passage.has_raised(self, from: Size, paragraphs: Paragraphs, typed_by: Str?) -> Bool {
   every i in from..@doubts.size {
-    paragraphs.are_whole_in(@doubts[i].closed) and @doubts[i].typed_by == typed_by
+    paragraphs.are_whole_in(@doubts[i].closed)
+      and @doubts[i].closed.covers(@doubts[i].words)
+      and @doubts[i].typed_by == typed_by
   }
 }
 

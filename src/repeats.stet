@@ -235,7 +235,9 @@ pub fn catch_up(edit document: Document, transcript: Transcript, reader: Str) {
   claim document.has_frame_of(old document)
   claim if is_caught_up(old document, transcript) returns true { identical(document, old document) }
   claim every i, was in (old document).passages {
-    document.passages[i].extends(was) and document.passages[i].places == was.places
+    document.passages[i].extends(was)
+      and document.passages[i].places == was.places
+      and document.passages[i].has_raised(was.doubts.size, transcript.paragraphs, none)
   }
 
   claim every i, was in (old document).passages {

@@ -54,10 +54,13 @@ proof fn merging_is_unique(a: [Span], b: [Span], parts: [Span]) {
 
   claim a == b
 
-  // Each list has the other's gaps, and there's only one way to put those in order.
+  // Each gap of one list is in the other.
   prove every gap in a { b.has(gap) } by { gap_is_in_both(gap, a, b, parts) }
+
+  // The same holds the other way round.
   prove every gap in b { a.has(gap) } by { gap_is_in_both(gap, b, a, parts) }
 
+  // There's only one way to put those gaps in order.
   same_gaps_are_in_same_order(a, b)
 }
 

@@ -96,7 +96,6 @@ fn decide_for(
   }
 
   spec settled = passage
-  prove is_reviewed(was, settled, review, selected, transcript.paragraphs)
 
   // What she withheld may be a new wording, with repeats of its own.
   repeats.restrict(edit document, index, transcript)

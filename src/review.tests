@@ -1,5 +1,6 @@
+import ./correction
 import ./doubt_list
-import ./examples { case_withholding, doubts_of, seen_by }
+import ./examples { case_withholding, doubt_numbers, doubts_of, seen_by }
 
 fn doubtful_case() -> Document {
   case_withholding(
@@ -62,4 +63,14 @@ test "a long list says that there is more" {
   expect list.starts_with("201 doubts")
     and list.count("Doubt ") == 200
     and list.contains("The rest")
+}
+
+test "releasing a repeat that has been rewritten doesn't release another that she didn't hear" {
+  var case = case_withholding("I saw Maria Lopez.\n\nThen Marta Lopes left.", "Maria Lopez", :name)
+  rewritten = "Then {"one of the staff from the hotel and ".repeat(3)}Ms Lopez who left."
+  correction.correct(edit case, "I saw Maria Lopez.\n\n{rewritten}")
+  expect doubt_numbers(case) == [1] and not doubt_list.read_out(case).contains("Lopez")
+
+  examples.release(edit case, [1])
+  expect doubts_of(case) == ["partial_repeat: Lopez"] and seen_by(case, "Lee") == "I saw #.\n\n#"
 }

@@ -74,3 +74,35 @@ test "releasing a repeat that has been rewritten doesn't release another that sh
   examples.release(edit case, [1])
   expect doubts_of(case) == ["partial_repeat: Lopez"] and seen_by(case, "Lee") == "I saw #.\n\n#"
 }
+
+type Count = Int where 0 <= it <= 30
+
+// What a correction puts where some words in doubt were.
+data Rewriting { front: Count, repeat: u8, back: Count }
+
+fn Rewriting.text(self) -> Text {
+  repeat = ["Lopez", "mlopez", "Marla Lopez", "Maria Lopez"][Int(@repeat) % 4]
+  "{"so ".repeat(@front)}{repeat}{" on".repeat(@back)}"
+}
+
+test "whatever becomes of a doubt, no repeat comes open until she has heard it and released it" (
+  rewriting: Rewriting,
+) {
+  (author, doubted) = (each("Kit", "Sam"), each("Marta Lopes", "Lopes", "Maria Lopez"))
+  var case = case_withholding("I saw Maria Lopez.\n\nIt rained.", "Maria Lopez", :name)
+  examples.retype(edit case, "Sam", "I saw #.\n\nIt rained.\n\nThen {doubted} left.")
+  examples.retype(
+    edit case,
+    author,
+    seen_by(case, author).replace("Then {doubted}", "Then {rewriting.text()}"),
+  )
+
+  var heard = ""
+  for _ in 0..2 {
+    heard.add(doubt_list.read_out(case))
+    examples.release(edit case, doubt_numbers(case))
+    expect heard.contains("opez") or not seen_by(case, "Lee").contains("opez")
+  }
+
+  expect case.doubt_count() == 0
+}

@@ -73,6 +73,8 @@ Rules 5 and 8 ask for more than the service does today. README.md says where eac
   decide the doubt of that unplaced passage or of those words. It doesn't for a guess that its own
   author takes out, but it does if someone else drops the guess.
 - Once a passage has 20 wordings, a correction that gives it another is a doubt.
+- Releasing a doubt releases a repeat only if the doubt was raised for a repeat, and its words are
+  still just one. Any other repeat among its words is then withheld, or becomes a doubt of its own.
 - A repeat that I release stays open for as long as its words are unchanged.
 - A correction or a review of an out-of-date text gets 409. For an assistant, only changes to what
   they were shown count.

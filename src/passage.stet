@@ -20,7 +20,7 @@ pub Kind is Json
 
 pub data Place { number: Int, span: Span }
 
-// Why some words may be the passage. Only a repeat's words are known to be all that is in doubt.
+// Why some words may be the passage. Only a repeat is raised with just the words that matched.
 pub table Reason | is_repeat: Bool {
   typed_repeat   | true  // An assistant who mustn't see the passage typed it word for word.
   near_repeat    | true

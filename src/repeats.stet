@@ -132,6 +132,31 @@ fn fragments(transcript: Transcript, wording: Transcript, kind: Kind?) -> List<R
   found
 }
 
+// Where a text may repeat some wordings, other than word for word.
+type Suspects { near: List<Run> = [], exact_parts: List<Run> = [], partial: List<Run> = [] }
+
+fn Suspects.new(transcript: Transcript, wordings: [Transcript], kind: Kind?) -> Suspects {
+  var found = Suspects {}
+  for wording in wordings {
+    found.near.append(near_repeats(transcript, wording))
+    found.exact_parts.append(fragments(transcript, wording, kind))
+    found.partial.append(partial_repeats(transcript, wording, kind))
+  }
+
+  found
+}
+
+// Every repeat of the passage, whether or not it has been dealt with. Those that overlap are
+// joined.
+pub fn all_in(transcript: Transcript, passage: Passage) -> List<Span> {
+  wordings = passage.wordings.map(text => Transcript(text))
+  exact = wordings.flat_map(
+    wording => transcript.words.find(wording.words).map(run => transcript.span_like(run, wording))
+  )
+  Suspects { near, exact_parts, partial } = Suspects(transcript, wordings, passage.kind)
+  spans.merged(exact + (near + exact_parts + partial).map(run => transcript.words.span_of(run)))
+}
+
 // The text that is withheld as this passage, or that the lawyer has said isn't it.
 fn settled(passage: Passage) -> List<Span> {
   passage.places.map(place => place.span) + passage.cleared
@@ -194,8 +219,7 @@ pub fn restrict(
     }
   }
 
-  near = wordings.flat_map(wording => near_repeats(transcript, wording))
-  exact_parts = wordings.flat_map(wording => fragments(transcript, wording, kind))
+  Suspects { near, exact_parts, partial } = Suspects(transcript, wordings, kind)
   for span in widened(
     new_suspects(document.passages[index], transcript, near),
     new_suspects(document.passages[index], transcript, exact_parts),
@@ -203,7 +227,6 @@ pub fn restrict(
     document.raise_doubt(index, :near_repeat, span, transcript.paragraphs, typed_by)
   }
 
-  partial = wordings.flat_map(wording => partial_repeats(transcript, wording, kind))
   for span in new_suspects(document.passages[index], transcript, partial + exact_parts) {
     document.raise_doubt(index, :partial_repeat, span, transcript.paragraphs, typed_by)
   }

@@ -37,9 +37,15 @@ fn withhold(edit passage: Passage, chosen: [Span], text: Str) {
   }
 }
 
-// A lost passage's words may run to pages, so releasing them doesn't clear a repeat among them.
-fn release(edit passage: Passage, decided: [Doubt]) {
-  passage.cleared.append(decided.filter(doubt => doubt.reason.is_repeat).map(doubt => doubt.words))
+// A doubt's words may run to pages, of which she hears only the first. So unless they were raised
+// as one repeat, and still are one, releasing them doesn't clear a repeat among them.
+fn release(edit passage: Passage, decided: [Doubt], transcript: Transcript) {
+  found = repeats.all_in(transcript, passage)
+  for doubt in decided {
+    if doubt.reason.is_repeat and spans.find_covering(found, doubt.words) is not none {
+      passage.cleared.push(doubt.words)
+    }
+  }
 }
 
 // The doubts that the review doesn't name are still there, unchanged, and so is all that was
@@ -92,7 +98,7 @@ fn decide_for(
   match review.decision {
     :withhold =>
       withhold(edit passage, decided.map(doubt => selected else doubt.words), transcript.text)
-    :release => release(edit passage, decided)
+    :release => release(edit passage, decided, transcript)
   }
 
   spec settled = passage

@@ -2,6 +2,7 @@ import ./doubt_list
 import ./examples {
   case_withholding, doubt_numbers, doubts_of, found_by, release, retype, seen_by, send,
 }
+import ./marking
 import ./review { Review }
 
 fn corrected(old_text: Str, quote: Str, new_text: Str) -> Document {
@@ -88,6 +89,26 @@ test "what she released stays open while it reads the same" {
   expect seen_by(case, "Sam") == "# left.\n\nThen Mario cooked."
   correct(edit case, "Maria left.\n\nThen Maria cooked.")
   expect seen_by(case, "Sam") == "# left.\n\nThen # cooked."
+}
+
+fn with_may_released(sentence: Str) -> Document {
+  var case = case_withholding("May rang.\n\nIt was wet.\n\n{sentence}", "May", :name)
+  marking.release_place(edit case, 1, 2)
+  expect seen_by(case, "Lee") == "# rang.\n\nIt was wet.\n\n{sentence}"
+  case
+}
+
+test "a release doesn't pass to the same word in a new sentence" {
+  var case = with_may_released("The lease ended in May last year.")
+  correct(edit case, "May rang.\n\nIt was wet.\n\nDoctors told May she has cancer.")
+  expect seen_by(case, "Lee") == "# rang.\n\nIt was wet.\n\nDoctors told # she has cancer."
+}
+
+test "nor does the release of a doubt" {
+  var case = case_withholding("I saw Ann Brown.\n\nA Brown van went by.", "Ann Brown", :name)
+  release(edit case, [1])
+  correct(edit case, "I saw Ann Brown.\n\nOur informant is Ms Brown of Leeds.")
+  expect doubts_of(case) == ["partial_repeat: Brown"] and seen_by(case, "Lee") == "I saw #.\n\n#"
 }
 
 test "releasing a lost passage's paragraph doesn't release a near repeat in it" {

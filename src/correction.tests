@@ -111,6 +111,45 @@ test "nor does the release of a doubt" {
   expect doubts_of(case) == ["partial_repeat: Brown"] and seen_by(case, "Lee") == "I saw #.\n\n#"
 }
 
+type Few = Int where 0 <= it <= 5
+
+// How many words a sentence has on each side of one word.
+data Sentence { front: Few, back: Few }
+
+fn Sentence.around(self, word: Str, others: Str) -> Text {
+  all = others.words().list()
+  (all[..@front] + [word] + all[5..5 + @back]).join(" ")
+}
+
+const lease = "its lease ran until late and then got renewed twice"
+const illness = "our doctors just now informed of a malignant growth today"
+
+test "a release never opens its word among words that she didn't hear with it" (
+  released: Sentence,
+  later: Sentence,
+) {
+  var case = with_may_released(released.around("May", lease))
+  author = each("Kit", "Sam")
+  sentence = later.around("May", illness)
+  retype(edit case, author, seen_by(case, author).replace(released.around("May", lease), sentence))
+  is_unchanged = sentence == released.around("May", lease)
+  expect found_by(case, "Lee", "May") == if is_unchanged { 1 } else { 0 }
+}
+
+test "and it holds while its sentence is only respelled, or moved, or other text changes" (
+  released: Sentence,
+) {
+  sentence = released.around("May", lease)
+  var case = with_may_released(sentence)
+  text = each(
+    case.text.replace("late", "later").replace("its", "Its").replace("then", "them"),
+    "{sentence}\n\nMay rang.\n\nIt was wet.",
+    case.text.replace("wet", "a fine day") + "\n\nThe end.",
+  )
+  send(edit case, text, each(true, false))
+  expect found_by(case, "Lee", "May") == 1
+}
+
 test "releasing a lost passage's paragraph doesn't release a near repeat in it" {
   var case = corrected("I saw Maria go.", "Maria", "I saw our old friend, the good Marta go.")
   review.decide(edit case, Review { version: 2, doubts: [1], decision: :release })

@@ -75,7 +75,9 @@ Rules 5 and 8 ask for more than the service does today. README.md says where eac
 - Once a passage has 20 wordings, a correction that gives it another is a doubt.
 - Releasing a doubt releases a repeat only if the doubt was raised for a repeat, and its words are
   still just one. Any other repeat among its words is then withheld, or becomes a doubt of its own.
-- A repeat that I release stays open for as long as its words are unchanged.
+- A repeat that I release stays open for as long as its words are unchanged, and each correction
+  keeps at least half of its nearest words, respelled or not. Those are up to three on each side, in
+  its paragraph. Otherwise it's a new repeat.
 - A correction or a review of an out-of-date text gets 409. For an assistant, only changes to what
   they were shown count.
 - A link that has ended for any reason gets the same 404 as an unknown one. Readers can't be removed.

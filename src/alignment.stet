@@ -216,6 +216,24 @@ fn Flank.count_in_sentence(self, transcript: Transcript, most: Size) -> Size {
 // A span's old neighbors are known by this many words.
 const neighbor_words = 3
 
+// Whether a sure span is still among its old neighbors. Of the nearest words in its paragraph, at
+// least half have to be the same as were there, or respellings of them.
+pub fn Alignment.keeps_neighbors(self, old_span: Span, new_span: Span) -> Bool {
+  if @in_kept_paragraph(old_span) is not none { return true }
+
+  var count = 0, same = 0
+  for side in Side.all {
+    (was, now) = (Flank(@before, old_span, side), Flank(@after, new_span, side))
+    count += min(neighbor_words, max(was.in_paragraph, now.in_paragraph))
+    for skipped in 0..min(neighbor_words, min(was.in_paragraph, now.in_paragraph)) {
+      word = was.nearest(1, skipped)
+      if @paired_in(word) == 1 and @targets[word.start] == now.nearest(1, skipped) { same += 1 }
+    }
+  }
+
+  2 * same >= count
+}
+
 // A new word can get a partner by chance, if it's like one that stood nearby. So if the paragraph
 // has grown on this side, this looks at what became of the span's old neighbors, and returns how
 // many words have come in their place.

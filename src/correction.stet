@@ -56,10 +56,12 @@ fn is_adrift(alignment: Alignment, span: Span, placement: Placement) -> Bool {
   placement is :lost(_) or not alignment.has_context(span)
 }
 
-// What she cleared stays cleared only while it reads the same.
+// What she cleared stays cleared only while it reads the same. Among other words, it may be the
+// passage after all.
 fn carry_cleared(span: Span, alignment: Alignment) -> Span? {
   :sure(moved) = alignment.place(span) else return none
-  if is_same_text(alignment, span, moved) { moved } else { none }
+  is_same = is_same_text(alignment, span, moved) and alignment.keeps_neighbors(span, moved)
+  if is_same { moved } else { none }
 }
 
 // A point in the paragraphs that a doubt without words has to close, which are now at `closed`.

@@ -254,6 +254,14 @@ test "words that complete a passage are a doubt, even past a full stop" {
   expect doubts_of(amount) == ["beside: 75"] and seen_by(amount, "Sam") == "#\n\nIt rained."
 }
 
+test "signs at the edge of a passage stay withheld when they're corrected" {
+  result = corrected("He is HIV+ now.", "HIV+", "He is HIV + now.")
+  expect seen_by(result, "Sam") == "He is # now."
+
+  screen = corrected("Drug screen ✓ ✓ ✗\n\nEnd.", "screen ✓ ✓ ✗", "Drug screen ✓ ✗ ✗\n\nEnd.")
+  expect seen_by(screen, "Sam") == "Drug #\n\nEnd."
+}
+
 test "a new paragraph after a passage isn't a doubt" {
   case = corrected("I saw Maria Lopez.", "Maria Lopez", "I saw Maria Lopez.\n\nIt rained.")
   expect doubts_of(case).is_empty() and seen_by(case, "Sam") == "I saw #.\n\nIt rained."

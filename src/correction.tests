@@ -262,6 +262,36 @@ test "signs at the edge of a passage stay withheld when they're corrected" {
   expect seen_by(screen, "Sam") == "Drug #\n\nEnd."
 }
 
+// One or more signs on one side of a word, each with what lies on its inner side.
+data Signs { first: (u8, u8), more: List<(u8, u8)> }
+
+fn Signs.applied_to(self, word: Str, is_before: Bool) -> Text {
+  var text = "{word}"
+  for (sign_pick, space_pick) in [@first] + @more.first_items(3) {
+    sign = ["+", "−", "✓", "✗", "£"][Int(sign_pick) % 5]
+    space = ["", " ", "\u{a0}", "\n"][Int(space_pick) % 4]
+    text = if is_before { "{sign}{space}{text}" } else { "{text}{space}{sign}" }
+  }
+
+  text
+}
+
+test "however a passage's signs are changed or spaced, they're withheld with it, and no more is" (
+  was: Signs,
+  now: Signs,
+  is_before: Bool,
+  is_kit: Bool,
+) {
+  (front, back) = each(("Test: ", " (twice)."), ("* * *\n\n", "\n\n* * *"), ("", ""))
+  (quote, changed) = (was.applied_to("HIV", is_before), now.applied_to("HIV", is_before))
+  var case = case_withholding("{front}{quote}{back}", quote)
+  send(edit case, "{front}{changed}{back}", is_kit)
+
+  // Signs that are only added beyond the passage's own are open, as README.md says.
+  shown = if changed.contains(quote) { changed.replace(quote, "#") } else { "#" }
+  expect seen_by(case, "Sam") == "{front}{shown}{back}"
+}
+
 test "a new paragraph after a passage isn't a doubt" {
   case = corrected("I saw Maria Lopez.", "Maria Lopez", "I saw Maria Lopez.\n\nIt rained.")
   expect doubts_of(case).is_empty() and seen_by(case, "Sam") == "I saw #.\n\nIt rained."

@@ -42,6 +42,8 @@ Rules 5 and 8 ask for more than the service does today. README.md says where eac
 - An assistant's correction takes effect at once, and earlier versions aren't kept.
 - Blank lines separate paragraphs. A reader's search numbers the paragraphs of their own text.
 - Quotes, word-for-word repeats and searches match whole words, ignoring case, accents, spacing and punctuation.
+- Signs or punctuation at the edge of a quote, as in "$500" and "HIV+", are withheld with it. Where a
+  correction or a repeat has others on that side, or spaces them differently, those are withheld.
 - A passage is withheld from everyone if `withheld_from` is left out. An unknown name in it is refused.
 - A word-for-word repeat of any wording that the passage has had is withheld at once.
 - A near repeat is a doubt. It differs in at most one letter in five, not counting look-alikes such

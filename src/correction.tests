@@ -260,6 +260,9 @@ test "signs at the edge of a passage stay withheld when they're corrected" {
 
   screen = corrected("Drug screen ✓ ✓ ✗\n\nEnd.", "screen ✓ ✓ ✗", "Drug screen ✓ ✗ ✗\n\nEnd.")
   expect seen_by(screen, "Sam") == "Drug #\n\nEnd."
+
+  row = corrected("Screen\n\n✓ ✓ ✗\n\nEnd.", "Screen\n\n✓ ✓ ✗", "Screen\n\n✓ ✗ ✗\n\nEnd.")
+  expect seen_by(row, "Sam") == "#\n\nEnd."
 }
 
 // One or more signs on one side of a word, each with what lies on its inner side.

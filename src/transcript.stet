@@ -48,35 +48,62 @@ pub fn Transcript.has_sentence_break_before(self, index: Size) -> Bool {
 }
 
 // The punctuation that a span starts and ends with, as "$500" and "HIV+" do.
-pub data Edges { lead: Str, tail: Str }
+pub data Edges {
+  lead: Str,
+  tail: Str,
+  // Some of it is in another paragraph than the words, as a row of ticks may be.
+  stand_apart: Bool,
+}
 
 // The span has to have a word in it.
 pub fn Transcript.edges(self, span: Span) -> Edges {
   bare = @words.span_of(@words.run_in(span))
-  Edges {
-    lead: @text[min(span.start, bare.start)..bare.start].trim_start(),
-    tail: @text[bare.end..max(span.end, bare.end)].trim_end(),
-  }
+  lead = @text[min(span.start, bare.start)..bare.start].trim_start()
+  tail = @text[bare.end..max(span.end, bare.end)].trim_end()
+  whole = Span { start: bare.start - lead.size, end: bare.end + tail.size }
+  Edges { lead, tail, stand_apart: not @paragraphs.around(bare).covers(whole) }
+}
+
+// The part of what lies before a run that stands for `lead`. Other punctuation belongs to the word
+// before, if it touches only that.
+fn lead_in(before: Str, lead: Str, follows_word: Bool) -> Str {
+  (on_word, rest) = unicode.split_prefix_where(before, c => not c.is_space())
+  belongs_to_word = follows_word and not rest.is_empty() and on_word != lead
+  unicode.split_prefix_where(if belongs_to_word { rest } else { before }, c => c.is_space()).1
+}
+
+fn tail_in(after: Str, tail: Str, precedes_word: Bool) -> Str {
+  (rest, on_word) = unicode.split_suffix_where(after, c => not c.is_space())
+  belongs_to_word = precedes_word and not rest.is_empty() and on_word != tail
+  unicode.split_suffix_where(if belongs_to_word { rest } else { after }, c => c.is_space()).0
 }
 
 // The span of a run that stands for some wording. On a side where that had punctuation, the span
-// takes in the same, or else whatever touches the run there.
+// takes in the same, or else whatever is there instead.
 pub fn Transcript.span_with(self, run: Run, edges: Edges) -> Span {
+  bare = @words.span_of(run)
+  reach = if edges.stand_apart {
+    Span { start: 0, end: @text.size }
+  } else {
+    @paragraphs.around(bare)
+  }
+
   before = @separator_before(run.start)
   lead = if before.ends_with(edges.lead) {
     edges.lead
   } else {
-    unicode.split_suffix_where(before, c => not c.is_space()).1
+    room = bare.start - reach.start
+    lead_in(before.last_bytes(room), edges.lead, follows_word: room > before.size)
   }
 
   after = @separator_before(run.end)
   tail = if after.starts_with(edges.tail) {
     edges.tail
   } else {
-    unicode.split_prefix_where(after, c => not c.is_space()).0
+    room = reach.end - bare.end
+    tail_in(after.first_bytes(room), edges.tail, precedes_word: room > after.size)
   }
 
-  bare = @words.span_of(run)
   Span { start: bare.start - lead.size, end: bare.end + tail.size }
 }
 

@@ -36,6 +36,24 @@ test "a long passage is found with a mistake in every few words" {
   expect seen_by(case_withholding("{advice}.\n\n{misread}.", advice), "Sam") == "#.\n\n#"
 }
 
+const first_words = "Counsel has read all of the papers in this matter and has spoken to both of the doctors at length"
+
+const last_words = "That is what we should take if it is offered before the trial begins in Leeds in the spring of next year"
+
+test "withholding what is in doubt in a misread copy of a long passage leaves none of it open" {
+  wording = "{first_words} about 95000 pounds. {last_words}"
+  var case = case_withholding("{wording}.\n\n{wording.replace("95000", "95OOO")}.", wording)
+  doubts = examples.doubt_numbers(case)
+  review.decide(edit case, Review { version: 1, doubts, decision: :withhold })
+  expect seen_by(case, "Sam") == "#.\n\n#."
+}
+
+test "a short paragraph in the middle of such a copy is closed too" {
+  wording = "{first_words}.\n\nDiagnosis: hepatitis.\n\n{last_words}"
+  text = "{wording}.\n\nCopy follows.\n\n{wording.replace("sis: hepatitis", "sls: hepatltis")}."
+  expect seen_by(case_withholding(text, wording), "Sam") == "#.\n\nCopy follows.\n\n#"
+}
+
 test "looking again finds nothing new" {
   case = case_withholding("Maria Lopez, Marla Lopez, Ms Lopez and maria lopez.", "Maria Lopez")
   var again = copy case

@@ -314,6 +314,45 @@ test "a name has up to twelve words, or up to six if it has no kind" {
   }
 }
 
+// What a scan or a typist does to one word.
+type Slip = respelled | rewritten | dropped | split | own_paragraph
+
+fn Slip.applied_to(self, word: Str) -> Text {
+  match self {
+    :respelled => "{word}q"
+    :rewritten => "zzz"
+    :dropped => ""
+    :split => "{word[..1]}-\n{word[1..]}"
+    :own_paragraph => "\n\n{word}q\n\n"
+  }
+}
+
+test "a long passage with slips anywhere between its ends is one doubt" (
+  first: (u8, Slip),
+  more: List<(u8, Slip)>,
+) {
+  wording = "{first_words} {advice} {last_words}"
+  var misread = wording.words().map(word => "{word}")
+  for (pick, slip) in [first] + more.first_items(3) {
+    at = 6 + Int(pick) % (misread.size - 12)
+    misread[at] = slip.applied_to(wording.words().list()[at])
+  }
+
+  (arrival, scan) = (each(Arrival.all), misread.join(" "))
+  case = case_with_paragraph(wording, each(some(Kind.advice), none), "Xxx {scan} yyy.", arrival)
+  expect case.passages[0].doubts.map(doubt => doubt.words.of(case.text)) == [scan]
+  expect seen_by(case, "Lee") == "It was #; it rained.\n\n#"
+  expect seen_by(case, "Sam").contains("Xxx") == (arrival is :from_sam)
+}
+
+test "parts of it that are out of order, or much further apart, leave what is between them open" {
+  (wording, between) = ("{first_words} {last_words}", "It rained.\n\n".repeat(20))
+  text =
+    each("{last_words}\n\nIt rained.\n\n{first_words}", "{first_words}\n\n{between}{last_words}")
+  case = case_with_paragraph(wording, :advice, text, each(Arrival.all))
+  expect seen_by(case, "Lee").count("It rained.") == text.count("It rained.")
+}
+
 test "the repeats that README.md says aren't found stay open" {
   expect_no_doubt("3 April 2021", :date, "3/4/21")
   expect_no_doubt(address, :address, "Birchwood Ave")

@@ -44,22 +44,65 @@ fn patterns(wording: Transcript) -> List<Run> {
 
 fn fits(wording: Transcript, run: Run) -> Bool { wording.letters.of(run).size <= max_pattern_size }
 
-fn near_repeats(transcript: Transcript, wording: Transcript) -> List<Run> {
-  patterns(wording).flat_map(run => transcript.letters.find_near(wording.letters.of(run)))
+// Some words of a text, and the word of the wording that they repeat from, unless it could be
+// several.
+data Piece { run: Run, from: Size? }
+
+fn runs_of(pieces: [Piece]) -> List<Run> { pieces.map(piece => piece.run) }
+
+fn near_repeats(transcript: Transcript, wording: Transcript) -> List<Piece> {
+  patterns(wording)
+    .flat_map(part => transcript.letters.find_near(wording.letters.of(part))
+      .map(run => Piece { run, from: part.start }))
 }
 
 // Each run of `size` words that is also in the wording, if that's longer.
-fn shared_phrases(transcript: Transcript, wording: Transcript, size: Size) -> List<Run> {
-  var found = List<Run>(), phrases = Set<Text>()
+fn shared_phrases(transcript: Transcript, wording: Transcript, size: Size) -> List<Piece> {
+  var found = List<Piece>(), phrases = Map<Text, Size?>()
   if wording.words.count() <= size { return found }
 
   for end in size..=wording.words.count() {
-    phrases.add(wording.words.keys_of(Run { start: end - size, end }))
+    keys = wording.words.keys_of(Run { start: end - size, end })
+    phrases[keys] = if phrases.has(keys) { none } else { end - size }
   }
 
   for end in size..=transcript.words.count() {
     run = Run { start: end - size, end }
-    if phrases.has(transcript.words.keys_of(run)) { found.push(run) }
+    if phrases.get(transcript.words.keys_of(run)) is some(from) { found.push(Piece { run, from }) }
+  }
+
+  found
+}
+
+fn is_long(wording: Transcript) -> Bool {
+  not fits(wording, Run { start: 0, end: wording.words.count() })
+}
+
+fn letters_before(transcript: Transcript, index: Size) -> Int {
+  transcript.letters.of(Run { start: 0, end: index }).size
+}
+
+// How many letters a copy may gain or lose, in a stretch that had this many.
+fn leeway(letters: Int) -> Int { 20 + letters / 5 }
+
+// A long wording is found in pieces. Those that are about as far apart as they are in the wording
+// are one copy of it, along with whatever is misread between them.
+fn copies(transcript: Transcript, wording: Transcript, pieces: [Piece]) -> List<Run> {
+  var found = List<Run>(), last_in_text = 0, last_in_wording = 0
+  if not is_long(wording) { return found }
+
+  for piece in pieces.sorted_by(it => it.run.start) {
+    in_wording = letters_before(wording, piece.from else continue)
+    in_text = letters_before(transcript, piece.run.start)
+    (expected, actual) = (in_wording - last_in_wording, in_text - last_in_text)
+    if found.last() is some(last) and (actual - expected).abs() <= leeway(expected) {
+      found[found.size - 1].end = max(last.end, piece.run.end)
+    } else {
+      found.push(piece.run)
+    }
+
+    last_in_text = in_text
+    last_in_wording = in_wording
   }
 
   found
@@ -95,12 +138,6 @@ fn near_name_parts(transcript: Transcript, name: Transcript) -> List<Run> {
   found
 }
 
-fn partial_repeats(transcript: Transcript, wording: Transcript, kind: Kind?) -> List<Run> {
-  var found = shared_phrases(transcript, wording, phrase_words)
-  if is_name(wording, kind) { found.append(near_name_parts(transcript, wording)) }
-  found
-}
-
 fn run_on_repeats(transcript: Transcript, wording: Transcript) -> List<Run> {
   if wording.unspaced.keys.char_count() < min_run_on_letters { return [] }
   transcript.unspaced.find_run_on(wording.unspaced)
@@ -126,21 +163,30 @@ fn fragments(transcript: Transcript, wording: Transcript, kind: Kind?) -> List<R
   var found = run_on_repeats(transcript, wording)
   if is_name(wording, kind) { found.append(exact_name_parts(transcript, wording)) }
   if kind is some(:address) {
-    found.append(shared_phrases(transcript, wording, address_phrase_words))
+    found.append(runs_of(shared_phrases(transcript, wording, address_phrase_words)))
   }
 
   found
 }
 
 // Where a text may repeat some wordings, other than word for word.
-type Suspects { near: List<Run> = [], exact_parts: List<Run> = [], partial: List<Run> = [] }
+type Suspects {
+  near: List<Run> = [],
+  wider: List<Run> = [],  // Those that make one doubt with a near repeat that they overlap.
+  partial: List<Run> = [],
+}
 
 fn Suspects.new(transcript: Transcript, wordings: [Transcript], kind: Kind?) -> Suspects {
   var found = Suspects {}
   for wording in wordings {
-    found.near.append(near_repeats(transcript, wording))
-    found.exact_parts.append(fragments(transcript, wording, kind))
-    found.partial.append(partial_repeats(transcript, wording, kind))
+    near = near_repeats(transcript, wording)
+    phrases = shared_phrases(transcript, wording, phrase_words)
+    found.near.append(runs_of(near))
+    found.wider.append(
+      fragments(transcript, wording, kind) + copies(transcript, wording, near + phrases)
+    )
+    found.partial.append(runs_of(phrases))
+    if is_name(wording, kind) { found.partial.append(near_name_parts(transcript, wording)) }
   }
 
   found
@@ -153,8 +199,8 @@ pub fn all_in(transcript: Transcript, passage: Passage) -> List<Span> {
   exact = wordings.flat_map(
     wording => transcript.words.find(wording.words).map(run => transcript.span_like(run, wording))
   )
-  Suspects { near, exact_parts, partial } = Suspects(transcript, wordings, passage.kind)
-  spans.merged(exact + (near + exact_parts + partial).map(run => transcript.words.span_of(run)))
+  Suspects { near, wider, partial } = Suspects(transcript, wordings, passage.kind)
+  spans.merged(exact + (near + wider + partial).map(run => transcript.words.span_of(run)))
 }
 
 // The text that is withheld as this passage, or that the lawyer has said isn't it.
@@ -178,8 +224,12 @@ fn new_exact(passage: Passage, transcript: Transcript, wordings: [Transcript]) -
   spans.merged(found)
 }
 
+fn dealt_with(passage: Passage) -> List<Span> {
+  spans.merged(settled(passage) + passage.doubts.map(doubt => doubt.words))
+}
+
 fn new_suspects(passage: Passage, transcript: Transcript, runs: [Run]) -> List<Span> {
-  known = spans.merged(settled(passage) + passage.doubts.map(doubt => doubt.words))
+  known = dealt_with(passage)
   found = runs.map(run => transcript.words.span_of(run))
   spans.merged(found.filter(span => spans.find_covering(known, span) is none))
 }
@@ -219,32 +269,48 @@ pub fn restrict(
     }
   }
 
-  Suspects { near, exact_parts, partial } = Suspects(transcript, wordings, kind)
+  Suspects { near, wider, partial } = Suspects(transcript, wordings, kind)
   for span in widened(
     new_suspects(document.passages[index], transcript, near),
-    new_suspects(document.passages[index], transcript, exact_parts),
+    new_suspects(document.passages[index], transcript, wider),
   ) {
     document.raise_doubt(index, :near_repeat, span, transcript.paragraphs, typed_by)
   }
 
-  for span in new_suspects(document.passages[index], transcript, partial + exact_parts) {
+  for span in new_suspects(document.passages[index], transcript, partial + wider) {
     document.raise_doubt(index, :partial_repeat, span, transcript.paragraphs, typed_by)
   }
 }
 
-// The repeats that earlier rules didn't look for: fragments, and the parts of a long name.
-fn newer_repeats(transcript: Transcript, wording: Transcript, kind: Kind?) -> List<Run> {
-  var found = fragments(transcript, wording, kind)
-  if is_name(wording, kind) and wording.words.count() > max_unlabeled_name_words {
-    found.append(partial_repeats(transcript, wording, kind))
+// Whether two of the spans, which are in order, are near enough to be in one copy of the wording.
+fn are_any_close(known: [Span], transcript: Transcript, wording: Transcript) -> Bool {
+  size = letters_before(wording, wording.words.count())
+  any i in 1..known.size {
+    between = Span { start: known[i - 1].end, end: known[i].start }
+    transcript.letters.of(transcript.words.run_in(between)).size <= size + leeway(size)
+  }
+}
+
+// The repeats that earlier rules didn't look for: fragments, the parts of a long name, and whole
+// copies of a long wording.
+fn newer_repeats(passage: Passage, transcript: Transcript, wording: Transcript) -> List<Run> {
+  var found = fragments(transcript, wording, passage.kind)
+  if is_name(wording, passage.kind) and wording.words.count() > max_unlabeled_name_words {
+    found.append(runs_of(shared_phrases(transcript, wording, phrase_words)))
+    found.append(near_name_parts(transcript, wording))
+  }
+
+  // Those rules did find a copy's pieces, so most passages can be spared this slow search.
+  if is_long(wording) and are_any_close(dealt_with(passage), transcript, wording) {
+    pieces = near_repeats(transcript, wording) + shared_phrases(transcript, wording, phrase_words)
+    found.append(copies(transcript, wording, pieces))
   }
 
   found
 }
 
 fn missed(passage: Passage, transcript: Transcript) -> List<Span> {
-  runs =
-    passage.wordings.flat_map(text => newer_repeats(transcript, Transcript(text), passage.kind))
+  runs = passage.wordings.flat_map(text => newer_repeats(passage, transcript, Transcript(text)))
   new_suspects(passage, transcript, runs)
 }
 

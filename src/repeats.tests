@@ -327,6 +327,19 @@ fn Slip.applied_to(self, word: Str) -> Text {
   }
 }
 
+// As it was stored when each piece of a copy was a doubt of its own.
+fn stored_in_pieces(wording: Str, paragraph: Str) -> Document {
+  var case = case_with_paragraph(wording, none, paragraph, :before_marking)
+  case.passages[0].doubts = []
+  (text, marked) = (Transcript(case.text), Transcript(wording))
+  pieces = near_repeats(text, marked) + shared_phrases(text, marked, phrase_words)
+  for span in new_suspects(case.passages[0], text, runs_of(pieces)) {
+    case.raise_doubt(0, :partial_repeat, span, text.paragraphs, none)
+  }
+
+  case
+}
+
 test "a long passage with slips anywhere between its ends is one doubt" (
   first: (u8, Slip),
   more: List<(u8, Slip)>,
@@ -338,11 +351,18 @@ test "a long passage with slips anywhere between its ends is one doubt" (
     misread[at] = slip.applied_to(wording.words().list()[at])
   }
 
-  (arrival, scan) = (each(Arrival.all), misread.join(" "))
+  scan = misread.join(" ")
+  arrival = each(Arrival.before_marking, :from_lawyer, :from_kit, :from_sam)
   case = case_with_paragraph(wording, each(some(Kind.advice), none), "Xxx {scan} yyy.", arrival)
   expect case.passages[0].doubts.map(doubt => doubt.words.of(case.text)) == [scan]
   expect seen_by(case, "Lee") == "It was #; it rained.\n\n#"
   expect seen_by(case, "Sam").contains("Xxx") == (arrival is :from_sam)
+
+  var stored = stored_in_pieces(wording, "Xxx {scan} yyy.")
+  retype(edit stored, "Sam", seen_by(stored, "Sam"))
+  in_doubt = spans.merged(stored.passages[0].doubts.map(doubt => doubt.words))
+  expect in_doubt.map(span => span.of(stored.text)) == [scan]
+  expect seen_by(stored, "Sam") == "It was #; it rained.\n\n#"
 }
 
 test "parts of it that are out of order, or much further apart, leave what is between them open" {

@@ -101,6 +101,14 @@ test "hidden text counts toward that limit in whole blocks of 10,000 bytes" {
   expect retype(edit case, "Sam", "#{" ".repeat(room + 1)}") fails error.Error { status: 400, .. }
 }
 
+test "a draft that is all right guesses doesn't fill her list" {
+  var case = case_withholding("I saw Ann Lee.\n\nIt rained.", "Ann Lee", :name)
+  draft = "I saw #.\n\nIt rained.\n\n{"Lee ".repeat(5_000)}"
+  retype(edit case, "Sam", draft)
+  expect case.doubt_count() == 1
+  expect seen_by(case, "Sam") == draft and seen_by(case, "Lee") == "I saw #.\n\nIt rained.\n\n# "
+}
+
 type Piece = right_guess | near_guess | surname | word | space | paragraph | other(Text)
 
 // A draft that invents a notice is refused, and is tested above, so this never has a bracket.

@@ -45,6 +45,11 @@ def timed(label, *request):
     return reply
 
 
+def invite(path):
+    call("POST", f"{path}/readers", {"name": "Sam", "role": "assistant"})
+    return call("PUT", f"{path}/readers/Sam/link", {"expires_at": "2999-01-01T00:00:00Z"})["link"]
+
+
 def word(letters, size):
     return "".join(random.choices(letters, k=size))
 
@@ -86,8 +91,7 @@ def check(server):
     text = filled(paragraphs).ljust(MAX_TEXT_BYTES)
     path = "/documents/" + timed("add", "POST", "/documents", {"title": "Bundle", "text": text})["id"]
 
-    call("POST", f"{path}/readers", {"name": "Sam", "role": "assistant"})
-    link = call("PUT", f"{path}/readers/Sam/link", {"expires_at": "2999-01-01T00:00:00Z"})["link"]
+    link = invite(path)
     for number, wording in enumerate(secrets):
         marked = call("POST", f"{path}/passages", {"name": f"P{number}", "at": {"quote": wording}})
         assert len(marked["places"]) == 2
@@ -152,6 +156,18 @@ def check(server):
     added = {"based_on": 1, "text": text.replace("9 Elm", "B. 9 Elm")}
     assert timed("add beside each", "PUT", f"{path}/text", added)["doubts"] > 2 * text.count(unit)
     assert "Elm" not in timed("preview that", "GET", f"{path}/readers/Sam/preview")
+
+    # The largest draft is saved whether its one word is a wrong guess or a right one.
+    for guess in ["Kim", "Lee"]:
+        names = [f"{first} Lee" for first in ["Ann", "Bob", "Eva", "Ian", "Max", "Ted", "Una", "Zoe"]]
+        path = "/documents/" + call("POST", "/documents", {"title": "Guess", "text": ", ".join(names)})["id"]
+        link = invite(path)
+        for name in names:
+            call("POST", f"{path}/passages", {"name": name, "at": {"quote": name}})
+        draft = call("GET", f"{link}/draft")
+        draft["text"] += "\n\n" + f"{guess} " * (MAX_TEXT_BYTES // 4 - 100)
+        timed(f"a draft of guesses, {guess}", "PUT", f"{link}/draft", draft)
+        assert call("GET", link) == draft["text"]
 
 
 server = [start()]

@@ -294,6 +294,9 @@ fn correct_passage(
     carried.guesser(was, assistant),
   )
 
+  // What an assistant types can't swamp her list, or cost enough to save that a guess shows.
+  claim assistant is none or document.passages[index].doubts.size <= max(1_000, was.doubts.size + 1)
+
   outsider: read Assistant? = if assistant is some(author)
       and document.passages[index].is_withheld_from(author.name) {
     author

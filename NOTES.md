@@ -76,6 +76,8 @@ Rules 5 and 8 ask for more than the service does today. README.md says where eac
 - That goes on at each later correction, by me or by an assistant who may see the passage, until I
   decide the doubt of that unplaced passage or of those words. It doesn't for a guess that its own
   author takes out, but it does if someone else drops the guess.
+- If an assistant's draft would leave a passage with over 1,000 doubts, its new ones are joined into
+  one, which also closes what lies between them. Releasing that lists each repeat that is still in it.
 - Once a passage has 20 wordings, a correction that gives it another is a doubt.
 - Releasing a doubt releases a repeat only if the doubt was raised for a repeat, and its words are
   still just one. Any other repeat among its words is then withheld, or becomes a doubt of its own.

@@ -146,6 +146,10 @@ pub proof fn no_place_comes_open(
   require not was.open_to.has(reader)
 
   claim if view.gaps(corrected, reader) returns gaps {
-    every place in was.places { spans.is_covered(destination(place.span, alignment), gaps) }
+    every place in was.places {
+      if alignment.place(place.span) returns _ {
+        spans.is_covered(destination(place.span, alignment), gaps)
+      }
+    }
   }
 }

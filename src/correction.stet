@@ -3,6 +3,7 @@ import ./alignment { Alignment, Placement }
 import ./carried
 import ./document { Document }
 import ./echo
+import ./paragraphs { Paragraphs }
 import ./passage { Doubt, Passage, Place }
 import ./repeats
 import ./spans { Span }
@@ -11,6 +12,10 @@ import ./view
 
 // Each wording costs a search at every correction. Past this many, a new one is a doubt.
 const max_learned_wordings = 20
+
+// A doubt outlasts its words, and costs time at every save. A draft that would give a passage more
+// than this many raises just one.
+const max_separate_doubts = 1_000
 
 // The assistant who made a correction, and where their gaps are in the old text and the new.
 pub data Assistant { name: Text, old_gaps: List<Span>, new_gaps: List<Span> }
@@ -279,6 +284,51 @@ fn close_new_words(
   repeats.restrict(edit document, index, after, typed_by)
 }
 
+// One doubt that closes all that these do, and what lies between them.
+fn joined(doubts: [Doubt], paragraphs: Paragraphs) -> Doubt {
+  require not doubts.is_empty()
+  claim result.typed_by == doubts[0].typed_by
+  claim paragraphs.are_whole_in(result.closed) and result.closed.covers(result.words)
+  claim every doubt in doubts {
+    result.closed.covers(doubt.closed) and (result.reason is :lost or doubt.reason is not :lost)
+  }
+
+  var words = doubts[0].words, closed = doubts[0].closed
+  for done, doubt in doubts {
+    invariant every i in 0..done { closed.covers(doubts[i].closed) }
+
+    words = words.joined(doubt.words)
+    closed = closed.joined(doubt.closed)
+  }
+
+  Doubt {
+    number: doubts[0].number,
+    reason: if doubts.any(it => it.reason is :lost) { :lost } else { :partial_repeat },
+    words,
+    closed: paragraphs.around(closed.joined(words)),
+    typed_by: doubts[0].typed_by,
+    is_adrift: doubts.any(it => it.is_adrift),
+  }
+}
+
+// The doubts from index `from` on are the last that the document has raised.
+fn join_new_doubts(edit document: Document, index: Size, from: Size, paragraphs: Paragraphs) {
+  require index < document.passages.size and from < document.passages[index].doubts.size
+  spec was = (old document).passages[index]
+  claim document.differs_only_at(index, old document)
+  claim identical(document.passages[index], Passage {
+    ..was,
+    doubts: was.doubts[..from] + [joined(was.doubts[from..], paragraphs)],
+  })
+
+  doubts = document.passages[index].doubts
+  doubt = joined(doubts[from..], paragraphs)
+  document.doubts_made = doubt.number
+
+  // This makes a new list, since truncating the old one wouldn't free its memory.
+  document.passages[index].doubts = doubts[..from] + [doubt]
+}
+
 fn correct_passage(
   edit document: Document,
   index: Size,
@@ -304,9 +354,14 @@ fn correct_passage(
     none
   }
 
+  earlier = document.passages[index].doubts.size
   unsure = carry(edit document.passages[index], alignment, outsider)
   close_lost(edit document, index, unsure, alignment, outsider?.name)
   close_new_words(edit document, index, unsure, alignment, outsider?.name)
+  if assistant is not none
+      and document.passages[index].doubts.size > max(max_separate_doubts, earlier + 1) {
+    join_new_doubts(edit document, index, earlier, alignment.after.paragraphs)
+  }
 }
 
 // With no `assistant`, the correction is the lawyer's own.

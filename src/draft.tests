@@ -109,6 +109,30 @@ test "a draft that is all right guesses doesn't fill her list" {
   expect seen_by(case, "Sam") == draft and seen_by(case, "Lee") == "I saw #.\n\nIt rained.\n\n# "
 }
 
+test "a passage's first 1,000 doubts are separate, and after that each draft adds one" {
+  var case = case_withholding("I saw Ann Lee.", "Ann Lee", :name)
+  author = each("Sam", "Kit")
+  for (guesses, total) in [(1_000, 1_000), (2, 1_001), (2_000, 1_002)] {
+    retype(edit case, author, "{seen_by(case, author)}\n\nPage {total}:{" Lee".repeat(guesses)}")
+    expect case.doubt_count() == total and case.doubts_made == total
+    expect not seen_by(case, "Lee").contains("Lee")
+    examples.expect_true_list(case)
+  }
+
+  // She has heard only the first of the last doubt's repeats, so releasing it lists each of them.
+  examples.release(edit case, [1_002])
+  expect case.doubt_count() == 3_001 and not seen_by(case, "Lee").contains("Lee")
+}
+
+test "a place that is lost among so many is closed, and so are later new words" {
+  pages = List.filled_by(1_001, number => "\n\nPage {number}.").join("")
+  var case = case_withholding("Intro.\n\nI saw Ann Lee go.{pages}", "Ann Lee", :name)
+  retype(edit case, "Kit", "Intro.\n\nI saw Quigley go.{pages.replace(".", ".\n\nNew.")}")
+  expect case.passages[0].doubts.map(it => it.reason) == [:lost]
+  retype(edit case, "Kit", "Ask Quigley.\n\n{case.text}")
+  expect seen_by(case, "Lee") == "#\n\nIntro.\n\n#"
+}
+
 type Piece = right_guess | near_guess | surname | word | space | paragraph | other(Text)
 
 // A draft that invents a notice is refused, and is tested above, so this never has a bracket.

@@ -157,6 +157,16 @@ def check(server):
     assert timed("add beside each", "PUT", f"{path}/text", added)["doubts"] > 2 * text.count(unit)
     assert "Elm" not in timed("preview that", "GET", f"{path}/readers/Sam/preview")
 
+    # A draft of the most paragraphs is saved, however its time is split between work and saving.
+    text = "Lee\n\n" * (MAX_TEXT_BYTES // 5 - 1)
+    path = "/documents/" + call("POST", "/documents", {"title": "Roll", "text": text})["id"]
+    link = invite(path)
+    for count in range(1, 4):
+        call("POST", f"{path}/passages", {"name": "Name", "at": {"quote": "Lee"}})
+        for _ in range(3):
+            draft = call("GET", f"{link}/draft")
+            timed(f"a draft with {count} marked", "PUT", f"{link}/draft", draft)
+
     # The largest draft is saved whether its one word is a wrong guess or a right one.
     for guess in ["Kim", "Lee"]:
         names = [f"{first} Lee" for first in ["Ann", "Bob", "Eva", "Ian", "Max", "Ted", "Una", "Zoe"]]

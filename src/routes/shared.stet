@@ -11,11 +11,14 @@ import /src/search
 import /src/state { database }
 import ./revising
 
+// An assistant isn't signed in, so this gives a draft the time that a lawyer's correction has.
+const whole_draft = http.Options { ..revising.whole_text, cpu: 10s }
+
 pub fn add_routes(edit router: http.Router<Text>) {
   router.read("GET /shared/:token", read_text)
   router.read("GET /shared/:token/search", search_text)
   router.read("GET /shared/:token/draft", read_draft)
-  router.with(revising.whole_text, group => group.write("PUT /shared/:token/draft", submit_draft))
+  router.with(whole_draft, group => group.write("PUT /shared/:token/draft", submit_draft))
 }
 
 // A cached copy would outlive the link.

@@ -376,6 +376,37 @@ test "a draft that is sent as its link is withdrawn doesn't bring the link back"
   })
 }
 
+test "a draft isn't saved if its link expires while it's being sent" {
+  with_server(() => {
+    ann = sign_up("ann")
+    path = add_document(ann, "I savv her go.")
+    link = invite(ann, path, "Sam")
+    based_on = anonymous().get("{link}/draft").text_at("based_on")
+    wait(day - 10s)
+    (sending, status, version) = each((5s, 200, 2), (20s, 404, 1))
+    sam = anonymous().with_slow_body(sending)
+    expect send_draft(sam, link, based_on, "I saw her go.").status() == status
+    expect ann.get(path).int_at("version") == version
+  })
+}
+
+test "a withdrawal that a full disk can't save is refused, and works when it's sent again" {
+  with_server(() => {
+    ann = sign_up("ann")
+    path = add_document(ann, "I saw her go.")
+    link = invite(ann, path, "Sam")
+    scenarios.set_disk_fault(:full)
+    expect ann.delete("{path}/readers/Sam/link").status() == 507
+    expect anonymous().get(link).status() == 200
+
+    scenarios.set_disk_fault(:ok)
+    expect ann.delete("{path}/readers/Sam/link").status() == 204
+    kill()
+    start([])
+    expect anonymous().get(link).status() == 404
+  })
+}
+
 test "one address may send 600 drafts at once, and no more" {
   with_server(() => {
     ann = sign_up("ann")

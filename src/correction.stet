@@ -385,6 +385,13 @@ pub fn correct(edit document: Document, text: Str, assistant: Assistant? = none)
     }
   }
 
+  claim if assistant is not none
+      and repeats.is_caught_up(old document, aligned.before) returns true {
+    every i, was in (old document).passages {
+      document.passages[i].doubts.size <= max(1_000, was.doubts.size + 1)
+    }
+  }
+
   claim if assistant is some(author)
       and repeats.is_caught_up(old document, Transcript((old document).text)) returns true {
     echo.has_only_guesses_added(old document, document, aligned, author)

@@ -11,6 +11,14 @@ Rules 5 and 8 ask for more than the service does today. README.md says where eac
 - Rule 8: should other copies of words in doubt be closed, such as each "Maria" once that is added
   beside "Lopez"? Today they aren't. Words in doubt are often ordinary ones, such as "the".
 
+The spec doesn't settle these.
+- Should text that is moved out of a closed paragraph stay closed? Today it may come open, unless it's
+  among the words in doubt. Keeping it closed would give me a doubt for each such move.
+- Should earlier versions be kept? Today an assistant can delete all the text that they're shown, and
+  nothing brings it back. Keeping them takes more disk, and keeps withheld words for longer.
+- Who may sign up, and how much may they store? Today anyone may, with 1,000 documents each, and the
+  server holds all of them in memory. An invitation or a quota would stop a stranger from filling it.
+
 ## Rules that must always hold
 1. Nobody reads a passage that I withheld from them, or a repeat of it, in any version.
 2. If the service isn't sure where a restriction belongs, the paragraph stays closed until I review it.
@@ -37,8 +45,8 @@ Rules 5 and 8 ask for more than the service does today. README.md says where eac
 - Every passage that is already marked is withheld from a reader who is added later, until I say otherwise.
 - Withheld or doubtful wording that an assistant types stays open to that assistant alone, since hiding
   it would confirm a guess, and goes on my list. It's closed to them too once someone else changes
-  those words. Two readers who compare their texts, or one who times very many guesses, could still
-  learn that a guess was right.
+  those words. Two readers who compare their texts, or one who times a draft of very many guesses,
+  could still learn that a guess was right.
 - An assistant's correction takes effect at once, and earlier versions aren't kept.
 - Blank lines separate paragraphs. A reader's search numbers the paragraphs of their own text.
 - Quotes, word-for-word repeats and searches match whole words, ignoring case, accents, spacing and punctuation.

@@ -344,7 +344,7 @@ fn correct_passage(
     carried.guesser(was, assistant),
   )
 
-  // What an assistant types can't swamp her list, or cost enough to save that a guess shows.
+  // Otherwise a draft could swamp her list, or be too large to save only if its guess was right.
   claim assistant is none or document.passages[index].doubts.size <= max(1_000, was.doubts.size + 1)
 
   outsider: read Assistant? = if assistant is some(author)

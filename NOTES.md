@@ -1,34 +1,21 @@
 # Notes
 
-## Open questions about the spec
-Rules 5 and 8 ask for more than the service does today. README.md says where each stops.
-- Rule 5: when someone who may see a passage drops or rewrites an assistant's guess at it, should what
-  closes stay open to that assistant? Today it's closed to them too, which confirms the guess. Leaving
-  it open would let them read the passage, if that's what the other person wrote there.
-- Rule 8: while dropped words are in doubt, should new words from an assistant who mustn't see the
-  passage be closed to the other readers? Today they're open, even if they're the dropped words.
-  Closing them would put all of that assistant's new words on my list until I decide the doubt.
-- Rule 8: should other copies of words in doubt be closed, such as each "Maria" once that is added
-  beside "Lopez"? Today they aren't. Words in doubt are often ordinary ones, such as "the".
-
-The spec doesn't settle these.
-- Should text that is moved out of a closed paragraph stay closed? Today it may come open, unless it's
-  among the words in doubt. Keeping it closed would give me a doubt for each such move.
-- Should earlier versions be kept? Today an assistant can delete all the text that they're shown, and
-  nothing brings it back. Keeping them takes more disk, and keeps withheld words for longer.
-- Who may sign up, and how much may they store? Today anyone may, with 1,000 documents each, and the
-  server holds all of them in memory. An invitation or a quota would stop a stranger from filling it.
-
 ## Rules that must always hold
 1. Nobody reads a passage that I withheld from them, or a repeat of it, in any version.
 2. If the service isn't sure where a restriction belongs, the paragraph stays closed until I review it.
 3. A search never matches withheld words.
 4. An assistant's correction leaves what is hidden from that assistant unchanged, character for character.
-5. The replies to an assistant's guesses don't tell them what is withheld.
-6. A link stops working when it expires, or when I withdraw or replace it.
+5. What the replies to an assistant's guesses say doesn't tell them what is withheld. A right guess may
+   show to its author once someone else acts on it, by timing, or if they compare with another reader.
+6. A link stops working when it expires, or when I withdraw or replace it. A saved draft that is resent
+   under its idempotency key may still get its first reply, which changes nothing and shows no text.
 7. No other account can read or change my documents.
-8. Nobody reads or finds wording that is in doubt, if its passage is withheld from them, until I
-   release it, even if it's dropped and put back. The one exception is the assistant who typed it.
+8. Nobody reads or finds words that are in doubt, if their passage is withheld from them, until I
+   release them, even if they're moved, or dropped and put back. These are the exceptions.
+   - The assistant who typed the words still reads them.
+   - Other copies of the words are open, and so are dropped words that are retyped by an assistant who
+     mustn't see the passage, unless they're a repeat of the passage too.
+   - Other text that is moved out of a closed paragraph may come open.
 9. Every paragraph that my list says is closed to a reader is closed to that reader.
 
 ## Other rules
@@ -45,8 +32,7 @@ The spec doesn't settle these.
 - Every passage that is already marked is withheld from a reader who is added later, until I say otherwise.
 - Withheld or doubtful wording that an assistant types stays open to that assistant alone, since hiding
   it would confirm a guess, and goes on my list. It's closed to them too once someone else changes
-  those words. Two readers who compare their texts, or one who times a draft of very many guesses,
-  could still learn that a guess was right.
+  those words.
 - An assistant's correction takes effect at once, and earlier versions aren't kept.
 - Blank lines separate paragraphs. A reader's search numbers the paragraphs of their own text.
 - Quotes, word-for-word repeats and searches match whole words, ignoring case, accents, spacing and punctuation.
@@ -86,7 +72,8 @@ The spec doesn't settle these.
   author takes out, but it does if someone else drops the guess.
 - If an assistant's draft would leave a passage with over 1,000 doubts, its new ones are joined into
   one, which also closes what lies between them. Releasing that lists each repeat that is still in it.
-- Once a passage has 20 wordings, a correction that gives it another is a doubt.
+- Once a passage has 20 wordings, a correction that gives it another is a doubt. Wordings that I
+  withhold in reviews have no limit.
 - Releasing a doubt releases a repeat only if the doubt was raised for a repeat, and its words are
   still just one. Any other repeat among its words is then withheld, or becomes a doubt of its own.
 - A repeat that I release stays open for as long as its words are unchanged, and each correction

@@ -555,7 +555,7 @@ test "words that come back are new even if the next paragraph starts with the sa
 }
 
 // The next four tests show where rules 5 and 8 stop today. If one fails because the service now
-// does better, update it along with README.md and the open questions in NOTES.md.
+// does better, update it along with README.md and those rules in NOTES.md.
 fn after_guess(guess: Str, kits_text: Str) -> Text {
   var case = case_withholding("I saw Maria Lopez.\n\nIt rained.", "Maria Lopez", :name)
   retype(edit case, "Sam", "I saw #.\n\nIt rained.\n\nAsk {guess}.")

@@ -390,6 +390,31 @@ test "a draft isn't saved if its link expires while it's being sent" {
   })
 }
 
+test "a saved draft that is resent after its link has ended changes nothing, and shows no text" {
+  with_server(() => {
+    ann = sign_up("ann")
+    path = add_document(ann, "I savv her go.")
+    link = invite(ann, path, "Sam")
+    based_on = anonymous().get("{link}/draft").text_at("based_on")
+    wait(day - 1m)
+    sam = anonymous().with_header("idempotency-key", "a key that is long enough")
+    first = send_draft(sam, link, based_on, "I saw her go.")
+    expect first.body == json.object().put("based_on", first.text_at("based_on")).finish()
+    expect correct(ann, path, 2, "I saw her leave.").status() == 200
+
+    match each(0..3) {
+      0 => expect issue_link(ann, path, "Sam", day).status() == 200
+      1 => expect ann.delete("{path}/readers/Sam/link").status() == 204
+      else => wait(1m)
+    }
+
+    stored = ann.get(path).body
+    expect send_draft(sam, link, based_on, "I saw her go.").body == first.body
+    expect send_draft(sam, link, based_on, "I saw him go.").text_at("error") == "key_reused"
+    expect ann.get(path).body == stored
+  })
+}
+
 test "a withdrawal that a full disk can't save is refused, and works when it's sent again" {
   with_server(() => {
     ann = sign_up("ann")

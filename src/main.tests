@@ -3,7 +3,10 @@ import json
 import tasks
 import server/access_test { Customer }
 import server/request_search
-import server/scenarios { Reply, TestClient, anonymous, as_user, day, kill, start, wait }
+import server/scenarios {
+  Reply, TestClient, anonymous, as_user, checkpoint, count_writes_containing, day, kill, start,
+  start_command, wait,
+}
 import server/two_worlds
 
 with scenarios
@@ -480,6 +483,46 @@ test "an assistant can't tell which name is withheld" {
     expect fix(sam, link, "go.", "go.\n\nWas it Maria or Mario?").status() == 200
     expect sam.get(link).body == "I saw [Gap 1: a name is withheld.] go.\n\nWas it Maria or Mario?"
     worlds.also_get(["{link}/search?q=Maria", "{link}/search?q=Bertha", "{link}/draft"])
+  })
+}
+
+const join_code = "correct-horse-battery"
+
+fn join(name: Str, code: Str?) -> Reply {
+  login = json.object().put("name", name).put("password", "{name} password")
+  body = if code is some(given) { login.put("code", given) } else { login }
+  anonymous().post("/join", body.finish())
+}
+
+test "once a join code is set a new account needs it, and existing accounts and links don't" {
+  with_server(() => {
+    ann = sign_up("ann")
+    path = add_document(ann, "I saw her leave.")
+    link = invite(ann, path, "Sam")
+    since = checkpoint()
+    start(["JOIN_CODE={join_code}"])
+
+    refusals = [join("bob", none), join("bob", "correct-horse"), join("ann", "correct-horse")]
+    expect refusals.all(reply => reply.status() == 403 and reply.body == refusals[0].body)
+    joined = join("bob", join_code)
+    expect post_document(as_user("bob").with_login(joined), "A note.").status() == 201
+    expect join("ann", join_code).status() == 409
+
+    expect log_in("ann").get(path).status() == 200
+    expect anonymous().get(link).body == "I saw her leave."
+    expect not joined.contains(join_code) and not refusals[0].contains(join_code)
+    expect since.places_reached(join_code).is_empty() and count_writes_containing(join_code) == 0
+  })
+}
+
+test "the server doesn't start with a join code of under 16 characters, and doesn't repeat it" {
+  scenarios.run(main, autostart: false, () => {
+    code = each("short", "fifteen-letters", "é".repeat(15), "")
+    since = checkpoint()
+    server = start_command("JOIN_CODE={code} PORT=8090")
+    expect server.wait_for_exit(10s) == 2
+    expect server.stderr().contains("JOIN_CODE")
+    expect code.is_empty() or not (since.was_logged(code) or server.stdout().contains(code))
   })
 }
 

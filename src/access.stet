@@ -12,6 +12,18 @@ import ./spans
 import ./state { State }
 import ./view { View }
 
+// What a newcomer has to send to get an account, kept as its hash. With no code, anyone may join.
+pub type JoinCode { hash: [u8; 32]? }
+
+pub fn JoinCode.permit_joining(self, sent: Str?) {
+  claim succeeds == (@hash is none or (sent is some(text) and @hash == sha256.sha256(text)))
+
+  hash = @hash else return
+  if not (sent is some(text) and sha256.constant_time_eq(sha256.sha256(text), hash)) {
+    fail error.forbidden("Joining needs the right code.", code: "wrong_code")
+  }
+}
+
 // A signed-in lawyer, who may do anything with her own documents.
 pub check Lawyer { rows: private_rows.Reader }
 

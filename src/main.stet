@@ -4,6 +4,7 @@
 import cores
 import settings
 import system
+import server/account
 import server/auth
 import server/config
 import server/http
@@ -27,6 +28,16 @@ claim never uses private_rows.read_as except [
   access.visit,
   state.State.rules,
 ]
+
+// Only one route makes an account, and only once the join code has let its caller in.
+claim before members.sign_up_by_name(_, _) inside accounts.join {
+  access.JoinCode.permit_joining returned _
+}
+
+claim never uses account.sign_up_with_rules except [members.sign_up_by_name]
+claim never uses members.add_account
+claim never uses members.sign_up_as_guest
+claim never uses members.sign_up_with_identity
 
 fn add_routes(edit router: http.Router<Text>) {
   accounts.add_routes(edit router)

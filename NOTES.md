@@ -17,6 +17,7 @@
      mustn't see the passage, unless they're a repeat of the passage too.
    - Other text that is moved out of a closed paragraph may come open.
 9. Every paragraph that my list says is closed to a reader is closed to that reader.
+10. While a join code is set, nobody gets an account without it.
 
 ## Other rules
 - A doubtful paragraph is closed to the readers from whom its passage is withheld. Those who may see

@@ -1,6 +1,7 @@
 // Who may do what. Handlers look inside a stored document only through these functions.
 import codec
 import error
+import settings
 import sha256
 import server/http
 import server/members { Members }
@@ -14,6 +15,17 @@ import ./view { View }
 
 // What a newcomer has to send to get an account, kept as its hash. With no code, anyone may join.
 pub type JoinCode { hash: [u8; 32]? }
+
+// `settings.secret` would take an empty code for none, and a slip in a script would then let
+// everyone in. What `Env.get` returns can be logged, so only its hash leaves this function.
+pub fn JoinCode.from_settings() -> JoinCode {
+  code = Env.get("JOIN_CODE") else return JoinCode { hash: none }
+  if code.char_count() < 16 {
+    fail settings.invalid("JOIN_CODE", "must have at least 16 characters")
+  }
+
+  JoinCode { hash: sha256.sha256(code) }
+}
 
 pub fn JoinCode.permit_joining(self, sent: Str?) {
   claim succeeds == (@hash is none or (sent is some(text) and @hash == sha256.sha256(text)))

@@ -53,7 +53,8 @@ fn sign_in(request: http.SignInRequest) -> auth.SignIn<Text> {
   members.identify_caller(request, database.members())
 }
 
-// HOSTS lists the names that the server answers to, and DATA is the folder for its data.
+// HOSTS lists the names that the server answers to, DATA is the folder for its data, and JOIN_CODE
+// is what a newcomer has to send.
 fn main() {
   system.private_file_modes()  // so that this machine's other users can't read what it saves
   host = settings.host("HOST") else "127.0.0.1"
@@ -66,7 +67,8 @@ fn main() {
 
   // Check the settings first, since opening the data may upgrade it, and that can't be undone.
   http_config.validate(host)
-  with saved_state.Store = database.open() {
+  join_code = access.JoinCode.from_settings()
+  with saved_state.Store = database.open(), settings.Given = settings.give(join_code) {
     // Up to four cores serve requests. They share what's provided above, and each has its own
     // copy of anything that's created inside this call (`stet doc SERVICE.cores`).
     cores.each(config.core_count(port), _ => {

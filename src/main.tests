@@ -515,6 +515,29 @@ test "once a join code is set a new account needs it, and existing accounts and 
   })
 }
 
+test "only the very code makes an account, however the request is put" {
+  code = "sixteen é letter"
+  scenarios.run(main, settings: ["JOIN_CODE={code}"], () => {
+    for wrong in ["", code.upper_ascii(), "{code} ", "{code}\0", code.repeat(2)] {
+      expect join("bob", wrong).status() == 403
+    }
+
+    for value in ["null", "16", "true", `["sixteen é letter"]`, "\{"] {
+      body = `{"name":"bob","password":"bob password","code":` + "{value}\}"
+      expect anonymous().post("/join", body).status() == 403
+    }
+
+    form = "name=bob&password=bob+password"
+    expect anonymous().post("/join?code={code.percent_encode()}", form, :form).status() == 403
+    expect anonymous().post("/login", form, :form).status() == 401
+    expect anonymous().post("/join", "{form}&code={code.percent_encode()}", :form).status() == 200
+  })
+}
+
+test "with no join code set, anyone may join, whatever code they send" {
+  with_server(() => { expect join("bob", each("wrong", "\0")).status() == 200 })
+}
+
 test "the server doesn't start with a join code of under 16 characters, and doesn't repeat it" {
   scenarios.run(main, autostart: false, () => {
     code = each("short", "fifteen-letters", "é".repeat(15), "")

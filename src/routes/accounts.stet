@@ -1,8 +1,10 @@
 // Signing up, logging in and leaving.
+import settings
 import server/account
 import server/http { Anyone, NoLimit, Request, Response, SignedIn }
 import server/members
 import server/verbs { Verbs }
+import /src/access { JoinCode }
 import /src/state { database, State }
 
 pub fn add_routes(edit router: http.Router<Text>) {
@@ -18,9 +20,13 @@ pub fn add_routes(edit router: http.Router<Text>) {
   members.on_removed(edit router, database, State.remove_member)
 }
 
-// server/members limits these two itself. Give any other route that lets anyone write a rate limit
-// (`stet doc http.Limit`).
+// server/members limits sign-ups and logins itself. Give any other route that lets anyone write a
+// rate limit (`stet doc http.Limit`).
 fn join(_: Anyone<NoLimit>, request: Request) -> Response {
+  // This comes first, or a 409 would tell a stranger which names are taken. A code that can't be
+  // read counts as missing.
+  code = account.text_if_sent(request, "code") catch _ { none }
+  settings.Given<JoinCode>.get().permit_joining(code)
   members.sign_up_by_name(request, database)
 }
 

@@ -316,6 +316,46 @@ fn send_draft(assistant: TestClient, link: Str, based_on: Str, text: Str) -> Rep
   assistant.put("{link}/draft", json.object().put("based_on", based_on).put("text", text).finish())
 }
 
+// Ann's document, and the links of the assistants Sam and Kit and the expert Eve.
+data Matter { ann: TestClient, path: Text, sam: Text, kit: Text, eve: Text }
+
+fn Matter.new(text: Str) -> Matter {
+  ann = sign_up("ann")
+  path = add_document(ann, text)
+  (sam, kit) = (invite(ann, path, "Sam"), invite(ann, path, "Kit"))
+  Matter { eve: invite(ann, path, "Eve", "expert"), ann, path, sam, kit }
+}
+
+// Withholds a passage from Sam and Eve.
+fn Matter.mark(self, kind: Str, quote: Str, through: Str? = none, version: Int? = none) -> Reply {
+  var at = json.object().put("quote", quote)
+  if through is some(closing) { at = at.put("through", closing) }
+
+  var new = json.object().put("name", "Secret").put("kind", kind).object("at", at)
+  if version is some(heard) { new = new.put("version", heard) }
+  @ann.post("{@path}/passages", new.put("withheld_from", ["Sam", "Eve"]).finish())
+}
+
+const advice = "Intro.\n\nCounsel said to settle. The claim was weak."
+
+fn reword_advice(link: Str) -> Reply {
+  fix(anonymous(), link, "said to settle", "said the claim was weak, and to settle")
+}
+
+test "a mark that names a version is refused once the text has been corrected" {
+  with_server(() => {
+    matter = Matter(advice)
+    expect reword_advice(matter.kit).status() == 200
+    refused = matter.mark("advice", "Counsel said", "was weak", version: 1)
+    expect refused.status() == 409 and refused.text_at("error") == "out_of_date"
+    expect matter.ann.get("{matter.path}/passages").int_at("passages.size") == 0
+
+    expect matter.mark("advice", "Counsel said", "settle", version: 2).status() == 201
+    expect anonymous().get(matter.eve).body
+      == "Intro.\n\n[Gap 1: legal advice is withheld.]. The claim was weak."
+  })
+}
+
 test "only an assistant with a live link can correct the text" {
   with_server(() => {
     ann = sign_up("ann")

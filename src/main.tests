@@ -356,6 +356,25 @@ test "a mark that names a version is refused once the text has been corrected" {
   })
 }
 
+test "a mark and a draft that are sent at once never leave the mark on another version's text" {
+  with_server(() => {
+    matter = Matter(advice)
+    based_on = anonymous().get("{matter.kit}/draft").text_at("based_on")
+    reworded = advice.replace("said to", "said the claim was weak, and to")
+    statuses = simulate(only: [], () => tasks.map_index(2, i => {
+      if i == 0 {
+        matter.mark("advice", "Counsel said", "was weak", version: 1).status()
+      } else {
+        send_draft(anonymous(), matter.kit, based_on, reworded).status()
+      }
+    }))
+
+    expect statuses is [201, 200] | [409, 200]
+    expect anonymous().get(matter.eve).body
+      == if statuses[0] == 201 { "Intro.\n\n[Gap 1: legal advice is withheld.]." } else { reworded }
+  })
+}
+
 test "only an assistant with a live link can correct the text" {
   with_server(() => {
     ann = sign_up("ann")

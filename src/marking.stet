@@ -74,6 +74,8 @@ pub data NewPassage is Json {
   kind: Kind? = none,
   at: Selection,
   withheld_from: List<Name>? = none,  // If this is left out, it's withheld from everyone.
+  // The version that she listened to. In a later one, `at` may be other words.
+  version: Int? = none,
 }
 
 // Returns the new passage's number.
@@ -82,6 +84,10 @@ pub fn mark(edit document: Document, new: NewPassage) -> Int {
   claim document.text == (old document).text and document.readers == (old document).readers
   claim document.passages.size == count + if succeeds { 1 } else { 0 }
   claim every i in 0..count { identical(document.passages[i], (old document).passages[i]) }
+  claim if new.version is some(heard) and heard != (old document).version {
+    fails and identical(document, old document)
+  }
+
   claim if succeeds {
     document.passages[count].withholds(new.at.locate(Transcript(document.text)))
   }

@@ -18,6 +18,7 @@
    - Other text that is moved out of a closed paragraph may come open.
 9. Every paragraph that my list says is closed to a reader is closed to that reader.
 10. While a join code is set, nobody gets an account without it.
+11. A mark that names a version is only ever made on that version's text.
 
 ## Other rules
 - A doubtful paragraph is closed to the readers from whom its passage is withheld. Those who may see
@@ -80,8 +81,8 @@
 - A repeat that I release stays open for as long as its words are unchanged, and each correction
   keeps at least half of its nearest words, respelled or not. Those are up to three on each side, in
   its paragraph. Otherwise it's a new repeat.
-- A correction or a review of an out-of-date text gets 409. For an assistant, only changes to what
-  they were shown count.
+- A correction or a review of an out-of-date text gets 409, and so does a mark that names its version.
+  For an assistant, only changes to what they were shown count.
 - A link that has ended for any reason gets the same 404 as an unknown one. Readers can't be removed.
 - A text may have 1,000,000 bytes. In an assistant's draft, hidden text counts in whole blocks of
   10,000, so that the limit doesn't tell its length.

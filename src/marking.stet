@@ -105,6 +105,7 @@ pub fn mark(edit document: Document, new: NewPassage) -> Int {
     }
   }
 
+  if new.version is some(heard) { document.check_version(heard) }
   if document.passages.size >= max_passages {
     fail error.conflict("This document has too many passages.", code: "too_many")
   }

@@ -34,6 +34,17 @@ test "a selection that isn't in the text is refused" {
   expect withhold(edit case, at) fails error.Error { code: "not_in_text", .. }
 }
 
+test "a mark of any other version is out of date, even if its words have gone" {
+  var case = case_of("I saw Marla.")
+  examples.send(edit case, "I saw Maria.", each(true, false))
+  at = Selection { quote: each("Maria", "Marla") }
+  expect mark(edit case, NewPassage {
+    name: "Witness",
+    at,
+    version: each(0, 1, 3),
+  }) fails error.Error { status: 409, code: "out_of_date", .. }
+}
+
 test "a passage is withheld from everyone by default, and from readers who come later" {
   var case = case_withholding("I saw Maria at noon.", "Maria")
   _ = mark(edit case, NewPassage { name: "Time", at: Selection { quote: "noon" } })

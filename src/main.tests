@@ -375,6 +375,46 @@ test "a mark and a draft that are sent at once never leave the mark on another v
   })
 }
 
+fn Matter.doubt_count(self) -> Int { @ann.get("/documents").int_at("documents.0.doubts") }
+
+test "a sign that Kit adds to a passage is withheld with it" {
+  with_server(() => {
+    matter = Matter("Intro.\n\nHe is HIV now.")
+    expect matter.mark("medical", "HIV").status() == 201
+    expect fix(anonymous(), matter.kit, "HIV", "HIV+,").status() == 200
+    expect matter.doubt_count() == 0
+    expect anonymous().get(matter.eve).body
+      == "Intro.\n\nHe is [Gap 1: a medical detail is withheld.], now."
+  })
+}
+
+test "so are signs that the lawyer adds" {
+  with_server(() => {
+    matter = Matter("Intro.\n\nThe balance was 4,000 then.")
+    expect matter.mark("amount", "4,000").status() == 201
+    text = "Intro.\n\nThe balance was (-$4,000) then."
+    expect correct(matter.ann, matter.path, 1, text).int_at("doubts") == 0
+    expect anonymous().get(matter.eve).body
+      == "Intro.\n\nThe balance was ([Gap 1: an amount is withheld.]) then."
+  })
+}
+
+test "a sign that Sam adds beside a notice is no part of the passage, even after Kit's next draft" {
+  with_server(() => {
+    matter = Matter("Intro.\n\nHe is HIV now.")
+    expect matter.mark("medical", "HIV").status() == 201
+    expect fix(anonymous(), matter.sam, "]", "]+").status() == 200
+    if each(false, true) {
+      expect fix(anonymous(), matter.kit, "He is", "He  is").status() == 200
+    }
+
+    expect matter.ann.get("{matter.path}/passages").text_at("passages.0.places.0.text") == "HIV"
+    for link in [matter.sam, matter.eve] {
+      expect anonymous().get(link).body.ends_with("is [Gap 1: a medical detail is withheld.]+ now.")
+    }
+  })
+}
+
 test "only an assistant with a live link can correct the text" {
   with_server(() => {
     ann = sign_up("ann")

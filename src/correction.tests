@@ -295,6 +295,58 @@ test "however a passage's signs are changed or spaced, they're withheld with it,
   expect seen_by(case, "Sam") == "{front}{shown}{back}"
 }
 
+table Sign | text: Str {
+  plus     | "+"
+  minus    | "-"
+  percent  | "%"
+  dollar   | "$"
+  pound    | "£"
+  euro     | "€"
+  hash     | "#"
+  less     | "<"
+  greater  | ">"
+}
+
+fn written(signs: [Sign]) -> Text { signs.map(sign => sign.text).join("") }
+
+// The signs on each side of some wording, with no space between.
+data Flanks { front: List<Sign>, back: List<Sign> }
+
+fn Flanks.around(self, wording: Str) -> Text { "{written(@front)}{wording}{written(@back)}" }
+
+// The reader's text around their gaps, since `seen_by` writes a gap as one of the signs.
+fn stretches_for(case: Document, reader: Str) -> List<Text> {
+  view.view_for(case, reader).stretches
+}
+
+test "signs that are added to a place are withheld at once, and what was open around it stays so" (
+  own: Flanks,
+  added: Flanks,
+  open: Flanks,
+  is_kit: Bool,
+) {
+  (front, back) = each(("It is ", " now."), ("Was (", "), then."), ("a + *", "✓+ b"), ("", ""))
+
+  quote = own.around("4,000")
+  var case = case_withholding("Intro.\n\n{front}{open.around(quote)}{back}", quote)
+  shown = stretches_for(case, "Lee")
+  expect shown == ["Intro.\n\n{front}{written(open.front)}", "{written(open.back)}{back}"]
+
+  changed = added.around(own.around(each("4,000", "4,OO9")))
+  send(edit case, "Intro.\n\n{front}{open.around(changed)}{back}", is_kit)
+  expect stretches_for(case, "Lee") == shown and case.doubt_count() == 0
+
+  send(edit case, "Preface.\n\n{case.text}", not is_kit)
+  expect case.passages[0].places.map(it => it.span.of(case.text)) == [changed[..]]
+}
+
+test "so are those on a new repeat" (added: Flanks, is_kit: Bool) {
+  var case = case_withholding("He is HIV now.", "HIV")
+  send(edit case, "He is HIV now.\n\nShe is ({added.around("HIV")}), too.", is_kit)
+  expect stretches_for(case, "Lee") == ["He is ", " now.\n\nShe is (", "), too."]
+  expect case.doubt_count() == 0
+}
+
 test "a new paragraph after a passage isn't a doubt" {
   case = corrected("I saw Maria Lopez.", "Maria Lopez", "I saw Maria Lopez.\n\nIt rained.")
   expect doubts_of(case).is_empty() and seen_by(case, "Sam") == "I saw #.\n\nIt rained."

@@ -37,8 +37,12 @@ pub fn case_withholding(text: Str, quote: Str, kind: Kind? = none) -> Document {
 
 // Sends a draft with each # replaced by the notice that the assistant was shown there.
 pub fn retype(edit case: Document, assistant: Str, outline: Str) {
+  send_stretches(edit case, assistant, outline.split('#').map(stretch => "{stretch}"))
+}
+
+pub fn send_stretches(edit case: Document, assistant: Str, take stretches: List<Text>) {
   shown = view.view_for(case, assistant)
-  text = View { ..shown, stretches: outline.split('#').map(stretch => "{stretch}") }.text()
+  text = View { ..shown, stretches }.text()
   before = copy case
   draft.submit(edit case, assistant, draft.fingerprint(shown), text)
   expect kept.keeps_restrictions(before, case)
@@ -46,7 +50,7 @@ pub fn retype(edit case: Document, assistant: Str, outline: Str) {
 
 // A correction by Kit or by the lawyer, who both see the whole text. The store has to accept it.
 pub fn send(edit case: Document, text: Str, is_kit: Bool) {
-  if is_kit { return retype(edit case, "Kit", text) }
+  if is_kit { return send_stretches(edit case, "Kit", [text]) }
 
   before = copy case
   correction.correct(edit case, text)

@@ -40,6 +40,11 @@
 - Quotes, word-for-word repeats and searches match whole words, ignoring case, accents, spacing and punctuation.
 - Signs or punctuation at the edge of a quote, as in "$500" and "HIV+", are withheld with it. Where a
   correction or a repeat has others on that side, or spaces them differently, those are withheld.
+- Any of `+ - % $ £ € # < >` that I, or an assistant who may see the passage, add to either end of a
+  place, with only such signs between, are withheld at once and raise no doubt. Those that were there
+  stay open, unless a new one is put beyond them. Taking out the space before one counts as adding it.
+- A repeat that such a correction brings takes in all of those signs that touch it, unless its
+  paragraph is unchanged. Marking and reviews take in no signs but the wording's own.
 - A passage is withheld from everyone if `withheld_from` is left out. An unknown name in it is refused.
 - A word-for-word repeat of any wording that the passage has had is withheld at once.
 - A near repeat is a doubt. It differs in at most one letter in five, not counting look-alikes such

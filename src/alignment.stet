@@ -1,6 +1,7 @@
 // Says where a part of a text stands in its corrected version, and whether that is sure.
 import ./dropped { Dropped }
 import ./pairing
+import ./signs { Touching }
 import ./spans { Span }
 import ./transcript { Transcript }
 import ./words { Run }
@@ -12,6 +13,7 @@ pub type Alignment {
   paired_before: List<Size>,  // For each old word and for the end, how many earlier words have one.
   is_added: List<Bool>,  // For each new word, whether it has no partner.
   kept: Map<Size, Size>,  // The new index of each paragraph that is unchanged, wherever it went.
+  unchanged: Set<Size>,  // Those new indexes.
   dropped: Dropped,
 }
 
@@ -67,7 +69,8 @@ pub fn Alignment.new(take before: Transcript, take after: Transcript) -> Alignme
   }
 
   dropped = Dropped(before, after, pairs, targets, kept)
-  Alignment { before, after, targets, paired_before, is_added, kept, dropped }
+  unchanged = Set.of(kept.values())
+  Alignment { before, after, targets, paired_before, is_added, kept, unchanged, dropped }
 }
 
 // If a span is `:lost`, this is whatever is now where it stood, which may be nothing.
@@ -132,6 +135,22 @@ pub fn Alignment.place(self, span: Span) -> Placement {
   }
 
   :sure(@after.span_with(run, @before.edges(span)))
+}
+
+// A sure span, with the signs that were added to either end of it. Those that were already there
+// aren't taken in, since readers have had them, and an outsider may have typed them.
+pub fn Alignment.with_added_signs(self, old_span: Span, new_span: Span) -> Span {
+  claim result.covers(new_span)
+
+  Touching(@after.text, new_span).added_since(Touching(@before.text, old_span)).joined_to(new_span)
+}
+
+// The same for a repeat that the old text didn't have. All of its signs are taken to be new, unless
+// its paragraphs are unchanged.
+pub fn Alignment.with_new_signs(self, span: Span) -> Span {
+  is_unchanged =
+    [span.start, span.end].all(at => @unchanged.has(@after.paragraphs.number_at(at) - 1))
+  if is_unchanged { span } else { Touching(@after.text, span).joined_to(span) }
 }
 
 // Whether a sure span still has its old neighbor, or one word in its stead, on at least one side.

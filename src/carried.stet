@@ -15,10 +15,13 @@ pub spec fn destination(span: Span, alignment: Alignment) -> Span {
   alignment.place(span).span()
 }
 
-// The alignment is sure of the place, and the passage has it there.
+// The alignment is sure of the place, and the passage has it there, with any signs added to it.
 pub spec fn is_placed(place: Place, places: [Place], alignment: Alignment) -> Bool {
-  alignment.place(place.span) is :sure(span)
-    and any kept in places { kept.number == place.number and kept.span == span }
+  alignment.place(place.span) is :sure(span) and any kept in places {
+    kept.number == place.number
+      and kept.span.covers(span)
+      and kept.span == alignment.with_added_signs(place.span, span)
+  }
 }
 
 // A doubt from index `from` on closes the span's paragraphs, to all who mustn't see the passage.

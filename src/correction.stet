@@ -143,7 +143,7 @@ fn carry_place(edit passage: Passage, place: Place, alignment: Alignment, edit u
       or try_learning(edit passage, span.of(alignment.after.text)))
   if not is_sure { return unsure.lost.push(span) }
 
-  passage.places.push(Place { ..place, span })
+  passage.places.push(Place { ..place, span: alignment.with_added_signs(place.span, span) })
   unsure.beside.append(alignment.added_beside(place.span, span))
 }
 
@@ -281,7 +281,11 @@ fn close_new_words(
     }
   }
 
+  carried_count = document.passages[index].places.size
   repeats.restrict(edit document, index, after, typed_by)
+  for edit place in document.passages[index].places[carried_count..] {
+    place.span = alignment.with_new_signs(place.span)
+  }
 }
 
 // One doubt that closes all that these do, and what lies between them.

@@ -290,8 +290,13 @@ test "however a passage's signs are changed or spaced, they're withheld with it,
   var case = case_withholding("{front}{quote}{back}", quote)
   send(edit case, "{front}{changed}{back}", is_kit)
 
-  // Signs that are only added beyond the passage's own are open, as README.md says.
-  shown = if changed.contains(quote) { changed.replace(quote, "#") } else { "#" }
+  // Of the signs that are added beyond the passage's own, only "+" and "£" are among those that are
+  // withheld, and only while they touch it.
+  var shown = if changed.contains(quote) { changed.replace(quote, "#") } else { "#" }
+  for _ in changed.chars {
+    for touching in ["+#", "#+", "£#", "#£"] { shown = shown.replace(touching, "#") }
+  }
+
   expect seen_by(case, "Sam") == "{front}{shown}{back}"
 }
 
@@ -345,6 +350,46 @@ test "so are those on a new repeat" (added: Flanks, is_kit: Bool) {
   send(edit case, "He is HIV now.\n\nShe is ({added.around("HIV")}), too.", is_kit)
   expect stretches_for(case, "Lee") == ["He is ", " now.\n\nShe is (", "), too."]
   expect case.doubt_count() == 0
+}
+
+test "only signs that are new, on the list and touching a place are taken into it" {
+  (was, now, shown) = each(
+    ("HIV positive", "HIV-positive", "#positive"),
+    ("HIV-related", "HIV-relaled", "#-relaled"),
+    ("HIV-related", "HIV+-related", "#-related"),
+    ("HIV--then", "HIV-then", "#-then"),
+    ("HIV-", "HIV+", "#"),
+    ("$HIV", "-$HIV", "#"),
+    ("HIV +", "HIV+", "#"),
+    ("HIV", "HIV +", "# +"),
+    ("HIV", "HIV,+", "#,+"),
+    ("HIV", "¥HIV−", "¥#−"),
+  )
+  case = corrected("Was {was} then.", "HIV", "Was {now} then.")
+  expect seen_by(case, "Sam") == "Was {shown} then." and case.doubt_count() == 0
+}
+
+test "a repeat in an unchanged paragraph keeps its signs open when a correction reveals it" {
+  var case =
+    corrected("Ask Lqpxz.\n\nIt was Lopez-led.", "Lqpxz", "Ask Lopez.\n\nIt was Lopez-led.")
+  expect seen_by(case, "Sam") == "Ask #.\n\nIt was #-led."
+}
+
+test "a sign that is added to a released repeat doesn't end the release" {
+  var case = with_may_released("The lease ended in May last year.")
+  send(edit case, case.text.replace("May last", "May- last"), each(true, false))
+  expect seen_by(case, "Lee").ends_with("in May- last year.")
+}
+
+test "a sign can be added to a place that is two wordings in one, or to one of twenty" {
+  var case = case_withholding("Account 7001 7002.", "7001 7002")
+  for number in 7003..=7020 { correct(edit case, "Account 7001 {number}.") }
+  correct(edit case, "Account 7002 7020.")
+  correct(edit case, "Account 7002 7020.\n\nOr 7001 7002 7020.")
+  expect case.passages[0].wordings.size == 20 and seen_by(case, "Sam") == "Account #.\n\nOr #."
+
+  send(edit case, "Account -7002 7020.\n\nOr 7001 7002 7020%.", each(true, false))
+  expect seen_by(case, "Sam") == "Account #.\n\nOr #." and case.doubt_count() == 0
 }
 
 test "a new paragraph after a passage isn't a doubt" {

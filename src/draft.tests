@@ -63,6 +63,18 @@ test "a passage that an assistant may see is carried for those who may not" {
   expect seen_by(case, "Kit") == "Yes, I saw # today."
 }
 
+test "signs that an assistant adds to a passage they may see leave the one beside it unchanged" {
+  var case = case_withholding("He is HIV, $500 a month.", "HIV")
+  new = NewPassage { name: "Cost", at: Selection { quote: "$500" }, withheld_from: ["Kit"] }
+  _ = marking.mark(edit case, new)
+  case.set_link("Kit", Link { token_hash: "Kit", expires_at: Moment.epoch() + 1h })
+  before = copy case
+  retype(edit case, "Kit", "He is HIV+-#% a month.")
+  expect is_fair_correction(before, case, Moment.epoch())
+  expect hidden_texts(case, "Kit") == ["$500"] and seen_by(case, "Kit") == "He is HIV+-#% a month."
+  expect seen_by(case, "Sam") == "He is #500% a month."
+}
+
 test "a right guess stays open to its author alone, until the lawyer decides" {
   var case = case_withholding("I saw Maria go.\n\nWho?", "Maria")
   retype(edit case, "Sam", "I saw # go.\n\nWho? Maria?")

@@ -3,6 +3,7 @@
 import ./document { Document }
 import ./paragraphs { Paragraphs }
 import ./passage { Doubt, Passage }
+import ./signs
 import ./spans { Span }
 import ./words { Words }
 
@@ -41,8 +42,9 @@ fn are_wordings(texts: Set<Text>, wordings: [Text]) -> Bool {
   others.all(text => known.has(Words(text).keys))
 }
 
-// Each place still reads as it did, or as one of the passage's wordings. One may only be missing if
-// its paragraph has changed, and a new doubt says that the passage couldn't be placed.
+// Each place still reads as it did, apart from signs at its ends, or as one of the passage's
+// wordings. One may only be missing if its paragraph has changed, and a new doubt says that the
+// passage couldn't be placed.
 fn keeps_places(
   was: Passage,
   now: Passage,
@@ -57,7 +59,7 @@ fn keeps_places(
   for place in was.places {
     if places.get(place.number) is some(span) {
       text = new_text.slice(span.start, span.end) else return false
-      if text != place.span.of(old_text) { respelled.add(text) }
+      if signs.trimmed(text) != signs.trimmed(place.span.of(old_text)) { respelled.add(text) }
     } else if not says_lost or spans.find_covering(unchanged, place.span) is not none {
       return false
     }

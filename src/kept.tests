@@ -14,7 +14,16 @@ const phrases = [
   "Maria Lopez", "Ms Lopez", "Marta Lopes rang.", "12 Elm Road", "Elm Road", "It rained.", "* * *",
 ]
 
-type Edit = add(u8) | add_paragraph(u8) | drop | drop_word | respell | join | part | move(u8)
+type Edit =
+  | add(u8)
+  | add_paragraph(u8)
+  | drop
+  | drop_word
+  | respell
+  | join
+  | part
+  | move(u8)
+  | add_signs
 
 type Step =
   | corrects(Author, List<(u8, Edit)>)
@@ -38,6 +47,7 @@ fn edited(outline: Str, pick: u8, change: Edit) -> Text {
     :respell => all[at] = all[at].replace("e", "c")
     :join => if at > 0 { all[at - 1].add(all.remove(at)) }
     :part => all[at] = all[at].replace("##", "#\n\n#").replace_first(" ", "\n\n")
+    :add_signs => all[at] = all[at].replace_first(" ", "+-").replace(".", "%.")
     :move(to) => all.swap(at, Int(to) % all.size)
   }
 

@@ -415,6 +415,22 @@ test "a sign that Sam adds beside a notice is no part of the passage, even after
   })
 }
 
+test "an assistant can note a gap in a recording, but can't add a notice" {
+  with_server(() => {
+    matter = Matter("I saw Maria Lopez.\n\n[Gap in tape] It rained.")
+    expect matter.mark("name", "Maria Lopez").status() == 201
+    noted = "It rained. [Gap in recording]"
+    expect fix(anonymous(), matter.sam, "[Gap in tape] It rained.", noted).status() == 200
+    expect anonymous().get(matter.eve).body == "I saw [Gap 1: a name is withheld.].\n\n{noted}"
+    expect matter.ann.get(matter.path).text_at("text") == "I saw Maria Lopez.\n\n{noted}"
+
+    expect fix(anonymous(), matter.sam, noted, "{noted} [Gap 2: a name is withheld.]").status()
+      == 422
+    (wrong, right) = each((" [Gap in recording]", ""), ("I saw", "[Gap in tape] I saw"))
+    expect fix(anonymous(), matter.sam, wrong, right).status() == 200
+  })
+}
+
 test "only an assistant with a live link can correct the text" {
   with_server(() => {
     ann = sign_up("ann")

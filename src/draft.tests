@@ -39,6 +39,39 @@ test "words in the document that look like a notice are left alone" {
   expect case.text == "It said [Gap 1: a word is withheld.] to Maria!"
 }
 
+// Text that comes close to the start of a notice, in pieces that can make one when they're joined.
+table Scrap | text: Str {
+  opening   | "[Gap "
+  bracket   | "["
+  word      | "Gap"
+  space     | " "
+  zero      | "0"
+  nine      | "9"
+  colon     | ": "
+  remark    | "in tape]"
+  accent    | "é"
+}
+
+fn pasted(scraps: [Scrap]) -> Text { scraps.map(scrap => scrap.text).join("") }
+
+fn numbered_gaps(scraps: [Scrap]) -> Int {
+  pasted(scraps).count("[Gap 0") + pasted(scraps).count("[Gap 9")
+}
+
+test "a draft may add or remove any text but the start of a numbered notice" (
+  was: [List<Scrap>; 2],
+  now: [List<Scrap>; 2],
+) {
+  var case = case_withholding("{pasted(was[0])}. 4321. {pasted(was[1])}", "4321")
+  outline = "{pasted(now[0])}#{pasted(now[1])}"
+  if was.map(numbered_gaps) == now.map(numbered_gaps) {
+    retype(edit case, "Sam", outline)
+    expect case.text == outline.replace("#", "4321") and seen_by(case, "Sam") == outline
+  } else {
+    expect retype(edit case, "Sam", outline) fails error.Error { code: "gaps_changed", .. }
+  }
+}
+
 test "a draft is out of date only if what its assistant was shown has changed" {
   var case = case_withholding("I savv Marla go.", "Marla")
   shown = view.view_for(case, "Sam")

@@ -35,6 +35,8 @@
 - Withheld or doubtful wording that an assistant types stays open to that assistant alone, since hiding
   it would confirm a guess, and goes on my list. It's closed to them too once someone else changes
   those words.
+- In a draft, "[Gap " and then a digit from 0 to 9 starts a notice. An assistant can't add or remove
+  that, even where it's the document's own text.
 - An assistant's correction takes effect at once, and earlier versions aren't kept.
 - Blank lines separate paragraphs. A reader's search numbers the paragraphs of their own text.
 - Quotes, word-for-word repeats and searches match whole words, ignoring case, accents, spacing and punctuation.

@@ -21,11 +21,13 @@ import ./view { View }
 // doesn't show, and doesn't put the draft out of date.
 pub fn fingerprint(shown: View) -> Text { codec.hex(sha256.sha256(shown.text())) }
 
+// Only a number makes a notice. A transcript has words of its own such as "[Gap in tape]".
 fn notice_starts(text: Str) -> List<Size> {
   var starts = List<Size>(), from = 0
   while text.bytes[from..].find_bytes(notices.opening) is some(offset) {
-    starts.push(from + offset)
-    from += offset + notices.opening.size
+    start = from + offset
+    from = start + notices.opening.size
+    if text.get(from) is some(next) and next.is_digit() { starts.push(start) }
   }
 
   starts

@@ -431,6 +431,24 @@ test "an assistant can note a gap in a recording, but can't add a notice" {
   })
 }
 
+// A text of exactly the most bytes that a new document may have, most of them blank.
+fn longest_text(opening: Str) -> Text { "{opening}{" ".repeat(1_000_000 - opening.size - 4)}End." }
+
+test "the lawyer can send back a text that a draft took past the limit, but can't lengthen it" {
+  with_server(() => {
+    matter = Matter(longest_text("I saw Maria Lopez."))
+    expect matter.mark("name", "Maria Lopez").status() == 201
+    expect fix(anonymous(), matter.sam, "End.", "End. It ended.").status() == 200
+    text = matter.ann.get(matter.path).text_at("text")
+    expect text.size == 1_000_010
+
+    expect correct(matter.ann, matter.path, 2, text).status() == 200
+    refused = correct(matter.ann, matter.path, 3, "{text}.")
+    expect refused.status() == 400 and refused.text_at("field") == "text"
+    expect post_document(matter.ann, text).status() == 400
+  })
+}
+
 test "only an assistant with a live link can correct the text" {
   with_server(() => {
     ann = sign_up("ann")

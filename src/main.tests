@@ -431,12 +431,14 @@ test "an assistant can note a gap in a recording, but can't add a notice" {
   })
 }
 
-// A text of exactly the most bytes that a new document may have, most of them blank.
-fn longest_text(opening: Str) -> Text { "{opening}{" ".repeat(1_000_000 - opening.size - 4)}End." }
+// Most of it is blank, which is quick to align.
+fn text_of_size(size: Size, opening: Str) -> Text {
+  "{opening}{" ".repeat(size - opening.size - 4)}End."
+}
 
 test "the lawyer can send back a text that a draft took past the limit, but can't lengthen it" {
   with_server(() => {
-    matter = Matter(longest_text("I saw Maria Lopez."))
+    matter = Matter(text_of_size(1_000_000, "I saw Maria Lopez."))
     expect matter.mark("name", "Maria Lopez").status() == 201
     expect fix(anonymous(), matter.sam, "End.", "End. It ended.").status() == 200
     text = matter.ann.get(matter.path).text_at("text")
@@ -446,6 +448,32 @@ test "the lawyer can send back a text that a draft took past the limit, but can'
     refused = correct(matter.ann, matter.path, 3, "{text}.")
     expect refused.status() == 400 and refused.text_at("field") == "text"
     expect post_document(matter.ann, text).status() == 400
+  })
+}
+
+test "however long a draft leaves the text, her correction may be as long, or up to the limit" {
+  set_time_limit(2m)
+  with_server(() => {
+    (hidden_size, stored_size) = each((1, 999_999), (1, 1_000_001), (9_999, 1_009_999))
+    word = "q".repeat(hidden_size)
+    matter = Matter("{word} End.")
+    expect matter.mark("name", word).status() == 201
+    expect fix(anonymous(), matter.sam, " End.", text_of_size(stored_size - hidden_size, ""))
+        .status()
+      == 200
+
+    var size = stored_size, version = 2
+    for sent in [stored_size + 1, stored_size, stored_size - 1, stored_size, 1_000_000, 1_000_001] {
+      is_allowed = sent <= 1_000_000 or sent <= size
+      reply = correct(matter.ann, matter.path, version, text_of_size(sent, "{word}—"))
+      expect reply.status() == if is_allowed { 200 } else { 400 }
+      if is_allowed {
+        size = sent
+        version += 1
+      }
+    }
+
+    expect matter.ann.get(matter.path).text_at("text").size == 1_000_000
   })
 }
 

@@ -92,7 +92,8 @@
   For an assistant, only changes to what they were shown count.
 - A link that has ended for any reason gets the same 404 as an unknown one. Readers can't be removed.
 - A text may have 1,000,000 bytes. In an assistant's draft, hidden text counts in whole blocks of
-  10,000, so that the limit doesn't tell its length.
+  10,000, so that the limit doesn't tell its length. My correction may also be as long as the text that
+  it corrects, so if it's out of date it gets 409 before its size is looked at.
 - A lawyer may have 1,000 documents, each with 100 readers and 200 passages. One address may send
   600 drafts an hour.
 - A search lists 100 matches and counts the rest, and the list of doubts gives 200 at a time.

@@ -13,8 +13,11 @@ const max_readers = 100
 // A label that is read aloud as part of one line.
 pub type Title = Text where it.size <= 300 and not it.is_blank() and not it.has_controls()
 
-// The text of a whole document, as it's sent.
+// The text of a new document.
 pub type Transcription = Text where it.size <= max_text_bytes and paragraphs.has_any(it)
+
+// The text of the lawyer's correction, whose limit is in `Document.check_size`.
+pub type CorrectedText = Text where paragraphs.has_any(it)
 
 // A reader's name, which is also part of a path.
 pub type Name = Text
@@ -141,6 +144,15 @@ pub fn Document.doubt_count(self) -> Int { @passages.sum(it => it.doubts.size) }
 
 pub fn Document.check_version(self, version: Int) {
   if version != @version { fail out_of_date() }
+}
+
+// A draft can take the text a little past the limit, and she has to be able to correct that too.
+pub fn Document.check_size(self, corrected: Str) {
+  claim succeeds == (corrected.size <= 1_000_000 or corrected.size <= @text.size)
+
+  if corrected.size > max(max_text_bytes, @text.size) {
+    fail error.with_field(error.bad_request("The text is too long."), "text")
+  }
 }
 
 pub fn out_of_date() -> error.Error {

@@ -167,6 +167,27 @@ def check(server):
             draft = call("GET", f"{link}/draft")
             timed(f"a draft with {count} marked", "PUT", f"{link}/draft", draft)
 
+    # Every word is a place, and gets a sign at each end.
+    count = MAX_TEXT_BYTES // 7
+    path = "/documents/" + call("POST", "/documents", {"title": "Signs", "text": "HIV, " * count})["id"]
+    link = invite(path)
+    call("POST", f"{path}/passages", {"name": "Status", "at": {"quote": "HIV"}, "version": 1})
+    shown = call("GET", link)
+    assert timed("add signs to each", "PUT", f"{path}/text", {"based_on": 1, "text": "<HIV+, " * count})["doubts"] == 0
+    assert call("GET", link) == shown
+
+    # She can send back the longest text that a draft can leave, in JSON's longest spelling.
+    hidden = "Q" * 9_999
+    path = "/documents/" + call("POST", "/documents", {"title": "Long", "text": hidden})["id"]
+    link = invite(path)
+    call("POST", f"{path}/passages", {"name": "Word", "at": {"quote": hidden}})
+    draft = call("GET", f"{link}/draft")
+    draft["text"] += ("[Gap " * 1_000).ljust(MAX_TEXT_BYTES, "\x01")
+    timed("the longest draft", "PUT", f"{link}/draft", draft)
+    text = call("GET", path)["text"]
+    assert len(text) == MAX_TEXT_BYTES + len(hidden)
+    timed("send that back", "PUT", f"{path}/text", {"based_on": 2, "text": text})
+
     # The largest draft is saved whether its one word is a wrong guess or a right one.
     for guess in ["Kim", "Lee"]:
         names = [f"{first} Lee" for first in ["Ann", "Bob", "Eva", "Ian", "Max", "Ted", "Una", "Zoe"]]

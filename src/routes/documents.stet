@@ -6,7 +6,7 @@ import server/private_rows { Private }
 import server/verbs { Verbs }
 import /src/access
 import /src/correction
-import /src/document { Document, Title, Transcription }
+import /src/document { CorrectedText, Document, Title, Transcription }
 import /src/paragraphs { Paragraphs }
 import /src/state { database }
 import ./revising
@@ -81,11 +81,12 @@ fn show_paragraph(caller: SignedIn<Text>, request: Request, id: Str, number: Int
   http.text(200, paragraph)
 }
 
-data Corrected is Json { based_on: Int, text: Transcription }
+data Corrected is Json { based_on: Int, text: CorrectedText }
 
 fn correct(caller: SignedIn<Text>, request: Request, id: Str, corrected: Corrected) -> Response {
   revising.revise(caller, request, id, 200, document => {
     document.check_version(corrected.based_on)
+    document.check_size(corrected.text)
     correction.correct(edit document, corrected.text)
     summary(id, document)
   })

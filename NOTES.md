@@ -1,5 +1,12 @@
 # Notes
 
+## Open questions about the spec
+- Should withholding a doubt take in the signs that touch its words? Today it doesn't. If Sam types
+  "HIV+" and I withhold that doubt, readers hear "plus", unless I quote it in `at`. Taking them in would
+  also hide the hyphen of each "Lopez-Smith".
+- Should a draft be allowed as many bytes as the text it corrects, as my correction is? Today, once Sam
+  has taken a text past the limit, Kit has to shorten it to correct it.
+
 ## Rules that must always hold
 1. Nobody reads a passage that I withheld from them, or a repeat of it, in any version.
 2. If the service isn't sure where a restriction belongs, the paragraph stays closed until I review it.

@@ -151,7 +151,7 @@ pub fn Document.check_size(self, corrected: Str) {
   claim succeeds == (corrected.size <= 1_000_000 or corrected.size <= @text.size)
 
   if corrected.size > max(max_text_bytes, @text.size) {
-    fail error.with_field(error.bad_request("The text is too long."), "text")
+    fail error.with_field(error.bad_request("is too long"), "text")
   }
 }
 

@@ -1,11 +1,9 @@
 # Notes
 
 ## Open questions about the spec
-- Should withholding a doubt take in the signs that touch its words? Today it doesn't. If Sam types
-  "HIV+" and I withhold that doubt, readers hear "plus", unless I quote it in `at`. Taking them in would
-  also hide the hyphen of each "Lopez-Smith".
-- Should a draft be allowed as many bytes as the text it corrects, as my correction is? Today, once Sam
-  has taken a text past the limit, Kit has to shorten it to correct it.
+- When I go back, should words that I've withheld in a review since be withheld wherever they stand, or
+  only where I reviewed them? Today it's wherever they stand, which hides more. If I released "a brown
+  coat" in version 1 and withhold the "brown" of "Ms brown" in version 2, going back to 1 hides both.
 
 ## Rules that must always hold
 1. Nobody reads a passage that I withheld from them, or a repeat of it, in any version.
@@ -23,9 +21,15 @@
    - Other copies of the words are open, and so are dropped words that are retyped by an assistant who
      mustn't see the passage, unless they're a repeat of the passage too.
    - Other text that is moved out of a closed paragraph may come open.
+   - Going back to a version ends the later doubts of each passage that it had, since they were about
+     other text. They return if I go back to their own version.
 9. Every paragraph that my list says is closed to a reader is closed to that reader.
 10. While a join code is set, nobody gets an account without it.
 11. A mark that names a version is only ever made on that version's text.
+12. Going back never opens words that a passage hid in that version, to a reader from whom that passage
+    is withheld today.
+13. No run of drafts by one assistant can lose or alter the latest version that anyone else made.
+14. The list of changes leaves out no word that was added, removed or changed.
 
 ## Other rules
 - A doubtful paragraph is closed to the readers from whom its passage is withheld. Those who may see
@@ -44,7 +48,13 @@
   those words.
 - In a draft, "[Gap " and then a digit from 0 to 9 starts a notice. An assistant can't add or remove
   that, even where it's the document's own text.
-- An assistant's correction takes effect at once, and earlier versions aren't kept.
+- An assistant's correction takes effect at once.
+- The 20 newest versions include the current one. A version that I make by going back counts as my latest.
+- Going back gets 404 if the version isn't kept, then 409 if it's out of date, and then 422 if it names
+  the current version. A `since` that is later than `until` gets 400 even if one of them isn't kept.
+- A `from` under 1 gets 400, and one past the last change gives just the heading.
+- A doubt that returns is open again to the assistant who typed its words, if it was then, apart from
+  any words that I've withheld in a review since.
 - Blank lines separate paragraphs. A reader's search numbers the paragraphs of their own text.
 - Quotes, word-for-word repeats and searches match whole words, ignoring case, accents, spacing and punctuation.
 - Signs or punctuation at the edge of a quote, as in "$500" and "HIV+", are withheld with it. Where a
@@ -53,7 +63,8 @@
   place, with only such signs between, are withheld at once and raise no doubt. Those that were there
   stay open, unless a new one is put beyond them. Taking out the space before one counts as adding it.
 - A repeat that such a correction brings takes in all of those signs that touch it, unless its
-  paragraph is unchanged. Marking and reviews take in no signs but the wording's own.
+  paragraph is unchanged. Marking and reviews take in no signs but the wording's own. Nor does going
+  back, for a passage that the earlier version had.
 - A passage is withheld from everyone if `withheld_from` is left out. An unknown name in it is refused.
 - A word-for-word repeat of any wording that the passage has had is withheld at once.
 - A near repeat is a doubt. It differs in at most one letter in five, not counting look-alikes such

@@ -11,6 +11,7 @@ import ./document { Document, Reader }
 import ./draft
 import ./spans
 import ./state { State }
+import ./versions { Stamp, Version }
 import ./view { View }
 
 // What a newcomer has to send to get an account, kept as its hash. With no code, anyone may join.
@@ -69,7 +70,24 @@ pub fn Lawyer.document(self, state: State, id: Str) -> Document {
   @open(stored) else fail error.not_found()
 }
 
-// Edits one of her documents where it's stored.
+// The stamps of a document's versions, newest first.
+pub fn Lawyer.stamps(self, state: State, id: Str) -> List<Stamp> {
+  found = state.stamps(@rows, id)
+  if found.is_empty() { fail error.not_found() }
+  found
+}
+
+// With no `number`, this is the current version. One that isn't kept gets 404.
+pub fn Lawyer.version(self, state: State, id: Str, number: Int?) -> Version {
+  document = @document(state, id)
+  wanted = number else document.version
+  if wanted == document.version { return versions.current(document) }
+
+  stored = error.found(state.replaced.get((@id(), id, wanted)))
+  stored.read(@rows) else fail error.not_found()
+}
+
+// Edits one of her documents where it's stored. A new version has to go through `save`.
 pub fn Lawyer.change(
   self,
   edit state: State,
@@ -84,8 +102,9 @@ pub fn Lawyer.change(
 
 // Saves a document that was read and edited before this change began.
 pub fn Lawyer.save(self, edit state: State, edit tx: Tx, id: Str, revised: Document) {
-  if @document(state, id).revision != revised.revision { fail overtaken(edit tx) }
-  @change(edit state, id, document => document = revised)
+  stored = @document(state, id)
+  if stored.revision != revised.revision { fail overtaken(edit tx) }
+  state.replace_document(@rows, id, stored, revised, tx.now)
 }
 
 // Rolling back lets the same request try another write.
@@ -98,7 +117,7 @@ fn overtaken(edit tx: Tx) -> error.Error {
 pub fn token_hash(token: Str) -> Text { codec.hex(sha256.sha256(token)) }
 
 // Someone who has opened a link. The document is private, so a handler gets only what they may see.
-pub check Visit { key: (Text, Text), document: Document, reader: Reader }
+pub check Visit { rows: private_rows.Reader, id: Text, document: Document, reader: Reader }
 
 fn holds_link(reader: Reader, hash: Str, now: Moment) -> Bool {
   reader.link is some(link) and link.token_hash == hash and now < link.expires_at
@@ -114,16 +133,16 @@ pub fn visit(state: State, lawyers: Members, token: Str, now: Moment) -> Visit {
   }
 
   hash = token_hash(token)
-  (key, stored) = error.found(state.documents.find(it => it.link, hash))
+  ((_, id), stored) = error.found(state.documents.find(it => it.link, hash))
 
   // A closed account's documents are deleted in the background, and its links mustn't wait for
   // that.
   if lawyers.get(stored.owner) is none { fail error.not_found() }
 
-  document =
-    stored.read(private_rows.read_as(stored.owner)) else panic("an owner can read her own row")
+  rows = private_rows.read_as(stored.owner)
+  document = stored.read(rows) else panic("an owner can read her own row")
   reader = document.readers.first_where(it => holds_link(it, hash, now)) else fail error.not_found()
-  Visit { key, document, reader }
+  Visit { rows, id, document, reader }
 }
 
 pub fn Visit.view(self) -> View {
@@ -165,8 +184,5 @@ pub fn Visit.corrected(self, based_on: Str, text: Str) -> Corrected {
 // This visit has to be made in the change, so that a link that has ended meanwhile saves nothing.
 pub fn Visit.save(self, edit state: State, edit tx: Tx, corrected: Corrected) {
   if @document.revision != corrected.document.revision { fail overtaken(edit tx) }
-  state.documents.put(@key, Private(@key.0, Document {
-    ..corrected.document,
-    revision: @document.revision + 1,
-  }))
+  state.replace_document(@rows, @id, @document, corrected.document, tx.now)
 }

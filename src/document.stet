@@ -50,6 +50,9 @@ pub data Document {
   passages: List<Passage> = [],
   passages_made: Int = 0,
   doubts_made: Int = 0,
+  saved_at: Moment? = none,  // When this version was saved. Earlier builds didn't record it.
+  // The version that she went back to, if that's how she made this one.
+  restored_from: Int? = none,
 }
 
 pub Document is store.Row {

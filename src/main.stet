@@ -16,6 +16,7 @@ import ./privacy
 import ./routes/accounts
 import ./routes/documents
 import ./routes/doubts
+import ./routes/history
 import ./routes/passages
 import ./routes/readers
 import ./routes/shared as shared_routes
@@ -43,6 +44,7 @@ fn add_routes(edit router: http.Router<Text>) {
   accounts.add_routes(edit router)
   documents.add_routes(edit router)
   doubts.add_routes(edit router)
+  history.add_routes(edit router)
   passages.add_routes(edit router)
   readers.add_routes(edit router)
   shared_routes.add_routes(edit router)

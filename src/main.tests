@@ -627,6 +627,79 @@ test "whatever fails, a correction is saved with its restrictions or not at all"
   })
 }
 
+fn Matter.get(self, rest: Str) -> Reply { @ann.get("{@path}{rest}") }
+
+fn Matter.kept_versions(self) -> List<Int> {
+  listed = @get("/versions")
+  List.filled_by(listed.int_at("versions.size"), i => listed.int_at("versions.{i}.version"))
+}
+
+test "she can list the versions and read an earlier one, and nobody else can" {
+  with_server(() => {
+    matter = Matter("I savv her.\n\nI did not sign.")
+    wait(1h)
+    expect fix(anonymous(), matter.sam, "not ", "").status() == 200
+    expect matter.mark("name", "her").status() == 201
+
+    listed = matter.get("/versions")
+    (second, first) = (listed.text_at("versions.0.saved_at"), listed.text_at("versions.1.saved_at"))
+    expect first.starts_with("2027-03-01T09:") and second.starts_with("2027-03-01T10:")
+    expect listed.json_at("versions.0")
+      == json.object().put("version", 2).put("corrected_by", "Sam").put("saved_at", second).finish()
+    expect listed.json_at("versions.1")
+      == json.object().put("version", 1).put("saved_at", first).finish()
+
+    earlier = matter.get("?version=1")
+    expect earlier.text_at("text") == "I savv her.\n\nI did not sign."
+    expect earlier.int_at("version") == 1 and not earlier.contains("corrected_by")
+    expect matter.get("?version=2").body == matter.get("").body
+    expect matter.get("/paragraphs/2?version=1").body == "I did not sign.\n"
+    for rest in ["?version=0", "?version=3", "/paragraphs/1?version=3"] {
+      expect matter.get(rest).status() == 404
+    }
+
+    bo = sign_up("bo")
+    for rest in ["/versions", "?version=1", "/paragraphs/2?version=1"] {
+      expect bo.get("{matter.path}{rest}").status() == 404
+    }
+  })
+}
+
+type Author = ann | sam | kit
+type RunLength = Int where 1 <= it <= 22
+type Runs = List<(Author, RunLength)> where it.size <= 4
+
+test "the 20 newest versions are kept, with the oldest and each author's latest" (runs: Runs) {
+  set_time_limit(2m)
+  with_server(() => {
+    matter = Matter("Text 1.")
+    var latest = [1, 0, 0], current = 1
+    for (author, length) in runs + [(Author.sam, RunLength(21))] {
+      for _ in 0..length {
+        (was, now) = ("Text {current}.", "Text {current + 1}.")
+        reply = match author {
+          :ann => correct(matter.ann, matter.path, current, now)
+          :sam => fix(anonymous(), matter.sam, was, now)
+          :kit => fix(anonymous(), matter.kit, was, now)
+        }
+
+        expect reply.status() == 200
+        current += 1
+      }
+
+      latest[Int(author)] = current
+      expected = List
+        .filled_by(current, i => current - i)
+        .filter(number => number > current - 20 or number == 1 or latest.has(number))
+      expect matter.kept_versions() == expected
+    }
+
+    for number in matter.kept_versions() {
+      expect matter.get("?version={number}").text_at("text") == "Text {number}."
+    }
+  })
+}
+
 // This runs in two worlds, with a different name in each. Sam guesses the same name in both, and
 // the test fails if he's sent anything different, by these or by any other requests.
 test "an assistant can't tell which name is withheld" {

@@ -5,6 +5,7 @@ import server/store
 import ./document { Document }
 import ./draft
 import ./kept
+import ./versions { Stamp, Version }
 
 const max_documents = 1_000
 
@@ -22,23 +23,73 @@ pub DocumentIndexes is store.Indexes<(Text, Text), Private<Document>> {
 pub type State {
   pub documents: store.Table<(Text, Text), Private<Document>, store.InMemory, DocumentIndexes> =
     store.Table(),
+
+  // The versions before the current one, by their document's key and their number. They're apart
+  // from it so that a change to a document doesn't write them all again.
+  pub replaced: store.Table<(Text, Text, Int), Private<Version>> = store.Table(),
 }
 
 pub State is store.Tables
 
 pub const database = saved_state.Database<State>.new()
 
+// The stamps of a document's versions, newest first. There are none unless `rows` can open it.
+pub fn State.stamps(self, rows: private_rows.Reader, id: Str) -> List<Stamp> {
+  key: (Text, Text) = (rows.owner, id)
+  some(some(current)) =
+    @documents.read(key, stored => stored.read(rows).map(versions.stamp_of)) else return []
+  var found: List<Stamp> = [current]
+  for earlier in @replaced.all().under(key).reversed().keys() {
+    if @replaced.read(earlier, stored => stored.read(rows).map(it => copy it.stamp))
+        is some(some(stamp)) {
+      found.push(stamp)
+    }
+  }
+
+  found
+}
+
+// Puts `revised` in place of `stored`. If it's a new version, this keeps the one that it replaces,
+// and drops any that are no longer kept.
+pub fn State.replace_document(
+  edit self,
+  rows: private_rows.Reader,
+  id: Str,
+  take stored: Document,
+  take revised: Document,
+  now: Moment,
+) {
+  owner = rows.owner
+  is_new_version = revised.version != stored.version
+  revised.revision = stored.revision + 1
+  if is_new_version { revised.saved_at = now }
+  @documents.put((owner, id), Private(owner, revised))
+  if not is_new_version { return }
+
+  @replaced.insert((owner, id, stored.version), Private(owner, versions.current(stored)))
+  all = @stamps(rows, id)
+  for stamp in all {
+    if not versions.is_kept(stamp, all) { @replaced.remove((owner, id, stamp.version)) }
+  }
+}
+
+pub fn State.remove_document(edit self, key: (Text, Text)) {
+  @documents.remove(key)
+  _ = @replaced.remove_range(:under(key))
+}
+
 // Deletes a removed member's documents. The library calls it as that member.
 pub fn State.remove_member(edit self, edit tx: Tx, _member_id: Str) {
-  State { documents: _ } = self  // A new table won't compile until it's listed here.
+  State { documents: _, replaced: _ } = self  // A new table won't compile until it's listed here.
   _ = @documents.remove_range(:under(tx.user_id))
+  _ = @replaced.remove_range(:under(tx.user_id))
 }
 
 pub State is saved_state.Stored {
   keeps_members = true
 
   fn rules(before: State, after: State, edit tx: Tx) {
-    State { documents } = after  // A new table won't compile until it's listed here.
+    State { documents, replaced: _ } = after  // A new table won't compile until it's listed here.
 
     is_permitted = documents.all_changes(before.documents, ((owner, _), old_row, new_row) => {
       if owner == tx.user_id { return true }

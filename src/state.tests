@@ -142,9 +142,38 @@ test "a lawyer has at most 1,000 documents" {
   expect not is_allowed("ann", state => for i in 1..1_001 { add_document(edit state, "ann", i) })
 }
 
-test "a removed member's documents are deleted, and nobody else's are" {
+// Saves the next version of the owner's document "0".
+fn add_version(edit state: State, owner: Str, by: Text? = none) {
+  rows = private_rows.read_as(owner)
+  row = state.documents.get((owner, "0")) else panic("the owner has a document")
+  stored = row.read(rows) else panic("an owner can read her own row")
+  next = Document { ..stored, version: stored.version + 1, corrected_by: by }
+  state.replace_document(rows, "0", stored, next, Moment.epoch())
+}
+
+test "a removed member's documents and versions are deleted, and nobody else's are" {
   var state = State {}, tx = saved_state.fake_tx("ann", Moment.epoch())
-  for owner in ["ann", "bo"] { add_document(edit state, owner, 0) }
+  for owner in ["ann", "bo"] {
+    add_document(edit state, owner, 0)
+    add_version(edit state, owner)
+  }
+
   state.remove_member(edit tx, "ann")
   expect state.documents.size() == 1 and state.documents.has(("bo", "0"))
+  expect state.replaced.size() == 1 and state.replaced.has(("bo", "0", 1))
+}
+
+test "a stored document starts with its current version, and deleting it deletes them all" {
+  var state = State {}
+  stored = Document { ..blank(), version: 7, corrected_by: "Kit" }
+  state.documents.put(("ann", "0"), Private("ann", stored))
+  oldest = Stamp { version: 7, corrected_by: "Kit", saved_at: none, restored_from: none }
+  expect state.stamps(private_rows.read_as("ann"), "0") == [oldest]
+
+  for _ in 0..25 { add_version(edit state, "ann", "Kit") }
+  stamps = state.stamps(private_rows.read_as("ann"), "0")
+  expect stamps.size == 21 and stamps.last() == oldest
+
+  state.remove_document(("ann", "0"))
+  expect state.replaced.size() == 0
 }

@@ -34,7 +34,7 @@ fn create(caller: SignedIn<Text>, request: Request, new: NewDocument) -> Respons
   database.write(request, caller, (state, tx) => {
     lawyer = access.lawyer_changing(tx)
     id = tx.new_id()
-    document = Document { title: new.title, text: new.text }
+    document = Document { title: new.title, text: new.text, saved_at: tx.now }
     state.documents.insert(lawyer.key(id), Private(tx.user_id, document))
     Created(summary(id, document)).respond()
   })
@@ -59,22 +59,31 @@ fn list(caller: SignedIn<Text>, request: Request, wanted: Wanted) -> Listing {
 
 data Whole is Json { id: Text, title: Text, version: Int, corrected_by: Text?, text: Text }
 
-fn show(caller: SignedIn<Text>, request: Request, id: Str) -> Whole {
+data Which is http.Query { version: Int? }
+
+fn show(caller: SignedIn<Text>, request: Request, id: Str, which: Which) -> Whole {
   database.read(request, state => {
-    document = access.lawyer_reading(caller).document(state, id)
+    lawyer = access.lawyer_reading(caller)
+    shown = lawyer.version(state, id, which.version)
     Whole {
       id,
-      title: document.title,
-      version: document.version,
-      corrected_by: document.corrected_by,
-      text: document.text,
+      title: lawyer.document(state, id).title,
+      version: shown.stamp.version,
+      corrected_by: shown.stamp.corrected_by,
+      text: shown.text,
     }
   })
 }
 
-fn show_paragraph(caller: SignedIn<Text>, request: Request, id: Str, number: Int) -> Response {
+fn show_paragraph(
+  caller: SignedIn<Text>,
+  request: Request,
+  id: Str,
+  number: Int,
+  which: Which,
+) -> Response {
   paragraph = database.read(request, state => {
-    text = access.lawyer_reading(caller).document(state, id).text
+    text = access.lawyer_reading(caller).version(state, id, which.version).text
     "{error.found(Paragraphs(text).numbered(number)).of(text)}\n"
   })
 
@@ -96,7 +105,7 @@ fn delete(caller: SignedIn<Text>, request: Request, id: Str) -> Response {
   database.write(request, caller, (state, tx) => {
     lawyer = access.lawyer_changing(tx)
     _ = lawyer.document(state, id)  // This fails unless she has such a document.
-    state.documents.remove(lawyer.key(id))
+    state.remove_document(lawyer.key(id))
     http.empty(204)
   })
 }

@@ -89,7 +89,7 @@ pub State is saved_state.Stored {
   keeps_members = true
 
   fn rules(before: State, after: State, edit tx: Tx) {
-    State { documents, replaced: _ } = after  // A new table won't compile until it's listed here.
+    State { documents, replaced } = after  // A new table won't compile until it's listed here.
 
     is_permitted = documents.all_changes(before.documents, ((owner, _), old_row, new_row) => {
       if owner == tx.user_id { return true }
@@ -119,6 +119,44 @@ pub State is saved_state.Stored {
     })
 
     tx.guard_rule("a lawyer's correction keeps every place and doubt", is_carried)
+
+    is_set_aside = documents.all_changes(before.documents, ((owner, id), old_row, new_row) => {
+      rows = private_rows.read_as(owner)
+      old_document = old_row?.read(rows) else return true
+      new_document = new_row?.read(rows) else return replaced.count_under((owner, id)) == 0
+      if new_document.version == old_document.version {
+        return new_document.text == old_document.text
+          and versions.stamp_of(new_document) == versions.stamp_of(old_document)
+      }
+
+      new_document.version == old_document.version + 1
+        and replaced.has((owner, id, old_document.version))
+    })
+
+    tx.guard_rule(
+      "a version is kept when it's replaced, and deleted with its document",
+      is_set_aside,
+    )
+
+    is_faithful = replaced.all_changes(before.replaced, ((owner, id, number), old_row, new_row) => {
+      rows = private_rows.read_as(owner)
+      match (old_row, new_row) {
+        (none, some(added)) => before.documents.get((owner, id)) is some(stored)
+          and stored.read(rows) is some(was)
+          and was.version == number
+          and added.read(rows) is some(version)
+          and version == versions.current(was)
+        (some(removed), none) => not documents.has((owner, id))
+          or (removed.read(rows) is some(version)
+            and not versions.is_kept(version.stamp, after.stamps(rows, id)))
+        else => false
+      }
+    })
+
+    tx.guard_rule(
+      "a replaced version stays as it was, for as long as it has to be kept",
+      is_faithful,
+    )
 
     true_owner =
       documents.all_new_values(before.documents, row => row.owner, id => id == tx.user_id)

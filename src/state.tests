@@ -11,6 +11,10 @@ fn is_allowed(user_id: Str, make_edit: fn(edit State)) -> Bool {
 fn is_allowed_on(stored: Document, user_id: Str, make_edit: fn(edit State)) -> Bool {
   var before = State {}
   before.documents.put(("ann", "0"), Private("ann", stored))
+  is_allowed_in(before, user_id, make_edit)
+}
+
+fn is_allowed_in(before: State, user_id: Str, make_edit: fn(edit State)) -> Bool {
   var after = copy before, tx = saved_state.fake_tx(user_id, Moment.epoch())
   make_edit(edit after)
   saved_state.run_rules(before, after, edit tx)
@@ -41,10 +45,20 @@ test "a lawyer can change only her own documents" {
   expect not is_allowed("bo", state => add_document(edit state, "ann", 1))
 }
 
+fn document_of(state: State, owner: Str) -> Document {
+  stored = state.documents.get((owner, "0")) else panic("the owner has a document")
+  stored.read(private_rows.read_as(owner)) else panic("an owner can read her own row")
+}
+
+fn save(edit state: State, owner: Str, take revised: Document) {
+  stored = document_of(state, owner)
+  state.replace_document(private_rows.read_as(owner), "0", stored, revised, Moment.epoch())
+}
+
 fn may_save(by: Str, text: Str, make_edit: fn(edit Document)) -> Bool {
-  var changed = Document { ..statement(), text, corrected_by: by }
+  var changed = Document { ..statement(), text, version: 2, corrected_by: by }
   make_edit(edit changed)
-  is_allowed("", state => state.documents.put(("ann", "0"), Private("ann", changed)))
+  is_allowed("", state => save(edit state, "ann", changed))
 }
 
 test "a change through a link has to be an assistant's, and leave what's hidden from them alone" {
@@ -120,17 +134,9 @@ test "a correction by Kit or by the lawyer has to keep what is withheld from the
   expect examples.doubts_of(after) == ["partial_repeat: Lopez", "partial_repeat: ", "lost: "]
 
   user_id = if is_kit { "" } else { "ann" }
-  expect is_allowed_on(
-    before,
-    user_id,
-    state => state.documents.put(("ann", "0"), Private("ann", after)),
-  )
+  expect is_allowed_on(before, user_id, state => save(edit state, "ann", after))
   each(Slip.all).make(edit after)
-  expect not is_allowed_on(
-    before,
-    user_id,
-    state => state.documents.put(("ann", "0"), Private("ann", after)),
-  )
+  expect not is_allowed_on(before, user_id, state => save(edit state, "ann", after))
 }
 
 test "a document belongs to the lawyer who added it" {
@@ -142,13 +148,62 @@ test "a lawyer has at most 1,000 documents" {
   expect not is_allowed("ann", state => for i in 1..1_001 { add_document(edit state, "ann", i) })
 }
 
-// Saves the next version of the owner's document "0".
+// Saves the next version of the owner's document.
 fn add_version(edit state: State, owner: Str, by: Text? = none) {
-  rows = private_rows.read_as(owner)
-  row = state.documents.get((owner, "0")) else panic("the owner has a document")
-  stored = row.read(rows) else panic("an owner can read her own row")
-  next = Document { ..stored, version: stored.version + 1, corrected_by: by }
-  state.replace_document(rows, "0", stored, next, Moment.epoch())
+  stored = document_of(state, owner)
+  save(edit state, owner, Document { ..stored, version: stored.version + 1, corrected_by: by })
+}
+
+// Each is a way in which Sam's draft, which makes version 25, could fail the kept versions.
+type Loss = drops(Int) | alters(Int) | invents(Int) | renumbers(Int) | takes_over_current
+
+fn Loss.make(self, edit state: State) {
+  was = document_of(state, "ann")
+  if self is :takes_over_current {
+    return save(edit state, "ann", Document { ..was, corrected_by: "Sam" })
+  }
+
+  version = if self is :renumbers(number) { number } else { 25 }
+  save(edit state, "ann", Document { ..was, version, corrected_by: "Sam" })
+  match self {
+    :drops(number) => state.replaced.remove(("ann", "0", number))
+    :alters(number) => state.replaced.put(("ann", "0", number), Private("ann", Version {
+      ..versions.current(was),
+      passages: [],
+    }))
+    :invents(number) =>
+      state.replaced.put(("ann", "0", number), Private("ann", versions.current(was)))
+    :renumbers(_) | :takes_over_current => {}
+  }
+}
+
+test "a draft can't lose or alter a version that has to be kept" {
+  var before = State {}
+  before.documents.put(("ann", "0"), Private("ann", statement()))
+  add_version(edit before, "ann", "Kit")
+  for _ in 3..=24 { add_version(edit before, "ann") }
+  expect is_allowed_in(before, "", state => add_version(edit state, "ann", "Sam"))
+
+  loss = each(
+    Loss.drops(1),
+    :drops(2),
+    :drops(6),
+    :drops(24),
+    :alters(2),
+    :alters(24),
+    :invents(3),
+    :renumbers(26),
+    :takes_over_current,
+  )
+  expect not is_allowed_in(before, "", state => loss.make(edit state))
+}
+
+test "a document can't be deleted without its versions" {
+  var before = State {}
+  add_document(edit before, "ann", 0)
+  add_version(edit before, "ann")
+  expect is_allowed_in(before, "ann", state => state.remove_document(("ann", "0")))
+  expect not is_allowed_in(before, "ann", state => state.documents.remove(("ann", "0")))
 }
 
 test "a removed member's documents and versions are deleted, and nobody else's are" {

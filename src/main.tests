@@ -659,7 +659,10 @@ test "she can list the versions and read an earlier one, and nobody else can" {
     }
 
     bo = sign_up("bo")
-    for rest in ["/versions", "?version=1", "/paragraphs/2?version=1"] {
+    for rest in [
+      "/versions", "/changes?since=1", "/changes?since=2&until=1", "?version=1",
+      "/paragraphs/2?version=1",
+    ] {
       expect bo.get("{matter.path}{rest}").status() == 404
     }
   })
@@ -697,6 +700,55 @@ test "the 20 newest versions are kept, with the oldest and each author's latest"
     for number in matter.kept_versions() {
       expect matter.get("?version={number}").text_at("text") == "Text {number}."
     }
+  })
+}
+
+// Paragraphs, which are written here with " / " between them.
+fn parted(text: Str) -> Text { text.replace(" / ", "\n\n") }
+
+test "she hears what a draft changed" {
+  with_server(() => {
+    matter = Matter(parted("I savv Maria Lopez. / It rained. / I did not sign."))
+    expect matter.mark("name", "Maria Lopez").status() == 201
+    fetched = anonymous().get("{matter.sam}/draft")
+    text = fetched.text_at("text").replace("savv", "saw").replace("not ", "") + "\n\nHe left."
+    expect send_draft(anonymous(), matter.sam, fetched.text_at("based_on"), text).status() == 200
+    expected = """
+      3 changes from version 1 to version 2.
+
+      Change 1, in paragraph 1. "savv" became "saw".
+
+      Change 2, in old paragraph 3. Removed "not".
+
+      Change 3, in paragraph 4. Added "He left.".
+
+      """
+    expect matter.get("/changes?since=1").body == expected
+
+    for query in ["", "until=2", "since=3", "since=2&until=1", "since=1&from=0"] {
+      expect matter.get("/changes?{query}").status() == 400
+    }
+
+    for query in ["since=0", "since=1&until=3"] {
+      expect matter.get("/changes?{query}").status() == 404
+    }
+  })
+}
+
+test "a long removal is summed up, and joining paragraphs changes no words" {
+  with_server(() => {
+    letters = "a b c d e f g h i j k l m n o p q r s t u"
+    matter = Matter(parted("Intro. / {letters} / End."))
+    expect fix(anonymous(), matter.kit, "{letters}\n\n", "").status() == 200
+    expect correct(matter.ann, matter.path, 2, "Intro. End.").status() == 200
+
+    change = `Change 1, in old paragraph 2. Removed 21 words, from "a b c d e" to "q r s t u".`
+    expect matter.get("/changes?since=1").body
+      == "1 change from version 1 to version 3.\n\n{change}\n"
+    expect matter.get("/changes?since=1&until=2").body
+      == "1 change from version 1 to version 2.\n\n{change}\n"
+    expect matter.get("/changes?since=2").body == "No words changed from version 2 to version 3.\n"
+    expect matter.get("/changes?since=3").body == "No words changed from version 3 to version 3.\n"
   })
 }
 
@@ -807,6 +859,8 @@ fn set_up_customer(name: Str) -> Customer {
   expect owner.post("{path}/passages", long).status() == 201
   expect fix(owner, link, "came", "arrived").status() == 200
   expect owner.get("{link}/search?q=saw").int_at("count") == 1
+  expect owner.get("{path}/changes?since=1").status() == 200
+  expect owner.get("{path}?version=1").status() == 200
   Customer { people: [owner], leavers: [(spare, spare.new_request("POST", "/logout", ""))] }
 }
 

@@ -1,6 +1,6 @@
 // What changed between two versions, in plain sentences that read well aloud.
-import diff
 import unicode
+import ./matching { Match }
 import ./paragraphs { Paragraphs }
 import ./versions { Version }
 import ./words { Run }
@@ -67,10 +67,10 @@ fn changes_between(before: [Str], after: [Str]) -> List<Change> {
   claim leaves_nothing_out(result, before, after, before.size, after.size)
 
   var found = List<Change>(), old_at: Size = 0, new_at: Size = 0
-  for item in diff.items(before, after) {
+  for pair in matching.matches(before, after) {
     invariant leaves_nothing_out(found, before, after, old_at, new_at)
 
-    :same(i, j) = item else continue
+    Match { before: i, after: j } = pair
     if before[i] != after[j] { panic("only equal words are matched") }
 
     if i != old_at or j != new_at {

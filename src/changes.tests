@@ -58,3 +58,10 @@ test "making the changes to the old words gives the new ones, and no two of them
 
   expect rebuilt == after
 }
+
+test "small edits to a repetitive text are listed separately, even if its one rare word has moved" {
+  text = "I savv her go.\n\n".repeat(600)
+  lines = heard("Exhibit {text}", "{text.replace("savv", "saw")} Exhibit")
+  expect lines[0] == "602 changes from version 1 to version 2."
+  expect lines[200] == `Change 200, in paragraph 199. "savv" became "saw".`
+}

@@ -1,11 +1,12 @@
 #!/usr/bin/env python3
 """Runs the largest document through the built server, and kills it once.
 
-An argument sets the number of passages, as slow/most_passages.sh does.
+Two arguments set the numbers of passages and of words to compare, as slow/most_passages.sh does.
 """
 import json
 import os
 import random
+import re
 import subprocess
 import sys
 import time
@@ -14,6 +15,7 @@ import urllib.request
 
 MAX_TEXT_BYTES = 1_000_000
 PASSAGES = int(sys.argv[1]) if len(sys.argv) > 1 else 40
+COMPARED_WORDS = int(sys.argv[2]) if len(sys.argv) > 2 else 150_000
 random.seed(1)
 token = None
 
@@ -48,6 +50,10 @@ def timed(label, *request):
 def invite(path):
     call("POST", f"{path}/readers", {"name": "Sam", "role": "assistant"})
     return call("PUT", f"{path}/readers/Sam/link", {"expires_at": "2999-01-01T00:00:00Z"})["link"]
+
+
+def count_changes(label, path, since):
+    return int(timed(label, "GET", f"{path}/changes?since={since}").split()[0].replace(",", ""))
 
 
 def word(letters, size):
@@ -100,9 +106,15 @@ def check(server):
     assert "Q" not in shown and shown.count("[Gap ") == 2 * PASSAGES
     assert timed("search", "GET", f"{link}/search?q={VOCABULARY[0]}")["count"] > 1_000
 
-    text = respelled(text)
+    first_text, text = text, respelled(text)
     corrected = timed("the lawyer's correction", "PUT", f"{path}/text", {"based_on": 1, "text": text})
     assert corrected["doubts"] == 0 and "Q" not in call("GET", link)
+
+    # One of a doubled word may be listed as added and the other as removed, so only the words are compared.
+    count = count_changes("its changes", path, 1)
+    listed = "".join(call("GET", f"{path}/changes?since=1&from={start}") for start in range(1, count + 1, 200))
+    new_words = [new for old, new in zip(first_text.split(), text.split()) if old != new]
+    assert " ".join(re.findall('(?:became|Added) "(.*)"', listed)).split() == new_words
 
     draft = call("GET", f"{link}/draft")
     draft["text"] = draft["text"].replace(f" {VOCABULARY[0]} ", f" {VOCABULARY[0].upper()} ")
@@ -187,6 +199,18 @@ def check(server):
     text = call("GET", path)["text"]
     assert len(text) == MAX_TEXT_BYTES + len(hidden)
     timed("send that back", "PUT", f"{path}/text", {"based_on": 2, "text": text})
+
+    # No word of this is rare. It gets small edits on both sides of a long cut, and is then rewritten.
+    letters = [random.choice("abcdefghijklm" if at % 2 else "nopqrstuvwxyz") for at in range(COMPARED_WORDS)]
+    path = "/documents/" + call("POST", "/documents", {"title": "Letters", "text": " ".join(letters)})["id"]
+    edited = [letter if at % 50 else "X" for at, letter in enumerate(letters) if not 40_025 <= at < 60_025]
+    call("PUT", f"{path}/text", {"based_on": 1, "text": " ".join(edited)})
+    count = count_changes("changes around a long cut", path, 1)
+    listed = call("GET", f"{path}/changes?since=1&from={count - 199}")
+    assert re.findall('"(.)" became "X"', listed) == letters[::50][-200:]
+    random.shuffle(letters)
+    call("PUT", f"{path}/text", {"based_on": 2, "text": " ".join(letters)})
+    count_changes("changes to every word", path, 1)
 
     # The largest draft is saved whether its one word is a wrong guess or a right one.
     for guess in ["Kim", "Lee"]:

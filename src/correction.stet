@@ -333,7 +333,8 @@ fn join_new_doubts(edit document: Document, index: Size, from: Size, paragraphs:
   document.passages[index].doubts = doubts[..from] + [doubt]
 }
 
-fn correct_passage(
+// Carries the passage at `index` into the new text, which the document already has.
+pub fn correct_passage(
   edit document: Document,
   index: Size,
   alignment: Alignment,
@@ -411,6 +412,7 @@ pub fn correct(edit document: Document, text: Str, assistant: Assistant? = none)
   document.text = text
   document.version += 1
   document.corrected_by = assistant?.name
+  document.restored_from = none
 
   spec caught_up = document
   for index in 0..document.passages.size {

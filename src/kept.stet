@@ -5,6 +5,7 @@ import ./paragraphs { Paragraphs }
 import ./passage { Doubt, Passage }
 import ./signs
 import ./spans { Span }
+import ./versions { Version }
 import ./words { Words }
 
 fn paragraph_counts(text: Str) -> Map<Text, Int> {
@@ -71,7 +72,19 @@ fn keeps_places(
 fn keeps_terms(was: Passage, now: Passage) -> Bool {
   (now.number, now.name, now.kind, now.open_to) == (was.number, was.name, was.kind, was.open_to)
     and now.wordings.first_items(was.wordings.size) == was.wordings
+}
+
+fn keeps_passage(
+  was: Passage,
+  now: Passage,
+  old_text: Str,
+  new_text: Str,
+  unchanged: [Span],
+) -> Bool {
+  keeps_terms(was, now)
     and now.cleared.size <= was.cleared.size
+    and keeps_doubts(was, now)
+    and keeps_places(was, now, old_text, new_text, unchanged)
 }
 
 pub fn keeps_restrictions(before: Document, after: Document) -> Bool {
@@ -79,9 +92,27 @@ pub fn keeps_restrictions(before: Document, after: Document) -> Bool {
 
   unchanged = unchanged_paragraphs(before.text, after.text)
   every i, was in before.passages {
+    keeps_passage(was, after.passages[i], before.text, after.text, unchanged)
+  }
+}
+
+fn brings_back(then: Passage, now: Passage) -> Bool {
+  now.places.first_items(then.places.size) == then.places
+    and now.doubts.first_items(then.doubts.size) == then.doubts
+    and now.cleared == then.cleared
+}
+
+// The same check for going back to `earlier`, which has to bring back what its own passages hid.
+pub fn restores_restrictions(before: Document, after: Document, earlier: Version) -> Bool {
+  if after.text != earlier.text or after.passages.size != before.passages.size { return false }
+
+  unchanged = unchanged_paragraphs(before.text, after.text)
+  every i, was in before.passages {
     now = after.passages[i]
-    keeps_terms(was, now)
-      and keeps_doubts(was, now)
-      and keeps_places(was, now, before.text, after.text, unchanged)
+    if earlier.passage(was.number) is some(then) {
+      keeps_terms(was, now) and brings_back(then, now)
+    } else {
+      keeps_passage(was, now, before.text, after.text, unchanged)
+    }
   }
 }

@@ -752,6 +752,170 @@ test "a long removal is summed up, and joining paragraphs changes no words" {
   })
 }
 
+fn Matter.go_back(self, number: Int, based_on: Int) -> Reply {
+  @ann.post("{@path}/versions/{number}/restore", json.object().put("based_on", based_on).finish())
+}
+
+fn Matter.review(self, version: Int, doubt: Int, decision: Str) -> Reply {
+  body = json.object().put("version", version).put("doubts", [doubt]).put("decision", decision)
+  @ann.post("{@path}/reviews", body.finish())
+}
+
+// What a link shows, with " / " between its paragraphs.
+fn shown_at(link: Str) -> Text { anonymous().get(link).body.replace("\n\n", " / ") }
+
+test "going back undoes a draft that wiped the text, and its doubt returns with its own version" {
+  with_server(() => {
+    matter = Matter(parted("I saw Maria Lopez. / It rained."))
+    expect matter.mark("name", "Maria Lopez").status() == 201
+    expect fix(anonymous(), matter.kit, matter.get("").text_at("text"), "Gone.").status() == 200
+    doubts = matter.get("/doubts").body
+    expect doubts.starts_with("1 doubt to review in version 2.\n\nDoubt 1,")
+
+    restored = matter.go_back(1, based_on: 2)
+    expect restored.status() == 200
+      and restored.int_at("version") == 3
+      and restored.int_at("doubts") == 0
+    expect shown_at(matter.eve) == "I saw [Gap 1: a name is withheld.]. / It rained."
+
+    expect matter.go_back(2, based_on: 3).int_at("version") == 4
+    expect matter.get("").text_at("text") == "Gone."
+    expect shown_at(matter.eve) == "[Gap 1: one paragraph is closed for review.]"
+    expect matter.get("/doubts").body == doubts.replace("version 2", "version 4")
+  })
+}
+
+test "going back leaves today's passages, readers and links as they are" {
+  with_server(() => {
+    matter = Matter(parted("I saw Maria Lopez. / He paid $500. / It rained."))
+    Matter { ann, path, .. } = matter
+    expect matter.mark("name", "Maria Lopez").status() == 201
+    expect fix(anonymous(), matter.sam, "rained", "snowed").status() == 200
+    expect matter.mark("amount", "$500").status() == 201
+    expect ann.put("{path}/passages/1/withheld-from", `{"readers":["Sam","Kit","Eve"]}`).status()
+      == 200
+    joe = invite(ann, path, "Joe", "client")
+    expect ann.delete("{path}/readers/Sam/link").status() == 204
+
+    expect matter.go_back(1, based_on: 2).int_at("doubts") == 0
+    for link in [matter.eve, joe] {
+      expect shown_at(link)
+        == "I saw [Gap 1: a name is withheld.]. / He paid [Gap 2: an amount is withheld.]. / It rained."
+    }
+
+    expect shown_at(matter.kit)
+      == "I saw [Gap 1: a name is withheld.]. / He paid $500. / It rained."
+    expect anonymous().get(matter.sam).status() == 404
+  })
+}
+
+test "a passage that was marked since is carried back as by a correction" {
+  with_server(() => {
+    matter = Matter(parted("Intro. / He met Dr. Qvxqlcv at noon."))
+    expect correct(matter.ann, matter.path, 1, parted("Intro. / He met Dr. Quigley at noon."))
+        .status()
+      == 200
+    expect matter.mark("name", "Quigley").status() == 201
+    expect matter.go_back(1, based_on: 2).int_at("doubts") == 1
+    expect shown_at(matter.eve) == "Intro. / [Gap 1: one paragraph is closed for review.]"
+  })
+}
+
+test "a wording that was gained since is looked for in the earlier text" {
+  with_server(() => {
+    text = parted("He met Dr. Lopez at noon. / Quigley rang.")
+    matter = Matter(text)
+    expect matter.mark("name", "Lopez").status() == 201
+    expect correct(matter.ann, matter.path, 1, text.replace("Lopez", "Quigley")).int_at("doubts")
+      == 1
+    expect matter.review(2, 1, "withhold").status() == 200
+    expect matter.go_back(1, based_on: 2).int_at("doubts") == 0
+    expect shown_at(matter.eve)
+      == "He met Dr. [Gap 1: a name is withheld.] at noon. / [Gap 2: a name is withheld.] rang."
+  })
+}
+
+test "a doubt that was released since returns, and a lifted passage doesn't" {
+  with_server(() => {
+    matter = Matter(parted("I saw Ann Brown. / He wore a brown coat. / It rained."))
+    expect matter.mark("name", "Ann Brown").int_at("doubts") == 1
+    expect fix(anonymous(), matter.kit, "rained", "snowed").status() == 200
+    expect matter.review(2, 1, "release").int_at("doubts") == 0
+
+    expect matter.go_back(1, based_on: 2).int_at("doubts") == 1
+    expect matter.get("/doubts").body.contains("Doubt 1, in paragraph 2,")
+    expect shown_at(matter.eve)
+      == "I saw [Gap 1: a name is withheld.]. / [Gap 2: one paragraph is closed for review.] / It rained."
+
+    expect matter.ann.delete("{matter.path}/passages/1").status() == 204
+    expect matter.go_back(2, based_on: 3).int_at("doubts") == 0
+    expect shown_at(matter.eve) == "I saw Ann Brown. / He wore a brown coat. / It snowed."
+  })
+}
+
+fn newest_from(current: Int) -> List<Int> { List.filled_by(20, i => current - i) }
+
+test "she can go back to Kit's version after a long run of Sam's drafts" {
+  with_server(() => {
+    matter = Matter("Text 1.")
+    for number in 2..=27 {
+      link = if number == 2 { matter.kit } else { matter.sam }
+      expect fix(anonymous(), link, "{number - 1}", "{number}").status() == 200
+    }
+
+    expect matter.kept_versions() == newest_from(27) + [2, 1]
+    expect matter.get("?version=7").status() == 404
+    expect matter.go_back(7, based_on: 27).status() == 404
+    expect matter.go_back(27, based_on: 27).status() == 422
+    expect matter.go_back(2, based_on: 26).status() == 409
+    expect Matter { ..matter, ann: sign_up("bo") }.go_back(2, based_on: 27).status() == 404
+    expect matter.go_back(2, based_on: 27).status() == 200
+
+    expect matter.kept_versions() == newest_from(28) + [2, 1]
+    listed = matter.get("/versions")
+    expect listed.int_at("versions.0.restored_from") == 2
+    expect not listed.json_at("versions.0").contains("corrected_by")
+    kill()
+    start([])
+    expect matter.get("/versions").body == listed.body
+
+    expect fix(anonymous(), matter.sam, "2", "29").status() == 200
+    expect not matter.get("/versions").json_at("versions.0").contains("restored_from")
+    expect matter.get("/versions").json_at("versions.1") == listed.json_at("versions.0")
+  })
+}
+
+test "if she goes back as a draft and a mark arrive, one version is saved, and the mark isn't lost" {
+  with_server(() => {
+    matter = Matter("I savv Maria go.")
+    based_on = fix(anonymous(), matter.kit, "savv", "saw").text_at("based_on")
+    statuses = simulate(only: [], () => tasks.map_index(3, i => match i {
+      0 => matter.go_back(1, based_on: 2).status()
+      1 => send_draft(anonymous(), matter.kit, based_on, "I saw Maria run.").status()
+      else => matter.mark("name", "Maria").status()
+    }))
+
+    expect statuses is [200, 409, 201] | [409, 200, 201]
+    expected = if statuses[0] == 200 { "I savv Maria go." } else { "I saw Maria run." }
+    expect shown_at(matter.eve) == expected.replace("Maria", "[Gap 1: a name is withheld.]")
+    expect matter.kept_versions() == [3, 2, 1]
+  })
+}
+
+test "whatever fails, going back makes one version, and keeps the one that it replaces" {
+  with_server(() => {
+    matter = Matter("Maria left.")
+    expect fix(anonymous(), matter.kit, "Maria left", "Gone").status() == 200
+    retrying = Matter { ..matter, ann: matter.ann.with_header("idempotency-key", "k") }
+    reply = simulate(() => retrying.go_back(1, based_on: 2))
+    if reply.end is :status(200) { expect shown_at(matter.eve) == "Maria left." }
+
+    expect retrying.go_back(1, based_on: 2).int_at("version") == 3
+    expect matter.kept_versions() == [3, 2, 1]
+    expect matter.get("?version=2").text_at("text") == "Gone."
+  })
+}
+
 // This runs in two worlds, with a different name in each. Sam guesses the same name in both, and
 // the test fails if he's sent anything different, by these or by any other requests.
 test "an assistant can't tell which name is withheld" {
@@ -861,6 +1025,7 @@ fn set_up_customer(name: Str) -> Customer {
   expect owner.get("{link}/search?q=saw").int_at("count") == 1
   expect owner.get("{path}/changes?since=1").status() == 200
   expect owner.get("{path}?version=1").status() == 200
+  expect owner.post("{path}/versions/1/restore", `{"based_on":2}`).status() == 200
   Customer { people: [owner], leavers: [(spare, spare.new_request("POST", "/logout", ""))] }
 }
 

@@ -108,17 +108,27 @@ pub State is saved_state.Stored {
     )
 
     // The rule above has checked this of anyone else's correction.
-    is_carried = documents.all_changes(before.documents, ((owner, _), old_row, new_row) => {
+    is_carried = documents.all_changes(before.documents, ((owner, id), old_row, new_row) => {
       if owner != tx.user_id { return true }
 
       rows = private_rows.read_as(owner)
       old_document = old_row?.read(rows) else return true
       new_document = new_row?.read(rows) else return true
-      new_document.text == old_document.text and new_document.version == old_document.version
-        or kept.keeps_restrictions(old_document, new_document)
+      if new_document.text == old_document.text and new_document.version == old_document.version {
+        return true
+      }
+
+      number =
+        new_document.restored_from else return kept.keeps_restrictions(old_document, new_document)
+      before.replaced.get((owner, id, number)) is some(stored)
+        and stored.read(rows) is some(earlier)
+        and kept.restores_restrictions(old_document, new_document, earlier)
     })
 
-    tx.guard_rule("a lawyer's correction keeps every place and doubt", is_carried)
+    tx.guard_rule(
+      "a lawyer's correction keeps every place and doubt, or those of the version she goes back to",
+      is_carried,
+    )
 
     is_set_aside = documents.all_changes(before.documents, ((owner, id), old_row, new_row) => {
       rows = private_rows.read_as(owner)

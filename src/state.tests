@@ -2,6 +2,8 @@
 // would notice if a rule were weakened or removed.
 import ./document { Link }
 import ./examples
+import ./marking { Selection }
+import ./restoring
 
 // Returns whether the rules let `user_id` make this edit, when Ann has one document.
 fn is_allowed(user_id: Str, make_edit: fn(edit State)) -> Bool {
@@ -137,6 +139,31 @@ test "a correction by Kit or by the lawyer has to keep what is withheld from the
   expect is_allowed_on(before, user_id, state => save(edit state, "ann", after))
   each(Slip.all).make(edit after)
   expect not is_allowed_on(before, user_id, state => save(edit state, "ann", after))
+}
+
+test "going back has to bring back what that version hid, and keep what has been marked since" {
+  var case =
+    examples.case_withholding("I am Maria Lopez.\n\nMs Lopez rang.\n\nPay $500.", "Maria Lopez")
+  var before = State {}
+  before.documents.put(("ann", "0"), Private("ann", case))
+  first = versions.current(case)
+  examples.send(edit case, "Gone.\n\nPay $500.", is_kit: false)
+  examples.withhold(edit case, Selection { quote: "$500" })
+  save(edit before, "ann", case)
+
+  restoring.restore(edit case, first)
+  expect is_allowed_in(before, "ann", state => save(edit state, "ann", case))
+  match each(0..7) {
+    0 => case.passages[0].places.clear()
+    1 => case.passages[0].doubts.clear()
+    2 => case.passages[0].open_to.push("Sam")
+    3 => case.passages[0].cleared.push(first.passages[0].doubts[0].words)
+    4 => case.passages[1].places.clear()
+    5 => case.text.add(" Lopez")
+    else => case.restored_from = 9
+  }
+
+  expect not is_allowed_in(before, "ann", state => save(edit state, "ann", case))
 }
 
 test "a document belongs to the lawyer who added it" {

@@ -11,6 +11,14 @@ pub data Stamp is Json { version: Int, corrected_by: Text?, saved_at: Moment?, r
 // A text, and its passages as they stood when it was replaced.
 pub data Version { stamp: Stamp, text: Text, passages: List<Passage> }
 
+// Returns none if the passage was marked after this version was replaced.
+pub fn Version.passage(self, number: Int) -> read Passage? {
+  claim (result is none) == every other in @passages { other.number != number }
+  claim if result is some(found) { found.number == number and @passages.has(found) }
+
+  @passages.first_where(it => it.number == number)
+}
+
 pub fn stamp_of(document: Document) -> Stamp {
   Stamp {
     version: document.version,

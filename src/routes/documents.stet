@@ -8,6 +8,7 @@ import /src/access
 import /src/correction
 import /src/document { CorrectedText, Document, Title, Transcription }
 import /src/paragraphs { Paragraphs }
+import /src/restoring
 import /src/state { database }
 import ./revising
 
@@ -15,6 +16,7 @@ pub fn add_routes(edit router: http.Router<Text>) {
   router.with(revising.whole_text, group => {
     group.write("POST /documents", create)
     group.write("PUT /documents/:id/text", correct)
+    group.write("POST /documents/:id/versions/:number/restore", restore)
   })
 
   router.read("GET /documents", list)
@@ -97,6 +99,23 @@ fn correct(caller: SignedIn<Text>, request: Request, id: Str, corrected: Correct
     document.check_version(corrected.based_on)
     document.check_size(corrected.text)
     correction.correct(edit document, corrected.text)
+    summary(id, document)
+  })
+}
+
+data GoingBack is Json { based_on: Int }
+
+fn restore(
+  caller: SignedIn<Text>,
+  request: Request,
+  id: Str,
+  number: Int,
+  sent: GoingBack,
+) -> Response {
+  revising.revise_with_state(caller, request, id, 200, (document, state) => {
+    earlier = access.lawyer_reading(caller).version(state, id, number)
+    document.check_version(sent.based_on)
+    restoring.restore(edit document, earlier)
     summary(id, document)
   })
 }

@@ -6,7 +6,7 @@ import server/http { Request, Response, SignedIn }
 import server/saved_state
 import /src/access
 import /src/document { Document }
-import /src/state { database }
+import /src/state { database, State }
 
 // For routes that take or go through a whole text. JSON may spell a character with several bytes,
 // so the body's limit is well over the text's.
@@ -37,10 +37,21 @@ pub fn revise<R: Json + Copy + Owned>(
   status: u16,
   work: pure fn(edit Document) -> R fails error.Error,
 ) -> Response {
+  revise_with_state(caller, request, id, status, (document, _) => work(edit document))
+}
+
+// The same, for work that reads more than the document.
+pub fn revise_with_state<R: Json + Copy + Owned>(
+  caller: SignedIn<Text>,
+  request: Request,
+  id: Str,
+  status: u16,
+  work: pure fn(edit Document, State) -> R fails error.Error,
+) -> Response {
   with_retries(() => {
     (revised, reply) = database.read(request, state => {
       var document = access.lawyer_reading(caller).document(state, id)
-      reply = work(edit document)
+      reply = work(edit document, state)
       (document, reply)
     }) catch refusal {
       return refuse(request, caller, refusal)

@@ -52,6 +52,9 @@ pub data Doubt {
 
 pub fn Doubt.is_open_to(self, reader: Str) -> Bool { @typed_by is some(name) and name == reader }
 
+// Words that the lawyer has withheld in a review, and the latest version in which she did.
+pub data Reviewed { wording: Text, version: Int }
+
 pub data Passage {
   number: Int,
   name: Title,  // Only the lawyer hears this.
@@ -62,6 +65,7 @@ pub data Passage {
   doubts: List<Doubt> = [],
   cleared: List<Span> = [],  // What the lawyer has said isn't this passage.
   places_made: Int = 0,
+  reviewed: List<Reviewed> = [],
 }
 
 pub fn Passage.is_withheld_from(self, reader: Str) -> Bool { not @open_to.has(reader) }
@@ -104,4 +108,9 @@ pub fn Passage.knows(self, wording: Str) -> Bool {
 
 pub fn Passage.learn(edit self, wording: Str) {
   if not @knows(wording) { @wordings.push(wording) }
+}
+
+pub fn Passage.note_reviewed(edit self, wording: Str, version: Int) {
+  @reviewed.retain(it => it.wording != wording)
+  @reviewed.push(Reviewed { wording, version })
 }

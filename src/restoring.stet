@@ -6,7 +6,7 @@ import ./correction
 import ./document { Document }
 import ./passage { Passage }
 import ./repeats
-import ./spans
+import ./spans { Span }
 import ./transcript { Transcript }
 import ./versions { Version }
 import ./view
@@ -18,8 +18,40 @@ spec fn is_put_back(today: Passage, then: Passage, restored: Passage) -> Bool {
     and then.doubts.is_prefix_of(restored.doubts)
 }
 
-// `transcript` is the earlier version's text, and `then` is how the passage at `index` stood in it.
-fn put_back(edit document: Document, index: Size, then: Passage, transcript: Transcript) {
+// Where the text has words that she has withheld in a review since `version`, and no place hides
+// them. The usual search for repeats would pass over those that were released, or were a guess.
+fn reviewed_since(version: Int, passage: Passage, transcript: Transcript) -> List<Span> {
+  hidden = spans.merged(passage.places.map(place => place.span))
+  var found = List<Span>()
+  for reviewed in passage.reviewed {
+    if reviewed.version <= version { continue }
+
+    wording = Transcript(reviewed.wording)
+    for run in transcript.words.find(wording.words) {
+      span = transcript.span_like(run, wording)
+
+      // Words that already have a place gain no signs but those that she quoted.
+      needed = if span.of(transcript.text) == wording.text {
+        span
+      } else {
+        transcript.words.span_of(run)
+      }
+
+      if spans.find_covering(hidden, needed) is none { found.push(span) }
+    }
+  }
+
+  spans.merged(found)
+}
+
+// `transcript` is the text of `version`, and `then` is how the passage at `index` stood in it.
+fn put_back(
+  edit document: Document,
+  index: Size,
+  then: Passage,
+  version: Int,
+  transcript: Transcript,
+) {
   claim document.differs_only_at(index, old document)
   claim is_put_back((old document).passages[index], then, document.passages[index])
   claim document.passages[index].has_raised(then.doubts.size, transcript.paragraphs, none)
@@ -28,6 +60,7 @@ fn put_back(edit document: Document, index: Size, then: Passage, transcript: Tra
   passage.places = then.places
   passage.doubts = then.doubts
   passage.cleared = then.cleared
+  for span in reviewed_since(version, passage, transcript) { passage.add_place(span) }
 
   // It may have gained wordings since.
   repeats.restrict(edit document, index, transcript)
@@ -75,7 +108,7 @@ pub fn restore(edit document: Document, earlier: Version) {
     }
 
     if earlier.passage(document.passages[index].number) is some(then) {
-      put_back(edit document, index, then, alignment.after)
+      put_back(edit document, index, then, earlier.stamp.version, alignment.after)
     } else {
       correction.correct_passage(edit document, index, alignment, none)
     }

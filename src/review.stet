@@ -18,7 +18,7 @@ pub data Review is Json {
   at: Selection? = none,  // What to withhold, if it isn't the words that the list quotes.
 }
 
-fn withhold(edit passage: Passage, chosen: [Span], text: Str) {
+fn withhold(edit passage: Passage, chosen: [Span], text: Str, version: Int) {
   claim passage.restricts_as(old passage) and passage.doubts == (old passage).doubts
   claim every place in (old passage).places { passage.withholds(place.span) }
   claim if succeeds {
@@ -34,6 +34,7 @@ fn withhold(edit passage: Passage, chosen: [Span], text: Str) {
   for span in places {
     passage.add_place(span)
     passage.learn(span.of(text))
+    passage.note_reviewed(span.of(text), version)
   }
 }
 
@@ -96,8 +97,12 @@ fn decide_for(
 
   passage.doubts.retain(doubt => not numbers.has(doubt.number))
   match review.decision {
-    :withhold =>
-      withhold(edit passage, decided.map(doubt => selected else doubt.words), transcript.text)
+    :withhold => withhold(
+      edit passage,
+      decided.map(doubt => selected else doubt.words),
+      transcript.text,
+      review.version,
+    )
     :release => release(edit passage, decided, transcript)
   }
 

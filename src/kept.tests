@@ -5,6 +5,7 @@ import ./draft
 import ./examples { case_withholding, expect_true_list, send }
 import ./marking { NewPassage, Selection }
 import ./privacy
+import ./restoring
 import ./review { Decision, Review }
 import ./view
 
@@ -121,5 +122,75 @@ test "the store accepts every correction, and its author gets back what they sen
     take_step(edit case, step)
     expect_true_list(case)
     expect privacy.is_ordinary(case, "Lee")  // The proof about guesses covers only such documents.
+  }
+}
+
+type Event = step(Step) | marks_rain | goes_back(u8)
+
+// The words of each doubt that a review has just decided.
+fn decided_words(before: Document, after: Document) -> List<Text> {
+  left = examples.doubt_numbers(after)
+  decided = before.passages.flat_map(it => it.doubts).filter(doubt => not left.has(doubt.number))
+  decided.map(doubt => copy doubt.words.of(before.text))
+}
+
+test "the store accepts going back to any version, which opens nothing that it hid or that she has withheld since" (
+  rounds: List<(Author, List<(u8, Edit)>, List<Event>)>,
+) {
+  var case = case_withholding(
+    "I am Maria Lopez.\n\nIt rained.\n\nMs Lopez\n\nLopez left 12 Elm Road.\n\nThe end.",
+    "Maria Lopez",
+    :name,
+  )
+  examples.withhold(edit case, Selection { quote: "12 Elm Road" }, :address)
+  for name in ["Sam", "Kit"] {
+    case.set_link(name, Link { token_hash: name, expires_at: Moment.epoch() + 1h })
+  }
+
+  var events = List<Event>(), replaced = List<Document>(), withheld = List<(Int, Text)>()
+  for (author, edits, others) in rounds.first_items(6) {
+    events.push(:step(:corrects(author, edits)))
+    events.extend(others.first_items(4))
+  }
+
+  for event in events {
+    before = copy case
+    match event {
+      :step(step) => take_step(edit case, step)
+      :marks_rain => if not Words(case.text).find(Words("rained")).is_empty() {
+        examples.withhold(edit case, Selection { quote: "rained" })
+      }
+      :goes_back(pick) => {
+        then = replaced[Int(pick) % replaced.size]
+        restoring.restore(edit case, versions.current(then))
+        expect restores_restrictions(before, case, versions.current(then))
+        for gap in view.gaps(then, "Lee") {
+          expect spans.find_covering(view.gaps(case, "Lee"), gap) is not none
+        }
+
+        for (version, wording) in withheld {
+          if version <= then.version { continue }
+
+          found = Words(case.text)
+          for run in found.find(Words(wording)) {
+            expect spans.find_covering(view.gaps(case, "Lee"), found.span_of(run)) is not none
+          }
+        }
+
+        // Only a new wording can raise a doubt that the version didn't have.
+        for i, was in then.passages {
+          expect case.passages[i].wordings != was.wordings or case.passages[i].doubts == was.doubts
+        }
+      }
+    }
+
+    if event is :step(:reviews(_, :withhold)) {
+      for wording in decided_words(before, case) { withheld.push((case.version, wording)) }
+    }
+
+    if case.version != before.version { replaced.push(before) }
+    expect Set.of(examples.doubt_numbers(case)).size == case.doubt_count()
+    expect_true_list(case)
+    expect privacy.is_ordinary(case, "Lee")
   }
 }

@@ -47,13 +47,17 @@ def timed(label, *request):
     return reply
 
 
-def invite(path):
-    call("POST", f"{path}/readers", {"name": "Sam", "role": "assistant"})
-    return call("PUT", f"{path}/readers/Sam/link", {"expires_at": "2999-01-01T00:00:00Z"})["link"]
+def invite(path, name="Sam"):
+    call("POST", f"{path}/readers", {"name": name, "role": "assistant"})
+    return call("PUT", f"{path}/readers/{name}/link", {"expires_at": "2999-01-01T00:00:00Z"})["link"]
 
 
 def count_changes(label, path, since):
     return int(timed(label, "GET", f"{path}/changes?since={since}").split()[0].replace(",", ""))
+
+
+def go_back(path, version, based_on):
+    return timed(f"go back to {version}", "POST", f"{path}/versions/{version}/restore", {"based_on": based_on})
 
 
 def word(letters, size):
@@ -134,6 +138,8 @@ def check(server):
     print(timed("the doubts", "GET", f"{path}/doubts").splitlines()[0])
     timed("the passages", "GET", f"{path}/passages")
     timed("a review", "POST", f"{path}/reviews", {"version": 4, "doubts": [1], "decision": "release"})
+    count_changes("the reshuffle's changes", path, 3)
+    assert go_back(path, 3, 4)["doubts"] == 0 and call("GET", link) == draft["text"]
 
     # A text that is nothing but repeats has the most places and doubts for one passage.
     text = "Maria Marta\n\n" * (MAX_TEXT_BYTES // 13)
@@ -142,6 +148,7 @@ def check(server):
     timed("mark every word", "POST", f"{path}/passages", {"name": "Name", "at": {"quote": "Maria"}})
     timed("correct that", "PUT", f"{path}/text", {"based_on": 1, "text": text.replace("Marta", "Marla")})
     assert "Mar" not in timed("preview that", "GET", f"{path}/readers/Sam/preview")
+    assert go_back(path, 1, 2)["doubts"] == text.count("Marta")
 
     # Every header is in doubt. They're all dropped, and then come back in another spelling.
     pages = [f"{prose(4)} {number}." for number in range(MAX_TEXT_BYTES // 50)]
@@ -178,6 +185,8 @@ def check(server):
         for _ in range(3):
             draft = call("GET", f"{link}/draft")
             timed(f"a draft with {count} marked", "PUT", f"{link}/draft", draft)
+    go_back(path, 1, 10)
+    assert "Lee" not in call("GET", link)
 
     # Every word is a place, and gets a sign at each end.
     count = MAX_TEXT_BYTES // 7
@@ -199,6 +208,23 @@ def check(server):
     text = call("GET", path)["text"]
     assert len(text) == MAX_TEXT_BYTES + len(hidden)
     timed("send that back", "PUT", f"{path}/text", {"based_on": 2, "text": text})
+
+    # She can go back to it too, once it's longer than a correction could be.
+    call("PUT", f"{path}/text", {"based_on": 3, "text": hidden})
+    go_back(path, 2, 4)
+    assert call("GET", path)["text"] == timed("read that version", "GET", f"{path}?version=2")["text"] == text
+
+    # This has the most versions that are kept: 20 of hers, the oldest, and one by each of 100 assistants.
+    text = "Text".ljust(MAX_TEXT_BYTES)
+    path = "/documents/" + call("POST", "/documents", {"title": "Versions", "text": text})["id"]
+    links = [invite(path, f"A{number}") for number in range(100)]
+    draft = call("GET", f"{links[0]}/draft")
+    for link in links:
+        call("PUT", f"{link}/draft", draft)
+    for version in range(101, 122):
+        call("PUT", f"{path}/text", {"based_on": version, "text": text})
+    assert len(timed("the most versions", "GET", f"{path}/versions")["versions"]) == 121
+    timed("delete them", "DELETE", path)
 
     # No word of this is rare. It gets small edits on both sides of a long cut, and is then rewritten.
     letters = [random.choice("abcdefghijklm" if at % 2 else "nopqrstuvwxyz") for at in range(COMPARED_WORDS)]

@@ -24,6 +24,7 @@ pub fn matches(before: [Str], after: [Str]) -> List<Match> {
   Cut { first, second, common } = best_cut(before, after, proposed.size)
   if common == proposed.size { return proposed }
 
+  // allow(may-not-terminate): each call halves the shorter text, which has at least two words.
   matches(before[..first], after[..second])
     + matches(before[first..], after[second..])
       .map(it => Match { before: first + it.before, after: second + it.after })
@@ -35,6 +36,7 @@ data Cut { first: Size, second: Size, common: Int }
 // Halves the shorter text. The two are known to have `at_least` matches.
 fn best_cut(a: [Str], b: [Str], at_least: Size) -> Cut {
   if a.size > b.size {
+    // allow(may-not-terminate): once they're swapped, `a` is the shorter.
     swapped = best_cut(b, a, at_least)
     return Cut { ..swapped, first: swapped.second, second: swapped.first }
   }

@@ -182,7 +182,8 @@ pub fn Visit.corrected(self, based_on: Str, text: Str) -> Corrected {
 }
 
 // This visit has to be made in the change, so that a link that has ended meanwhile saves nothing.
-pub fn Visit.save(self, edit state: State, edit tx: Tx, corrected: Corrected) {
+pub fn Visit.save(take self, edit state: State, edit tx: Tx, corrected: Corrected) {
   if @document.revision != corrected.document.revision { fail overtaken(edit tx) }
-  state.replace_document(@rows, @id, @document, corrected.document, tx.now)
+  Visit { rows, id, document, .. } = take self
+  state.replace_document(rows, id, document, corrected.document, tx.now)
 }

@@ -151,11 +151,12 @@ pub State is saved_state.Stored {
     is_faithful = replaced.all_changes(before.replaced, ((owner, id, number), old_row, new_row) => {
       rows = private_rows.read_as(owner)
       match (old_row, new_row) {
-        (none, some(added)) => before.documents.get((owner, id)) is some(stored)
-          and stored.read(rows) is some(was)
-          and was.version == number
-          and added.read(rows) is some(version)
-          and version == versions.current(was)
+        (none, some(added)) => added.read(rows) is some(version)
+          and version.stamp.version == number
+          and before.documents.read(
+            (owner, id),
+            stored => stored.read(rows) is some(was) and version.is_copy_of(was),
+          ) == true
         (some(removed), none) => not documents.has((owner, id))
           or (removed.read(rows) is some(version)
             and not versions.is_kept(version.stamp, after.stamps(rows, id)))

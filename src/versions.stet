@@ -32,6 +32,10 @@ pub fn current(take document: Document) -> Version {
   Version { stamp: stamp_of(document), text: document.text, passages: document.passages }
 }
 
+pub fn Version.is_copy_of(self, document: Document) -> Bool {
+  @stamp == stamp_of(document) and @text == document.text and @passages == document.passages
+}
+
 // `all` is the document's versions, including the current one.
 pub fn is_kept(stamp: Stamp, all: [Stamp]) -> Bool {
   claim result

@@ -44,6 +44,7 @@ proof fn same_gaps_are_in_same_order(a: [Span], b: [Span]) {
   claim a == b
 
   if a.size > 0 and b.size > 0 {
+    // Both start with the earliest gap.
     prove a[0] == b[0]
     same_gaps_are_in_same_order(a[1..], b[1..])
   }

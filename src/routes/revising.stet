@@ -9,8 +9,9 @@ import /src/document { Document }
 import /src/state { database, State }
 
 // For routes that take or go through a whole text. JSON may spell a character with several bytes,
-// so the body's limit is well over the text's.
-pub const whole_text = http.Options { max_body: 8_000_000 }
+// so the body's limit is well over the text's. Saving a version also writes the one before it,
+// which takes the memory a quarter over the default.
+pub const whole_text = http.Options { max_body: 8_000_000, memory: 320 << 20 }
 
 const max_attempts = 5
 

@@ -1,9 +1,9 @@
 # Notes
 
 ## Open questions about the spec
-- When I go back, should words that I've withheld in a review since be withheld wherever they stand, or
-  only where I reviewed them? Today it's wherever they stand, which hides more. If I released "a brown
-  coat" in version 1 and withhold the "brown" of "Ms brown" in version 2, going back to 1 hides both.
+- Should a label be read out if it repeats withheld words, as "Maria Lopez" would for Maria Lopez? Today
+  rule 1 comes first. The label is saved, but a reader from whom those words are withheld gets the usual
+  notice. A label with only a part of them, such as "Ms Lopez", is read out. Should that be held back too?
 
 ## Rules that must always hold
 1. Nobody reads a passage that I withheld from them, or a repeat of it, in any version.
@@ -30,6 +30,8 @@
     is withheld today.
 13. No run of drafts by one assistant can lose or alter the latest version that anyone else made.
 14. The list of changes leaves out no word that was added, removed or changed.
+15. A label changes only the wording of notices. The same text is hidden from each reader with it as without it.
+16. A search never matches a label in a notice, and no draft can add, change or remove a passage's label.
 
 ## Other rules
 - A doubtful paragraph is closed to the readers from whom its passage is withheld. Those who may see
@@ -40,8 +42,11 @@
   "in part of paragraph 2". The next correction by someone who may see the passage closes all of it.
 - A doubt whose paragraph is dropped closes one paragraph instead: the one before the place where it
   stood, or the one after if nothing is before. If new words took its place, it's about those.
-- Readers never hear a passage's name or the document's title. A notice says only what kind of thing
-  is missing, or roughly how much.
+- Readers never hear a passage's name or the document's title. A notice gives only my label, what kind
+  of thing is missing, or roughly how much.
+- In a label, an accent or a vowel sign that is typed after its letter is part of that letter, but counts
+  toward the 40 characters. Curly apostrophes and typeset hyphens are allowed. Dashes, invisible characters
+  and any space but the plain one aren't.
 - Every passage that is already marked is withheld from a reader who is added later, until I say otherwise.
 - Withheld or doubtful wording that an assistant types stays open to that assistant alone, since hiding
   it would confirm a guess, and goes on my list. It's closed to them too once someone else changes

@@ -71,6 +71,7 @@ fn keeps_places(
 
 fn keeps_terms(was: Passage, now: Passage) -> Bool {
   (now.number, now.name, now.kind, now.open_to) == (was.number, was.name, was.kind, was.open_to)
+    and now.label == was.label
     and now.wordings.first_items(was.wordings.size) == was.wordings
     and now.reviewed == was.reviewed
 }

@@ -327,12 +327,20 @@ fn Matter.new(text: Str) -> Matter {
 }
 
 // Withholds a passage from Sam and Eve.
-fn Matter.mark(self, kind: Str, quote: Str, through: Str? = none, version: Int? = none) -> Reply {
+fn Matter.mark(
+  self,
+  kind: Str,
+  quote: Str,
+  through: Str? = none,
+  version: Int? = none,
+  label: Str? = none,
+) -> Reply {
   var at = json.object().put("quote", quote)
   if through is some(closing) { at = at.put("through", closing) }
 
   var new = json.object().put("name", "Secret").put("kind", kind).object("at", at)
   if version is some(heard) { new = new.put("version", heard) }
+  if label is some(given) { new = new.put("label", given) }
   @ann.post("{@path}/passages", new.put("withheld_from", ["Sam", "Eve"]).finish())
 }
 
@@ -913,6 +921,22 @@ test "whatever fails, going back makes one version, and keeps the one that it re
     expect retrying.go_back(1, based_on: 2).int_at("version") == 3
     expect matter.kept_versions() == [3, 2, 1]
     expect matter.get("?version=2").text_at("text") == "Gone."
+  })
+}
+
+test "a passage is marked and listed with its label, and a bad label marks nothing" {
+  with_server(() => {
+    matter = Matter("I saw Maria Lopez.")
+    for label in ["", " A", "A-", "Dr. A", "A]", "A\nB", "a".repeat(41)] {
+      refused = matter.mark("name", "Maria Lopez", label: label)
+      expect refused.status() == 400 and refused.text_at("field") == "label"
+    }
+
+    expect matter.get("/passages").int_at("passages.size") == 0
+    marked = matter.mark("name", "Maria Lopez", label: "Témoin 2")
+    expect marked.status() == 201 and marked.text_at("label") == "Témoin 2"
+    expect matter.get("/passages").text_at("passages.0.label") == "Témoin 2"
+    expect not matter.mark("name", "saw").contains("label")
   })
 }
 

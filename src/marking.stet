@@ -2,6 +2,7 @@
 import error
 import json { Json }
 import ./document { Document, Name, Title, Transcription }
+import ./label { Label }
 import ./paragraphs { Paragraphs }
 import ./passage { Kind, Passage }
 import ./repeats
@@ -72,6 +73,7 @@ fn readers_except(document: Document, withheld_from: [Name]) -> List<Text> {
 pub data NewPassage is Json {
   name: Title,
   kind: Kind? = none,
+  label: Label? = none,
   at: Selection,
   withheld_from: List<Name>? = none,  // If this is left out, it's withheld from everyone.
   // The version that she listened to. In a later one, `at` may be other words.
@@ -95,6 +97,8 @@ pub fn mark(edit document: Document, new: NewPassage) -> Int {
   claim if succeeds {
     document.passages[count].has_raised(0, Paragraphs(document.text), none)
   }
+
+  claim if succeeds { document.passages[count].label == new.label }
 
   // It's open only to readers whom she has, and left out of a list of those who mustn't see it.
   claim if succeeds {
@@ -120,7 +124,14 @@ pub fn mark(edit document: Document, new: NewPassage) -> Int {
 
   document.passages_made += 1
 
-  var marked = Passage { number: document.passages_made, name: new.name, kind: new.kind, open_to }
+  var marked = Passage {
+    number: document.passages_made,
+    name: new.name,
+    kind: new.kind,
+    label: new.label,
+    open_to,
+  }
+
   marked.add_place(span)
   marked.learn(if new.at.through is none { new.at.quote } else { span.of(document.text) })
   document.passages.push(marked)

@@ -1,6 +1,7 @@
 // A named passage: who may read it, and each place where it stands in the document's text.
 import json { Json }
 import ./document { Title }
+import ./label { Label }
 import ./paragraphs { Paragraphs }
 import ./spans { Span }
 import ./words { Words }
@@ -66,13 +67,17 @@ pub data Passage {
   cleared: List<Span> = [],  // What the lawyer has said isn't this passage.
   places_made: Int = 0,
   reviewed: List<Reviewed> = [],
+  label: Label? = none,  // Readers hear this in place of the kind.
 }
 
 pub fn Passage.is_withheld_from(self, reader: Str) -> Bool { not @open_to.has(reader) }
 
-// It's the same passage, and is withheld from the same readers.
+// It's the same passage, with the same label, and is withheld from the same readers.
 pub spec fn Passage.restricts_as(self, before: Passage) -> Bool {
-  @number == before.number and @kind == before.kind and @open_to == before.open_to
+  @number == before.number
+    and @kind == before.kind
+    and @label == before.label
+    and @open_to == before.open_to
 }
 
 // It still has each place and doubt exactly as it was, and may have more after those.

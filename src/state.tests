@@ -2,6 +2,7 @@
 // would notice if a rule were weakened or removed.
 import ./document { Link }
 import ./examples
+import ./label { Label }
 import ./marking { Selection }
 import ./restoring
 
@@ -164,6 +165,31 @@ test "going back has to bring back what that version hid, and keep what has been
   }
 
   expect not is_allowed_in(before, "ann", state => save(edit state, "ann", case))
+}
+
+test "no new version may add, change or remove a label" {
+  labels: List<Label?> = [none, "Witness A", "Witness B"]
+  (was, now) = (labels[each(0..3)], labels[each(0..3)])
+  var case = statement()
+  case.set_link("Kit", Link { token_hash: "Kit", expires_at: Moment.epoch() + 1h })
+  var before = State {}
+  before.documents.put(("ann", "0"), Private("ann", case))
+  first = versions.current(case)
+  case.passages[0].label = was
+  examples.send(edit case, "I saw Maria Lopez go.", is_kit: false)
+  save(edit before, "ann", case)
+
+  match each(0..4) {
+    0 => examples.retype(edit case, "Sam", "I saw # run.")
+    1 => examples.send(edit case, "I saw Maria Lopez run.", is_kit: true)
+    2 => examples.send(edit case, "I saw Maria Lopez run.", is_kit: false)
+    else => restoring.restore(edit case, first)
+  }
+
+  expect case.passages[0].label == was
+  case.passages[0].label = now
+  user_id = if case.corrected_by is none { "ann" } else { "" }
+  expect is_allowed_in(before, user_id, state => save(edit state, "ann", case)) == (now == was)
 }
 
 test "a document belongs to the lawyer who added it" {

@@ -26,6 +26,7 @@ data Summary is Json {
   number: Int,
   name: Text,
   kind: Kind?,
+  label: Text?,
   withheld_from: List<Text>,
   places: List<PlaceSummary>,
   doubts: Int,
@@ -42,6 +43,7 @@ fn summary(document: Document, paragraphs: Paragraphs, passage: Passage) -> Summ
     number: passage.number,
     name: passage.name,
     kind: passage.kind,
+    label: passage.label,
     withheld_from: document.kept_from(passage),
     places,
     doubts: passage.doubts.size,

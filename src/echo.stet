@@ -148,7 +148,7 @@ proof fn passage_has_only_moved(
   }
 
   if was.open_to.has(author.name) { return }
-  cause = view.cause_of(was.kind)
+  cause = view.cause_of(was)
   prove every i, place in was.places {
     (a, b) = (Hidden { span: place.span, cause }, Hidden { span: now.places[i].span, cause })
     view.hides(was, author.name, a) and view.hides(now, author.name, b) and is_moved(a, b, author)

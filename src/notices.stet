@@ -7,7 +7,11 @@ import ./words { Words }
 pub const opening = "[Gap "
 
 // Why some text is hidden.
-pub type Cause = known(Kind) | unnamed | doubt
+pub type Cause = passage(kind: Kind?, label: Str?) | doubt
+
+fn Cause.has_kind(self, kind: Kind) -> Bool { self is :passage(some(its), _) and its == kind }
+
+fn Cause.has_label(self, label: Str) -> Bool { self is :passage(_, some(its)) and its == label }
 
 // An exact length would help a reader to guess, so this is rough.
 pub table Amount | spoken: Str {
@@ -26,18 +30,22 @@ pub table amount(word_count: Size) -> Amount {
   else     => :long_passage
 }
 
-// All that a reader is told about a gap. It has no room for any of the hidden words.
-pub type Missing = closed(paragraph_count: Size) | known(Kind) | roughly(Amount)
+// All that a reader is told about a gap. Nothing in it is taken from the hidden words.
+pub type Missing = closed(paragraph_count: Size) | labeled(Str) | known(Kind) | roughly(Amount)
 
 // A gap has several causes if passages overlap in it.
 pub fn missing(causes: [Cause], hidden: Str) -> Missing {
   claim if result is :closed(count) { count == Paragraphs(hidden).spans.size }
-  claim if result is :known(kind) { causes.has(:known(kind)) }
+  claim if result is :known(kind) {
+    any cause in causes { cause.has_kind(kind) }
+  }
+
   claim if result is :roughly(size) { size == amount(Words(hidden).count()) }
 
   if causes.has(:doubt) { return :closed(Paragraphs(hidden).spans.size) }
-  if causes.first() is some(:known(kind)) and causes.all(it => it == :known(kind)) {
-    return :known(kind)
+  if causes.first() is some(:passage(kind, label)) {
+    if label is some(first) and causes.all(it => it.has_label(first)) { return :labeled(first) }
+    if kind is some(first) and causes.all(it => it.has_kind(first)) { return :known(first) }
   }
 
   :roughly(amount(Words(hidden).count()))
@@ -53,6 +61,7 @@ pub fn notice(number: Int, what: Missing) -> Text {
   sentence = match what {
     :closed(1) => "one paragraph is closed for review"
     :closed(count) => "{count} paragraphs are closed for review"
+    :labeled(label) => "{label} is withheld"
     :known(kind) => "{kind.spoken} is withheld"
     :roughly(size) => "{size.spoken} withheld"
   }
@@ -60,13 +69,16 @@ pub fn notice(number: Int, what: Missing) -> Text {
   "{opening}{number}: {sentence}.]"
 }
 
-expect notice(1, missing([:known(:address)], "12 Elm Road")) == "[Gap 1: an address is withheld.]"
-expect notice(2, missing([:unnamed], "Lopez")) == "[Gap 2: a word is withheld.]"
+expect notice(1, missing([:passage(:address, none)], "12 Elm Road"))
+  == "[Gap 1: an address is withheld.]"
 
-expect notice(3, missing([:known(:name), :unnamed], "Lopez fell"))
+expect notice(2, missing([:passage(none, none)], "Lopez")) == "[Gap 2: a word is withheld.]"
+
+expect notice(3, missing([:passage(:name, none), :passage(none, none)], "Lopez fell"))
   == "[Gap 3: a few words are withheld.]"
 
-expect notice(4, missing([:unnamed], "so on ".repeat(99))) == "[Gap 4: a long passage is withheld.]"
+expect notice(4, missing([:passage(none, none)], "so on ".repeat(99)))
+  == "[Gap 4: a long passage is withheld.]"
 
-expect notice(5, missing([:unnamed, :doubt], "A\n\nB"))
+expect notice(5, missing([:passage(none, none), :doubt], "A\n\nB"))
   == "[Gap 5: 2 paragraphs are closed for review.]"

@@ -6,7 +6,7 @@ import ./paragraphs { Paragraphs }
 import ./spans { Span }
 import ./words { Words }
 
-// What readers are told is missing. It's a fixed list, so a notice can't repeat withheld words.
+// What readers are told is missing. It's a fixed list, so a kind can't repeat withheld words.
 pub table Kind | spoken: Str {
   name         | "a name"
   address      | "an address"

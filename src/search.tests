@@ -22,3 +22,11 @@ test "every match is counted, and the first hundred are listed" {
   results = search(view.view_for(case_of("so ".repeat(101)), "Sam"), "so")
   expect results.count == 101 and results.matches.size == 100
 }
+
+test "a search finds a label's words in the text, and never in a notice" {
+  var case = case_withholding("I saw Maria Lopez.\n\nA witness left.", "Maria Lopez")
+  case.passages[0].label = "Witness A"
+  shown = view.view_for(case, "Sam")
+  expect search(shown, "witness").matches == [Match { paragraph: 2, excerpt: "A witness left" }]
+  expect search(shown, each("Witness A", "saw Witness", "A is")) == Results {}
+}

@@ -2,7 +2,7 @@
 // holds no withheld text.
 import ./document { Document }
 import ./notices { Cause, Missing }
-import ./passage { Kind, Passage }
+import ./passage { Passage }
 import ./spans { Span }
 
 // The reader's text is stretches[0], notices[0], stretches[1], and so on.
@@ -23,13 +23,11 @@ pub spec fn is_kept_from(passage: Passage, reader: Str, all_gaps: [Span]) -> Boo
 // A place, or what a doubt closes, that one reader mustn't see.
 pub data Hidden { span: Span, cause: Cause }
 
-pub fn cause_of(kind: Kind?) -> Cause {
-  if kind is some(given) { :known(given) } else { :unnamed }
-}
+pub fn cause_of(passage: Passage) -> Cause { :passage(passage.kind, passage.label) }
 
 pub spec fn hides(passage: Passage, reader: Str, part: Hidden) -> Bool {
   not passage.open_to.has(reader)
-    and ((part.cause == cause_of(passage.kind)
+    and ((part.cause == cause_of(passage)
         and any place in passage.places { place.span == part.span })
       or (part.cause is :doubt and any doubt in passage.doubts {
         doubt.closed == part.span and not (doubt.typed_by is some(name) and name == reader)
@@ -46,7 +44,7 @@ fn hidden_by(passage: Passage, reader: Str) -> List<Hidden> {
 
   if not passage.is_withheld_from(reader) { return [] }
   closing = passage.doubts.filter(doubt => not doubt.is_open_to(reader))
-  passage.places.map(place => Hidden { span: place.span, cause: cause_of(passage.kind) })
+  passage.places.map(place => Hidden { span: place.span, cause: cause_of(passage) })
     + closing.map(doubt => Hidden { span: doubt.closed, cause: :doubt })
 }
 
@@ -76,7 +74,7 @@ pub fn gaps(document: Document, reader: Str) -> List<Span> {
   prove every passage in document.passages {
     every place in passage.places {
       passage.open_to.has(reader)
-        or hidden.has(Hidden { span: place.span, cause: cause_of(passage.kind) })
+        or hidden.has(Hidden { span: place.span, cause: cause_of(passage) })
     }
   }
 

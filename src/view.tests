@@ -1,3 +1,5 @@
+import ./examples
+import ./label { Label }
 import ./passage { Kind }
 
 fn passage_at(start: Size, end: Size, kind: Kind?, take open_to: List<Text>) -> Passage {
@@ -52,4 +54,45 @@ test "a letter is shown exactly when no passage hides it" (
     is_hidden = marked.any(((a, b, is_open)) => not is_open and min(a, b) <= at <= max(a, b))
     expect shown.bytes.has(letter) == not is_hidden
   }
+}
+
+table Tag   | label: Label? {
+  unlabeled | none
+  witness   | "Witness A"
+  item      | "Item 2"
+}
+
+data Marked { from: Position, to: Position, kind: Kind?, tag: Tag, is_open: Bool }
+
+fn Marked.span(self) -> Span { Span { start: min(@from, @to), end: max(@from, @to) + 1 } }
+
+test "a gap has a label just if all its withheld passages share it, and nothing else changes" (
+  all: List<Marked>,
+) {
+  passages = all.map(
+    it => passage_at(it.span().start, it.span().end, it.kind, if it.is_open { ["Sam"] } else { [] })
+  )
+  var case = Document { title: "Alphabet", text: "a b c d e f g h i j k l m.", passages }
+  without = view_for(case, "Sam")
+  for i, marked in all { case.passages[i].label = marked.tag.label }
+
+  shown = view_for(case, "Sam")
+  expect shown.stretches == without.stretches
+  for i, gap in gaps(case, "Sam") {
+    tags = Set.of(all.filter(it => not it.is_open and gap.covers(it.span())).map(it => it.tag))
+    expect shown.notices[i]
+      == if tags.keys() is [tag] and tag.label is some(label) {
+        "[Gap {i + 1}: {label} is withheld.]"
+      } else {
+        without.notices[i]
+      }
+  }
+}
+
+test "a closed paragraph has no label, even with a labeled place in it" {
+  var case =
+    examples.case_withholding("Maria Lopez left.\n\nMs Lopez is Maria Lopez.", "Maria Lopez")
+  case.passages[0].label = "Witness A"
+  expect view_for(case, "Sam").text()
+    == "[Gap 1: Witness A is withheld.] left.\n\n[Gap 2: one paragraph is closed for review.]"
 }

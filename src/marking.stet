@@ -156,6 +156,20 @@ pub fn withhold_from(edit document: Document, number: Int, names: [Name]) {
   document.passages[index].open_to = readers_except(document, names)
 }
 
+// With no `label`, this removes the one that the passage has, if any.
+pub fn set_label(edit document: Document, number: Int, take label: Label?) {
+  claim identical(document, Document { ..old document, passages: document.passages })
+  claim succeeds == (old document).passages.any(it => it.number == number)
+  claim document.passages.size == (old document).passages.size
+  claim every i, was in (old document).passages {
+    is_named = (old document).passages.find_where(it => it.number == number) == i
+    identical(document.passages[i], if is_named { Passage { ..was, label } } else { was })
+  }
+
+  index = document.passage_index(number)
+  document.passages[index].label = label
+}
+
 // Shows one place again, such as a "may" that was taken for the name May.
 pub fn release_place(edit document: Document, number: Int, place_number: Int) {
   claim document.has_frame_of(old document)

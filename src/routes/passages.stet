@@ -4,6 +4,7 @@ import server/http { Request, Response, SignedIn }
 import server/verbs { Verbs }
 import /src/access
 import /src/document { Document, Name }
+import /src/label { Label }
 import /src/marking { NewPassage }
 import /src/paragraphs { Paragraphs }
 import /src/passage { Kind, Passage }
@@ -15,6 +16,8 @@ pub fn add_routes(edit router: http.Router<Text>) {
     group.read("GET /documents/:id/passages", list)
     group.write("POST /documents/:id/passages", mark)
     group.write("PUT /documents/:id/passages/:number/withheld-from", withhold_from)
+    group.write("PUT /documents/:id/passages/:number/label", set_label)
+    group.write("DELETE /documents/:id/passages/:number/label", remove_label)
     group.write("DELETE /documents/:id/passages/:number/places/:place", release_place)
     group.write("DELETE /documents/:id/passages/:number", delete)
   })
@@ -82,6 +85,28 @@ fn withhold_from(
 ) -> Response {
   revise(caller, request, id, 200, document => {
     marking.withhold_from(edit document, number, audience.readers)
+    summary_of(document, number)
+  })
+}
+
+data NewLabel is Json { label: Label }
+
+fn set_label(
+  caller: SignedIn<Text>,
+  request: Request,
+  id: Str,
+  number: Int,
+  new: NewLabel,
+) -> Response {
+  revise(caller, request, id, 200, document => {
+    marking.set_label(edit document, number, new.label)
+    summary_of(document, number)
+  })
+}
+
+fn remove_label(caller: SignedIn<Text>, request: Request, id: Str, number: Int) -> Response {
+  revise(caller, request, id, 200, document => {
+    marking.set_label(edit document, number, none)
     summary_of(document, number)
   })
 }

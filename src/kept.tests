@@ -3,6 +3,7 @@
 import ./document { Link }
 import ./draft
 import ./examples { case_withholding, expect_true_list, send }
+import ./label { Label }
 import ./marking { NewPassage, Selection }
 import ./privacy
 import ./restoring
@@ -31,6 +32,10 @@ type Step =
   | reviews(u8, Decision)
   | releases_place(passage: u8, place: u8)
   | changes_readers(passage: u8, from_sam: Bool)
+  | labels(passage: u8, label: u8?)
+
+// Some are withheld, and some come to be.
+const labels: List<Label> = ["Witness A", "Maria Lopez", "Ms Lopez", "Maria Lopcz", "12 Elm Road"]
 
 // Gaps are written as #, and are never dropped.
 fn edited(outline: Str, pick: u8, change: Edit) -> Text {
@@ -96,6 +101,21 @@ fn take_step(edit case: Document, step: Step) {
       "Lee",
       if from_sam { "Sam" } else { "Kit" },
     ])
+    :labels(passage, label) => marking.set_label(
+      edit case,
+      Int(passage) % 2 + 1,
+      label.map(pick => labels[Int(pick) % labels.size]),
+    )
+  }
+}
+
+// Every passage is withheld from Lee.
+fn expect_no_label_to_tell(case: Document) {
+  places = case.passages.flat_map(it => it.places).map(place => Words(place.span.of(case.text)))
+  for told in view.told_of(view.gaps(case, "Lee"), case, "Lee") {
+    if told is :labeled(label) {
+      expect places.all(place => Words(label).find(place).is_empty())
+    }
   }
 }
 
@@ -121,6 +141,7 @@ test "the store accepts every correction, and its author gets back what they sen
   for step in steps.first_items(16) {
     take_step(edit case, step)
     expect_true_list(case)
+    expect_no_label_to_tell(case)
     expect privacy.is_ordinary(case, "Lee")  // The proof about guesses covers only such documents.
   }
 }
@@ -191,6 +212,7 @@ test "the store accepts going back to any version, which opens nothing that it h
     if case.version != before.version { replaced.push(before) }
     expect Set.of(examples.doubt_numbers(case)).size == case.doubt_count()
     expect_true_list(case)
+    expect_no_label_to_tell(case)
     expect privacy.is_ordinary(case, "Lee")
   }
 }

@@ -33,8 +33,8 @@ pub table amount(word_count: Size) -> Amount {
 // All that a reader is told about a gap. Nothing in it is taken from the hidden words.
 pub type Missing = closed(paragraph_count: Size) | labeled(Str) | known(Kind) | roughly(Amount)
 
-// A gap has several causes if passages overlap in it.
-pub fn missing(causes: [Cause], hidden: Str) -> Missing {
+// A gap has several causes if passages overlap in it. `barred` is the labels that can't be used.
+pub fn missing(causes: [Cause], hidden: Str, barred: [Str]) -> Missing {
   claim if result is :closed(count) { count == Paragraphs(hidden).spans.size }
   claim if result is :known(kind) {
     any cause in causes { cause.has_kind(kind) }
@@ -44,17 +44,22 @@ pub fn missing(causes: [Cause], hidden: Str) -> Missing {
 
   if causes.has(:doubt) { return :closed(Paragraphs(hidden).spans.size) }
   if causes.first() is some(:passage(kind, label)) {
-    if label is some(first) and causes.all(it => it.has_label(first)) { return :labeled(first) }
+    if label is some(first) and causes.all(it => it.has_label(first)) and not barred.has(first) {
+      return :labeled(first)
+    }
+
     if kind is some(first) and causes.all(it => it.has_kind(first)) { return :known(first) }
   }
 
   :roughly(amount(Words(hidden).count()))
 }
 
-pub proof fn order_of_causes_is_ignored(a: [Cause], b: [Cause], hidden: Str) {
+pub proof fn order_of_causes_is_ignored(a: [Cause], b: [Cause], hidden: Str, barred: [Str]) {
   require every cause: Cause { a.has(cause) == b.has(cause) }
 
-  claim if missing(a, hidden) returns of_a and missing(b, hidden) returns of_b { of_a == of_b }
+  claim if missing(a, hidden, barred) returns of_a and missing(b, hidden, barred) returns of_b {
+    of_a == of_b
+  }
 }
 
 pub fn notice(number: Int, what: Missing) -> Text {
@@ -69,16 +74,16 @@ pub fn notice(number: Int, what: Missing) -> Text {
   "{opening}{number}: {sentence}.]"
 }
 
-expect notice(1, missing([:passage(:address, none)], "12 Elm Road"))
+expect notice(1, missing([:passage(:address, none)], "12 Elm Road", []))
   == "[Gap 1: an address is withheld.]"
 
-expect notice(2, missing([:passage(none, none)], "Lopez")) == "[Gap 2: a word is withheld.]"
+expect notice(2, missing([:passage(none, none)], "Lopez", [])) == "[Gap 2: a word is withheld.]"
 
-expect notice(3, missing([:passage(:name, none), :passage(none, none)], "Lopez fell"))
+expect notice(3, missing([:passage(:name, none), :passage(none, none)], "Lopez fell", []))
   == "[Gap 3: a few words are withheld.]"
 
-expect notice(4, missing([:passage(none, none)], "so on ".repeat(99)))
+expect notice(4, missing([:passage(none, none)], "so on ".repeat(99), []))
   == "[Gap 4: a long passage is withheld.]"
 
-expect notice(5, missing([:passage(none, none), :doubt], "A\n\nB"))
+expect notice(5, missing([:passage(none, none), :doubt], "A\n\nB", []))
   == "[Gap 5: 2 paragraphs are closed for review.]"

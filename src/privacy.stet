@@ -91,7 +91,12 @@ pub fn author_gets_back_what_they_sent(
   (told, told_next) =
     (view.told_of(old_gaps, before, assistant), view.told_of(new_gaps, after, assistant))
   prove every i in 0..told.size { told_next[i] == told[i] } by {
-    notices.order_of_causes_is_ignored(old_causes[i], new_causes[i], old_gaps[i].of(before.text))
+    notices.order_of_causes_is_ignored(
+      old_causes[i],
+      new_causes[i],
+      old_gaps[i].of(before.text),
+      view.barred_labels(before, assistant),
+    )
   }
 
   next.stretches == sent and next.notices == shown.notices

@@ -4,6 +4,7 @@ import ./document { Document }
 import ./notices { Cause, Missing }
 import ./passage { Passage }
 import ./spans { Span }
+import ./words { Words }
 
 // The reader's text is stretches[0], notices[0], stretches[1], and so on.
 pub data View { stretches: List<Text>, notices: List<Text> }
@@ -116,6 +117,27 @@ pub fn gap_index(all_gaps: [Span], hidden: Span) -> Size {
   spans.find_covering(all_gaps, hidden) else panic("a gap covers all that is hidden")
 }
 
+// The labels that would give the reader a passage that is withheld from them, word for word.
+pub fn barred_labels(document: Document, reader: Str) -> List<Str> {
+  labels: List<Str> = document.passages.filter_map(it => it.label)
+  if labels.is_empty() { return [] }
+
+  spoken = labels.map(label => Words(label))
+  var barred = List<Str>()
+  for passage in document.passages {
+    if not passage.is_withheld_from(reader) { continue }
+
+    for wording in passage.wordings {
+      phrase = Words(wording)
+      for i, label in labels {
+        if not spoken[i].find(phrase).is_empty() { barred.push_unique(label) }
+      }
+    }
+  }
+
+  barred
+}
+
 // What the reader is told about each of their gaps.
 pub fn told_of(all_gaps: [Span], document: Document, reader: Str) -> List<Missing> {
   claim result.size == all_gaps.size
@@ -123,11 +145,16 @@ pub fn told_of(all_gaps: [Span], document: Document, reader: Str) -> List<Missin
     result[i] == notices.missing(
       causes_of(all_gaps, hidden_from(document, reader))[i],
       gap.of(document.text),
+      barred_labels(document, reader),
     )
   }
 
   causes = causes_of(all_gaps, hidden_from(document, reader))
-  List.filled_by(all_gaps.size, i => notices.missing(causes[i], all_gaps[i].of(document.text)))
+  barred = barred_labels(document, reader)
+  List.filled_by(
+    all_gaps.size,
+    i => notices.missing(causes[i], all_gaps[i].of(document.text), barred),
+  )
 }
 
 pub fn view_for(document: Document, reader: Str) -> View {

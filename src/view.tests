@@ -1,5 +1,6 @@
 import ./examples
 import ./label { Label }
+import ./marking
 import ./passage { Kind }
 
 fn passage_at(start: Size, end: Size, kind: Kind?, take open_to: List<Text>) -> Passage {
@@ -95,4 +96,43 @@ test "a closed paragraph has no label, even with a labeled place in it" {
   case.passages[0].label = "Witness A"
   expect view_for(case, "Sam").text()
     == "[Gap 1: Witness A is withheld.] left.\n\n[Gap 2: one paragraph is closed for review.]"
+}
+
+fn first_notice(case: Document, reader: Str) -> Text { view_for(case, reader).notices[0] }
+
+test "a label isn't read out if it repeats its own passage, word for word" {
+  var case = examples.case_withholding("I saw Maria Lopez.", "Maria Lopez", :name)
+  case.passages[0].label = each("Maria Lopez", "MARÍA-LÓPEZ", "Ms Maria Lopez's son")
+  expect first_notice(case, "Sam") == "[Gap 1: a name is withheld.]"
+
+  case.passages[0].label = "Ms Lopez"
+  expect first_notice(case, "Sam") == "[Gap 1: Ms Lopez is withheld.]"
+}
+
+test "nor if it repeats another, for just those who mustn't see that one, and just while they mustn't" {
+  var case = examples.case_withholding("Maria Lopez works at Acme.", "Maria Lopez", :name)
+  case.passages[0].label = "the Acme manager"
+  (usual, labeled) = ("[Gap 1: a name is withheld.]", "[Gap 1: the Acme manager is withheld.]")
+  examples.withhold(edit case, marking.Selection { quote: "Acme" })
+  expect first_notice(case, "Sam") == usual and first_notice(case, "Lee") == usual
+
+  marking.withhold_from(edit case, 2, ["Lee"])
+  expect first_notice(case, "Sam") == labeled and first_notice(case, "Lee") == usual
+
+  marking.lift(edit case, 2)
+  expect first_notice(case, "Lee") == labeled
+}
+
+test "nor if it repeats a wording that a correction gives the passage" {
+  var case = examples.case_withholding("I saw Marla go.", "Marla", :name)
+  case.passages[0].label = "Maria"
+  expect first_notice(case, "Sam") == "[Gap 1: Maria is withheld.]"
+
+  // Sam's guess mustn't change what he's shown.
+  examples.retype(edit case, "Sam", "I saw # go.\n\nMaria?")
+  expect first_notice(case, "Sam") == "[Gap 1: Maria is withheld.]"
+
+  examples.send(edit case, "I saw Maria go.\n\nMaria?", is_kit: each(true, false))
+  expect first_notice(case, "Sam") == "[Gap 1: a name is withheld.]"
+  expect case.passages[0].label == "Maria"
 }

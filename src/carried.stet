@@ -95,7 +95,8 @@ pub spec fn is_doubt_carried_blindly(
     }
 }
 
-// For a passage that is withheld from the correction's author. No place is lost or added.
+// For a passage that is withheld from the correction's author. No place or wording is lost or
+// added.
 pub spec fn is_carried_blindly(
   was: Passage,
   now: Passage,
@@ -103,6 +104,7 @@ pub spec fn is_carried_blindly(
   author: Assistant,
 ) -> Bool {
   now.restricts_as(was)
+    and now.wordings == was.wordings
     and now.places.size == was.places.size
     and (every i, place in was.places {
       now.places[i].number == place.number and is_shifted(place.span, now.places[i].span, author)

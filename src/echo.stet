@@ -244,3 +244,16 @@ pub proof fn causes_have_only_moved(was: [Hidden], now: [Hidden], author: Assist
     }
   }
 }
+
+// A draft changes no label, and no wording that is withheld from its author.
+pub proof fn same_labels_are_barred(before: Document, after: Document, author: Str) {
+  require after.passages.size == before.passages.size
+  require every i, was in before.passages {
+    after.passages[i].restricts_as(was)
+      and (was.open_to.has(author) or after.passages[i].wordings == was.wordings)
+  }
+
+  claim every label: Str {
+    view.is_barred(label, before, author) == view.is_barred(label, after, author)
+  }
+}

@@ -40,6 +40,13 @@ pub fn missing(causes: [Cause], hidden: Str, barred: [Str]) -> Missing {
     any cause in causes { cause.has_kind(kind) }
   }
 
+  claim every label: Text {
+    (result == :labeled(label))
+      == (causes.size > 0
+        and not barred.has(label)
+        and every cause in causes { cause is :passage(_, some(its)) and its == label })
+  }
+
   claim if result is :roughly(size) { size == amount(Words(hidden).count()) }
 
   if causes.has(:doubt) { return :closed(Paragraphs(hidden).spans.size) }
@@ -54,10 +61,17 @@ pub fn missing(causes: [Cause], hidden: Str, barred: [Str]) -> Missing {
   :roughly(amount(Words(hidden).count()))
 }
 
-pub proof fn order_of_causes_is_ignored(a: [Cause], b: [Cause], hidden: Str, barred: [Str]) {
+pub proof fn order_is_ignored(
+  a: [Cause],
+  b: [Cause],
+  hidden: Str,
+  barred_a: [Str],
+  barred_b: [Str],
+) {
   require every cause: Cause { a.has(cause) == b.has(cause) }
+  require every label: Str { barred_a.has(label) == barred_b.has(label) }
 
-  claim if missing(a, hidden, barred) returns of_a and missing(b, hidden, barred) returns of_b {
+  claim if missing(a, hidden, barred_a) returns of_a and missing(b, hidden, barred_b) returns of_b {
     of_a == of_b
   }
 }

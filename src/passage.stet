@@ -80,9 +80,10 @@ pub spec fn Passage.restricts_as(self, before: Passage) -> Bool {
     and @open_to == before.open_to
 }
 
-// It still has each place and doubt exactly as it was, and may have more after those.
+// It has the same wordings, and each place and doubt exactly as it was. It may have more of those.
 pub spec fn Passage.extends(self, before: Passage) -> Bool {
   @restricts_as(before)
+    and @wordings == before.wordings
     and before.places.is_prefix_of(@places)
     and before.doubts.is_prefix_of(@doubts)
 }

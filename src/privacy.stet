@@ -6,6 +6,7 @@ import ./document { Document }
 import ./draft
 import ./echo
 import ./notices
+import ./passage { Passage }
 import ./repeats
 import ./search
 import ./spans
@@ -61,6 +62,20 @@ pub fn is_ordinary(document: Document, reader: Str) -> Bool {
     and view.hidden_from(document, reader).all(part => part.span.size() > 0)
 }
 
+// Whatever labels its passages are given, a document has the same gaps.
+pub fn labels_change_no_gap(a: Document, b: Document, reader: Str) -> Bool {
+  require a.passages.size == b.passages.size
+  require every i, passage in a.passages {
+    b.passages[i] == Passage { ..passage, label: b.passages[i].label }
+  }
+
+  claim result
+
+  (in_a, in_b) = (view.hidden_from(a, reader), view.hidden_from(b, reader))
+  prove in_a.map(part => part.span) == in_b.map(part => part.span)
+  view.gaps(a, reader) == view.gaps(b, reader)
+}
+
 // Once a draft is saved, its author is shown what they sent, with the same notices as before.
 pub fn author_gets_back_what_they_sent(
   before: Document,
@@ -88,14 +103,18 @@ pub fn author_gets_back_what_they_sent(
 
   proof echo.causes_have_only_moved(was, now, author)
   (old_causes, new_causes) = (view.causes_of(old_gaps, was), view.causes_of(new_gaps, now))
+  (barred, barred_next) =
+    (view.barred_labels(before, assistant), view.barred_labels(after, assistant))
+  proof echo.same_labels_are_barred(before, after, assistant)
   (told, told_next) =
     (view.told_of(old_gaps, before, assistant), view.told_of(new_gaps, after, assistant))
   prove every i in 0..told.size { told_next[i] == told[i] } by {
-    notices.order_of_causes_is_ignored(
+    notices.order_is_ignored(
       old_causes[i],
       new_causes[i],
       old_gaps[i].of(before.text),
-      view.barred_labels(before, assistant),
+      barred,
+      barred_next,
     )
   }
 

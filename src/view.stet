@@ -1,10 +1,10 @@
 // What one reader gets of a document. Everything that a reader is sent is made from a View, which
 // holds no withheld text.
 import ./document { Document }
+import ./label { gives_away, labels_repeating }
 import ./notices { Cause, Missing }
 import ./passage { Passage }
 import ./spans { Span }
-import ./words { Words }
 
 // The reader's text is stretches[0], notices[0], stretches[1], and so on.
 pub data View { stretches: List<Text>, notices: List<Text> }
@@ -39,7 +39,15 @@ pub spec fn is_hidden(document: Document, reader: Str, part: Hidden) -> Bool {
   any passage in document.passages { hides(passage, reader, part) }
 }
 
+// Where the passage hides text from the reader. Its label has no part in that.
+pub spec fn spans_of(passage: Passage, reader: Str) -> [Span] {
+  if passage.open_to.has(reader) { return [] }
+  passage.places.map(place => place.span)
+    + passage.doubts.filter(doubt => not doubt.is_open_to(reader)).map(doubt => doubt.closed)
+}
+
 fn hidden_by(passage: Passage, reader: Str) -> List<Hidden> {
+  claim result.map(part => part.span) == spans_of(passage, reader)
   claim is_kept_from(passage, reader, result.map(part => part.span))
   claim every part: Hidden { result.has(part) == hides(passage, reader, part) }
 
@@ -51,6 +59,7 @@ fn hidden_by(passage: Passage, reader: Str) -> List<Hidden> {
 
 pub fn hidden_from(document: Document, reader: Str) -> List<Hidden> {
   claim every part: Hidden { result.has(part) == is_hidden(document, reader, part) }
+  claim result.map(part => part.span) == document.passages.flat_map(it => spans_of(it, reader))
 
   var hidden = List<Hidden>()
   for passage in document.passages { hidden.append(hidden_by(passage, reader)) }
@@ -97,6 +106,12 @@ pub spec fn has_cause(gap: Span, hidden: [Hidden], cause: Cause) -> Bool {
 // For each of the reader's gaps, the different reasons that it's there.
 pub fn causes_of(all_gaps: [Span], hidden: [Hidden]) -> List<List<Cause>> {
   claim result.size == all_gaps.size
+  claim every found in result {
+    every cause in found {
+      any part in hidden { part.cause == cause }
+    }
+  }
+
   claim if spans.in_order(all_gaps) and every part in hidden { part.span.size() > 0 } {
     every i in 0..all_gaps.size {
       every cause: Cause {
@@ -117,25 +132,44 @@ pub fn gap_index(all_gaps: [Span], hidden: Span) -> Size {
   spans.find_covering(all_gaps, hidden) else panic("a gap covers all that is hidden")
 }
 
-// The labels that would give the reader a passage that is withheld from them, word for word.
-pub fn barred_labels(document: Document, reader: Str) -> List<Str> {
-  labels: List<Str> = document.passages.filter_map(it => it.label)
-  if labels.is_empty() { return [] }
+spec fn is_withheld_wording(wording: Str, document: Document, reader: Str) -> Bool {
+  any passage in document.passages {
+    not passage.open_to.has(reader) and any it in passage.wordings { it == wording }
+  }
+}
 
-  spoken = labels.map(label => Words(label))
-  var barred = List<Str>()
-  for passage in document.passages {
-    if not passage.is_withheld_from(reader) { continue }
-
-    for wording in passage.wordings {
-      phrase = Words(wording)
-      for i, label in labels {
-        if not spoken[i].find(phrase).is_empty() { barred.push_unique(label) }
-      }
-    }
+fn withheld_wordings(document: Document, reader: Str) -> List<Str> {
+  claim every wording: Str {
+    result.has(wording) == is_withheld_wording(wording, document, reader)
   }
 
-  barred
+  var wordings = List<Str>()
+  for passage in document.passages {
+    if passage.is_withheld_from(reader) { wordings.append(passage.wordings.map(it => it[..])) }
+  }
+
+  wordings
+}
+
+fn labels_in(document: Document) -> List<Str> {
+  claim every label: Str {
+    result.has(label) == any it in document.passages { it.label == label }
+  }
+
+  document.passages.filter_map(it => it.label)
+}
+
+// It's a passage's label, and would give the reader the words of one that is withheld from them.
+pub spec fn is_barred(label: Str, document: Document, reader: Str) -> Bool {
+  (any it in document.passages { it.label == label }) and any wording: Str {
+    is_withheld_wording(wording, document, reader) and gives_away(label, wording)
+  }
+}
+
+pub fn barred_labels(document: Document, reader: Str) -> List<Str> {
+  claim every label: Str { result.has(label) == is_barred(label, document, reader) }
+
+  labels_repeating(labels_in(document), withheld_wordings(document, reader))
 }
 
 // What the reader is told about each of their gaps.
@@ -149,8 +183,22 @@ pub fn told_of(all_gaps: [Span], document: Document, reader: Str) -> List<Missin
     )
   }
 
+  claim every told in result {
+    if told is :labeled(label) {
+      every wording: Str {
+        not (is_withheld_wording(wording, document, reader) and gives_away(label, wording))
+      }
+    }
+  }
+
   causes = causes_of(all_gaps, hidden_from(document, reader))
   barred = barred_labels(document, reader)
+  prove every part in hidden_from(document, reader) {
+    if part.cause is :passage(_, some(label)) {
+      any it in document.passages { it.label == label }
+    }
+  }
+
   List.filled_by(
     all_gaps.size,
     i => notices.missing(causes[i], all_gaps[i].of(document.text), barred),

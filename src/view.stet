@@ -81,6 +81,8 @@ pub fn gaps(document: Document, reader: Str) -> List<Span> {
 
   hidden = hidden_from(document, reader)
   joined = spans.merged(hidden.map(part => part.span))
+
+  // Each place is among the parts that were joined, and so is what each doubt closes.
   prove every passage in document.passages {
     every place in passage.places {
       passage.open_to.has(reader)

@@ -11,6 +11,7 @@ import subprocess
 import sys
 import time
 import urllib.error
+import urllib.parse
 import urllib.request
 
 MAX_TEXT_BYTES = 1_000_000
@@ -108,6 +109,11 @@ def check(server):
 
     shown = timed("read", "GET", link)
     assert "Q" not in shown and shown.count("[Gap ") == 2 * PASSAGES
+
+    # Half of the passages are labeled, and stay so through the corrections below.
+    for number in range(1, PASSAGES + 1, 2):
+        call("PUT", f"{path}/passages/{number}/label", {"label": f"Item {number}".ljust(40, "é")})
+    assert timed("read with labels", "GET", link).count("é is withheld.]") == PASSAGES
     assert timed("search", "GET", f"{link}/search?q={VOCABULARY[0]}")["count"] > 1_000
 
     first_text, text = text, respelled(text)
@@ -187,6 +193,18 @@ def check(server):
             timed(f"a draft with {count} marked", "PUT", f"{link}/draft", draft)
     go_back(path, 1, 10)
     assert "Lee" not in call("GET", link)
+
+    # This has the most gaps, and each has the label that takes the most bytes.
+    count, label = MAX_TEXT_BYTES // 2, "\U00010400" * 40
+    path = "/documents/" + call("POST", "/documents", {"title": "Labels", "text": "a " * count})["id"]
+    link = invite(path)
+    timed("mark with a label", "POST", f"{path}/passages", {"name": "Letter", "label": "B", "at": {"quote": "a"}})
+    timed("replace it", "PUT", f"{path}/passages/1/label", {"label": label})
+    shown = timed("read that", "GET", link)
+    assert shown.count(label) == count and timed("fetch that draft", "GET", f"{link}/draft")["text"] == shown
+    assert timed("preview that", "GET", f"{path}/readers/Sam/preview") == shown
+    assert timed("search that", "GET", f"{link}/search?q={urllib.parse.quote(label)}")["count"] == 0
+    assert "label" not in timed("remove it", "DELETE", f"{path}/passages/1/label")
 
     # Every word is a place, and gets a sign at each end.
     count = MAX_TEXT_BYTES // 7

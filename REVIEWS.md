@@ -1,5 +1,77 @@
 # Reviews
 
+## 2027-01-09, a second look
+
+The code is the same as in the review below, and so are the setting and the notation. "⏎" is a single line
+break. Everything here was seen in the built server. That review's findings aren't repeated.
+
+### Bugs, worst first
+
+**1. A corrected passage comes open if the same correction adds or moves a like line that has its old words.**
+- Input: "HIV test result: negative". Mark "negative" as `medical`. Kit corrects the result, and adds a line
+  that the scanner missed: "Flu test result: negative / HIV test result: positive".
+- Right: "positive" is withheld, as it is if Kit changes only that word, or else its paragraph is closed and
+  listed. SPEC.md says that the service "moves every restriction", and that a paragraph whose restriction can't
+  be placed with confidence stays closed (rules 1 and 2). README.md's exceptions don't cover this.
+- Seen: Eve reads "Flu test result: [Gap 1: a medical detail is withheld.] / HIV test result: positive", and the
+  list says "No doubts to review".
+- With the flu line added second, there's one doubt, but it closes only the flu line. Eve still reads
+  "HIV test result: positive", and does after that doubt is released.
+- With a name: "Intro. / The informant is Maria Lopez. / End." becomes "Intro. / The driver is Maria Lopez. /
+  The informant is Anne Quigley. / End." Eve reads "Anne Quigley", her search for "Quigley" counts 1, and there's
+  no doubt. A like correction by the lawyer herself leaked too.
+- With nothing added: in "Lab report. / Urine sample: negative / Drug screen was: negative / Signed.", mark the
+  second "negative". Kit swaps the two lines, and corrects the drug screen to "positive". Eve reads that, and
+  there's no doubt. The passage lists two places, both on the urine sample's one word.
+- In generated lab reports, the corrected result came open in 31 of 140 corrections that also added a line
+  with the old result, and in 15 of 144 that also swapped two lines.
+
+**2. A withheld name or word with "rn" in it is given to readers if it's hyphenated there, or if one of those
+two letters is misread.**
+- Input: "I saw James Turner. / Mr Tur-⏎ner left." Mark "James Turner".
+- Right: the second paragraph is closed and listed, as it is for "Tu-⏎rner", and for "Tuc-⏎ker" with James
+  Tucker. No letter differs, and NOTES.md makes a doubt of whatever "differs in at most one letter in five".
+- Seen: Eve reads "Mr Tur-⏎ner left.", her search for "Tur ner" counts 1, and the list says "No doubts to review".
+- These are open and unlisted too: the whole name "Ed War-⏎ner", "Her-⏎nandez", the medical detail "her-⏎nia",
+  and "T U R N E R". So are "Turuer" and "Tuiner" for Turner, "Heruandez" for Hernandez, and "Barns" for Burns.
+
+**3. One word of a name in Thai or katakana isn't found, however long it is.**
+- Input: "สมชาย ใจดี / นาย สมชาย มาแล้ว" (Somchai Jaidee / Mr Somchai has come). Mark "สมชาย ใจดี".
+- Right: the second paragraph is closed and listed. "สมชาย" has five letters and a space on each side, and
+  README.md leaves out only "words of a name that have one or two letters".
+- Seen: Eve reads the paragraph, her search for "สมชาย" counts 1, and there's no doubt. It's the same for
+  "ロドリゲス" (Rodriguez) with "マリア・ロドリゲス" marked.
+
+### For the owner to decide
+
+- **`through` stops at the first match, with no warning.** In "I advised her to settle. She admitted forging the
+  will, so she has to settle.", mark "I advised" through "to settle". Eve reads the second sentence. Opening words
+  that occur twice are refused, but closing words aren't, and README.md says only to give the passage's last words.
+- **Common slips of a scanner leave repeats open and unlisted.** I saw "Mr lvanov", with a small L, for Igor
+  Ivanov, and eight words in a row from a longer passage, one of them hyphenated over a line, as in "was
+  treated for a serious addic-⏎tion to heroin". If the name that she marks is itself "Maria Lo-⏎pez", the quote
+  "Maria Lopez" gets 422, and with "Maria Lo pez" a later "Ms Lopez" is open.
+- **Part of a corrected amount can be read.** With "$250" marked, Kit changes "paid her $250" to "paid $1,250".
+  Eve reads "paid $1[Gap 1: an amount is withheld.]". README.md names this gap.
+- **A deleted document's text stays in the data folder for a while.** It was there 30 seconds later, and gone
+  after a restart.
+- **Assistants at one address share their idempotency keys.** If Sam has used a key, Kit's draft under it gets
+  409 `key_reused`, even for another document.
+- **An assistant who may see the passages can block corrections.** With "Al" marked eight times, Kit adds
+  330,000 of them. Sam's draft then gets 413 and the lawyer's correction 500, until she goes back.
+
+### Also tried, with no bug found
+
+- Data saved by two earlier builds, from before labels and from before doubts were brought up to date. Each
+  reader's text and the list were the same afterward, and labels, drafts and going back worked.
+- Three writers and the lawyer's marks at once, with no accepted change lost. A link withdrawn, a passage marked
+  and the document deleted, each during a slow draft.
+- 950,000 bytes of noisy Latin and Cyrillic text with 60 names, cleaned, reviewed, shuffled, replaced and restored.
+  Also one paragraph with 22,000 doubts, a header repeated 13,000 times, and long runs of dashes and accents.
+- Listing 400 large documents, deleting their account, and joining again under its name.
+- Join codes, odd readers' names, odd expiry times, extreme numbers in paths and queries, and misspelled or
+  repeated fields. A link's token was in neither the log nor the data folder.
+
 ## 2027-01-09, after labels
 
 Everything below was seen in the built server. A passage is of kind `name`, and is withheld from the

@@ -2,7 +2,6 @@ import ./document { Link }
 import ./doubt_list
 import ./examples { case_withholding, doubts_of, retype, seen_by, withhold }
 import ./marking { NewPassage, Selection }
-import ./privacy
 import ./review { Review }
 import ./search
 
@@ -279,7 +278,7 @@ fn expect_name_kept(steps: [Step]) {
     expect search.search(view.view_for(case, "Lee"), "Maria Lopez").count == 0
     expect doubt_list.read_out(case).count("\nDoubt ") == min(case.doubt_count(), 200)
     examples.expect_true_list(case)
-    expect privacy.is_ordinary(case, "Lee") and privacy.is_ordinary(case, "Kit")
+    for reader in ["Lee", "Kit"] { examples.expect_ordinary(case, reader) }
   }
 }
 
@@ -297,6 +296,7 @@ test "nor when she marks passages up to the limit" {
 fn stored_earlier(text: Str) -> Document {
   var case = case_withholding(text, "Maria Lopez")
   case.passages[0].doubts.retain(doubt => doubt.words.of(text) != "mlopez")
+  case.passages[0].searched_under = 0
   case.set_link("Sam", Link { token_hash: "Sam", expires_at: Moment.epoch() + 1h })
   case
 }

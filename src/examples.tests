@@ -7,6 +7,7 @@ import ./kept
 import ./marking { NewPassage, Selection }
 import ./paragraphs { Paragraphs }
 import ./passage { Kind }
+import ./privacy
 import ./review { Review }
 import ./search
 import ./spans
@@ -113,4 +114,12 @@ pub fn expect_true_list(case: Document) {
       expect gaps.get(reader) is some(hidden) and spans.find_covering(hidden, closed) is not none
     }
   }
+}
+
+// The proofs about guesses cover only such documents. This looks through the text again, whatever
+// the passages say of that.
+pub fn expect_ordinary(case: Document, reader: Str) {
+  var unsearched = copy case
+  for edit passage in unsearched.passages { passage.searched_under = 0 }
+  expect privacy.is_ordinary(case, reader) and privacy.is_ordinary(unsearched, reader)
 }

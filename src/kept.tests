@@ -5,7 +5,6 @@ import ./draft
 import ./examples { case_withholding, expect_true_list, send }
 import ./label { Label }
 import ./marking { NewPassage, Selection }
-import ./privacy
 import ./restoring
 import ./review { Decision, Review }
 import ./view
@@ -142,7 +141,7 @@ test "the store accepts every correction, and its author gets back what they sen
     take_step(edit case, step)
     expect_true_list(case)
     expect_no_label_to_tell(case)
-    expect privacy.is_ordinary(case, "Lee")  // The proof about guesses covers only such documents.
+    examples.expect_ordinary(case, "Lee")
   }
 }
 
@@ -213,6 +212,6 @@ test "the store accepts going back to any version, which opens nothing that it h
     expect Set.of(examples.doubt_numbers(case)).size == case.doubt_count()
     expect_true_list(case)
     expect_no_label_to_tell(case)
-    expect privacy.is_ordinary(case, "Lee")
+    examples.expect_ordinary(case, "Lee")
   }
 }

@@ -68,6 +68,8 @@ pub data Passage {
   places_made: Int = 0,
   reviewed: List<Reviewed> = [],
   label: Label? = none,  // Readers hear this in place of the kind.
+  // The edition of the rules under which its repeats were last looked for.
+  searched_under: Int = 0,
 }
 
 pub fn Passage.is_withheld_from(self, reader: Str) -> Bool { not @open_to.has(reader) }

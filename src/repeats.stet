@@ -8,6 +8,9 @@ import ./spelling { max_pattern_size }
 import ./transcript { Transcript }
 import ./words { Run }
 
+// Add one whenever the rules come to find more, so that stored texts are looked through again.
+const edition = 1
+
 // This many words in a row from a longer passage count as a part of it.
 const phrase_words = 6
 const address_phrase_words = 2
@@ -208,10 +211,16 @@ fn settled(passage: Passage) -> List<Span> {
   passage.places.map(place => place.span) + passage.cleared
 }
 
-fn new_exact(passage: Passage, transcript: Transcript, wordings: [Transcript]) -> List<Span> {
-  // A guess stays a doubt, since a place would be hidden from its author too.
-  guesses = passage.doubts.filter(doubt => doubt.typed_by is not none).map(doubt => doubt.words)
-  known = spans.merged(settled(passage) + guesses)
+fn new_exact(
+  passage: Passage,
+  transcript: Transcript,
+  wordings: [Transcript],
+  by_outsider: Bool,
+) -> List<Span> {
+  // A guess stays a doubt, since a place would be hidden from its author too. And what is in doubt
+  // already isn't an outsider's new guess.
+  doubts = passage.doubts.filter(doubt => by_outsider or doubt.typed_by is not none)
+  known = spans.merged(settled(passage) + doubts.map(doubt => doubt.words))
   var found = List<Span>()
   for wording in wordings {
     for run in transcript.words.find(wording.words) {
@@ -261,7 +270,7 @@ pub fn restrict(
 
   wordings = document.passages[index].wordings.map(text => Transcript(text))
   kind = document.passages[index].kind
-  for span in new_exact(document.passages[index], transcript, wordings) {
+  for span in new_exact(document.passages[index], transcript, wordings, typed_by is not none) {
     if typed_by is none {
       document.passages[index].add_place(span)
     } else {
@@ -280,38 +289,18 @@ pub fn restrict(
   for span in new_suspects(document.passages[index], transcript, partial + wider) {
     document.raise_doubt(index, :partial_repeat, span, transcript.paragraphs, typed_by)
   }
+
+  document.passages[index].searched_under = edition
 }
 
-// Whether two of the spans, which are in order, are near enough to be in one copy of the wording.
-fn are_any_close(known: [Span], transcript: Transcript, wording: Transcript) -> Bool {
-  size = letters_before(wording, wording.words.count())
-  any i in 1..known.size {
-    between = Span { start: known[i - 1].end, end: known[i].start }
-    transcript.letters.of(transcript.words.run_in(between)).size <= size + leeway(size)
-  }
-}
-
-// The repeats that earlier rules didn't look for: fragments, the parts of a long name, and whole
-// copies of a long wording.
-fn newer_repeats(passage: Passage, transcript: Transcript, wording: Transcript) -> List<Run> {
-  var found = fragments(transcript, wording, passage.kind)
-  if is_name(wording, passage.kind) and wording.words.count() > max_unlabeled_name_words {
-    found.append(runs_of(shared_phrases(transcript, wording, phrase_words)))
-    found.append(near_name_parts(transcript, wording))
-  }
-
-  // Those rules did find a copy's pieces, so most passages can be spared this slow search.
-  if is_long(wording) and are_any_close(dealt_with(passage), transcript, wording) {
-    pieces = near_repeats(transcript, wording) + shared_phrases(transcript, wording, phrase_words)
-    found.append(copies(transcript, wording, pieces))
-  }
-
-  found
-}
-
+// The repeats that earlier rules didn't find.
 fn missed(passage: Passage, transcript: Transcript) -> List<Span> {
-  runs = passage.wordings.flat_map(text => newer_repeats(passage, transcript, Transcript(text)))
-  new_suspects(passage, transcript, runs)
+  if passage.searched_under == edition { return [] }
+
+  wordings = passage.wordings.map(text => Transcript(text))
+  exact = wordings.flat_map(wording => transcript.words.find(wording.words))
+  Suspects { near, wider, partial } = Suspects(transcript, wordings, passage.kind)
+  new_suspects(passage, transcript, exact + near + wider + partial)
 }
 
 pub fn is_caught_up(document: Document, transcript: Transcript) -> Bool {

@@ -91,7 +91,9 @@ fn case_with_paragraph(wording: Str, kind: Kind?, paragraph: Str, arrival: Arriv
     :from_sam => retype(edit case, "Sam", "It was #; it rained.{added}")
     // The rules that it was stored under found nothing, and Sam is the next to correct it.
     :stored_earlier => {
+      case.passages[0].places.truncate(1)
       case.passages[0].doubts = []
+      case.passages[0].searched_under = 0
       case.doubts_made = 0
       retype(edit case, "Sam", "It was #; it rained.{added}")
     }
@@ -125,6 +127,18 @@ fn expect_no_doubt(wording: Str, kind: Kind?, other: Str) {
   case = case_with_paragraph(wording, kind, "Then {other} came up.", each(Arrival.all))
   expect doubts_of(case).is_empty()
   expect seen_by(case, "Lee") == "It was #; it rained.\n\nThen {other} came up."
+}
+
+test "whatever earlier rules missed is one doubt, and isn't taken for the next assistant's guess" {
+  (wording, repeat) = each(
+    ("Maria Lopez", "MARIA LOPEZ"),
+    ("Maria Lopez", "Marta Lopes"),
+    ("Maria Lopez", "Lopes"),
+    (advice, "accept the offer of nine thousand"),
+  )
+  case = case_with_paragraph(wording, none, "Xxx {repeat} yyy.", :stored_earlier)
+  expect case.passages[0].doubts.map(doubt => doubt.words.of(case.text)) == [repeat]
+  expect seen_by(case, each("Sam", "Lee")) == "It was #; it rained.\n\n#"
 }
 
 // How a repeat is written, which mustn't matter.
@@ -337,6 +351,7 @@ fn stored_in_pieces(wording: Str, paragraph: Str) -> Document {
     case.raise_doubt(0, :partial_repeat, span, text.paragraphs, none)
   }
 
+  case.passages[0].searched_under = 0
   case
 }
 

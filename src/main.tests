@@ -1082,6 +1082,37 @@ test "a label that is set as a draft arrives isn't lost, and only outdates a dra
   })
 }
 
+fn count_at(link: Str, query: Str) -> Int {
+  anonymous().get("{link}/search?q={query.percent_encode()}").int_at("count")
+}
+
+test "a name is withheld in capitals that lose its dotless i, and without its strokes" {
+  with_server(() => {
+    (name, repeat) =
+      each(("Anıl Yıldız", "ANIL YILDIZ"), ("Jørn Møll", "Jorn Moll"), ("Đặng Đức", "Dang Duc"))
+    matter = Matter(parted("I saw {name}. / Signed: {repeat}"))
+    expect matter.mark("name", name).status() == 201 and matter.doubt_count() == 0
+    expect shown_at(matter.eve)
+      == "I saw [Gap 1: a name is withheld.]. / Signed: [Gap 2: a name is withheld.]"
+    expect count_at(matter.kit, repeat.cut(' ').0.lower_ascii()) == 2
+    expect count_at(matter.kit, repeat.words().list()[1].lower_ascii()) == 2
+  })
+}
+
+const second_closed = "[Gap 2: one paragraph is closed for review.]"
+
+// The text is the name, a paragraph with one word of it, and a paragraph without.
+fn expect_word_in_doubt(name: Str, second: Str, third: Str) {
+  matter = Matter(parted("{name} / {second} / {third}"))
+  expect matter.mark("name", name).status() == 201 and matter.doubt_count() == 1
+  expect matter.get("/doubts").contains("Doubt 1, in paragraph 2,")
+  expect shown_at(matter.eve) == "[Gap 1: a name is withheld.] / {second_closed} / {third}"
+}
+
+test "one word of a name is a doubt without its strokes" {
+  with_server(() => expect_word_in_doubt("Michał Łoś", "Mr Los left.", "End."))
+}
+
 // This runs in two worlds, with a different name in each. Sam guesses the same name in both, and
 // the test fails if he's sent anything different, by these or by any other requests.
 test "an assistant can't tell which name is withheld" {

@@ -62,6 +62,7 @@
   any words that I've withheld in a review since.
 - Blank lines separate paragraphs. A reader's search numbers the paragraphs of their own text.
 - Quotes, word-for-word repeats and searches match whole words, ignoring case, accents, spacing and punctuation.
+  "ı", "İ", "i" and "I" are one letter. A stroke or a bar, as in "ł", "ø", "đ" and "ð", is an accent.
 - Signs or punctuation at the edge of a quote, as in "$500" and "HIV+", are withheld with it. Where a
   correction or a repeat has others on that side, or spaces them differently, those are withheld.
 - Any of `+ - % $ £ € # < >` that I, or an assistant who may see the passage, add to either end of a

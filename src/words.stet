@@ -48,12 +48,47 @@ fn word_spans(text: Str) -> List<Span> {
   found
 }
 
+// Unicode doesn't split a stroke from its letter as it does other accents, nor fold "ı" as it does
+// its capital. These are all in lower case.
+table plain_letter(c: Char) -> Char {
+  'ⱥ'                      => 'a'
+  'ƀ'                      => 'b'
+  'ȼ' or 'ꞓ'               => 'c'
+  'đ' or 'ð' or 'ꟈ'        => 'd'
+  'ɇ' or 'ꬳ'               => 'e'
+  'ꞙ'                      => 'f'
+  'ǥ' or 'ꞡ'               => 'g'
+  'ħ'                      => 'h'
+  'ı' or 'ɨ'               => 'i'
+  'ɉ'                      => 'j'
+  'ꝁ' or 'ꝃ' or 'ꝅ' or 'ꞣ' => 'k'
+  'ł' or 'ƚ' or 'ⱡ' or 'ꝉ' => 'l'
+  'ꞥ'                      => 'n'
+  'ø' or 'ɵ' or 'ꝋ'        => 'o'
+  'ᵽ' or 'ꝑ'               => 'p'
+  'ꝗ' or 'ꝙ'               => 'q'
+  'ɍ' or 'ꞧ'               => 'r'
+  'ꞩ' or 'ꟊ'               => 's'
+  'ŧ' or 'ⱦ'               => 't'
+  'ʉ' or 'ꞹ'               => 'u'
+  'ꝟ'                      => 'v'
+  'ɏ'                      => 'y'
+  'ƶ'                      => 'z'
+  'ғ'                      => 'г'
+  'ҟ' or 'ҝ'               => 'к'
+  'ө'                      => 'о'
+  'ұ'                      => 'ү'
+  'ӿ'                      => 'х'
+  'ҹ'                      => 'ч'
+  else                     => c
+}
+
 fn key_of(word: Str) -> Text {
   if word.bytes.is_ascii() { return word.lower_ascii() }
 
   var key = ""
   for c in unicode.fold_full(unicode.nfkd(word)).chars {
-    if kind_of(c) is :letter | :whole_word { key.push_char(c) }
+    if kind_of(c) is :letter | :whole_word { key.push_char(plain_letter(c)) }
   }
 
   if key.is_empty() { word } else { key }

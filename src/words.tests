@@ -30,7 +30,7 @@ test "every letter is the same word in upper and in lower case" {
     if not (unicode.is_lower(c) or unicode.is_upper(c)) { continue }
 
     for other in [unicode.upper("{c}"), unicode.lower("{c}")] {
-      expect Words(other).keys == Words("{c}").keys
+      expect Words("x{other}").keys == Words("x{c}").keys
     }
   }
 }

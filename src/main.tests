@@ -1113,6 +1113,30 @@ test "one word of a name is a doubt without its strokes" {
   with_server(() => expect_word_in_doubt("Michał Łoś", "Mr Los left.", "End."))
 }
 
+test "a name or a word with rn is a doubt if it's hyphenated there, or misread" {
+  with_server(() => {
+    text = "I saw James Turner. / Mr Tur-\nner left. / Mr Turuer rang. / Mr Tumer wrote."
+    matter = Matter(parted("{text} / Mr Tanner came."))
+    expect matter.mark("name", "James Turner").int_at("doubts") == 3
+    for number in 2..=4 {
+      expect matter.get("/doubts").contains("in paragraph {number},")
+    }
+
+    expect shown_at(matter.eve).ends_with("closed for review.] / Mr Tanner came.")
+    expect count_at(matter.eve, "Mr") == 1
+  })
+}
+
+test "a medical detail with rn is too" {
+  with_server(() => {
+    matter = Matter(parted("He has a hernia. / The her-\nnia hurt."))
+    expect matter.mark("medical", "hernia").int_at("doubts") == 1
+    expect matter.get("/doubts").contains("Doubt 1, in paragraph 2,")
+    expect shown_at(matter.eve)
+      == "He has a [Gap 1: a medical detail is withheld.]. / {second_closed}"
+  })
+}
+
 // This runs in two worlds, with a different name in each. Sam guesses the same name in both, and
 // the test fails if he's sent anything different, by these or by any other requests.
 test "an assistant can't tell which name is withheld" {

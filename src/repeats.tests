@@ -306,6 +306,48 @@ test "a misspelled word of a name counts only if it's capitalized, and a title n
   expect_no_doubt("Mrs Jo Lopez Ltd", :name, each("lopes", "l0pez", "jo", "mrs", "Mrs", "LTD"))
 }
 
+// Most of these look like another, or like two others.
+const confusable = ["r", "n", "rn", "m", "u", "c", "e", "i", "l", "1", "h", "b"]
+
+fn confusable_at(pick: u8) -> Str { confusable[Int(pick) % confusable.size] }
+
+type Misreading = changed(u8) | added(u8) | missed
+
+// At most one letter in five is misread, and the word may be broken anywhere.
+fn misread(word: Str, slips: [(u8, Misreading)], breaks: [u8]) -> Text {
+  var letters = word.char_list().map(c => "{c}")
+  for (at, slip) in slips.first_items(word.size / 5) {
+    edit letter = letters[Int(at) % word.size]
+    match slip {
+      :changed(pick) => letter = confusable_at(pick)[..1]
+      :added(pick) => letter.add(confusable_at(pick)[..1])
+      :missed => letter = ""
+    }
+  }
+
+  var broken = letters.join("")
+  for at in Set.of(breaks.map(it => 1 + Int(it) % (broken.size - 1))).keys().sorted().reversed() {
+    broken.insert(at, "-\n")
+  }
+
+  broken
+}
+
+test "whatever differs from a wording, or a word of a name, in one letter in five is a doubt" (
+  first: [u8; 5],
+  more: List<u8>,
+  slips: List<(u8, Misreading)>,
+  breaks: List<u8>,
+) {
+  word = (first.map(confusable_at).join("") + more.map(confusable_at).join("")).first_bytes(64)
+  repeat = unicode.upper(misread(word, slips, breaks))
+  wording = each("{word}", "Zoe {word}")
+  case = case_with_paragraph(wording, :name, "Xxx {repeat} yyy.", each(Arrival.all))
+  is_placed = case.passages[0].places.size == 2
+  expect seen_by(case, "Lee").ends_with(if is_placed { "\n\nXxx # yyy." } else { "\n\n#" })
+  expect is_placed or case.doubt_count() > 0
+}
+
 const long_name = "Maria del Carmen Lopez de la Vega"
 
 test "a word of a long name is a doubt" {

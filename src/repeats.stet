@@ -4,7 +4,7 @@ import unicode
 import ./document { Document }
 import ./passage { Kind, Passage }
 import ./spans { Span }
-import ./spelling { max_pattern_size }
+import ./spelling { Letters, Reading, max_pattern_size }
 import ./transcript { Transcript }
 import ./words { Run }
 
@@ -29,8 +29,7 @@ const min_run_on_letters = 5
 const common_words: List<Text> = ["the", "and", "for", "mrs", "miss", "sir", "ltd", "inc", "llc"]
 
 // The whole wording if it fits in one pattern, and otherwise its opening and its closing words.
-fn patterns(wording: Transcript) -> List<Run> {
-  count = wording.words.count()
+fn patterns(wording: Letters, count: Size) -> List<Run> {
   var opening = Run { start: 0, end: 0 }, closing = Run { start: count, end: count }
   while opening.end < count and fits(wording, Run { ..opening, end: opening.end + 1 }) {
     opening.end += 1
@@ -45,7 +44,7 @@ fn patterns(wording: Transcript) -> List<Run> {
   runs.filter(run => run.size() > 0)
 }
 
-fn fits(wording: Transcript, run: Run) -> Bool { wording.letters.of(run).size <= max_pattern_size }
+fn fits(wording: Letters, run: Run) -> Bool { wording.of(run).size <= max_pattern_size }
 
 // Some words of a text, and the word of the wording that they repeat from, unless it could be
 // several.
@@ -54,9 +53,17 @@ data Piece { run: Run, from: Size? }
 fn runs_of(pieces: [Piece]) -> List<Run> { pieces.map(piece => piece.run) }
 
 fn near_repeats(transcript: Transcript, wording: Transcript) -> List<Piece> {
-  patterns(wording)
-    .flat_map(part => transcript.letters.find_near(wording.letters.of(part))
-      .map(run => Piece { run, from: part.start }))
+  var found = List<Piece>()
+  for reading in Reading.all {
+    letters = wording.letters_in(reading)
+    for part in patterns(letters, wording.words.count()) {
+      for run in transcript.letters_in(reading).find_near(letters.of(part)) {
+        found.push(Piece { run, from: part.start })
+      }
+    }
+  }
+
+  found
 }
 
 // Each run of `size` words that is also in the wording, if that's longer.
@@ -78,7 +85,7 @@ fn shared_phrases(transcript: Transcript, wording: Transcript, size: Size) -> Li
 }
 
 fn is_long(wording: Transcript) -> Bool {
-  not fits(wording, Run { start: 0, end: wording.words.count() })
+  not fits(wording.letters, Run { start: 0, end: wording.words.count() })
 }
 
 fn letters_before(transcript: Transcript, index: Size) -> Int {
@@ -127,14 +134,17 @@ fn is_name(wording: Transcript, kind: Kind?) -> Bool {
 fn near_name_parts(transcript: Transcript, name: Transcript) -> List<Run> {
   var found = List<Run>()
   for index in 0..name.words.count() {
-    letters = name.letters.of(Run { start: index, end: index + 1 })
-    if not (min_name_letters <= letters.size <= max_pattern_size)
-        or common_words.has(name.words.key(index)) {
-      continue
-    }
+    if common_words.has(name.words.key(index)) { continue }
 
-    for run in transcript.letters.find_near(letters) {
-      if is_lower_case(name, index) or not is_lower_case(transcript, run.start) { found.push(run) }
+    for reading in Reading.all {
+      letters = name.letters_in(reading).of(Run { start: index, end: index + 1 })
+      if not (min_name_letters <= letters.size <= max_pattern_size) { continue }
+
+      for run in transcript.letters_in(reading).find_near(letters) {
+        if is_lower_case(name, index) or not is_lower_case(transcript, run.start) {
+          found.push(run)
+        }
+      }
     }
   }
 

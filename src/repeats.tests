@@ -343,9 +343,10 @@ test "whatever differs from a wording, or a word of a name, in one letter in fiv
   repeat = unicode.upper(misread(word, slips, breaks))
   wording = each("{word}", "Zoe {word}")
   case = case_with_paragraph(wording, :name, "Xxx {repeat} yyy.", each(Arrival.all))
-  is_placed = case.passages[0].places.size == 2
-  expect seen_by(case, "Lee").ends_with(if is_placed { "\n\nXxx # yyy." } else { "\n\n#" })
-  expect is_placed or case.doubt_count() > 0
+
+  // A break may leave a word-for-word repeat, which is withheld instead.
+  is_placed = case.passages[0].places.size > 1
+  expect is_placed or (case.doubt_count() > 0 and seen_by(case, "Lee").ends_with("\n\n#"))
 }
 
 const long_name = "Maria del Carmen Lopez de la Vega"

@@ -14,12 +14,17 @@ table shape(c: Char) -> Char {
   else       => c
 }
 
-pub fn Letters.new(words: Words) -> Letters {
+// Whether "rn" is read as the "m" that it looks like. That brings some spellings closer, and takes
+// others further apart, such as "Turner" and "Tur-ner". So a search has to try both.
+pub type Reading = rn_as_m | rn_apart
+
+pub fn Letters.new(words: Words, reading: Reading = :rn_as_m) -> Letters {
   var all = List<Char>(), starts: List<Size> = [0]
   for index in 0..words.count() {
     var previous: Char = ' '
     for c in words.key(index).chars {
-      if previous == 'r' and c == 'n' { all[all.size - 1] = 'm' } else { all.push(shape(c)) }
+      is_m = previous == 'r' and c == 'n' and reading is :rn_as_m
+      if is_m { all[all.size - 1] = 'm' } else { all.push(shape(c)) }
       previous = c
     }
 

@@ -2,7 +2,7 @@
 import unicode
 import ./paragraphs { Paragraphs }
 import ./spans { Span }
-import ./spelling { Letters }
+import ./spelling { Letters, Reading }
 import ./words { Run, Unspaced, Words }
 
 pub type Transcript {
@@ -10,6 +10,7 @@ pub type Transcript {
   pub readonly words: Words,
   pub readonly unspaced: Unspaced,
   pub readonly letters: Letters,
+  letters_apart: Letters,
   pub readonly paragraphs: Paragraphs,
 }
 
@@ -20,9 +21,17 @@ pub fn Transcript.new(text: Str) -> Transcript {
   Transcript {
     text,
     unspaced: Unspaced(found),
-    letters: Letters(found),
+    letters: Letters(found, :rn_as_m),
+    letters_apart: Letters(found, :rn_apart),
     words: found,
     paragraphs: Paragraphs(text),
+  }
+}
+
+pub fn Transcript.letters_in(self, reading: Reading) -> read Letters {
+  match reading {
+    :rn_as_m => @letters
+    :rn_apart => @letters_apart
   }
 }
 

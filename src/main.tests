@@ -1113,6 +1113,14 @@ test "one word of a name is a doubt without its strokes" {
   with_server(() => expect_word_in_doubt("Michał Łoś", "Mr Los left.", "End."))
 }
 
+test "so is one word of a Thai or a katakana name" {
+  with_server(() => {
+    (name, second, third) =
+      each(("สมชาย ใจดี", "นาย สมชาย มาแล้ว", "ฝนตก"), ("マリア・ロドリゲス", "ロドリゲス", "End."))
+    expect_word_in_doubt(name, second, third)
+  })
+}
+
 test "a name or a word with rn is a doubt if it's hyphenated there, or misread" {
   with_server(() => {
     text = "I saw James Turner. / Mr Tur-\nner left. / Mr Turuer rang. / Mr Tumer wrote."

@@ -371,6 +371,52 @@ test "a name has up to twelve words, or up to six if it has no kind" {
   }
 }
 
+// No two of a script's letters are alike. Each part of a name is a different run of them.
+table Script | letters: Str {
+  latin      | "ADFGJKPQTUVW"
+  cyrillic   | "БГДЖЗЛПФЦЧШЩ"
+  arabic     | "بتثجحخدذرزسش"
+  thai       | "กขคงจฉชซญดตถ"
+  lao        | "ກຂຄງຈຊຍດຕຖທນ"
+  khmer      | "កខគឃងចឆជឈញដឋ"
+  katakana   | "アイウエオカキクケコサシ"
+  hiragana   | "あいうえおかきくけこさし"
+  han        | "王李张刘陈杨黄赵吴周徐孙"
+}
+
+fn Script.spell(self, from: Size, size: Size) -> Text {
+  @letters.char_list()[from..from + size].map(c => "{c}").join("")
+}
+
+test "in any script, a name has up to twelve parts, and each of three letters or more is a doubt" {
+  (script, size, count) = (each(Script.all), each(2, 3, 5), each(2, 12, 13))
+  word = script.spell(0, size)
+  var parts = List.filled(count - 1, script.spell(8, 4))
+  parts.insert(count / 2, word)
+  name = parts.join(each(" ", "\u{3000}", "・"))
+  if size >= 3 and count <= 12 {
+    expect_in_doubt(name, :name, word)
+  } else {
+    expect_no_doubt(name, :name, word)
+  }
+}
+
+test "and one of five letters or more is, if it's misread or run together with others" {
+  script = each(Script.all)
+  name = "{script.spell(0, 5)} {script.spell(8, 4)}"
+  repeat = each("{script.spell(0, 2)}{script.spell(6, 1)}{script.spell(3, 2)}", script.spell(0, 8))
+  case = case_with_paragraph(name, :name, "Xxx {repeat} yyy.", each(Arrival.all))
+  expect case.doubt_count() == 1 and seen_by(case, "Lee") == "It was #; it rained.\n\n#"
+}
+
+test "a part with a hyphen or an apostrophe counts as a whole, and so does each word in it" {
+  expect_in_doubt("Kim Ji-ho", each(some(Kind.name), none), each("Ji-ho", "ji ho", "JIHO"))
+  expect_in_doubt("Maria O’Neil", :name, each("ONeil", "Neil"))
+
+  case = case_withholding("I saw Anne-Marie Lopez.\n\nAnne-Marie left.", "Anne-Marie Lopez", :name)
+  expect doubts_of(case) == ["partial_repeat: Anne", "partial_repeat: Marie"]
+}
+
 // What a scan or a typist does to one word.
 type Slip = respelled | rewritten | dropped | split | own_paragraph
 

@@ -6,7 +6,7 @@ import ./passage { Kind, Passage }
 import ./spans { Span }
 import ./spelling { Letters, Reading, max_pattern_size }
 import ./transcript { Transcript }
-import ./words { Run }
+import ./words { Run, Words }
 
 // Add one whenever the rules come to find more, so that stored texts are looked through again.
 const edition = 1
@@ -123,32 +123,51 @@ fn is_lower_case(transcript: Transcript, index: Size) -> Bool {
   word.next_char() is some(first) and unicode.is_lower(first)
 }
 
-fn is_name(wording: Transcript, kind: Kind?) -> Bool {
-  count = wording.words.count()
-  if kind is some(given) { return given is :name and 2 <= count <= max_name_words }
-  2 <= count <= max_unlabeled_name_words
-    and wording.words.spans.all(span => unicode.is_upper(span.of(wording.text).char_list()[0]))
+fn is_name(wording: Transcript, words: [Run], kind: Kind?) -> Bool {
+  if kind is some(given) { return given is :name and 2 <= words.size <= max_name_words }
+  2 <= words.size <= max_unlabeled_name_words
+    and words.all(
+      run => unicode.is_upper(wording.words.span_of(run).of(wording.text).char_list()[0])
+    )
+}
+
+// The words of a name that count by themselves, or none if the wording isn't a name. A part such as
+// "สมชาย" or "Ji-ho" is several words to a search, but is one word of a name.
+fn words_of_name(wording: Transcript, kind: Kind?) -> List<Transcript> {
+  parts = wording.parts()
+  singles = List.filled_by(wording.words.count(), index => Run { start: index, end: index + 1 })
+  if not (is_name(wording, singles, kind) or is_name(wording, parts, kind)) { return [] }
+
+  (singles + parts.filter(run => run.size() > 1))
+    .map(run => Transcript(wording.words.span_of(run).of(wording.text)))
+    .filter(word => is_telling(word.unspaced.keys))
+}
+
+fn is_telling(key: Str) -> Bool {
+  key.char_count() >= min_name_letters and not common_words.has(key)
+}
+
+// Leaves out a match such as "Anne-Marie", whose words are each found by themselves.
+fn not_found_singly(transcript: Transcript, word: Transcript, runs: [Run]) -> List<Run> {
+  if word.words.count() == 1 { return runs }
+
+  telling = word.words.keys.words().filter(is_telling)
+  runs.filter(run => not transcript.words.keys_of(run).words().any(key => telling.has(key)))
 }
 
 // Finds "Ms Lopes" for Maria Lopez, but not "grown" for Ann Brown.
-fn near_name_parts(transcript: Transcript, name: Transcript) -> List<Run> {
+fn near_name_word(transcript: Transcript, word: Transcript) -> List<Run> {
   var found = List<Run>()
-  for index in 0..name.words.count() {
-    if common_words.has(name.words.key(index)) { continue }
+  for reading in Reading.all {
+    letters = word.letters_in(reading).of(Run { start: 0, end: word.words.count() })
+    if not (min_name_letters <= letters.size <= max_pattern_size) { continue }
 
-    for reading in Reading.all {
-      letters = name.letters_in(reading).of(Run { start: index, end: index + 1 })
-      if not (min_name_letters <= letters.size <= max_pattern_size) { continue }
-
-      for run in transcript.letters_in(reading).find_near(letters) {
-        if is_lower_case(name, index) or not is_lower_case(transcript, run.start) {
-          found.push(run)
-        }
-      }
+    for run in transcript.letters_in(reading).find_near(letters) {
+      if is_lower_case(word, 0) or not is_lower_case(transcript, run.start) { found.push(run) }
     }
   }
 
-  found
+  not_found_singly(transcript, word, found)
 }
 
 fn run_on_repeats(transcript: Transcript, wording: Transcript) -> List<Run> {
@@ -157,24 +176,19 @@ fn run_on_repeats(transcript: Transcript, wording: Transcript) -> List<Run> {
 }
 
 // Finds "lopez" and "mlopez" for Maria Lopez, and "a brown coat" for Ann Brown, but not "annual".
-fn exact_name_parts(transcript: Transcript, name: Transcript) -> List<Run> {
-  var found = List<Run>()
-  for key in name.words.keys.words() {
-    size = key.char_count()
-    if size < min_name_letters or common_words.has(key) { continue }
-
-    for run in transcript.words.containing(key) {
-      if size >= min_run_on_letters or transcript.words.key(run.start) == key { found.push(run) }
-    }
-  }
-
-  found
+fn exact_name_word(transcript: Transcript, word: Transcript) -> List<Run> {
+  key = word.unspaced.keys
+  may_run_on = key.char_count() >= min_run_on_letters
+  var found = transcript.words.containing(key)
+  found.retain(run => may_run_on or transcript.words.key(run.start) == key)
+  if word.words.count() > 1 { found.append(transcript.words.find(word.words)) }
+  not_found_singly(transcript, word, found)
 }
 
 // Words that have the wording in them, or enough of it to give it away, spelled exactly.
 fn fragments(transcript: Transcript, wording: Transcript, kind: Kind?) -> List<Run> {
   var found = run_on_repeats(transcript, wording)
-  if is_name(wording, kind) { found.append(exact_name_parts(transcript, wording)) }
+  for word in words_of_name(wording, kind) { found.append(exact_name_word(transcript, word)) }
   if kind is some(:address) {
     found.append(runs_of(shared_phrases(transcript, wording, address_phrase_words)))
   }
@@ -199,7 +213,9 @@ fn Suspects.new(transcript: Transcript, wordings: [Transcript], kind: Kind?) -> 
       fragments(transcript, wording, kind) + copies(transcript, wording, near + phrases)
     )
     found.partial.append(runs_of(phrases))
-    if is_name(wording, kind) { found.partial.append(near_name_parts(transcript, wording)) }
+    for word in words_of_name(wording, kind) {
+      found.partial.append(near_name_word(transcript, word))
+    }
   }
 
   found

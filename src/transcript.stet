@@ -56,6 +56,23 @@ pub fn Transcript.has_sentence_break_before(self, index: Size) -> Bool {
     or @separator_before(index).bytes.any(c => c is '.' | '!' | '?')
 }
 
+// The runs of words that spaces separate, or the dot that stands for one in a name such as
+// "マリア・ロドリゲス".
+pub fn Transcript.parts(self) -> List<Run> {
+  var found = List<Run>()
+  for index in 0..@words.count() {
+    is_new =
+      index == 0 or @separator_before(index).chars.any(c => c.is_space() or c is '・' | '･' | '·')
+    if is_new {
+      found.push(Run { start: index, end: index + 1 })
+    } else {
+      found[found.size - 1].end = index + 1
+    }
+  }
+
+  found
+}
+
 // The punctuation that a span starts and ends with, as "$500" and "HIV+" do.
 pub data Edges {
   lead: Str,

@@ -3,54 +3,17 @@
 
 Two arguments set the numbers of passages and of words to compare, as slow/most_passages.sh does.
 """
-import json
-import os
 import random
 import re
-import subprocess
 import sys
-import time
-import urllib.error
 import urllib.parse
-import urllib.request
+
+from service import call, invite, run, sign_up, start, timed
 
 MAX_TEXT_BYTES = 1_000_000
 PASSAGES = int(sys.argv[1]) if len(sys.argv) > 1 else 40
 COMPARED_WORDS = int(sys.argv[2]) if len(sys.argv) > 2 else 150_000
 random.seed(1)
-token = None
-
-
-def start():
-    server = subprocess.Popen([os.environ["PROGRAM"]], stdout=subprocess.PIPE)
-    assert server.stdout.readline(), "the server didn't start"
-    return server
-
-
-def call(method, path, body=None):
-    headers = {"content-type": "application/json"}
-    if token and not path.startswith("/shared/"):
-        headers["authorization"] = f"Bearer {token}"
-    data = None if body is None else json.dumps(body).encode()
-    request = urllib.request.Request(os.environ["URL"] + path, data, headers, method=method)
-    try:
-        with urllib.request.urlopen(request, timeout=120) as reply:
-            text = reply.read().decode()
-            return json.loads(text) if "json" in reply.headers.get("content-type", "") else text
-    except urllib.error.HTTPError as error:
-        raise AssertionError(f"{method} {path} got {error.code}: {error.read()[:300]}") from None
-
-
-def timed(label, *request):
-    began = time.monotonic()
-    reply = call(*request)
-    print(f"{time.monotonic() - began:6.2f} s  {label}", flush=True)
-    return reply
-
-
-def invite(path, name="Sam"):
-    call("POST", f"{path}/readers", {"name": name, "role": "assistant"})
-    return call("PUT", f"{path}/readers/{name}/link", {"expires_at": "2999-01-01T00:00:00Z"})["link"]
 
 
 def count_changes(label, path, since):
@@ -95,8 +58,7 @@ def respelled(text):
 
 
 def check(server):
-    global token
-    token = call("POST", "/join", {"name": "ann", "password": "a long password"})["token"]
+    sign_up()
     secrets = [secret(2 if number % 2 else 20) for number in range(PASSAGES)]
     paragraphs = [f"{prose(20)} {wording} {prose(20)}." for wording in secrets * 2]
     text = filled(paragraphs).ljust(MAX_TEXT_BYTES)
@@ -269,9 +231,4 @@ def check(server):
         assert call("GET", link) == draft["text"]
 
 
-server = [start()]
-try:
-    check(server)
-finally:
-    server[0].terminate()
-    assert server[0].wait(timeout=30) == 0, "the server didn't stop cleanly"
+run(check)

@@ -1,3 +1,4 @@
+import tasks
 import ./examples { case_withholding, doubt_numbers, release, retype, seen_by, send }
 import ./kept
 import ./marking { Selection }
@@ -81,4 +82,43 @@ test "a sign that she has quoted in a review since stays withheld" {
   withhold_doubts(edit case, Selection { quote: "HIV+" })
   go_back(edit case, first)
   expect seen_by(case, "Lee") == "He is # now.\n\nAsk about #, then."
+}
+
+type Work = kits_draft | sams_draft | first_draft_under_new_rules | correction | review | going_back
+
+fn do_work(edit case: Document, work: Work, first: Version) {
+  if work is :first_draft_under_new_rules { case.passages[0].searched_under = 0 }
+  match work {
+    :kits_draft => send(edit case, case.text.replace("raincd", "rained"), is_kit: true)
+    :sams_draft | :first_draft_under_new_rules =>
+      retype(edit case, "Sam", seen_by(case, "Sam").replace("raincd", "rained"))
+    :correction => send(edit case, case.text.replace("ward", "word"), is_kit: false)
+    :review => withhold_doubts(edit case)
+    :going_back => go_back(edit case, first)
+  }
+}
+
+// The passage has 10,000 bytes. It would take 600,000 just to hold a copy of each wording that
+// it's given here, and of each that she withholds.
+test "however often a long passage is corrected, no work on it needs more memory" {
+  set_time_limit(120s)
+  entries =
+    List.filled_by(200, number => "Entry {number}. The paticnt slept well on the ward today.")
+  var case = examples.case_of("It raincd.\n\nBEGIN\n\n{entries.join("\n\n")}\n\nEND")
+  examples.withhold(edit case, Selection { quote: "BEGIN", through: "END" }, :medical)
+  first = versions.current(case)
+  for _ in 0..40 {
+    if case.doubt_count() > 0 { withhold_doubts(edit case) }
+    send(edit case, case.text.replace_first("paticnt", "patient"), is_kit: true)
+  }
+
+  for work in Work.all {
+    shown = tasks.isolated(limits: tasks.Limits { memory: 1_500_000 }, () => {
+      var changed = copy case
+      do_work(edit changed, work, first)
+      seen_by(changed, "Lee")
+    })
+
+    expect shown.starts_with("It rain") and shown.ends_with("d.\n\n#")
+  }
 }

@@ -52,33 +52,48 @@ data Piece { run: Run, from: Size? }
 
 fn runs_of(pieces: [Piece]) -> List<Run> { pieces.map(piece => piece.run) }
 
-fn near_repeats(transcript: Transcript, wording: Transcript) -> List<Piece> {
+// The matches of each pattern of the last wording that was looked for. A long passage's wordings
+// mostly open and close alike, and in a repetitive text those are slow to find.
+type Recent = Map<(Reading, List<Char>), List<Run>>
+
+fn near_repeats(transcript: Transcript, wording: Transcript, edit recent: Recent) -> List<Piece> {
   var found = List<Piece>()
+  earlier = replace(edit recent, Map())
   for reading in Reading.all {
     letters = wording.letters_in(reading)
     for part in patterns(letters, wording.words.count()) {
-      for run in transcript.letters_in(reading).find_near(letters.of(part)) {
-        found.push(Piece { run, from: part.start })
-      }
+      key = (reading, copy letters.of(part))
+      runs = earlier.get(key) else transcript.letters_in(reading).find_near(letters.of(part))
+      for run in runs { found.push(Piece { run, from: part.start }) }
+      recent[key] = runs
     }
   }
 
   found
 }
 
-// Each run of `size` words that is also in the wording, if that's longer.
-fn shared_phrases(transcript: Transcript, wording: Transcript, size: Size) -> List<Piece> {
-  var found = List<Piece>(), phrases = Map<Text, Size?>()
-  if wording.words.count() <= size { return found }
+// Each run of `size` words in a wording, if that's longer, and where it starts.
+type Phrases { size: Size, starts: Map<Text, Size?> }
+
+fn Phrases.new(wording: Transcript, size: Size) -> Phrases {
+  var starts = Map<Text, Size?>()
+  if wording.words.count() <= size { return Phrases { size, starts } }
 
   for end in size..=wording.words.count() {
     keys = wording.words.keys_of(Run { start: end - size, end })
-    phrases[keys] = if phrases.has(keys) { none } else { end - size }
+    starts[keys] = if starts.has(keys) { none } else { end - size }
   }
 
-  for end in size..=transcript.words.count() {
-    run = Run { start: end - size, end }
-    if phrases.get(transcript.words.keys_of(run)) is some(from) { found.push(Piece { run, from }) }
+  Phrases { size, starts }
+}
+
+fn Phrases.find_in(self, transcript: Transcript) -> List<Piece> {
+  var found = List<Piece>()
+  if @starts.is_empty() { return found }
+
+  for end in @size..=transcript.words.count() {
+    run = Run { start: end - @size, end }
+    if @starts.get(transcript.words.keys_of(run)) is some(from) { found.push(Piece { run, from }) }
   }
 
   found
@@ -185,51 +200,77 @@ fn exact_name_word(transcript: Transcript, word: Transcript) -> List<Run> {
   not_found_singly(transcript, word, found)
 }
 
-// Words that have the wording in them, or enough of it to give it away, spelled exactly.
-fn fragments(transcript: Transcript, wording: Transcript, kind: Kind?) -> List<Run> {
-  var found = run_on_repeats(transcript, wording)
-  for word in words_of_name(wording, kind) { found.append(exact_name_word(transcript, word)) }
-  if kind is some(:address) {
-    found.append(runs_of(shared_phrases(transcript, wording, address_phrase_words)))
+// One wording, made ready to be looked for.
+type Sought {
+  wording: Transcript,
+  phrases: Phrases,
+  address_phrases: Phrases?,
+  name_words: List<Transcript>,
+}
+
+fn Sought.new(text: Str, kind: Kind?) -> Sought {
+  wording = Transcript(text)
+  Sought {
+    phrases: Phrases(wording, phrase_words),
+    address_phrases: if kind is some(:address) {
+      Phrases(wording, address_phrase_words)
+    } else {
+      none
+    },
+    name_words: words_of_name(wording, kind),
+    wording,
+  }
+}
+
+// A word-for-word repeat, and its span with the signs at the wording's edges.
+data Exact { run: Run, span: Span }
+
+// Where a text may repeat some wordings. These are sets, since like wordings mostly match alike.
+type Repeats {
+  exact: Set<Exact> = Set(),
+  near: Set<Run> = Set(),
+  wider: Set<Run> = Set(),  // Those that make one doubt with a near repeat that they overlap.
+  partial: Set<Run> = Set(),
+  recent: Recent = Map(),
+}
+
+fn Repeats.add(edit self, transcript: Transcript, sought: Sought) {
+  wording = sought.wording
+  for run in transcript.words.find(wording.words) {
+    @exact.add(Exact { run, span: transcript.span_like(run, wording) })
   }
 
+  near = near_repeats(transcript, wording, edit @recent)
+  phrases = sought.phrases.find_in(transcript)
+  @near.extend(runs_of(near))
+  @partial.extend(runs_of(phrases))
+  @wider.extend(copies(transcript, wording, near + phrases))
+  @wider.extend(run_on_repeats(transcript, wording))
+  if sought.address_phrases is some(pairs) { @wider.extend(runs_of(pairs.find_in(transcript))) }
+
+  for word in sought.name_words {
+    @wider.extend(exact_name_word(transcript, word))
+    @partial.extend(near_name_word(transcript, word))
+  }
+}
+
+// A wording may be as long as the text, and takes many times that to look for, so only one is made
+// ready at a time.
+fn Repeats.new(transcript: Transcript, passage: Passage) -> Repeats {
+  var found = Repeats {}
+  for wording in passage.wordings { found.add(transcript, Sought(wording, passage.kind)) }
   found
 }
 
-// Where a text may repeat some wordings, other than word for word.
-type Suspects {
-  near: List<Run> = [],
-  wider: List<Run> = [],  // Those that make one doubt with a near repeat that they overlap.
-  partial: List<Run> = [],
-}
-
-fn Suspects.new(transcript: Transcript, wordings: [Transcript], kind: Kind?) -> Suspects {
-  var found = Suspects {}
-  for wording in wordings {
-    near = near_repeats(transcript, wording)
-    phrases = shared_phrases(transcript, wording, phrase_words)
-    found.near.append(runs_of(near))
-    found.wider.append(
-      fragments(transcript, wording, kind) + copies(transcript, wording, near + phrases)
-    )
-    found.partial.append(runs_of(phrases))
-    for word in words_of_name(wording, kind) {
-      found.partial.append(near_name_word(transcript, word))
-    }
-  }
-
-  found
-}
+fn Repeats.inexact(self) -> List<Run> { @near.keys() + @wider.keys() + @partial.keys() }
 
 // Every repeat of the passage, whether or not it has been dealt with. Those that overlap are
 // joined.
 pub fn all_in(transcript: Transcript, passage: Passage) -> List<Span> {
-  wordings = passage.wordings.map(text => Transcript(text))
-  exact = wordings.flat_map(
-    wording => transcript.words.find(wording.words).map(run => transcript.span_like(run, wording))
+  found = Repeats(transcript, passage)
+  spans.merged(
+    found.exact.map(it => it.span) + found.inexact().map(run => transcript.words.span_of(run))
   )
-  Suspects { near, wider, partial } = Suspects(transcript, wordings, passage.kind)
-  spans.merged(exact + (near + wider + partial).map(run => transcript.words.span_of(run)))
 }
 
 // The text that is withheld as this passage, or that the lawyer has said isn't it.
@@ -240,23 +281,15 @@ fn settled(passage: Passage) -> List<Span> {
 fn new_exact(
   passage: Passage,
   transcript: Transcript,
-  wordings: [Transcript],
+  exact: Set<Exact>,
   by_outsider: Bool,
 ) -> List<Span> {
   // A guess stays a doubt, since a place would be hidden from its author too. And what is in doubt
   // already isn't an outsider's new guess.
   doubts = passage.doubts.filter(doubt => by_outsider or doubt.typed_by is not none)
   known = spans.merged(settled(passage) + doubts.map(doubt => doubt.words))
-  var found = List<Span>()
-  for wording in wordings {
-    for run in transcript.words.find(wording.words) {
-      if spans.find_covering(known, transcript.words.span_of(run)) is none {
-        found.push(transcript.span_like(run, wording))
-      }
-    }
-  }
-
-  spans.merged(found)
+  found = exact.filter(it => spans.find_covering(known, transcript.words.span_of(it.run)) is none)
+  spans.merged(found.map(it => it.span))
 }
 
 fn dealt_with(passage: Passage) -> List<Span> {
@@ -294,9 +327,8 @@ pub fn restrict(
   // A place would be hidden from its author, and so confirm a guess.
   claim typed_by is none or document.passages[index].places == was.places
 
-  wordings = document.passages[index].wordings.map(text => Transcript(text))
-  kind = document.passages[index].kind
-  for span in new_exact(document.passages[index], transcript, wordings, typed_by is not none) {
+  found = Repeats(transcript, document.passages[index])
+  for span in new_exact(document.passages[index], transcript, found.exact, typed_by is not none) {
     if typed_by is none {
       document.passages[index].add_place(span)
     } else {
@@ -304,7 +336,7 @@ pub fn restrict(
     }
   }
 
-  Suspects { near, wider, partial } = Suspects(transcript, wordings, kind)
+  (near, wider, partial) = (found.near.keys(), found.wider.keys(), found.partial.keys())
   for span in widened(
     new_suspects(document.passages[index], transcript, near),
     new_suspects(document.passages[index], transcript, wider),
@@ -323,10 +355,8 @@ pub fn restrict(
 fn missed(passage: Passage, transcript: Transcript) -> List<Span> {
   if passage.searched_under == edition { return [] }
 
-  wordings = passage.wordings.map(text => Transcript(text))
-  exact = wordings.flat_map(wording => transcript.words.find(wording.words))
-  Suspects { near, wider, partial } = Suspects(transcript, wordings, passage.kind)
-  new_suspects(passage, transcript, exact + near + wider + partial)
+  found = Repeats(transcript, passage)
+  new_suspects(passage, transcript, found.exact.map(it => it.run) + found.inexact())
 }
 
 pub fn is_caught_up(document: Document, transcript: Transcript) -> Bool {

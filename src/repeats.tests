@@ -435,7 +435,8 @@ fn stored_in_pieces(wording: Str, paragraph: Str) -> Document {
   var case = case_with_paragraph(wording, none, paragraph, :before_marking)
   case.passages[0].doubts = []
   (text, marked) = (Transcript(case.text), Transcript(wording))
-  pieces = near_repeats(text, marked) + shared_phrases(text, marked, phrase_words)
+  var recent: Recent = Map()
+  pieces = near_repeats(text, marked, edit recent) + Phrases(marked, phrase_words).find_in(text)
   for span in new_suspects(case.passages[0], text, runs_of(pieces)) {
     case.raise_doubt(0, :partial_repeat, span, text.paragraphs, none)
   }

@@ -2,6 +2,7 @@ import ./correction
 import ./doubt_list
 import ./examples { expect_true_list, retype, seen_by }
 import ./passage { Reason }
+import ./wording { Wording }
 
 // As the last build stored "Intro." and "It rained.", once a paragraph between them was dropped.
 fn stored(reason: Reason, words: Span, typed_by: Text? = none) -> Document {
@@ -12,7 +13,13 @@ fn stored(reason: Reason, words: Span, typed_by: Text? = none) -> Document {
     text: case.text,
     readers: case.readers,
     passages: [
-      Passage { number: 1, name: "Secret", open_to: ["Kit"], wordings: ["Lopez"], doubts: [doubt] },
+      Passage {
+        number: 1,
+        name: "Secret",
+        open_to: ["Kit"],
+        wordings: [Wording("Lopez", [])],
+        doubts: [doubt],
+      },
     ],
     passages_made: 1,
     doubts_made: 1,

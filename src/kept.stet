@@ -34,13 +34,21 @@ fn keeps_doubts(was: Passage, now: Passage) -> Bool {
     and every i, doubt in was.doubts { keeps_doubt(doubt, now.doubts[i]) }
 }
 
-// A wording may be as long as the text, so this splits them into words only if it has to.
-fn are_wordings(texts: Set<Text>, wordings: [Text]) -> Bool {
-  others = texts.filter(text => not wordings.has(text))
-  if others.is_empty() { return true }
+// A wording may be as long as the text, so this starts with the newest, and splits them into words
+// only if it has to.
+fn are_wordings(take texts: Set<Text>, passage: Passage) -> Bool {
+  for wording in reverse passage.wordings {
+    if texts.is_empty() { return true }
+    _ = texts.swap_remove(passage.text_of(wording))
+  }
 
-  known = Set.of(wordings.map(wording => copy Words(wording).keys))
-  others.all(text => known.has(Words(text).keys))
+  var others = Set.of(texts.map(text => copy Words(text).keys))
+  for wording in reverse passage.wordings {
+    if others.is_empty() { return true }
+    _ = others.swap_remove(Words(passage.text_of(wording)).keys)
+  }
+
+  others.is_empty()
 }
 
 // Each place still reads as it did, apart from signs at its ends, or as one of the passage's
@@ -66,7 +74,7 @@ fn keeps_places(
     }
   }
 
-  are_wordings(respelled, now.wordings)
+  are_wordings(respelled, now)
 }
 
 fn keeps_terms(was: Passage, now: Passage) -> Bool {

@@ -1,5 +1,6 @@
 // What the lawyer has readers call a passage, such as "Witness A".
 import unicode
+import ./wording { Wording }
 import ./words { Words }
 
 // It has no bracket, full stop or line break, so it can't end a notice or start another.
@@ -42,36 +43,26 @@ fn is_label(text: Str) -> Bool {
   previous is some(:letter | :mark | :digit)
 }
 
-// The label has the whole wording in it, word for word.
-pub spec fn gives_away(label: Str, wording: Str) -> Bool {
-  not Words(label).find(Words(wording)).is_empty()
+// The label has the whole of one of the wordings in it, word for word.
+pub spec fn gives_away(label: Str, wordings: [Wording]) -> Bool {
+  any wording in wordings {
+    not Words(label).find(Words(wording.text(wordings))).is_empty()
+  }
 }
 
 // A wording may be as long as the text, so each is split into words just once, and isn't kept.
-pub fn labels_repeating(labels: [Str], wordings: [Str]) -> List<Str> {
+pub fn labels_repeating(labels: [Str], wordings: [Wording]) -> List<Str> {
   claim every label: Str {
-    result.has(label)
-      == (labels.has(label) and any wording in wordings { gives_away(label, wording) })
+    result.has(label) == (labels.has(label) and gives_away(label, wordings))
   }
 
   if labels.is_empty() { return [] }
 
   spoken = labels.map(label => Words(label))
   var found = List<Str>()
-  for done, wording in wordings {
-    invariant every label: Str {
-      found.has(label)
-        == (labels.has(label) and any i in 0..done { gives_away(label, wordings[i]) })
-    }
-
-    phrase = Words(wording)
-    spec earlier = found
+  for wording in wordings {
+    phrase = Words(wording.text(wordings))
     for at, next in labels {
-      invariant every label: Str {
-        found.has(label)
-          == (earlier.has(label) or (labels[..at].has(label) and gives_away(label, wording)))
-      }
-
       if not spoken[at].find(phrase).is_empty() { found.push_unique(next) }
     }
   }

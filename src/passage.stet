@@ -4,6 +4,7 @@ import ./document { Title }
 import ./label { Label }
 import ./paragraphs { Paragraphs }
 import ./spans { Span }
+import ./wording { Wording }
 import ./words { Words }
 
 // What readers are told is missing. It's a fixed list, so a kind can't repeat withheld words.
@@ -54,14 +55,14 @@ pub data Doubt {
 pub fn Doubt.is_open_to(self, reader: Str) -> Bool { @typed_by is some(name) and name == reader }
 
 // Words that the lawyer has withheld in a review, and the latest version in which she did.
-pub data Reviewed { wording: Text, version: Int }
+pub data Reviewed { wording: Wording, version: Int }
 
 pub data Passage {
   number: Int,
   name: Title,  // Only the lawyer hears this.
   kind: Kind? = none,
-  open_to: List<Text> = [],   // It's withheld from all other readers, including those added later.
-  wordings: List<Text> = [],  // Each way it has been worded, whose repeats are looked for.
+  open_to: List<Text> = [],  // It's withheld from all other readers, including those added later.
+  wordings: List<Wording> = [],  // Each way it has been worded, whose repeats are looked for.
   places: List<Place> = [],
   doubts: List<Doubt> = [],
   cleared: List<Span> = [],  // What the lawyer has said isn't this passage.
@@ -109,16 +110,18 @@ pub fn Passage.add_place(edit self, span: Span) {
   @places.push(Place { number: @places_made, span })
 }
 
+pub fn Passage.text_of(self, wording: Wording) -> Text { wording.text(@wordings) }
+
 pub fn Passage.knows(self, wording: Str) -> Bool {
   keys = Words(wording).keys
-  @wordings.any(known => Words(known).keys == keys)
+  @wordings.any(known => Words(@text_of(known)).keys == keys)
 }
 
 pub fn Passage.learn(edit self, wording: Str) {
-  if not @knows(wording) { @wordings.push(wording) }
+  if not @knows(wording) { @wordings.push(Wording(wording, @wordings)) }
 }
 
 pub fn Passage.note_reviewed(edit self, wording: Str, version: Int) {
-  @reviewed.retain(it => it.wording != wording)
-  @reviewed.push(Reviewed { wording, version })
+  @reviewed.retain(it => it.wording.text(@wordings) != wording)
+  @reviewed.push(Reviewed { wording: Wording(wording, @wordings), version })
 }

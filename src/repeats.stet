@@ -258,7 +258,10 @@ fn Repeats.add(edit self, transcript: Transcript, sought: Sought) {
 // ready at a time.
 fn Repeats.new(transcript: Transcript, passage: Passage) -> Repeats {
   var found = Repeats {}
-  for wording in passage.wordings { found.add(transcript, Sought(wording, passage.kind)) }
+  for wording in passage.wordings {
+    found.add(transcript, Sought(passage.text_of(wording), passage.kind))
+  }
+
   found
 }
 

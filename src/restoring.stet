@@ -26,7 +26,7 @@ fn reviewed_since(version: Int, passage: Passage, transcript: Transcript) -> Lis
   for reviewed in passage.reviewed {
     if reviewed.version <= version { continue }
 
-    wording = Transcript(reviewed.wording)
+    wording = Transcript(passage.text_of(reviewed.wording))
     for run in transcript.words.find(wording.words) {
       span = transcript.span_like(run, wording)
 

@@ -58,7 +58,7 @@ test "a wording that came from a correction doesn't undo a release" {
   first = versions.current(case)
   send(edit case, "Mario left.\n\nMario cooked.", is_kit: true)
   go_back(edit case, first)
-  expect case.passages[0].wordings == ["Maria", "Mario"]
+  expect case.passages[0].wordings.map(it => case.passages[0].text_of(it)) == ["Maria", "Mario"]
   expect seen_by(case, "Lee") == "# left.\n\nMario cooked."
 }
 

@@ -134,25 +134,6 @@ pub fn gap_index(all_gaps: [Span], hidden: Span) -> Size {
   spans.find_covering(all_gaps, hidden) else panic("a gap covers all that is hidden")
 }
 
-spec fn is_withheld_wording(wording: Str, document: Document, reader: Str) -> Bool {
-  any passage in document.passages {
-    not passage.open_to.has(reader) and any it in passage.wordings { it == wording }
-  }
-}
-
-fn withheld_wordings(document: Document, reader: Str) -> List<Str> {
-  claim every wording: Str {
-    result.has(wording) == is_withheld_wording(wording, document, reader)
-  }
-
-  var wordings = List<Str>()
-  for passage in document.passages {
-    if passage.is_withheld_from(reader) { wordings.append(passage.wordings.map(it => it[..])) }
-  }
-
-  wordings
-}
-
 fn labels_in(document: Document) -> List<Str> {
   claim every label: Str {
     result.has(label) == any it in document.passages { it.label == label }
@@ -163,15 +144,23 @@ fn labels_in(document: Document) -> List<Str> {
 
 // It's a passage's label, and would give the reader the words of one that is withheld from them.
 pub spec fn is_barred(label: Str, document: Document, reader: Str) -> Bool {
-  (any it in document.passages { it.label == label }) and any wording: Str {
-    is_withheld_wording(wording, document, reader) and gives_away(label, wording)
+  (any it in document.passages { it.label == label }) and any passage in document.passages {
+    not passage.open_to.has(reader) and gives_away(label, passage.wordings)
   }
 }
 
 pub fn barred_labels(document: Document, reader: Str) -> List<Str> {
   claim every label: Str { result.has(label) == is_barred(label, document, reader) }
 
-  labels_repeating(labels_in(document), withheld_wordings(document, reader))
+  labels = labels_in(document)
+  var barred = List<Str>()
+  for passage in document.passages {
+    if passage.is_withheld_from(reader) {
+      barred.append(labels_repeating(labels, passage.wordings))
+    }
+  }
+
+  barred
 }
 
 // What the reader is told about each of their gaps.
@@ -187,8 +176,8 @@ pub fn told_of(all_gaps: [Span], document: Document, reader: Str) -> List<Missin
 
   claim every told in result {
     if told is :labeled(label) {
-      every wording: Str {
-        not (is_withheld_wording(wording, document, reader) and gives_away(label, wording))
+      every passage in document.passages {
+        passage.open_to.has(reader) or not gives_away(label, passage.wordings)
       }
     }
   }

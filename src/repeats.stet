@@ -63,7 +63,7 @@ fn near_repeats(transcript: Transcript, wording: Transcript, edit recent: Recent
     letters = wording.letters_in(reading)
     for part in patterns(letters, wording.words.count()) {
       key = (reading, copy letters.of(part))
-      runs = earlier.get(key) else transcript.letters_in(reading).find_near(letters.of(part))
+      runs = earlier.get(key) else transcript.find_near(wording, part, reading)
       for run in runs { found.push(Piece { run, from: part.start }) }
       recent[key] = runs
     }
@@ -173,11 +173,12 @@ fn not_found_singly(transcript: Transcript, word: Transcript, runs: [Run]) -> Li
 // Finds "Ms Lopes" for Maria Lopez, but not "grown" for Ann Brown.
 fn near_name_word(transcript: Transcript, word: Transcript) -> List<Run> {
   var found = List<Run>()
+  whole = Run { start: 0, end: word.words.count() }
   for reading in Reading.all {
-    letters = word.letters_in(reading).of(Run { start: 0, end: word.words.count() })
-    if not (min_name_letters <= letters.size <= max_pattern_size) { continue }
+    size = word.letters_in(reading).of(whole).size
+    if not (min_name_letters <= size <= max_pattern_size) { continue }
 
-    for run in transcript.letters_in(reading).find_near(letters) {
+    for run in transcript.find_near(word, whole, reading) {
       if is_lower_case(word, 0) or not is_lower_case(transcript, run.start) { found.push(run) }
     }
   }

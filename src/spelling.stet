@@ -3,7 +3,11 @@ import ./words { Run, Words }
 
 // A text's words run together, so that "Lo-pez" is "Lopez", and with characters that look alike
 // made the same, so that "L0pcz" is too.
-pub type Letters { all: List<Char>, starts: List<Size> }
+pub type Letters {
+  all: List<Char>,
+  starts: List<Size>,
+  with_rn: List<Size>,  // The words that have "rn" in them.
+}
 
 table shape(c: Char) -> Char {
   '0'        => 'o'
@@ -19,19 +23,20 @@ table shape(c: Char) -> Char {
 pub type Reading = rn_as_m | rn_apart
 
 pub fn Letters.new(words: Words, reading: Reading = :rn_as_m) -> Letters {
-  var all = List<Char>(), starts: List<Size> = [0]
+  var all = List<Char>(), starts: List<Size> = [0], with_rn = List<Size>()
   for index in 0..words.count() {
     var previous: Char = ' '
     for c in words.key(index).chars {
-      is_m = previous == 'r' and c == 'n' and reading is :rn_as_m
-      if is_m { all[all.size - 1] = 'm' } else { all.push(shape(c)) }
+      is_rn = previous == 'r' and c == 'n'
+      if is_rn { with_rn.push(index) }
+      if is_rn and reading is :rn_as_m { all[all.size - 1] = 'm' } else { all.push(shape(c)) }
       previous = c
     }
 
     starts.push(all.size)
   }
 
-  Letters { all, starts }
+  Letters { all, starts, with_rn }
 }
 
 pub fn Letters.of(self, run: Run) -> [Char] { @all[@starts[run.start]..@starts[run.end]] }
@@ -105,22 +110,42 @@ fn Letters.nearest_ending_at(self, end: Size, pattern: Pattern, allowance: Int) 
   best
 }
 
+// The words within `reach` letters of one that has "rn", in order.
+fn Letters.around_rn(self, reach: Size) -> List<Run> {
+  var found = List<Run>()
+  for index in @with_rn {
+    start = @starts.partition_point(at => at < @starts[index] - reach)
+    end = @starts.partition_point(at => at <= @starts[index + 1] + reach) - 1
+    found.push(Run { start: max(start, found.last()?.end else 0), end })
+  }
+
+  found
+}
+
 // The runs of whole words that differ from `wanted` in at most one letter in five. Of runs that
-// overlap, only the nearest is given.
-pub fn Letters.find_near(self, wanted: [Char]) -> List<Run> {
+// overlap, only the nearest is given. With `only_at_rn`, those that have no "rn" may be left out.
+pub fn Letters.find_near(self, wanted: [Char], only_at_rn: Bool = false) -> List<Run> {
   require 1 <= wanted.size <= max_pattern_size
 
   (pattern, allowance) = (Pattern(wanted), wanted.size / 5)
-  var hits = List<Hit>(), column = Column { distance: pattern.size }
-  for end in 1..@starts.size {
-    for c in @of(Run { start: end - 1, end }) { column.advance(pattern, c, is_anchored: false) }
-    if column.distance > allowance { continue }
+  stretches: List<Run> = if only_at_rn {
+    @around_rn(wanted.size + allowance)
+  } else {
+    [Run { start: 0, end: @starts.size - 1 }]
+  }
 
-    hit = @nearest_ending_at(end, pattern, allowance) else continue
-    if hits.last() is some(last) and hit.run.start < last.run.end {
-      if hit.distance < last.distance { hits[hits.size - 1] = hit }
-    } else {
-      hits.push(hit)
+  var hits = List<Hit>(), column = Column { distance: pattern.size }
+  for stretch in stretches {
+    for end in stretch.start + 1..=stretch.end {
+      for c in @of(Run { start: end - 1, end }) { column.advance(pattern, c, is_anchored: false) }
+      if column.distance > allowance { continue }
+
+      hit = @nearest_ending_at(end, pattern, allowance) else continue
+      if hits.last() is some(last) and hit.run.start < last.run.end {
+        if hit.distance < last.distance { hits[hits.size - 1] = hit }
+      } else {
+        hits.push(hit)
+      }
     }
   }
 

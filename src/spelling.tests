@@ -64,3 +64,20 @@ test "something is found exactly when a run of words is near enough" (
   expect runs.is_empty() != is_near
   expect runs.all(run => plain_distance(wanted, letters.of(run)) * 5 <= wanted.size)
 }
+
+const with_rn = ["ta", "rn", "a", "tarna", "r", "n", "xxxxxxxxxxxx"]
+
+test "a search that looks only around rn misses no near run that has one" (
+  picks: List<u8>,
+  wanted_picks: [u8; 4],
+) {
+  found = Words(picks.map(pick => with_rn[Int(pick) % 7]).join(" "))
+  letters = Letters(found, :rn_apart)
+  wanted = wanted_picks.map(pick => with_rn[Int(pick) % 6]).join("").char_list()
+  runs = letters.find_near(wanted, only_at_rn: true)
+  for run in letters.find_near(wanted) {
+    if found.keys_of(run).contains("rn") {
+      expect runs.any(it => it.start < run.end and run.start < it.end)
+    }
+  }
+}

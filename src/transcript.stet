@@ -35,6 +35,14 @@ pub fn Transcript.letters_in(self, reading: Reading) -> read Letters {
   }
 }
 
+// The near repeats of a `part` of the wording. If that has no "rn", the two readings differ only
+// where this text has one, so the second looks only there.
+pub fn Transcript.find_near(self, wording: Transcript, part: Run, reading: Reading) -> List<Run> {
+  wanted = wording.letters_in(reading).of(part)
+  only_at_rn = reading is :rn_apart and wanted == wording.letters.of(part)
+  @letters_in(reading).find_near(wanted, only_at_rn)
+}
+
 // The index of the paragraph that has the word at `index`.
 pub fn Transcript.paragraph_of(self, index: Size) -> Size {
   @paragraphs.number_at(@words.spans[index].start) - 1

@@ -1082,6 +1082,24 @@ test "a label that is set as a draft arrives isn't lost, and only outdates a dra
   })
 }
 
+test "a label that names someone isn't read out to those who mustn't know the name" {
+  with_server(() => {
+    matter = Matter("Maria Lopez saw Dr Quigley.")
+    name = `{"name":"Client","kind":"name","at":{"quote":"Maria Lopez"},"withheld_from":["Eve"]}`
+    expect matter.ann.post("{matter.path}/passages", name).status() == 201
+    label = each("Ms Lopez's doctor", "Lopez Maria", "MariaLopez", "Maria Lopes")
+    expect matter.mark("name", "Quigley", label: label).status() == 201
+    expect shown_at(matter.eve)
+      == "[Gap 1: a name is withheld.] saw Dr [Gap 2: a name is withheld.]."
+    expect shown_at(matter.sam) == "Maria Lopez saw Dr [Gap 1: {label} is withheld.]."
+    expect matter.get("/passages").text_at("passages.1.label") == label
+      and matter.doubt_count() == 0
+
+    expect matter.set_label(2, "the doctor").status() == 200
+    expect shown_at(matter.eve).ends_with("[Gap 2: the doctor is withheld.].")
+  })
+}
+
 fn count_at(link: Str, query: Str) -> Int {
   anonymous().get("{link}/search?q={query.percent_encode()}").int_at("count")
 }

@@ -136,3 +136,34 @@ test "nor if it repeats a wording that a correction gives the passage" {
   expect first_notice(case, "Sam") == "[Gap 1: a name is withheld.]"
   expect case.passages[0].label == "Maria"
 }
+
+table Secret | wording: Str {
+  person     | "Maria Turner"
+  home       | "14 Elm Road Leeds"
+  opinion    | "we do say he is at fault in law"
+  thai       | "สมชาย ใจดี"
+}
+
+const label_words = [
+  "Maria", "Turuer", "turuer", "MsTurner", "Ms", "Elm Road", "14", "Leeds", "do say he is at",
+  "fault", "we", "สมชาย", "Witness A",
+]
+
+test "a label is read out just if it would be open and unlisted as a paragraph of the text" (
+  first: u8,
+  more: List<u8>,
+  kind: Kind?,
+) {
+  picks = [first] + more.first_items(2)
+  label =
+    picks.map(pick => label_words[Int(pick) % label_words.size]).join(" ").first_bytes(40).trim()
+  wording = each(Secret.all).wording
+  in_text = examples.case_withholding("{wording}; xxx yyy.\n\n{label}", wording, kind)
+  is_open = examples.seen_by(in_text, "Lee").ends_with("yyy.\n\n{label}")
+
+  var case = examples.case_withholding("{wording}; xxx yyy.", wording, kind)
+  examples.withhold(edit case, marking.Selection { quote: "yyy" }, :date)
+  case.passages[1].label = label
+  expect view_for(case, "Lee").notices[1]
+    == "[Gap 2: {if is_open { label } else { "a date" }} is withheld.]"
+}

@@ -1,12 +1,10 @@
 # Notes
 
 ## Open questions about the spec
-- Should a label be read out if it repeats withheld words, as "Maria Lopez" would for Maria Lopez? Today
-  rule 1 comes first. The label is saved, but a reader from whom those words are withheld gets the usual
-  notice. A label with only a part of them, such as "Ms Lopez", is read out. Should that be held back too?
+None.
 
 ## Rules that must always hold
-1. Nobody reads a passage that I withheld from them, or a repeat of it, in any version.
+1. Nobody reads a passage that I withheld from them, or a repeat of it, in any version or in a label.
 2. If the service isn't sure where a restriction belongs, the paragraph stays closed until I review it.
 3. A search never matches withheld words.
 4. An assistant's correction leaves what is hidden from that assistant unchanged, character for character.
@@ -44,6 +42,8 @@
   stood, or the one after if nothing is before. If new words took its place, it's about those.
 - Readers never hear a passage's name or the document's title. A notice gives only my label, what kind
   of thing is missing, or roughly how much.
+- A reader gets the usual notice in place of a label that, as a paragraph by itself, would hold a repeat
+  or raise a doubt for a passage that is withheld from them. A release in the text doesn't change that.
 - In a label, an accent or a vowel sign that is typed after its letter is part of that letter, but counts
   toward the 40 characters. Curly apostrophes and typeset hyphens are allowed. Dashes, invisible characters
   and any space but the plain one aren't.

@@ -1,7 +1,9 @@
 // What the lawyer has readers call a passage, such as "Witness A".
 import unicode
+import ./passage { Kind }
+import ./repeats { Sought }
+import ./transcript { Transcript }
 import ./wording { Wording }
-import ./words { Words }
 
 // It has no bracket, full stop or line break, so it can't end a notice or start another.
 pub type Label = Text
@@ -43,27 +45,28 @@ fn is_label(text: Str) -> Bool {
   previous is some(:letter | :mark | :digit)
 }
 
-// The label has the whole of one of the wordings in it, word for word.
-pub spec fn gives_away(label: Str, wordings: [Wording]) -> Bool {
+// As a paragraph of the text, the label would hold a repeat of one of the wordings, or raise a
+// doubt.
+pub spec fn gives_away(label: Str, wordings: [Wording], kind: Kind?) -> Bool {
   any wording in wordings {
-    not Words(label).find(Words(wording.text(wordings))).is_empty()
+    Sought(wording.text(wordings), kind).is_in(Transcript(label))
   }
 }
 
-// A wording may be as long as the text, so each is split into words just once, and isn't kept.
-pub fn labels_repeating(labels: [Str], wordings: [Wording]) -> List<Str> {
+// A wording may be as long as the text, so each is made ready just once, and isn't kept.
+pub fn labels_repeating(labels: [Str], wordings: [Wording], kind: Kind?) -> List<Str> {
   claim every label: Str {
-    result.has(label) == (labels.has(label) and gives_away(label, wordings))
+    result.has(label) == (labels.has(label) and gives_away(label, wordings, kind))
   }
 
   if labels.is_empty() { return [] }
 
-  spoken = labels.map(label => Words(label))
+  spoken = labels.map(label => Transcript(label))
   var found = List<Str>()
   for wording in wordings {
-    phrase = Words(wording.text(wordings))
+    sought = Sought(wording.text(wordings), kind)
     for at, next in labels {
-      if not spoken[at].find(phrase).is_empty() { found.push_unique(next) }
+      if sought.is_in(spoken[at]) { found.push_unique(next) }
     }
   }
 

@@ -202,14 +202,14 @@ fn exact_name_word(transcript: Transcript, word: Transcript) -> List<Run> {
 }
 
 // One wording, made ready to be looked for.
-type Sought {
+pub type Sought {
   wording: Transcript,
   phrases: Phrases,
   address_phrases: Phrases?,
   name_words: List<Transcript>,
 }
 
-fn Sought.new(text: Str, kind: Kind?) -> Sought {
+pub fn Sought.new(text: Str, kind: Kind?) -> Sought {
   wording = Transcript(text)
   Sought {
     phrases: Phrases(wording, phrase_words),
@@ -267,6 +267,13 @@ fn Repeats.new(transcript: Transcript, passage: Passage) -> Repeats {
 }
 
 fn Repeats.inexact(self) -> List<Run> { @near.keys() + @wider.keys() + @partial.keys() }
+
+// Whether a text by itself would hold a repeat of the wording, or raise a doubt about it.
+pub fn Sought.is_in(self, transcript: Transcript) -> Bool {
+  var found = Repeats {}
+  found.add(transcript, self)
+  not (found.exact.is_empty() and found.inexact().is_empty())
+}
 
 // Every repeat of the passage, whether or not it has been dealt with. Those that overlap are
 // joined.

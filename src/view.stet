@@ -142,10 +142,10 @@ fn labels_in(document: Document) -> List<Str> {
   document.passages.filter_map(it => it.label)
 }
 
-// It's a passage's label, and would give the reader the words of one that is withheld from them.
+// It's a passage's label, and would give the reader words of one that is withheld from them.
 pub spec fn is_barred(label: Str, document: Document, reader: Str) -> Bool {
   (any it in document.passages { it.label == label }) and any passage in document.passages {
-    not passage.open_to.has(reader) and gives_away(label, passage.wordings)
+    not passage.open_to.has(reader) and gives_away(label, passage.wordings, passage.kind)
   }
 }
 
@@ -156,7 +156,7 @@ pub fn barred_labels(document: Document, reader: Str) -> List<Str> {
   var barred = List<Str>()
   for passage in document.passages {
     if passage.is_withheld_from(reader) {
-      barred.append(labels_repeating(labels, passage.wordings))
+      barred.append(labels_repeating(labels, passage.wordings, passage.kind))
     }
   }
 
@@ -177,7 +177,7 @@ pub fn told_of(all_gaps: [Span], document: Document, reader: Str) -> List<Missin
   claim every told in result {
     if told is :labeled(label) {
       every passage in document.passages {
-        passage.open_to.has(reader) or not gives_away(label, passage.wordings)
+        passage.open_to.has(reader) or not gives_away(label, passage.wordings, passage.kind)
       }
     }
   }

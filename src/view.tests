@@ -100,13 +100,13 @@ test "a closed paragraph has no label, even with a labeled place in it" {
 
 fn first_notice(case: Document, reader: Str) -> Text { view_for(case, reader).notices[0] }
 
-test "a label isn't read out if it repeats its own passage, word for word" {
+test "a label isn't read out if it repeats its own passage, or a part of it" {
   var case = examples.case_withholding("I saw Maria Lopez.", "Maria Lopez", :name)
-  case.passages[0].label = each("Maria Lopez", "MARÍA-LÓPEZ", "Ms Maria Lopez's son")
+  case.passages[0].label = each("Maria Lopez", "MARÍA-LÓPEZ", "Ms Maria Lopez's son", "Ms Lopez")
   expect first_notice(case, "Sam") == "[Gap 1: a name is withheld.]"
 
-  case.passages[0].label = "Ms Lopez"
-  expect first_notice(case, "Sam") == "[Gap 1: Ms Lopez is withheld.]"
+  case.passages[0].label = "Ms L"
+  expect first_notice(case, "Sam") == "[Gap 1: Ms L is withheld.]"
 }
 
 test "nor if it repeats another, for just those who mustn't see that one, and just while they mustn't" {
@@ -124,7 +124,7 @@ test "nor if it repeats another, for just those who mustn't see that one, and ju
 }
 
 test "nor if it repeats a wording that a correction gives the passage" {
-  var case = examples.case_withholding("I saw Marla go.", "Marla", :name)
+  var case = examples.case_withholding("I saw Morlo go.", "Morlo", :name)
   case.passages[0].label = "Maria"
   expect first_notice(case, "Sam") == "[Gap 1: Maria is withheld.]"
 

@@ -1100,6 +1100,22 @@ test "a label that names someone isn't read out to those who mustn't know the na
   })
 }
 
+test "her list doesn't say that a guess is open to its author once going back has withheld it" {
+  with_server(() => {
+    matter = Matter(parted("I saw Lopez. / It rainde."))
+    expect matter.mark("name", "Lopez").status() == 201
+    expect fix(anonymous(), matter.sam, "rainde.", parted("rainde. / Ask Lopez.")).status() == 200
+    expect matter.get("/doubts").contains("Closed to Eve. Still open to Sam, who typed it.")
+
+    expect fix(anonymous(), matter.kit, "rainde", "rained").status() == 200
+    expect matter.review(3, 1, "withhold").status() == 200 and matter.go_back(2, 3).status() == 200
+    expect shown_at(matter.eve).ends_with(second_closed)
+    expect shown_at(matter.sam).ends_with("Ask [Gap 2: a name is withheld.].")
+    expect matter.get("/doubts").body
+      .ends_with("Doubt 1, in paragraph 3, about Secret. \"Lopez\" repeats it. Closed to Eve.\n")
+  })
+}
+
 fn count_at(link: Str, query: Str) -> Int {
   anonymous().get("{link}/search?q={query.percent_encode()}").int_at("count")
 }

@@ -2,6 +2,7 @@ import ./correction
 import ./examples {
   case_withholding, doubt_numbers, expect_true_list, listed, release, retype, seen_by, send,
 }
+import ./marking { Selection }
 import ./search
 import ./view
 
@@ -226,4 +227,17 @@ test "a doubt that ends in the spaces before a paragraph doesn't name that one" 
   retype(edit case, "Sam", "I saw #\n\nIt rained.\n\nAsk Lopez.\n\n\u{a0}The end.")
   expect seen_by(case, "Lee") == "I saw #\n\nIt rained.\n\n#The end."
   expect read_out(case).contains("Doubt 1, in paragraph 3, about")
+}
+
+test "a guess is listed as open to its author only while other passages leave them a word of it" {
+  var case = case_withholding("I saw Maria Lopez.\n\nIt rained.", "Maria Lopez", :medical)
+  retype(edit case, "Sam", "I saw #.\n\nIt rained.\n\nAsk Marta Lopes.")
+  (quote, is_open) = each(("Marta", true), ("Ask", true), ("Marta Lopes", false))
+  examples.withhold(edit case, Selection { quote }, :medical)
+  expect_true_list(case)
+  expect read_out(case).contains("Still open to Sam") == is_open
+
+  examples.withhold(edit case, Selection { quote: "Marta" }, :medical)
+  examples.withhold(edit case, Selection { quote: "Lopes" }, :medical)
+  expect not read_out(case).contains("Still open")
 }

@@ -1,4 +1,5 @@
 // Helpers that build documents for the tests of several modules.
+import unicode
 import ./correction
 import ./document { Document, Reader }
 import ./doubt_list
@@ -10,8 +11,9 @@ import ./passage { Kind }
 import ./privacy
 import ./review { Review }
 import ./search
-import ./spans
+import ./spans { Span }
 import ./view { View }
+import ./words { Words }
 
 // Sam and Kit are assistants, and Lee is the client.
 pub fn case_of(text: Str) -> Document {
@@ -82,7 +84,14 @@ pub fn doubts_of(case: Document) -> List<Text> {
 }
 
 // What the lawyer hears about one doubt.
-pub data Listed { number: Int, first: Int, last: Int, is_part: Bool, closed_to: List<Text> }
+pub data Listed {
+  number: Int,
+  first: Int,
+  last: Int,
+  is_part: Bool,
+  closed_to: List<Text>,
+  open_to: Text?,
+}
 
 pub fn listed(case: Document) -> List<Listed> {
   doubt_list.read_out(case).lines().filter(line => line.starts_with("Doubt ")).map(line => {
@@ -95,19 +104,34 @@ pub fn listed(case: Document) -> List<Listed> {
       last: numbers[numbers.size - 1],
       is_part: heading.contains("in part of"),
       closed_to: case.readers.map(it => it.name).filter(name => names.cut('.').0.contains(name)),
+      open_to: names.cut_text("Still open to ").1.map(rest => copy rest.cut(',').0),
     }
   })
 }
 
+// Whether the reader gets a letter or a digit of the span.
+fn reads_any_of(case: Document, reader: Str, span: Span) -> Bool {
+  gaps = view.gaps(case, reader)
+  unicode.char_indices(span.of(case.text)).any(((offset, c)) => {
+    at = span.start + offset
+    Words("{c}").count() > 0 and not gaps.any(gap => gap.start <= at < gap.end)
+  })
+}
+
 // Each doubt closes the paragraphs that the list names and nothing else, not even a blank line, to
-// each reader that the list names. If the list says that it closes a part, that part is in them.
+// each reader that the list names. If the list says that it closes a part, that part is in them. It
+// says that a doubt is still open to whoever typed it just if they can read some of its words.
 pub fn expect_true_list(case: Document) {
   paragraphs = Paragraphs(case.text).spans
-  closures = Map.of(case.passages.flat_map(it => it.doubts), doubt => (doubt.number, doubt.closed))
+  doubts = Map.of(case.passages.flat_map(it => it.doubts), doubt => (doubt.number, copy doubt))
   gaps = Map.of(case.readers, it => (it.name, view.gaps(case, it.name)))
   for entry in listed(case) {
     (first, last) = (paragraphs[entry.first - 1], paragraphs[entry.last - 1])
-    closed = closures.get(entry.number) else panic("the list has a doubt that isn't stored")
+    doubt = doubts.get(entry.number) else panic("the list has a doubt that isn't stored")
+    is_read = doubt.typed_by is some(author) and reads_any_of(case, author, doubt.words)
+    expect entry.open_to == if is_read { doubt.typed_by } else { none }
+
+    closed = doubt.closed
     expect first.start <= closed.start < first.end and last.start < closed.end <= last.end
     expect (closed == first.joined(last)) != entry.is_part
     for reader in entry.closed_to {

@@ -50,7 +50,7 @@ None.
 - Every passage that is already marked is withheld from a reader who is added later, until I say otherwise.
 - Withheld or doubtful wording that an assistant types stays open to that assistant alone, since hiding
   it would confirm a guess, and goes on my list. It's closed to them too once someone else changes
-  those words.
+  those words. My list says that it's still open to them only if they can read some of its words.
 - In a draft, "[Gap " and then a digit from 0 to 9 starts a notice. An assistant can't add or remove
   that, even where it's the document's own text.
 - An assistant's correction takes effect at once.

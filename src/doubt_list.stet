@@ -100,12 +100,27 @@ fn explanation(doubt: Doubt, transcript: Transcript) -> Text {
   }
 }
 
+fn has_word(transcript: Transcript, start: Size, end: Size) -> Bool {
+  start < end and transcript.words.run_in(Span { start, end }).size() > 0
+}
+
+// Whether any word of the span, or a part of one, is outside the gaps, which are in order.
+fn shows_any_word(transcript: Transcript, span: Span, gaps: [Span]) -> Bool {
+  var from = span.start
+  for gap in gaps[gaps.partition_point(it => it.end <= span.start)..] {
+    if gap.start >= span.end { break }
+    if has_word(transcript, from, gap.start) { return true }
+    from = gap.end
+  }
+
+  has_word(transcript, from, span.end)
+}
+
 fn entry(document: Document, transcript: Transcript, passage: Passage, doubt: Doubt) -> Text {
   location = locate(doubt.closed, transcript.paragraphs)
   heading = "Doubt {doubt.number}, in {where_is(location)}, about {passage.name}."
   readers = in_words(closed_to(document, passage, doubt))
-  exception = if doubt.typed_by is some(name) { " Still open to {name}, who typed it." } else { "" }
-  "{heading} {explanation(doubt, transcript)} Closed to {readers}.{exception}"
+  "{heading} {explanation(doubt, transcript)} Closed to {readers}."
 }
 
 // The doubts come in the order of the text.
@@ -122,8 +137,19 @@ pub fn read_out(document: Document) -> Text {
   all.sort_by(((_, doubt)) => doubt.words.start)
   transcript = Transcript(document.text)
   var list = "{all.size.with_noun("doubt", "doubts")} to review in version {document.version}.\n"
+  var gaps = Map<Text, List<Span>>()  // Those of each assistant who typed a doubt's words.
   for (index, doubt) in all.first_items(max_listed) {
-    list.add("\n{entry(document, transcript, document.passages[index], doubt)}\n")
+    list.add("\n{entry(document, transcript, document.passages[index], doubt)}")
+
+    // Another passage or doubt may hide the words from their author, or they may have gone.
+    if doubt.typed_by is some(name) {
+      hidden = gaps.get_or_insert_by(name, () => view.gaps(document, name))
+      if shows_any_word(transcript, doubt.words, hidden) {
+        list.add(" Still open to {name}, who typed it.")
+      }
+    }
+
+    list.add("\n")
   }
 
   if all.size > max_listed { list.add("\nThe rest will be listed as you decide these.\n") }

@@ -1116,6 +1116,74 @@ test "her list doesn't say that a guess is open to its author once going back ha
   })
 }
 
+// Kit sends a whole new text.
+fn Matter.rewrite(self, text: Str) -> Reply {
+  send_draft(anonymous(), @kit, anonymous().get("{@kit}/draft").text_at("based_on"), parted(text))
+}
+
+test "a corrected result isn't read beside a like line that has the old one" {
+  with_server(() => {
+    matter = Matter("HIV test result: negative")
+    expect matter.mark("medical", "negative").status() == 201
+    (flu, hiv) = ("Flu test result: negative", "HIV test result: positive")
+    expect matter.rewrite(each("{flu} / {hiv}", "{hiv} / {flu}")).status() == 200
+    expect count_at(matter.eve, "positive") == 0 and count_at(matter.eve, "negative") == 0
+    expect matter.get("/doubts").contains(
+      `"positive" now stands between the words that were around it. Closed to Sam and Eve.`
+    )
+  })
+}
+
+test "a result that is only corrected is withheld, with no doubt" {
+  with_server(() => {
+    matter = Matter("HIV test result: negative")
+    expect matter.mark("medical", "negative").status() == 201
+    expect matter.rewrite("HIV test result: positive").status() == 200 and matter.doubt_count() == 0
+    expect shown_at(matter.eve) == "HIV test result: [Gap 1: a medical detail is withheld.]"
+  })
+}
+
+test "a corrected name isn't read beside a like line that has the old one" {
+  with_server(() => {
+    matter = Matter(parted("Intro. / The informant is Maria Lopez. / End."))
+    expect matter.mark("name", "Maria Lopez").status() == 201
+    text = "Intro. / The driver is Maria Lopez. / The informant is Anne Quigley. / End."
+    expect correct(matter.ann, matter.path, 1, parted(text)).status() == 200
+    expect shown_at(matter.eve)
+      == "Intro. / The driver is [Gap 1: a name is withheld.]. / {second_closed} / End."
+  })
+}
+
+test "a corrected result isn't read when its line is swapped with a like line" {
+  with_server(() => {
+    (urine, screen) = ("Urine sample: negative", "Drug screen was:")
+    matter = Matter(parted("Lab report. / {urine} / {screen} negative / Signed."))
+    new = `{"name":"Screen","kind":"medical","at":{"quote":"negative","paragraph":3},"withheld_from":["Sam","Eve"]}`
+    expect matter.ann.post("{matter.path}/passages", new).status() == 201
+    expect matter.rewrite("Lab report. / {screen} positive / {urine} / Signed.").status() == 200
+    expect count_at(matter.eve, "positive") == 0 and count_at(matter.eve, "negative") == 0
+  })
+}
+
+test "like lines stay open while a place's own paragraph is unchanged" {
+  with_server(() => {
+    lines = "Flu test result: positive / HIV test result: negative"
+    matter = Matter(parted("{lines} / Signcd."))
+    expect matter.mark("medical", "negative").status() == 201
+    text = "{lines} / Mumps test result: unclear / Signed."
+    expect matter.rewrite(text).status() == 200 and matter.doubt_count() == 0
+    shown = text.replace("negative", "[Gap 1: a medical detail is withheld.]")
+    expect shown_at(matter.eve) == shown
+
+    ending = "Signed. / HIV test result: pending"
+    expect fix(anonymous(), matter.sam, "Signed.", parted(ending)).status() == 200
+    expect matter.doubt_count() == 0
+    for link in [matter.sam, matter.eve] {
+      expect shown_at(link) == shown.replace("Signed.", ending)
+    }
+  })
+}
+
 fn count_at(link: Str, query: Str) -> Int {
   anonymous().get("{link}/search?q={query.percent_encode()}").int_at("count")
 }

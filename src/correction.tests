@@ -651,6 +651,131 @@ test "words that come back are new even if the next paragraph starts with the sa
   expect found_by(case, "Sam", "Maria") == 0
 }
 
+// Where a line of a report has its result.
+type Layout = after_heading | before_heading | in_sentence
+
+fn Layout.line(self, subject: Str, result: Str) -> Text {
+  match self {
+    :after_heading => "{subject} test result: {result}"
+    :before_heading => "{result} (in the {subject} test)"
+    :in_sentence => "The {subject} test gave {result} on Monday."
+  }
+}
+
+type LineEdit = add(Position, has_old_result: Bool) | swap(Position, Position) | drop(Position)
+
+test "a corrected result is never read, whatever like lines are added, moved or dropped with it" (
+  layout: Layout,
+  edits: List<LineEdit>,
+  is_kit: Bool,
+) {
+  var lines: List<Text> = [
+    "Report.",
+    layout.line("urine", "clear"),
+    layout.line("HIV", "qqxq"),
+    "End.",
+  ]
+  var case = case_withholding(lines.join("\n\n"), "qqxq", :medical)
+  lines[2] = layout.line("HIV", each("qqxz", "zzz", "zz xxx zx"))
+  for number, change in edits.first_items(5) {
+    match change {
+      :add(at, has_old_result) => lines.insert(
+        at % (lines.size + 1),
+        layout.line("flu{number}", if has_old_result { "qqxq" } else { "clear" }),
+      )
+      :swap(a, b) => lines.swap(a % lines.size, b % lines.size)
+      :drop(at) => if not lines[at % lines.size].contains("HIV") {
+        _ = lines.remove(at % lines.size)
+      }
+    }
+  }
+
+  send(edit case, lines.join("\n\n"), is_kit)
+  expect not seen_by(case, each("Sam", "Lee")).bytes.any(c => c is 'q' | 'x' | 'z')
+  examples.expect_true_list(case)
+}
+
+type Word = ant | bee | cow | dog | elk | secret
+
+fn prose(paragraphs: [List<Word>]) -> Text {
+  paragraphs.map(words => "{words.map(word => word.name).join(" ")}.").join("\n\n")
+}
+
+fn without_secret(words: [Word]) -> List<Word> { words.filter(word => word is not :secret) }
+
+// The rule about nearest words, slowly. Each stretch runs from the front words to the next back
+// words.
+fn stretches_between(paragraph: [Word], front: [Word], back: [Word]) -> List<(Size, Size)> {
+  var found = List<(Size, Size)>()
+  for start in 0..paragraph.size {
+    if not (if front.is_empty() {
+      start == 0
+    } else {
+      paragraph[..start].last_items(front.size) == front
+    }) {
+      continue
+    }
+
+    for end in start + 1..=paragraph.size {
+      if back.is_empty() {
+        if end < paragraph.size { continue }
+      } else if paragraph[end..].first_items(back.size) != back {
+        continue
+      }
+
+      found.push((start, end))
+      break
+    }
+  }
+
+  found
+}
+
+// A paragraph of the corrected text, which may have the old nearest words on either side.
+data Drawn { has_front: Bool, words: List<Word>, has_back: Bool }
+
+test "no words that newly stand between a changed place's nearest words are open" (
+  front: List<Word>,
+  back: List<Word>,
+  others: List<List<Word>>,
+  first: Drawn,
+  more: List<Drawn>,
+  is_kit: Bool,
+) {
+  (before, after) = (without_secret(front), without_secret(back))
+  own = before + [Word.secret] + after
+  old_text = [own] + others.first_items(2)
+  (near_front, near_back) = (before.last_items(3), after.first_items(3))
+  new_text = others.first_items(1) + ([first] + more.first_items(3)).map(it => {
+    (if it.has_front { before } else { [] })
+      + it.words.first_items(4)
+      + (if it.has_back { after } else { [] })
+  })
+
+  var case = case_withholding(prose(old_text), "secret")
+  send(edit case, prose(new_text), is_kit)
+  if new_text.has(own) { return }
+
+  stood = old_text.flat_map(
+    words => stretches_between(words, near_front, near_back)
+      .map(((start, end)) => copy words[start..end])
+  )
+  (gaps, transcript) = (view.gaps(case, "Lee"), Transcript(case.text))
+  var passed = 0
+  for words in new_text {
+    for (start, end) in stretches_between(words, near_front, near_back) {
+      // Of a stretch that has gained only a repeat, the other words aren't new.
+      if stood.any(it => without_secret(it) == without_secret(words[start..end])) { continue }
+
+      for span in transcript.words.spans[passed + start..passed + end] {
+        expect spans.find_covering(gaps, span) is not none
+      }
+    }
+
+    passed += words.size
+  }
+}
+
 // The next four tests show where rules 5 and 8 stop today. If one fails because the service now
 // does better, update it along with README.md and those rules in NOTES.md.
 fn after_guess(guess: Str, kits_text: Str) -> Text {

@@ -1,7 +1,9 @@
 # Notes
 
 ## Open questions about the spec
-None.
+- A place that is a whole paragraph, such as a name on a line of its own, has only edges for its nearest
+  words. So a correction that changes it closes every other paragraph whose words it changes or adds, with a
+  doubt for each. That follows the rule as it's written, but can make a long list. Should it be narrower?
 
 ## Rules that must always hold
 1. Nobody reads a passage that I withheld from them, or a repeat of it, in any version or in a label.
@@ -102,6 +104,11 @@ None.
 - Words that I, or an assistant who may see a passage, add directly before or after it in the same
   paragraph are a doubt, whatever punctuation lies between. Words that only replace as many others in
   that paragraph are a doubt only if the passage was respelled too, and only in its sentence.
+- A place's nearest words are up to three on each side, in its paragraph, and a side with none matches a
+  paragraph's edge. When I, or an assistant who may see the passage, change that paragraph, any words that
+  newly stand between those words, anywhere in the text, are a doubt unless they're withheld or in doubt already.
+- Words stand there newly unless just the same ones stood between them before, at least as often. A place over
+  several paragraphs takes its nearest words from its first and its last, and one of those has to change.
 - If a passage can't be placed, or any words of a doubt are dropped, or either has lost its neighbors
   on both sides, every paragraph with new words is closed too, since it may have moved there.
 - That goes on at each later correction, by me or by an assistant who may see the passage, until I

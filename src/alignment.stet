@@ -15,6 +15,10 @@ pub type Alignment {
   kept: Map<Size, Size>,  // The new index of each paragraph that is unchanged, wherever it went.
   unchanged: Set<Size>,  // Those new indexes.
   dropped: Dropped,
+
+  // For each old paragraph and each new one, how many more the new text has that read the same.
+  pub readonly old_gains: List<Int>,
+  pub readonly new_gains: List<Int>,
 }
 
 // Each paragraph's index by its text, or none if several have that text.
@@ -36,6 +40,13 @@ fn kept_paragraphs(before: Transcript, after: Transcript) -> Map<Size, Size> {
   }
 
   kept
+}
+
+fn gains(transcript: Transcript, had: Map<Text, Int>, has: Map<Text, Int>) -> List<Int> {
+  transcript.paragraphs.spans.map(span => {
+    text = span.of(transcript.text)
+    (has.get(text) else 0) - (had.get(text) else 0)
+  })
 }
 
 pub fn Alignment.new(take before: Transcript, take after: Transcript) -> Alignment {
@@ -68,9 +79,22 @@ pub fn Alignment.new(take before: Transcript, take after: Transcript) -> Alignme
     for word in run.start..run.end { is_added[word] = false }
   }
 
-  dropped = Dropped(before, after, pairs, targets, kept)
+  (had, has) = (before.copies(), after.copies())
+  (old_gains, new_gains) = (gains(before, had, has), gains(after, had, has))
+  dropped = Dropped(before, after, pairs, targets, kept, new_gains)
   unchanged = Set.of(kept.values())
-  Alignment { before, after, targets, paired_before, is_added, kept, unchanged, dropped }
+  Alignment {
+    before,
+    after,
+    targets,
+    paired_before,
+    is_added,
+    kept,
+    unchanged,
+    dropped,
+    old_gains,
+    new_gains,
+  }
 }
 
 // If a span is `:lost`, this is whatever is now where it stood, which may be nothing.
@@ -233,7 +257,7 @@ fn Flank.count_in_sentence(self, transcript: Transcript, most: Size) -> Size {
 }
 
 // A span's old neighbors are known by this many words.
-const neighbor_words = 3
+pub const neighbor_words = 3
 
 // Whether a sure span is still among its old neighbors. Of the nearest words in its paragraph, at
 // least half have to be the same as were there, or respellings of them.

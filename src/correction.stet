@@ -3,6 +3,7 @@ import ./alignment { Alignment, Placement }
 import ./carried
 import ./document { Document }
 import ./echo
+import ./frames
 import ./paragraphs { Paragraphs }
 import ./passage { Doubt, Passage, Place }
 import ./repeats
@@ -51,6 +52,7 @@ type Unsure {
   stand_ins: Set<Span> = Set(),  // Those of them whose paragraphs were dropped.
   beside: List<Span> = [],       // What was added next to a place.
   adrift: List<Span> = [],       // The parts of the old text that may have gone somewhere else.
+  old_places: List<Span> = [],   // Where its places were, if the author could have rewritten them.
 }
 
 fn is_same_text(alignment: Alignment, old_span: Span, new_span: Span) -> Bool {
@@ -181,6 +183,7 @@ fn carry(edit passage: Passage, alignment: Alignment, outsider: read Assistant?)
     carry_doubt(edit doubt, alignment, by_outsider: false, edit unsure)
   }
 
+  unsure.old_places = passage.places.map(place => place.span)
   for place in replace(edit passage.places, []) {
     carry_place(edit passage, place, alignment, edit unsure)
   }
@@ -285,6 +288,12 @@ fn close_new_words(
   repeats.restrict(edit document, index, after, typed_by)
   for edit place in document.passages[index].places[carried_count..] {
     place.span = alignment.with_new_signs(place.span)
+  }
+
+  for span in distinct(
+    frames.newly_between(unsure.old_places, document.passages[index], alignment)
+  ) {
+    document.raise_doubt(index, :between, span, after.paragraphs, typed_by)
   }
 }
 

@@ -437,7 +437,10 @@ test "whatever is added directly beside a passage closes its paragraph, and no o
   var case = case_withholding("All over.\n\n{old_text}\n\nIt rained.", "Lopez")
   text = "All over.\n\n{new_text}\n\nIt rained."
   if is_kit { retype(edit case, "Kit", text) } else { correct(edit case, text) }
-  expect case.doubt_count() == 1 and seen_by(case, "Sam") == "All over.\n\n#\n\nIt rained."
+  expect seen_by(case, "Sam") == "All over.\n\n#\n\nIt rained."
+
+  // The second is for an added word that the diff took for an old neighbor.
+  expect case.passages[0].doubts.map(doubt => doubt.reason) is [:beside] | [:beside, :between]
 }
 
 test "words that are dropped from other paragraphs don't make that a replacement" (
@@ -461,11 +464,17 @@ test "words that are added elsewhere, or only replace others or change paragraph
       old_text.replace("lunch.", "lunch. We ate lunch."),
       old_text.replace("They", "Nobody"),
       old_text.replace("Lopez. They", "Lopes. Nobody"),
-      old_text.replace("\n\n", " "),
+      old_text.replace("\n\nAsk", " Ask"),
       "{old_text}\n\n{old_text}",
     ),
   )
   expect doubts_of(case).is_empty()
+}
+
+test "but words that are joined on where a place ended its paragraph newly stand before the edge" {
+  old_text = "He met Lopez. They ate lunch.\n\nAsk Lopez.\n\nIt rained."
+  case = corrected(old_text, "Lopez", old_text.replace("\n\n", " "))
+  expect doubts_of(case) == ["between: It rained"]
 }
 
 fn meeting(doctor: Str) -> Text { "Intro.\n\nHe met Dr. {doctor} at noon.\n\nIt rained." }
@@ -703,29 +712,29 @@ fn prose(paragraphs: [List<Word>]) -> Text {
 
 fn without_secret(words: [Word]) -> List<Word> { words.filter(word => word is not :secret) }
 
-// The rule about nearest words, slowly. Each stretch runs from the front words to the next back
-// words.
-fn stretches_between(paragraph: [Word], front: [Word], back: [Word]) -> List<(Size, Size)> {
-  var found = List<(Size, Size)>()
-  for start in 0..paragraph.size {
-    if not (if front.is_empty() {
-      start == 0
-    } else {
-      paragraph[..start].last_items(front.size) == front
-    }) {
-      continue
-    }
-
-    for end in start + 1..=paragraph.size {
-      if back.is_empty() {
-        if end < paragraph.size { continue }
-      } else if paragraph[end..].first_items(back.size) != back {
+// The rule about nearest words, slowly. Each stretch is in one paragraph, and runs from the front
+// words to the next back words. It's given by the indexes of the whole text's words.
+fn stretches_between(paragraphs: [List<Word>], front: [Word], back: [Word]) -> List<(Size, Size)> {
+  all = paragraphs.join([])
+  var found = List<(Size, Size)>(), opening = 0
+  for paragraph in paragraphs {
+    closing = opening + paragraph.size
+    for start in opening..closing {
+      if all[..start].last_items(front.size) != front or (front.is_empty() and start > opening) {
         continue
       }
 
-      found.push((start, end))
-      break
+      for end in start + 1..=closing {
+        if all[end..].first_items(back.size) != back or (back.is_empty() and end < closing) {
+          continue
+        }
+
+        found.push((start, end))
+        break
+      }
     }
+
+    opening = closing
   }
 
   found
@@ -756,24 +765,75 @@ test "no words that newly stand between a changed place's nearest words are open
   send(edit case, prose(new_text), is_kit)
   if new_text.has(own) { return }
 
-  stood = old_text.flat_map(
-    words => stretches_between(words, near_front, near_back)
-      .map(((start, end)) => copy words[start..end])
-  )
+  (old_words, new_words) = (old_text.join([]), new_text.join([]))
+  stood = stretches_between(old_text, near_front, near_back)
+    .map(((start, end)) => without_secret(old_words[start..end]))
   (gaps, transcript) = (view.gaps(case, "Lee"), Transcript(case.text))
-  var passed = 0
-  for words in new_text {
-    for (start, end) in stretches_between(words, near_front, near_back) {
-      // Of a stretch that has gained only a repeat, the other words aren't new.
-      if stood.any(it => without_secret(it) == without_secret(words[start..end])) { continue }
+  for (start, end) in stretches_between(new_text, near_front, near_back) {
+    // Nothing in an unchanged paragraph is new.
+    paragraph = transcript.paragraphs.around(transcript.words.spans[start]).of(case.text)
+    copies = [old_text, new_text].map(
+      text => prose(text).split_text("\n\n").list().count(it => it == paragraph)
+    )
+    if copies[0] == copies[1] { continue }
 
-      for span in transcript.words.spans[passed + start..passed + end] {
-        expect spans.find_covering(gaps, span) is not none
-      }
+    // Of a stretch that has gained only a repeat, the other words aren't new.
+    if stood.has(without_secret(new_words[start..end])) { continue }
+
+    for span in transcript.words.spans[start..end] {
+      expect spans.find_covering(gaps, span) is not none
     }
-
-    passed += words.size
   }
+}
+
+// The doubts after a correction of a text in which "qqxq" is withheld, with / between paragraphs.
+fn doubts_after(old_text: Str, new_text: Str) -> List<Text> {
+  var case = case_withholding(old_text.replace(" / ", "\n\n"), "qqxq", :medical)
+  send(edit case, new_text.replace(" / ", "\n\n"), each(true, false))
+  doubts_of(case)
+}
+
+test "words that already stood between the nearest words stay open, unless there are more of them" {
+  old_text = "Ann's HIV test result: qqxq / Bob's HIV test result: clear"
+  new_text = "Anne's HIV test result: qqxq / Rob's HIV test result: clear"
+  expect doubts_after(old_text, new_text).is_empty()
+  expect doubts_after(old_text, "{new_text} / Di's HIV test result: clear")
+    == ["between: clear", "between: clear"]
+}
+
+test "words that only stood there beside the place are new where they stand without it" {
+  expect doubts_after("qqxq elk elk elk elk", "elk elk elk elk / qqxq elk elk elk elk elk")
+    .has("between: elk")
+}
+
+test "the nearest words are found whatever their case, and across a break beside the new words" {
+  line = each("hiv TEST, result - zzz", "HIV test result: / zzz")
+  expect doubts_after("HIV test result: qqxq", "Flu test result: qqxq / {line}").has("between: zzz")
+}
+
+test "a place over several paragraphs has nearest words in its first and its last" {
+  case = corrected(
+    "Our advice is qqxq.\n\nxqz and so on.",
+    "qqxq. xqz",
+    "His advice is qqxq.\n\nxqz and so on.\n\nOur advice is zz.\n\nxx.\n\nzx and so on.",
+  )
+  expect not seen_by(case, "Lee").bytes.any(c => c is 'q' | 'x' | 'z')
+}
+
+test "if a place that is a whole paragraph changes, so that it has only edges, new paragraphs close" {
+  old_text = "qqxq / It ralned. / The end."
+  expect doubts_after(old_text, "qqxz / It rained. / The end.") == ["between: It rained"]
+  expect doubts_after(old_text, "qqxq / It rained. / The end.").is_empty()
+}
+
+test "where README.md says that the rule about nearest words stops, the new words are open" {
+  var case = case_withholding("Notes.\n\nHIV test result: qqxq\n\nEnd.", "qqxq", :medical)
+  lines = each(
+    "Flu test result: qqxq\n\nHIV screen result: zzz",
+    "HIV test result: zzz\n\nHIV test result: qqxq",
+  )
+  correct(edit case, "Notes.\n\n{lines}\n\nEnd.")
+  expect found_by(case, "Lee", "zzz") == 1
 }
 
 // The next four tests show where rules 5 and 8 stop today. If one fails because the service now

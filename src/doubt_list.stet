@@ -97,6 +97,7 @@ fn explanation(doubt: Doubt, transcript: Transcript) -> Text {
     :lost => "It couldn't be placed. {quote} is where it was."
     :beside => "{quote} was added next to it."
     :stray => "It couldn't be placed, and {quote} is new, so it may have moved there."
+    :between => "{quote} now stands between the words that were around it."
   }
 }
 

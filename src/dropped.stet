@@ -16,21 +16,14 @@ fn Dropped.survivors_in(self, run: Run) -> Int {
   @survivors.partition_point(it => it < run.end) - @survivors.partition_point(it => it < run.start)
 }
 
-fn copies(transcript: Transcript) -> Map<Text, Int> {
-  var counts = Map<Text, Int>()
-  for span in transcript.paragraphs.spans { counts.increment(span.of(transcript.text)) }
-  counts
-}
-
 // The words of each new paragraph that the old text didn't have, or had fewer times.
-fn rewritten_runs(before: Transcript, after: Transcript) -> List<Run> {
-  (had, has) = (copies(before), copies(after))
-  rewritten = after.paragraphs.spans.filter(span => {
-    text = span.of(after.text)
-    (has.get(text) else 0) > (had.get(text) else 0)
-  })
+fn rewritten_runs(after: Transcript, new_gains: [Int]) -> List<Run> {
+  var found = List<Run>()
+  for index, gain in new_gains {
+    if gain > 0 { found.push(after.paragraph_words(index)) }
+  }
 
-  rewritten.map(span => after.words.run_in(span)).filter(run => run.size() > 0)
+  found.filter(run => run.size() > 0)
 }
 
 // Whether the run lies inside one of `in_order`, or takes in the whole of one.
@@ -66,8 +59,9 @@ pub fn Dropped.new(
   pairs: [Pair],
   targets: [Run],
   kept: Map<Size, Size>,
+  new_gains: [Int],
 ) -> Dropped {
-  (unchanged, rewritten) = (Set.of(kept.values()), rewritten_runs(before, after))
+  (unchanged, rewritten) = (Set.of(kept.values()), rewritten_runs(after, new_gains))
   var found = Dropped {}
   for pair in pairs {
     if unchanged.has(after.paragraph_of(pair.after.start)) { continue }

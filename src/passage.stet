@@ -30,6 +30,7 @@ pub table Reason | is_repeat: Bool {
   lost           | false  // They are where the passage was.
   beside         | false  // They were added next to it.
   stray          | false  // They were added somewhere else when it was lost.
+  between        | false  // They newly stand between the words that were nearest to it.
 }
 
 // Words that may be the passage. `closed` is the paragraphs around them, which are hidden as the

@@ -18,6 +18,8 @@ pub Wording is store.Row {
 
 // `all` is the passage's wordings, which are only ever added to.
 pub fn Wording.text(self, all: [Wording]) -> Text {
+  claim terminates
+
   Shared { base, front, back } = @shared else return @middle
   whole = all[base].text(all[..base])
   "{whole[..front]}{@middle}{whole[whole.size - back..]}"

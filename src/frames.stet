@@ -1,0 +1,175 @@
+// Finds the words that a correction puts between a place's nearest words. The alignment can't be
+// trusted with that, since it may follow the place's old words into a line that is only like its
+// own.
+import ./alignment { Alignment, neighbor_words }
+import ./passage { Passage }
+import ./spans { Span }
+import ./transcript { Transcript }
+import ./words { Run }
+
+// The keys of a place's nearest words. A side that has none stands for a paragraph's edge.
+data Frame { front: Str, back: Str, has_several_paragraphs: Bool }
+
+// Those of the places whose first or last paragraph has changed.
+fn frames_of(places: [Span], alignment: Alignment) -> List<Frame> {
+  var found = Set<Frame>()
+  before = alignment.before
+  for span in places {
+    run = before.words.run_in(span)
+    if run.size() == 0 { continue }
+
+    (first, last) = (before.paragraph_of(run.start), before.paragraph_of(run.end - 1))
+    if alignment.old_gains[first] >= 0 and alignment.old_gains[last] >= 0 { continue }
+
+    start = max(run.start - neighbor_words, before.paragraph_words(first).start)
+    end = min(run.end + neighbor_words, before.paragraph_words(last).end)
+    found.add(Frame {
+      front: before.words.keys_of(Run { start, end: run.start }),
+      back: before.words.keys_of(Run { start: run.end, end }),
+      has_several_paragraphs: first < last,
+    })
+  }
+
+  found.keys()
+}
+
+// Where a run of words may start that follows each front, and end that each back follows, in order.
+type Bounds { starts: Map<Str, List<Size>>, ends: Map<Str, List<Size>> }
+
+fn Bounds.new(transcript: Transcript, frames: [Frame]) -> Bounds {
+  var starts = Map.of(frames, frame => (frame.front, List<Size>()))
+  var ends = Map.of(frames, frame => (frame.back, List<Size>()))
+  first_words = Set.of((starts.keys() + ends.keys()).filter_map(keys => keys.words().first()))
+  count = transcript.words.count()
+  for start in 0..count {
+    if not first_words.has(transcript.words.key(start)) { continue }
+
+    for end in start + 1..=min(start + neighbor_words, count) {
+      keys = transcript.words.keys_of(Run { start, end })
+      if edit starts.get(keys) is some(found) { found.push(end) }
+      if edit ends.get(keys) is some(found) { found.push(start) }
+    }
+  }
+
+  if starts.has("") or ends.has("") {
+    paragraphs = transcript.paragraphs.spans.map(span => transcript.words.run_in(span))
+    starts[""] = paragraphs.map(run => run.start)
+    ends[""] = paragraphs.map(run => run.end)
+  }
+
+  Bounds { starts, ends }
+}
+
+// The runs of words from the frame's front to its next back. Each is in one paragraph, unless the
+// place wasn't. Where a side comes again in its paragraph before the other does, the outer one
+// counts.
+fn Bounds.runs_in(self, frame: Frame, transcript: Transcript) -> List<Run> {
+  starts = @starts.get(frame.front) else panic("each frame's front was looked for")
+  ends = @ends.get(frame.back) else panic("each frame's back was looked for")
+  var found = List<Run>(), next = 0
+  while next < starts.size {
+    end = ends.get(ends.partition_point(it => it <= starts[next])) else break
+    following = starts.partition_point(it => it < end)
+    opening = transcript.paragraph_words(transcript.paragraph_of(starts[following - 1]))
+    closing = transcript.paragraph_words(transcript.paragraph_of(end - 1))
+    if opening == closing or frame.has_several_paragraphs {
+      limit = min(closing.end, starts.get(following) else closing.end)
+      found.push(Run {
+        start: starts[max(next, starts.partition_point(it => it < opening.start))],
+        end: ends[ends.partition_point(it => it <= limit) - 1],
+      })
+    }
+
+    next = following
+  }
+
+  found
+}
+
+// For each word, whether it's in a changed paragraph and outside the `hidden` spans.
+fn exposed_words(transcript: Transcript, gains: [Int], hidden: [Span]) -> List<Bool> {
+  var is_exposed = List.filled(transcript.words.count(), false)
+  for paragraph, gain in gains {
+    if gain == 0 { continue }
+
+    run = transcript.paragraph_words(paragraph)
+    for index in run.start..run.end { is_exposed[index] = true }
+  }
+
+  for span in spans.merged(hidden) {
+    run = transcript.words.run_in(span)
+    for index in run.start..run.end { is_exposed[index] = false }
+  }
+
+  is_exposed
+}
+
+// What a run between nearest words says: its frame's index, and the keys of its exposed words, with a
+// # for each run of others.
+data Filling { frame: Size, keys: Text }
+
+// The runs that have each filling. Those that overlap are joined, so that no word is read twice.
+fn fillings(
+  transcript: Transcript,
+  gains: [Int],
+  places: [Span],
+  frames: [Frame],
+) -> Map<Filling, List<Run>> {
+  bounds = Bounds(transcript, frames)
+  var all = List<(Run, Size)>(), joined = List<(Run, Size)>()
+  for index, frame in frames {
+    for run in bounds.runs_in(frame, transcript) { all.push((run, index)) }
+  }
+
+  all.sort_by_int(((run, _)) => run.start)
+  for (run, index) in all {
+    if joined.last() is some((last, _)) and run.start < last.end {
+      joined[joined.size - 1].0.end = max(last.end, run.end)
+    } else {
+      joined.push((run, index))
+    }
+  }
+
+  is_exposed = exposed_words(transcript, gains, places)
+  var found = Map<Filling, List<Run>>()
+  for (run, frame) in joined {
+    var keys = ""
+    for index in run.start..run.end {
+      if is_exposed[index] {
+        keys.add(transcript.words.keys_of(Run { start: index, end: index + 1 }))
+      } else if not keys.ends_with("#") {
+        keys.push('#')
+      }
+    }
+
+    found.get_or_insert(Filling { frame, keys }, []).push(run)
+  }
+
+  found
+}
+
+// The words that newly stand between the nearest words of one of `old_places`, and that the passage
+// doesn't withhold or have in doubt. If the same words stood there less often, any copy may be new.
+pub fn newly_between(old_places: [Span], passage: Passage, alignment: Alignment) -> List<Span> {
+  var found = List<Span>()
+  frames = frames_of(old_places, alignment)
+  if frames.is_empty() { return found }
+
+  (after, places) = (alignment.after, passage.places.map(place => place.span))
+  stood = fillings(alignment.before, alignment.old_gains, old_places, frames)
+
+  // A guess is open to its author, so it counts as a wrong one would.
+  in_doubt = passage.doubts.filter(doubt => doubt.typed_by is none).map(doubt => doubt.words)
+  is_open = exposed_words(after, alignment.new_gains, places + in_doubt)
+  for filling, runs in fillings(after, alignment.new_gains, places, frames) {
+    if runs.size <= (stood.get(filling)?.size else 0) { continue }
+
+    for run in runs {
+      first = is_open[run.start..run.end].find(true) else continue
+      last = is_open[run.start..run.end].find_last_where(it => it) else first
+      found.push(after.words.span_of(Run { start: run.start + first, end: run.start + last + 1 }))
+    }
+  }
+
+  found
+}

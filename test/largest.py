@@ -144,6 +144,17 @@ def check(server):
     assert timed("add beside each", "PUT", f"{path}/text", added)["doubts"] > 2 * text.count(unit)
     assert "Elm" not in timed("preview that", "GET", f"{path}/readers/Sam/preview")
 
+    # Each place has nearest words of its own, and a new result comes between them. Then it's all one paragraph.
+    for separator in ["\n\n", "\n"]:
+        numbers = range(MAX_TEXT_BYTES // 51)
+        text = separator.join(f"the test gave Qno in {number}" for number in numbers)
+        path = "/documents/" + call("POST", "/documents", {"title": "Results", "text": text})["id"]
+        link = invite(path)
+        call("POST", f"{path}/passages", {"name": "Result", "at": {"quote": "Qno"}})
+        text = separator.join(f"flu gave Qno in {number}{separator}the test gave Q in {number}" for number in numbers)
+        timed("add a like line for each", "PUT", f"{path}/text", {"based_on": 1, "text": text})
+        assert "Q" not in call("GET", link)
+
     # A draft of the most paragraphs is saved, however its time is split between work and saving.
     text = "Lee\n\n" * (MAX_TEXT_BYTES // 5 - 1)
     path = "/documents/" + call("POST", "/documents", {"title": "Roll", "text": text})["id"]

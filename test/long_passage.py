@@ -40,6 +40,9 @@ def check(_):
     assert call("GET", path)["text"] == text.replace("paticnt", "patient", DRAFTS).replace("raincd", "rained")
     assert call("GET", f"{sam}/search?q=ward")["count"] == 0
 
+    call("PUT", f"{path}/passages/1/label", {"label": "no change was made to the plan"})
+    assert "no change" not in timed("read with a label", "GET", sam)
+
     timed("go back", "POST", f"{path}/versions/1/restore", {"based_on": DRAFTS + 2})
     fix(kit, "Entry 2. The paticnt", "Entry 2. The patient", "a draft after that")
     assert call("GET", f"{sam}/search?q=ward")["count"] == 0

@@ -169,7 +169,12 @@ fn hides_the_same(before: Document, after: Document, assistant: Str) -> Bool {
   hidden = hidden_texts(before, assistant)
   if hidden_texts(after, assistant) == hidden { return true }
 
-  var caught_up = copy before, otherwise = copy after
+  // Other writers wait for this search, so it leaves out the passages that have gained no doubt.
+  var caught_up = Document { ..before, passages: [] }, otherwise = copy after
+  for i, was in before.passages {
+    if after.passages[i].doubts.size > was.doubts.size { caught_up.passages.push(was) }
+  }
+
   repeats.catch_up(edit caught_up, Transcript(before.text), assistant)
   for edit passage in otherwise.passages {
     passage.doubts.retain(doubt => not (before.doubts_made < doubt.number <= caught_up.doubts_made))

@@ -4,6 +4,7 @@ import ./passage { Kind }
 import ./repeats { Sought }
 import ./transcript { Transcript }
 import ./wording { Wording }
+import ./words { Words }
 
 // It has no bracket, full stop or line break, so it can't end a notice or start another.
 pub type Label = Text
@@ -45,11 +46,25 @@ fn is_label(text: Str) -> Bool {
   previous is some(:letter | :mark | :digit)
 }
 
-// As a paragraph of the text, the label would hold a repeat of one of the wordings, or raise a
-// doubt.
+// As a paragraph of the text, the label would hold a repeat of the wording, or raise a doubt.
+spec fn repeats_one(label: Str, wording: Wording, all: [Wording], kind: Kind?) -> Bool {
+  if wording.text(all) returns text
+      and Sought(text, kind) returns sought
+      and Transcript(label) returns spoken
+      and sought.is_in(spoken) returns is_repeated {
+    is_repeated
+  }
+}
+
 pub spec fn gives_away(label: Str, wordings: [Wording], kind: Kind?) -> Bool {
+  any wording in wordings { repeats_one(label, wording, wordings, kind) }
+}
+
+// The label has the whole of one of the wordings in it, word for word. This doesn't rely on the
+// search for repeats.
+pub spec fn spells_out(label: Str, wordings: [Wording]) -> Bool {
   any wording in wordings {
-    Sought(wording.text(wordings), kind).is_in(Transcript(label))
+    if wording.text(wordings) returns text { not Words(label).find(Words(text)).is_empty() }
   }
 }
 
@@ -59,13 +74,28 @@ pub fn labels_repeating(labels: [Str], wordings: [Wording], kind: Kind?) -> List
     result.has(label) == (labels.has(label) and gives_away(label, wordings, kind))
   }
 
+  claim every label in labels { result.has(label) or not spells_out(label, wordings) }
+
   if labels.is_empty() { return [] }
 
   spoken = labels.map(label => Transcript(label))
   var found = List<Str>()
-  for wording in wordings {
+  for done, wording in wordings {
+    invariant every label: Str {
+      found.has(label)
+        == (labels.has(label)
+          and any i in 0..done { repeats_one(label, wordings[i], wordings, kind) })
+    }
+
     sought = Sought(wording.text(wordings), kind)
+    spec earlier = found
     for at, next in labels {
+      invariant every label: Str {
+        found.has(label)
+          == (earlier.has(label)
+            or (labels[..at].has(label) and repeats_one(label, wording, wordings, kind)))
+      }
+
       if sought.is_in(spoken[at]) { found.push_unique(next) }
     }
   }

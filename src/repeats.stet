@@ -203,13 +203,15 @@ fn exact_name_word(transcript: Transcript, word: Transcript) -> List<Run> {
 
 // One wording, made ready to be looked for.
 pub type Sought {
-  wording: Transcript,
+  pub readonly wording: Transcript,
   phrases: Phrases,
   address_phrases: Phrases?,
   name_words: List<Transcript>,
 }
 
 pub fn Sought.new(text: Str, kind: Kind?) -> Sought {
+  claim identical(result.wording, Transcript(text))
+
   wording = Transcript(text)
   Sought {
     phrases: Phrases(wording, phrase_words),
@@ -236,6 +238,8 @@ type Repeats {
 }
 
 fn Repeats.add(edit self, transcript: Transcript, sought: Sought) {
+  claim not @exact.is_empty() or transcript.words.find(sought.wording.words).is_empty()
+
   wording = sought.wording
   for run in transcript.words.find(wording.words) {
     @exact.add(Exact { run, span: transcript.span_like(run, wording) })
@@ -270,6 +274,8 @@ fn Repeats.inexact(self) -> List<Run> { @near.keys() + @wider.keys() + @partial.
 
 // Whether a text by itself would hold a repeat of the wording, or raise a doubt about it.
 pub fn Sought.is_in(self, transcript: Transcript) -> Bool {
+  claim result or transcript.words.find(@wording.words).is_empty()
+
   var found = Repeats {}
   found.add(transcript, self)
   not (found.exact.is_empty() and found.inexact().is_empty())

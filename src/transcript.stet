@@ -16,6 +16,7 @@ pub type Transcript {
 
 pub fn Transcript.new(text: Str) -> Transcript {
   claim result.text == text and identical(result.paragraphs, Paragraphs(text))
+  claim identical(result.words, Words(text))
 
   found = Words(text)
   Transcript {

@@ -1,7 +1,7 @@
 // What one reader gets of a document. Everything that a reader is sent is made from a View, which
 // holds no withheld text.
 import ./document { Document }
-import ./label { gives_away, labels_repeating }
+import ./label { gives_away, labels_repeating, spells_out }
 import ./notices { Cause, Missing }
 import ./passage { Passage }
 import ./spans { Span }
@@ -151,10 +151,22 @@ pub spec fn is_barred(label: Str, document: Document, reader: Str) -> Bool {
 
 pub fn barred_labels(document: Document, reader: Str) -> List<Str> {
   claim every label: Str { result.has(label) == is_barred(label, document, reader) }
+  claim every label in labels_in(document) {
+    result.has(label) or every passage in document.passages {
+      passage.open_to.has(reader) or not spells_out(label, passage.wordings)
+    }
+  }
 
   labels = labels_in(document)
   var barred = List<Str>()
-  for passage in document.passages {
+  for done, passage in document.passages {
+    invariant every label: Str {
+      barred.has(label)
+        == (labels.has(label) and any it in document.passages[..done] {
+          not it.open_to.has(reader) and gives_away(label, it.wordings, it.kind)
+        })
+    }
+
     if passage.is_withheld_from(reader) {
       barred.append(labels_repeating(labels, passage.wordings, passage.kind))
     }
@@ -177,7 +189,9 @@ pub fn told_of(all_gaps: [Span], document: Document, reader: Str) -> List<Missin
   claim every told in result {
     if told is :labeled(label) {
       every passage in document.passages {
-        passage.open_to.has(reader) or not gives_away(label, passage.wordings, passage.kind)
+        passage.open_to.has(reader)
+          or not (gives_away(label, passage.wordings, passage.kind)
+            or spells_out(label, passage.wordings))
       }
     }
   }

@@ -16,13 +16,22 @@ pub Wording is store.Row {
   fn upgrade(take old: Text) -> Wording { Wording { middle: old } }
 }
 
+fn Wording.applied_to(self, base: Str) -> Text {
+  Shared { front, back, .. } = @shared else return @middle
+  "{base[..front]}{@middle}{base[base.size - back..]}"
+}
+
 // `all` is the passage's wordings, which are only ever added to.
 pub fn Wording.text(self, all: [Wording]) -> Text {
-  claim terminates
+  var bases = List<Size>(), next = @shared
+  while next is some(shared) {
+    bases.push(shared.base)
+    next = all[shared.base].shared
+  }
 
-  Shared { base, front, back } = @shared else return @middle
-  whole = all[base].text(all[..base])
-  "{whole[..front]}{@middle}{whole[whole.size - back..]}"
+  var text = ""
+  for index in reverse bases { text = all[index].applied_to(text) }
+  @applied_to(text)
 }
 
 fn Wording.is_long(self) -> Bool { @shared is not none or @middle.size >= min_shared_bytes }

@@ -1,5 +1,8 @@
 # Reviews
 
+The bugs below have since been fixed, apart from the review that names no doubt. So have the labels that name the
+person. The other cases for the owner to decide still stand.
+
 ## 2027-01-09, a second look
 
 The code is the same as in the review below, and so are the setting and the notation. "⏎" is a single line

@@ -100,7 +100,7 @@ fn do_work(edit case: Document, work: Work, first: Version) {
 
 // The passage has 10,000 bytes. It would take 600,000 just to hold a copy of each wording that
 // it's given here, and of each that she withholds.
-test "however often a long passage is corrected, no work on it needs more memory" {
+test "however often a long passage is corrected, each kind of work on it fits in a fixed memory" {
   set_time_limit(120s)
   entries =
     List.filled_by(200, number => "Entry {number}. The paticnt slept well on the ward today.")

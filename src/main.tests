@@ -1184,6 +1184,106 @@ test "like lines stay open while a place's own paragraph is unchanged" {
   })
 }
 
+// A document with one passage, after Kit has corrected it.
+fn Matter.corrected(old_text: Str, kind: Str, quote: Str, new_text: Str) -> Matter {
+  matter = Matter(parted(old_text))
+  expect matter.mark(kind, quote).status() == 201
+  expect matter.rewrite(new_text).status() == 200
+  matter
+}
+
+const name_gap = "[Gap 1: a name is withheld.]"
+
+test "correcting a name that has a paragraph to itself closes no other paragraph" {
+  with_server(() => {
+    matter = Matter(parted("Maria Lopcz / It ralned. / We wcnt home."))
+    expect matter.mark("name", "Maria Lopcz").status() == 201
+    rest = "It rained. / {each("We went home.", "We went straight home.")}"
+    reply = if each(true, false) {
+      matter.rewrite("Maria Lopez / {rest}")
+    } else {
+      correct(matter.ann, matter.path, 1, parted("Maria Lopez / {rest}"))
+    }
+
+    expect reply.status() == 200 and matter.doubt_count() == 0
+    expect shown_at(matter.eve) == "{name_gap} / {rest}"
+  })
+}
+
+test "nor does correcting the punctuation after it" {
+  with_server(() => {
+    text = "Maria Lopez. / It rained."
+    matter = Matter.corrected("Maria Lopez, / It ralned.", "name", "Maria Lopez", text)
+    expect matter.doubt_count() == 0 and shown_at(matter.eve) == "{name_gap}. / It rained."
+  })
+}
+
+test "a hundred typos that are corrected along with a name raise no doubt" {
+  with_server(() => {
+    entries = List.filled_by(100, index => "Entry {index + 1}. The paticnt slept well.").join(" / ")
+    text = "Maria Lopez / {entries.replace("paticnt", "patient")}"
+    matter = Matter.corrected("Maria Lopcz / {entries}", "name", "Maria Lopcz", text)
+    expect matter.doubt_count() == 0
+    expect count_at(matter.eve, "patient") == 100 and count_at(matter.eve, "Lopez") == 0
+  })
+}
+
+test "correcting a name that follows one common word closes no other paragraph with that word" {
+  with_server(() => {
+    (old_text, text) = each(
+      ("To: Maria Lopcz / We drove to the dcpot.", "To: Maria Lopez / We drove to the depot."),
+      (
+        "Q. Who? / A. Maria Lopcz. / Q. When? / A. On Mondav.",
+        "Q. Who? / A. Maria Lopez. / Q. When? / A. On Monday.",
+      ),
+    )
+    matter = Matter.corrected(old_text, "name", "Maria Lopcz", text)
+    expect matter.doubt_count() == 0
+    expect shown_at(matter.eve) == text.replace("Maria Lopez", name_gap)
+  })
+}
+
+test "correcting whole paragraphs of advice closes no other paragraph" {
+  with_server(() => {
+    matter = Matter(parted("It ralned. / Our claim is wcak. / She should settle. / We wcnt home."))
+    expect matter.mark("advice", "Our claim", "settle.").status() == 201
+    text = "It rained. / Our claim is weak. / She should settle. / We went home."
+    expect matter.rewrite(text).status() == 200 and matter.doubt_count() == 0
+    expect shown_at(matter.eve) == "It rained. / [Gap 1: legal advice is withheld.] / We went home."
+  })
+}
+
+test "a corrected result isn't read when its old word gains a heading, or headings are exchanged" {
+  with_server(() => {
+    (old_text, result, text) = each(
+      (
+        "Intro. / negative / End.",
+        "negative",
+        "Intro. / Flu test result: negative / positive / End.",
+      ),
+      (
+        "Sample 101: negative / Sample 102: positive",
+        "negative",
+        "Sample 102: negative / Sample 101: positive",
+      ),
+      (
+        "Sample 101 test result was: negative",
+        "negative",
+        "Sample 100 test result was: negative / Sample 101 test result was: positive",
+      ),
+      (
+        "Ann's HIV test result: positive / Bob's HIV test result: negative",
+        "positive",
+        "Bob's HIV test result: positive / Ann's HIV test result: reactive",
+      ),
+    )
+    matter = Matter.corrected(old_text, "medical", result, text)
+    for word in ["negative", "positive", "reactive"] {
+      expect not shown_at(matter.eve).contains(word) and count_at(matter.eve, word) == 0
+    }
+  })
+}
+
 fn count_at(link: Str, query: Str) -> Int {
   anonymous().get("{link}/search?q={query.percent_encode()}").int_at("count")
 }

@@ -786,6 +786,53 @@ test "no words that newly stand between a changed place's nearest words are open
   }
 }
 
+// What a correction may do to a word that leaves it the same word.
+type Restyling = left_alone | capitals | accents | spacing | punctuation
+
+fn Restyling.applied_to(self, word: Str) -> Text {
+  match self {
+    :left_alone => word
+    :capitals => word.upper_ascii()
+    :accents => word.replace("e", "é").replace("o", "ø")
+    :spacing => "{word} \n"
+    :punctuation => "({word}),"
+  }
+}
+
+// The words on one side of a place, each with what the correction does to it.
+data Beside { words: List<(Word, Restyling)> }
+
+fn Beside.text(self, is_corrected: Bool) -> Text {
+  shown = @words.filter(((word, _)) => word is not :secret).first_items(5).map(((word, style)) => {
+    if is_corrected { style.applied_to(word.name) } else { "{word.name}" }
+  })
+
+  shown.join(" ")
+}
+
+test "a place that is respelled among the same words closes nothing, whatever other paragraphs become" (
+  front: Beside,
+  back: Beside,
+  old_others: List<List<Word>>,
+  new_others: List<List<Word>>,
+  is_kit: Bool,
+) {
+  (was, now) = each(
+    ("qqxq zzq", "qqxq zzq"),
+    ("qqxq zzq", "qqxz zz q"),
+    ("qqxq zzq", "qqxz\n\nzzq"),
+    ("qqxq\n\nzzq", "qqxz zzq"),
+    ("qqxq\n\nxqx\n\nzzq", "qqxz\n\nxqx\n\nzzx"),
+  )
+  others = [old_others, new_others].map(it => prose(it.first_items(4).map(without_secret)))
+  old_text = "{front.text(false)} {was} {back.text(false)}\n\nNotes follow.\n\n{others[0]}"
+  text = "{front.text(true)} {now} {back.text(true)}\n\nNotes follow.\n\n{others[1]}"
+
+  var case = case_withholding(old_text, was, :medical)
+  send(edit case, text, is_kit)
+  expect doubts_of(case).is_empty() and seen_by(case, "Lee") == text.replace(now, "#")
+}
+
 // The doubts after a correction of a text in which "qqxq" is withheld, with / between paragraphs.
 fn doubts_after(old_text: Str, new_text: Str) -> List<Text> {
   var case = case_withholding(old_text.replace(" / ", "\n\n"), "qqxq", :medical)

@@ -1,9 +1,10 @@
 # Notes
 
 ## Open questions about the spec
-- A place that is a whole paragraph, such as a name on a line of its own, has only edges for its nearest
-  words. So a correction that changes it closes every other paragraph whose words it changes or adds, with a
-  doubt for each. That follows the rule as it's written, but can make a long list. Should it be narrower?
+- For the rule about nearest words, a place's paragraph counts as unchanged if its other words are the same
+  "or there are none". I take that as none both before and after. If it were enough to have none left, then
+  "HIV test result: negative" could become "HIV test result: positive / negative" with "positive" open, against
+  rule 1. So taking "To:" out of "To: Maria Lopez" still counts as a change. Is that what was meant?
 
 ## Rules that must always hold
 1. Nobody reads a passage that I withheld from them, or a repeat of it, in any version or in a label.
@@ -107,8 +108,11 @@
 - A place's nearest words are up to three on each side, in its paragraph, and a side with none matches a
   paragraph's edge. When I, or an assistant who may see the passage, change that paragraph, any words that
   newly stand between those words, anywhere in the text, are a doubt unless they're withheld or in doubt already.
-- Words stand there newly unless just the same ones stood between them before, at least as often. A place over
-  several paragraphs takes its nearest words from its first and its last, and one of those has to change.
+- For that rule, the paragraph counts as unchanged if the place is placed with confidence, and the paragraph's
+  words outside the passage are the same as before, whatever their case, accents, spacing and punctuation. It has
+  changed if the place gets a doubt for its 21st wording, or is followed into a paragraph that was there already.
+- A place over several paragraphs goes by its first and its last, both for its nearest words and for what has changed.
+- Words stand there newly unless just the same ones stood between them before, at least as often.
 - If a passage can't be placed, or any words of a doubt are dropped, or either has lost its neighbors
   on both sides, every paragraph with new words is closed too, since it may have moved there.
 - That goes on at each later correction, by me or by an assistant who may see the passage, until I

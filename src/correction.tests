@@ -765,10 +765,16 @@ test "no words that newly stand between a changed place's nearest words are open
   send(edit case, prose(new_text), is_kit)
   if new_text.has(own) { return }
 
+  // A place keeps its number only if it was placed with confidence.
+  (gaps, transcript) = (view.gaps(case, "Lee"), Transcript(case.text))
+  if case.passages[0].places.first_where(it => it.number == 1) is some(place) {
+    now = new_text[transcript.paragraphs.number_at(place.span.start) - 1]
+    if without_secret(now) == before + after { return }
+  }
+
   (old_words, new_words) = (old_text.join([]), new_text.join([]))
   stood = stretches_between(old_text, near_front, near_back)
     .map(((start, end)) => without_secret(old_words[start..end]))
-  (gaps, transcript) = (view.gaps(case, "Lee"), Transcript(case.text))
   for (start, end) in stretches_between(new_text, near_front, near_back) {
     // Nothing in an unchanged paragraph is new.
     paragraph = transcript.paragraphs.around(transcript.words.spans[start]).of(case.text)
@@ -867,10 +873,24 @@ test "a place over several paragraphs has nearest words in its first and its las
   expect not seen_by(case, "Lee").bytes.any(c => c is 'q' | 'x' | 'z')
 }
 
-test "if a place that is a whole paragraph changes, so that it has only edges, new paragraphs close" {
-  old_text = "qqxq / It ralned. / The end."
-  expect doubts_after(old_text, "qqxz / It rained. / The end.") == ["between: It rained"]
-  expect doubts_after(old_text, "qqxq / It rained. / The end.").is_empty()
+test "a place that is a whole paragraph closes new paragraphs only if its own gains a word" {
+  (old_text, rest) = ("qqxq / It rained. / The end.", "It rained hard. / The end.")
+  expect doubts_after(old_text, "{each("qqxq", "qqxz", "(QQXQ)")} / {rest}").is_empty()
+  expect doubts_after(old_text, "qqxq too / {rest}") == ["beside: too", "between: It rained hard"]
+}
+
+test "a repeat in a place's paragraph isn't one of the words outside the passage" {
+  old_text = "{each("To qqxq by post", "To qqxq by post: qqxq")} / Sent to him by post."
+  expect doubts_after(old_text, "To qqxz by post: qqxz / Sent to them all by post.").is_empty()
+}
+
+test "a place's paragraph has changed if it has lost all of its other words" {
+  expect doubts_after("HIV test result: qqxq", "HIV test result: zzz / qqxq") == ["between: zzz"]
+}
+
+test "or if the place has been followed into a paragraph that was there already" {
+  expect doubts_after("qqxq / Notes follow. / QQXQ.", "QQXQ. / Notes follow. / Qqxq! / zzz")
+    == ["between: zzz"]
 }
 
 test "where README.md says that the rule about nearest words stops, the new words are open" {
@@ -878,6 +898,7 @@ test "where README.md says that the rule about nearest words stops, the new word
   lines = each(
     "Flu test result: qqxq\n\nHIV screen result: zzz",
     "HIV test result: zzz\n\nHIV test result: qqxq",
+    "HIV test result: qqxz\n\nHIV test result: zzz",
   )
   correct(edit case, "Notes.\n\n{lines}\n\nEnd.")
   expect found_by(case, "Lee", "zzz") == 1

@@ -7,26 +7,94 @@ import ./spans { Span }
 import ./transcript { Transcript }
 import ./words { Run }
 
+// The paragraphs that a place is in, by their indexes.
+data Extent { first: Size, last: Size }
+
+// The span has to have a word in it.
+fn Extent.new(transcript: Transcript, span: Span) -> Extent {
+  run = transcript.words.run_in(span)
+  Extent { first: transcript.paragraph_of(run.start), last: transcript.paragraph_of(run.end - 1) }
+}
+
+fn Extent.words(self, transcript: Transcript) -> Run {
+  Run {
+    start: transcript.paragraph_words(@first).start,
+    end: transcript.paragraph_words(@last).end,
+  }
+}
+
+// The words of a text that are outside a passage.
+type Outside { transcript: read Transcript, indexes: List<Size> }
+
+fn Outside.new(transcript: Transcript, places: [Span]) -> Outside {
+  var indexes = List<Size>(), reached = 0
+  for span in spans.merged(places) {
+    run = transcript.words.run_in(span)
+    for index in reached..run.start { indexes.push(index) }
+    reached = run.end
+  }
+
+  for index in reached..transcript.words.count() { indexes.push(index) }
+
+  Outside { transcript, indexes }
+}
+
+fn Outside.indexes_in(self, extent: Extent) -> [Size] {
+  Run { start, end } = extent.words(@transcript)
+  @indexes[@indexes.partition_point(it => it < start)..@indexes.partition_point(it => it < end)]
+}
+
+fn have_same_words(had: Outside, was: Extent, has: Outside, now: Extent) -> Bool {
+  (old_words, new_words) = (had.indexes_in(was), has.indexes_in(now))
+  if old_words.size != new_words.size { return false }
+
+  for at, index in old_words {
+    if had.transcript.words.key(index) != has.transcript.words.key(new_words[at]) { return false }
+  }
+
+  true
+}
+
+// Those of `old_places` whose first or last paragraph counts as changed. It doesn't if the text
+// still has it, or if the place is sure and the words there are the same, outside the passage.
+fn changed_places(old_places: [Span], places: [Span], alignment: Alignment) -> List<Span> {
+  (before, after) = (alignment.before, alignment.after)
+  retyped = old_places.filter(span => {
+    if before.words.run_in(span).size() == 0 { return false }
+
+    was = Extent(before, span)
+    alignment.old_gains[was.first] < 0 or alignment.old_gains[was.last] < 0
+  })
+
+  if retyped.is_empty() { return retyped }
+
+  (had, has) = (Outside(before, old_places), Outside(after, places))
+  var is_same = Map<(Extent, Extent), Bool>()  // A long paragraph may have very many places.
+  retyped.filter(span => {
+    :sure(moved) = alignment.place(span) else return true
+    (was, now) = (Extent(before, span), Extent(after, moved))
+
+    // A paragraph that was there all along is only like the place's own.
+    if alignment.new_gains[now.first] == 0 and alignment.new_gains[now.last] == 0 { return true }
+
+    not is_same.get_or_insert_by((was, now), () => have_same_words(had, was, has, now))
+  })
+}
+
 // The keys of a place's nearest words. A side that has none stands for a paragraph's edge.
 data Frame { front: Str, back: Str, has_several_paragraphs: Bool }
 
-// Those of the places whose first or last paragraph has changed.
-fn frames_of(places: [Span], alignment: Alignment) -> List<Frame> {
+fn frames_of(places: [Span], transcript: Transcript) -> List<Frame> {
   var found = Set<Frame>()
-  before = alignment.before
   for span in places {
-    run = before.words.run_in(span)
-    if run.size() == 0 { continue }
-
-    (first, last) = (before.paragraph_of(run.start), before.paragraph_of(run.end - 1))
-    if alignment.old_gains[first] >= 0 and alignment.old_gains[last] >= 0 { continue }
-
-    start = max(run.start - neighbor_words, before.paragraph_words(first).start)
-    end = min(run.end + neighbor_words, before.paragraph_words(last).end)
+    (run, extent) = (transcript.words.run_in(span), Extent(transcript, span))
+    whole = extent.words(transcript)
+    start = max(run.start - neighbor_words, whole.start)
+    end = min(run.end + neighbor_words, whole.end)
     found.add(Frame {
-      front: before.words.keys_of(Run { start, end: run.start }),
-      back: before.words.keys_of(Run { start: run.end, end }),
-      has_several_paragraphs: first < last,
+      front: transcript.words.keys_of(Run { start, end: run.start }),
+      back: transcript.words.keys_of(Run { start: run.end, end }),
+      has_several_paragraphs: extent.first < extent.last,
     })
   }
 
@@ -152,10 +220,10 @@ fn fillings(
 // doesn't withhold or have in doubt. If the same words stood there less often, any copy may be new.
 pub fn newly_between(old_places: [Span], passage: Passage, alignment: Alignment) -> List<Span> {
   var found = List<Span>()
-  frames = frames_of(old_places, alignment)
+  (after, places) = (alignment.after, passage.places.map(place => place.span))
+  frames = frames_of(changed_places(old_places, places, alignment), alignment.before)
   if frames.is_empty() { return found }
 
-  (after, places) = (alignment.after, passage.places.map(place => place.span))
   stood = fillings(alignment.before, alignment.old_gains, old_places, frames)
 
   // A guess is open to its author, so it counts as a wrong one would.

@@ -859,6 +859,18 @@ test "words that only stood there beside the place are new where they stand with
     .has("between: elk")
 }
 
+test "words are new between one place's nearest words, though they stood between another's" {
+  old_text = "Result: qqxq / HIV test result: qqxq / Flu test result: zzz"
+  new_text = "First result: qqxq / Flu test result: qqxq / HIV test result: zzz"
+  expect doubts_after(old_text, new_text).has("between: zzz")
+}
+
+test "or inside a longer run that did" {
+  front = "cow cow ant ant ant bee ant cow cow"
+  expect doubts_after("{front} qqxq ant ant / ant / qqxq bee", "ant / {front} qqxq / ant ant")
+    .has("between: ant")
+}
+
 test "the nearest words are found whatever their case, and across a break beside the new words" {
   line = each("hiv TEST, result - zzz", "HIV test result: / zzz")
   expect doubts_after("HIV test result: qqxq", "Flu test result: qqxq / {line}").has("between: zzz")

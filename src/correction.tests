@@ -740,6 +740,57 @@ fn stretches_between(paragraphs: [List<Word>], front: [Word], back: [Word]) -> L
   found
 }
 
+// The nearest words of each place whose paragraph counts as changed, once `case` has the new text.
+fn changed_frames(
+  old_text: [List<Word>],
+  new_text: [List<Word>],
+  case: Document,
+) -> List<(List<Word>, List<Word>)> {
+  var found = List<(List<Word>, List<Word>)>(), number = 0
+  for own in old_text {
+    for at, word in own {
+      if word is not :secret { continue }
+
+      number += 1
+      if new_text.has(own) { continue }
+
+      // A place keeps its number only if it was placed with confidence.
+      if case.passages[0].places.first_where(it => it.number == number) is some(place) {
+        now = new_text[Paragraphs(case.text).number_at(place.span.start) - 1]
+        if without_secret(now) == without_secret(own) { continue }
+      }
+
+      found.push((own[..at].last_items(3), own[at + 1..].first_items(3)))
+    }
+  }
+
+  found
+}
+
+fn expect_new_words_closed(old_text: [List<Word>], new_text: [List<Word>], is_kit: Bool) {
+  var case = case_withholding(prose(old_text), "secret")
+  send(edit case, prose(new_text), is_kit)
+
+  (old_words, new_words) = (old_text.join([]), new_text.join([]))
+  (gaps, transcript) = (view.gaps(case, "Lee"), Transcript(case.text))
+  for (front, back) in changed_frames(old_text, new_text, case) {
+    stood = stretches_between(old_text, front, back)
+      .map(((start, end)) => without_secret(old_words[start..end]))
+    for (start, end) in stretches_between(new_text, front, back) {
+      // Nothing in an unchanged paragraph is new.
+      paragraph = new_text[transcript.paragraph_of(start)]
+      if old_text.count(it => it == paragraph) == new_text.count(it => it == paragraph) { continue }
+
+      // Of a stretch that has gained only a repeat, the other words aren't new.
+      if stood.has(without_secret(new_words[start..end])) { continue }
+
+      for span in transcript.words.spans[start..end] {
+        expect spans.find_covering(gaps, span) is not none
+      }
+    }
+  }
+}
+
 // A paragraph of the corrected text, which may have the old nearest words on either side.
 data Drawn { has_front: Bool, words: List<Word>, has_back: Bool }
 
@@ -761,35 +812,30 @@ test "no words that newly stand between a changed place's nearest words are open
       + (if it.has_back { after } else { [] })
   })
 
-  var case = case_withholding(prose(old_text), "secret")
-  send(edit case, prose(new_text), is_kit)
-  if new_text.has(own) { return }
+  expect_new_words_closed(old_text, new_text, is_kit)
+}
 
-  // A place keeps its number only if it was placed with confidence.
-  (gaps, transcript) = (view.gaps(case, "Lee"), Transcript(case.text))
-  if case.passages[0].places.first_where(it => it.number == 1) is some(place) {
-    now = new_text[transcript.paragraphs.number_at(place.span.start) - 1]
-    if without_secret(now) == before + after { return }
+// With so few headings, one often ends another, so that a result is between two places' words.
+type Heading = ant | bee_ant | cow_ant | cow_bee_ant
+
+fn Heading.line(self, result: Word) -> List<Word> {
+  @name.split('_').filter_map(name => Word.from_name(name)) + [result]
+}
+
+test "nor are any when results get other headings, however many places there are" (
+  first: (Heading, Heading),
+  more: List<(Heading, Heading, Bool)>,
+  is_kit: Bool,
+) {
+  var old_text: List<List<Word>> = [first.0.line(:secret)]
+  var new_text: List<List<Word>> = [first.1.line(:secret)]
+  for (was, now, is_secret) in more.first_items(4) {
+    result: Word = if is_secret { :secret } else { :elk }
+    old_text.push(was.line(result))
+    new_text.push(now.line(result))
   }
 
-  (old_words, new_words) = (old_text.join([]), new_text.join([]))
-  stood = stretches_between(old_text, near_front, near_back)
-    .map(((start, end)) => without_secret(old_words[start..end]))
-  for (start, end) in stretches_between(new_text, near_front, near_back) {
-    // Nothing in an unchanged paragraph is new.
-    paragraph = transcript.paragraphs.around(transcript.words.spans[start]).of(case.text)
-    copies = [old_text, new_text].map(
-      text => prose(text).split_text("\n\n").list().count(it => it == paragraph)
-    )
-    if copies[0] == copies[1] { continue }
-
-    // Of a stretch that has gained only a repeat, the other words aren't new.
-    if stood.has(without_secret(new_words[start..end])) { continue }
-
-    for span in transcript.words.spans[start..end] {
-      expect spans.find_covering(gaps, span) is not none
-    }
-  }
+  expect_new_words_closed(old_text, new_text, is_kit)
 }
 
 // What a correction may do to a word that leaves it the same word.

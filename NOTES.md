@@ -112,7 +112,8 @@
   words outside the passage are the same as before, whatever their case, accents, spacing and punctuation. It has
   changed if the place gets a doubt for its 21st wording, or is followed into a paragraph that was there already.
 - A place over several paragraphs goes by its first and its last, both for its nearest words and for what has changed.
-- Words stand there newly unless just the same ones stood between them before, at least as often.
+- Words stand there newly unless just the same ones stood between them before, at least as often. Having
+  stood between another place's nearest words doesn't count.
 - If a passage can't be placed, or any words of a doubt are dropped, or either has lost its neighbors
   on both sides, every paragraph with new words is closed too, since it may have moved there.
 - That goes on at each later correction, by me or by an assistant who may see the passage, until I

@@ -172,71 +172,105 @@ fn exposed_words(transcript: Transcript, gains: [Int], hidden: [Span]) -> List<B
   is_exposed
 }
 
-// What a run between nearest words says: its frame's index, and the keys of its exposed words, with a
-// # for each run of others.
-data Filling { frame: Size, keys: Text }
-
-// The runs that have each filling. Those that overlap are joined, so that no word is read twice.
-fn fillings(
-  transcript: Transcript,
-  gains: [Int],
-  places: [Span],
-  frames: [Frame],
-) -> Map<Filling, List<Run>> {
-  bounds = Bounds(transcript, frames)
-  var all = List<(Run, Size)>(), joined = List<(Run, Size)>()
-  for index, frame in frames {
-    for run in bounds.runs_in(frame, transcript) { all.push((run, index)) }
+// Puts runs in order, and joins those that overlap.
+fn joined(lists: [List<Run>]) -> List<Run> {
+  var ends = Map<Size, Size>(), found = List<Run>()
+  for runs in lists {
+    for run in runs { ends[run.start] = max(run.end, ends.get(run.start) else 0) }
   }
 
-  all.sort_by_int(((run, _)) => run.start)
-  for (run, index) in all {
-    if joined.last() is some((last, _)) and run.start < last.end {
-      joined[joined.size - 1].0.end = max(last.end, run.end)
+  for (start, end) in ends.map((start, end) => (start, end)).sorted() {
+    if found.last() is some(last) and start < last.end {
+      found[found.size - 1].end = max(last.end, end)
     } else {
-      joined.push((run, index))
+      found.push(Run { start, end })
     }
   }
 
-  is_exposed = exposed_words(transcript, gains, places)
-  var found = Map<Filling, List<Run>>()
-  for (run, frame) in joined {
-    var keys = ""
+  found
+}
+
+// Runs that overlap are read as one, so that no word is read twice. What they say is the keys of
+// the exposed words, with a # for each run of others, and those that say the same have the same
+// `number`.
+data Reading { run: Run, number: Size, offsets: List<Size> }  // Where each word's key is in that.
+
+// What one run says, as a part of a reading.
+data Filling { number: Size, start: Size, end: Size }
+
+// For each frame, the runs of a text that stand between its words.
+type Between { runs: List<List<Run>>, readings: List<Reading> }
+
+fn Between.new(
+  transcript: Transcript,
+  frames: [Frame],
+  is_exposed: [Bool],
+  edit numbers: Map<Text, Size>,
+) -> Between {
+  bounds = Bounds(transcript, frames)
+  runs = frames.map(frame => bounds.runs_in(frame, transcript))
+  var readings = List<Reading>()
+  for run in joined(runs) {
+    var keys = "", offsets: List<Size> = [0]
     for index in run.start..run.end {
       if is_exposed[index] {
         keys.add(transcript.words.keys_of(Run { start: index, end: index + 1 }))
       } else if not keys.ends_with("#") {
         keys.push('#')
       }
+
+      offsets.push(keys.size)
     }
 
-    found.get_or_insert(Filling { frame, keys }, []).push(run)
+    readings.push(Reading { run, number: numbers.get_or_insert(keys, numbers.size), offsets })
+  }
+
+  Between { runs, readings }
+}
+
+fn Between.filling(self, run: Run) -> Filling {
+  reading = @readings[@readings.partition_point(it => it.run.start <= run.start) - 1]
+  Filling {
+    number: reading.number,
+    start: reading.offsets[run.start - reading.run.start],
+    end: reading.offsets[run.end - reading.run.start],
+  }
+}
+
+// The runs that newly stand in the frame at this index. If the same words stood there less often,
+// any copy may be new.
+fn new_runs(frame: Size, stood: Between, stands: Between) -> List<Run> {
+  var counts = Map<Filling, Int>(), found = List<Run>()
+  for run in stood.runs[frame] { counts.increment(stood.filling(run)) }
+
+  for filling, runs in stands.runs[frame].group_by(run => stands.filling(run)) {
+    if runs.size > (counts.get(filling) else 0) { found.extend(runs) }
   }
 
   found
 }
 
 // The words that newly stand between the nearest words of one of `old_places`, and that the passage
-// doesn't withhold or have in doubt. If the same words stood there less often, any copy may be new.
+// doesn't withhold or have in doubt.
 pub fn newly_between(old_places: [Span], passage: Passage, alignment: Alignment) -> List<Span> {
   var found = List<Span>()
-  (after, places) = (alignment.after, passage.places.map(place => place.span))
-  frames = frames_of(changed_places(old_places, places, alignment), alignment.before)
+  (before, after) = (alignment.before, alignment.after)
+  places = passage.places.map(place => place.span)
+  frames = frames_of(changed_places(old_places, places, alignment), before)
   if frames.is_empty() { return found }
 
-  stood = fillings(alignment.before, alignment.old_gains, old_places, frames)
+  var numbers = Map<Text, Size>()
+  stood =
+    Between(before, frames, exposed_words(before, alignment.old_gains, old_places), edit numbers)
+  stands = Between(after, frames, exposed_words(after, alignment.new_gains, places), edit numbers)
 
   // A guess is open to its author, so it counts as a wrong one would.
   in_doubt = passage.doubts.filter(doubt => doubt.typed_by is none).map(doubt => doubt.words)
   is_open = exposed_words(after, alignment.new_gains, places + in_doubt)
-  for filling, runs in fillings(after, alignment.new_gains, places, frames) {
-    if runs.size <= (stood.get(filling)?.size else 0) { continue }
-
-    for run in runs {
-      first = is_open[run.start..run.end].find(true) else continue
-      last = is_open[run.start..run.end].find_last_where(it => it) else first
-      found.push(after.words.span_of(Run { start: run.start + first, end: run.start + last + 1 }))
-    }
+  for run in joined(List.filled_by(frames.size, frame => new_runs(frame, stood, stands))) {
+    first = is_open[run.start..run.end].find(true) else continue
+    last = is_open[run.start..run.end].find_last_where(it => it) else first
+    found.push(after.words.span_of(Run { start: run.start + first, end: run.start + last + 1 }))
   }
 
   found

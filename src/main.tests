@@ -1253,6 +1253,22 @@ test "correcting whole paragraphs of advice closes no other paragraph" {
   })
 }
 
+test "advice that can't be placed closes its own paragraph, and none that only had typos" {
+  with_server(() => {
+    (was, now, old_rest, rest) = each(
+      ("It ralned. / ", "It rained. / ", "We wcnt home.", "We went home."),
+      ("Q. Why? / A. ", "Q. Why? / A. ", "Q. When? / A. On Mondav.", "Q. When? / A. On Monday."),
+    )
+    quote = "Our claim is xqzj now."
+    text = "{now}Our claim is weak now. / {rest}"
+    matter = Matter.corrected("{was}{quote} / {old_rest}", "advice", quote, text)
+    expect matter.get("/doubts").body
+      .starts_with("1 doubt to review in version 2.\n\nDoubt 1, in paragraph 2,")
+    expect shown_at(matter.eve)
+      == "{now.cut_text(" / ").0} / [Gap 1: one paragraph is closed for review.] / {rest}"
+  })
+}
+
 test "a corrected result isn't read when its old word gains a heading, or headings are exchanged" {
   with_server(() => {
     (old_text, result, text) = each(

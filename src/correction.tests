@@ -885,6 +885,81 @@ test "a place that is respelled among the same words closes nothing, whatever ot
   expect doubts_of(case).is_empty() and seen_by(case, "Lee") == text.replace(now, "#")
 }
 
+// How the scanner misread a phrase of two words.
+type Slip = no_slip | wrong_letter | split | run_on
+
+fn Slip.applied_to(self, phrase: Str) -> Text {
+  match self {
+    :no_slip => phrase
+    :wrong_letter => "k{phrase[1..]}"
+    :split => "{phrase[..2]} {phrase[2..]}"
+    :run_on => phrase.replace(" ", "")
+  }
+}
+
+// What else a correction does to a line that ends with "blood sample 101:" and then a note.
+type Besides = nothing | adds_to_front | adds_to_note | drops_from_note | renumbers
+
+data NoteLine { first: Slip, second: Slip, besides: Besides }
+
+fn NoteLine.has_slip(self) -> Bool { @first is not :no_slip or @second is not :no_slip }
+
+const notes = [
+  ("Monday", "looked cloudy", "when drawn"),
+  ("Thursday", "arrived late", "from town"),
+  ("Sunday", "needs testing", "once more"),
+]
+
+fn NoteLine.old_text(self, index: Size) -> Text {
+  (day, first, second) = notes[index]
+  number = if @besides is :renumbers { 102 } else { 101 }
+  ending = if @besides is :drops_from_note { ", I think" } else { "" }
+  "{day}, blood sample {number}: {@first.applied_to(first)} {@second.applied_to(second)}{ending}"
+}
+
+fn NoteLine.new_text(self, index: Size) -> Text {
+  (day, first, second) = notes[index]
+  front = if @besides is :adds_to_front { "{day} afternoon" } else { "{day}" }
+  ending = if @besides is :adds_to_note { ", perhaps" } else { "" }
+  "{front}, blood sample 101: {first} {second}{ending}"
+}
+
+test "words between the nearest words stay open for being respelled, but for no other change" (
+  drawn: List<NoteLine>,
+  has_second_place: Bool,
+  is_kit: Bool,
+) {
+  lines = drawn.first_items(notes.size)
+  var old_text: List<Text> = ["Tuesdav, blood sample 101: qqxq"]
+  var text: List<Text> = ["Tuesday, blood sample 101: {each("qqxq", "qqxz", "zzz")}"]
+  for index, line in lines {
+    old_text.push(line.old_text(index))
+    text.push(line.new_text(index))
+  }
+
+  // This one has only edges, so each whole line stands between its nearest words.
+  if has_second_place {
+    old_text += ["Signed below.", "qqxq"]
+    text += ["Signed below.", "zzz"]
+  }
+
+  var case = case_withholding(old_text.join("\n\n"), "qqxq", :medical)
+  send(edit case, text.join("\n\n"), is_kit)
+  shown = seen_by(case, "Lee")
+  expect not shown.bytes.any(c => c is 'q' | 'x' | 'z')
+
+  has_lost_place = case.passages[0].doubts.any(doubt => doubt.reason is :lost)
+  for index, line in lines {
+    is_open = match line.besides {
+      :nothing => true
+      :adds_to_front => not (line.has_slip() or has_lost_place)
+      :adds_to_note | :drops_from_note | :renumbers => false
+    }
+
+    expect shown.contains(line.new_text(index)) == is_open
+  }
+}
+
 // The doubts after a correction of a text in which "qqxq" is withheld, with / between paragraphs.
 fn doubts_after(old_text: Str, new_text: Str) -> List<Text> {
   var case = case_withholding(old_text.replace(" / ", "\n\n"), "qqxq", :medical)

@@ -5,6 +5,9 @@
   "or there are none". I take that as none both before and after. If it were enough to have none left, then
   "HIV test result: negative" could become "HIV test result: positive / negative" with "positive" open, against
   rule 1. So taking "To:" out of "To: Maria Lopez" still counts as a change. Is that what was meant?
+- A respelled word isn't new, even if it's a sample's number. So with "positive" withheld, "Sample 101 HIV test
+  result: positive / Sample 102 HIV test result: negative" can become "Sample 102 HIV test result: positive /
+  Sample 101 HIV test result: reactive" with "reactive" open and no doubt. Should a changed number count as new?
 
 ## Rules that must always hold
 1. Nobody reads a passage that I withheld from them, or a repeat of it, in any version or in a label.
@@ -114,6 +117,10 @@
 - A place over several paragraphs goes by its first and its last, both for its nearest words and for what has changed.
 - Words stand there newly unless just the same ones stood between them before, at least as often. Having
   stood between another place's nearest words doesn't count.
+- Words that stood there, outside the passage, aren't new for being respelled, split or joined, if their paragraph
+  gets no new words. They're new if they come to stand there because the nearest words were respelled.
+- All the words between one pair of nearest words are judged together, so they're new if any was added or dropped,
+  or a paragraph break now cuts them short. If a respelling makes them a copy of new ones, both are a doubt.
 - If a passage can't be placed, or any words of a doubt are dropped, or either has lost its neighbors
   on both sides, every paragraph with new words is closed too, since it may have moved there.
 - That goes on at each later correction, by me or by an assistant who may see the passage, until I

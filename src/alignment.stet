@@ -1,6 +1,6 @@
 // Says where a part of a text stands in its corrected version, and whether that is sure.
 import ./dropped { Dropped }
-import ./pairing
+import ./pairing { Pair }
 import ./signs { Touching }
 import ./spans { Span }
 import ./transcript { Transcript }
@@ -12,6 +12,7 @@ pub type Alignment {
   targets: List<Run>,  // For each old word, its partner, or else the new words where it stood.
   paired_before: List<Size>,  // For each old word and for the end, how many earlier words have one.
   is_added: List<Bool>,  // For each new word, whether it has no partner.
+  unfamiliar: List<Size>,  // The new words that can't be taken for their partners, or have none.
   kept: Map<Size, Size>,  // The new index of each paragraph that is unchanged, wherever it went.
   unchanged: Set<Size>,  // Those new indexes.
   dropped: Dropped,
@@ -49,6 +50,41 @@ fn gains(transcript: Transcript, had: Map<Text, Int>, has: Map<Text, Int>) -> Li
   })
 }
 
+// Besides the words that were added, these are those respelled in a paragraph that gets any, and
+// those of a changed paragraph whose partners are in an unchanged one, which still has them.
+fn unfamiliar_words(
+  before: Transcript,
+  after: Transcript,
+  pairs: [Pair],
+  is_added: [Bool],
+  old_gains: [Int],
+  new_gains: [Int],
+) -> List<Size> {
+  var is_unfamiliar = copy is_added
+  gets_words = after.paragraphs.spans.map(span => {
+    run = after.words.run_in(span)
+    is_added[run.start..run.end].has(true)
+  })
+
+  for pair in pairs {
+    old_gain = old_gains[before.paragraph_of(pair.before.start)]
+    is_respelled = before.words.keys_of(pair.before) != after.words.keys_of(pair.after)
+    for index in pair.after.start..pair.after.end {
+      paragraph = after.paragraph_of(index)
+      if (is_respelled and gets_words[paragraph]) or (old_gain == 0 and new_gains[paragraph] != 0) {
+        is_unfamiliar[index] = true
+      }
+    }
+  }
+
+  var found = List<Size>()
+  for index, is_one in is_unfamiliar {
+    if is_one { found.push(index) }
+  }
+
+  found
+}
+
 pub fn Alignment.new(take before: Transcript, take after: Transcript) -> Alignment {
   claim identical(result.before, before) and identical(result.after, after)
 
@@ -82,6 +118,7 @@ pub fn Alignment.new(take before: Transcript, take after: Transcript) -> Alignme
   (had, has) = (before.copies(), after.copies())
   (old_gains, new_gains) = (gains(before, had, has), gains(after, had, has))
   dropped = Dropped(before, after, pairs, targets, kept, new_gains)
+  unfamiliar = unfamiliar_words(before, after, pairs, is_added, old_gains, new_gains)
   unchanged = Set.of(kept.values())
   Alignment {
     before,
@@ -89,6 +126,7 @@ pub fn Alignment.new(take before: Transcript, take after: Transcript) -> Alignme
     targets,
     paired_before,
     is_added,
+    unfamiliar,
     kept,
     unchanged,
     dropped,
@@ -115,6 +153,16 @@ fn Alignment.in_kept_paragraph(self, span: Span) -> Span? {
 
 fn Alignment.paired_in(self, run: Run) -> Int {
   @paired_before[run.end] - @paired_before[run.start]
+}
+
+// Where a run of old words is now, if it has gained and lost none, and any that were respelled,
+// split or joined are in a paragraph that gets no new words.
+pub fn Alignment.follow(self, run: Run) -> Run? {
+  if @paired_in(run) < run.size() { return none }
+
+  now = Run { start: @targets[run.start].start, end: @targets[run.end - 1].end }
+  next = @unfamiliar.get(@unfamiliar.partition_point(it => it < now.start))
+  if next is some(index) and index < now.end { none } else { now }
 }
 
 // The point before the new word at `index`, where the old span `gone` has left nothing. It's on the

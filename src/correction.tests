@@ -1026,6 +1026,48 @@ test "or if the place has been followed into a paragraph that was there already"
     == ["between: zzz"]
 }
 
+test "words that are respelled to read as others do are counted with them" {
+  (ann, bob, cy) = ("Ann's HIV test result:", "Bob's HIV test result:", "Cy's HIV test result:")
+  (old_text, front) = ("{ann} qqxq / {bob} clcar / {cy} clear", "Anne's HIV test result: qqxq")
+  text = "{front} / {bob} clear / Mr {cy} clear"
+  expect doubts_after(old_text, text).is_empty()
+  expect doubts_after(old_text, "{text} / Di's HIV test result: clear")
+    == List.filled(3, "between: clear")
+}
+
+test "a word that is respelled away doesn't make room for another copy of it" {
+  old_text = "Ann's HIV test result: qqxq / Bob's HIV test result: low / Cy's HIV test result: slow"
+  swapped = "Anne's HIV test result: qqxq / Bob's HIV test result: slow / Cy's HIV test result: low"
+  expect doubts_after(old_text, swapped).is_empty()
+  expect doubts_after(old_text, "{swapped} / Di's HIV test result: low").has("between: low")
+}
+
+test "words aren't taken for those of a like line that is still there" {
+  (line, front) = ("Bob's HIV test result: clear", "Anne's HIV test result: qqxq")
+  old_text = "Ann's HIV test result: qqxq / {line} / {line} / The end of it all."
+  result = each("clear", "clean")
+  added = "Rob's HIV test result: {result} / Rob's HIV test result: {result}"
+  expect doubts_after(old_text, "{front} / {added} / The end of it all. / {line} / {line}")
+    == List.filled(2, "between: {result}")
+
+  more = "{front} / {added} / The end of it all. / {line} / {line} / {line}"
+  expect doubts_after(old_text, more)
+    == List.filled(2, "between: {result}") + List.filled(3, "between: clear")
+}
+
+test "respelled words stay open between the nearest words of a place over several paragraphs" {
+  old_text =
+    "Ann, our advice is qqxq.\n\nxqz and so on.\n\nBob, our advice is to wait.\n\nSlccp and so on."
+  text = old_text.replace("Ann", "Anne").replace("to wait", "to walt").replace("Slccp", "Sleep")
+  expect doubts_of(corrected(old_text, "qqxq. xqz", text)).is_empty()
+}
+
+test "a doubt that is listed stays through a correction that would no longer raise it" {
+  var case = corrected("qqxq\n\nIt ralned.", "qqxq", "qqxq too\n\nIt ralned hard.")
+  correct(edit case, "qqxz too\n\nIt rained hard.")
+  expect doubts_of(case) == ["beside: too", "between: It rained hard"]
+}
+
 test "where README.md says that the rule about nearest words stops, the new words are open" {
   var case = case_withholding("Notes.\n\nHIV test result: qqxq\n\nEnd.", "qqxq", :medical)
   lines = each(
@@ -1035,6 +1077,13 @@ test "where README.md says that the rule about nearest words stops, the new word
   )
   correct(edit case, "Notes.\n\n{lines}\n\nEnd.")
   expect found_by(case, "Lee", "zzz") == 1
+}
+
+test "so are they if the alignment takes them, and all else in their line, for respellings" {
+  (first, second) = ("Sample 101 HIV test result:", "Sample 102 HIV test result:")
+  old_text = "{first} positive\n\n{second} negative"
+  case = corrected(old_text, "positive", "{second} positive\n\n{first} reactive")
+  expect found_by(case, "Lee", "reactive") == 1
 }
 
 // The next four tests show where rules 5 and 8 stop today. If one fails because the service now

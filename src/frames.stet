@@ -190,10 +190,13 @@ fn joined(lists: [List<Run>]) -> List<Run> {
   found
 }
 
-// Runs that overlap are read as one, so that no word is read twice. What they say is the keys of
-// the exposed words, with a # for each run of others, and those that say the same have the same
-// `number`.
-data Reading { run: Run, number: Size, offsets: List<Size> }  // Where each word's key is in that.
+// Runs that overlap are read as one, so that no word is read twice. A reading is the keys of their
+// exposed words, with a # for each run of others.
+data Reading {
+  run: Run,
+  number: Size,         // Readings that say the same have the same one.
+  offsets: List<Size>,  // Where each word starts in it, and where it ends.
+}
 
 // What one run says, as a part of a reading.
 data Filling { number: Size, start: Size, end: Size }
@@ -238,13 +241,16 @@ fn Between.filling(self, run: Run) -> Filling {
 }
 
 // The runs that newly stand in the frame at this index. If the same words stood there less often,
-// any copy may be new.
-fn new_runs(frame: Size, stood: Between, stands: Between) -> List<Run> {
+// any copy may be new, unless the alignment follows an old run of this frame to each of them.
+fn new_runs(frame: Size, stood: Between, stands: Between, alignment: Alignment) -> List<Run> {
   var counts = Map<Filling, Int>(), found = List<Run>()
   for run in stood.runs[frame] { counts.increment(stood.filling(run)) }
 
+  followed = Set.of(stood.runs[frame].filter_map(run => alignment.follow(run)))
   for filling, runs in stands.runs[frame].group_by(run => stands.filling(run)) {
-    if runs.size > (counts.get(filling) else 0) { found.extend(runs) }
+    if runs.size > (counts.get(filling) else 0) and not runs.all(run => followed.has(run)) {
+      found.extend(runs)
+    }
   }
 
   found
@@ -267,7 +273,8 @@ pub fn newly_between(old_places: [Span], passage: Passage, alignment: Alignment)
   // A guess is open to its author, so it counts as a wrong one would.
   in_doubt = passage.doubts.filter(doubt => doubt.typed_by is none).map(doubt => doubt.words)
   is_open = exposed_words(after, alignment.new_gains, places + in_doubt)
-  for run in joined(List.filled_by(frames.size, frame => new_runs(frame, stood, stands))) {
+  by_frame = List.filled_by(frames.size, frame => new_runs(frame, stood, stands, alignment))
+  for run in joined(by_frame) {
     first = is_open[run.start..run.end].find(true) else continue
     last = is_open[run.start..run.end].find_last_where(it => it) else first
     found.push(after.words.span_of(Run { start: run.start + first, end: run.start + last + 1 }))

@@ -155,6 +155,17 @@ def check(server):
         timed("add a like line for each", "PUT", f"{path}/text", {"based_on": 1, "text": text})
         assert "Q" not in call("GET", link)
 
+    # Every paragraph has a typo. They're corrected along with a name, which is placed and then isn't.
+    entries = "".join(f"\n\nEntry {number}. The paticnt slept well." for number in range(MAX_TEXT_BYTES // 38))
+    for name, doubts in [("Qmaria Qlopez", 0), ("Qu", 1)]:
+        path = "/documents/" + call("POST", "/documents", {"title": "Typos", "text": "Qmaria Qlopcz" + entries})["id"]
+        link = invite(path)
+        call("POST", f"{path}/passages", {"name": "Name", "at": {"quote": "Qmaria Qlopcz"}})
+        rest = entries.replace("paticnt", "patient")
+        assert timed("correct every typo", "PUT", f"{path}/text", {"based_on": 1, "text": name + rest})["doubts"] == doubts
+        shown = call("GET", link)
+        assert "Q" not in shown and shown.endswith(rest)
+
     # A draft of the most paragraphs is saved, however its time is split between work and saving.
     text = "Lee\n\n" * (MAX_TEXT_BYTES // 5 - 1)
     path = "/documents/" + call("POST", "/documents", {"title": "Roll", "text": text})["id"]

@@ -15,6 +15,11 @@ import ./spans { Span }
 import ./view { View }
 import ./words { Words }
 
+// A test may write " / " for the blank line between two paragraphs. These convert each way.
+pub fn parted(text: Str) -> Text { text.replace(" / ", "\n\n") }
+
+pub fn slashed(text: Str) -> Text { text.replace("\n\n", " / ") }
+
 // Sam and Kit are assistants, and Lee is the client.
 pub fn case_of(text: Str) -> Document {
   readers: List<Reader> = [

@@ -8,6 +8,7 @@ import server/scenarios {
   start_command, wait,
 }
 import server/two_worlds
+import ./examples { parted }
 
 with scenarios
 
@@ -29,50 +30,9 @@ fn post_document(lawyer: TestClient, text: Str) -> Reply {
   )
 }
 
-test "a document is added once for each idempotency key" {
-  with_server(() => {
-    ann = sign_up("ann").with_header("idempotency-key", "k")
-    first = post_document(ann, "I saw her leave.")
-    expect first.status() == 201 and first.int_at("version") == 1
-    expect post_document(ann, "I saw her leave.").text_at("id") == first.text_at("id")
-  })
-}
-
-test "a document needs a signed-in lawyer, and a text within the limit" {
-  with_server(() => {
-    ann = sign_up("ann")
-    expect post_document(anonymous(), "Text").status() == 401
-    expect post_document(ann, " \n").status() == 400
-    expect post_document(ann, "a".repeat(1_000_001)).status() == 400
-  })
-}
-
 // Returns the new document's path.
 fn add_document(lawyer: TestClient, text: Str) -> Text {
   "/documents/{post_document(lawyer, text).text_at("id")}"
-}
-
-test "a lawyer lists, reads and deletes her own documents, and nobody else's" {
-  with_server(() => {
-    (ann, bo) = (sign_up("ann"), sign_up("bo"))
-    path = add_document(ann, "I saw her leave.")
-    expect bo.get(path).status() == 404 and bo.delete(path).status() == 404
-    expect bo.get("/documents").int_at("documents.size") == 0
-    expect ann.get("/documents").text_at("documents.0.title") == "ann's case"
-    expect ann.get(path).text_at("text") == "I saw her leave."
-    expect ann.delete(path).status() == 204
-    expect ann.get(path).status() == 404
-  })
-}
-
-test "a lawyer can listen to one paragraph" {
-  with_server(() => {
-    ann = sign_up("ann")
-    path = add_document(ann, "One\nline on.\n\nTwo.")
-    expect ann.get("{path}/paragraphs/1").body == "One\nline on.\n"
-    expect ann.get("{path}/paragraphs/0").status() == 404
-    expect ann.get("{path}/paragraphs/3").status() == 404
-  })
 }
 
 fn issue_link(lawyer: TestClient, path: Str, name: Str, lasting: Duration) -> Reply {
@@ -88,99 +48,6 @@ fn add_reader(lawyer: TestClient, path: Str, name: Str, role: Str) -> Reply {
 fn invite(lawyer: TestClient, path: Str, name: Str, role: Str = "assistant") -> Text {
   expect add_reader(lawyer, path, name, role).status() == 201
   issue_link(lawyer, path, name, day).text_at("link")
-}
-
-test "a link works until it expires" {
-  with_server(() => {
-    ann = sign_up("ann")
-    path = add_document(ann, "I saw her leave.")
-    link = invite(ann, path, "Dr Okafor", "expert")
-    wait(day - 1m)
-    reply = anonymous().get(link)
-    expect reply.body == "I saw her leave." and reply.header("cache-control") == "no-store"
-
-    wait(1m)
-    expect anonymous().get(link).status() == 404
-    expect anonymous().get(link).body == anonymous().get("/shared/unknown").body
-    expect issue_link(ann, path, "Dr Okafor", 0s).status() == 400
-  })
-}
-
-test "a link ends when it's replaced or withdrawn, or its document or lawyer goes" {
-  with_server(() => {
-    ann = sign_up("ann")
-    path = add_document(ann, "I saw her leave.")
-    (link, other) = (invite(ann, path, "Sam"), invite(ann, path, "Kit"))
-    ended = match each(0..4) {
-      0 => issue_link(ann, path, "Sam", day)
-      1 => ann.delete("{path}/readers/Sam/link")
-      2 => ann.delete(path)
-      else => ann.delete("/me")
-    }
-
-    expect ended.status() < 300
-    expect anonymous().get(link).status() == 404
-    expect (anonymous().get(other).status() == 200) == (ann.get(path).status() == 200)
-  })
-}
-
-test "a link can't be guessed, every character of it counts, and no copy of it is kept" {
-  with_server(() => {
-    ann = sign_up("ann")
-    path = add_document(ann, "I saw her leave.")
-    _ = add_reader(ann, path, "Sam", "assistant")
-    retrying = ann.with_header("idempotency-key", "k")
-    body = `{"expires_at":"2099-01-31T17:00:00Z"}`
-    link = retrying.put("{path}/readers/Sam/link", body).text_at("link")
-    expect retrying.put("{path}/readers/Sam/link", body).status() == 409
-
-    token = link.trim_prefix("/shared/")
-    expect token.size == 64 and anonymous().get(link).status() == 200
-    for at, digit in token.bytes {
-      other = "{token[..at]}{if digit == '0' { "1" } else { "0" }}{token[at + 1..]}"
-      expect anonymous().get("/shared/{other}").status() == 404
-    }
-  })
-}
-
-test "nothing that a link gives is cached, or is given once it has been withdrawn" {
-  with_server(() => {
-    ann = sign_up("ann")
-    path = add_document(ann, "I saw her leave.")
-    address = "{invite(ann, path, "Sam")}{each("", "/search?q=saw", "/draft")}"
-    reply = anonymous().get(address)
-    expect reply.contains("I saw her leave") and reply.header("cache-control") == "no-store"
-
-    expect ann.delete("{path}/readers/Sam/link").status() == 204
-    expect anonymous().get(address).status() == 404
-  })
-}
-
-test "a document has at most 100 readers" {
-  with_server(() => {
-    ann = sign_up("ann")
-    path = add_document(ann, "I saw her leave.")
-    for number in 1..=100 {
-      expect add_reader(ann, path, "R{number}", "client").status() == 201
-    }
-
-    expect add_reader(ann, path, "Sam", "client").text_at("error") == "too_many"
-  })
-}
-
-test "readers have distinct names, and are listed without their links" {
-  with_server(() => {
-    ann = sign_up("ann")
-    path = add_document(ann, "I saw her leave.")
-    link = invite(ann, path, "Sam")
-    expect add_reader(ann, path, "Sam", "client").status() == 409
-    expect add_reader(ann, path, "a/b", "client").status() == 400
-    expect issue_link(ann, path, "Kit", day).status() == 404
-
-    listed = ann.get("{path}/readers")
-    expect listed.text_at("readers.0.role") == "assistant" and listed.int_at("readers.size") == 1
-    expect not listed.contains(link.trim_prefix("/shared/"))
-  })
 }
 
 // Withholds a name from everyone.
@@ -587,23 +454,6 @@ test "a saved draft that is resent after its link has ended changes nothing, and
   })
 }
 
-test "a withdrawal that a full disk can't save is refused, and works when it's sent again" {
-  with_server(() => {
-    ann = sign_up("ann")
-    path = add_document(ann, "I saw her go.")
-    link = invite(ann, path, "Sam")
-    scenarios.set_disk_fault(:full)
-    expect ann.delete("{path}/readers/Sam/link").status() == 507
-    expect anonymous().get(link).status() == 200
-
-    scenarios.set_disk_fault(:ok)
-    expect ann.delete("{path}/readers/Sam/link").status() == 204
-    kill()
-    start([])
-    expect anonymous().get(link).status() == 404
-  })
-}
-
 test "one address may send 600 drafts at once, and no more" {
   with_server(() => {
     ann = sign_up("ann")
@@ -710,9 +560,6 @@ test "the 20 newest versions are kept, with the oldest and each author's latest"
     }
   })
 }
-
-// Paragraphs, which are written here with " / " between them.
-fn parted(text: Str) -> Text { text.replace(" / ", "\n\n") }
 
 test "she hears what a draft changed" {
   with_server(() => {

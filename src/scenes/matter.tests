@@ -1,0 +1,79 @@
+// What the scenes in this folder share. A scene runs the real server on a simulated network, disk
+// and clock. Each text that these helpers take or return has " / " between its paragraphs.
+import json
+import server/scenarios { Reply, TestClient, anonymous, as_user, day }
+import /src/examples { parted, slashed }
+import /src/main
+
+pub fn with_server(scene: fn()) { scenarios.run(main.main, scene) }
+
+pub fn sign_up(name: Str) -> TestClient {
+  as_user(name).with_login(anonymous().post("/join", "name={name}&password={name}+password", :form))
+}
+
+pub fn log_in(name: Str) -> TestClient {
+  as_user(name)
+    .with_login(anonymous().post("/login", "name={name}&password={name}+password", :form))
+}
+
+pub fn post_document(lawyer: TestClient, text: Str) -> Reply {
+  body = json.object().put("title", "{lawyer.name}'s case").put("text", parted(text))
+  lawyer.post("/documents", body.finish())
+}
+
+// Someone who holds a link.
+pub data Visitor { link: Text, client: TestClient }
+
+pub fn Visitor.get(self, rest: Str = "") -> Reply { @client.get("{@link}{rest}") }
+
+pub fn Visitor.reads(self) -> Text { slashed(@get().body) }
+
+// A lawyer's document, with the assistants Sam and Kit and the expert Eve. Their links last a day.
+pub data Matter { lawyer: TestClient, path: Text, sam: Visitor, kit: Visitor, eve: Visitor }
+
+pub fn Matter.new(text: Str, lawyer_name: Str = "ann") -> Matter {
+  lawyer = sign_up(lawyer_name)
+  path = "/documents/{post_document(lawyer, text).text_at("id")}"
+  nobody = Visitor { link: "", client: anonymous() }
+  var matter = Matter { lawyer, path, sam: nobody, kit: nobody, eve: nobody }
+  matter.sam = matter.invite("Sam", "assistant")
+  matter.kit = matter.invite("Kit", "assistant")
+  matter.eve = matter.invite("Eve", "expert")
+  matter
+}
+
+// These send the lawyer's requests, to a path that follows the document's.
+pub fn Matter.get(self, rest: Str = "") -> Reply { @lawyer.get("{@path}{rest}") }
+
+pub fn Matter.post(self, rest: Str, body: Str) -> Reply { @lawyer.post("{@path}{rest}", body) }
+
+pub fn Matter.put(self, rest: Str, body: Str) -> Reply { @lawyer.put("{@path}{rest}", body) }
+
+pub fn Matter.delete(self, rest: Str = "") -> Reply { @lawyer.delete("{@path}{rest}") }
+
+// The same requests, from another account.
+pub fn Matter.as_stranger(self) -> Matter { Matter { ..self, lawyer: sign_up("bo") } }
+
+// The same requests, all under one idempotency key.
+pub fn Matter.retrying(self) -> Matter {
+  Matter { ..self, lawyer: @lawyer.with_header("idempotency-key", "k") }
+}
+
+pub fn Matter.text(self) -> Text { slashed(@get().text_at("text")) }
+
+pub fn Matter.add_reader(self, name: Str, role: Str) -> Reply {
+  @post("/readers", json.object().put("name", name).put("role", role).finish())
+}
+
+pub fn Matter.issue_link(self, name: Str, lasting: Duration = day) -> Reply {
+  // The store's clock counts whole milliseconds.
+  body = json.object().put("expires_at", "{Moment.from_ms(Clock.now().ms()) + lasting}").finish()
+  @put("/readers/{name.percent_encode()}/link", body)
+}
+
+pub fn Matter.withdraw_link(self, name: Str) -> Reply { @delete("/readers/{name}/link") }
+
+pub fn Matter.invite(self, name: Str, role: Str) -> Visitor {
+  expect @add_reader(name, role).status() == 201
+  Visitor { link: @issue_link(name).text_at("link"), client: anonymous() }
+}

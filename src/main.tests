@@ -59,95 +59,6 @@ fn mark_name(lawyer: TestClient, path: Str, quote: Str) -> Reply {
   )
 }
 
-test "a lawyer marks a passage, changes who may read it, and lifts it" {
-  with_server(() => {
-    ann = sign_up("ann")
-    path = add_document(ann, "May left.\n\nWe may call.")
-    (sam, kit) = (invite(ann, path, "Sam"), invite(ann, path, "Kit"))
-    expect mark_name(ann, path, "June").status() == 422
-    marked = mark_name(ann, path, "May")
-    expect marked.status() == 201 and marked.json_at("withheld_from") == `["Sam","Kit"]`
-    expect marked.json_at("places.1") == `{"number":2,"paragraph":2,"text":"may"}`
-
-    expect ann.delete("{path}/passages/1/places/2").status() == 200
-    expect ann.put("{path}/passages/1/withheld-from", `{"readers":["Sam"]}`).status() == 200
-    expect anonymous().get(sam).body == "[Gap 1: a name is withheld.] left.\n\nWe may call."
-    expect anonymous().get(kit).body == "May left.\n\nWe may call."
-    expect ann.get("{path}/readers/Sam/preview").body == anonymous().get(sam).body
-
-    expect ann.delete("{path}/passages/1").status() == 204
-    expect anonymous().get(sam).body == anonymous().get(kit).body
-  })
-}
-
-test "passages that are marked while a link is withdrawn are all kept, and the link stays dead" {
-  with_server(() => {
-    ann = sign_up("ann")
-    names = ["Maria", "Chen", "Abdul"]
-    path = add_document(ann, names.join(" met "))
-    link = invite(ann, path, "Sam")
-    statuses = simulate(only: [], () => tasks.map_index(4, i => {
-      if i < 3 {
-        mark_name(ann, path, names[i]).status()
-      } else {
-        ann.delete("{path}/readers/Sam/link").status()
-      }
-    }))
-
-    expect statuses == [201, 201, 201, 204]
-    expect ann.get("{path}/passages").int_at("passages.size") == 3
-    expect anonymous().get(link).status() == 404
-  })
-}
-
-// This runs many times, with a crash, a power loss, a full disk or a failed sync at each write.
-test "whatever fails, an acknowledged restriction is kept, and a retry doesn't mark it twice" {
-  with_server(() => {
-    ann = sign_up("ann")
-    path = add_document(ann, "I saw Maria leave.")
-    link = invite(ann, path, "Sam")
-    retrying = ann.with_header("idempotency-key", "k")
-    reply = simulate(() => mark_name(retrying, path, "Maria"))
-    if reply.end is :status(201) { expect not anonymous().get(link).contains("Maria") }
-
-    expect mark_name(retrying, path, "Maria").status() == 201
-    expect ann.get("{path}/passages").int_at("passages.size") == 1
-  })
-}
-
-test "a search for a withheld word is answered as one for a word that isn't there" {
-  with_server(() => {
-    ann = sign_up("ann")
-    path = add_document(ann, "I saw Maria leave.")
-    link = invite(ann, path, "Lee", "client")
-    _ = mark_name(ann, path, "Maria")
-    expect anonymous().get("{link}/search?q=leave").int_at("count") == 1
-    expect anonymous().get("{link}/search?q=Maria").body
-      == anonymous().get("{link}/search?q=Julia").body
-
-    wait(day)
-    expect anonymous().get("{link}/search?q=leave").status() == 404
-  })
-}
-
-test "a doubtful paragraph stays closed, to reading and to search, until she reviews it" {
-  with_server(() => {
-    ann = sign_up("ann")
-    path = add_document(ann, "Maria left.\n\nMario cooked.")
-    link = invite(ann, path, "Sam")
-    expect mark_name(ann, path, "Maria").int_at("doubts") == 1
-    kill()
-    start([])
-    expect anonymous().get(link).body.ends_with("\n\n[Gap 2: one paragraph is closed for review.]")
-    expect anonymous().get("{link}/search?q=cooked").int_at("count") == 0
-    expect ann.get("{path}/doubts").body.contains(`Doubt 1, in paragraph 2, about Witness. "Mario"`)
-
-    reviewed = ann.post("{path}/reviews", `{"version":1,"doubts":[1],"decision":"release"}`)
-    expect reviewed.int_at("doubts") == 0
-    expect anonymous().get(link).body.ends_with("\n\nMario cooked.")
-  })
-}
-
 fn correct(lawyer: TestClient, path: Str, based_on: Int, text: Str) -> Reply {
   lawyer.put("{path}/text", json.object().put("based_on", based_on).put("text", text).finish())
 }
@@ -209,45 +120,6 @@ fn Matter.mark(
   if version is some(heard) { new = new.put("version", heard) }
   if label is some(given) { new = new.put("label", given) }
   @ann.post("{@path}/passages", new.put("withheld_from", ["Sam", "Eve"]).finish())
-}
-
-const advice = "Intro.\n\nCounsel said to settle. The claim was weak."
-
-fn reword_advice(link: Str) -> Reply {
-  fix(anonymous(), link, "said to settle", "said the claim was weak, and to settle")
-}
-
-test "a mark that names a version is refused once the text has been corrected" {
-  with_server(() => {
-    matter = Matter(advice)
-    expect reword_advice(matter.kit).status() == 200
-    refused = matter.mark("advice", "Counsel said", "was weak", version: 1)
-    expect refused.status() == 409 and refused.text_at("error") == "out_of_date"
-    expect matter.ann.get("{matter.path}/passages").int_at("passages.size") == 0
-
-    expect matter.mark("advice", "Counsel said", "settle", version: 2).status() == 201
-    expect anonymous().get(matter.eve).body
-      == "Intro.\n\n[Gap 1: legal advice is withheld.]. The claim was weak."
-  })
-}
-
-test "a mark and a draft that are sent at once never leave the mark on another version's text" {
-  with_server(() => {
-    matter = Matter(advice)
-    based_on = anonymous().get("{matter.kit}/draft").text_at("based_on")
-    reworded = advice.replace("said to", "said the claim was weak, and to")
-    statuses = simulate(only: [], () => tasks.map_index(2, i => {
-      if i == 0 {
-        matter.mark("advice", "Counsel said", "was weak", version: 1).status()
-      } else {
-        send_draft(anonymous(), matter.kit, based_on, reworded).status()
-      }
-    }))
-
-    expect statuses is [201, 200] | [409, 200]
-    expect anonymous().get(matter.eve).body
-      == if statuses[0] == 201 { "Intro.\n\n[Gap 1: legal advice is withheld.]." } else { reworded }
-  })
 }
 
 fn Matter.doubt_count(self) -> Int { @ann.get("/documents").int_at("documents.0.doubts") }
@@ -1151,64 +1023,7 @@ fn count_at(link: Str, query: Str) -> Int {
   anonymous().get("{link}/search?q={query.percent_encode()}").int_at("count")
 }
 
-test "a name is withheld in capitals that lose its dotless i, and without its strokes" {
-  with_server(() => {
-    (name, repeat) =
-      each(("Anıl Yıldız", "ANIL YILDIZ"), ("Jørn Møll", "Jorn Moll"), ("Đặng Đức", "Dang Duc"))
-    matter = Matter(parted("I saw {name}. / Signed: {repeat}"))
-    expect matter.mark("name", name).status() == 201 and matter.doubt_count() == 0
-    expect shown_at(matter.eve)
-      == "I saw [Gap 1: a name is withheld.]. / Signed: [Gap 2: a name is withheld.]"
-    expect count_at(matter.kit, repeat.cut(' ').0.lower_ascii()) == 2
-    expect count_at(matter.kit, repeat.words().list()[1].lower_ascii()) == 2
-  })
-}
-
 const second_closed = "[Gap 2: one paragraph is closed for review.]"
-
-// The text is the name, a paragraph with one word of it, and a paragraph without.
-fn expect_word_in_doubt(name: Str, second: Str, third: Str) {
-  matter = Matter(parted("{name} / {second} / {third}"))
-  expect matter.mark("name", name).status() == 201 and matter.doubt_count() == 1
-  expect matter.get("/doubts").contains("Doubt 1, in paragraph 2,")
-  expect shown_at(matter.eve) == "[Gap 1: a name is withheld.] / {second_closed} / {third}"
-}
-
-test "one word of a name is a doubt without its strokes" {
-  with_server(() => expect_word_in_doubt("Michał Łoś", "Mr Los left.", "End."))
-}
-
-test "so is one word of a Thai or a katakana name" {
-  with_server(() => {
-    (name, second, third) =
-      each(("สมชาย ใจดี", "นาย สมชาย มาแล้ว", "ฝนตก"), ("マリア・ロドリゲス", "ロドリゲス", "End."))
-    expect_word_in_doubt(name, second, third)
-  })
-}
-
-test "a name or a word with rn is a doubt if it's hyphenated there, or misread" {
-  with_server(() => {
-    text = "I saw James Turner. / Mr Tur-\nner left. / Mr Turuer rang. / Mr Tumer wrote."
-    matter = Matter(parted("{text} / Mr Tanner came."))
-    expect matter.mark("name", "James Turner").int_at("doubts") == 3
-    for number in 2..=4 {
-      expect matter.get("/doubts").contains("in paragraph {number},")
-    }
-
-    expect shown_at(matter.eve).ends_with("closed for review.] / Mr Tanner came.")
-    expect count_at(matter.eve, "Mr") == 1
-  })
-}
-
-test "a medical detail with rn is too" {
-  with_server(() => {
-    matter = Matter(parted("He has a hernia. / The her-\nnia hurt."))
-    expect matter.mark("medical", "hernia").int_at("doubts") == 1
-    expect matter.get("/doubts").contains("Doubt 1, in paragraph 2,")
-    expect shown_at(matter.eve)
-      == "He has a [Gap 1: a medical detail is withheld.]. / {second_closed}"
-  })
-}
 
 // This runs in two worlds, with a different name in each. Sam guesses the same name in both, and
 // the test fails if he's sent anything different, by these or by any other requests.

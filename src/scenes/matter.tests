@@ -28,6 +28,31 @@ pub fn Visitor.get(self, rest: Str = "") -> Reply { @client.get("{@link}{rest}")
 
 pub fn Visitor.reads(self) -> Text { slashed(@get().body) }
 
+pub fn Visitor.search(self, query: Str) -> Reply { @get("/search?q={query.percent_encode()}") }
+
+pub fn Visitor.count(self, query: Str) -> Int { @search(query).int_at("count") }
+
+pub data Draft { based_on: Text, text: Text }
+
+pub fn Draft.replacing(self, wrong: Str, right: Str) -> Draft {
+  Draft { ..self, text: @text.replace(wrong, right) }
+}
+
+pub fn Visitor.draft(self) -> Draft {
+  fetched = @get("/draft")
+  Draft { based_on: fetched.text_at("based_on"), text: slashed(fetched.text_at("text")) }
+}
+
+pub fn Visitor.send(self, draft: Draft) -> Reply {
+  body = json.object().put("based_on", draft.based_on).put("text", parted(draft.text))
+  @client.put("{@link}/draft", body.finish())
+}
+
+// Fetches a draft, and sends it back with one thing replaced.
+pub fn Visitor.fix(self, wrong: Str, right: Str) -> Reply {
+  @send(@draft().replacing(wrong, right))
+}
+
 // A lawyer's document, with the assistants Sam and Kit and the expert Eve. Their links last a day.
 pub data Matter { lawyer: TestClient, path: Text, sam: Visitor, kit: Visitor, eve: Visitor }
 
@@ -76,4 +101,46 @@ pub fn Matter.withdraw_link(self, name: Str) -> Reply { @delete("/readers/{name}
 pub fn Matter.invite(self, name: Str, role: Str) -> Visitor {
   expect @add_reader(name, role).status() == 201
   Visitor { link: @issue_link(name).text_at("link"), client: anonymous() }
+}
+
+// With none for `withheld_from`, the request leaves that out, so it's withheld from everyone.
+pub fn Matter.mark(
+  self,
+  kind: Str,
+  quote: Str,
+  through: Str? = none,
+  paragraph: Int? = none,
+  version: Int? = none,
+  label: Str? = none,
+  withheld_from: List<Text>? = ["Sam", "Eve"],
+) -> Reply {
+  var at = json.object().put("quote", quote)
+  if through is some(closing) { at = at.put("through", closing) }
+  if paragraph is some(number) { at = at.put("paragraph", number) }
+
+  var new = json.object().put("name", "Secret").put("kind", kind).object("at", at)
+  if version is some(heard) { new = new.put("version", heard) }
+  if label is some(given) { new = new.put("label", given) }
+  if withheld_from is some(names) { new = new.put("withheld_from", names) }
+  @post("/passages", new.finish())
+}
+
+// A new document, with one passage that is withheld from Sam and Eve.
+pub fn Matter.withholding(text: Str, kind: Str, quote: Str, label: Str? = none) -> Matter {
+  matter = Matter(text)
+  expect matter.mark(kind, quote, label: label).status() == 201
+  matter
+}
+
+pub fn Matter.withhold_from(self, passage: Int, take readers: List<Text>) -> Reply {
+  @put("/passages/{passage}/withheld-from", json.object().put("readers", readers).finish())
+}
+
+pub fn Matter.passage_count(self) -> Int { @get("/passages").int_at("passages.size") }
+
+pub fn Matter.doubt_count(self) -> Int { @lawyer.get("/documents").int_at("documents.0.doubts") }
+
+pub fn Matter.review(self, version: Int, take doubts: List<Int>, decision: Str) -> Reply {
+  body = json.object().put("version", version).put("doubts", doubts).put("decision", decision)
+  @post("/reviews", body.finish())
 }

@@ -7,7 +7,6 @@ import server/scenarios {
   Reply, TestClient, anonymous, as_user, checkpoint, count_writes_containing, day, kill, start,
   start_command, wait,
 }
-import server/two_worlds
 import ./examples { parted }
 
 with scenarios
@@ -63,22 +62,6 @@ fn correct(lawyer: TestClient, path: Str, based_on: Int, text: Str) -> Reply {
   lawyer.put("{path}/text", json.object().put("based_on", based_on).put("text", text).finish())
 }
 
-test "a link shows the lawyer's correction, with its restrictions carried over" {
-  with_server(() => {
-    ann = sign_up("ann")
-    path = add_document(ann, "I savv Marla go.")
-    link = invite(ann, path, "Sam")
-    _ = mark_name(ann, path, "Marla")
-    corrected = correct(ann, path, 1, "I saw Maria go. Maria ran.")
-    expect corrected.int_at("version") == 2 and corrected.int_at("doubts") == 0
-    expect anonymous().get(link).body
-      == "I saw [Gap 1: a name is withheld.] go. [Gap 2: a name is withheld.] ran."
-
-    expect correct(ann, path, 1, "I saw nothing.").text_at("error") == "out_of_date"
-    expect correct(ann, path, 2, "\u{a0}").status() == 400
-  })
-}
-
 // Fetches a draft, and sends it back with one thing replaced.
 fn fix(assistant: TestClient, link: Str, wrong: Str, right: Str) -> Reply {
   fetched = assistant.get("{link}/draft")
@@ -123,239 +106,6 @@ fn Matter.mark(
 }
 
 fn Matter.doubt_count(self) -> Int { @ann.get("/documents").int_at("documents.0.doubts") }
-
-test "a sign that Kit adds to a passage is withheld with it" {
-  with_server(() => {
-    matter = Matter("Intro.\n\nHe is HIV now.")
-    expect matter.mark("medical", "HIV").status() == 201
-    expect fix(anonymous(), matter.kit, "HIV", "HIV+,").status() == 200
-    expect matter.doubt_count() == 0
-    expect anonymous().get(matter.eve).body
-      == "Intro.\n\nHe is [Gap 1: a medical detail is withheld.], now."
-  })
-}
-
-test "so are signs that the lawyer adds" {
-  with_server(() => {
-    matter = Matter("Intro.\n\nThe balance was 4,000 then.")
-    expect matter.mark("amount", "4,000").status() == 201
-    text = "Intro.\n\nThe balance was (-$4,000) then."
-    expect correct(matter.ann, matter.path, 1, text).int_at("doubts") == 0
-    expect anonymous().get(matter.eve).body
-      == "Intro.\n\nThe balance was ([Gap 1: an amount is withheld.]) then."
-  })
-}
-
-test "a sign that Sam adds beside a notice is no part of the passage, even after Kit's next draft" {
-  with_server(() => {
-    matter = Matter("Intro.\n\nHe is HIV now.")
-    expect matter.mark("medical", "HIV").status() == 201
-    expect fix(anonymous(), matter.sam, "]", "]+").status() == 200
-    if each(false, true) {
-      expect fix(anonymous(), matter.kit, "He is", "He  is").status() == 200
-    }
-
-    expect matter.ann.get("{matter.path}/passages").text_at("passages.0.places.0.text") == "HIV"
-    for link in [matter.sam, matter.eve] {
-      expect anonymous().get(link).body.ends_with("is [Gap 1: a medical detail is withheld.]+ now.")
-    }
-  })
-}
-
-test "an assistant can note a gap in a recording, but can't add a notice" {
-  with_server(() => {
-    matter = Matter("I saw Maria Lopez.\n\n[Gap in tape] It rained.")
-    expect matter.mark("name", "Maria Lopez").status() == 201
-    noted = "It rained. [Gap in recording]"
-    expect fix(anonymous(), matter.sam, "[Gap in tape] It rained.", noted).status() == 200
-    expect anonymous().get(matter.eve).body == "I saw [Gap 1: a name is withheld.].\n\n{noted}"
-    expect matter.ann.get(matter.path).text_at("text") == "I saw Maria Lopez.\n\n{noted}"
-
-    expect fix(anonymous(), matter.sam, noted, "{noted} [Gap 2: a name is withheld.]").status()
-      == 422
-    (wrong, right) = each((" [Gap in recording]", ""), ("I saw", "[Gap in tape] I saw"))
-    expect fix(anonymous(), matter.sam, wrong, right).status() == 200
-  })
-}
-
-// Most of it is blank, which is quick to align.
-fn text_of_size(size: Size, opening: Str) -> Text {
-  "{opening}{" ".repeat(size - opening.size - 4)}End."
-}
-
-test "the lawyer can send back a text that a draft took past the limit, but can't lengthen it" {
-  with_server(() => {
-    matter = Matter(text_of_size(1_000_000, "I saw Maria Lopez."))
-    expect matter.mark("name", "Maria Lopez").status() == 201
-    expect fix(anonymous(), matter.sam, "End.", "End. It ended.").status() == 200
-    text = matter.ann.get(matter.path).text_at("text")
-    expect text.size == 1_000_010
-
-    expect correct(matter.ann, matter.path, 2, text).status() == 200
-    refused = correct(matter.ann, matter.path, 3, "{text}.")
-    expect refused.status() == 400 and refused.text_at("field") == "text"
-    expect post_document(matter.ann, text).status() == 400
-  })
-}
-
-test "however long a draft leaves the text, her correction may be as long, or up to the limit" {
-  set_time_limit(2m)
-  with_server(() => {
-    (hidden_size, stored_size) = each((1, 999_999), (1, 1_000_001), (9_999, 1_009_999))
-    word = "q".repeat(hidden_size)
-    matter = Matter("{word} End.")
-    expect matter.mark("name", word).status() == 201
-    expect fix(anonymous(), matter.sam, " End.", text_of_size(stored_size - hidden_size, ""))
-        .status()
-      == 200
-
-    var size = stored_size, version = 2
-    for sent in [stored_size + 1, stored_size, stored_size - 1, stored_size, 1_000_000, 1_000_001] {
-      is_allowed = sent <= 1_000_000 or sent <= size
-      reply = correct(matter.ann, matter.path, version, text_of_size(sent, "{word}—"))
-      expect reply.status() == if is_allowed { 200 } else { 400 }
-      if is_allowed {
-        size = sent
-        version += 1
-      }
-    }
-
-    expect matter.ann.get(matter.path).text_at("text").size == 1_000_000
-  })
-}
-
-test "only an assistant with a live link can correct the text" {
-  with_server(() => {
-    ann = sign_up("ann")
-    path = add_document(ann, "I savv Marla go.")
-    (sam, other) = (invite(ann, path, "Sam"), invite(ann, path, "Lee", each("client", "expert")))
-    _ = mark_name(ann, path, "Marla")
-    expect fix(anonymous(), sam, "a name", "Maria").text_at("error") == "gaps_changed"
-    based_on = fix(anonymous(), sam, "savv", "saw").text_at("based_on")
-    expect ann.get(path).text_at("text") == "I saw Marla go."
-      and ann.get(path).text_at("corrected_by") == "Sam"
-
-    next = anonymous().get(sam).body.replace("go", "leave")
-    expect anonymous().get("{other}/draft").status() == 403
-    expect send_draft(anonymous(), other, based_on, next).status() == 403
-    wait(day)
-    expect send_draft(anonymous(), sam, based_on, next).status() == 404
-    expect ann.get(path).int_at("version") == 2
-  })
-}
-
-test "of two drafts that are sent at once, one is saved, and a new restriction isn't lost" {
-  with_server(() => {
-    ann = sign_up("ann")
-    path = add_document(ann, "I savv Maria go.")
-    links = [invite(ann, path, "Sam"), invite(ann, path, "Kit")]
-    based_on = anonymous().get("{links[0]}/draft").text_at("based_on")
-    drafts = ["I saw Maria go.", "Then I saw Maria go."]
-    statuses = simulate(only: [], () => tasks.map_index(3, i => {
-      if i == 2 {
-        mark_name(ann, path, "Maria").status()
-      } else {
-        send_draft(anonymous(), links[i], based_on, drafts[i]).status()
-      }
-    }))
-
-    expect statuses is [200, 409, 201] | [409, 200, 201] | [409, 409, 201]
-    expected = if statuses.find(200) is some(winner) { drafts[winner] } else { "I savv Maria go." }
-    expect ann.get(path).text_at("text") == expected
-    expect anonymous().get(links[0]).body
-      == expected.replace("Maria", "[Gap 1: a name is withheld.]")
-  })
-}
-
-test "a draft that is sent as its link is withdrawn doesn't bring the link back" {
-  with_server(() => {
-    ann = sign_up("ann")
-    path = add_document(ann, "I savv her go.")
-    link = invite(ann, path, "Sam")
-    based_on = anonymous().get("{link}/draft").text_at("based_on")
-    statuses = simulate(only: [], () => tasks.map_index(2, i => {
-      if i == 0 {
-        send_draft(anonymous(), link, based_on, "I saw her go.").status()
-      } else {
-        ann.delete("{path}/readers/Sam/link").status()
-      }
-    }))
-
-    expect statuses is [200, 204] | [404, 204]
-    expect ann.get(path).int_at("version") == if statuses[0] == 200 { 2 } else { 1 }
-    expect anonymous().get(link).status() == 404
-  })
-}
-
-test "a draft isn't saved if its link expires while it's being sent" {
-  with_server(() => {
-    ann = sign_up("ann")
-    path = add_document(ann, "I savv her go.")
-    link = invite(ann, path, "Sam")
-    based_on = anonymous().get("{link}/draft").text_at("based_on")
-    wait(day - 10s)
-    (sending, status, version) = each((5s, 200, 2), (20s, 404, 1))
-    sam = anonymous().with_slow_body(sending)
-    expect send_draft(sam, link, based_on, "I saw her go.").status() == status
-    expect ann.get(path).int_at("version") == version
-  })
-}
-
-test "a saved draft that is resent after its link has ended changes nothing, and shows no text" {
-  with_server(() => {
-    ann = sign_up("ann")
-    path = add_document(ann, "I savv her go.")
-    link = invite(ann, path, "Sam")
-    based_on = anonymous().get("{link}/draft").text_at("based_on")
-    wait(day - 1m)
-    sam = anonymous().with_header("idempotency-key", "a key that is long enough")
-    first = send_draft(sam, link, based_on, "I saw her go.")
-    expect first.body == json.object().put("based_on", first.text_at("based_on")).finish()
-    expect correct(ann, path, 2, "I saw her leave.").status() == 200
-
-    match each(0..3) {
-      0 => expect issue_link(ann, path, "Sam", day).status() == 200
-      1 => expect ann.delete("{path}/readers/Sam/link").status() == 204
-      else => wait(1m)
-    }
-
-    stored = ann.get(path).body
-    expect send_draft(sam, link, based_on, "I saw her go.").body == first.body
-    expect send_draft(sam, link, based_on, "I saw him go.").text_at("error") == "key_reused"
-    expect ann.get(path).body == stored
-  })
-}
-
-test "one address may send 600 drafts at once, and no more" {
-  with_server(() => {
-    ann = sign_up("ann")
-    link = invite(ann, add_document(ann, "I saw her go."), "Sam")
-    for _ in 0..600 {
-      expect send_draft(anonymous(), link, "stale", "A guess.").status() == 409
-    }
-
-    expect send_draft(anonymous(), link, "stale", "A guess.").status() == 429
-  })
-}
-
-test "whatever fails, a correction is saved with its restrictions or not at all" {
-  with_server(() => {
-    ann = sign_up("ann")
-    path = add_document(ann, "Maria left.")
-    link = invite(ann, path, "Sam")
-    _ = mark_name(ann, path, "Maria")
-    fetched = anonymous().get("{link}/draft")
-    (based_on, text) = (fetched.text_at("based_on"), "At noon {fetched.text_at("text")}")
-    sam = anonymous().with_header("idempotency-key", "a key that is long enough")
-    reply = simulate(() => send_draft(sam, link, based_on, text))
-    shown = anonymous().get(link).body
-    expect shown == text or (reply.end is not :status(200) and shown == fetched.text_at("text"))
-
-    expect send_draft(sam, link, based_on, text).status() == 200
-    expect ann.get(path).text_at("text") == "At noon Maria left."
-      and ann.get(path).int_at("version") == 2
-  })
-}
 
 fn Matter.get(self, rest: Str) -> Reply { @ann.get("{@path}{rest}") }
 
@@ -1024,26 +774,6 @@ fn count_at(link: Str, query: Str) -> Int {
 }
 
 const second_closed = "[Gap 2: one paragraph is closed for review.]"
-
-// This runs in two worlds, with a different name in each. Sam guesses the same name in both, and
-// the test fails if he's sent anything different, by these or by any other requests.
-test "an assistant can't tell which name is withheld" {
-  two_worlds.run(with_server, worlds => {
-    (ann, sam) = (sign_up("ann"), anonymous())
-    path = add_document(ann, "I saw Marta go.")
-    link = invite(ann, path, "Sam")
-    _ = mark_name(ann, path, "Marta")
-    _ = worlds.secretly_either(
-      owner: ann,
-      outsiders: [sam],
-      () => correct(ann, path, 1, "I saw Maria go."),
-      () => correct(ann, path, 1, "I saw Bertha go."),
-    )
-    expect fix(sam, link, "go.", "go.\n\nWas it Maria or Mario?").status() == 200
-    expect sam.get(link).body == "I saw [Gap 1: a name is withheld.] go.\n\nWas it Maria or Mario?"
-    worlds.also_get(["{link}/search?q=Maria", "{link}/search?q=Bertha", "{link}/draft"])
-  })
-}
 
 const join_code = "correct-horse-battery"
 

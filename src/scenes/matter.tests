@@ -48,6 +48,9 @@ pub fn Visitor.send(self, draft: Draft) -> Reply {
   @client.put("{@link}/draft", body.finish())
 }
 
+// Fetches a draft, and sends back a whole new text.
+pub fn Visitor.rewrite(self, text: Str) -> Reply { @send(Draft { ..@draft(), text }) }
+
 // Fetches a draft, and sends it back with one thing replaced.
 pub fn Visitor.fix(self, wrong: Str, right: Str) -> Reply {
   @send(@draft().replacing(wrong, right))
@@ -143,4 +146,8 @@ pub fn Matter.doubt_count(self) -> Int { @lawyer.get("/documents").int_at("docum
 pub fn Matter.review(self, version: Int, take doubts: List<Int>, decision: Str) -> Reply {
   body = json.object().put("version", version).put("doubts", doubts).put("decision", decision)
   @post("/reviews", body.finish())
+}
+
+pub fn Matter.correct(self, based_on: Int, text: Str) -> Reply {
+  @put("/text", json.object().put("based_on", based_on).put("text", parted(text)).finish())
 }

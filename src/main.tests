@@ -114,121 +114,6 @@ fn Matter.kept_versions(self) -> List<Int> {
   List.filled_by(listed.int_at("versions.size"), i => listed.int_at("versions.{i}.version"))
 }
 
-test "she can list the versions and read an earlier one, and nobody else can" {
-  with_server(() => {
-    matter = Matter("I savv her.\n\nI did not sign.")
-    wait(1h)
-    expect fix(anonymous(), matter.sam, "not ", "").status() == 200
-    expect matter.mark("name", "her").status() == 201
-
-    listed = matter.get("/versions")
-    (second, first) = (listed.text_at("versions.0.saved_at"), listed.text_at("versions.1.saved_at"))
-    expect first.starts_with("2027-03-01T09:") and second.starts_with("2027-03-01T10:")
-    expect listed.json_at("versions.0")
-      == json.object().put("version", 2).put("corrected_by", "Sam").put("saved_at", second).finish()
-    expect listed.json_at("versions.1")
-      == json.object().put("version", 1).put("saved_at", first).finish()
-
-    earlier = matter.get("?version=1")
-    expect earlier.text_at("text") == "I savv her.\n\nI did not sign."
-    expect earlier.int_at("version") == 1 and not earlier.contains("corrected_by")
-    expect matter.get("?version=2").body == matter.get("").body
-    expect matter.get("/paragraphs/2?version=1").body == "I did not sign.\n"
-    for rest in ["?version=0", "?version=3", "/paragraphs/1?version=3"] {
-      expect matter.get(rest).status() == 404
-    }
-
-    bo = sign_up("bo")
-    for rest in [
-      "/versions", "/changes?since=1", "/changes?since=2&until=1", "?version=1",
-      "/paragraphs/2?version=1",
-    ] {
-      expect bo.get("{matter.path}{rest}").status() == 404
-    }
-  })
-}
-
-type Author = ann | sam | kit
-type RunLength = Int where 1 <= it <= 22
-type Runs = List<(Author, RunLength)> where it.size <= 4
-
-test "the 20 newest versions are kept, with the oldest and each author's latest" (runs: Runs) {
-  set_time_limit(2m)
-  with_server(() => {
-    matter = Matter("Text 1.")
-    var latest = [1, 0, 0], current = 1
-    for (author, length) in runs + [(Author.sam, RunLength(21))] {
-      for _ in 0..length {
-        (was, now) = ("Text {current}.", "Text {current + 1}.")
-        reply = match author {
-          :ann => correct(matter.ann, matter.path, current, now)
-          :sam => fix(anonymous(), matter.sam, was, now)
-          :kit => fix(anonymous(), matter.kit, was, now)
-        }
-
-        expect reply.status() == 200
-        current += 1
-      }
-
-      latest[Int(author)] = current
-      expected = List
-        .filled_by(current, i => current - i)
-        .filter(number => number > current - 20 or number == 1 or latest.has(number))
-      expect matter.kept_versions() == expected
-    }
-
-    for number in matter.kept_versions() {
-      expect matter.get("?version={number}").text_at("text") == "Text {number}."
-    }
-  })
-}
-
-test "she hears what a draft changed" {
-  with_server(() => {
-    matter = Matter(parted("I savv Maria Lopez. / It rained. / I did not sign."))
-    expect matter.mark("name", "Maria Lopez").status() == 201
-    fetched = anonymous().get("{matter.sam}/draft")
-    text = fetched.text_at("text").replace("savv", "saw").replace("not ", "") + "\n\nHe left."
-    expect send_draft(anonymous(), matter.sam, fetched.text_at("based_on"), text).status() == 200
-    expected = """
-      3 changes from version 1 to version 2.
-
-      Change 1, in paragraph 1. "savv" became "saw".
-
-      Change 2, in old paragraph 3. Removed "not".
-
-      Change 3, in paragraph 4. Added "He left.".
-
-      """
-    expect matter.get("/changes?since=1").body == expected
-
-    for query in ["", "until=2", "since=3", "since=2&until=1", "since=1&from=0"] {
-      expect matter.get("/changes?{query}").status() == 400
-    }
-
-    for query in ["since=0", "since=1&until=3"] {
-      expect matter.get("/changes?{query}").status() == 404
-    }
-  })
-}
-
-test "a long removal is summed up, and joining paragraphs changes no words" {
-  with_server(() => {
-    letters = "a b c d e f g h i j k l m n o p q r s t u"
-    matter = Matter(parted("Intro. / {letters} / End."))
-    expect fix(anonymous(), matter.kit, "{letters}\n\n", "").status() == 200
-    expect correct(matter.ann, matter.path, 2, "Intro. End.").status() == 200
-
-    change = `Change 1, in old paragraph 2. Removed 21 words, from "a b c d e" to "q r s t u".`
-    expect matter.get("/changes?since=1").body
-      == "1 change from version 1 to version 3.\n\n{change}\n"
-    expect matter.get("/changes?since=1&until=2").body
-      == "1 change from version 1 to version 2.\n\n{change}\n"
-    expect matter.get("/changes?since=2").body == "No words changed from version 2 to version 3.\n"
-    expect matter.get("/changes?since=3").body == "No words changed from version 3 to version 3.\n"
-  })
-}
-
 fn Matter.go_back(self, number: Int, based_on: Int) -> Reply {
   @ann.post("{@path}/versions/{number}/restore", json.object().put("based_on", based_on).finish())
 }
@@ -240,158 +125,6 @@ fn Matter.review(self, version: Int, doubt: Int, decision: Str) -> Reply {
 
 // What a link shows, with " / " between its paragraphs.
 fn shown_at(link: Str) -> Text { anonymous().get(link).body.replace("\n\n", " / ") }
-
-test "going back undoes a draft that wiped the text, and its doubt returns with its own version" {
-  with_server(() => {
-    matter = Matter(parted("I saw Maria Lopez. / It rained."))
-    expect matter.mark("name", "Maria Lopez").status() == 201
-    expect fix(anonymous(), matter.kit, matter.get("").text_at("text"), "Gone.").status() == 200
-    doubts = matter.get("/doubts").body
-    expect doubts.starts_with("1 doubt to review in version 2.\n\nDoubt 1,")
-
-    restored = matter.go_back(1, based_on: 2)
-    expect restored.status() == 200
-      and restored.int_at("version") == 3
-      and restored.int_at("doubts") == 0
-    expect shown_at(matter.eve) == "I saw [Gap 1: a name is withheld.]. / It rained."
-
-    expect matter.go_back(2, based_on: 3).int_at("version") == 4
-    expect matter.get("").text_at("text") == "Gone."
-    expect shown_at(matter.eve) == "[Gap 1: one paragraph is closed for review.]"
-    expect matter.get("/doubts").body == doubts.replace("version 2", "version 4")
-  })
-}
-
-test "going back leaves today's passages, readers and links as they are" {
-  with_server(() => {
-    matter = Matter(parted("I saw Maria Lopez. / He paid $500. / It rained."))
-    Matter { ann, path, .. } = matter
-    expect matter.mark("name", "Maria Lopez").status() == 201
-    expect fix(anonymous(), matter.sam, "rained", "snowed").status() == 200
-    expect matter.mark("amount", "$500").status() == 201
-    expect ann.put("{path}/passages/1/withheld-from", `{"readers":["Sam","Kit","Eve"]}`).status()
-      == 200
-    joe = invite(ann, path, "Joe", "client")
-    expect ann.delete("{path}/readers/Sam/link").status() == 204
-
-    expect matter.go_back(1, based_on: 2).int_at("doubts") == 0
-    for link in [matter.eve, joe] {
-      expect shown_at(link)
-        == "I saw [Gap 1: a name is withheld.]. / He paid [Gap 2: an amount is withheld.]. / It rained."
-    }
-
-    expect shown_at(matter.kit)
-      == "I saw [Gap 1: a name is withheld.]. / He paid $500. / It rained."
-    expect anonymous().get(matter.sam).status() == 404
-  })
-}
-
-test "a passage that was marked since is carried back as by a correction" {
-  with_server(() => {
-    matter = Matter(parted("Intro. / He met Dr. Qvxqlcv at noon."))
-    expect correct(matter.ann, matter.path, 1, parted("Intro. / He met Dr. Quigley at noon."))
-        .status()
-      == 200
-    expect matter.mark("name", "Quigley").status() == 201
-    expect matter.go_back(1, based_on: 2).int_at("doubts") == 1
-    expect shown_at(matter.eve) == "Intro. / [Gap 1: one paragraph is closed for review.]"
-  })
-}
-
-test "a wording that was gained since is looked for in the earlier text" {
-  with_server(() => {
-    text = parted("He met Dr. Lopez at noon. / Quigley rang.")
-    matter = Matter(text)
-    expect matter.mark("name", "Lopez").status() == 201
-    expect correct(matter.ann, matter.path, 1, text.replace("Lopez", "Quigley")).int_at("doubts")
-      == 1
-    expect matter.review(2, 1, "withhold").status() == 200
-    expect matter.go_back(1, based_on: 2).int_at("doubts") == 0
-    expect shown_at(matter.eve)
-      == "He met Dr. [Gap 1: a name is withheld.] at noon. / [Gap 2: a name is withheld.] rang."
-  })
-}
-
-test "a doubt that was released since returns, and a lifted passage doesn't" {
-  with_server(() => {
-    matter = Matter(parted("I saw Ann Brown. / He wore a brown coat. / It rained."))
-    expect matter.mark("name", "Ann Brown").int_at("doubts") == 1
-    expect fix(anonymous(), matter.kit, "rained", "snowed").status() == 200
-    expect matter.review(2, 1, "release").int_at("doubts") == 0
-
-    expect matter.go_back(1, based_on: 2).int_at("doubts") == 1
-    expect matter.get("/doubts").body.contains("Doubt 1, in paragraph 2,")
-    expect shown_at(matter.eve)
-      == "I saw [Gap 1: a name is withheld.]. / [Gap 2: one paragraph is closed for review.] / It rained."
-
-    expect matter.ann.delete("{matter.path}/passages/1").status() == 204
-    expect matter.go_back(2, based_on: 3).int_at("doubts") == 0
-    expect shown_at(matter.eve) == "I saw Ann Brown. / He wore a brown coat. / It snowed."
-  })
-}
-
-fn newest_from(current: Int) -> List<Int> { List.filled_by(20, i => current - i) }
-
-test "she can go back to Kit's version after a long run of Sam's drafts" {
-  with_server(() => {
-    matter = Matter("Text 1.")
-    for number in 2..=27 {
-      link = if number == 2 { matter.kit } else { matter.sam }
-      expect fix(anonymous(), link, "{number - 1}", "{number}").status() == 200
-    }
-
-    expect matter.kept_versions() == newest_from(27) + [2, 1]
-    expect matter.get("?version=7").status() == 404
-    expect matter.go_back(7, based_on: 27).status() == 404
-    expect matter.go_back(27, based_on: 27).status() == 422
-    expect matter.go_back(2, based_on: 26).status() == 409
-    expect Matter { ..matter, ann: sign_up("bo") }.go_back(2, based_on: 27).status() == 404
-    expect matter.go_back(2, based_on: 27).status() == 200
-
-    expect matter.kept_versions() == newest_from(28) + [2, 1]
-    listed = matter.get("/versions")
-    expect listed.int_at("versions.0.restored_from") == 2
-    expect not listed.json_at("versions.0").contains("corrected_by")
-    kill()
-    start([])
-    expect matter.get("/versions").body == listed.body
-
-    expect fix(anonymous(), matter.sam, "2", "29").status() == 200
-    expect not matter.get("/versions").json_at("versions.0").contains("restored_from")
-    expect matter.get("/versions").json_at("versions.1") == listed.json_at("versions.0")
-  })
-}
-
-test "if she goes back as a draft and a mark arrive, one version is saved, and the mark isn't lost" {
-  with_server(() => {
-    matter = Matter("I savv Maria go.")
-    based_on = fix(anonymous(), matter.kit, "savv", "saw").text_at("based_on")
-    statuses = simulate(only: [], () => tasks.map_index(3, i => match i {
-      0 => matter.go_back(1, based_on: 2).status()
-      1 => send_draft(anonymous(), matter.kit, based_on, "I saw Maria run.").status()
-      else => matter.mark("name", "Maria").status()
-    }))
-
-    expect statuses is [200, 409, 201] | [409, 200, 201]
-    expected = if statuses[0] == 200 { "I savv Maria go." } else { "I saw Maria run." }
-    expect shown_at(matter.eve) == expected.replace("Maria", "[Gap 1: a name is withheld.]")
-    expect matter.kept_versions() == [3, 2, 1]
-  })
-}
-
-test "whatever fails, going back makes one version, and keeps the one that it replaces" {
-  with_server(() => {
-    matter = Matter("Maria left.")
-    expect fix(anonymous(), matter.kit, "Maria left", "Gone").status() == 200
-    retrying = Matter { ..matter, ann: matter.ann.with_header("idempotency-key", "k") }
-    reply = simulate(() => retrying.go_back(1, based_on: 2))
-    if reply.end is :status(200) { expect shown_at(matter.eve) == "Maria left." }
-
-    expect retrying.go_back(1, based_on: 2).int_at("version") == 3
-    expect matter.kept_versions() == [3, 2, 1]
-    expect matter.get("?version=2").text_at("text") == "Gone."
-  })
-}
 
 test "a passage is marked and listed with its label, and a bad label marks nothing" {
   with_server(() => {
@@ -566,22 +299,6 @@ test "a label that names someone isn't read out to those who mustn't know the na
 
     expect matter.set_label(2, "the doctor").status() == 200
     expect shown_at(matter.eve).ends_with("[Gap 2: the doctor is withheld.].")
-  })
-}
-
-test "her list doesn't say that a guess is open to its author once going back has withheld it" {
-  with_server(() => {
-    matter = Matter(parted("I saw Lopez. / It rainde."))
-    expect matter.mark("name", "Lopez").status() == 201
-    expect fix(anonymous(), matter.sam, "rainde.", parted("rainde. / Ask Lopez.")).status() == 200
-    expect matter.get("/doubts").contains("Closed to Eve. Still open to Sam, who typed it.")
-
-    expect fix(anonymous(), matter.kit, "rainde", "rained").status() == 200
-    expect matter.review(3, 1, "withhold").status() == 200 and matter.go_back(2, 3).status() == 200
-    expect shown_at(matter.eve).ends_with(second_closed)
-    expect shown_at(matter.sam).ends_with("Ask [Gap 2: a name is withheld.].")
-    expect matter.get("/doubts").body
-      .ends_with("Doubt 1, in paragraph 3, about Secret. \"Lopez\" repeats it. Closed to Eve.\n")
   })
 }
 

@@ -151,3 +151,12 @@ pub fn Matter.review(self, version: Int, take doubts: List<Int>, decision: Str) 
 pub fn Matter.correct(self, based_on: Int, text: Str) -> Reply {
   @put("/text", json.object().put("based_on", based_on).put("text", parted(text)).finish())
 }
+
+pub fn Matter.kept_versions(self) -> List<Int> {
+  listed = @get("/versions")
+  List.filled_by(listed.int_at("versions.size"), i => listed.int_at("versions.{i}.version"))
+}
+
+pub fn Matter.go_back(self, number: Int, based_on: Int) -> Reply {
+  @post("/versions/{number}/restore", json.object().put("based_on", based_on).finish())
+}

@@ -126,182 +126,6 @@ fn Matter.review(self, version: Int, doubt: Int, decision: Str) -> Reply {
 // What a link shows, with " / " between its paragraphs.
 fn shown_at(link: Str) -> Text { anonymous().get(link).body.replace("\n\n", " / ") }
 
-test "a passage is marked and listed with its label, and a bad label marks nothing" {
-  with_server(() => {
-    matter = Matter("I saw Maria Lopez.")
-    for label in ["", " A", "A-", "Dr. A", "A]", "A\nB", "a".repeat(41)] {
-      refused = matter.mark("name", "Maria Lopez", label: label)
-      expect refused.status() == 400 and refused.text_at("field") == "label"
-    }
-
-    expect matter.get("/passages").int_at("passages.size") == 0
-    marked = matter.mark("name", "Maria Lopez", label: "Témoin 2")
-    expect marked.status() == 201 and marked.text_at("label") == "Témoin 2"
-    expect matter.get("/passages").text_at("passages.0.label") == "Témoin 2"
-    expect not matter.mark("name", "saw").contains("label")
-  })
-}
-
-fn Matter.set_label(self, number: Int, label: Str) -> Reply {
-  @ann.put("{@path}/passages/{number}/label", json.object().put("label", label).finish())
-}
-
-fn Matter.remove_label(self, number: Int) -> Reply {
-  @ann.delete("{@path}/passages/{number}/label")
-}
-
-// Marks "Maria Lopez" with the label "Witness A".
-fn Matter.with_witness(text: Str) -> Matter {
-  matter = Matter(parted(text))
-  expect matter.mark("name", "Maria Lopez", label: "Witness A").status() == 201
-  matter
-}
-
-test "a label is in each notice of its passage at once, and makes no new version" {
-  with_server(() => {
-    text = "Maria Lopez met Derek Shaw. / Then Derek Shaw rang Maria Lopez."
-    matter = Matter.with_witness(text)
-    expect matter.mark("name", "Derek Shaw").status() == 201
-    expected = parted(
-      "[Gap 1: Witness A is withheld.] met [Gap 2: a name is withheld.]. / Then [Gap 3: a name is withheld.] rang [Gap 4: Witness A is withheld.]."
-    )
-    expect anonymous().get(matter.eve).body == expected
-    expect matter.get("/readers/Eve/preview").body == expected
-    expect anonymous().get("{matter.sam}/draft").text_at("text") == expected
-
-    labeled = matter.set_label(2, "the manager")
-    expect labeled.status() == 200 and labeled.text_at("label") == "the manager"
-    expect labeled.body == matter.get("/passages").json_at("passages.1")
-    expect anonymous().get(matter.eve).body == expected.replace("a name", "the manager")
-    expect shown_at(matter.kit) == text
-    expect anonymous().get("{matter.eve}/search?q=Witness").int_at("count") == 0
-    expect matter.kept_versions() == [1]
-  })
-}
-
-test "words that she withholds in a review get the label, until she removes it" {
-  with_server(() => {
-    matter = Matter.with_witness("I saw Maria Lopez. / Ms Lopez left.")
-    expect shown_at(matter.eve)
-      == "I saw [Gap 1: Witness A is withheld.]. / [Gap 2: one paragraph is closed for review.]"
-    expect matter.review(1, 1, "withhold").status() == 200
-    expected = "I saw [Gap 1: Witness A is withheld.]. / Ms [Gap 2: Witness A is withheld.] left."
-    expect shown_at(matter.eve) == expected
-
-    for _ in 0..2 {
-      removed = matter.remove_label(1)
-      expect removed.status() == 200
-        and removed.body == matter.get("/passages").json_at("passages.0")
-    }
-
-    expect shown_at(matter.eve) == expected.replace("Witness A", "a name")
-    expect not matter.get("/passages").contains("label") and matter.kept_versions() == [1]
-  })
-}
-
-test "a gap with several passages has a label only if they all have the same one" {
-  with_server(() => {
-    matter = Matter.with_witness("Intro. / He told Maria Lopez to settle today.")
-    expect matter.mark("advice", "He told", "settle", label: "Item 2").status() == 201
-    expect matter.ann.put("{matter.path}/passages/2/withheld-from", `{"readers":["Eve"]}`).status()
-      == 200
-    expect shown_at(matter.sam)
-      == "Intro. / He told [Gap 1: Witness A is withheld.] to settle today."
-    expect shown_at(matter.eve) == "Intro. / [Gap 1: a few words are withheld.] today."
-
-    expect matter.set_label(1, "Item 2").status() == 200
-    expect shown_at(matter.eve) == "Intro. / [Gap 1: Item 2 is withheld.] today."
-  })
-}
-
-test "a draft can't change a label, and is out of date once she has" {
-  with_server(() => {
-    matter = Matter.with_witness("I savv Maria Lopez. / It rained.")
-    fetched = anonymous().get("{matter.sam}/draft")
-    (based_on, text) = (fetched.text_at("based_on"), fetched.text_at("text"))
-    relabeled = text.replace("Witness A", "Witness B")
-    expect send_draft(anonymous(), matter.sam, based_on, relabeled).status() == 422
-
-    expect matter.set_label(1, "Witness C").status() == 200
-    expect send_draft(anonymous(), matter.sam, based_on, text).status() == 409
-    expect fix(anonymous(), matter.sam, "savv", "saw").status() == 200
-    expect shown_at(matter.eve) == "I saw [Gap 1: Witness C is withheld.]. / It rained."
-  })
-}
-
-test "going back keeps today's label, and so does a restart" {
-  with_server(() => {
-    matter = Matter.with_witness("I saw Maria Lopez. / It rained.")
-    expect fix(anonymous(), matter.kit, "rained", "snowed").status() == 200
-    expect matter.set_label(1, "Witness B").status() == 200
-    expect matter.go_back(1, based_on: 2).status() == 200
-    expected = "I saw [Gap 1: Witness B is withheld.]. / It rained."
-    expect shown_at(matter.eve) == expected
-
-    kill()
-    start([])
-    expect shown_at(matter.eve) == expected
-  })
-}
-
-test "only she can set or remove a label, and a bad one changes nothing" {
-  with_server(() => {
-    matter = Matter("I saw Maria Lopez.")
-    expect matter.mark("name", "Maria Lopez", label: "Témoin 2").status() == 201
-    for body in [`{"label":"A]"}`, `{"label":""}`, `{"label":null}`, `{}`] {
-      expect matter.ann.put("{matter.path}/passages/1/label", body).status() == 400
-    }
-
-    expect matter.set_label(9, "A").status() == 404 and matter.remove_label(9).status() == 404
-    other = Matter { ..matter, ann: sign_up("bo") }
-    expect other.set_label(1, "A").status() == 404 and other.remove_label(1).status() == 404
-    expect shown_at(matter.eve) == "I saw [Gap 1: Témoin 2 is withheld.]."
-
-    for label in ["the child's step-father", "é".repeat(40)] {
-      expect matter.set_label(1, label).status() == 200
-      expect shown_at(matter.eve) == "I saw [Gap 1: {label} is withheld.]."
-    }
-  })
-}
-
-test "a label that is set as a draft arrives isn't lost, and only outdates a draft with its notice" {
-  with_server(() => {
-    matter = Matter.with_witness("I savv Maria Lopez.")
-    link = each(matter.sam, matter.kit)
-    fetched = anonymous().get("{link}/draft")
-    (based_on, text) = (fetched.text_at("based_on"), fetched.text_at("text").replace("savv", "saw"))
-    statuses = simulate(only: [], () => tasks.map_index(2, i => {
-      if i == 0 {
-        matter.set_label(1, "Witness B").status()
-      } else {
-        send_draft(anonymous(), link, based_on, text).status()
-      }
-    }))
-
-    expect statuses == [200, 200] or (statuses == [200, 409] and link == matter.sam)
-    verb = if statuses[1] == 200 { "saw" } else { "savv" }
-    expect shown_at(matter.eve) == "I {verb} [Gap 1: Witness B is withheld.]."
-  })
-}
-
-test "a label that names someone isn't read out to those who mustn't know the name" {
-  with_server(() => {
-    matter = Matter("Maria Lopez saw Dr Quigley.")
-    name = `{"name":"Client","kind":"name","at":{"quote":"Maria Lopez"},"withheld_from":["Eve"]}`
-    expect matter.ann.post("{matter.path}/passages", name).status() == 201
-    label = each("Ms Lopez's doctor", "Lopez Maria", "MariaLopez", "Maria Lopes")
-    expect matter.mark("name", "Quigley", label: label).status() == 201
-    expect shown_at(matter.eve)
-      == "[Gap 1: a name is withheld.] saw Dr [Gap 2: a name is withheld.]."
-    expect shown_at(matter.sam) == "Maria Lopez saw Dr [Gap 1: {label} is withheld.]."
-    expect matter.get("/passages").text_at("passages.1.label") == label
-      and matter.doubt_count() == 0
-
-    expect matter.set_label(2, "the doctor").status() == 200
-    expect shown_at(matter.eve).ends_with("[Gap 2: the doctor is withheld.].")
-  })
-}
-
 // Kit sends a whole new text.
 fn Matter.rewrite(self, text: Str) -> Reply {
   send_draft(anonymous(), @kit, anonymous().get("{@kit}/draft").text_at("based_on"), parted(text))

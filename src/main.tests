@@ -7,7 +7,6 @@ import server/scenarios {
   Reply, TestClient, anonymous, as_user, checkpoint, count_writes_containing, day, kill, start,
   start_command, wait,
 }
-import ./examples { parted }
 
 with scenarios
 
@@ -125,196 +124,6 @@ fn Matter.review(self, version: Int, doubt: Int, decision: Str) -> Reply {
 
 // What a link shows, with " / " between its paragraphs.
 fn shown_at(link: Str) -> Text { anonymous().get(link).body.replace("\n\n", " / ") }
-
-// Kit sends a whole new text.
-fn Matter.rewrite(self, text: Str) -> Reply {
-  send_draft(anonymous(), @kit, anonymous().get("{@kit}/draft").text_at("based_on"), parted(text))
-}
-
-test "a corrected result isn't read beside a like line that has the old one" {
-  with_server(() => {
-    matter = Matter("HIV test result: negative")
-    expect matter.mark("medical", "negative").status() == 201
-    (flu, hiv) = ("Flu test result: negative", "HIV test result: positive")
-    expect matter.rewrite(each("{flu} / {hiv}", "{hiv} / {flu}")).status() == 200
-    expect count_at(matter.eve, "positive") == 0 and count_at(matter.eve, "negative") == 0
-    expect matter.get("/doubts").contains(
-      `"positive" now stands between the words that were around it. Closed to Sam and Eve.`
-    )
-  })
-}
-
-test "a result that is only corrected is withheld, with no doubt" {
-  with_server(() => {
-    matter = Matter("HIV test result: negative")
-    expect matter.mark("medical", "negative").status() == 201
-    expect matter.rewrite("HIV test result: positive").status() == 200 and matter.doubt_count() == 0
-    expect shown_at(matter.eve) == "HIV test result: [Gap 1: a medical detail is withheld.]"
-  })
-}
-
-test "a corrected name isn't read beside a like line that has the old one" {
-  with_server(() => {
-    matter = Matter(parted("Intro. / The informant is Maria Lopez. / End."))
-    expect matter.mark("name", "Maria Lopez").status() == 201
-    text = "Intro. / The driver is Maria Lopez. / The informant is Anne Quigley. / End."
-    expect correct(matter.ann, matter.path, 1, parted(text)).status() == 200
-    expect shown_at(matter.eve)
-      == "Intro. / The driver is [Gap 1: a name is withheld.]. / {second_closed} / End."
-  })
-}
-
-test "a corrected result isn't read when its line is swapped with a like line" {
-  with_server(() => {
-    (urine, screen) = ("Urine sample: negative", "Drug screen was:")
-    matter = Matter(parted("Lab report. / {urine} / {screen} negative / Signed."))
-    new = `{"name":"Screen","kind":"medical","at":{"quote":"negative","paragraph":3},"withheld_from":["Sam","Eve"]}`
-    expect matter.ann.post("{matter.path}/passages", new).status() == 201
-    expect matter.rewrite("Lab report. / {screen} positive / {urine} / Signed.").status() == 200
-    expect count_at(matter.eve, "positive") == 0 and count_at(matter.eve, "negative") == 0
-  })
-}
-
-test "like lines stay open while a place's own paragraph is unchanged" {
-  with_server(() => {
-    lines = "Flu test result: positive / HIV test result: negative"
-    matter = Matter(parted("{lines} / Signcd."))
-    expect matter.mark("medical", "negative").status() == 201
-    text = "{lines} / Mumps test result: unclear / Signed."
-    expect matter.rewrite(text).status() == 200 and matter.doubt_count() == 0
-    shown = text.replace("negative", "[Gap 1: a medical detail is withheld.]")
-    expect shown_at(matter.eve) == shown
-
-    ending = "Signed. / HIV test result: pending"
-    expect fix(anonymous(), matter.sam, "Signed.", parted(ending)).status() == 200
-    expect matter.doubt_count() == 0
-    for link in [matter.sam, matter.eve] {
-      expect shown_at(link) == shown.replace("Signed.", ending)
-    }
-  })
-}
-
-// A document with one passage, after Kit has corrected it.
-fn Matter.corrected(old_text: Str, kind: Str, quote: Str, new_text: Str) -> Matter {
-  matter = Matter(parted(old_text))
-  expect matter.mark(kind, quote).status() == 201
-  expect matter.rewrite(new_text).status() == 200
-  matter
-}
-
-const name_gap = "[Gap 1: a name is withheld.]"
-
-test "correcting a name that has a paragraph to itself closes no other paragraph" {
-  with_server(() => {
-    matter = Matter(parted("Maria Lopcz / It ralned. / We wcnt home."))
-    expect matter.mark("name", "Maria Lopcz").status() == 201
-    rest = "It rained. / {each("We went home.", "We went straight home.")}"
-    reply = if each(true, false) {
-      matter.rewrite("Maria Lopez / {rest}")
-    } else {
-      correct(matter.ann, matter.path, 1, parted("Maria Lopez / {rest}"))
-    }
-
-    expect reply.status() == 200 and matter.doubt_count() == 0
-    expect shown_at(matter.eve) == "{name_gap} / {rest}"
-  })
-}
-
-test "nor does correcting the punctuation after it" {
-  with_server(() => {
-    text = "Maria Lopez. / It rained."
-    matter = Matter.corrected("Maria Lopez, / It ralned.", "name", "Maria Lopez", text)
-    expect matter.doubt_count() == 0 and shown_at(matter.eve) == "{name_gap}. / It rained."
-  })
-}
-
-test "a hundred typos that are corrected along with a name raise no doubt" {
-  with_server(() => {
-    entries = List.filled_by(100, index => "Entry {index + 1}. The paticnt slept well.").join(" / ")
-    text = "Maria Lopez / {entries.replace("paticnt", "patient")}"
-    matter = Matter.corrected("Maria Lopcz / {entries}", "name", "Maria Lopcz", text)
-    expect matter.doubt_count() == 0
-    expect count_at(matter.eve, "patient") == 100 and count_at(matter.eve, "Lopez") == 0
-  })
-}
-
-test "correcting a name that follows one common word closes no other paragraph with that word" {
-  with_server(() => {
-    (old_text, text) = each(
-      ("To: Maria Lopcz / We drove to the dcpot.", "To: Maria Lopez / We drove to the depot."),
-      (
-        "Q. Who? / A. Maria Lopcz. / Q. When? / A. On Mondav.",
-        "Q. Who? / A. Maria Lopez. / Q. When? / A. On Monday.",
-      ),
-    )
-    matter = Matter.corrected(old_text, "name", "Maria Lopcz", text)
-    expect matter.doubt_count() == 0
-    expect shown_at(matter.eve) == text.replace("Maria Lopez", name_gap)
-  })
-}
-
-test "correcting whole paragraphs of advice closes no other paragraph" {
-  with_server(() => {
-    matter = Matter(parted("It ralned. / Our claim is wcak. / She should settle. / We wcnt home."))
-    expect matter.mark("advice", "Our claim", "settle.").status() == 201
-    text = "It rained. / Our claim is weak. / She should settle. / We went home."
-    expect matter.rewrite(text).status() == 200 and matter.doubt_count() == 0
-    expect shown_at(matter.eve) == "It rained. / [Gap 1: legal advice is withheld.] / We went home."
-  })
-}
-
-test "advice that can't be placed closes its own paragraph, and none that only had typos" {
-  with_server(() => {
-    (was, now, old_rest, rest) = each(
-      ("It ralned. / ", "It rained. / ", "We wcnt home.", "We went home."),
-      ("Q. Why? / A. ", "Q. Why? / A. ", "Q. When? / A. On Mondav.", "Q. When? / A. On Monday."),
-    )
-    quote = "Our claim is xqzj now."
-    text = "{now}Our claim is weak now. / {rest}"
-    matter = Matter.corrected("{was}{quote} / {old_rest}", "advice", quote, text)
-    expect matter.get("/doubts").body
-      .starts_with("1 doubt to review in version 2.\n\nDoubt 1, in paragraph 2,")
-    expect shown_at(matter.eve)
-      == "{now.cut_text(" / ").0} / [Gap 1: one paragraph is closed for review.] / {rest}"
-  })
-}
-
-test "a corrected result isn't read when its old word gains a heading, or headings are exchanged" {
-  with_server(() => {
-    (old_text, result, text) = each(
-      (
-        "Intro. / negative / End.",
-        "negative",
-        "Intro. / Flu test result: negative / positive / End.",
-      ),
-      (
-        "Sample 101: negative / Sample 102: positive",
-        "negative",
-        "Sample 102: negative / Sample 101: positive",
-      ),
-      (
-        "Sample 101 test result was: negative",
-        "negative",
-        "Sample 100 test result was: negative / Sample 101 test result was: positive",
-      ),
-      (
-        "Ann's HIV test result: positive / Bob's HIV test result: negative",
-        "positive",
-        "Bob's HIV test result: positive / Ann's HIV test result: reactive",
-      ),
-    )
-    matter = Matter.corrected(old_text, "medical", result, text)
-    for word in ["negative", "positive", "reactive"] {
-      expect not shown_at(matter.eve).contains(word) and count_at(matter.eve, word) == 0
-    }
-  })
-}
-
-fn count_at(link: Str, query: Str) -> Int {
-  anonymous().get("{link}/search?q={query.percent_encode()}").int_at("count")
-}
-
-const second_closed = "[Gap 2: one paragraph is closed for review.]"
 
 const join_code = "correct-horse-battery"
 

@@ -94,21 +94,21 @@ test "what she released stays open while it reads the same" {
 fn with_may_released(sentence: Str) -> Document {
   var case = case_withholding("May rang.\n\nIt was wet.\n\n{sentence}", "May", :name)
   marking.release_place(edit case, 1, 2)
-  expect seen_by(case, "Lee") == "# rang.\n\nIt was wet.\n\n{sentence}"
+  expect seen_by(case, "Eve") == "# rang.\n\nIt was wet.\n\n{sentence}"
   case
 }
 
 test "a release doesn't pass to the same word in a new sentence" {
   var case = with_may_released("The lease ended in May last year.")
   correct(edit case, "May rang.\n\nIt was wet.\n\nDoctors told May she has cancer.")
-  expect seen_by(case, "Lee") == "# rang.\n\nIt was wet.\n\nDoctors told # she has cancer."
+  expect seen_by(case, "Eve") == "# rang.\n\nIt was wet.\n\nDoctors told # she has cancer."
 }
 
 test "nor does the release of a doubt" {
   var case = case_withholding("I saw Ann Brown.\n\nA Brown van went by.", "Ann Brown", :name)
   release(edit case, [1])
   correct(edit case, "I saw Ann Brown.\n\nOur informant is Ms Brown of Leeds.")
-  expect doubts_of(case) == ["partial_repeat: Brown"] and seen_by(case, "Lee") == "I saw #.\n\n#"
+  expect doubts_of(case) == ["partial_repeat: Brown"] and seen_by(case, "Eve") == "I saw #.\n\n#"
 }
 
 type Few = Int where 0 <= it <= 5
@@ -133,7 +133,7 @@ test "a release never opens its word among words that she didn't hear with it" (
   sentence = later.around("May", illness)
   retype(edit case, author, seen_by(case, author).replace(released.around("May", lease), sentence))
   is_unchanged = sentence == released.around("May", lease)
-  expect found_by(case, "Lee", "May") == if is_unchanged { 1 } else { 0 }
+  expect found_by(case, "Eve", "May") == if is_unchanged { 1 } else { 0 }
 }
 
 test "and it holds while its sentence is only respelled, or moved, or other text changes" (
@@ -147,7 +147,7 @@ test "and it holds while its sentence is only respelled, or moved, or other text
     case.text.replace("wet", "a fine day") + "\n\nThe end.",
   )
   send(edit case, text, each(true, false))
-  expect found_by(case, "Lee", "May") == 1
+  expect found_by(case, "Eve", "May") == 1
 }
 
 test "releasing a lost passage's paragraph doesn't release a near repeat in it" {
@@ -334,12 +334,12 @@ test "signs that are added to a place are withheld at once, and what was open ar
 
   quote = own.around("4,000")
   var case = case_withholding("Intro.\n\n{front}{open.around(quote)}{back}", quote)
-  shown = stretches_for(case, "Lee")
+  shown = stretches_for(case, "Eve")
   expect shown == ["Intro.\n\n{front}{written(open.front)}", "{written(open.back)}{back}"]
 
   changed = added.around(own.around(each("4,000", "4,OO9")))
   send(edit case, "Intro.\n\n{front}{open.around(changed)}{back}", is_kit)
-  expect stretches_for(case, "Lee") == shown and case.doubt_count() == 0
+  expect stretches_for(case, "Eve") == shown and case.doubt_count() == 0
 
   send(edit case, "Preface.\n\n{case.text}", not is_kit)
   expect case.passages[0].places.map(it => it.span.of(case.text)) == [changed[..]]
@@ -348,7 +348,7 @@ test "signs that are added to a place are withheld at once, and what was open ar
 test "so are those on a new repeat" (added: Flanks, is_kit: Bool) {
   var case = case_withholding("He is HIV now.", "HIV")
   send(edit case, "He is HIV now.\n\nShe is ({added.around("HIV")}), too.", is_kit)
-  expect stretches_for(case, "Lee") == ["He is ", " now.\n\nShe is (", "), too."]
+  expect stretches_for(case, "Eve") == ["He is ", " now.\n\nShe is (", "), too."]
   expect case.doubt_count() == 0
 }
 
@@ -378,7 +378,7 @@ test "a repeat in an unchanged paragraph keeps its signs open when a correction 
 test "a sign that is added to a released repeat doesn't end the release" {
   var case = with_may_released("The lease ended in May last year.")
   send(edit case, case.text.replace("May last", "May- last"), each(true, false))
-  expect seen_by(case, "Lee").ends_with("in May- last year.")
+  expect seen_by(case, "Eve").ends_with("in May- last year.")
 }
 
 test "a sign can be added to a place that is two wordings in one, or to one of twenty" {
@@ -487,7 +487,7 @@ test "words in doubt are closed when their paragraph is dropped and put back" {
     correct(edit case, text)
   }
 
-  for reader in ["Sam", "Lee"] {
+  for reader in ["Sam", "Eve"] {
     expect seen_by(case, reader) == "#\n\n#\n\nIt rained." and found_by(case, reader, "Maria") == 0
   }
 
@@ -500,7 +500,7 @@ test "so are words that an assistant brings back later, spelled differently" {
   var case = case_withholding(meeting("Lopez"), "Lopez", :name)
   for text in [meeting("Quigley")[..], no_meeting, no_meeting] { correct(edit case, text) }
   retype(edit case, "Kit", "Intro.\n\nHe rnet Dr. Quiglcy at noon.\n\nIt rained.")
-  for reader in ["Sam", "Lee"] {
+  for reader in ["Sam", "Eve"] {
     expect seen_by(case, reader) == "#\n\n#\n\nIt rained."
     expect found_by(case, reader, "Quiglcy") == 0
   }
@@ -522,7 +522,7 @@ test "new words are open if they're from an assistant who mustn't see the passag
   expect case.doubt_count() == 1
   retype(edit case, "Sam", "#\n\nIt rained.\n\nIt snowed.")
   expect case.doubt_count() == 1
-  expect seen_by(case, each("Sam", "Lee")) == "#\n\nIt rained.\n\nIt snowed."
+  expect seen_by(case, each("Sam", "Eve")) == "#\n\nIt rained.\n\nIt snowed."
 }
 
 test "a guess that its author takes out again doesn't close later words" {
@@ -600,7 +600,7 @@ test "words that go from any doubt are closed wherever they come back, until she
         send(edit case, with_words(case.text, "zx".repeat(number + 1), paragraph, is_alone), is_kit)
       :sam_adds => {
         retype(edit case, "Sam", "{seen_by(case, "Sam")}\n\nIt snowed.")
-        expect seen_by(case, "Lee").ends_with("It snowed.")
+        expect seen_by(case, "Eve").ends_with("It snowed.")
       }
       :withhold_new_doubts => {
         new_doubts = case.passages[0].doubts.filter(it => not undecided.has(it.number))
@@ -609,7 +609,7 @@ test "words that go from any doubt are closed wherever they come back, until she
       }
     }
 
-    for reader in ["Sam", "Lee"] {
+    for reader in ["Sam", "Eve"] {
       expect not seen_by(case, reader).bytes.any(c => c is 'q' | 'x' | 'z')
     }
 
@@ -625,7 +625,7 @@ test "new words are open while a doubt still has all of its own, unless its pass
   doubted = each(Doubted.all)
   var case = case_with_doubt(doubted)
   send(edit case, "{case.text}\n\nThe end.", each(true, false))
-  expect seen_by(case, "Lee").ends_with("The end.") == (doubted is not :lost)
+  expect seen_by(case, "Eve").ends_with("The end.") == (doubted is not :lost)
 }
 
 test "a guess that is taken out again leaves its author reading what a wrong one would" (
@@ -700,7 +700,7 @@ test "a corrected result is never read, whatever like lines are added, moved or 
   }
 
   send(edit case, lines.join("\n\n"), is_kit)
-  expect not seen_by(case, each("Sam", "Lee")).bytes.any(c => c is 'q' | 'x' | 'z')
+  expect not seen_by(case, each("Sam", "Eve")).bytes.any(c => c is 'q' | 'x' | 'z')
   examples.expect_true_list(case)
 }
 
@@ -772,7 +772,7 @@ fn expect_new_words_closed(old_text: [List<Word>], new_text: [List<Word>], is_ki
   send(edit case, prose(new_text), is_kit)
 
   (old_words, new_words) = (old_text.join([]), new_text.join([]))
-  (gaps, transcript) = (view.gaps(case, "Lee"), Transcript(case.text))
+  (gaps, transcript) = (view.gaps(case, "Eve"), Transcript(case.text))
   for (front, back) in changed_frames(old_text, new_text, case) {
     stood = stretches_between(old_text, front, back)
       .map(((start, end)) => without_secret(old_words[start..end]))
@@ -882,7 +882,7 @@ test "a place that is respelled among the same words closes nothing, whatever ot
 
   var case = case_withholding(old_text, was, :medical)
   send(edit case, text, is_kit)
-  expect doubts_of(case).is_empty() and seen_by(case, "Lee") == text.replace(now, "#")
+  expect doubts_of(case).is_empty() and seen_by(case, "Eve") == text.replace(now, "#")
 }
 
 // How the scanner misread a phrase of two words.
@@ -945,7 +945,7 @@ test "words between the nearest words stay open for being respelled, but for no 
 
   var case = case_withholding(old_text.join("\n\n"), "qqxq", :medical)
   send(edit case, text.join("\n\n"), is_kit)
-  shown = seen_by(case, "Lee")
+  shown = seen_by(case, "Eve")
   expect not shown.bytes.any(c => c is 'q' | 'x' | 'z')
 
   has_lost_place = case.passages[0].doubts.any(doubt => doubt.reason is :lost)
@@ -1003,7 +1003,7 @@ test "a place over several paragraphs has nearest words in its first and its las
     "qqxq. xqz",
     "His advice is qqxq.\n\nxqz and so on.\n\nOur advice is zz.\n\nxx.\n\nzx and so on.",
   )
-  expect not seen_by(case, "Lee").bytes.any(c => c is 'q' | 'x' | 'z')
+  expect not seen_by(case, "Eve").bytes.any(c => c is 'q' | 'x' | 'z')
 }
 
 test "a place that is a whole paragraph closes new paragraphs only if its own gains a word" {
@@ -1076,14 +1076,14 @@ test "where README.md says that the rule about nearest words stops, the new word
     "HIV test result: qqxz\n\nHIV test result: zzz",
   )
   correct(edit case, "Notes.\n\n{lines}\n\nEnd.")
-  expect found_by(case, "Lee", "zzz") == 1
+  expect found_by(case, "Eve", "zzz") == 1
 }
 
 test "so are they if the alignment takes them, and all else in their line, for respellings" {
   (first, second) = ("Sample 101 HIV test result:", "Sample 102 HIV test result:")
   old_text = "{first} positive\n\n{second} negative"
   case = corrected(old_text, "positive", "{second} positive\n\n{first} reactive")
-  expect found_by(case, "Lee", "reactive") == 1
+  expect found_by(case, "Eve", "reactive") == 1
 }
 
 // The next four tests show where rules 5 and 8 stop today. If one fails because the service now
@@ -1112,11 +1112,11 @@ test "dropped words in doubt are open if an assistant who mustn't see the passag
   var case = case_withholding(meeting("Lopez"), "Lopez", :name)
   for text in [meeting("Quigley")[..], no_meeting] { correct(edit case, text) }
   retype(edit case, "Sam", "#\n\nHe met Dr. Quigley at noon.\n\nIt rained.")
-  expect seen_by(case, "Lee") == "#\n\nHe met Dr. Quigley at noon.\n\nIt rained."
+  expect seen_by(case, "Eve") == "#\n\nHe met Dr. Quigley at noon.\n\nIt rained."
 }
 
 test "another copy of words in doubt is open, unless it's a repeat of the passage too" {
   case =
     corrected("I saw Lopez go.\n\nMaria rang.", "Lopez", "I saw Maria Lopez go.\n\nMaria rang.")
-  expect doubts_of(case) == ["beside: Maria"] and seen_by(case, "Lee") == "#\n\nMaria rang."
+  expect doubts_of(case) == ["beside: Maria"] and seen_by(case, "Eve") == "#\n\nMaria rang."
 }

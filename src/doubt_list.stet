@@ -10,7 +10,7 @@ import ./words { Run, on_one_line }
 const max_listed = 200
 const max_quoted_words = 20
 
-// "Sam", "Sam and Kit", or "Sam, Kit and Lee".
+// "Sam", "Sam and Kit", or "Sam, Kit and Eve".
 fn in_words(names: [Text]) -> Text {
   match names {
     [] => "nobody"
@@ -157,7 +157,7 @@ pub fn read_out(document: Document) -> Text {
   list
 }
 
-expect in_words(["Sam", "Kit", "Lee"]) == "Sam, Kit and Lee" and in_words(["Sam"]) == "Sam"
+expect in_words(["Sam", "Kit", "Eve"]) == "Sam, Kit and Eve" and in_words(["Sam"]) == "Sam"
 expect quoted(Transcript("a\nb"), Span { start: 0, end: 3 }) == `"a b"`
 
 expect quoted(Transcript("so ".repeat(21)), Span { start: 0, end: 62 })

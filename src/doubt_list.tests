@@ -15,7 +15,7 @@ test "a doubt whose paragraph is dropped closes one beside it, and the list name
     :name,
   )
   retype(edit case, "Kit", "{opening}\n\n{middle}\n\nNobody answered.")
-  gone = "about Secret. The words that were in question have gone from here. Closed to Sam and Lee."
+  gone = "about Secret. The words that were in question have gone from here. Closed to Sam and Eve."
   expect read_out(case).lines() == [
     "2 doubts to review in version 2.",
     "",
@@ -24,7 +24,7 @@ test "a doubt whose paragraph is dropped closes one beside it, and the list name
     "Doubt 2, in paragraph 3, {gone}",
   ]
 
-  expect seen_by(case, each("Sam", "Lee")) == "#\n\nI worked nights.\n\n#\n\nNobody answered."
+  expect seen_by(case, each("Sam", "Eve")) == "#\n\nI worked nights.\n\n#\n\nNobody answered."
   expect search.search(view.view_for(case, "Sam"), "answered").matches[0].paragraph == 4
 
   release(edit case, doubt_numbers(case))
@@ -214,7 +214,7 @@ test "a paragraph that is shared out between its neighbors hasn't been dropped" 
 test "a closed paragraph that an assistant joins other text to is listed as a part" {
   var case = case_withholding("Maria Lopez.\n\nMs Lopez rang.\n\nIt rained.", "Maria Lopez", :name)
   retype(edit case, "Sam", "#.\n\n# It rained.")
-  expect seen_by(case, each("Sam", "Lee")) == "#.\n\n# It rained."
+  expect seen_by(case, each("Sam", "Eve")) == "#.\n\n# It rained."
   expect read_out(case).contains("Doubt 1, in part of paragraph 2, about")
 
   correction.correct(edit case, copy case.text)
@@ -225,7 +225,7 @@ test "a closed paragraph that an assistant joins other text to is listed as a pa
 test "a doubt that ends in the spaces before a paragraph doesn't name that one" {
   var case = case_withholding("I saw Lopez.\n\nIt rained.", "Lopez.\n\n\u{a0}")
   retype(edit case, "Sam", "I saw #\n\nIt rained.\n\nAsk Lopez.\n\n\u{a0}The end.")
-  expect seen_by(case, "Lee") == "I saw #\n\nIt rained.\n\n#The end."
+  expect seen_by(case, "Eve") == "I saw #\n\nIt rained.\n\n#The end."
   expect read_out(case).contains("Doubt 1, in paragraph 3, about")
 }
 

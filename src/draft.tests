@@ -10,7 +10,7 @@ test "what is hidden from an assistant comes through their correction unchanged"
     case_withholding("I savv MARÍA\n Lopez go.\n\nMs Lopez ralsed  it.\n\nTbe end.", "Maria Lopez")
   retype(edit case, "Sam", "Then I saw # leave.\n\n#\n\nThe end.")
   expect case.text == "Then I saw MARÍA\n Lopez leave.\n\nMs Lopez ralsed  it.\n\nThe end."
-  expect seen_by(case, "Lee") == "Then I saw # leave.\n\n#\n\nThe end."
+  expect seen_by(case, "Eve") == "Then I saw # leave.\n\n#\n\nThe end."
 }
 
 test "a draft that drops, rewords, reorders, repeats or invents a notice is refused" {
@@ -99,7 +99,7 @@ test "signs that an assistant adds to a passage they may see leave the one besid
   var case = case_withholding("He is HIV, $500 a month.", "HIV")
   new = NewPassage { name: "Cost", at: Selection { quote: "$500" }, withheld_from: ["Kit"] }
   _ = marking.mark(edit case, new)
-  case.set_link("Kit", Link { token_hash: "Kit", expires_at: Moment.epoch() + 1h })
+  examples.give_link(edit case, "Kit")
   before = copy case
   retype(edit case, "Kit", "He is HIV+-#% a month.")
   expect is_fair_correction(before, case, Moment.epoch())
@@ -112,9 +112,9 @@ test "a right guess stays open to its author alone, until the lawyer decides" {
   retype(edit case, "Sam", "I saw # go.\n\nWho? Maria?")
   retype(edit case, "Kit", "We saw Maria go.\n\nWho was it? Maria?")
   expect seen_by(case, "Sam") == "We saw # go.\n\nWho was it? Maria?"
-  expect seen_by(case, "Lee") == "We saw # go.\n\n#"
+  expect seen_by(case, "Eve") == "We saw # go.\n\n#"
   expect doubt_list.read_out(case)
-    .contains(`"Maria" repeats it. Closed to Lee. Still open to Sam, who typed it.`)
+    .contains(`"Maria" repeats it. Closed to Eve. Still open to Sam, who typed it.`)
 
   review.decide(edit case, Review { version: 3, doubts: [1], decision: :withhold })
   expect seen_by(case, "Sam") == "We saw # go.\n\nWho was it? #?"
@@ -150,7 +150,7 @@ test "a draft that is all right guesses doesn't fill her list" {
   draft = "I saw #.\n\nIt rained.\n\n{"Lee ".repeat(5_000)}"
   retype(edit case, "Sam", draft)
   expect case.doubt_count() == 1
-  expect seen_by(case, "Sam") == draft and seen_by(case, "Lee") == "I saw #.\n\nIt rained.\n\n# "
+  expect seen_by(case, "Sam") == draft and seen_by(case, "Eve") == "I saw #.\n\nIt rained.\n\n# "
 }
 
 test "a passage's first 1,000 doubts are separate, and after that each draft adds one" {
@@ -159,13 +159,13 @@ test "a passage's first 1,000 doubts are separate, and after that each draft add
   for (guesses, total) in [(1_000, 1_000), (2, 1_001), (2_000, 1_002)] {
     retype(edit case, author, "{seen_by(case, author)}\n\nPage {total}:{" Lee".repeat(guesses)}")
     expect case.doubt_count() == total and case.doubts_made == total
-    expect not seen_by(case, "Lee").contains("Lee")
+    expect not seen_by(case, "Eve").contains("Lee")
     examples.expect_true_list(case)
   }
 
   // She has heard only the first of the last doubt's repeats, so releasing it lists each of them.
   examples.release(edit case, [1_002])
-  expect case.doubt_count() == 3_001 and not seen_by(case, "Lee").contains("Lee")
+  expect case.doubt_count() == 3_001 and not seen_by(case, "Eve").contains("Lee")
 }
 
 test "a place that is lost among so many is closed, and so are later new words" {
@@ -174,7 +174,7 @@ test "a place that is lost among so many is closed, and so are later new words" 
   retype(edit case, "Kit", "Intro.\n\nI saw Quigley go.{pages.replace(".", ".\n\nNew.")}")
   expect case.passages[0].doubts.map(it => it.reason) == [:lost]
   retype(edit case, "Kit", "Ask Quigley.\n\n{case.text}")
-  expect seen_by(case, "Lee") == "#\n\nIntro.\n\n#"
+  expect seen_by(case, "Eve") == "#\n\nIntro.\n\n#"
 }
 
 type Piece = right_guess | near_guess | surname | word | space | paragraph | other(Text)
@@ -250,9 +250,7 @@ fn review_one(edit case: Document, pick: u8) {
 
 fn expect_name_kept(steps: [Step]) {
   var case = case_withholding("I saw Maria Lopez at noon.\n\nMs Lopez rang.", "Maria Lopez")
-  for name in ["Sam", "Kit"] {
-    case.set_link(name, Link { token_hash: name, expires_at: Moment.epoch() + 1h })
-  }
+  for name in ["Sam", "Kit"] { examples.give_link(edit case, name) }
 
   for step in steps {
     match step {
@@ -275,16 +273,14 @@ fn expect_name_kept(steps: [Step]) {
       :lawyer_reviews(pick) => review_one(edit case, pick)
     }
 
-    expect search.search(view.view_for(case, "Lee"), "Maria Lopez").count == 0
+    expect search.search(view.view_for(case, "Eve"), "Maria Lopez").count == 0
     expect doubt_list.read_out(case).count("\nDoubt ") == min(case.doubt_count(), 200)
     examples.expect_true_list(case)
-    for reader in ["Lee", "Kit"] { examples.expect_ordinary(case, reader) }
+    for reader in ["Eve", "Kit"] { examples.expect_ordinary(case, reader) }
   }
 }
 
-test "whoever edits, marks or reviews, the client never finds the withheld name" (
-  steps: List<Step>,
-) {
+test "whoever edits, marks or reviews, Eve never finds the withheld name" (steps: List<Step>) {
   expect_name_kept(steps)
 }
 
@@ -297,7 +293,7 @@ fn stored_earlier(text: Str) -> Document {
   var case = case_withholding(text, "Maria Lopez")
   case.passages[0].doubts.retain(doubt => doubt.words.of(text) != "mlopez")
   case.passages[0].searched_under = 0
-  case.set_link("Sam", Link { token_hash: "Sam", expires_at: Moment.epoch() + 1h })
+  examples.give_link(edit case, "Sam")
   case
 }
 
@@ -306,7 +302,7 @@ test "a repeat that a stored text already had isn't taken for the next assistant
   var case = copy before
   retype(edit case, "Sam", "Our # is mlopez.\n\n#\n\nThe end, said MsLopez.")
   expect seen_by(case, "Sam") == "#\n\n#\n\nThe end, said MsLopez."
-  expect seen_by(case, "Lee") == "#\n\n#\n\n#"
+  expect seen_by(case, "Eve") == "#\n\n#\n\n#"
   expect is_fair_correction(before, case, Moment.epoch())
 
   review.decide(edit case, Review { version: 2, doubts: [2], decision: :release })
@@ -332,7 +328,7 @@ test "an assistant can still correct after parting two gaps that touched, when t
   for outline in ["#.\n\n##", "#.\n\n#\n\n#"] { retype(edit case, "Sam", outline) }
   examples.release(edit case, [2])
   retype(edit case, "Sam", "Notes.\n\n#.\n\n#\n\nLopez rang.")
-  expect seen_by(case, "Lee") == "Notes.\n\n#.\n\n#\n\nLopez rang."
+  expect seen_by(case, "Eve") == "Notes.\n\n#.\n\n#\n\nLopez rang."
 }
 
 test "and if an earlier build has already left the doubt's words outside what it closes" {
@@ -342,5 +338,5 @@ test "and if an earlier build has already left the doubt's words outside what it
   case.passages[0].doubts[0].words = spans.point(case.text.size - "End.".size)
   retype(edit case, "Sam", "Notes.\n\n#.\n\n#\n\nEnd.")
   correction.correct(edit case, copy case.text)
-  expect seen_by(case, "Lee") == "Notes.\n\n#.\n\n#\n\nEnd."
+  expect seen_by(case, "Eve") == "Notes.\n\n#.\n\n#\n\nEnd."
 }

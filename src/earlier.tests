@@ -39,7 +39,7 @@ test "a stored doubt that closed a blank line now closes just its paragraph" {
 fn closes_new_words(take case: Document) -> Bool {
   var corrected = case
   correction.correct(edit corrected, "Intro.\n\nIt rained.\n\nAsk Quigley.")
-  examples.found_by(corrected, "Lee", "Quigley") == 0
+  examples.found_by(corrected, "Eve", "Quigley") == 0
 }
 
 test "a stored doubt closes new words if its passage was lost or its words have gone, unless it's a guess" {

@@ -1,7 +1,7 @@
 // Helpers that build documents for the tests of several modules.
 import unicode
 import ./correction
-import ./document { Document, Reader }
+import ./document { Document, Link, Reader }
 import ./doubt_list
 import ./draft
 import ./kept
@@ -20,20 +20,25 @@ pub fn parted(text: Str) -> Text { text.replace(" / ", "\n\n") }
 
 pub fn slashed(text: Str) -> Text { text.replace("\n\n", " / ") }
 
-// Sam and Kit are assistants, and Lee is the client.
+// Sam and Kit are assistants, and Eve is an expert.
 pub fn case_of(text: Str) -> Document {
   readers: List<Reader> = [
     Reader { name: "Sam", role: :assistant },
     Reader { name: "Kit", role: :assistant },
-    Reader { name: "Lee", role: :client },
+    Reader { name: "Eve", role: :expert },
   ]
 
   Document { title: "Statement", text, readers }
 }
 
-// Withholds the selection from Sam and Lee. Kit may read it.
+// The link is live at `Moment.epoch()`.
+pub fn give_link(edit case: Document, reader: Str) {
+  case.set_link(reader, Link { token_hash: reader, expires_at: Moment.epoch() + 1h })
+}
+
+// Withholds the selection from Sam and Eve. Kit may read it.
 pub fn withhold(edit case: Document, take at: Selection, kind: Kind? = none) {
-  new = NewPassage { name: "Secret", kind, at, withheld_from: ["Sam", "Lee"] }
+  new = NewPassage { name: "Secret", kind, at, withheld_from: ["Sam", "Eve"] }
   _ = marking.mark(edit case, new)
 }
 

@@ -97,7 +97,7 @@ fn take_step(edit case: Document, step: Step) {
       )
     }
     :changes_readers(passage, from_sam) => marking.withhold_from(edit case, Int(passage) % 2 + 1, [
-      "Lee",
+      "Eve",
       if from_sam { "Sam" } else { "Kit" },
     ])
     :labels(passage, label) => marking.set_label(
@@ -108,10 +108,10 @@ fn take_step(edit case: Document, step: Step) {
   }
 }
 
-// Every passage is withheld from Lee.
+// Every passage is withheld from Eve.
 fn expect_no_label_to_tell(case: Document) {
   places = case.passages.flat_map(it => it.places).map(place => Words(place.span.of(case.text)))
-  for told in view.told_of(view.gaps(case, "Lee"), case, "Lee") {
+  for told in view.told_of(view.gaps(case, "Eve"), case, "Eve") {
     if told is :labeled(label) {
       expect places.all(place => Words(label).find(place).is_empty())
     }
@@ -130,18 +130,16 @@ test "the store accepts every correction, and its author gets back what they sen
     name: "Home",
     kind: :address,
     at: Selection { quote: "12 Elm Road" },
-    withheld_from: ["Kit", "Lee"],
+    withheld_from: ["Kit", "Eve"],
   })
 
-  for name in ["Sam", "Kit"] {
-    case.set_link(name, Link { token_hash: name, expires_at: Moment.epoch() + 1h })
-  }
+  for name in ["Sam", "Kit"] { examples.give_link(edit case, name) }
 
   for step in steps.first_items(16) {
     take_step(edit case, step)
     expect_true_list(case)
     expect_no_label_to_tell(case)
-    examples.expect_ordinary(case, "Lee")
+    examples.expect_ordinary(case, "Eve")
   }
 }
 
@@ -163,9 +161,7 @@ test "the store accepts going back to any version, which opens nothing that it h
     :name,
   )
   examples.withhold(edit case, Selection { quote: "12 Elm Road" }, :address)
-  for name in ["Sam", "Kit"] {
-    case.set_link(name, Link { token_hash: name, expires_at: Moment.epoch() + 1h })
-  }
+  for name in ["Sam", "Kit"] { examples.give_link(edit case, name) }
 
   var events = List<Event>(), replaced = List<Document>(), withheld = List<(Int, Text)>()
   for (author, edits, others) in rounds.first_items(6) {
@@ -184,8 +180,8 @@ test "the store accepts going back to any version, which opens nothing that it h
         then = replaced[Int(pick) % replaced.size]
         restoring.restore(edit case, versions.current(then))
         expect restores_restrictions(before, case, versions.current(then))
-        for gap in view.gaps(then, "Lee") {
-          expect spans.find_covering(view.gaps(case, "Lee"), gap) is not none
+        for gap in view.gaps(then, "Eve") {
+          expect spans.find_covering(view.gaps(case, "Eve"), gap) is not none
         }
 
         for (version, wording) in withheld {
@@ -193,7 +189,7 @@ test "the store accepts going back to any version, which opens nothing that it h
 
           found = Words(case.text)
           for run in found.find(Words(wording)) {
-            expect spans.find_covering(view.gaps(case, "Lee"), found.span_of(run)) is not none
+            expect spans.find_covering(view.gaps(case, "Eve"), found.span_of(run)) is not none
           }
         }
 
@@ -212,6 +208,6 @@ test "the store accepts going back to any version, which opens nothing that it h
     expect Set.of(examples.doubt_numbers(case)).size == case.doubt_count()
     expect_true_list(case)
     expect_no_label_to_tell(case)
-    examples.expect_ordinary(case, "Lee")
+    examples.expect_ordinary(case, "Eve")
   }
 }

@@ -110,23 +110,23 @@ fn expect_in_doubt(wording: Str, kind: Kind?, repeat: Str) {
   var case = case_with_paragraph(wording, kind, "Xxx {repeat} yyy.", arrival)
   (open, closed) = ("It was #; it rained.\n\nXxx {repeat} yyy.", "It was #; it rained.\n\n#")
   expect case.passages[0].doubts.map(doubt => doubt.words.of(case.text)) == [repeat]
-  expect seen_by(case, "Lee") == closed and found_by(case, "Lee", repeat) == 0
+  expect seen_by(case, "Eve") == closed and found_by(case, "Eve", repeat) == 0
   expect seen_by(case, "Sam") == if arrival is :from_sam { open } else { closed }
   expect seen_by(case, "Kit") == case.text
 
   correction.correct(edit case, "{case.text} Yy.")
-  expect seen_by(case, "Lee") == closed
+  expect seen_by(case, "Eve") == closed
   expect seen_by(case, "Sam") == if arrival is :from_sam { "{open} Yy." } else { closed }
 
   review.decide(edit case, Review { version: case.version, doubts: [1], decision: :release })
   correction.correct(edit case, "{case.text} Y.")
-  expect doubts_of(case).is_empty() and seen_by(case, "Lee") == "{open} Yy. Y."
+  expect doubts_of(case).is_empty() and seen_by(case, "Eve") == "{open} Yy. Y."
 }
 
 fn expect_no_doubt(wording: Str, kind: Kind?, other: Str) {
   case = case_with_paragraph(wording, kind, "Then {other} came up.", each(Arrival.all))
   expect doubts_of(case).is_empty()
-  expect seen_by(case, "Lee") == "It was #; it rained.\n\nThen {other} came up."
+  expect seen_by(case, "Eve") == "It was #; it rained.\n\nThen {other} came up."
 }
 
 test "whatever earlier rules missed is one doubt, and isn't taken for the next assistant's guess" {
@@ -138,7 +138,7 @@ test "whatever earlier rules missed is one doubt, and isn't taken for the next a
   )
   case = case_with_paragraph(wording, none, "Xxx {repeat} yyy.", :stored_earlier)
   expect case.passages[0].doubts.map(doubt => doubt.words.of(case.text)) == [repeat]
-  expect seen_by(case, each("Sam", "Lee")) == "It was #; it rained.\n\n#"
+  expect seen_by(case, each("Sam", "Eve")) == "It was #; it rained.\n\n#"
 }
 
 // How a repeat is written, which mustn't matter.
@@ -199,7 +199,7 @@ test "a word of a name inside a longer word is a doubt, but not to an assistant 
   retype(edit case, "Sam", "I saw #.\n\nask mlopez")
   expect doubts_of(case) == ["partial_repeat: mlopez"]
   expect seen_by(case, "Sam") == "I saw #.\n\nask mlopez"
-    and seen_by(case, "Lee") == "I saw #.\n\n#"
+    and seen_by(case, "Eve") == "I saw #.\n\n#"
 }
 
 // What is run onto some words.
@@ -346,7 +346,7 @@ test "whatever differs from a wording, or a word of a name, in one letter in fiv
 
   // A break may leave a word-for-word repeat, which is withheld instead.
   is_placed = case.passages[0].places.size > 1
-  expect is_placed or (case.doubt_count() > 0 and seen_by(case, "Lee").ends_with("\n\n#"))
+  expect is_placed or (case.doubt_count() > 0 and seen_by(case, "Eve").ends_with("\n\n#"))
 }
 
 const long_name = "Maria del Carmen Lopez de la Vega"
@@ -354,7 +354,7 @@ const long_name = "Maria del Carmen Lopez de la Vega"
 test "a word of a long name is a doubt" {
   case = case_withholding("I saw {long_name}.\n\nMs Vega left.\n\nIt rained.", long_name, :name)
   expect doubts_of(case) == ["partial_repeat: Vega"]
-  expect seen_by(case, each("Sam", "Lee")) == "I saw #.\n\n#\n\nIt rained."
+  expect seen_by(case, each("Sam", "Eve")) == "I saw #.\n\n#\n\nIt rained."
 }
 
 test "so is a misspelled word of it, and six of its words in a row are still one doubt" {
@@ -406,7 +406,7 @@ test "and one of five letters or more is, if it's misread or run together with o
   name = "{script.spell(0, 5)} {script.spell(8, 4)}"
   repeat = each("{script.spell(0, 2)}{script.spell(6, 1)}{script.spell(3, 2)}", script.spell(0, 8))
   case = case_with_paragraph(name, :name, "Xxx {repeat} yyy.", each(Arrival.all))
-  expect case.doubt_count() == 1 and seen_by(case, "Lee") == "It was #; it rained.\n\n#"
+  expect case.doubt_count() == 1 and seen_by(case, "Eve") == "It was #; it rained.\n\n#"
 }
 
 test "a part with a hyphen or an apostrophe counts as a whole, and so does each word in it" {
@@ -460,7 +460,7 @@ test "a long passage with slips anywhere between its ends is one doubt" (
   arrival = each(Arrival.before_marking, :from_lawyer, :from_kit, :from_sam)
   case = case_with_paragraph(wording, each(some(Kind.advice), none), "Xxx {scan} yyy.", arrival)
   expect case.passages[0].doubts.map(doubt => doubt.words.of(case.text)) == [scan]
-  expect seen_by(case, "Lee") == "It was #; it rained.\n\n#"
+  expect seen_by(case, "Eve") == "It was #; it rained.\n\n#"
   expect seen_by(case, "Sam").contains("Xxx") == (arrival is :from_sam)
 
   var stored = stored_in_pieces(wording, "Xxx {scan} yyy.")
@@ -475,7 +475,7 @@ test "parts of it that are out of order, or much further apart, leave what is be
   text =
     each("{last_words}\n\nIt rained.\n\n{first_words}", "{first_words}\n\n{between}{last_words}")
   case = case_with_paragraph(wording, :advice, text, each(Arrival.all))
-  expect seen_by(case, "Lee").count("It rained.") == text.count("It rained.")
+  expect seen_by(case, "Eve").count("It rained.") == text.count("It rained.")
 }
 
 test "the repeats that README.md says aren't found stay open" {

@@ -27,7 +27,7 @@ test "a repeat that was released then is open again, unless she has withheld it 
   is_withheld = each(false, true)
   if is_withheld { withhold_doubts(edit case) }
   go_back(edit case, first)
-  expect seen_by(case, "Lee")
+  expect seen_by(case, "Eve")
     == "I saw #.\n\nHe wore a {if is_withheld { "#" } else { "brown" }} coat."
   expect case.doubt_count() == 0
 }
@@ -39,7 +39,7 @@ test "that holds even if the review gave the passage no new wording" {
   retype(edit case, "Sam", "# left.\n\nAsk young may about it.")
   withhold_doubts(edit case)
   go_back(edit case, first)
-  expect seen_by(case, "Lee") == "# left.\n\nWe # call."
+  expect seen_by(case, "Eve") == "# left.\n\nWe # call."
 }
 
 test "a release that came after the review still stands" {
@@ -49,7 +49,7 @@ test "a release that came after the review still stands" {
   first = versions.current(case)
   send(edit case, "Gone.", is_kit: true)
   go_back(edit case, first)
-  expect seen_by(case, "Lee") == "I saw #.\n\nHe wore a brown coat."
+  expect seen_by(case, "Eve") == "I saw #.\n\nHe wore a brown coat."
 }
 
 test "a wording that came from a correction doesn't undo a release" {
@@ -59,7 +59,7 @@ test "a wording that came from a correction doesn't undo a release" {
   send(edit case, "Mario left.\n\nMario cooked.", is_kit: true)
   go_back(edit case, first)
   expect case.passages[0].wordings.map(it => case.passages[0].text_of(it)) == ["Maria", "Mario"]
-  expect seen_by(case, "Lee") == "# left.\n\nMario cooked."
+  expect seen_by(case, "Eve") == "# left.\n\nMario cooked."
 }
 
 test "a guess that returns is open to its author, unless she has withheld it since" {
@@ -71,7 +71,7 @@ test "a guess that returns is open to its author, unless she has withheld it sin
   is_withheld = each(false, true)
   if is_withheld { withhold_doubts(edit case) }
   go_back(edit case, second)
-  expect doubt_numbers(case) == [1] and seen_by(case, "Lee") == "I saw #.\n\nIt rained.\n\n#"
+  expect doubt_numbers(case) == [1] and seen_by(case, "Eve") == "I saw #.\n\nIt rained.\n\n#"
   expect seen_by(case, "Sam").ends_with(if is_withheld { "Ask #." } else { "Ask Lopez." })
 }
 
@@ -81,7 +81,7 @@ test "a sign that she has quoted in a review since stays withheld" {
   retype(edit case, "Sam", "He is #+ now.\n\nAsk about #, then.\n\nHIV")
   withhold_doubts(edit case, Selection { quote: "HIV+" })
   go_back(edit case, first)
-  expect seen_by(case, "Lee") == "He is # now.\n\nAsk about #, then."
+  expect seen_by(case, "Eve") == "He is # now.\n\nAsk about #, then."
 }
 
 type Work = kits_draft | sams_draft | first_draft_under_new_rules | correction | review | going_back
@@ -116,7 +116,7 @@ test "however often a long passage is corrected, each kind of work on it fits in
     shown = tasks.isolated(limits: tasks.Limits { memory: 1_500_000 }, () => {
       var changed = copy case
       do_work(edit changed, work, first)
-      seen_by(changed, "Lee")
+      seen_by(changed, "Eve")
     })
 
     expect shown.starts_with("It rain") and shown.ends_with("d.\n\n#")

@@ -13,9 +13,9 @@ test "the list is plain sentences, in the order of the text" {
   expect doubt_list.read_out(doubtful_case()).lines() == [
     "2 doubts to review in version 1.",
     "",
-    `Doubt 2, in paragraph 1, about Secret. "Lopez" may repeat a part of it. Closed to Sam and Lee.`,
+    `Doubt 2, in paragraph 1, about Secret. "Lopez" may repeat a part of it. Closed to Sam and Eve.`,
     "",
-    `Doubt 1, in paragraph 3, about Secret. "Marta Lopez" is close to its wording. Closed to Sam and Lee.`,
+    `Doubt 1, in paragraph 3, about Secret. "Marta Lopez" is close to its wording. Closed to Sam and Eve.`,
   ]
 }
 
@@ -72,7 +72,7 @@ test "releasing a repeat that has been rewritten doesn't release another that sh
   expect doubt_numbers(case) == [1] and not doubt_list.read_out(case).contains("Lopez")
 
   examples.release(edit case, [1])
-  expect doubts_of(case) == ["partial_repeat: Lopez"] and seen_by(case, "Lee") == "I saw #.\n\n#"
+  expect doubts_of(case) == ["partial_repeat: Lopez"] and seen_by(case, "Eve") == "I saw #.\n\n#"
 }
 
 type Count = Int where 0 <= it <= 30
@@ -101,7 +101,7 @@ test "whatever becomes of a doubt, no repeat comes open until she has heard it a
   for _ in 0..2 {
     heard.add(doubt_list.read_out(case))
     examples.release(edit case, doubt_numbers(case))
-    expect heard.contains("opez") or not seen_by(case, "Lee").contains("opez")
+    expect heard.contains("opez") or not seen_by(case, "Eve").contains("opez")
   }
 
   expect case.doubt_count() == 0

@@ -1,6 +1,6 @@
 // These tests break each rule in `State.rules` on purpose. The routes never do, so nothing else
 // would notice if a rule were weakened or removed.
-import ./document { Link }
+import ./document { Link, Reader }
 import ./examples
 import ./label { Label }
 import ./marking { Selection }
@@ -24,13 +24,11 @@ fn is_allowed_in(before: State, user_id: Str, make_edit: fn(edit State)) -> Bool
   tx.broken_rule is none
 }
 
-// Sam is an assistant and Lee is the client, and both have links. Kit is an assistant whose link
-// has expired.
+// Sam, Eve and the client Joe have live links. Kit's has expired.
 fn statement() -> Document {
   var case = examples.case_withholding("I saw Maria Lopez leave.", "Maria Lopez")
-  for name in ["Sam", "Lee"] {
-    case.set_link(name, Link { token_hash: name, expires_at: Moment.epoch() + 1h })
-  }
+  case.add_reader(Reader { name: "Joe", role: :client })
+  for name in ["Sam", "Eve", "Joe"] { examples.give_link(edit case, name) }
 
   case.set_link("Kit", Link { token_hash: "Kit", expires_at: Moment.epoch() })
   case
@@ -67,9 +65,9 @@ fn may_save(by: Str, text: Str, make_edit: fn(edit Document)) -> Bool {
 test "a change through a link has to be an assistant's, and leave what's hidden from them alone" {
   fair = "I saw Maria Lopez go."
   expect may_save("Sam", fair, _ => {})
-  expect not may_save(each("Lee", "Kit", "Jo"), fair, _ => {})
+  expect not may_save(each("Eve", "Joe", "Kit", "Nobody"), fair, _ => {})
   expect not may_save("Sam", "I saw Maria lopez go.", _ => {})
-  expect not may_save("Sam", fair, it => it.passages[0].open_to.push("Lee"))
+  expect not may_save("Sam", fair, it => it.passages[0].open_to.push("Eve"))
   expect not may_save("Sam", fair, it => it.title = "Other")
   expect not may_save("Sam", fair, it => it.readers[2].role = :assistant)
   expect not is_allowed("", state => state.documents.remove(("ann", "0")))
@@ -123,7 +121,7 @@ test "a correction by Kit or by the lawyer has to keep what is withheld from the
   text =
     "I am Maria Lopez.\n\nMs Lopez rang.\n\nAsk Maria Lopez now.\n\nSee Maria Lopez too.\n\nEnd."
   var before = examples.case_withholding("{text}\n\nMr Lopez", "Maria Lopez", :name)
-  before.set_link("Kit", Link { token_hash: "Kit", expires_at: Moment.epoch() + 1h })
+  examples.give_link(edit before, "Kit")
   examples.send(edit before, text, is_kit: false)
 
   // This respells the second place, and loses the third.
@@ -171,7 +169,7 @@ test "no new version may add, change or remove a label" {
   labels: List<Label?> = [none, "Witness A", "Witness B"]
   (was, now) = (labels[each(0..3)], labels[each(0..3)])
   var case = statement()
-  case.set_link("Kit", Link { token_hash: "Kit", expires_at: Moment.epoch() + 1h })
+  examples.give_link(edit case, "Kit")
   var before = State {}
   before.documents.put(("ann", "0"), Private("ann", case))
   first = versions.current(case)

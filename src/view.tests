@@ -18,7 +18,7 @@ test "each reader gets gaps for just the passages that are withheld from them" {
 
   expect view_for(case, "Kit").text() == case.text
   expect view_for(case, "Sam").text() == "I saw [Gap 1: a name is withheld.] at 12 Elm Road."
-  expect view_for(case, "Lee").text()
+  expect view_for(case, "Eve").text()
     == "I saw [Gap 1: a name is withheld.] at [Gap 2: an address is withheld.]."
 }
 
@@ -114,13 +114,13 @@ test "nor if it repeats another, for just those who mustn't see that one, and ju
   case.passages[0].label = "the Acme manager"
   (usual, labeled) = ("[Gap 1: a name is withheld.]", "[Gap 1: the Acme manager is withheld.]")
   examples.withhold(edit case, marking.Selection { quote: "Acme" })
-  expect first_notice(case, "Sam") == usual and first_notice(case, "Lee") == usual
+  expect first_notice(case, "Sam") == usual and first_notice(case, "Eve") == usual
 
-  marking.withhold_from(edit case, 2, ["Lee"])
-  expect first_notice(case, "Sam") == labeled and first_notice(case, "Lee") == usual
+  marking.withhold_from(edit case, 2, ["Eve"])
+  expect first_notice(case, "Sam") == labeled and first_notice(case, "Eve") == usual
 
   marking.lift(edit case, 2)
-  expect first_notice(case, "Lee") == labeled
+  expect first_notice(case, "Eve") == labeled
 }
 
 test "nor if it repeats a wording that a correction gives the passage" {
@@ -159,11 +159,11 @@ test "a label is read out just if it would be open and unlisted as a paragraph o
     picks.map(pick => label_words[Int(pick) % label_words.size]).join(" ").first_bytes(40).trim()
   wording = each(Secret.all).wording
   in_text = examples.case_withholding("{wording}; xxx yyy.\n\n{label}", wording, kind)
-  is_open = examples.seen_by(in_text, "Lee").ends_with("yyy.\n\n{label}")
+  is_open = examples.seen_by(in_text, "Eve").ends_with("yyy.\n\n{label}")
 
   var case = examples.case_withholding("{wording}; xxx yyy.", wording, kind)
   examples.withhold(edit case, marking.Selection { quote: "yyy" }, :date)
   case.passages[1].label = label
-  expect view_for(case, "Lee").notices[1]
+  expect view_for(case, "Eve").notices[1]
     == "[Gap 2: {if is_open { label } else { "a date" }} is withheld.]"
 }

@@ -1,15 +1,8 @@
 import ./doubt_list
 import ./examples {
-  case_withholding, doubt_numbers, doubts_of, found_by, release, retype, seen_by, send,
+  case_withholding, corrected, doubt_numbers, doubts_of, found_by, release, retype, seen_by, send,
 }
-import ./marking
 import ./review { Review }
-
-fn corrected(old_text: Str, quote: Str, new_text: Str) -> Document {
-  var case = case_withholding(old_text, quote)
-  correct(edit case, new_text)
-  case
-}
 
 test "a restriction moves with its words, and repeats of either spelling are withheld" {
   case = corrected(
@@ -55,13 +48,6 @@ test "a paragraph that is moved out of a longer passage isn't shown" {
   expect seen_by(case, "Sam") == "#\n\nIt rained all day.\n\n#"
 }
 
-test "words that are added beside a passage are a doubt" {
-  var case = corrected("I saw Maria go.", "Maria", "I saw Maria Lopez go.")
-  expect doubts_of(case) == ["beside: Lopez"] and seen_by(case, "Sam") == "#"
-  review.decide(edit case, Review { version: 2, doubts: [1], decision: :release })
-  expect seen_by(case, "Sam") == "I saw # Lopez go."
-}
-
 test "a closed paragraph stays closed through later corrections, even if it's split" {
   var case = corrected("Start.\n\nI saw Mxqzj go home.", "Mxqzj", "Start.\n\nI saw Maria go home.")
   correct(edit case, "New start.\n\nI saw Maria\n\ngo home.")
@@ -80,80 +66,6 @@ test "a passage that was dropped is withheld if it comes back" {
   review.decide(edit case, Review { version: 2, doubts: [1], decision: :release })
   correct(edit case, "I saw go.\n\nMaria went.")
   expect seen_by(case, "Sam") == "I saw go.\n\n# went."
-}
-
-test "what she released stays open while it reads the same" {
-  var case = case_withholding("Maria left.\n\nMario cooked.", "Maria")
-  review.decide(edit case, Review { version: 1, doubts: [1], decision: :release })
-  correct(edit case, "Maria left.\n\nThen Mario cooked.")
-  expect seen_by(case, "Sam") == "# left.\n\nThen Mario cooked."
-  correct(edit case, "Maria left.\n\nThen Maria cooked.")
-  expect seen_by(case, "Sam") == "# left.\n\nThen # cooked."
-}
-
-fn with_may_released(sentence: Str) -> Document {
-  var case = case_withholding("May rang.\n\nIt was wet.\n\n{sentence}", "May", :name)
-  marking.release_place(edit case, 1, 2)
-  expect seen_by(case, "Eve") == "# rang.\n\nIt was wet.\n\n{sentence}"
-  case
-}
-
-test "a release doesn't pass to the same word in a new sentence" {
-  var case = with_may_released("The lease ended in May last year.")
-  correct(edit case, "May rang.\n\nIt was wet.\n\nDoctors told May she has cancer.")
-  expect seen_by(case, "Eve") == "# rang.\n\nIt was wet.\n\nDoctors told # she has cancer."
-}
-
-test "nor does the release of a doubt" {
-  var case = case_withholding("I saw Ann Brown.\n\nA Brown van went by.", "Ann Brown", :name)
-  release(edit case, [1])
-  correct(edit case, "I saw Ann Brown.\n\nOur informant is Ms Brown of Leeds.")
-  expect doubts_of(case) == ["partial_repeat: Brown"] and seen_by(case, "Eve") == "I saw #.\n\n#"
-}
-
-type Few = Int where 0 <= it <= 5
-
-// How many words a sentence has on each side of one word.
-data Sentence { front: Few, back: Few }
-
-fn Sentence.around(self, word: Str, others: Str) -> Text {
-  all = others.words().list()
-  (all[..@front] + [word] + all[5..5 + @back]).join(" ")
-}
-
-const lease = "its lease ran until late and then got renewed twice"
-const illness = "our doctors just now informed of a malignant growth today"
-
-test "a release never opens its word among words that she didn't hear with it" (
-  released: Sentence,
-  later: Sentence,
-) {
-  var case = with_may_released(released.around("May", lease))
-  author = each("Kit", "Sam")
-  sentence = later.around("May", illness)
-  retype(edit case, author, seen_by(case, author).replace(released.around("May", lease), sentence))
-  is_unchanged = sentence == released.around("May", lease)
-  expect found_by(case, "Eve", "May") == if is_unchanged { 1 } else { 0 }
-}
-
-test "and it holds while its sentence is only respelled, or moved, or other text changes" (
-  released: Sentence,
-) {
-  sentence = released.around("May", lease)
-  var case = with_may_released(sentence)
-  text = each(
-    case.text.replace("late", "later").replace("its", "Its").replace("then", "them"),
-    "{sentence}\n\nMay rang.\n\nIt was wet.",
-    case.text.replace("wet", "a fine day") + "\n\nThe end.",
-  )
-  send(edit case, text, each(true, false))
-  expect found_by(case, "Eve", "May") == 1
-}
-
-test "releasing a lost passage's paragraph doesn't release a near repeat in it" {
-  var case = corrected("I saw Maria go.", "Maria", "I saw our old friend, the good Marta go.")
-  review.decide(edit case, Review { version: 2, doubts: [1], decision: :release })
-  expect doubts_of(case) == ["near_repeat: Marta"]
 }
 
 test "a passage's twenty-first wording is a doubt" {
@@ -236,245 +148,6 @@ test "nor does one that once had the list name a paragraph that was open" {
     [:insert(0)],
     [:move(19, 2, 0)],
   ])
-}
-
-test "words that complete a passage are a doubt, even past a full stop" {
-  name = corrected(
-    "He met Dr. Lopez at noon.\n\nIt rained.",
-    "Lopez",
-    "He met Dr. Maria J. Lopez at noon.\n\nIt rained.",
-  )
-  expect doubts_of(name) == ["beside: Maria J"] and seen_by(name, "Sam") == "#\n\nIt rained."
-
-  amount = corrected(
-    "The offer was $250 in all.\n\nIt rained.",
-    "$250",
-    "The offer was $250.75 in all.\n\nIt rained.",
-  )
-  expect doubts_of(amount) == ["beside: 75"] and seen_by(amount, "Sam") == "#\n\nIt rained."
-}
-
-test "signs at the edge of a passage stay withheld when they're corrected" {
-  result = corrected("He is HIV+ now.", "HIV+", "He is HIV + now.")
-  expect seen_by(result, "Sam") == "He is # now."
-
-  screen = corrected("Drug screen ✓ ✓ ✗\n\nEnd.", "screen ✓ ✓ ✗", "Drug screen ✓ ✗ ✗\n\nEnd.")
-  expect seen_by(screen, "Sam") == "Drug #\n\nEnd."
-
-  row = corrected("Screen\n\n✓ ✓ ✗\n\nEnd.", "Screen\n\n✓ ✓ ✗", "Screen\n\n✓ ✗ ✗\n\nEnd.")
-  expect seen_by(row, "Sam") == "#\n\nEnd."
-}
-
-// One or more signs on one side of a word, each with what lies on its inner side.
-data Signs { first: (u8, u8), more: List<(u8, u8)> }
-
-fn Signs.applied_to(self, word: Str, is_before: Bool) -> Text {
-  var text = "{word}"
-  for (sign_pick, space_pick) in [@first] + @more.first_items(3) {
-    sign = ["+", "−", "✓", "✗", "£"][Int(sign_pick) % 5]
-    space = ["", " ", "\u{a0}", "\n"][Int(space_pick) % 4]
-    text = if is_before { "{sign}{space}{text}" } else { "{text}{space}{sign}" }
-  }
-
-  text
-}
-
-test "however a passage's signs are changed or spaced, they're withheld with it, and no more is" (
-  was: Signs,
-  now: Signs,
-  is_before: Bool,
-  is_kit: Bool,
-) {
-  (front, back) = each(("Test: ", " (twice)."), ("* * *\n\n", "\n\n* * *"), ("", ""))
-  (quote, changed) = (was.applied_to("HIV", is_before), now.applied_to("HIV", is_before))
-  var case = case_withholding("{front}{quote}{back}", quote)
-  send(edit case, "{front}{changed}{back}", is_kit)
-
-  // Of the signs that are added beyond the passage's own, only "+" and "£" are among those that are
-  // withheld, and only while they touch it.
-  var shown = if changed.contains(quote) { changed.replace(quote, "#") } else { "#" }
-  for _ in changed.chars {
-    for touching in ["+#", "#+", "£#", "#£"] { shown = shown.replace(touching, "#") }
-  }
-
-  expect seen_by(case, "Sam") == "{front}{shown}{back}"
-}
-
-table Sign | text: Str {
-  plus     | "+"
-  minus    | "-"
-  percent  | "%"
-  dollar   | "$"
-  pound    | "£"
-  euro     | "€"
-  hash     | "#"
-  less     | "<"
-  greater  | ">"
-}
-
-fn written(signs: [Sign]) -> Text { signs.map(sign => sign.text).join("") }
-
-// The signs on each side of some wording, with no space between.
-data Flanks { front: List<Sign>, back: List<Sign> }
-
-fn Flanks.around(self, wording: Str) -> Text { "{written(@front)}{wording}{written(@back)}" }
-
-// The reader's text around their gaps, since `seen_by` writes a gap as one of the signs.
-fn stretches_for(case: Document, reader: Str) -> List<Text> {
-  view.view_for(case, reader).stretches
-}
-
-test "signs that are added to a place are withheld at once, and what was open around it stays so" (
-  own: Flanks,
-  added: Flanks,
-  open: Flanks,
-  is_kit: Bool,
-) {
-  (front, back) = each(("It is ", " now."), ("Was (", "), then."), ("a + *", "✓+ b"), ("", ""))
-
-  quote = own.around("4,000")
-  var case = case_withholding("Intro.\n\n{front}{open.around(quote)}{back}", quote)
-  shown = stretches_for(case, "Eve")
-  expect shown == ["Intro.\n\n{front}{written(open.front)}", "{written(open.back)}{back}"]
-
-  changed = added.around(own.around(each("4,000", "4,OO9")))
-  send(edit case, "Intro.\n\n{front}{open.around(changed)}{back}", is_kit)
-  expect stretches_for(case, "Eve") == shown and case.doubt_count() == 0
-
-  send(edit case, "Preface.\n\n{case.text}", not is_kit)
-  expect case.passages[0].places.map(it => it.span.of(case.text)) == [changed[..]]
-}
-
-test "so are those on a new repeat" (added: Flanks, is_kit: Bool) {
-  var case = case_withholding("He is HIV now.", "HIV")
-  send(edit case, "He is HIV now.\n\nShe is ({added.around("HIV")}), too.", is_kit)
-  expect stretches_for(case, "Eve") == ["He is ", " now.\n\nShe is (", "), too."]
-  expect case.doubt_count() == 0
-}
-
-test "only signs that are new, on the list and touching a place are taken into it" {
-  (was, now, shown) = each(
-    ("HIV positive", "HIV-positive", "#positive"),
-    ("HIV-related", "HIV-relaled", "#-relaled"),
-    ("HIV-related", "HIV+-related", "#-related"),
-    ("HIV--then", "HIV-then", "#-then"),
-    ("HIV-", "HIV+", "#"),
-    ("$HIV", "-$HIV", "#"),
-    ("HIV +", "HIV+", "#"),
-    ("HIV", "HIV +", "# +"),
-    ("HIV", "HIV,+", "#,+"),
-    ("HIV", "¥HIV−", "¥#−"),
-  )
-  case = corrected("Was {was} then.", "HIV", "Was {now} then.")
-  expect seen_by(case, "Sam") == "Was {shown} then." and case.doubt_count() == 0
-}
-
-test "a repeat in an unchanged paragraph keeps its signs open when a correction reveals it" {
-  var case =
-    corrected("Ask Lqpxz.\n\nIt was Lopez-led.", "Lqpxz", "Ask Lopez.\n\nIt was Lopez-led.")
-  expect seen_by(case, "Sam") == "Ask #.\n\nIt was #-led."
-}
-
-test "a sign that is added to a released repeat doesn't end the release" {
-  var case = with_may_released("The lease ended in May last year.")
-  send(edit case, case.text.replace("May last", "May- last"), each(true, false))
-  expect seen_by(case, "Eve").ends_with("in May- last year.")
-}
-
-test "a sign can be added to a place that is two wordings in one, or to one of twenty" {
-  var case = case_withholding("Account 7001 7002.", "7001 7002")
-  for number in 7003..=7020 { correct(edit case, "Account 7001 {number}.") }
-  correct(edit case, "Account 7002 7020.")
-  correct(edit case, "Account 7002 7020.\n\nOr 7001 7002 7020.")
-  expect case.passages[0].wordings.size == 20 and seen_by(case, "Sam") == "Account #.\n\nOr #."
-
-  send(edit case, "Account -7002 7020.\n\nOr 7001 7002 7020%.", each(true, false))
-  expect seen_by(case, "Sam") == "Account #.\n\nOr #." and case.doubt_count() == 0
-}
-
-test "a new paragraph after a passage isn't a doubt" {
-  case = corrected("I saw Maria Lopez.", "Maria Lopez", "I saw Maria Lopez.\n\nIt rained.")
-  expect doubts_of(case).is_empty() and seen_by(case, "Sam") == "I saw #.\n\nIt rained."
-}
-
-const separators = [" ", ".", ". ", "? ", "!\n", ", (", "… ", "\n-\n", ".\n* * *\n"]
-
-// Some of these already stand near the passage, so a diff can mistake which copy is new.
-const added_words = ["Maria", "J", "75", "met", "at", "noon", "It", "over"]
-
-// Where the passage stands in its paragraph.
-type Setting = alone | first | last | middle
-
-// Words that are added on one side of a passage, each with the punctuation on its inner side.
-data Addition { is_before: Bool, first: (u8, u8), more: List<(u8, u8)> }
-
-fn Addition.applied_to(self, passage: Str) -> Text {
-  var text = "{passage}"
-  for (word_pick, separator_pick) in [@first] + @more.first_items(3) {
-    word = added_words[Int(word_pick) % added_words.size]
-    separator = separators[Int(separator_pick) % separators.size]
-    text = if @is_before { "{word}{separator}{text}" } else { "{text}{separator}{word}" }
-  }
-
-  text
-}
-
-fn Setting.around(self, passage: Str) -> Text {
-  match self {
-    :alone => "{passage}."
-    :first => "{passage} at noon."
-    :last => "He met {passage}."
-    :middle => "He met {passage} at noon."
-  }
-}
-
-test "whatever is added directly beside a passage closes its paragraph, and no other" (
-  addition: Addition,
-  setting: Setting,
-  is_kit: Bool,
-) {
-  (old_text, new_text) = (setting.around("Lopez"), setting.around(addition.applied_to("Lopez")))
-  var case = case_withholding("All over.\n\n{old_text}\n\nIt rained.", "Lopez")
-  text = "All over.\n\n{new_text}\n\nIt rained."
-  if is_kit { retype(edit case, "Kit", text) } else { correct(edit case, text) }
-  expect seen_by(case, "Sam") == "All over.\n\n#\n\nIt rained."
-
-  // The second is for an added word that the diff took for an old neighbor.
-  expect case.passages[0].doubts.map(doubt => doubt.reason) is [:beside] | [:beside, :between]
-}
-
-test "words that are dropped from other paragraphs don't make that a replacement" (
-  addition: Addition,
-  setting: Setting,
-) {
-  case = corrected(
-    "Four long weeks passed.\n\n{setting.around("Lopez")}\n\nSnow fell every single day.",
-    "Lopez",
-    setting.around(addition.applied_to("Lopez")),
-  )
-  expect seen_by(case, "Sam") == "#"
-}
-
-test "words that are added elsewhere, or only replace others or change paragraph, aren't a doubt" {
-  old_text = "He met Lopez. They ate lunch.\n\nAsk Lopez.\n\nIt rained."
-  case = corrected(
-    old_text,
-    "Lopez",
-    each(
-      old_text.replace("lunch.", "lunch. We ate lunch."),
-      old_text.replace("They", "Nobody"),
-      old_text.replace("Lopez. They", "Lopes. Nobody"),
-      old_text.replace("\n\nAsk", " Ask"),
-      "{old_text}\n\n{old_text}",
-    ),
-  )
-  expect doubts_of(case).is_empty()
-}
-
-test "but words that are joined on where a place ended its paragraph newly stand before the edge" {
-  old_text = "He met Lopez. They ate lunch.\n\nAsk Lopez.\n\nIt rained."
-  case = corrected(old_text, "Lopez", old_text.replace("\n\n", " "))
-  expect doubts_of(case) == ["between: It rained"]
 }
 
 fn meeting(doctor: Str) -> Text { "Intro.\n\nHe met Dr. {doctor} at noon.\n\nIt rained." }

@@ -48,6 +48,13 @@ pub fn case_withholding(text: Str, quote: Str, kind: Kind? = none) -> Document {
   case
 }
 
+// A case with one passage, after the lawyer has corrected it.
+pub fn corrected(old_text: Str, quote: Str, new_text: Str) -> Document {
+  var case = case_withholding(old_text, quote)
+  correction.correct(edit case, new_text)
+  case
+}
+
 // Sends a draft with each # replaced by the notice that the assistant was shown there.
 pub fn retype(edit case: Document, assistant: Str, outline: Str) {
   send_stretches(edit case, assistant, outline.split('#').map(stretch => "{stretch}"))

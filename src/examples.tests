@@ -20,6 +20,9 @@ pub fn parted(text: Str) -> Text { text.replace(" / ", "\n\n") }
 
 pub fn slashed(text: Str) -> Text { text.replace("\n\n", " / ") }
 
+// A drawn index into a short list.
+pub type Position = Int where 0 <= it < 24
+
 // Sam and Kit are assistants, and Eve is an expert.
 pub fn case_of(text: Str) -> Document {
   readers: List<Reader> = [

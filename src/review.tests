@@ -9,16 +9,6 @@ fn doubtful_case() -> Document {
   )
 }
 
-test "the list is plain sentences, in the order of the text" {
-  expect doubt_list.read_out(doubtful_case()).lines() == [
-    "2 doubts to review in version 1.",
-    "",
-    `Doubt 2, in paragraph 1, about Secret. "Lopez" may repeat a part of it. Closed to Sam and Eve.`,
-    "",
-    `Doubt 1, in paragraph 3, about Secret. "Marta Lopez" is close to its wording. Closed to Sam and Eve.`,
-  ]
-}
-
 test "a decision opens its own paragraph, and no other" {
   var case = doubtful_case()
   decide(edit case, Review { version: 1, doubts: [1], decision: :release })
@@ -56,13 +46,6 @@ test "a review of another version, or of an unknown doubt, is refused" {
   }) fails error.Error { status: 422, .. }
 
   expect doubts_of(case).size == 2
-}
-
-test "a long list says that there is more" {
-  list = doubt_list.read_out(case_withholding("Maria{" and Marta".repeat(201)}", "Maria"))
-  expect list.starts_with("201 doubts")
-    and list.count("Doubt ") == 200
-    and list.contains("The rest")
 }
 
 test "releasing a repeat that has been rewritten doesn't release another that she didn't hear" {

@@ -1,9 +1,9 @@
 import ./document { Link }
 import ./doubt_list
 import ./examples { case_withholding, doubts_of, retype, seen_by, withhold }
+import ./histories { Piece, typed }
 import ./marking { NewPassage, Selection }
 import ./review { Review }
-import ./search
 
 test "what is hidden from an assistant comes through their correction unchanged" {
   var case =
@@ -177,23 +177,6 @@ test "a place that is lost among so many is closed, and so are later new words" 
   expect seen_by(case, "Eve") == "#\n\nIntro.\n\n#"
 }
 
-type Piece = right_guess | near_guess | surname | word | space | paragraph | other(Text)
-
-// A draft that invents a notice is refused, and is tested above, so this never has a bracket.
-fn typed(pieces: [Piece]) -> Text {
-  pieces
-    .map(piece => match piece {
-      :right_guess => "Maria Lopez"
-      :near_guess => "Marta Lopes"
-      :surname => "Lopez"
-      :word => "saw"
-      :space => " "
-      :paragraph => ".\n\n"
-      :other(text) => text.replace("#", "").replace("[", "(")
-    })
-    .join("")
-}
-
 test "whatever an assistant types, they get it back as typed, and what's hidden is unchanged" (
   drafts: List<[List<Piece>; 4]>,
 ) {
@@ -213,79 +196,6 @@ test "whatever an assistant types, they get it back as typed, and what's hidden 
     expect case.text == "{a}Maria Lopez{b}Ms Lopez rang.{c}$500{d}"
     expect view.view_for(case, "Sam") == View { stretches: [a, b, c, d], notices: announced }
   }
-}
-
-type Step =
-  | lawyer_adds(front: List<Piece>, back: List<Piece>)
-  | lawyer_replaces(List<Piece>)
-  | assistant_types(is_sam: Bool, stretch: u8, pieces: List<Piece>, keeps_old: Bool)
-  | lawyer_marks(List<Piece>)
-  | lawyer_reviews(u8)
-
-fn type_into(edit case: Document, assistant: Str, stretch: u8, text: Str, keeps_old: Bool) {
-  before = copy case
-  shown = view.view_for(case, assistant)
-  var edited = copy shown
-  edit changed = edited.stretches[Int(stretch) % shown.stretches.size]
-  changed = if keeps_old { "{changed}{text}" } else { "{text}." }
-  submit(edit case, assistant, fingerprint(shown), edited.text())
-  expect view.view_for(case, assistant) == edited
-  expect is_fair_correction(before, case, Moment.epoch())
-}
-
-// Withholds what may be a repeat, and releases anything else.
-fn review_one(edit case: Document, pick: u8) {
-  open = case.passages.flat_map(it => it.doubts)
-  if open.is_empty() { return }
-
-  doubt = open[Int(pick) % open.size]
-  decision: review.Decision = if doubt.reason.is_repeat and doubt.words.size() > 0 {
-    :withhold
-  } else {
-    :release
-  }
-
-  review.decide(edit case, Review { version: case.version, doubts: [doubt.number], decision })
-}
-
-fn expect_name_kept(steps: [Step]) {
-  var case = case_withholding("I saw Maria Lopez at noon.\n\nMs Lopez rang.", "Maria Lopez")
-  for name in ["Sam", "Kit"] { examples.give_link(edit case, name) }
-
-  for step in steps {
-    match step {
-      :lawyer_adds(front, back) =>
-        examples.send(edit case, "{typed(front)}{case.text}{typed(back)}", is_kit: false)
-      :lawyer_replaces(pieces) => examples.send(edit case, "{typed(pieces)}.", is_kit: false)
-      :assistant_types(is_sam, stretch, pieces, keeps_old) =>
-        type_into(edit case, if is_sam { "Sam" } else { "Kit" }, stretch, typed(pieces), keeps_old)
-      :lawyer_marks(pieces) => {
-        quote = typed(pieces)
-        if search.search(View { stretches: [case.text], notices: [] }, quote).count > 0 {
-          new = NewPassage { name: "Other", at: Selection { quote }, withheld_from: ["Kit"] }
-          if case.passages.size < 200 {
-            _ = marking.mark(edit case, new)
-          } else {
-            expect marking.mark(edit case, new) fails error.Error { code: "too_many", .. }
-          }
-        }
-      }
-      :lawyer_reviews(pick) => review_one(edit case, pick)
-    }
-
-    expect search.search(view.view_for(case, "Eve"), "Maria Lopez").count == 0
-    expect doubt_list.read_out(case).count("\nDoubt ") == min(case.doubt_count(), 200)
-    examples.expect_true_list(case)
-    for reader in ["Eve", "Kit"] { examples.expect_ordinary(case, reader) }
-  }
-}
-
-test "whoever edits, marks or reviews, Eve never finds the withheld name" (steps: List<Step>) {
-  expect_name_kept(steps)
-}
-
-test "nor when she marks passages up to the limit" {
-  expect_name_kept(List.filled(200, Step.lawyer_marks([:surname])))
 }
 
 // As it was stored before "mlopez" was a doubt.

@@ -198,30 +198,27 @@ test "whatever an assistant types, they get it back as typed, and what's hidden 
   }
 }
 
-// As it was stored before "mlopez" was a doubt.
-fn stored_earlier(text: Str) -> Document {
-  var case = case_withholding(text, "Maria Lopez")
-  case.passages[0].doubts.retain(doubt => doubt.words.of(text) != "mlopez")
-  case.passages[0].searched_under = 0
-  examples.give_link(edit case, "Sam")
-  case
-}
-
 test "a repeat that a stored text already had isn't taken for the next assistant's guess" {
-  before = stored_earlier("Maria Lopez is mlopez.\n\nMs Lopez, or mlopez.\n\nTbe end.")
-  var case = copy before
+  text = "Maria Lopez is mlopez.\n\nMs Lopez, or mlopez.\n\nTbe end."
+  var case = case_withholding(text, "Maria Lopez")
+  found = case.passages[0].doubts.map(doubt => doubt.words).filter(it => it.of(text) == "Lopez")
+  examples.store_under_earlier_rules(edit case, found)
+  examples.give_link(edit case, "Sam")
+  before = copy case
   retype(edit case, "Sam", "Our # is mlopez.\n\n#\n\nThe end, said MsLopez.")
   expect seen_by(case, "Sam") == "#\n\n#\n\nThe end, said MsLopez."
   expect seen_by(case, "Eve") == "#\n\n#\n\n#"
   expect is_fair_correction(before, case, Moment.epoch())
 
-  review.decide(edit case, Review { version: 2, doubts: [2], decision: :release })
+  review.decide(edit case, Review { version: 2, doubts: [1], decision: :release })
   expect seen_by(case, "Sam") == "#\n\n#\n\nThe end, said MsLopez."
 }
 
 test "such a correction still can't change what was hidden, or close its author's guess to them" {
-  before = stored_earlier("I saw Maria Lopez.\n\nAsk mlopez.")
-  var case = copy before
+  var case = case_withholding("I saw Maria Lopez.\n\nAsk mlopez.", "Maria Lopez")
+  examples.store_under_earlier_rules(edit case)
+  examples.give_link(edit case, "Sam")
+  before = copy case
   retype(edit case, "Sam", "I saw #.\n\nAsk mlopez.\n\nOr MsLopez.")
   expect is_fair_correction(before, case, Moment.epoch())
 

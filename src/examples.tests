@@ -58,6 +58,18 @@ pub fn corrected(old_text: Str, quote: Str, new_text: Str) -> Document {
   case
 }
 
+// Makes a case with one passage, which has just been marked, as an earlier build would have stored
+// it. That build's rules raised doubts about the `found` words, and found no other repeats.
+pub fn store_under_earlier_rules(edit case: Document, found: [Span] = []) {
+  case.passages[0].places.truncate(1)
+  case.passages[0].doubts = []
+  case.passages[0].searched_under = 0
+  case.doubts_made = 0
+  for span in found {
+    case.raise_doubt(0, :partial_repeat, span, Paragraphs(case.text), none)
+  }
+}
+
 // Sends a draft with each # replaced by the notice that the assistant was shown there.
 pub fn retype(edit case: Document, assistant: Str, outline: Str) {
   send_stretches(edit case, assistant, outline.split('#').map(stretch => "{stretch}"))

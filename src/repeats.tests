@@ -91,10 +91,7 @@ fn case_with_paragraph(wording: Str, kind: Kind?, paragraph: Str, arrival: Arriv
     :from_sam => retype(edit case, "Sam", "It was #; it rained.{added}")
     // The rules that it was stored under found nothing, and Sam is the next to correct it.
     :stored_earlier => {
-      case.passages[0].places.truncate(1)
-      case.passages[0].doubts = []
-      case.passages[0].searched_under = 0
-      case.doubts_made = 0
+      examples.store_under_earlier_rules(edit case)
       retype(edit case, "Sam", "It was #; it rained.{added}")
     }
   }
@@ -430,19 +427,13 @@ fn Slip.applied_to(self, word: Str) -> Text {
   }
 }
 
-// As it was stored when each piece of a copy was a doubt of its own.
-fn stored_in_pieces(wording: Str, paragraph: Str) -> Document {
-  var case = case_with_paragraph(wording, none, paragraph, :before_marking)
-  case.passages[0].doubts = []
+// The pieces of a copy of the passage, each of which was once a doubt of its own.
+fn pieces_of_copy(case: Document, wording: Str) -> List<Span> {
   (text, marked) = (Transcript(case.text), Transcript(wording))
   var recent: Recent = Map()
   pieces = near_repeats(text, marked, edit recent) + Phrases(marked, phrase_words).find_in(text)
-  for span in new_suspects(case.passages[0], text, runs_of(pieces)) {
-    case.raise_doubt(0, :partial_repeat, span, text.paragraphs, none)
-  }
-
-  case.passages[0].searched_under = 0
-  case
+  found = pieces.map(piece => text.words.span_of(piece.run))
+  spans.merged(found.filter(span => not case.passages[0].places[0].span.covers(span)))
 }
 
 test "a long passage with slips anywhere between its ends is one doubt" (
@@ -463,7 +454,8 @@ test "a long passage with slips anywhere between its ends is one doubt" (
   expect seen_by(case, "Eve") == "It was #; it rained.\n\n#"
   expect seen_by(case, "Sam").contains("Xxx") == (arrival is :from_sam)
 
-  var stored = stored_in_pieces(wording, "Xxx {scan} yyy.")
+  var stored = case_with_paragraph(wording, none, "Xxx {scan} yyy.", :before_marking)
+  examples.store_under_earlier_rules(edit stored, pieces_of_copy(stored, wording))
   retype(edit stored, "Sam", seen_by(stored, "Sam"))
   in_doubt = spans.merged(stored.passages[0].doubts.map(doubt => doubt.words))
   expect in_doubt.map(span => span.of(stored.text)) == [scan]

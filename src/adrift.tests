@@ -27,7 +27,7 @@ test "words in doubt are closed when their paragraph is dropped and put back" {
   )
 }
 
-test "so are words that an assistant brings back later, spelled differently" {
+test "words in doubt are closed when an assistant brings them back later, spelled differently" {
   var case = case_withholding(meeting("Lopez"), "Lopez", :name)
   for text in [meeting("Quigley")[..], no_meeting, no_meeting] { correct(edit case, text) }
   retype(edit case, "Kit", "Intro.\n\nHe rnet Dr. Quiglcy at noon.\n\nIt rained.")
@@ -39,7 +39,7 @@ test "so are words that an assistant brings back later, spelled differently" {
   expect seen_by(case, "Kit") == case.text
 }
 
-test "new words are open again once she has decided the doubt" {
+test "new words are open again once she has decided the doubt of a dropped passage" {
   var case = case_withholding(meeting("Lopez"), "Lopez", :name)
   correct(edit case, no_meeting)
   release(edit case, doubt_numbers(case))
@@ -47,7 +47,7 @@ test "new words are open again once she has decided the doubt" {
   expect case.doubt_count() == 0 and seen_by(case, "Sam") == "Intro.\n\nIt rained.\n\nIt snowed."
 }
 
-test "new words are open if they're from an assistant who mustn't see the passage" {
+test "after a passage is dropped, new words from an assistant who mustn't see it are open" {
   var case = case_withholding(meeting("Lopez"), "Lopez", :name)
   correct(edit case, no_meeting)
   expect case.doubt_count() == 1
@@ -207,7 +207,7 @@ test "a right guess shows to its author once someone who may see the passage dro
   expect after_guess("Smith", dropped) == "I saw #.\n\nIt rained."
 }
 
-test "or once they rewrite the words around it" {
+test "a right guess shows to its author once Kit rewrites the words around it" {
   front = "I saw Maria Lopez.\n\nIt rained.\n\nWe should telephone"
   expect after_guess("Lopez", "{front} Lopez tomorrow.") == "I saw #.\n\nIt rained.\n\n#"
   expect after_guess("Smith", "{front} Smith tomorrow.").ends_with("telephone Smith tomorrow.")

@@ -77,7 +77,7 @@ test "whatever is added directly beside a passage closes its paragraph, and no o
   expect case.passages[0].doubts.map(doubt => doubt.reason) is [:beside] | [:beside, :between]
 }
 
-test "words that are dropped from other paragraphs don't make that a replacement" (
+test "words that are added beside a passage are a doubt, even as other paragraphs are dropped" (
   addition: Addition,
   setting: Setting,
 ) {
@@ -105,7 +105,7 @@ test "words that are added elsewhere, or only replace others or change paragraph
   expect doubts_of(case).is_empty()
 }
 
-test "but words that are joined on where a place ended its paragraph newly stand before the edge" {
+test "words that are joined on where a place ended its paragraph are a doubt" {
   old_text = "He met Lopez. They ate lunch.\n\nAsk Lopez.\n\nIt rained."
   case = corrected(old_text, "Lopez", old_text.replace("\n\n", " "))
   expect doubts_of(case) == ["between: It rained"]

@@ -1,8 +1,5 @@
 import ./doubt_list
-import ./examples {
-  Position, case_withholding, corrected, doubt_numbers, doubts_of, found_by, release, retype,
-  seen_by, send,
-}
+import ./examples { Position, case_withholding, corrected, doubts_of, release, seen_by, send }
 import ./review { Review }
 
 test "a restriction moves with its words, and repeats of either spelling are withheld" {
@@ -129,14 +126,14 @@ test "no run of corrections shows a secret word" (corrections: List<List<Edit>>)
   expect_secret_kept(corrections)
 }
 
-test "nor do runs that once did, by passing a secret word off as joined to its neighbor" {
+test "no secret word is shown by being passed off as joined to its neighbor" {
   expect_secret_kept([[:respell(8), :respell(8), :respell(8), :move(8, 3, 5)]])
   expect_secret_kept([
     List.filled(3, Edit.respell(8)) + List.filled(5, Edit.respell(7)) + [Edit.split(7)],
   ])
 }
 
-test "nor does one that once had the list name a paragraph that was open" {
+test "a long run of moves shows no secret word, and the list names no paragraph that is open" {
   expect_secret_kept([
     [:drop(0)],
     [:insert(0), :move(0, 4, 3)],

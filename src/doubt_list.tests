@@ -1,7 +1,5 @@
 import ./correction
-import ./examples {
-  case_withholding, doubt_numbers, expect_true_list, listed, release, retype, seen_by, send,
-}
+import ./examples { case_withholding, expect_true_list, retype, seen_by }
 import ./marking { Selection }
 
 test "the list is plain sentences, in the order of the text" {

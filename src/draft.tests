@@ -1,6 +1,6 @@
-import ./document { Link }
+import ./document
 import ./doubt_list
-import ./examples { case_withholding, doubts_of, retype, seen_by, withhold }
+import ./examples { case_withholding, retype, seen_by, withhold }
 import ./histories { Piece, typed }
 import ./marking { NewPassage, Selection }
 import ./review { Review }
@@ -137,7 +137,7 @@ test "the limit on a text doesn't tell the length of a short passage" {
   }
 }
 
-test "hidden text counts toward that limit in whole blocks of 10,000 bytes" {
+test "hidden text counts toward a draft's limit in whole blocks of 10,000 bytes" {
   (hidden_size, room) = each((9_999, 1_000_000), (10_000, 990_000), (19_999, 990_000))
   word = "q".repeat(hidden_size)
   var case = case_withholding(word, word)
@@ -168,7 +168,7 @@ test "a passage's first 1,000 doubts are separate, and after that each draft add
   expect case.doubt_count() == 3_001 and not seen_by(case, "Eve").contains("Lee")
 }
 
-test "a place that is lost among so many is closed, and so are later new words" {
+test "a place that is lost among over 1,000 doubts is closed, and so are later new words" {
   pages = List.filled_by(1_001, number => "\n\nPage {number}.").join("")
   var case = case_withholding("Intro.\n\nI saw Ann Lee go.{pages}", "Ann Lee", :name)
   retype(edit case, "Kit", "Intro.\n\nI saw Quigley go.{pages.replace(".", ".\n\nNew.")}")
@@ -214,7 +214,7 @@ test "a repeat that a stored text already had isn't taken for the next assistant
   expect seen_by(case, "Sam") == "#\n\n#\n\nThe end, said MsLopez."
 }
 
-test "such a correction still can't change what was hidden, or close its author's guess to them" {
+test "a draft that closes missed repeats can't change what was hidden, or close its author's guess to them" {
   var case = case_withholding("I saw Maria Lopez.\n\nAsk mlopez.", "Maria Lopez")
   examples.store_under_earlier_rules(edit case)
   examples.give_link(edit case, "Sam")
@@ -238,7 +238,7 @@ test "an assistant can still correct after parting two gaps that touched, when t
   expect seen_by(case, "Eve") == "Notes.\n\n#.\n\n#\n\nLopez rang."
 }
 
-test "and if an earlier build has already left the doubt's words outside what it closes" {
+test "an assistant can still correct if an earlier build left a doubt's words outside what it closes" {
   var case =
     case_withholding("Maria Lopez.\n\nIt rained.\n\nMs Lopez\n\nEnd.", "Maria Lopez", :name)
   correction.correct(edit case, "Maria Lopez.\n\nIt rained.\n\nEnd.")

@@ -114,7 +114,7 @@ test "whatever is dropped, each of its doubts closes one paragraph beside the pl
   expect_doubts_in_place(parts, line_break, is_kit)
 }
 
-test "so it does if the diff pairs the dropped words with paragraphs that are alike" {
+test "a dropped doubt stays in place even if the diff pairs its words with like paragraphs" {
   expect_doubts_in_place(
     [:header(true), :header(true), :body(3), :body(3), :page(false)],
     :plain,
@@ -122,7 +122,7 @@ test "so it does if the diff pairs the dropped words with paragraphs that are al
   )
 }
 
-test "so it does if the headers are all alike" {
+test "each dropped header's doubt stays in place even if the headers are all alike" {
   pages = ["I am Maria Lopez.", "I worked nights.", "I complained.", "I wrote.", "Nobody answered."]
   header = "\n\nStatement of Ms Lopez\n\n"
   var case = case_withholding(pages.join(header), "Maria Lopez", :name)
@@ -146,7 +146,7 @@ fn closed_after(texts: [Str]) -> Text {
   slashed(case.passages[0].doubts[0].closed.of(case.text))
 }
 
-test "it's one paragraph even if those around it are corrected or moved at the same time" {
+test "a dropped doubt closes one paragraph even if those around it are corrected or moved too" {
   old_text =
     "Maria Lopez. / I worked nighls / Ms Lopez / Nobcdy came. / It rained. / The end of it all."
   expect closed_after([
@@ -163,7 +163,7 @@ test "it's one paragraph even if those around it are corrected or moved at the s
   ]) == "Maria Lopez."
 }
 
-test "or if the dropped one has words of a short corrected neighbor, and of the one after that" {
+test "a dropped doubt closes one paragraph even if its own had words of the next two" {
   expect closed_after([
     "Statement of Ms Lopez, page 2 / of went. / page in. / I am Maria Lopez.",
     "of wevt. / page in. / I am Maria Lopez.",
@@ -178,7 +178,7 @@ test "a doubt follows its words when the rest of what it closed is dropped" {
   ]) == "Ms Lopez."
 }
 
-test "it stays one paragraph if that is split, or is dropped in its turn" {
+test "a dropped doubt still closes one paragraph if that is split, or is dropped in its turn" {
   expect closed_after([
     "Maria Lopez. / One. Two. / Ms Lopez",
     "Maria Lopez. / One. Two.",

@@ -31,7 +31,7 @@ test "a label has no other ASCII character" {
   expect is_label("A{Char(byte)}B") == is_allowed
 }
 
-test "nor any other break, space, sign or invisible character" {
+test "a label has no break, space, sign or invisible character from outside ASCII" {
   other =
     each("\u{85}", "\u{2028}", "\u{a0}", "—", "½", "€", "🙂", "\u{202e}", "\u{3164}", "\u{fe0f}")
   expect not is_label("A{other}B")

@@ -35,7 +35,7 @@ test "words are new between one place's nearest words, though they stood between
   expect doubts_after(old_text, new_text).has("between: zzz")
 }
 
-test "or inside a longer run that did" {
+test "words are new between one place's nearest words, though they stood in a longer run between another's" {
   front = "cow cow ant ant ant bee ant cow cow"
   expect doubts_after("{front} qqxq ant ant / ant / qqxq bee", "ant / {front} qqxq / ant ant")
     .has("between: ant")
@@ -70,7 +70,7 @@ test "a place's paragraph has changed if it has lost all of its other words" {
   expect doubts_after("HIV test result: qqxq", "HIV test result: zzz / qqxq") == ["between: zzz"]
 }
 
-test "or if the place has been followed into a paragraph that was there already" {
+test "a place's paragraph has changed if the place is followed into one that was there already" {
   expect doubts_after("qqxq / Notes follow. / QQXQ.", "QQXQ. / Notes follow. / Qqxq! / zzz")
     == ["between: zzz"]
 }
@@ -128,7 +128,7 @@ test "where README.md says that the rule about nearest words stops, the new word
   expect found_by(case, "Eve", "zzz") == 1
 }
 
-test "so are they if the alignment takes them, and all else in their line, for respellings" {
+test "new words between the nearest words are open if their whole line passes for a respelling" {
   (first, second) = ("Sample 101 HIV test result:", "Sample 102 HIV test result:")
   old_text = "{first} positive\n\n{second} negative"
   case = corrected(old_text, "positive", "{second} positive\n\n{first} reactive")
@@ -297,7 +297,7 @@ fn Heading.line(self, result: Word) -> List<Word> {
   @name.split('_').filter_map(name => Word.from_name(name)) + [result]
 }
 
-test "nor are any when results get other headings, however many places there are" (
+test "no result that gets a changed place's heading is open, however many places there are" (
   first: (Heading, Heading),
   more: List<(Heading, Heading, Bool)>,
   is_kit: Bool,

@@ -10,7 +10,7 @@ test "words that were respelled, split or joined are paired" {
     == ["Tbe>The", "wit ness>witness", "sawMarla>saw Maria"]
 }
 
-test "words that were added, dropped or replaced aren't" {
+test "words that were added, dropped or replaced aren't paired" {
   expect paired("He qq mct Marla", "He visited young Maria") == ["He>He", "Marla>Maria"]
   expect paired("Ida Johnson", "aJohnson") == ["Johnson>aJohnson"]
   expect paired("", "Maria").is_empty() and paired("Maria", "...").is_empty()

@@ -11,7 +11,7 @@ import ./repeats
 import ./search
 import ./spans
 import ./transcript { Transcript }
-import ./view { View }
+import ./view
 
 // The reader has the same text around their gaps in both, and is told the same of each gap. The two
 // may differ in all else, such as the words in the gaps and how many bytes those have.

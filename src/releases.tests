@@ -29,7 +29,7 @@ test "a release doesn't pass to the same word in a new sentence" {
   expect seen_by(case, "Eve") == "# rang.\n\nIt was wet.\n\nDoctors told # she has cancer."
 }
 
-test "nor does the release of a doubt" {
+test "the release of a doubt doesn't pass to the same word in a new sentence" {
   var case = case_withholding("I saw Ann Brown.\n\nA Brown van went by.", "Ann Brown", :name)
   release(edit case, [1])
   correct(edit case, "I saw Ann Brown.\n\nOur informant is Ms Brown of Leeds.")
@@ -61,7 +61,7 @@ test "a release never opens its word among words that she didn't hear with it" (
   expect found_by(case, "Eve", "May") == if is_unchanged { 1 } else { 0 }
 }
 
-test "and it holds while its sentence is only respelled, or moved, or other text changes" (
+test "a release holds while its sentence is only respelled or moved, or other text changes" (
   released: Sentence,
 ) {
   sentence = released.around("May", lease)

@@ -6,7 +6,7 @@ import ./passage { Kind, Passage }
 import ./spans { Span }
 import ./spelling { Letters, Reading, max_pattern_size }
 import ./transcript { Transcript }
-import ./words { Run, Words }
+import ./words { Run }
 
 // Add one whenever the rules come to find more, so that stored texts are looked through again.
 const edition = 1

@@ -48,13 +48,13 @@ test "withholding what is in doubt in a misread copy of a long passage leaves no
   expect seen_by(case, "Sam") == "#.\n\n#."
 }
 
-test "a short paragraph in the middle of such a copy is closed too" {
+test "a short paragraph in the middle of a misread copy of a long passage is closed" {
   wording = "{first_words}.\n\nDiagnosis: hepatitis.\n\n{last_words}"
   text = "{wording}.\n\nCopy follows.\n\n{wording.replace("sis: hepatitis", "sls: hepatltis")}."
   expect seen_by(case_withholding(text, wording), "Sam") == "#.\n\nCopy follows.\n\n#"
 }
 
-test "looking again finds nothing new" {
+test "looking again for a passage's repeats finds nothing new" {
   case = case_withholding("Maria Lopez, Marla Lopez, Ms Lopez and maria lopez.", "Maria Lopez")
   var again = copy case
   restrict(edit again, 0, Transcript(case.text))
@@ -240,12 +240,15 @@ test "a wording with anything run onto it is one doubt, however it's spaced" (
   expect_in_doubt(wording, kind, neighbors.around(style.applied_to(parts.map(it => it[..]))))
 }
 
-test "so is a word of a name, of five letters or more" (style: Style, neighbors: Neighbors) {
+test "a word of a name, of five letters or more, is one doubt with anything run onto it" (
+  style: Style,
+  neighbors: Neighbors,
+) {
   repeat = neighbors.around(style.applied_to([each("Maria", "Burns", "Lopez")]))
   expect_in_doubt("Maria Burns Lopez", each(some(Kind.name), none), repeat)
 }
 
-test "so is a wording that the scan has broken in other places" {
+test "a run-on wording is a doubt even if the scan has broken it in other places" {
   expect_in_doubt("60417263", :number, each("No6041 7263", "1360 4172 63", "No604-\n17263"))
 }
 
@@ -268,7 +271,7 @@ test "a word of a name is a doubt in lower case" {
   expect found_by(case, "Sam", "Lopez") == 0
 }
 
-test "so is an ordinary word that is spelled the same, until she releases it" {
+test "an ordinary word that is spelled as a word of a name is a doubt, until she releases it" {
   var case = case_withholding(
     "I saw Ann Brown.\n\nThe annual review.\n\nIt had grown.\n\nHe wore a brown coat.",
     "Ann Brown",
@@ -354,7 +357,7 @@ test "a word of a long name is a doubt" {
   expect seen_by(case, each("Sam", "Eve")) == "I saw #.\n\n#\n\nIt rained."
 }
 
-test "so is a misspelled word of it, and six of its words in a row are still one doubt" {
+test "a misspelled word of a long name is a doubt, and six of its words in a row are one doubt" {
   expect_in_doubt(long_name, :name, each("Lopes", "mlopez", "del Carmen Lopez de la Vega"))
 }
 
@@ -398,7 +401,7 @@ test "in any script, a name has up to twelve parts, and each of three letters or
   }
 }
 
-test "and one of five letters or more is, if it's misread or run together with others" {
+test "in any script, a name's part of five letters or more is a doubt if it's misread or run on" {
   script = each(Script.all)
   name = "{script.spell(0, 5)} {script.spell(8, 4)}"
   repeat = each("{script.spell(0, 2)}{script.spell(6, 1)}{script.spell(3, 2)}", script.spell(0, 8))
@@ -462,7 +465,7 @@ test "a long passage with slips anywhere between its ends is one doubt" (
   expect seen_by(stored, "Sam") == "It was #; it rained.\n\n#"
 }
 
-test "parts of it that are out of order, or much further apart, leave what is between them open" {
+test "parts of a long passage that are out of order, or far apart, leave what is between them open" {
   (wording, between) = ("{first_words} {last_words}", "It rained.\n\n".repeat(20))
   text =
     each("{last_words}\n\nIt rained.\n\n{first_words}", "{first_words}\n\n{between}{last_words}")

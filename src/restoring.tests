@@ -18,7 +18,7 @@ fn withhold_doubts(edit case: Document, take at: Selection? = none) {
 
 const coat = "I saw Ann Brown.\n\nHe wore a brown coat."
 
-test "a repeat that was released then is open again, unless she has withheld it in a review since" {
+test "going back opens a repeat that was released then, unless she has withheld it in a review since" {
   var case = case_withholding(coat, "Ann Brown", :name)
   release(edit case, [1])
   first = versions.current(case)
@@ -32,7 +32,7 @@ test "a repeat that was released then is open again, unless she has withheld it 
   expect case.doubt_count() == 0
 }
 
-test "that holds even if the review gave the passage no new wording" {
+test "going back withholds what she has withheld in a review since, even if that was no new wording" {
   var case = case_withholding("May left.\n\nWe may call.", "May")
   marking.release_place(edit case, 1, 2)
   first = versions.current(case)
@@ -42,7 +42,7 @@ test "that holds even if the review gave the passage no new wording" {
   expect seen_by(case, "Eve") == "# left.\n\nWe # call."
 }
 
-test "a release that came after the review still stands" {
+test "going back keeps a release that came after the review that withheld the same words" {
   var case = case_withholding(coat, "Ann Brown", :name)
   withhold_doubts(edit case)
   marking.release_place(edit case, 1, 2)
@@ -52,7 +52,7 @@ test "a release that came after the review still stands" {
   expect seen_by(case, "Eve") == "I saw #.\n\nHe wore a brown coat."
 }
 
-test "a wording that came from a correction doesn't undo a release" {
+test "on going back, a wording that came from a correction doesn't undo a release" {
   var case = case_withholding("Maria left.\n\nMario cooked.", "Maria")
   release(edit case, [1])
   first = versions.current(case)
@@ -62,7 +62,7 @@ test "a wording that came from a correction doesn't undo a release" {
   expect seen_by(case, "Eve") == "# left.\n\nMario cooked."
 }
 
-test "a guess that returns is open to its author, unless she has withheld it since" {
+test "a guess that going back returns is open to its author, unless she has withheld it since" {
   var case = case_withholding("I saw Lopez.\n\nIt rained.", "Lopez")
   retype(edit case, "Sam", "I saw #.\n\nIt rained.\n\nAsk Lopez.")
   second = versions.current(case)
@@ -75,7 +75,7 @@ test "a guess that returns is open to its author, unless she has withheld it sin
   expect seen_by(case, "Sam").ends_with(if is_withheld { "Ask #." } else { "Ask Lopez." })
 }
 
-test "a sign that she has quoted in a review since stays withheld" {
+test "going back withholds a sign that she has quoted in a review since" {
   var case = case_withholding("He is HIV+ now.\n\nAsk about HIV, then.", "HIV")
   first = versions.current(case)
   retype(edit case, "Sam", "He is #+ now.\n\nAsk about #, then.\n\nHIV")

@@ -95,7 +95,7 @@ test "signs that are added to a place are withheld at once, and what was open ar
   expect case.passages[0].places.map(it => it.span.of(case.text)) == [changed[..]]
 }
 
-test "so are those on a new repeat" (added: Ends, is_kit: Bool) {
+test "signs that touch a new repeat are withheld with it" (added: Ends, is_kit: Bool) {
   var case = case_withholding("He is HIV now.", "HIV")
   send(edit case, "He is HIV now.\n\nShe is ({added.around("HIV")}), too.", is_kit)
   expect stretches_for(case, "Eve") == ["He is ", " now.\n\nShe is (", "), too."]

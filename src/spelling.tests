@@ -9,7 +9,7 @@ test "a scanner's mistakes are found" {
   expect near("I saw a {misread} a lot", "Maria Lopez") == [misread]
 }
 
-test "other words, and parts of words, aren't" {
+test "other words, and parts of words, aren't found as near repeats" {
   expect near("Marco Lorenzo and Annamaria Lopezina", "Maria Lopez").is_empty()
   expect near("And Anna, an heir", "Ann").is_empty()
 }

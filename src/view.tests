@@ -109,7 +109,7 @@ test "a label isn't read out if it repeats its own passage, or a part of it" {
   expect first_notice(case, "Sam") == "[Gap 1: Ms L is withheld.]"
 }
 
-test "nor if it repeats another, for just those who mustn't see that one, and just while they mustn't" {
+test "a label that repeats another passage is held back from just those who mustn't see that one today" {
   var case = examples.case_withholding("Maria Lopez works at Acme.", "Maria Lopez", :name)
   case.passages[0].label = "the Acme manager"
   (usual, labeled) = ("[Gap 1: a name is withheld.]", "[Gap 1: the Acme manager is withheld.]")
@@ -123,7 +123,7 @@ test "nor if it repeats another, for just those who mustn't see that one, and ju
   expect first_notice(case, "Eve") == labeled
 }
 
-test "nor if it repeats a wording that a correction gives the passage" {
+test "a label isn't read out if it repeats a wording that a correction gives the passage" {
   var case = examples.case_withholding("I saw Morlo go.", "Morlo", :name)
   case.passages[0].label = "Maria"
   expect first_notice(case, "Sam") == "[Gap 1: Maria is withheld.]"

@@ -35,6 +35,27 @@ test "a lawyer lists, reads and deletes her own documents, and nobody else's" {
   })
 }
 
+test "documents are listed a page at a time, with 1 to 200 on a page" {
+  with_server(() => {
+    ann = sign_up("ann")
+    ids = ["One.", "Two.", "Three."].map(text => post_document(ann, text).text_at("id"))
+    first = ann.get("/documents?limit=2")
+    second = ann.get("/documents?limit=2&from={first.text_at("next").percent_encode()}")
+    expect first.int_at("documents.size") == 2 and second.int_at("documents.size") == 1
+    expect not second.contains(`"next"`)
+
+    listed = [
+      first.text_at("documents.0.id"),
+      first.text_at("documents.1.id"),
+      second.text_at("documents.0.id"),
+    ]
+    expect listed.sorted() == ids.sorted()
+    for (limit, status) in [(200, 200), (0, 400), (201, 400)] {
+      expect ann.get("/documents?limit={limit}").status() == status
+    }
+  })
+}
+
 test "a lawyer can listen to one paragraph" {
   with_server(() => {
     matter = Matter("One\nline on. / Two.")

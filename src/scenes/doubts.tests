@@ -20,6 +20,30 @@ test "a doubtful paragraph stays closed, to reading and to search, until she rev
   })
 }
 
+// How each entry on her list starts.
+fn headings(list: Str) -> List<Text> {
+  list.lines()
+    .filter(line => line.starts_with("Doubt "))
+    .map(line => copy line.cut_text(", about").0)
+}
+
+// How the entries from `first` to `last` start, if each paragraph after the first has one doubt.
+fn numbered(first: Int, last: Int) -> List<Text> {
+  List.filled_by(last - first + 1, i => "Doubt {first + i}, in paragraph {first + i + 1}")
+}
+
+test "her list gives 200 doubts, and the rest once she has decided those" {
+  with_server(() => {
+    calls = List.filled_by(205, i => "Ms Lopez rang on day {i + 1}.").join(" / ")
+    matter = Matter.withholding("I saw Maria Lopez. / {calls}", "name", "Maria Lopez")
+    list = matter.get("/doubts").body
+    expect list.starts_with("205 doubts") and headings(list) == numbered(1, 200)
+
+    expect matter.review(1, List.filled_by(200, i => i + 1), "withhold").int_at("doubts") == 5
+    expect headings(matter.get("/doubts").body) == numbered(201, 205)
+  })
+}
+
 test "a name is withheld in capitals that lose its dotless i, and without its strokes" {
   with_server(() => {
     (name, repeat) =

@@ -101,6 +101,15 @@ test "her list doesn't say that a guess is open to its author once going back ha
   })
 }
 
+test "going back looks for the version before it sees that the request is out of date" {
+  with_server(() => {
+    matter = Matter("It ralned.")
+    expect matter.correct(1, "It rained.").int_at("version") == 2
+    expect matter.go_back(9, based_on: 1).status() == 404
+    expect matter.go_back(2, based_on: 1).status() == 409
+  })
+}
+
 fn newest_from(current: Int) -> List<Int> { List.filled_by(20, i => current - i) }
 
 test "she can go back to Kit's version after a long run of Sam's drafts" {

@@ -91,6 +91,19 @@ test "words that she withholds in a review get the label, until she removes it" 
   })
 }
 
+test "two people with one surname get their own labels once she releases the doubts between them" {
+  with_server(() => {
+    matter = with_witness("Maria Lopez struck Ana Lopez.")
+    expect matter.mark("name", "Ana Lopez", label: "Witness B").status() == 201
+    expect matter.doubt_count() == 2
+    expect matter.eve.reads() == "[Gap 1: one paragraph is closed for review.]"
+
+    expect matter.review(1, [1, 2], "release").int_at("doubts") == 0
+    expect matter.eve.reads()
+      == "[Gap 1: Witness A is withheld.] struck [Gap 2: Witness B is withheld.]."
+  })
+}
+
 test "a gap with several passages has a label only if they all have the same one" {
   with_server(() => {
     matter = with_witness("Intro. / He told Maria Lopez to settle today.")

@@ -147,6 +147,17 @@ test "correcting a name that follows one common word closes no other paragraph w
   })
 }
 
+test "taking the one word from before a name closes a line that gains words after that word" {
+  with_server(() => {
+    (old_text, text) =
+      ("To: Maria Lopez / We drove to the depot.", "Maria Lopez / We drove to the old depot.")
+    matter = corrected(old_text, "name", "Maria Lopez", text)
+    expect matter.doubt_count() == 1
+    expect matter.get("/doubts").contains(`Doubt 1, in paragraph 2, about Secret. "the old depot"`)
+    expect matter.eve.reads() == "{name_gap} / [Gap 2: one paragraph is closed for review.]"
+  })
+}
+
 test "correcting whole paragraphs of advice closes no other paragraph" {
   with_server(() => {
     matter = Matter("It ralned. / Our claim is wcak. / She should settle. / We wcnt home.")

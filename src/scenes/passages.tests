@@ -24,6 +24,25 @@ test "a lawyer marks a passage, changes who may read it, and lifts it" {
   })
 }
 
+test "a long passage ends at the first copy of its closing words" {
+  with_server(() => {
+    matter = Matter("I advised her to settle. She admitted it, so she has to settle.")
+    expect matter.mark("advice", "I advised", "to settle").status() == 201
+    expect matter.eve.reads()
+      == "[Gap 1: legal advice is withheld.]. She admitted it, so she has to settle."
+  })
+}
+
+test "a search numbers the paragraphs of the reader's own text" {
+  with_server(() => {
+    matter = Matter("One. / Our claim is weak. / She should settle. / It rained.")
+    expect matter.mark("advice", "Our claim", "settle.").status() == 201
+    expect matter.eve.search("rained").body
+      == `{"count":1,"matches":[{"paragraph":3,"excerpt":"It rained"}]}`
+    expect matter.kit.search("rained").int_at("matches.0.paragraph") == 4
+  })
+}
+
 test "a search for a withheld word is answered as one for a word that isn't there" {
   with_server(() => {
     matter = Matter("I saw Maria leave.")

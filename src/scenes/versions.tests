@@ -105,6 +105,14 @@ test "she hears what a draft changed" {
   })
 }
 
+test "changes since a later version than until get 400, even if there's no such version" {
+  with_server(() => {
+    matter = Matter("It ralned.")
+    expect matter.correct(1, "It rained.").int_at("version") == 2
+    expect matter.get("/changes?since=9&until=1").status() == 400
+  })
+}
+
 test "a long removal is summed up, and joining paragraphs changes no words" {
   with_server(() => {
     letters = "a b c d e f g h i j k l m n o p q r s t u"

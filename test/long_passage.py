@@ -7,7 +7,7 @@ slow/long_passages.sh gives larger ones.
 import re
 import sys
 
-from service import call, invite, run, sign_up, timed
+from service import add_document, call, invite, run, timed
 
 ENTRIES, DRAFTS = map(int, sys.argv[1:3]) if len(sys.argv) > 1 else (9_000, 12)
 WITHHOLDS = sys.argv[3:] == ["withhold"]
@@ -20,11 +20,10 @@ def fix(link, wrong, right, label):
     timed(label, "PUT", f"{link}/draft", draft)
 
 
-def check(_):
-    sign_up()
+def many_corrections():
     entries = [f"Entry {number}. {ENTRY}" for number in range(1, ENTRIES + 1)]
     text = "\n\n".join(["It raincd.", "BEGIN", *entries, "END"])
-    path = "/documents/" + call("POST", "/documents", {"title": "Notes", "text": text})["id"]
+    path = add_document("Notes", text)
     sam, kit = invite(path), invite(path, "Kit")
     at = {"quote": "BEGIN", "through": "END"}
     call("POST", f"{path}/passages", {"name": "Notes", "kind": "medical", "at": at, "withheld_from": ["Sam"]})
@@ -48,4 +47,4 @@ def check(_):
     assert call("GET", f"{sam}/search?q=ward")["count"] == 0
 
 
-run(check)
+run(many_corrections)

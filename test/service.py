@@ -7,12 +7,19 @@ import urllib.error
 import urllib.request
 
 token = None
+server = None
 
 
 def start():
+    global server
     server = subprocess.Popen([os.environ["PROGRAM"]], stdout=subprocess.PIPE)
     assert server.stdout.readline(), "the server didn't start"
-    return server
+
+
+def kill_and_restart():
+    server.kill()
+    server.wait()
+    start()
 
 
 def call(method, path, body=None):
@@ -36,9 +43,9 @@ def timed(label, *request):
     return reply
 
 
-def sign_up():
-    global token
-    token = call("POST", "/join", {"name": "ann", "password": "a long password"})["token"]
+def add_document(title, text):
+    """Returns the new document's path."""
+    return "/documents/" + call("POST", "/documents", {"title": title, "text": text})["id"]
 
 
 def invite(path, name="Sam"):
@@ -46,11 +53,15 @@ def invite(path, name="Sam"):
     return call("PUT", f"{path}/readers/{name}/link", {"expires_at": "2999-01-01T00:00:00Z"})["link"]
 
 
-def run(check):
-    """Gives `check` a list that holds the server, so that it can put another in its place."""
-    server = [start()]
+def run(*scenarios):
+    """Runs each in turn, on one server and as one lawyer."""
+    global token
+    start()
     try:
-        check(server)
+        token = call("POST", "/join", {"name": "ann", "password": "a long password"})["token"]
+        for scenario in scenarios:
+            print(scenario.__name__, flush=True)
+            scenario()
     finally:
-        server[0].terminate()
-        assert server[0].wait(timeout=30) == 0, "the server didn't stop cleanly"
+        server.terminate()
+        assert server.wait(timeout=30) == 0, "the server didn't stop cleanly"

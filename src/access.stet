@@ -14,7 +14,7 @@ import ./state { State }
 import ./versions { Stamp, Version }
 import ./view { View }
 
-// What a newcomer has to send to get an account, kept as its hash. With no code, anyone may join.
+// What a newcomer has to send to get an account, held as its hash. With no code, anyone may join.
 pub type JoinCode { hash: [u8; 32]? }
 
 // `settings.secret` would take an empty code for none, and a slip in a script would then let

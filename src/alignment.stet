@@ -1,6 +1,6 @@
 // Says where a part of a text stands in its corrected version, and whether that is sure.
 import ./dropped { Dropped }
-import ./pairing { Pair }
+import ./alignment_diff { Pair }
 import ./signs { Touching }
 import ./spans { Span }
 import ./transcript { Transcript }
@@ -91,7 +91,7 @@ pub fn Alignment.new(take before: Transcript, take after: Transcript) -> Alignme
   var targets = List<Run>(), is_added = List.filled(after.words.count(), true), reached = 0
   var is_paired = List.filled(before.words.count(), false)
   kept = kept_paragraphs(before, after)
-  pairs = pairing.pairs(before, after)
+  pairs = alignment_diff.pairs(before, after)
   for pair in pairs {
     targets.grow_to(pair.before.start, Run { start: reached, end: pair.after.start })
     targets.grow_to(pair.before.end, pair.after)

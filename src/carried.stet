@@ -17,10 +17,10 @@ pub spec fn destination(span: Span, alignment: Alignment) -> Span {
 
 // The alignment is sure of the place, and the passage has it there, with any signs added to it.
 pub spec fn is_placed(place: Place, places: [Place], alignment: Alignment) -> Bool {
-  alignment.place(place.span) is :sure(span) and any kept in places {
-    kept.number == place.number
-      and kept.span.covers(span)
-      and kept.span == alignment.with_added_signs(place.span, span)
+  alignment.place(place.span) is :sure(span) and any moved in places {
+    moved.number == place.number
+      and moved.span.covers(span)
+      and moved.span == alignment.with_added_signs(place.span, span)
   }
 }
 

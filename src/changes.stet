@@ -1,6 +1,6 @@
 // What changed between two versions, in plain sentences that read well aloud.
 import unicode
-import ./matching { Match }
+import ./changes_diff { Match }
 import ./paragraphs { Paragraphs }
 import ./versions { Version }
 import ./words { Run }
@@ -67,7 +67,7 @@ fn changes_between(before: [Str], after: [Str]) -> List<Change> {
   claim leaves_nothing_out(result, before, after, before.size, after.size)
 
   var found = List<Change>(), old_at: Size = 0, new_at: Size = 0
-  for pair in matching.matches(before, after) {
+  for pair in changes_diff.matches(before, after) {
     invariant leaves_nothing_out(found, before, after, old_at, new_at)
 
     Match { before: i, after: j } = pair

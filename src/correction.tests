@@ -108,7 +108,7 @@ fn apply(edit tokens: List<Token>, change: Edit) {
 
 fn text_of(tokens: [Token]) -> Text { tokens.map(token => token.text).join(" ") }
 
-fn expect_secret_kept(corrections: [List<Edit>]) {
+fn expect_secret_withheld(corrections: [List<Edit>]) {
   story = "On the day.\n\n I met the man qqxq zzq xqxqz at the mill.\n\n He told me the news.\n\n Then I went home"
   var tokens = story.split(' ').map(text => Token { text, is_secret: text.has('q') })
   var case = case_withholding(text_of(tokens), "qqxq zzq xqxqz")
@@ -123,18 +123,18 @@ fn expect_secret_kept(corrections: [List<Edit>]) {
 }
 
 test "no run of corrections shows a secret word" (corrections: List<List<Edit>>) {
-  expect_secret_kept(corrections)
+  expect_secret_withheld(corrections)
 }
 
 test "no secret word is shown by being passed off as joined to its neighbor" {
-  expect_secret_kept([[:respell(8), :respell(8), :respell(8), :move(8, 3, 5)]])
-  expect_secret_kept([
+  expect_secret_withheld([[:respell(8), :respell(8), :respell(8), :move(8, 3, 5)]])
+  expect_secret_withheld([
     List.filled(3, Edit.respell(8)) + List.filled(5, Edit.respell(7)) + [Edit.split(7)],
   ])
 }
 
 test "a long run of moves shows no secret word, and the list names no paragraph that is open" {
-  expect_secret_kept([
+  expect_secret_withheld([
     [:drop(0)],
     [:insert(0), :move(0, 4, 3)],
     [:insert(0), :move(14, 2, 0), :insert(0), :move(20, 1, 0)],

@@ -10,7 +10,7 @@ import ./spans { Span }
 pub const max_text_bytes = 1_000_000
 const max_readers = 100
 
-// A label that is read aloud as part of one line.
+// A document's title or a passage's name, which is read aloud as part of one line.
 pub type Title = Text where it.size <= 300 and not it.is_blank() and not it.has_controls()
 
 // The text of a new document.
@@ -96,18 +96,19 @@ pub fn Document.passage_index(self, number: Int) -> Size {
   error.found(@passages.find_where(it => it.number == number))
 }
 
-pub fn Document.kept_from(self, passage: Passage) -> List<Text> {
+// The names of the readers who mustn't see the passage.
+pub fn Document.withheld_from(self, passage: Passage) -> List<Text> {
   @readers.filter(reader => passage.is_withheld_from(reader.name)).map(reader => reader.name)
 }
 
-// It has the same text and readers, and as many passages.
-pub spec fn Document.has_frame_of(self, before: Document) -> Bool {
+// Its passages may have changed, but not how many there are, the text or the readers.
+pub spec fn Document.differs_only_in_passages(self, before: Document) -> Bool {
   @text == before.text and @readers == before.readers and @passages.size == before.passages.size
 }
 
 // The passage at `index` may have changed, but not the text, the readers or another passage.
 pub spec fn Document.differs_only_at(self, index: Size, before: Document) -> Bool {
-  @has_frame_of(before)
+  @differs_only_in_passages(before)
     and index < @passages.size
     and every i in 0..@passages.size { i == index or identical(@passages[i], before.passages[i]) }
 }

@@ -60,7 +60,7 @@ fn closed_to(document: Document, passage: Passage, doubt: Doubt) -> List<Text> {
       == not (passage.open_to.has(reader.name) or doubt.typed_by == reader.name)
   }
 
-  document.kept_from(passage).filter(name => not doubt.is_open_to(name))
+  document.withheld_from(passage).filter(name => not doubt.is_open_to(name))
 }
 
 // Every paragraph that the list says is closed to a reader is inside one of that reader's gaps.

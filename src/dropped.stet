@@ -1,6 +1,6 @@
 // The paragraphs that a correction dropped, and which paragraph stands in for each. A diff of words
 // can't tell by itself, since it may pair a dropped paragraph's words with those of its neighbors.
-import ./pairing { Pair }
+import ./alignment_diff { Pair }
 import ./spans { Span }
 import ./transcript { Transcript }
 import ./words { Run }

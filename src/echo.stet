@@ -132,7 +132,7 @@ proof fn passage_has_only_moved(
 ) {
   require carried.is_carried(was, now, alignment, author)
   require was.open_to.has(author.name)
-    or (are_guesses(was, now, author) and view.is_kept_from(was, author.name, author.old_gaps))
+    or (are_guesses(was, now, author) and view.is_withheld_in(was, author.name, author.old_gaps))
   require spans.in_order(author.old_gaps)
 
   claim every a: Hidden {
@@ -211,7 +211,7 @@ pub proof fn hidden_parts_have_only_moved(
   require spans.in_order(author.old_gaps)
     and has_only_guesses_added(before, after, alignment, author)
   require every passage in before.passages {
-    view.is_kept_from(passage, author.name, author.old_gaps)
+    view.is_withheld_in(passage, author.name, author.old_gaps)
   }
 
   claim are_shifted(was, now, author)

@@ -68,7 +68,7 @@ pub spec fn spells_out(label: Str, wordings: [Wording]) -> Bool {
   }
 }
 
-// A wording may be as long as the text, so each is made ready just once, and isn't kept.
+// A wording may be as long as the text, so each is made ready just once, and is then dropped.
 pub fn labels_repeating(labels: [Str], wordings: [Wording], kind: Kind?) -> List<Str> {
   claim every label: Str {
     result.has(label) == (labels.has(label) and gives_away(label, wordings, kind))

@@ -140,7 +140,7 @@ pub fn mark(edit document: Document, new: NewPassage) -> Int {
 }
 
 pub fn withhold_from(edit document: Document, number: Int, names: [Name]) {
-  claim document.has_frame_of(old document)
+  claim document.differs_only_in_passages(old document)
   claim every i, was in (old document).passages {
     now = document.passages[i]
     identical(now, if was.number == number { Passage { ..was, open_to: now.open_to } } else { was })
@@ -172,7 +172,7 @@ pub fn set_label(edit document: Document, number: Int, take label: Label?) {
 
 // Shows one place again, such as a "may" that was taken for the name May.
 pub fn release_place(edit document: Document, number: Int, place_number: Int) {
-  claim document.has_frame_of(old document)
+  claim document.differs_only_in_passages(old document)
   claim every i, was in (old document).passages {
     now = document.passages[i]
     now.restricts_as(was) and now.doubts == was.doubts and every place in was.places {

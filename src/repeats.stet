@@ -17,7 +17,7 @@ const address_phrase_words = 2
 
 // The most words that a name has, if she gave it that kind and if it's only capitalized.
 const max_name_words = 12
-const max_unlabeled_name_words = 6
+const max_name_words_without_kind = 6
 
 // A shorter word of a name doesn't count by itself.
 const min_name_letters = 3
@@ -140,7 +140,7 @@ fn is_lower_case(transcript: Transcript, index: Size) -> Bool {
 
 fn is_name(wording: Transcript, words: [Run], kind: Kind?) -> Bool {
   if kind is some(given) { return given is :name and 2 <= words.size <= max_name_words }
-  2 <= words.size <= max_unlabeled_name_words
+  2 <= words.size <= max_name_words_without_kind
     and words.all(
       run => unicode.is_upper(wording.words.span_of(run).of(wording.text).char_list()[0])
     )
@@ -383,7 +383,7 @@ pub fn is_caught_up(document: Document, transcript: Transcript) -> Bool {
 // A text that was stored under earlier rules may have some repeats that aren't in doubt yet.
 // This raises those of the passages that are withheld from `reader`, and in any other text nothing.
 pub fn catch_up(edit document: Document, transcript: Transcript, reader: Str) {
-  claim document.has_frame_of(old document)
+  claim document.differs_only_in_passages(old document)
   claim if is_caught_up(old document, transcript) returns true { identical(document, old document) }
   claim every i, was in (old document).passages {
     document.passages[i].extends(was)

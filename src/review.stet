@@ -116,7 +116,7 @@ fn decide_for(
 }
 
 pub fn decide(edit document: Document, review: Review) {
-  claim document.has_frame_of(old document)
+  claim document.differs_only_in_passages(old document)
   claim if succeeds { review.version == (old document).version }
   claim if succeeds {
     every i, was in (old document).passages {

@@ -12,7 +12,7 @@ pub data View { stretches: List<Text>, notices: List<Text> }
 
 // Unless the passage is open to the reader, the gaps cover each of its places, and each paragraph
 // that a doubt has closed, apart from a doubt about what that reader typed.
-pub spec fn is_kept_from(passage: Passage, reader: Str, all_gaps: [Span]) -> Bool {
+pub spec fn is_withheld_in(passage: Passage, reader: Str, all_gaps: [Span]) -> Bool {
   passage.open_to.has(reader)
     or ((every place in passage.places { spans.is_covered(place.span, all_gaps) })
       and every doubt in passage.doubts {
@@ -48,7 +48,7 @@ pub spec fn spans_of(passage: Passage, reader: Str) -> [Span] {
 
 fn hidden_by(passage: Passage, reader: Str) -> List<Hidden> {
   claim result.map(part => part.span) == spans_of(passage, reader)
-  claim is_kept_from(passage, reader, result.map(part => part.span))
+  claim is_withheld_in(passage, reader, result.map(part => part.span))
   claim every part: Hidden { result.has(part) == hides(passage, reader, part) }
 
   if not passage.is_withheld_from(reader) { return [] }
@@ -70,7 +70,7 @@ pub fn hidden_from(document: Document, reader: Str) -> List<Hidden> {
 // The parts of the text that this reader mustn't see, in order.
 pub fn gaps(document: Document, reader: Str) -> List<Span> {
   claim spans.in_order(result)
-  claim every passage in document.passages { is_kept_from(passage, reader, result) }
+  claim every passage in document.passages { is_withheld_in(passage, reader, result) }
 
   claim every part in hidden_from(document, reader) { spans.is_covered(part.span, result) }
 

@@ -1,8 +1,8 @@
 // One way that a passage has been worded. A passage may be as long as the text, and each correction
-// in it makes another wording, so a long one is kept as a change to an earlier one.
+// in it makes another wording, so a long one is stored as a change to an earlier one.
 import server/store
 
-// Wordings that have fewer bytes than this in common are kept whole.
+// Wordings that have fewer bytes than this in common are stored whole.
 const min_shared_bytes = 1_000
 
 // How many bytes at each end are those of the passage's wording at index `base`.

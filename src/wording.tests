@@ -23,7 +23,7 @@ test "each wording reads back as it was, whatever comes before and after it" (
   expect all.map(wording => wording.text(all)) == texts
 }
 
-test "of a long wording, only what has changed since the last long one is kept" {
+test "of a long wording, only what has changed since the last long one is stored" {
   filler = text_of([:long])
   var all = List<Wording>()
   for text in ["{filler}é{filler}", "{filler}è{filler}", "Short", "{filler}è{filler}!"] {

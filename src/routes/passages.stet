@@ -47,7 +47,7 @@ fn summary(document: Document, paragraphs: Paragraphs, passage: Passage) -> Summ
     name: passage.name,
     kind: passage.kind,
     label: passage.label,
-    withheld_from: document.kept_from(passage),
+    withheld_from: document.withheld_from(passage),
     places,
     doubts: passage.doubts.size,
   }

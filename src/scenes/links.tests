@@ -59,7 +59,7 @@ test "a link ends when it's replaced or withdrawn, or its document or lawyer goe
   })
 }
 
-test "a link can't be guessed, every character of it counts, and no copy of it is kept" {
+test "a link can't be guessed, every character of it counts, and no copy of it is stored" {
   with_server(() => {
     retrying = Matter("I saw her leave.").retrying()
     body = `{"expires_at":"2099-01-31T17:00:00Z"}`

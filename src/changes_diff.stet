@@ -1,4 +1,5 @@
-// Matches the words that two texts have in common, keeping their order.
+// The diff behind the list of changes (changes.stet). It matches the words that two texts have in
+// common, exactly as they're written, keeping their order.
 //
 // Past 500 changed words, the library's diff trusts any word that occurs once in each text. In a
 // repetitive one, a single such word that has moved, or one long cut, can make it miss nearly every

@@ -1,4 +1,5 @@
-// Pairs the words of a text with those of its corrected version, keeping their order.
+// The diff behind the alignment (alignment.stet). It pairs the words of a text with those of its
+// corrected version, even if they were respelled, keeping their order.
 import diff
 import ./spelling { max_pattern_size }
 import ./transcript { Transcript }

@@ -414,6 +414,7 @@ pub fn correct(edit document: Document, text: Str, assistant: Assistant? = none)
   alignment = Alignment(Transcript(document.text), Transcript(text))
 
   // Whatever is found after this is taken for the assistant's own guess, and stays open to them.
+  // The store's check relies on these doubts being raised first.
   if assistant is some(author) {
     repeats.catch_up(edit document, alignment.before, author.name)
   }

@@ -8,7 +8,6 @@ import ./carried
 import ./correction { Assistant }
 import ./document { Document, max_text_bytes, out_of_date }
 import ./echo
-import ./kept
 import ./notices
 import ./paragraphs
 import ./passage { Passage }
@@ -158,43 +157,4 @@ pub fn submit(edit document: Document, assistant: Str, based_on: Str, draft: Str
   hidden_blocks = blocks_in(view.gaps(document, assistant))
   stretches = accepted(view.view_for(document, assistant), hidden_blocks, based_on, draft)
   put_around(edit document, assistant, stretches)
-}
-
-fn hidden_texts(document: Document, reader: Str) -> List<Str> {
-  view.gaps(document, reader).map(gap => gap.of(document.text))
-}
-
-// The same text is hidden from the assistant, apart from what is closed by catching up on `before`.
-fn hides_the_same(before: Document, after: Document, assistant: Str) -> Bool {
-  hidden = hidden_texts(before, assistant)
-  if hidden_texts(after, assistant) == hidden { return true }
-
-  // Other writers wait for this search, so it leaves out the passages that have gained no doubt.
-  var caught_up = Document { ..before, passages: [] }, otherwise = copy after
-  for i, was in before.passages {
-    if after.passages[i].doubts.size > was.doubts.size { caught_up.passages.push(was) }
-  }
-
-  repeats.catch_up(edit caught_up, Transcript(before.text), assistant)
-  for edit passage in otherwise.passages {
-    passage.doubts.retain(doubt => not (before.doubts_made < doubt.number <= caught_up.doubts_made))
-  }
-
-  hidden_texts(otherwise, assistant) == hidden
-}
-
-// Whether `after` could be a correction by an assistant with a live link. The store checks this
-// of every change that the lawyer didn't make.
-pub fn is_fair_correction(before: Document, after: Document, now: Moment) -> Bool {
-  name = after.corrected_by else return false
-  before.readers.any(
-    it => it.name == name
-      and it.role is :assistant
-      and it.link is some(link)
-      and now < link.expires_at
-  )
-    and after.readers == before.readers
-    and after.title == before.title
-    and kept.keeps_restrictions(before, after)
-    and hides_the_same(before, after, name)
 }

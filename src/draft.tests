@@ -4,6 +4,7 @@ import ./examples { case_withholding, retype, seen_by, withhold }
 import ./histories { Piece, typed }
 import ./marking { NewPassage, Selection }
 import ./review { Review }
+import ./store_checks { is_fair_correction }
 
 test "what is hidden from an assistant comes through their correction unchanged" {
   var case =
@@ -103,7 +104,8 @@ test "signs that an assistant adds to a passage they may see leave the one besid
   before = copy case
   retype(edit case, "Kit", "He is HIV+-#% a month.")
   expect is_fair_correction(before, case, Moment.epoch())
-  expect hidden_texts(case, "Kit") == ["$500"] and seen_by(case, "Kit") == "He is HIV+-#% a month."
+  expect view.gaps(case, "Kit").map(gap => gap.of(case.text)) == ["$500"]
+  expect seen_by(case, "Kit") == "He is HIV+-#% a month."
   expect seen_by(case, "Sam") == "He is #500% a month."
 }
 

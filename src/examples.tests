@@ -4,7 +4,7 @@ import ./correction
 import ./document { Document, Link, Reader }
 import ./doubt_list
 import ./draft
-import ./kept
+import ./store_checks
 import ./marking { NewPassage, Selection }
 import ./paragraphs { Paragraphs }
 import ./passage { Kind }
@@ -80,7 +80,7 @@ pub fn send_stretches(edit case: Document, assistant: Str, take stretches: List<
   text = View { ..shown, stretches }.text()
   before = copy case
   draft.submit(edit case, assistant, draft.fingerprint(shown), text)
-  expect kept.keeps_restrictions(before, case)
+  expect store_checks.preserves_restrictions(before, case)
 }
 
 // A correction by Kit or by the lawyer, who both see the whole text. The store has to accept it.
@@ -89,7 +89,7 @@ pub fn send(edit case: Document, text: Str, is_kit: Bool) {
 
   before = copy case
   correction.correct(edit case, text)
-  expect kept.keeps_restrictions(before, case)
+  expect store_checks.preserves_restrictions(before, case)
 }
 
 pub fn doubt_numbers(case: Document) -> List<Int> {

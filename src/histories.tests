@@ -3,9 +3,8 @@
 import error
 import ./document { Document }
 import ./doubt_list
-import ./draft
 import ./examples { case_withholding, found_by, give_link, seen_by, send }
-import ./kept
+import ./store_checks
 import ./label { Label }
 import ./marking { NewPassage, Selection }
 import ./passage { Doubt, Passage }
@@ -107,7 +106,7 @@ fn send_draft(edit case: Document, assistant: Str, take stretches: List<Text>) {
   before = copy case
   sent = View { ..view.view_for(case, assistant), stretches }
   examples.send_stretches(edit case, assistant, sent.stretches)
-  expect draft.is_fair_correction(before, case, Moment.epoch())
+  expect store_checks.is_fair_correction(before, case, Moment.epoch())
   expect view.view_for(case, assistant) == sent
 }
 
@@ -254,7 +253,7 @@ fn decided_words(before: Document, after: Document) -> List<Text> {
 fn go_back(edit case: Document, then: Document, withheld: [(Int, Text)]) {
   before = copy case
   restoring.restore(edit case, versions.current(then))
-  expect kept.restores_restrictions(before, case, versions.current(then))
+  expect store_checks.restores_restrictions(before, case, versions.current(then))
 
   (gaps, found) = (view.gaps(case, "Eve"), Words(case.text))
   for gap in view.gaps(then, "Eve") { expect spans.find_covering(gaps, gap) is not none }

@@ -1,13 +1,13 @@
 import tasks
 import ./examples { case_withholding, doubt_numbers, release, retype, seen_by, send }
-import ./kept
+import ./store_checks
 import ./marking { Selection }
 import ./review { Review }
 
 fn go_back(edit case: Document, earlier: Version) {
   before = copy case
   restore(edit case, earlier)
-  expect kept.restores_restrictions(before, case, earlier)
+  expect store_checks.restores_restrictions(before, case, earlier)
 }
 
 fn withhold_doubts(edit case: Document, take at: Selection? = none) {

@@ -3,8 +3,7 @@ import server/private_rows { Private }
 import server/saved_state { Tx }
 import server/store
 import ./document { Document }
-import ./draft
-import ./kept
+import ./store_checks
 import ./versions { Stamp, Version }
 
 const max_documents = 1_000
@@ -99,7 +98,7 @@ pub State is saved_state.Stored {
         and old_stored.read(rows) is some(old_document)
         and new_row is some(new_stored)
         and new_stored.read(rows) is some(new_document)
-        and draft.is_fair_correction(old_document, new_document, tx.now)
+        and store_checks.is_fair_correction(old_document, new_document, tx.now)
     })
 
     tx.guard_rule(
@@ -118,11 +117,11 @@ pub State is saved_state.Stored {
         return true
       }
 
-      number =
-        new_document.restored_from else return kept.keeps_restrictions(old_document, new_document)
+      number = new_document.restored_from
+        else return store_checks.preserves_restrictions(old_document, new_document)
       before.replaced.get((owner, id, number)) is some(stored)
         and stored.read(rows) is some(earlier)
-        and kept.restores_restrictions(old_document, new_document, earlier)
+        and store_checks.restores_restrictions(old_document, new_document, earlier)
     })
 
     tx.guard_rule(

@@ -84,88 +84,95 @@ pub fn State.remove_member(edit self, edit tx: Tx, _member_id: Str) {
   _ = @replaced.remove_range(:under(tx.user_id))
 }
 
+// What a change did to one document. One that it added has no `was`, and one that it removed has
+// no `now`.
+data DocumentChange {
+  rows: read private_rows.Reader,
+  id: Str,
+  was: read Document?,
+  now: read Document?,
+}
+
+fn DocumentChange.is_fair_draft(self, time: Moment) -> Bool {
+  @was is some(was) and @now is some(now) and store_checks.is_fair_correction(was, now, time)
+}
+
+fn DocumentChange.carries_restrictions(self, before: State) -> Bool {
+  (was, now) = (@was else return true, @now else return true)
+  if now.text == was.text and now.version == was.version { return true }
+
+  number = now.restored_from else return store_checks.preserves_restrictions(was, now)
+  before.replaced.get((@rows.owner, @id, number)) is some(stored)
+    and stored.read(@rows) is some(earlier)
+    and store_checks.restores_restrictions(was, now, earlier)
+}
+
+fn DocumentChange.accounts_for_versions(self, after: State) -> Bool {
+  was = @was else return true
+  now = @now else return after.replaced.count_under((@rows.owner, @id)) == 0
+  if now.version == was.version {
+    return now.text == was.text and versions.stamp_of(now) == versions.stamp_of(was)
+  }
+
+  now.version == was.version + 1 and after.replaced.has((@rows.owner, @id, was.version))
+}
+
+// Checks each document that was added, edited or removed.
+fn guard_documents(before: State, after: State, edit tx: Tx) {
+  _ = after.documents.all_changes(before.documents, ((owner, id), old_row, new_row) => {
+    rows = private_rows.read_as(owner)
+    change = DocumentChange { rows, id, was: old_row?.read(rows), now: new_row?.read(rows) }
+    is_hers = owner == tx.user_id
+    tx.guard_rule(
+      "only its lawyer changes a document, apart from an assistant's fair correction",
+      is_hers or change.is_fair_draft(tx.now),
+    )
+
+    // The rule above has checked this of anyone else's correction.
+    tx.guard_rule(
+      "a lawyer's correction keeps every place and doubt, or those of the version she goes back to",
+      not is_hers or change.carries_restrictions(before),
+    )
+
+    tx.guard_rule(
+      "a version is kept when it's replaced, and deleted with its document",
+      change.accounts_for_versions(after),
+    )
+
+    true  // This goes on to the next document.
+  })
+}
+
+// Each version that was added is a copy of the one that was current, each that was removed no
+// longer has to be kept, and none was edited.
+fn are_versions_faithful(before: State, after: State) -> Bool {
+  after.replaced.all_changes(before.replaced, ((owner, id, number), old_row, new_row) => {
+    rows = private_rows.read_as(owner)
+    match (old_row, new_row) {
+      (none, some(added)) => added.read(rows) is some(version)
+        and version.stamp.version == number
+        and before.documents.read(
+          (owner, id),
+          stored => stored.read(rows) is some(was) and version.is_copy_of(was),
+        ) == true
+      (some(removed), none) => not after.documents.has((owner, id))
+        or (removed.read(rows) is some(version)
+          and not versions.is_kept(version.stamp, after.stamps(rows, id)))
+      else => false
+    }
+  })
+}
+
 pub State is saved_state.Stored {
   keeps_members = true
 
   fn rules(before: State, after: State, edit tx: Tx) {
-    State { documents, replaced } = after  // A new table won't compile until it's listed here.
+    State { documents, replaced: _ } = after  // A new table won't compile until it's listed here.
 
-    is_permitted = documents.all_changes(before.documents, ((owner, _), old_row, new_row) => {
-      if owner == tx.user_id { return true }
-
-      rows = private_rows.read_as(owner)
-      old_row is some(old_stored)
-        and old_stored.read(rows) is some(old_document)
-        and new_row is some(new_stored)
-        and new_stored.read(rows) is some(new_document)
-        and store_checks.is_fair_correction(old_document, new_document, tx.now)
-    })
-
-    tx.guard_rule(
-      "only its lawyer changes a document, apart from an assistant's fair correction",
-      is_permitted,
-    )
-
-    // The rule above has checked this of anyone else's correction.
-    is_carried = documents.all_changes(before.documents, ((owner, id), old_row, new_row) => {
-      if owner != tx.user_id { return true }
-
-      rows = private_rows.read_as(owner)
-      old_document = old_row?.read(rows) else return true
-      new_document = new_row?.read(rows) else return true
-      if new_document.text == old_document.text and new_document.version == old_document.version {
-        return true
-      }
-
-      number = new_document.restored_from
-        else return store_checks.preserves_restrictions(old_document, new_document)
-      before.replaced.get((owner, id, number)) is some(stored)
-        and stored.read(rows) is some(earlier)
-        and store_checks.restores_restrictions(old_document, new_document, earlier)
-    })
-
-    tx.guard_rule(
-      "a lawyer's correction keeps every place and doubt, or those of the version she goes back to",
-      is_carried,
-    )
-
-    is_set_aside = documents.all_changes(before.documents, ((owner, id), old_row, new_row) => {
-      rows = private_rows.read_as(owner)
-      old_document = old_row?.read(rows) else return true
-      new_document = new_row?.read(rows) else return replaced.count_under((owner, id)) == 0
-      if new_document.version == old_document.version {
-        return new_document.text == old_document.text
-          and versions.stamp_of(new_document) == versions.stamp_of(old_document)
-      }
-
-      new_document.version == old_document.version + 1
-        and replaced.has((owner, id, old_document.version))
-    })
-
-    tx.guard_rule(
-      "a version is kept when it's replaced, and deleted with its document",
-      is_set_aside,
-    )
-
-    is_faithful = replaced.all_changes(before.replaced, ((owner, id, number), old_row, new_row) => {
-      rows = private_rows.read_as(owner)
-      match (old_row, new_row) {
-        (none, some(added)) => added.read(rows) is some(version)
-          and version.stamp.version == number
-          and before.documents.read(
-            (owner, id),
-            stored => stored.read(rows) is some(was) and version.is_copy_of(was),
-          ) == true
-        (some(removed), none) => not documents.has((owner, id))
-          or (removed.read(rows) is some(version)
-            and not versions.is_kept(version.stamp, after.stamps(rows, id)))
-        else => false
-      }
-    })
-
+    guard_documents(before, after, edit tx)
     tx.guard_rule(
       "a replaced version stays as it was, for as long as it has to be kept",
-      is_faithful,
+      are_versions_faithful(before, after),
     )
 
     true_owner =

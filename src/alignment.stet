@@ -1,6 +1,7 @@
 // Says where a part of a text stands in its corrected version, and whether that is sure.
 import ./dropped { Dropped }
 import ./alignment_diff { Pair }
+import ./fates { Fates }
 import ./signs { Touching }
 import ./spans { Span }
 import ./transcript { Transcript }
@@ -9,45 +10,12 @@ import ./words { Run }
 pub type Alignment {
   pub readonly before: Transcript,
   pub readonly after: Transcript,
+  pub readonly fates: Fates,
   targets: List<Run>,  // For each old word, its partner, or else the new words where it stood.
   paired_before: List<Size>,  // For each old word and for the end, how many earlier words have one.
   is_added: List<Bool>,  // For each new word, whether it has no partner.
   unfamiliar: List<Size>,  // The new words that can't be taken for their partners, or have none.
-  kept: Map<Size, Size>,  // The new index of each paragraph that is unchanged, wherever it went.
-  unchanged: Set<Size>,  // Those new indexes.
   dropped: Dropped,
-
-  // For each old paragraph and each new one, how many more the new text has that read the same.
-  pub readonly old_gains: List<Int>,
-  pub readonly new_gains: List<Int>,
-}
-
-// Each paragraph's index by its text, or none if several have that text.
-fn by_text(transcript: Transcript) -> Map<Text, Size?> {
-  var indexes = Map<Text, Size?>()
-  for index, span in transcript.paragraphs.spans {
-    text = span.of(transcript.text)
-    indexes[text] = if indexes.has(text) { none } else { index }
-  }
-
-  indexes
-}
-
-fn kept_paragraphs(before: Transcript, after: Transcript) -> Map<Size, Size> {
-  new_indexes = by_text(after)
-  var kept = Map<Size, Size>()
-  for text, index in by_text(before) {
-    if index is some(from) and new_indexes.get(text) is some(some(to)) { kept[from] = to }
-  }
-
-  kept
-}
-
-fn gains(transcript: Transcript, had: Map<Text, Int>, has: Map<Text, Int>) -> List<Int> {
-  transcript.paragraphs.spans.map(span => {
-    text = span.of(transcript.text)
-    (has.get(text) else 0) - (had.get(text) else 0)
-  })
 }
 
 // Besides the words that were added, these are those respelled in a paragraph that gets any, and
@@ -57,8 +25,7 @@ fn unfamiliar_words(
   after: Transcript,
   pairs: [Pair],
   is_added: [Bool],
-  old_gains: [Int],
-  new_gains: [Int],
+  fates: Fates,
 ) -> List<Size> {
   var is_unfamiliar = copy is_added
   gets_words = after.paragraphs.spans.map(span => {
@@ -67,11 +34,12 @@ fn unfamiliar_words(
   })
 
   for pair in pairs {
-    old_gain = old_gains[before.paragraph_of(pair.before.start)]
+    is_still_there = fates.before[before.paragraph_of(pair.before.start)].is_unchanged()
     is_respelled = before.words.keys_of(pair.before) != after.words.keys_of(pair.after)
     for index in pair.after.start..pair.after.end {
       paragraph = after.paragraph_of(index)
-      if (is_respelled and gets_words[paragraph]) or (old_gain == 0 and new_gains[paragraph] != 0) {
+      if (is_respelled and gets_words[paragraph])
+          or (is_still_there and not fates.after[paragraph].is_unchanged()) {
         is_unfamiliar[index] = true
       }
     }
@@ -90,7 +58,7 @@ pub fn Alignment.new(take before: Transcript, take after: Transcript) -> Alignme
 
   var targets = List<Run>(), is_added = List.filled(after.words.count(), true), reached = 0
   var is_paired = List.filled(before.words.count(), false)
-  kept = kept_paragraphs(before, after)
+  fates = Fates(before, after)
   pairs = alignment_diff.pairs(before, after)
   for pair in pairs {
     targets.grow_to(pair.before.start, Run { start: reached, end: pair.after.start })
@@ -98,8 +66,8 @@ pub fn Alignment.new(take before: Transcript, take after: Transcript) -> Alignme
     for index in pair.before.start..pair.before.end { is_paired[index] = true }
     reached = pair.after.end
 
-    // An unchanged paragraph's words are all still in it, whatever else the diff paired them with.
-    if kept.has(before.paragraph_of(pair.before.start)) { continue }
+    // A paragraph's words are all still in its twin, whatever else the diff paired them with.
+    if fates.before[before.paragraph_of(pair.before.start)] is :twin(_) { continue }
     for index in pair.after.start..pair.after.end { is_added[index] = false }
   }
 
@@ -110,29 +78,16 @@ pub fn Alignment.new(take before: Transcript, take after: Transcript) -> Alignme
     paired_before.push(paired_before[index] + if has_partner { 1 } else { 0 })
   }
 
-  for _, index in kept {
-    run = after.words.run_in(after.paragraphs.spans[index])
+  for index, fate in fates.after {
+    if fate is not :twin(_) { continue }
+
+    run = after.paragraph_words(index)
     for word in run.start..run.end { is_added[word] = false }
   }
 
-  (had, has) = (before.copies(), after.copies())
-  (old_gains, new_gains) = (gains(before, had, has), gains(after, had, has))
-  dropped = Dropped(before, after, pairs, targets, kept, new_gains)
-  unfamiliar = unfamiliar_words(before, after, pairs, is_added, old_gains, new_gains)
-  unchanged = Set.of(kept.values())
-  Alignment {
-    before,
-    after,
-    targets,
-    paired_before,
-    is_added,
-    unfamiliar,
-    kept,
-    unchanged,
-    dropped,
-    old_gains,
-    new_gains,
-  }
+  dropped = Dropped(before, after, pairs, targets, fates)
+  unfamiliar = unfamiliar_words(before, after, pairs, is_added, fates)
+  Alignment { before, after, fates, targets, paired_before, is_added, unfamiliar, dropped }
 }
 
 // If a span is `:lost`, this is whatever is now where it stood, which may be nothing.
@@ -144,10 +99,11 @@ pub fn Placement.span(self) -> Span {
   }
 }
 
-fn Alignment.in_kept_paragraph(self, span: Span) -> Span? {
+// Where a span is now, if it's all in one paragraph that has a twin.
+fn Alignment.in_twin(self, span: Span) -> Span? {
   index = @before.paragraphs.number_at(span.start) - 1
-  to = @after.paragraphs.spans[try @kept.get(index)]
-  from = @before.paragraphs.spans[index]
+  :twin(twin) = @fates.before[index] else return none
+  (from, to) = (@before.paragraphs.spans[index], @after.paragraphs.spans[twin])
   if from.covers(span) { span.moved(from, to) } else { none }
 }
 
@@ -188,10 +144,10 @@ pub fn Alignment.stand_in(self, words: Span, around: Span) -> Span? {
   @dropped.stand_in(@before.words.run_in(words), around)
 }
 
-// A span is sure if its paragraph is unchanged, or if each of its words has a partner and not many
+// A span is sure if its paragraph has a twin, or if each of its words has a partner and not many
 // new words have come between them.
 pub fn Alignment.place(self, span: Span) -> Placement {
-  if @in_kept_paragraph(span) is some(same) { return :sure(same) }
+  if @in_twin(span) is some(same) { return :sure(same) }
 
   old_run = @before.words.run_in(span)
   if old_run.size() == 0 {
@@ -218,17 +174,17 @@ pub fn Alignment.with_added_signs(self, old_span: Span, new_span: Span) -> Span 
 }
 
 // The same for a repeat that the old text didn't have. All of its signs are taken to be new, unless
-// its paragraphs are unchanged.
+// its paragraphs have twins.
 pub fn Alignment.with_new_signs(self, span: Span) -> Span {
-  is_unchanged =
-    [span.start, span.end].all(at => @unchanged.has(@after.paragraphs.number_at(at) - 1))
-  if is_unchanged { span } else { Touching(@after.text, span).joined_to(span) }
+  have_twins =
+    [span.start, span.end].all(at => @fates.after[@after.paragraphs.number_at(at) - 1] is :twin(_))
+  if have_twins { span } else { Touching(@after.text, span).joined_to(span) }
 }
 
 // Whether a sure span still has its old neighbor, or one word in its stead, on at least one side.
 // If not, its words may have been paired with a new copy of them, and the original rewritten.
 pub fn Alignment.has_context(self, span: Span) -> Bool {
-  if @in_kept_paragraph(span) is not none { return true }
+  if @in_twin(span) is not none { return true }
 
   run = @before.words.run_in(span)
   (start, end) = (@targets[run.start].start, @targets[run.end - 1].end)
@@ -251,15 +207,15 @@ fn Alignment.is_followed(self, index: Size) -> Bool {
   @paired_in(Run { start: index, end: index + 1 }) == 1 or @targets[index].size() == 1
 }
 
-// Where the span's words are now, in each of its paragraphs that is unchanged. Those aren't
+// Where the span's words are now, in each of its paragraphs that has a twin. Those aren't
 // additions, and may have moved away from the rest.
-pub fn Alignment.kept_parts(self, span: Span) -> List<Span> {
+pub fn Alignment.parts_in_twins(self, span: Span) -> List<Span> {
   var found = List<Span>()
   for index in @before.paragraphs.number_at(span.start) - 1
       ..@before.paragraphs.number_at(span.end) {
     paragraph = @before.paragraphs.spans[index]
     (start, end) = (max(span.start, paragraph.start), min(span.end, paragraph.end))
-    if start < end and @in_kept_paragraph(Span { start, end }) is some(part) { found.push(part) }
+    if start < end and @in_twin(Span { start, end }) is some(part) { found.push(part) }
   }
 
   found
@@ -310,7 +266,7 @@ pub const neighbor_words = 3
 // Whether a sure span is still among its old neighbors. Of the nearest words in its paragraph, at
 // least half have to be the same as were there, or respellings of them.
 pub fn Alignment.keeps_neighbors(self, old_span: Span, new_span: Span) -> Bool {
-  if @in_kept_paragraph(old_span) is not none { return true }
+  if @in_twin(old_span) is not none { return true }
 
   var count = 0, same = 0
   for side in Side.all {

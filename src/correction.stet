@@ -198,7 +198,7 @@ fn strays(passage: Passage, adrift: [Span], alignment: Alignment) -> List<Span> 
   after = alignment.after
   in_doubt = spans.merged(passage.doubts.map(doubt => doubt.words))
   candidates =
-    alignment.additions() + spans.merged(adrift).flat_map(span => alignment.kept_parts(span))
+    alignment.additions() + spans.merged(adrift).flat_map(span => alignment.parts_in_twins(span))
   for span in spans.merged(candidates) {
     if spans.find_covering(in_doubt, span) is not none { continue }
 

@@ -1,6 +1,7 @@
 // The paragraphs that a correction dropped, and which paragraph stands in for each. A diff of words
 // can't tell by itself, since it may pair a dropped paragraph's words with those of its neighbors.
 import ./alignment_diff { Pair }
+import ./fates { Fates }
 import ./spans { Span }
 import ./transcript { Transcript }
 import ./words { Run }
@@ -8,7 +9,7 @@ import ./words { Run }
 pub type Dropped {
   stretches: List<Span> = [],  // Each run of dropped paragraphs, in the old text.
   stand_ins: List<Span> = [],  // For each, a point at the edge of the new paragraph beside it.
-  // The old words that have a partner outside the unchanged paragraphs.
+  // The old words that have a partner outside the paragraphs that have twins.
   survivors: List<Size> = [],
 }
 
@@ -17,10 +18,10 @@ fn Dropped.survivors_in(self, run: Run) -> Int {
 }
 
 // The words of each new paragraph that the old text didn't have, or had fewer times.
-fn rewritten_runs(after: Transcript, new_gains: [Int]) -> List<Run> {
+fn rewritten_runs(after: Transcript, fates: Fates) -> List<Run> {
   var found = List<Run>()
-  for index, gain in new_gains {
-    if gain > 0 { found.push(after.paragraph_words(index)) }
+  for index, fate in fates.after {
+    if fate is :more { found.push(after.paragraph_words(index)) }
   }
 
   found.filter(run => run.size() > 0)
@@ -50,35 +51,34 @@ fn Dropped.add(edit self, paragraph: Span, stand_in: Span, follows_dropped: Bool
   }
 }
 
-// A paragraph is still there if it's `kept`, or if its words' `targets` are a copy of it, lie
-// inside a rewritten paragraph or take in the whole of one. But a few partners that reach into an
-// unchanged paragraph are only there by chance.
+// A paragraph is still there if it has a twin, or if its words' `targets` are a copy of it, lie
+// inside a rewritten paragraph or take in the whole of one. But a few partners that reach into
+// another's twin are only there by chance.
 pub fn Dropped.new(
   before: Transcript,
   after: Transcript,
   pairs: [Pair],
   targets: [Run],
-  kept: Map<Size, Size>,
-  new_gains: [Int],
+  fates: Fates,
 ) -> Dropped {
-  (unchanged, rewritten) = (Set.of(kept.values()), rewritten_runs(after, new_gains))
+  rewritten = rewritten_runs(after, fates)
   var found = Dropped {}
   for pair in pairs {
-    if unchanged.has(after.paragraph_of(pair.after.start)) { continue }
+    if fates.after[after.paragraph_of(pair.after.start)] is :twin(_) { continue }
     for index in pair.before.start..pair.before.end { found.survivors.push(index) }
   }
 
   var follows_dropped = false
   var passed = 0  // The new paragraphs up to the last old one that is still there, in order.
   for index, paragraph in before.paragraphs.spans {
-    var is_there = kept.has(index), reached = passed
+    var is_there = fates.before[index] is :twin(_), reached = passed
     (text, words) = (paragraph.of(before.text), before.words.run_in(paragraph))
     if words.size() > 0 and targets[words.start].start < targets[words.end - 1].end {
       run = Run { start: targets[words.start].start, end: targets[words.end - 1].end }
       (first, last) = (after.paragraph_of(run.start), after.paragraph_of(run.end - 1))
-      is_chance = (unchanged.has(first) or unchanged.has(last))
+      is_chance = (fates.after[first] is :twin(_) or fates.after[last] is :twin(_))
         and 2 * found.survivors_in(words) < words.size()
-      if kept.get(index) is some(to) {
+      if fates.before[index] is :twin(to) {
         if first <= to <= last { reached = to + 1 }
       } else if after.paragraphs.spans[first].of(after.text) == text
           or (nests_with_any(run, rewritten) and not is_chance) {

@@ -2,6 +2,7 @@
 // trusted with that, since it may follow the place's old words into a line that is only like its
 // own.
 import ./alignment { Alignment, neighbor_words }
+import ./fates { Fate }
 import ./passage { Passage }
 import ./spans { Span }
 import ./transcript { Transcript }
@@ -58,12 +59,12 @@ fn have_same_words(had: Outside, was: Extent, has: Outside, now: Extent) -> Bool
 // Those of `old_places` whose first or last paragraph counts as changed. It doesn't if the text
 // still has it, or if the place is sure and the words there are the same, outside the passage.
 fn changed_places(old_places: [Span], places: [Span], alignment: Alignment) -> List<Span> {
-  (before, after) = (alignment.before, alignment.after)
+  (before, after, fates) = (alignment.before, alignment.after, alignment.fates)
   retyped = old_places.filter(span => {
     if before.words.run_in(span).size() == 0 { return false }
 
     was = Extent(before, span)
-    alignment.old_gains[was.first] < 0 or alignment.old_gains[was.last] < 0
+    fates.before[was.first] is :fewer or fates.before[was.last] is :fewer
   })
 
   if retyped.is_empty() { return retyped }
@@ -75,7 +76,9 @@ fn changed_places(old_places: [Span], places: [Span], alignment: Alignment) -> L
     (was, now) = (Extent(before, span), Extent(after, moved))
 
     // A paragraph that was there all along is only like the place's own.
-    if alignment.new_gains[now.first] == 0 and alignment.new_gains[now.last] == 0 { return true }
+    if fates.after[now.first].is_unchanged() and fates.after[now.last].is_unchanged() {
+      return true
+    }
 
     not is_same.get_or_insert_by((was, now), () => have_same_words(had, was, has, now))
   })
@@ -155,10 +158,10 @@ fn Bounds.runs_in(self, frame: Frame, transcript: Transcript) -> List<Run> {
 }
 
 // For each word, whether it's in a changed paragraph and outside the `hidden` spans.
-fn exposed_words(transcript: Transcript, gains: [Int], hidden: [Span]) -> List<Bool> {
+fn exposed_words(transcript: Transcript, fates: [Fate], hidden: [Span]) -> List<Bool> {
   var is_exposed = List.filled(transcript.words.count(), false)
-  for paragraph, gain in gains {
-    if gain == 0 { continue }
+  for paragraph, fate in fates {
+    if fate.is_unchanged() { continue }
 
     run = transcript.paragraph_words(paragraph)
     for index in run.start..run.end { is_exposed[index] = true }
@@ -267,12 +270,12 @@ pub fn newly_between(old_places: [Span], passage: Passage, alignment: Alignment)
 
   var numbers = Map<Text, Size>()
   stood =
-    Between(before, frames, exposed_words(before, alignment.old_gains, old_places), edit numbers)
-  stands = Between(after, frames, exposed_words(after, alignment.new_gains, places), edit numbers)
+    Between(before, frames, exposed_words(before, alignment.fates.before, old_places), edit numbers)
+  stands = Between(after, frames, exposed_words(after, alignment.fates.after, places), edit numbers)
 
   // A guess is open to its author, so it counts as a wrong one would.
   in_doubt = passage.doubts.filter(doubt => doubt.typed_by is none).map(doubt => doubt.words)
-  is_open = exposed_words(after, alignment.new_gains, places + in_doubt)
+  is_open = exposed_words(after, alignment.fates.after, places + in_doubt)
   by_frame = List.filled_by(frames.size, frame => new_runs(frame, stood, stands, alignment))
   for run in joined(by_frame) {
     first = is_open[run.start..run.end].find(true) else continue

@@ -53,13 +53,6 @@ pub fn Transcript.paragraph_words(self, index: Size) -> Run {
   @words.run_in(@paragraphs.spans[index])
 }
 
-// For each paragraph's text, how many paragraphs have it.
-pub fn Transcript.copies(self) -> Map<Text, Int> {
-  var counts = Map<Text, Int>()
-  for span in @paragraphs.spans { counts.increment(span.of(@text)) }
-  counts
-}
-
 // The spaces and punctuation before the word at `index`, which may be one past the last word.
 fn Transcript.separator_before(self, index: Size) -> Str {
   start = if index > 0 { @words.spans[index - 1].end } else { 0 }

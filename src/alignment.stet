@@ -5,89 +5,96 @@ import ./fates { Fates }
 import ./signs { Touching }
 import ./spans { Span }
 import ./transcript { Transcript }
+import ./word_set { WordSet }
 import ./words { Run }
 
+// An old word and a new one are partners if the diff has paired them.
 pub type Alignment {
   pub readonly before: Transcript,
   pub readonly after: Transcript,
   pub readonly fates: Fates,
-  targets: List<Run>,  // For each old word, its partner, or else the new words where it stood.
-  paired_before: List<Size>,  // For each old word and for the end, how many earlier words have one.
-  is_added: List<Bool>,  // For each new word, whether it has no partner.
-  unfamiliar: List<Size>,  // The new words that can't be taken for their partners, or have none.
+  targets: List<Run>,       // For each old word, its partner, or else the new words where it stood.
+  paired: WordSet,          // The old words that have a partner.
+  added: WordSet,           // The new words that have none.
+  loosely_paired: WordSet,  // The new words that have one, but may only be like it.
   dropped: Dropped,
 }
 
-// Besides the words that were added, these are those respelled in a paragraph that gets any, and
-// those of a changed paragraph whose partners are in an unchanged one, which still has them.
-fn unfamiliar_words(
+fn targets_of(before: Transcript, after: Transcript, pairs: [Pair]) -> List<Run> {
+  var targets = List<Run>(), reached = 0
+  for pair in pairs {
+    targets.grow_to(pair.before.start, Run { start: reached, end: pair.after.start })
+    targets.grow_to(pair.before.end, pair.after)
+    reached = pair.after.end
+  }
+
+  targets.grow_to(before.words.count(), Run { start: reached, end: after.words.count() })
+  targets
+}
+
+fn paired_words(before: Transcript, pairs: [Pair]) -> WordSet {
+  var is_paired = List.filled(before.words.count(), false)
+  for pair in pairs {
+    for index in pair.before.start..pair.before.end { is_paired[index] = true }
+  }
+
+  WordSet(is_paired)
+}
+
+// A paragraph's words are all still in its twin, whatever the diff paired them with. So no word of
+// a twin is added, and any other word whose partner is in one is.
+fn added_words(before: Transcript, after: Transcript, pairs: [Pair], fates: Fates) -> WordSet {
+  var is_added = List.filled(after.words.count(), true)
+  for pair in pairs {
+    if fates.before[before.paragraph_of(pair.before.start)] is :twin(_) { continue }
+    for index in pair.after.start..pair.after.end { is_added[index] = false }
+  }
+
+  for paragraph, fate in fates.after {
+    if fate is not :twin(_) { continue }
+
+    run = after.paragraph_words(paragraph)
+    for index in run.start..run.end { is_added[index] = false }
+  }
+
+  WordSet(is_added)
+}
+
+// These are the words that were respelled in a paragraph that gets added ones, and those of a
+// changed paragraph whose partners are in an unchanged one, which still has them.
+fn loosely_paired_words(
   before: Transcript,
   after: Transcript,
   pairs: [Pair],
-  is_added: [Bool],
   fates: Fates,
-) -> List<Size> {
-  var is_unfamiliar = copy is_added
-  gets_words = after.paragraphs.spans.map(span => {
-    run = after.words.run_in(span)
-    is_added[run.start..run.end].has(true)
-  })
-
+  added: WordSet,
+) -> WordSet {
+  var is_loose = List.filled(after.words.count(), false)
+  gets_words = after.paragraphs.spans.map(span => added.count_in(after.words.run_in(span)) > 0)
   for pair in pairs {
     is_still_there = fates.before[before.paragraph_of(pair.before.start)].is_unchanged()
     is_respelled = before.words.keys_of(pair.before) != after.words.keys_of(pair.after)
     for index in pair.after.start..pair.after.end {
       paragraph = after.paragraph_of(index)
-      if (is_respelled and gets_words[paragraph])
-          or (is_still_there and not fates.after[paragraph].is_unchanged()) {
-        is_unfamiliar[index] = true
-      }
+      is_loose[index] = (is_respelled and gets_words[paragraph])
+        or (is_still_there and not fates.after[paragraph].is_unchanged())
     }
   }
 
-  var found = List<Size>()
-  for index, is_one in is_unfamiliar {
-    if is_one { found.push(index) }
-  }
-
-  found
+  WordSet(is_loose)
 }
 
 pub fn Alignment.new(take before: Transcript, take after: Transcript) -> Alignment {
   claim identical(result.before, before) and identical(result.after, after)
 
-  var targets = List<Run>(), is_added = List.filled(after.words.count(), true), reached = 0
-  var is_paired = List.filled(before.words.count(), false)
   fates = Fates(before, after)
   pairs = alignment_diff.pairs(before, after)
-  for pair in pairs {
-    targets.grow_to(pair.before.start, Run { start: reached, end: pair.after.start })
-    targets.grow_to(pair.before.end, pair.after)
-    for index in pair.before.start..pair.before.end { is_paired[index] = true }
-    reached = pair.after.end
-
-    // A paragraph's words are all still in its twin, whatever else the diff paired them with.
-    if fates.before[before.paragraph_of(pair.before.start)] is :twin(_) { continue }
-    for index in pair.after.start..pair.after.end { is_added[index] = false }
-  }
-
-  targets.grow_to(before.words.count(), Run { start: reached, end: after.words.count() })
-
-  var paired_before: List<Size> = [0]
-  for index, has_partner in is_paired {
-    paired_before.push(paired_before[index] + if has_partner { 1 } else { 0 })
-  }
-
-  for index, fate in fates.after {
-    if fate is not :twin(_) { continue }
-
-    run = after.paragraph_words(index)
-    for word in run.start..run.end { is_added[word] = false }
-  }
-
+  targets = targets_of(before, after, pairs)
+  paired = paired_words(before, pairs)
+  added = added_words(before, after, pairs, fates)
+  loosely_paired = loosely_paired_words(before, after, pairs, fates, added)
   dropped = Dropped(before, after, pairs, targets, fates)
-  unfamiliar = unfamiliar_words(before, after, pairs, is_added, fates)
-  Alignment { before, after, fates, targets, paired_before, is_added, unfamiliar, dropped }
+  Alignment { before, after, fates, targets, paired, added, loosely_paired, dropped }
 }
 
 // If a span is `:lost`, this is whatever is now where it stood, which may be nothing.
@@ -107,18 +114,12 @@ fn Alignment.in_twin(self, span: Span) -> Span? {
   if from.covers(span) { span.moved(from, to) } else { none }
 }
 
-fn Alignment.paired_in(self, run: Run) -> Int {
-  @paired_before[run.end] - @paired_before[run.start]
-}
-
-// Where a run of old words is now, if it has gained and lost none, and any that were respelled,
-// split or joined are in a paragraph that gets no new words.
+// Where a run of old words is now, if it has gained and lost none, and none is only loosely paired.
 pub fn Alignment.follow(self, run: Run) -> Run? {
-  if @paired_in(run) < run.size() { return none }
+  if @paired.count_in(run) < run.size() { return none }
 
   now = Run { start: @targets[run.start].start, end: @targets[run.end - 1].end }
-  next = @unfamiliar.get(@unfamiliar.partition_point(it => it < now.start))
-  if next is some(index) and index < now.end { none } else { now }
+  if @added.count_in(now) > 0 or @loosely_paired.count_in(now) > 0 { none } else { now }
 }
 
 // The point before the new word at `index`, where the old span `gone` has left nothing. It's on the
@@ -126,7 +127,7 @@ pub fn Alignment.follow(self, run: Run) -> Run? {
 fn Alignment.point_at(self, index: Size, gone: Span) -> Span {
   found = @after.words.spans
   front = Span { start: @before.paragraphs.around(gone).start, end: gone.start }
-  opens_paragraph = index == 0 or @paired_in(@before.words.run_in(front)) == 0
+  opens_paragraph = index == 0 or @paired.count_in(@before.words.run_in(front)) == 0
   at = if opens_paragraph and index < found.size {
     found[index].start
   } else if index > 0 {
@@ -158,7 +159,7 @@ pub fn Alignment.place(self, span: Span) -> Placement {
 
   run = Run { start: @targets[old_run.start].start, end: @targets[old_run.end - 1].end }
   if run.size() == 0 { return :lost(@point_at(run.start, span)) }
-  if @paired_in(old_run) < old_run.size() or run.size() > 2 * old_run.size() + 2 {
+  if @paired.count_in(old_run) < old_run.size() or run.size() > 2 * old_run.size() + 2 {
     return :lost(@after.words.span_of(run))
   }
 
@@ -195,7 +196,7 @@ pub fn Alignment.has_context(self, span: Span) -> Bool {
   }
 
   holds_right = if run.end == @targets.size {
-    end == @is_added.size
+    end == @after.words.count()
   } else {
     @is_followed(run.end) and @targets[run.end].start <= end
   }
@@ -204,7 +205,7 @@ pub fn Alignment.has_context(self, span: Span) -> Bool {
 }
 
 fn Alignment.is_followed(self, index: Size) -> Bool {
-  @paired_in(Run { start: index, end: index + 1 }) == 1 or @targets[index].size() == 1
+  @paired.has(index) or @targets[index].size() == 1
 }
 
 // Where the span's words are now, in each of its paragraphs that has a twin. Those aren't
@@ -274,7 +275,9 @@ pub fn Alignment.keeps_neighbors(self, old_span: Span, new_span: Span) -> Bool {
     count += min(neighbor_words, max(was.in_paragraph, now.in_paragraph))
     for skipped in 0..min(neighbor_words, min(was.in_paragraph, now.in_paragraph)) {
       word = was.nearest(1, skipped)
-      if @paired_in(word) == 1 and @targets[word.start] == now.nearest(1, skipped) { same += 1 }
+      if @paired.count_in(word) == 1 and @targets[word.start] == now.nearest(1, skipped) {
+        same += 1
+      }
     }
   }
 
@@ -294,17 +297,17 @@ fn Alignment.count_disguised(self, was: Flank, now: Flank) -> Size {
     and @before.words.keys_of(neighbors) == @after.words.keys_of(now.nearest(count, growth))
 
   // If they were in the next paragraph and still have partners, the two have only been joined.
-  have_gone = was.in_paragraph == 0 and @paired_in(neighbors) < count
+  have_gone = was.in_paragraph == 0 and @paired.count_in(neighbors) < count
   if were_pushed_away or have_gone { growth } else { 0 }
 }
 
 // `is_same` says whether the span's own words are unchanged.
 fn Alignment.count_added(self, was: Flank, now: Flank, is_same: Bool) -> Size {
   var count = 0
-  while count < now.in_paragraph and @is_added[now.nearest(1, count).start] { count += 1 }
+  while count < now.in_paragraph and @added.has(now.nearest(1, count).start) { count += 1 }
   if count == 0 { return @count_disguised(was, now) }
 
-  only_replace = count <= was.in_paragraph and @paired_in(was.nearest(count)) == 0
+  only_replace = count <= was.in_paragraph and @paired.count_in(was.nearest(count)) == 0
   if not only_replace { count } else if is_same { 0 } else { now.count_in_sentence(@after, count) }
 }
 
@@ -328,9 +331,9 @@ pub fn Alignment.added_beside(self, old_span: Span, new_span: Span) -> List<Span
 pub fn Alignment.additions(self) -> List<Span> {
   var found = List<Span>()
   for index, span in @after.words.spans {
-    if not @is_added[index] { continue }
+    if not @added.has(index) { continue }
 
-    if index > 0 and @is_added[index - 1] {
+    if index > 0 and @added.has(index - 1) {
       found[found.size - 1].end = span.end
     } else {
       found.push(span)

@@ -4,17 +4,24 @@ import ./alignment_diff { Pair }
 import ./fates { Fates }
 import ./spans { Span }
 import ./transcript { Transcript }
+import ./word_set { WordSet }
 import ./words { Run }
 
 pub type Dropped {
   stretches: List<Span> = [],  // Each run of dropped paragraphs, in the old text.
   stand_ins: List<Span> = [],  // For each, a point at the edge of the new paragraph beside it.
-  // The old words that have a partner outside the paragraphs that have twins.
-  survivors: List<Size> = [],
+  survivors: WordSet,
 }
 
-fn Dropped.survivors_in(self, run: Run) -> Int {
-  @survivors.partition_point(it => it < run.end) - @survivors.partition_point(it => it < run.start)
+// The old words that have a partner outside the paragraphs that have twins.
+fn survivors_of(before: Transcript, after: Transcript, pairs: [Pair], fates: Fates) -> WordSet {
+  var survives = List.filled(before.words.count(), false)
+  for pair in pairs {
+    if fates.after[after.paragraph_of(pair.after.start)] is :twin(_) { continue }
+    for index in pair.before.start..pair.before.end { survives[index] = true }
+  }
+
+  WordSet(survives)
 }
 
 // The words of each new paragraph that the old text didn't have, or had fewer times.
@@ -62,12 +69,7 @@ pub fn Dropped.new(
   fates: Fates,
 ) -> Dropped {
   rewritten = rewritten_runs(after, fates)
-  var found = Dropped {}
-  for pair in pairs {
-    if fates.after[after.paragraph_of(pair.after.start)] is :twin(_) { continue }
-    for index in pair.before.start..pair.before.end { found.survivors.push(index) }
-  }
-
+  var found = Dropped { survivors: survivors_of(before, after, pairs, fates) }
   var follows_dropped = false
   var passed = 0  // The new paragraphs up to the last old one that is still there, in order.
   for index, paragraph in before.paragraphs.spans {
@@ -77,7 +79,7 @@ pub fn Dropped.new(
       run = Run { start: targets[words.start].start, end: targets[words.end - 1].end }
       (first, last) = (after.paragraph_of(run.start), after.paragraph_of(run.end - 1))
       is_chance = (fates.after[first] is :twin(_) or fates.after[last] is :twin(_))
-        and 2 * found.survivors_in(words) < words.size()
+        and 2 * found.survivors.count_in(words) < words.size()
       if fates.before[index] is :twin(to) {
         if first <= to <= last { reached = to + 1 }
       } else if after.paragraphs.spans[first].of(after.text) == text
@@ -100,6 +102,6 @@ pub fn Dropped.new(
 }
 
 pub fn Dropped.stand_in(self, words: Run, around: Span) -> Span? {
-  if @survivors_in(words) > 0 { return none }
+  if @survivors.count_in(words) > 0 { return none }
   @stand_ins[try spans.find_covering(@stretches, around)]
 }

@@ -2,6 +2,7 @@
 import ./dropped { Dropped }
 import ./alignment_diff { Pair }
 import ./fates { Fates }
+import ./nearest_words { NearestWords, Side }
 import ./signs { Touching }
 import ./spans { Span }
 import ./transcript { Transcript }
@@ -222,9 +223,30 @@ pub fn Alignment.parts_in_twins(self, span: Span) -> List<Span> {
   found
 }
 
-type Side = front | back
+// Whether a sure span is still among its old neighbors. At least half of its nearest words have to
+// be the same as were there, or respellings of them.
+pub fn Alignment.keeps_neighbors(self, old_span: Span, new_span: Span) -> Bool {
+  if @in_twin(old_span) is not none { return true }
 
-// The words on one side of a span, counted outward from `edge`.
+  (had, has) = (NearestWords(@before, old_span), NearestWords(@after, new_span))
+  var count = 0, same = 0
+  for side in Side.all {
+    for distance in 0..nearest_words.max_on_each_side {
+      (was, now) = (had.word(side, distance), has.word(side, distance))
+      if was is not none or now is not none { count += 1 }
+      if was is some(from) and now is some(to) and @are_partners(from, to) { same += 1 }
+    }
+  }
+
+  2 * same >= count
+}
+
+fn Alignment.are_partners(self, old_index: Size, new_index: Size) -> Bool {
+  @paired.has(old_index) and @targets[old_index] == Run { start: new_index, end: new_index + 1 }
+}
+
+// All the words on one side of a span, for counting how many were added there. They run outward
+// from `edge`.
 data Flank { side: Side, edge: Size, in_paragraph: Size, in_text: Size }
 
 fn Flank.new(transcript: Transcript, span: Span, side: Side) -> Flank {
@@ -246,42 +268,19 @@ fn Flank.new(transcript: Transcript, span: Span, side: Side) -> Flank {
   }
 }
 
-// The nearest `count` words, after passing over `skipped`.
-fn Flank.nearest(self, count: Size, skipped: Size = 0) -> Run {
+// The first `count` of them, after passing over `skipped`.
+fn Flank.first(self, count: Size, skipped: Size = 0) -> Run {
   start = if @side is :front { @edge - skipped - count } else { @edge + skipped }
   Run { start, end: start + count }
 }
 
-// How many of the nearest `most` words are in the span's sentence.
+// How many of the first `most` words are in the span's sentence.
 fn Flank.count_in_sentence(self, transcript: Transcript, most: Size) -> Size {
   for count in 0..most {
-    if transcript.has_sentence_break_before(@nearest(0, count).start) { return count }
+    if transcript.has_sentence_break_before(@first(0, count).start) { return count }
   }
 
   most
-}
-
-// A span's old neighbors are known by this many words.
-pub const neighbor_words = 3
-
-// Whether a sure span is still among its old neighbors. Of the nearest words in its paragraph, at
-// least half have to be the same as were there, or respellings of them.
-pub fn Alignment.keeps_neighbors(self, old_span: Span, new_span: Span) -> Bool {
-  if @in_twin(old_span) is not none { return true }
-
-  var count = 0, same = 0
-  for side in Side.all {
-    (was, now) = (Flank(@before, old_span, side), Flank(@after, new_span, side))
-    count += min(neighbor_words, max(was.in_paragraph, now.in_paragraph))
-    for skipped in 0..min(neighbor_words, min(was.in_paragraph, now.in_paragraph)) {
-      word = was.nearest(1, skipped)
-      if @paired.count_in(word) == 1 and @targets[word.start] == now.nearest(1, skipped) {
-        same += 1
-      }
-    }
-  }
-
-  2 * same >= count
 }
 
 // A new word can get a partner by chance, if it's like one that stood nearby. So if the paragraph
@@ -291,10 +290,11 @@ fn Alignment.count_disguised(self, was: Flank, now: Flank) -> Size {
   growth = now.in_paragraph - was.in_paragraph
   if growth <= 0 { return 0 }
 
-  count = min(neighbor_words, if was.in_paragraph > 0 { was.in_paragraph } else { was.in_text })
-  neighbors = was.nearest(count)
+  room = if was.in_paragraph > 0 { was.in_paragraph } else { was.in_text }
+  count = min(nearest_words.max_on_each_side, room)
+  neighbors = was.first(count)
   were_pushed_away = growth + count <= now.in_text
-    and @before.words.keys_of(neighbors) == @after.words.keys_of(now.nearest(count, growth))
+    and @before.words.keys_of(neighbors) == @after.words.keys_of(now.first(count, growth))
 
   // If they were in the next paragraph and still have partners, the two have only been joined.
   have_gone = was.in_paragraph == 0 and @paired.count_in(neighbors) < count
@@ -304,10 +304,10 @@ fn Alignment.count_disguised(self, was: Flank, now: Flank) -> Size {
 // `is_same` says whether the span's own words are unchanged.
 fn Alignment.count_added(self, was: Flank, now: Flank, is_same: Bool) -> Size {
   var count = 0
-  while count < now.in_paragraph and @added.has(now.nearest(1, count).start) { count += 1 }
+  while count < now.in_paragraph and @added.has(now.first(1, count).start) { count += 1 }
   if count == 0 { return @count_disguised(was, now) }
 
-  only_replace = count <= was.in_paragraph and @paired.count_in(was.nearest(count)) == 0
+  only_replace = count <= was.in_paragraph and @paired.count_in(was.first(count)) == 0
   if not only_replace { count } else if is_same { 0 } else { now.count_in_sentence(@after, count) }
 }
 
@@ -321,7 +321,7 @@ pub fn Alignment.added_beside(self, old_span: Span, new_span: Span) -> List<Span
   for side in Side.all {
     now = Flank(@after, new_span, side)
     count = @count_added(Flank(@before, old_span, side), now, is_same)
-    if count > 0 { found.push(@after.words.span_of(now.nearest(count))) }
+    if count > 0 { found.push(@after.words.span_of(now.first(count))) }
   }
 
   found

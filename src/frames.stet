@@ -1,8 +1,9 @@
 // Finds the words that a correction puts between a place's nearest words. The alignment can't be
 // trusted with that, since it may follow the place's old words into a line that is only like its
 // own.
-import ./alignment { Alignment, neighbor_words }
+import ./alignment { Alignment }
 import ./fates { Fate }
+import ./nearest_words { NearestWords }
 import ./passage { Passage }
 import ./spans { Span }
 import ./transcript { Transcript }
@@ -84,79 +85,6 @@ fn changed_places(old_places: [Span], places: [Span], alignment: Alignment) -> L
   })
 }
 
-// The keys of a place's nearest words. A side that has none stands for a paragraph's edge.
-data Frame { front: Str, back: Str, has_several_paragraphs: Bool }
-
-fn frames_of(places: [Span], transcript: Transcript) -> List<Frame> {
-  var found = Set<Frame>()
-  for span in places {
-    (run, extent) = (transcript.words.run_in(span), Extent(transcript, span))
-    whole = extent.words(transcript)
-    start = max(run.start - neighbor_words, whole.start)
-    end = min(run.end + neighbor_words, whole.end)
-    found.add(Frame {
-      front: transcript.words.keys_of(Run { start, end: run.start }),
-      back: transcript.words.keys_of(Run { start: run.end, end }),
-      has_several_paragraphs: extent.first < extent.last,
-    })
-  }
-
-  found.keys()
-}
-
-// Where a run of words may start that follows each front, and end that each back follows, in order.
-type Bounds { starts: Map<Str, List<Size>>, ends: Map<Str, List<Size>> }
-
-fn Bounds.new(transcript: Transcript, frames: [Frame]) -> Bounds {
-  var starts = Map.of(frames, frame => (frame.front, List<Size>()))
-  var ends = Map.of(frames, frame => (frame.back, List<Size>()))
-  first_words = Set.of((starts.keys() + ends.keys()).filter_map(keys => keys.words().first()))
-  count = transcript.words.count()
-  for start in 0..count {
-    if not first_words.has(transcript.words.key(start)) { continue }
-
-    for end in start + 1..=min(start + neighbor_words, count) {
-      keys = transcript.words.keys_of(Run { start, end })
-      if edit starts.get(keys) is some(found) { found.push(end) }
-      if edit ends.get(keys) is some(found) { found.push(start) }
-    }
-  }
-
-  if starts.has("") or ends.has("") {
-    paragraphs = transcript.paragraphs.spans.map(span => transcript.words.run_in(span))
-    starts[""] = paragraphs.map(run => run.start)
-    ends[""] = paragraphs.map(run => run.end)
-  }
-
-  Bounds { starts, ends }
-}
-
-// The runs of words from the frame's front to its next back. Each is in one paragraph, unless the
-// place wasn't. Where a side comes again in its paragraph before the other does, the outer one
-// counts.
-fn Bounds.runs_in(self, frame: Frame, transcript: Transcript) -> List<Run> {
-  starts = @starts.get(frame.front) else panic("each frame's front was looked for")
-  ends = @ends.get(frame.back) else panic("each frame's back was looked for")
-  var found = List<Run>(), next = 0
-  while next < starts.size {
-    end = ends.get(ends.partition_point(it => it <= starts[next])) else break
-    following = starts.partition_point(it => it < end)
-    opening = transcript.paragraph_words(transcript.paragraph_of(starts[following - 1]))
-    closing = transcript.paragraph_words(transcript.paragraph_of(end - 1))
-    if opening == closing or frame.has_several_paragraphs {
-      limit = min(closing.end, starts.get(following) else closing.end)
-      found.push(Run {
-        start: starts[max(next, starts.partition_point(it => it < opening.start))],
-        end: ends[ends.partition_point(it => it <= limit) - 1],
-      })
-    }
-
-    next = following
-  }
-
-  found
-}
-
 // For each word, whether it's in a changed paragraph and outside the `hidden` spans.
 fn exposed_words(transcript: Transcript, fates: [Fate], hidden: [Span]) -> List<Bool> {
   var is_exposed = List.filled(transcript.words.count(), false)
@@ -209,12 +137,12 @@ type Between { runs: List<List<Run>>, readings: List<Reading> }
 
 fn Between.new(
   transcript: Transcript,
-  frames: [Frame],
+  nearest: [NearestWords],
+  source: Transcript,
   is_exposed: [Bool],
   edit numbers: Map<Text, Size>,
 ) -> Between {
-  bounds = Bounds(transcript, frames)
-  runs = frames.map(frame => bounds.runs_in(frame, transcript))
+  runs = nearest_words.runs_between(nearest, source, transcript)
   var readings = List<Reading>()
   for run in joined(runs) {
     var keys = "", offsets: List<Size> = [0]
@@ -265,13 +193,24 @@ pub fn newly_between(old_places: [Span], passage: Passage, alignment: Alignment)
   var found = List<Span>()
   (before, after) = (alignment.before, alignment.after)
   places = passage.places.map(place => place.span)
-  frames = frames_of(changed_places(old_places, places, alignment), before)
+  frames = nearest_words.of_places(changed_places(old_places, places, alignment), before)
   if frames.is_empty() { return found }
 
   var numbers = Map<Text, Size>()
-  stood =
-    Between(before, frames, exposed_words(before, alignment.fates.before, old_places), edit numbers)
-  stands = Between(after, frames, exposed_words(after, alignment.fates.after, places), edit numbers)
+  stood = Between(
+    before,
+    frames,
+    before,
+    exposed_words(before, alignment.fates.before, old_places),
+    edit numbers,
+  )
+  stands = Between(
+    after,
+    frames,
+    before,
+    exposed_words(after, alignment.fates.after, places),
+    edit numbers,
+  )
 
   // A guess is open to its author, so it counts as a wrong one would.
   in_doubt = passage.doubts.filter(doubt => doubt.typed_by is none).map(doubt => doubt.words)

@@ -3,7 +3,7 @@ import ./alignment { Alignment, Placement }
 import ./carried
 import ./document { Document }
 import ./echo
-import ./frames
+import ./newly_between
 import ./paragraphs { Paragraphs }
 import ./passage { Doubt, Passage, Place }
 import ./repeats
@@ -290,9 +290,7 @@ fn close_new_words(
     place.span = alignment.with_new_signs(place.span)
   }
 
-  for span in distinct(
-    frames.newly_between(unsure.old_places, document.passages[index], alignment)
-  ) {
+  for span in distinct(newly_between.find(unsure.old_places, document.passages[index], alignment)) {
     document.raise_doubt(index, :between, span, after.paragraphs, typed_by)
   }
 }

@@ -5,8 +5,6 @@ import ./examples {
   Position, case_withholding, corrected, doubts_of, found_by, parted, seen_by, send,
 }
 import ./paragraphs { Paragraphs }
-import ./spans
-import ./transcript { Transcript }
 import ./view
 
 // The doubts after a correction of a text in which "qqxq" is withheld.
@@ -216,7 +214,7 @@ fn stretches_between(paragraphs: [List<Word>], front: [Word], back: [Word]) -> L
 }
 
 // The nearest words of each place whose paragraph counts as changed, once `case` has the new text.
-fn changed_frames(
+fn changed_nearest_words(
   old_text: [List<Word>],
   new_text: [List<Word>],
   case: Document,
@@ -248,7 +246,7 @@ fn expect_new_words_closed(old_text: [List<Word>], new_text: [List<Word>], is_ki
 
   (old_words, new_words) = (old_text.join([]), new_text.join([]))
   (gaps, transcript) = (view.gaps(case, "Eve"), Transcript(case.text))
-  for (front, back) in changed_frames(old_text, new_text, case) {
+  for (front, back) in changed_nearest_words(old_text, new_text, case) {
     stood = stretches_between(old_text, front, back)
       .map(((start, end)) => without_secret(old_words[start..end]))
     for (start, end) in stretches_between(new_text, front, back) {

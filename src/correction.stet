@@ -6,7 +6,7 @@ import ./echo
 import ./newly_between
 import ./paragraphs { Paragraphs }
 import ./passage { Doubt, Passage, Place }
-import ./repeats
+import ./restricting
 import ./spans { Span }
 import ./transcript { Transcript }
 import ./view
@@ -285,7 +285,7 @@ fn close_new_words(
   }
 
   carried_count = document.passages[index].places.size
-  repeats.restrict(edit document, index, after, typed_by)
+  restricting.restrict(edit document, index, after, typed_by)
   for edit place in document.passages[index].places[carried_count..] {
     place.span = alignment.with_new_signs(place.span)
   }
@@ -387,7 +387,7 @@ pub fn correct(edit document: Document, text: Str, assistant: Assistant? = none)
 
   // Each new doubt closes whole paragraphs, and stays open to an author who mustn't see its
   // passage.
-  claim if repeats.is_caught_up(old document, aligned.before) returns true {
+  claim if restricting.is_caught_up(old document, aligned.before) returns true {
     every i, was in (old document).passages {
       document.passages[i].has_raised(
         was.doubts.size,
@@ -398,14 +398,14 @@ pub fn correct(edit document: Document, text: Str, assistant: Assistant? = none)
   }
 
   claim if assistant is not none
-      and repeats.is_caught_up(old document, aligned.before) returns true {
+      and restricting.is_caught_up(old document, aligned.before) returns true {
     every i, was in (old document).passages {
       document.passages[i].doubts.size <= max(1_000, was.doubts.size + 1)
     }
   }
 
   claim if assistant is some(author)
-      and repeats.is_caught_up(old document, Transcript((old document).text)) returns true {
+      and restricting.is_caught_up(old document, Transcript((old document).text)) returns true {
     echo.has_only_guesses_added(old document, document, aligned, author)
   }
 
@@ -414,7 +414,7 @@ pub fn correct(edit document: Document, text: Str, assistant: Assistant? = none)
   // Whatever is found after this is taken for the assistant's own guess, and stays open to them.
   // The store's check relies on these doubts being raised first.
   if assistant is some(author) {
-    repeats.catch_up(edit document, alignment.before, author.name)
+    restricting.catch_up(edit document, alignment.before, author.name)
   }
 
   document.text = text

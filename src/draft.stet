@@ -11,7 +11,7 @@ import ./echo
 import ./notices
 import ./paragraphs
 import ./passage { Passage }
-import ./repeats
+import ./restricting
 import ./spans { Span, Spliced }
 import ./transcript { Transcript }
 import ./view { View }
@@ -122,7 +122,7 @@ pub spec fn is_corrected_by(before: Document, after: Document, assistant: Str) -
 fn put_around(edit document: Document, assistant: Str, stretches: [Text]) {
   spec before = old document
   claim is_corrected_by(before, document, assistant)
-  claim if repeats.is_caught_up(before, Transcript(before.text)) returns true {
+  claim if restricting.is_caught_up(before, Transcript(before.text)) returns true {
     echo.is_put_around(before, document, assistant, stretches)
   }
 
@@ -150,7 +150,7 @@ pub fn submit(edit document: Document, assistant: Str, based_on: Str, draft: Str
     identical(document, before)
   }
 
-  claim if succeeds and repeats.is_caught_up(before, Transcript(before.text)) returns true {
+  claim if succeeds and restricting.is_caught_up(before, Transcript(before.text)) returns true {
     echo.is_put_around(before, document, assistant, accepted(shown, blocks, based_on, draft))
   }
 

@@ -5,7 +5,7 @@ import ./document { Document, Name, Title, Transcription }
 import ./label { Label }
 import ./paragraphs { Paragraphs }
 import ./passage { Kind, Passage }
-import ./repeats
+import ./restricting
 import ./spans { Span }
 import ./transcript { Transcript }
 import ./words { Run }
@@ -135,7 +135,7 @@ pub fn mark(edit document: Document, new: NewPassage) -> Int {
   marked.add_place(span)
   marked.learn(if new.at.through is none { new.at.quote } else { span.of(document.text) })
   document.passages.push(marked)
-  repeats.restrict(edit document, document.passages.size - 1, transcript)
+  restricting.restrict(edit document, document.passages.size - 1, transcript)
   document.passages_made
 }
 

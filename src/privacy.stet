@@ -7,7 +7,7 @@ import ./draft
 import ./echo
 import ./notices
 import ./passage { Passage }
-import ./repeats
+import ./restricting
 import ./search
 import ./spans
 import ./transcript { Transcript }
@@ -58,7 +58,7 @@ pub fn hidden_text_changes_no_refusal(
 // It has been looked through under today's rules, and nothing that is hidden from the reader is
 // empty. The tests check that no change leaves a document otherwise.
 pub fn is_ordinary(document: Document, reader: Str) -> Bool {
-  repeats.is_caught_up(document, Transcript(document.text))
+  restricting.is_caught_up(document, Transcript(document.text))
     and view.hidden_from(document, reader).all(part => part.span.size() > 0)
 }
 

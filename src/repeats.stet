@@ -1,7 +1,6 @@
-// Looks through a text for repeats of a passage's wording. One that is word for word is withheld.
-// One that is only like it, or is only a part of it, is a doubt for the lawyer.
+// Looks through a text for repeats of a passage's wordings. It changes nothing, and leaves what to
+// do about them to restricting.stet.
 import unicode
-import ./document { Document }
 import ./passage { Kind, Passage }
 import ./spans { Span }
 import ./spelling { Letters, Reading, max_pattern_size }
@@ -9,7 +8,7 @@ import ./transcript { Transcript }
 import ./words { Run }
 
 // Add one whenever the rules come to find more, so that stored texts are looked through again.
-const edition = 1
+pub const edition = 1
 
 // This many words in a row from a longer passage count as a part of it.
 const phrase_words = 6
@@ -51,26 +50,6 @@ fn fits(wording: Letters, run: Run) -> Bool { wording.of(run).size <= max_patter
 data Piece { run: Run, from: Size? }
 
 fn runs_of(pieces: [Piece]) -> List<Run> { pieces.map(piece => piece.run) }
-
-// The matches of each pattern of the last wording that was looked for. A long passage's wordings
-// mostly open and close alike, and in a repetitive text those are slow to find.
-type Recent = Map<(Reading, List<Char>), List<Run>>
-
-fn near_repeats(transcript: Transcript, wording: Transcript, edit recent: Recent) -> List<Piece> {
-  var found = List<Piece>()
-  earlier = replace(edit recent, Map())
-  for reading in Reading.all {
-    letters = wording.letters_in(reading)
-    for part in patterns(letters, wording.words.count()) {
-      key = (reading, copy letters.of(part))
-      runs = earlier.get(key) else transcript.find_near(wording, part, reading)
-      for run in runs { found.push(Piece { run, from: part.start }) }
-      recent[key] = runs
-    }
-  }
-
-  found
-}
 
 // Each run of `size` words in a wording, if that's longer, and where it starts.
 type Phrases { size: Size, starts: Map<Text, Size?> }
@@ -226,181 +205,93 @@ pub fn Sought.new(text: Str, kind: Kind?) -> Sought {
 }
 
 // A word-for-word repeat, and its span with the signs at the wording's edges.
-data Exact { run: Run, span: Span }
+pub data Exact { run: Run, span: Span }
 
 // Where a text may repeat some wordings. These are sets, since like wordings mostly match alike.
-type Repeats {
+pub data Repeats {
   exact: Set<Exact> = Set(),
   near: Set<Run> = Set(),
   wider: Set<Run> = Set(),  // Those that make one doubt with a near repeat that they overlap.
   partial: Set<Run> = Set(),
-  recent: Recent = Map(),
 }
 
-fn Repeats.add(edit self, transcript: Transcript, sought: Sought) {
-  claim not @exact.is_empty() or transcript.words.find(sought.wording.words).is_empty()
+pub fn Repeats.inexact(self) -> List<Run> { @near.keys() + @wider.keys() + @partial.keys() }
 
-  wording = sought.wording
-  for run in transcript.words.find(wording.words) {
-    @exact.add(Exact { run, span: transcript.span_like(run, wording) })
+// Looks through one text for one wording after another.
+type Search {
+  transcript: read Transcript,
+  found: Repeats = Repeats {},
+
+  // The near matches of each pattern of the last wording. A long passage's wordings mostly open and
+  // close alike, and in a repetitive text those are slow to find.
+  last_matches: Map<(Reading, List<Char>), List<Run>> = Map(),
+}
+
+fn Search.near_repeats(edit self, wording: Transcript) -> List<Piece> {
+  var pieces = List<Piece>()
+  earlier = replace(edit @last_matches, Map())
+  for reading in Reading.all {
+    letters = wording.letters_in(reading)
+    for part in patterns(letters, wording.words.count()) {
+      key = (reading, copy letters.of(part))
+      runs = earlier.get(key) else @transcript.find_near(wording, part, reading)
+      for run in runs { pieces.push(Piece { run, from: part.start }) }
+      @last_matches[key] = runs
+    }
   }
 
-  near = near_repeats(transcript, wording, edit @recent)
-  phrases = sought.phrases.find_in(transcript)
-  @near.extend(runs_of(near))
-  @partial.extend(runs_of(phrases))
-  @wider.extend(copies(transcript, wording, near + phrases))
-  @wider.extend(run_on_repeats(transcript, wording))
-  if sought.address_phrases is some(pairs) { @wider.extend(runs_of(pairs.find_in(transcript))) }
+  pieces
+}
+
+fn Search.look_for(edit self, sought: Sought) {
+  claim not @found.exact.is_empty() or (old @transcript).words.find(sought.wording.words).is_empty()
+
+  wording = sought.wording
+  for run in @transcript.words.find(wording.words) {
+    @found.exact.add(Exact { run, span: @transcript.span_like(run, wording) })
+  }
+
+  near = @near_repeats(wording)
+  phrases = sought.phrases.find_in(@transcript)
+  @found.near.extend(runs_of(near))
+  @found.partial.extend(runs_of(phrases))
+  @found.wider.extend(copies(@transcript, wording, near + phrases))
+  @found.wider.extend(run_on_repeats(@transcript, wording))
+  if sought.address_phrases is some(pairs) {
+    @found.wider.extend(runs_of(pairs.find_in(@transcript)))
+  }
 
   for word in sought.name_words {
-    @wider.extend(exact_name_word(transcript, word))
-    @partial.extend(near_name_word(transcript, word))
+    @found.wider.extend(exact_name_word(@transcript, word))
+    @found.partial.extend(near_name_word(@transcript, word))
   }
 }
 
 // A wording may be as long as the text, and takes many times that to look for, so only one is made
 // ready at a time.
-fn Repeats.new(transcript: Transcript, passage: Passage) -> Repeats {
-  var found = Repeats {}
+pub fn find(transcript: Transcript, passage: Passage) -> Repeats {
+  var search = Search { transcript }
   for wording in passage.wordings {
-    found.add(transcript, Sought(passage.text_of(wording), passage.kind))
+    search.look_for(Sought(passage.text_of(wording), passage.kind))
   }
 
-  found
+  search.found
 }
-
-fn Repeats.inexact(self) -> List<Run> { @near.keys() + @wider.keys() + @partial.keys() }
 
 // Whether a text by itself would hold a repeat of the wording, or raise a doubt about it.
 pub fn Sought.is_in(self, transcript: Transcript) -> Bool {
   claim result or transcript.words.find(@wording.words).is_empty()
 
-  var found = Repeats {}
-  found.add(transcript, self)
-  not (found.exact.is_empty() and found.inexact().is_empty())
+  var search = Search { transcript }
+  search.look_for(self)
+  not (search.found.exact.is_empty() and search.found.inexact().is_empty())
 }
 
 // Every repeat of the passage, whether or not it has been dealt with. Those that overlap are
 // joined.
 pub fn all_in(transcript: Transcript, passage: Passage) -> List<Span> {
-  found = Repeats(transcript, passage)
+  found = find(transcript, passage)
   spans.merged(
     found.exact.map(it => it.span) + found.inexact().map(run => transcript.words.span_of(run))
   )
-}
-
-// The text that is withheld as this passage, or that the lawyer has said isn't it.
-fn settled(passage: Passage) -> List<Span> {
-  passage.places.map(place => place.span) + passage.cleared
-}
-
-fn new_exact(
-  passage: Passage,
-  transcript: Transcript,
-  exact: Set<Exact>,
-  by_outsider: Bool,
-) -> List<Span> {
-  // A guess stays a doubt, since a place would be hidden from its author too. And what is in doubt
-  // already isn't an outsider's new guess.
-  doubts = passage.doubts.filter(doubt => by_outsider or doubt.typed_by is not none)
-  known = spans.merged(settled(passage) + doubts.map(doubt => doubt.words))
-  found = exact.filter(it => spans.find_covering(known, transcript.words.span_of(it.run)) is none)
-  spans.merged(found.map(it => it.span))
-}
-
-fn dealt_with(passage: Passage) -> List<Span> {
-  spans.merged(settled(passage) + passage.doubts.map(doubt => doubt.words))
-}
-
-fn new_suspects(passage: Passage, transcript: Transcript, runs: [Run]) -> List<Span> {
-  known = dealt_with(passage)
-  found = runs.map(run => transcript.words.span_of(run))
-  spans.merged(found.filter(span => spans.find_covering(known, span) is none))
-}
-
-// Each of `cores`, which are in order, joined with the `others` that overlap it.
-fn widened(cores: [Span], others: [Span]) -> List<Span> {
-  joined = spans.merged(cores + others)
-  var found = cores.map(
-    core => joined[spans.find_covering(joined, core) else panic("merging covers every span")]
-  )
-  found.dedup()
-  found
-}
-
-// Deals with each repeat of the passage at `index` that hasn't been dealt with yet. `typed_by` is
-// the text's author, if that's an assistant who mustn't see the passage.
-pub fn restrict(
-  edit document: Document,
-  index: Size,
-  transcript: Transcript,
-  typed_by: Str? = none,
-) {
-  spec was = (old document).passages[index]
-  claim document.differs_only_at(index, old document) and document.passages[index].extends(was)
-  claim document.passages[index].has_raised(was.doubts.size, transcript.paragraphs, typed_by)
-
-  // A place would be hidden from its author, and so confirm a guess.
-  claim typed_by is none or document.passages[index].places == was.places
-
-  found = Repeats(transcript, document.passages[index])
-  for span in new_exact(document.passages[index], transcript, found.exact, typed_by is not none) {
-    if typed_by is none {
-      document.passages[index].add_place(span)
-    } else {
-      document.raise_doubt(index, :typed_repeat, span, transcript.paragraphs, typed_by)
-    }
-  }
-
-  (near, wider, partial) = (found.near.keys(), found.wider.keys(), found.partial.keys())
-  for span in widened(
-    new_suspects(document.passages[index], transcript, near),
-    new_suspects(document.passages[index], transcript, wider),
-  ) {
-    document.raise_doubt(index, :near_repeat, span, transcript.paragraphs, typed_by)
-  }
-
-  for span in new_suspects(document.passages[index], transcript, partial + wider) {
-    document.raise_doubt(index, :partial_repeat, span, transcript.paragraphs, typed_by)
-  }
-
-  document.passages[index].searched_under = edition
-}
-
-// The repeats that earlier rules didn't find.
-fn missed(passage: Passage, transcript: Transcript) -> List<Span> {
-  if passage.searched_under == edition { return [] }
-
-  found = Repeats(transcript, passage)
-  new_suspects(passage, transcript, found.exact.map(it => it.run) + found.inexact())
-}
-
-pub fn is_caught_up(document: Document, transcript: Transcript) -> Bool {
-  document.passages.all(passage => missed(passage, transcript).is_empty())
-}
-
-// A text that was stored under earlier rules may have some repeats that aren't in doubt yet.
-// This raises those of the passages that are withheld from `reader`, and in any other text nothing.
-pub fn catch_up(edit document: Document, transcript: Transcript, reader: Str) {
-  claim document.differs_only_in_passages(old document)
-  claim if is_caught_up(old document, transcript) returns true { identical(document, old document) }
-  claim every i, was in (old document).passages {
-    document.passages[i].extends(was)
-      and document.passages[i].places == was.places
-      and document.passages[i].has_raised(was.doubts.size, transcript.paragraphs, none)
-  }
-
-  claim every i, was in (old document).passages {
-    not was.open_to.has(reader) or identical(document.passages[i], was)
-  }
-
-  for index in 0..document.passages.size {
-    passage = document.passages[index]
-    if not passage.is_withheld_from(reader) { continue }
-
-    for span in missed(passage, transcript) {
-      document.raise_doubt(index, :partial_repeat, span, transcript.paragraphs, none)
-    }
-  }
 }

@@ -1,5 +1,7 @@
 import ./correction
+import ./document { Document }
 import ./examples { case_withholding, doubts_of, found_by, retype, seen_by }
+import ./restricting
 import ./review { Review }
 import ./view
 
@@ -57,7 +59,7 @@ test "a short paragraph in the middle of a misread copy of a long passage is clo
 test "looking again for a passage's repeats finds nothing new" {
   case = case_withholding("Maria Lopez, Marla Lopez, Ms Lopez and maria lopez.", "Maria Lopez")
   var again = copy case
-  restrict(edit again, 0, Transcript(case.text))
+  restricting.restrict(edit again, 0, Transcript(case.text))
   expect again == case
 }
 
@@ -433,8 +435,8 @@ fn Slip.applied_to(self, word: Str) -> Text {
 // The pieces of a copy of the passage, each of which was once a doubt of its own.
 fn pieces_of_copy(case: Document, wording: Str) -> List<Span> {
   (text, marked) = (Transcript(case.text), Transcript(wording))
-  var recent: Recent = Map()
-  pieces = near_repeats(text, marked, edit recent) + Phrases(marked, phrase_words).find_in(text)
+  var search = Search { transcript: text }
+  pieces = search.near_repeats(marked) + Phrases(marked, phrase_words).find_in(text)
   found = pieces.map(piece => text.words.span_of(piece.run))
   spans.merged(found.filter(span => not case.passages[0].places[0].span.covers(span)))
 }

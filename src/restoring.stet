@@ -5,7 +5,7 @@ import ./carried
 import ./correction
 import ./document { Document }
 import ./passage { Passage }
-import ./repeats
+import ./restricting
 import ./spans { Span }
 import ./transcript { Transcript }
 import ./versions { Version }
@@ -63,7 +63,7 @@ fn put_back(
   for span in reviewed_since(version, passage, transcript) { passage.add_place(span) }
 
   // It may have gained wordings since.
-  repeats.restrict(edit document, index, transcript)
+  restricting.restrict(edit document, index, transcript)
 }
 
 spec fn is_restored(

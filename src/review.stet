@@ -6,6 +6,7 @@ import ./marking { Selection }
 import ./paragraphs { Paragraphs }
 import ./passage { Doubt, Passage }
 import ./repeats
+import ./restricting
 import ./spans { Span }
 import ./transcript { Transcript }
 
@@ -109,7 +110,7 @@ fn decide_for(
   spec settled = passage
 
   // What she withheld may be a new wording, with repeats of its own.
-  repeats.restrict(edit document, index, transcript)
+  restricting.restrict(edit document, index, transcript)
   prove every span: Span {
     if settled.withholds(span) { document.passages[index].withholds(span) }
   }

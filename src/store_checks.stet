@@ -4,7 +4,7 @@
 import ./document { Document }
 import ./paragraphs { Paragraphs }
 import ./passage { Doubt, Passage }
-import ./repeats
+import ./restricting
 import ./signs
 import ./spans { Span }
 import ./transcript { Transcript }
@@ -148,7 +148,7 @@ fn without_missed_repeats(before: Document, after: Document, assistant: Str) -> 
     if after.passages[i].doubts.size > was.doubts.size { caught_up.passages.push(was) }
   }
 
-  repeats.catch_up(edit caught_up, Transcript(before.text), assistant)
+  restricting.catch_up(edit caught_up, Transcript(before.text), assistant)
   for edit passage in rest.passages {
     passage.doubts.retain(doubt => not (before.doubts_made < doubt.number <= caught_up.doubts_made))
   }

@@ -5,7 +5,7 @@ import ./document { Document }
 import ./echo
 import ./newly_between
 import ./paragraphs { Paragraphs }
-import ./passage { Doubt, Passage, Place }
+import ./passage { Doubt, Passage, Place, Reason }
 import ./restricting
 import ./spans { Span }
 import ./transcript { Transcript }
@@ -52,7 +52,6 @@ type Unsure {
   stand_ins: Set<Span> = Set(),  // Those of them whose paragraphs were dropped.
   beside: List<Span> = [],       // What was added next to a place.
   adrift: List<Span> = [],       // The parts of the old text that may have gone somewhere else.
-  old_places: List<Span> = [],   // Where its places were, if the author could have rewritten them.
 }
 
 fn is_same_text(alignment: Alignment, old_span: Span, new_span: Span) -> Bool {
@@ -183,7 +182,6 @@ fn carry(edit passage: Passage, alignment: Alignment, outsider: read Assistant?)
     carry_doubt(edit doubt, alignment, by_outsider: false, edit unsure)
   }
 
-  unsure.old_places = passage.places.map(place => place.span)
   for place in replace(edit passage.places, []) {
     carry_place(edit passage, place, alignment, edit unsure)
   }
@@ -193,7 +191,11 @@ fn carry(edit passage: Passage, alignment: Alignment, outsider: read Assistant?)
 
 // Words that are adrift may have been moved as well as rewritten, so any new words could be them.
 // This returns those that aren't in doubt already, joined across neighboring paragraphs.
-fn strays(passage: Passage, adrift: [Span], alignment: Alignment) -> List<Span> {
+fn strays(passage: Passage, adrift: [Span], alignment: Alignment, by_outsider: Bool) -> List<Span> {
+  // An outsider can't bring back what went adrift earlier, since they mustn't see it.
+  may_bring_back = not by_outsider and passage.doubts.any(it => it.is_adrift)
+  if adrift.is_empty() and not may_bring_back { return [] }
+
   var found = List<Span>()
   after = alignment.after
   in_doubt = spans.merged(passage.doubts.map(doubt => doubt.words))
@@ -258,11 +260,49 @@ fn close_lost(
   }
 }
 
-// Deals with the new words that may be the passage at `index`.
+// Raises a doubt about each of the `found` spans, for the passage at `index`.
+fn close_each(
+  edit document: Document,
+  index: Size,
+  reason: Reason,
+  found: [Span],
+  paragraphs: Paragraphs,
+  typed_by: Str?,
+) {
+  require index < document.passages.size
+  spec was = (old document).passages[index]
+  claim document.differs_only_at(index, old document)
+  claim document.passages[index].extends(was) and document.passages[index].places == was.places
+  claim document.passages[index].has_raised(was.doubts.size, paragraphs, typed_by)
+
+  for span in found {
+    document.raise_doubt(index, reason, span, paragraphs, typed_by)
+  }
+}
+
+// Deals with the new text's repeats of the passage at `index`. Those that become places take in the
+// signs that came with them, as the places that were carried already have.
+fn restrict_repeats(edit document: Document, index: Size, alignment: Alignment, typed_by: Str?) {
+  spec was = (old document).passages[index]
+  claim document.differs_only_at(index, old document) and document.passages[index].extends(was)
+  claim document.passages[index].has_raised(was.doubts.size, alignment.after.paragraphs, typed_by)
+  claim typed_by is none or document.passages[index].places == was.places
+
+  carried_count = document.passages[index].places.size
+  restricting.restrict(edit document, index, alignment.after, typed_by)
+  for edit place in document.passages[index].places[carried_count..] {
+    place.span = alignment.with_new_signs(place.span)
+  }
+}
+
+// Deals with the new words that may be the passage at `index`. The order matters, since a step
+// raises no doubt about words that an earlier one has dealt with. So she hears of them just once,
+// with the first reason that fits.
 fn close_new_words(
   edit document: Document,
   index: Size,
   unsure: Unsure,
+  old_places: [Span],
   alignment: Alignment,
   typed_by: Str?,
 ) {
@@ -271,28 +311,20 @@ fn close_new_words(
   claim document.passages[index].has_raised(was.doubts.size, alignment.after.paragraphs, typed_by)
   claim typed_by is none or document.passages[index].places == was.places
 
-  after = alignment.after
-  for span in distinct(unsure.beside) {
-    document.raise_doubt(index, :beside, span, after.paragraphs, typed_by)
-  }
+  // Words that were added beside a place would be strays too, which tells her less.
+  paragraphs = alignment.after.paragraphs
+  close_each(edit document, index, :beside, distinct(unsure.beside), paragraphs, typed_by)
 
-  // An outsider can't bring back what went adrift earlier, since they mustn't see it.
-  may_bring_back = typed_by is none and document.passages[index].doubts.any(it => it.is_adrift)
-  if not unsure.adrift.is_empty() or may_bring_back {
-    for span in strays(document.passages[index], unsure.adrift, alignment) {
-      document.raise_doubt(index, :stray, span, after.paragraphs, typed_by)
-    }
-  }
+  // A near repeat among strays needs no doubt of its own, since releasing them would raise one.
+  strayed =
+    strays(document.passages[index], unsure.adrift, alignment, by_outsider: typed_by is not none)
+  close_each(edit document, index, :stray, strayed, paragraphs, typed_by)
 
-  carried_count = document.passages[index].places.size
-  restricting.restrict(edit document, index, after, typed_by)
-  for edit place in document.passages[index].places[carried_count..] {
-    place.span = alignment.with_new_signs(place.span)
-  }
+  restrict_repeats(edit document, index, alignment, typed_by)
 
-  for span in distinct(newly_between.find(unsure.old_places, document.passages[index], alignment)) {
-    document.raise_doubt(index, :between, span, after.paragraphs, typed_by)
-  }
+  // This needs the repeats' places, since it compares the words that are outside the passage.
+  between = newly_between.find(old_places, document.passages[index], alignment)
+  close_each(edit document, index, :between, distinct(between), paragraphs, typed_by)
 }
 
 // One doubt that closes all that these do, and what lies between them.
@@ -366,10 +398,17 @@ pub fn correct_passage(
     none
   }
 
+  // An outsider can't have rewritten a place, so the rule about nearest words leaves them out.
+  old_places: List<Span> = if outsider is none {
+    document.passages[index].places.map(place => place.span)
+  } else {
+    []
+  }
+
   earlier = document.passages[index].doubts.size
   unsure = carry(edit document.passages[index], alignment, outsider)
   close_lost(edit document, index, unsure, alignment, outsider?.name)
-  close_new_words(edit document, index, unsure, alignment, outsider?.name)
+  close_new_words(edit document, index, unsure, old_places, alignment, outsider?.name)
   if assistant is not none
       and document.passages[index].doubts.size > max(max_separate_doubts, earlier + 1) {
     join_new_doubts(edit document, index, earlier, alignment.after.paragraphs)

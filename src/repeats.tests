@@ -482,3 +482,12 @@ test "the repeats that README.md says aren't found stay open" {
   expect_no_doubt("Ann Lee", :name, "MsLee")
   expect_no_doubt("Maria Lopez", :name, "MsLopcz")
 }
+
+test "the scanner's slips that README.md says aren't found stay open" {
+  (wording, kind, slip) = each(
+    ("Igor Ivanov", Kind.name, "lvanov"),
+    ("Ann Lee", :name, "Lee²"),
+    (advice, Kind.advice, "accept the offer of nine thou-\nsand"),
+  )
+  expect_no_doubt(wording, kind, slip)
+}

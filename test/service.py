@@ -16,6 +16,11 @@ def start():
     assert server.stdout.readline(), "the server didn't start"
 
 
+def stop():
+    server.terminate()
+    assert server.wait(timeout=30) == 0, "the server didn't stop cleanly"
+
+
 def kill_and_restart():
     server.kill()
     server.wait()
@@ -63,5 +68,4 @@ def run(*scenarios):
             print(scenario.__name__, flush=True)
             scenario()
     finally:
-        server.terminate()
-        assert server.wait(timeout=30) == 0, "the server didn't stop cleanly"
+        stop()
